@@ -1,0 +1,38 @@
+// The people on a paper, and the order that they're listed in.
+import json { Json }
+
+// These are the fourteen roles of CRediT, the taxonomy of contributions that most journals ask for.
+pub table Role           | label: Str {
+  conceptualization      | "Conceptualization"
+  data_curation          | "Data curation"
+  formal_analysis        | "Formal analysis"
+  funding_acquisition    | "Funding acquisition"
+  investigation          | "Investigation"
+  methodology            | "Methodology"
+  project_administration | "Project administration"
+  resources              | "Resources"
+  software               | "Software"
+  supervision            | "Supervision"
+  validation             | "Validation"
+  visualization          | "Visualization"
+  original_draft         | "Writing – original draft"
+  review_and_editing     | "Writing – review & editing"
+}
+
+pub Role is Json
+
+// An institution is known by its name alone, so it can't outlive its last author or be lost from
+// under one.
+pub data Author {
+  key id: Int,
+  given: Text = "",
+  family: Text = "",
+  email: Text = "",
+  orcid: Text = "",
+  institutions: List<Text> = [],
+  roles: List<Role> = [],
+  is_corresponding: Bool = false,
+  is_equal_contributor: Bool = false,
+}
+
+pub Author is Json

@@ -1,5 +1,6 @@
 // The people on a paper, and the order that they're listed in.
 import json { Json }
+import ../prose
 
 // These are the fourteen roles of CRediT, the taxonomy of contributions that most journals ask for.
 pub table Role           | label: Str {
@@ -36,3 +37,9 @@ pub data Author {
 }
 
 pub Author is Json
+
+pub fn Author.has_name(self) -> Bool { not prose.tidy("{@given}{@family}").is_empty() }
+
+pub fn Author.name(self) -> Text {
+  if @has_name() { prose.tidy("{@given} {@family}") } else { "Unnamed author" }
+}

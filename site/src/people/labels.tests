@@ -1,0 +1,37 @@
+// Each name is written as "given/family".
+fn labels_of(names: [Str]) -> List<Text> {
+  label_authors(names.map(name => {
+    (given, family) = name.cut('/')
+    Author { id: 0, given, family: family else "" }
+  }))
+}
+
+test "initials that nobody shares are enough" {
+  expect labels_of(["Ana María/Ruiz", "Jean-Paul/van Dam", "J.R.R./O'Neil", "Sukarno", "/Åberg"])
+    == ["A.M.R.", "J.-P.v.D.", "J.R.R.O.", "S.", "Å."]
+}
+
+test "a label grows only as far as it has to" {
+  expect labels_of(["Wei/Zhang", "Ada/King", "Wen/Zhang", "Wanda/Zielinski"])
+    == ["Wei Zhang", "A.K.", "Wen Zhang", "W. Zielinski"]
+  expect labels_of(["Sukarno", "Suharto"]) == ["Sukarno", "Suharto"]
+}
+
+test "namesakes are numbered" {
+  expect labels_of(["Wei/Zhang", "Ada/King", " Wei /Zhang"])
+    == ["Wei Zhang (1)", "A.K.", "Wei Zhang (2)"]
+  expect labels_of(["", ""]) == ["Unnamed author (1)", "Unnamed author (2)"]
+}
+
+test "an accent, a hyphen or a capital doesn't tell initials apart" {
+  expect labels_of(["Émile/Roy", "Eva/Reed"]) == ["É. Roy", "E. Reed"]
+  expect labels_of(["Jean-Paul/Roy", "John Peter/Reed"]) == ["J.-P. Roy", "J.P. Reed"]
+  expect labels_of(["bell/hooks", "Ben/Hall"]) == ["b. hooks", "B. Hall"]
+}
+
+expect number_repeats(["Li (2)", "Li", "Li"]) == ["Li (2)", "Li (1)", "Li (3)"]
+
+test "reordering authors with different names doesn't change their labels" {
+  names = ["Wei/Zhang", "Wen/Zhang", "Wei/Zhou", "Ada/King", "Al/Khan", "Bo/Li"]
+  expect labels_of(names.reversed()) == labels_of(names).reversed()
+}

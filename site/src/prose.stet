@@ -1,0 +1,25 @@
+// Helpers for text that people type, and for sentences that they'll read.
+import text_search
+import unicode
+
+// Trims a text, and turns each run of spaces, tabs and line breaks into one space.
+pub fn tidy(text: Str) -> Text {
+  unicode.split_where(text, char => char.is_space()).filter(word => not word.is_empty()).join(" ")
+}
+
+// The runs of letters and digits in a text, in lower case and without accents.
+pub fn plain_words(text: Str) -> List<Text> {
+  folded = text_search.fold(text)
+  words = unicode.split_where(folded, char => not unicode.is_word_char(char))
+  words.filter(word => not word.is_empty()).map(word => "{word}")
+}
+
+// Joins items as in "a, b and c".
+pub fn listed(items: [Text]) -> Text {
+  if items.size < 2 { return items.join("") }
+  "{items[..items.size - 1].join(", ")} and {items[items.size - 1]}"
+}
+
+expect tidy(" Ana\u{a0} María\n\tRuiz ") == "Ana María Ruiz"
+expect plain_words("Univ. de Genève, CH-1211") == ["univ", "de", "geneve", "ch", "1211"]
+expect listed([]) == "" and listed(["a"]) == "a" and listed(["a", "b", "c"]) == "a, b and c"

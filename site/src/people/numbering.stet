@@ -1,5 +1,6 @@
 // Institutions are numbered by first appearance. The numbers are never stored, but worked out from
 // the authors as they stand, so the claims here hold however the authors have been reordered.
+import ../lists { appears_before, without_repeats }
 import ./authors { Author }
 
 // Institution number n is `institutions[n - 1]`, and `marks` has each author's numbers.
@@ -32,27 +33,8 @@ pub fn number_institutions(authors: [Author]) -> Numbering {
     }
   }
 
-  institutions = first_appearances(authors.flat_map(author => author.institutions))
+  institutions = without_repeats(authors.flat_map(author => author.institutions))
   Numbering { institutions, marks: authors.map(author => marks_of(author, institutions)) }
-}
-
-spec fn appears_before(mentions: [Text], first: Text, second: Text) -> Bool {
-  any at in 0..mentions.size { mentions[at] == first and not mentions[..at + 1].has(second) }
-}
-
-fn first_appearances(mentions: [Text]) -> List<Text> {
-  claim every name in result { mentions.has(name) }
-  claim every name in mentions { result.has(name) }
-  claim every later in 0..result.size {
-    every earlier in 0..later { appears_before(mentions, result[earlier], result[later]) }
-  }
-
-  var names = List<Text>()
-  for name in mentions {
-    if not names.has(name) { names.push(name) }
-  }
-
-  names
 }
 
 // An author's numbers are printed from low to high, whatever order they were entered in.

@@ -1,0 +1,75 @@
+// Finds the figures that are uncited, missing or first mentioned out of order. `citations` always
+// has the ranges that the manuscript cites, in the order that a reader meets them.
+import ../lists { without_repeats }
+import ./ranges { Figure, FigureCount, FigureRange }
+
+spec fn is_cited(citations: [FigureRange], figure: Figure) -> Bool {
+  any range in citations {
+    range.series == figure.series and range.first <= figure.number <= range.last
+  }
+}
+
+// Every figure that's cited, once each. A range counts as citing every figure within it.
+pub fn cited_figures(citations: [FigureRange]) -> List<Figure> {
+  claim every figure: Figure { result.has(figure) == is_cited(citations, figure) }
+
+  without_repeats(citations.flat_map(range => range.figures()))
+}
+
+pub fn uncited_figures(citations: [FigureRange], captioned: [Figure]) -> List<Figure> {
+  claim every figure: Figure {
+    result.has(figure) == (captioned.has(figure) and not is_cited(citations, figure))
+  }
+
+  cited = cited_figures(citations)
+  captioned.filter(figure => not cited.has(figure))
+}
+
+// A figure is missing if it has no caption, though it's cited, or a later one in its series has a
+// caption, or it's among the main figures that the author declared.
+pub fn missing_figures(
+  citations: [FigureRange],
+  captioned: [Figure],
+  declared: FigureCount,
+) -> List<Figure> {
+  claim every figure: Figure {
+    result.has(figure)
+      == (not captioned.has(figure)
+        and (is_cited(citations, figure)
+          or (any later in captioned {
+            later.series == figure.series and later.number > figure.number
+          })
+          or (figure.series == :main and figure.number <= declared)))
+  }
+
+  up_to_captions =
+    captioned.map(figure => FigureRange { series: figure.series, first: 1, last: figure.number })
+  var expected = citations.list() + up_to_captions
+  if declared > 0 {
+    expected.push(FigureRange { series: :main, first: 1, last: declared })
+  }
+
+  cited_figures(expected).filter(figure => not captioned.has(figure))
+}
+
+// The lower-numbered figures whose first mention comes after this one's. If there are any, this
+// figure is out of order. One that's never mentioned isn't among them, since it's reported anyway.
+pub fn figures_overtaken(citations: [FigureRange], figure: Figure) -> List<Figure> {
+  claim every other: Figure {
+    result.has(other)
+      == (other.series == figure.series
+        and other.number < figure.number
+        and is_cited(citations, other)
+        and any end in 0..=citations.size {
+          is_cited(citations[..end], figure) and not is_cited(citations[..end], other)
+        })
+  }
+
+  own = first_mention(citations, figure) else return []
+  lower = FigureRange { series: figure.series, first: 1, last: figure.number }.figures()
+  lower.filter(other => first_mention(citations, other) is some(at) and at > own)
+}
+
+fn first_mention(citations: [FigureRange], figure: Figure) -> Int? {
+  citations.find_where(range => range.covers(figure))
+}

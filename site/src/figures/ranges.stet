@@ -1,0 +1,63 @@
+// Figures, and the ranges of them that a manuscript cites.
+import ../prose
+
+// Each series is numbered, and has to be mentioned in order, apart from the others.
+pub table Series | qualifier: Str   | prefix: Str {
+  main           | ""               | ""
+  extended       | "Extended Data " | ""
+  supplementary  | ""               | "S"
+}
+
+// A longer number next to the word "figure" is a year or an amount.
+pub type FigureNumber = Int where 1 <= it <= 999
+pub type FigureCount = Int where 0 <= it <= 999
+
+pub data Figure { series: Series, number: FigureNumber }
+
+// A citation of one figure is a range that ends where it starts.
+pub data FigureRange { series: Series, first: FigureNumber, last: FigureNumber } where first <= last
+
+pub fn FigureRange.covers(self, figure: Figure) -> Bool {
+  figure.series == @series and @first <= figure.number <= @last
+}
+
+pub fn FigureRange.figures(self) -> List<Figure> {
+  claim every figure: Figure { result.has(figure) == @covers(figure) }
+
+  var figures = List<Figure>()
+  for number in @first..=@last { figures.push(Figure { series: @series, number }) }
+
+  figures
+}
+
+pub fn Figure.name(self) -> Text { name_figures([self]) }
+
+pub fn in_order(figures: [Figure]) -> List<Figure> {
+  figures.sorted_by(figure => (Int(figure.series), figure.number))
+}
+
+// Names some different figures as an editor would, as in "Figures 1, 3–5 and 7".
+pub fn name_figures(figures: [Figure]) -> Text {
+  ordered = in_order(figures)
+  prose.listed(ordered.chunks_by(figure => figure.series).map(same => name_series(same)))
+}
+
+fn name_series(figures: [Figure]) -> Text {
+  series = figures[0].series
+  var parts = List<Text>(), start = 0
+  for at, figure in figures {
+    if figures.get(at + 1) is some(next) and next.number == figure.number + 1 { continue }
+    run = figures[start..at + 1].map(member => "{series.prefix}{member.number}")
+    if run.size > 2 { parts.push("{run[0]}–{run[run.size - 1]}") } else { parts.extend(run) }
+    start = at + 1
+  }
+
+  "{series.qualifier}{if figures.size == 1 { "Figure" } else { "Figures" }} {prose.listed(parts)}"
+}
+
+test "runs of three or more are named as ranges" {
+  mains = [7, 3, 4, 5, 1, 8].map(number => Figure { series: :main, number })
+  expect name_figures(mains) == "Figures 1, 3–5, 7 and 8"
+  others = [Figure { series: :supplementary, number: 2 }, Figure { series: :extended, number: 1 }]
+  expect name_figures(others) == "Extended Data Figure 1 and Figure S2"
+}

@@ -1,0 +1,126 @@
+import ./audit { cited_figures }
+import ./ranges { FigureNumber, name_figures }
+
+fn figures_in(text: Str) -> List<Figure> {
+  cited_figures(find_citations(text).flat_map(citation => citation.ranges))
+}
+
+fn cited(text: Str) -> Text { name_figures(figures_in(text)) }
+
+fn marked(text: Str) -> List<Text> {
+  find_citations(text).map(citation => "{text[citation.start..citation.end]}")
+}
+
+test "one figure is cited in many ways" {
+  expect cited(
+    each(
+      "Figure 2",
+      "(Fig. 2).",
+      "FIG 2",
+      "fig.2b",
+      "Fig.\u{a0}2",
+      "Fig.~2",
+      "Fig. 2a–d",
+      "Fig. 2(a)",
+    )
+  ) == "Figure 2"
+}
+
+test "a range is written in many ways" {
+  expect cited(
+    each(
+      "Figs. 2–5",
+      "Fig. 2-5 hold",
+      "Figs 2--5",
+      "Figures 2 – 5 hold",
+      "Figures 2 to 5 hold",
+      "(Fig. 2 to 5)",
+      "Figures 2 through 5",
+      "Figure 2 to Figure 5",
+      "Fig. 2–Fig. 5",
+      "Figs. 2c–5a",
+      "Figs. 5–2",
+      "Figs. 2(a)–5(b)",
+    )
+  ) == "Figures 2–5"
+}
+
+test "any range cites just the figures within it" (first: FigureNumber, length: u8) {
+  last = min(first + length % 20, 999)
+  figures = figures_in("As shown (Figs. {first}{each("–", "-", " to ")}{last}), it grew.")
+  expect figures.map(figure => Int(figure.number))
+    == List.filled_by(last - first + 1, at => first + at)
+}
+
+test "lists mix figures, ranges and panels" {
+  expect cited("Figures 1, 3–5, and 8 show") == "Figures 1, 3–5 and 8"
+  expect cited("Figures 1, 3, and 8 are maps") == "Figures 1, 3 and 8"
+  expect cited("Figures 1, 3, 5 and 7 are maps") == "Figures 1, 3, 5 and 7"
+  expect cited("Figs. 1, 3 are maps") == "Figures 1 and 3"
+  expect cited("(Fig. 1,3,5)") == "Figures 1, 3 and 5"
+  expect cited("Fig. 1a, b and 3c–e have") == "Figures 1 and 3"
+  expect cited("Figure 1 and 3 show") == "Figures 1 and 3"
+  expect cited("Figs. 1(a)–(c) and 3 (b) have") == "Figures 1 and 3"
+}
+
+test "other series are kept apart" {
+  expect cited(each("Figs. S1–S3", "Figs. S1–3", "Supplementary Figs. 1–3", "Suppl. Fig. 1-3"))
+    == "Figures S1–S3"
+  expect cited("Figs. 2a, S4") == "Figure 2 and Figure S4"
+  expect cited("Figs. 2–S4") == "Figure 2 and Figure S4"
+  expect cited("Extended Data Fig. 4 and Fig. 1") == "Figure 1 and Extended Data Figure 4"
+}
+
+test "a number that belongs to the sentence isn't a figure" {
+  expect cited(
+    each(
+      "In Fig. 2, 30 mice died",
+      "(Fig. 2, 37 °C)",
+      "Fig. 2, 4.5 mm",
+      "Fig. 2, 1,200 cells",
+      "Fig. 2 and 40% more",
+      "Figure 2—10 plots in all",
+      "Fig. 2 to 3 decimal places",
+      "(Fig. 2, 2019)",
+      "In Fig. 2, 3D models",
+      "In Fig. 2, 10–20 cells",
+      "In Fig. 2, 5-fold more",
+    )
+  ) == "Figure 2"
+  expect cited("In Figs. 1 and 2, 30 mice died") == "Figures 1 and 2"
+  expect cited("In Figs. 1–3, 30 mice died") == "Figures 1–3"
+  expect cited("See Figs. 1–3, and 30 more") == "Figures 1–3"
+}
+
+test "these cite nothing here" {
+  expect cited(
+    each(
+      "",
+      "Fig.",
+      "config 2",
+      "two figures. 3 more",
+      "Fig. 0",
+      "figures 2019",
+      "Fig. 3 of ref. 12",
+      "Fig. 3b in Ito et al.",
+    )
+  ) == ""
+}
+
+expect cited("Compare Fig. 1 to Fig. 4") == "Figures 1 and 4"
+
+test "a citation's place covers its own words and no more" {
+  expect marked(
+    "É (Figs. 2–4, 30 mice), Fig. 2c, a result, Fig. 3 (n = 5), (Extended Data Fig. 1b)"
+  ) == ["Figs. 2–4", "Fig. 2c", "Fig. 3", "Extended Data Fig. 1b"]
+}
+
+test "citations never overlap, whatever the text" (picks: List<u8>) {
+  pieces = ["Fig.", "Figures ", "1", "20", "S", "a", "–", ",", " and ", " to ", "(", ")", " ", "é"]
+  text = picks.map(pick => "{pieces[pick % pieces.size]}").join("")
+  var end = 0
+  for citation in find_citations(text) {
+    expect end <= citation.start and text.slice(citation.start, citation.end) is not none
+    end = citation.end
+  }
+}

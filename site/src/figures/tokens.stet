@@ -1,0 +1,49 @@
+// Splits a paragraph into the words, numbers and marks that citations are read from.
+import unicode
+
+type Kind = letter | digit | mark | space
+
+// `text` is in lower case. `start` and `end` are offsets in the paragraph, in bytes.
+pub data Token { text: Text, start: Int, end: Int }
+
+pub type Tokens { pub readonly all: List<Token> }
+
+pub fn Tokens.new(paragraph: Str) -> Tokens {
+  var all = List<Token>(), previous = Kind.space, start = 0
+  for char in paragraph.chars {
+    (kind, text) = (kind_of(char), "{char}".lower_ascii())
+    end = start + text.size
+    if kind == previous and kind is :letter | :digit and edit all.last() is some(token) {
+      token.text.add(text)
+      token.end = end
+    } else if kind != :space {
+      all.push(Token { text, start, end })
+    }
+
+    (previous, start) = (kind, end)
+  }
+
+  Tokens { all }
+}
+
+fn kind_of(char: Char) -> Kind {
+  if char.is_digit() { return :digit }
+  if char.is_space() or unicode.is_default_ignorable(char) { return :space }
+  if unicode.is_letter(char) { :letter } else { :mark }
+}
+
+// This is empty past either end, so that a reader can look ahead or behind freely.
+pub fn Tokens.text(self, at: Int) -> Str {
+  if @all.get(at) is some(token) { token.text } else { "" }
+}
+
+// Whether a token follows the one before it with no space between them.
+pub fn Tokens.is_attached(self, at: Int) -> Bool {
+  0 < at < @all.size and @all[at - 1].end == @all[at].start
+}
+
+test "letters, digits and marks are told apart" {
+  tokens = Tokens("Figs.\u{a0}S12b–c")
+  expect tokens.all.map(token => token.text) == ["figs", ".", "s", "12", "b", "–", "c"]
+  expect tokens.is_attached(3) and not tokens.is_attached(2)
+}

@@ -1,0 +1,51 @@
+// Reads figure captions, each of which begins a paragraph with its figure's name.
+import unicode
+import ../figures/ranges { Figure }
+import ../figures/references { is_dash, read_item, read_opening }
+import ../figures/tokens { Tokens }
+import ./paragraphs { part_headed, split_paragraphs }
+
+pub data Caption { figure: Figure, text: Text }
+
+// A paragraph that doesn't begin a caption goes on with the one before it.
+pub fn read_captions(text: Str) -> List<Caption> {
+  var captions = List<Caption>()
+  for paragraph in split_paragraphs(text) {
+    if read_caption(paragraph) is some(caption) {
+      captions.push(caption)
+    } else if part_headed(paragraph) is none and edit captions.last() is some(last) {
+      last.text = "{last.text} {paragraph}".trim()
+    }
+  }
+
+  captions
+}
+
+// "Figure 2. Growth" and "Fig. 2 Growth" are captions, but "Figure 2 shows growth" is a sentence.
+pub fn read_caption(paragraph: Str) -> Caption? {
+  // Markdown puts these before a heading or bold text.
+  line = paragraph.trim_start_chars(ascii_set("*#_ "))
+  tokens = Tokens(line.first_chars(60))
+  opening = try read_opening(tokens, 0)
+  item = try read_item(tokens, opening.end, opening.series)
+  if opening.is_plural { return none }
+
+  after_number = if item.has_prefix { opening.end + 2 } else { opening.end + 1 }
+  rest = line[tokens.all[after_number - 1].end..]
+  words = unicode.split_prefix_where(rest, char => char == ' ' or is_separator("{char}")).1
+  if is_separator(tokens.text(after_number))
+      or starts_a_title(line[tokens.all[item.end - 1].end..]) {
+    return Caption { figure: item.figure, text: words }
+  }
+
+  none
+}
+
+fn is_separator(mark: Str) -> Bool { mark is "." | ":" | "|" | "*" or is_dash(mark) }
+
+// A title's first word has a capital somewhere, as in "Growth" or "mRNA", or is a number.
+fn starts_a_title(text: Str) -> Bool {
+  word = text.trim_start().cut(' ').0
+  word.is_empty()
+    or (word[0] != '(' and word.char_list().any(char => unicode.is_upper(char) or char.is_digit()))
+}

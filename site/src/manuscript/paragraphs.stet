@@ -1,0 +1,75 @@
+// Splits pasted text into paragraphs. A word processor gives one line for each, but text from a PDF
+// also breaks in the middle of sentences, and of citations.
+import unicode
+import ../prose
+
+// What a heading says about the text below it.
+pub type Part = main | back_matter | references | legends
+
+// A sentence can't end on one of these words.
+const joining_words = [
+  "fig.", "figs.", "fig", "figs", "figure", "figures", "supplementary", "supplemental", "suppl.",
+  "extended", "in", "see", "and", "to", "of", "by", "from", "with", "through", "also", "on", "as",
+  "cf.", "e.g.",
+]
+
+pub fn split_paragraphs(text: Str) -> List<Text> {
+  var paragraphs = List<Text>(), previous = ""
+  for raw in text.replace("\r\n", "\n").split_in(ascii_set("\n\r\u{b}\u{c}")) {
+    line = prose.tidy(raw)
+    if runs_on(previous, line) and edit paragraphs.last() is some(paragraph) {
+      paragraph.add(if ends_in_dash(previous) { line } else { " {line}" })
+    } else if not line.is_empty() {
+      paragraphs.push(line)
+    }
+
+    previous = line
+  }
+
+  paragraphs
+}
+
+fn runs_on(line: Str, next: Str) -> Bool {
+  first = next.first_chars(1).char_list().first() else return false
+  if line.is_empty() or part_headed(line) is not none or part_headed(next) is not none {
+    return false
+  }
+
+  last_word = (line.cut_last(' ').1 else line).trim_prefix("(").lower_ascii()
+  joining_words.has(last_word)
+    or line.ends_with("Extended Data")
+    or line.ends_with(",")
+    or ends_in_dash(line)
+    or (unicode.is_lower(first) and not line.ends_with("."))
+}
+
+fn ends_in_dash(line: Str) -> Bool { line.ends_with("-") or line.ends_with("–") }
+
+// Returns none unless the line is one of the usual headings, with or without a section number.
+pub fn part_headed(line: Str) -> Part? {
+  // A lone word in lower case is more likely the end of a sentence that was wrapped.
+  if line.size > 60 or line.lower_ascii() == line { return none }
+  part_named(
+    prose.plain_words(line).filter(word => word.to_int() is none and word != "and").join(" ")
+  )
+}
+
+table part_named(heading: Str) -> Part? {
+  "abstract" or "summary" or "introduction" or "background" or "main" or "main text" => :main
+  "results" or "discussion" or "results discussion" or "conclusion" or "conclusions" => :main
+  "methods" or "materials methods" or "online methods" or "star methods" => :main
+  "acknowledgments" or "acknowledgements" or "funding" or "author contributions" => :back_matter
+  "data availability" or "competing interests" or "appendix" => :back_matter
+  "references" or "references notes" or "bibliography" or "literature cited" => :references
+  "figure legends" or "figure captions" or "legends" or "captions" or "list of figures" => :legends
+  "supplementary figure legends" or "supplementary figure captions" => :legends
+  else => none
+}
+
+test "lines are joined only where a sentence runs on" {
+  pasted = "Results\r\nmRNA rose (Figs.\r\n2–\r\n4) and it\r\nstayed.\r\nIt fell.\n\n\nthe end"
+  expect split_paragraphs(pasted)
+    == ["Results", "mRNA rose (Figs. 2–4) and it stayed.", "It fell.", "the end"]
+}
+
+expect part_headed("2. Materials & Methods") == :main and part_headed("Results vary.") is none

@@ -1,0 +1,45 @@
+// Reads a pasted manuscript into paragraphs, with the citations in each.
+import unicode
+import ../figures/citations { Citation, find_citations }
+import ./captions { read_caption }
+import ./paragraphs { Part, part_headed, split_paragraphs }
+
+// Captions and references are `skipped`. Otherwise every caption that was left in the manuscript
+// would cite its own figure, and no figure could be found to be uncited.
+pub type Kind = heading | main | back_matter | skipped
+
+// `section` is the latest heading, and `offset` is how many bytes of text that's read come first.
+pub data Paragraph { text: Text, kind: Kind, section: Text, offset: Int, citations: List<Citation> }
+
+pub data Reading { paragraphs: List<Paragraph> = [], length: Int = 0, word_count: Int = 0 }
+
+pub fn read_manuscript(manuscript: Str) -> Reading {
+  var reading = Reading {}, part = Part.main, section = ""
+  for text in split_paragraphs(manuscript) {
+    heading = part_headed(text)
+    if heading is some(next) { (part, section) = (next, text) }
+
+    kind = if heading is none {
+      kind_of(part, read_caption(text) is not none)
+    } else {
+      Kind.heading
+    }
+
+    citations: List<Citation> = if kind == :skipped { [] } else { find_citations(text) }
+    reading.paragraphs.push(Paragraph { text, kind, section, offset: reading.length, citations })
+    if kind != :skipped { reading.length += text.size }
+    if kind == :main { reading.word_count += count_words(text) }
+  }
+
+  reading
+}
+
+table kind_of(part: Part, is_caption: Bool) -> Kind {
+  :main        | false => :main
+  :back_matter | false => :back_matter
+  _            | _     => :skipped
+}
+
+pub fn count_words(text: Str) -> Int {
+  text.words().list().count(word => word.char_list().any(char => unicode.is_word_char(char)))
+}

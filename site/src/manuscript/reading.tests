@@ -1,0 +1,31 @@
+const pasted = """
+  A title
+
+  1. Results
+  Figure 2 shows growth – lots of it, as seen in
+  Figure 1. It was fast.
+  Figure 3. A caption that was left in, like Fig. 4.
+  References
+  Ito (2020). On Fig. 5.
+  Methods
+  We dug (Fig. 6).
+  Funding
+  Nobody paid.
+  Figure legends
+  Figure 7 shows roots.
+  """
+
+test "captions and references in the manuscript cite nothing" {
+  citations = read_manuscript(pasted).paragraphs.flat_map(paragraph => {
+    paragraph.citations.map(it => "{paragraph.section}: {paragraph.text[it.start..it.end]}")
+  })
+
+  expect citations == ["1. Results: Figure 2", "1. Results: Figure 1", "Methods: Fig. 6"]
+}
+
+test "only the main text's words are counted" {
+  // The title has 2, the results 15 without their dash, and the methods 4.
+  expect read_manuscript(pasted).word_count == 21
+}
+
+expect read_manuscript(" \n") == Reading {}

@@ -1,0 +1,58 @@
+// Finds institutions that may have been entered twice, and merges those that the author approves.
+import json { Json }
+import ../lists { without_repeats }
+import ./authors { Author }
+import ./likeness { Likeness, Name, compare }
+
+pub data Pair { first: Text, second: Text }
+pub Pair is Json
+
+pub data Suggestion { pair: Pair, likeness: Likeness }
+
+// `kept_apart` has the pairs that she has said are different, in either order.
+pub fn suggest_merges(institutions: [Text], kept_apart: [Pair]) -> List<Suggestion> {
+  names = institutions.map(name => Name(name))
+  var suggestions = List<Suggestion>()
+  for at, first in institutions {
+    for later in at + 1..institutions.size {
+      found = compare(names[at], names[later]) else continue
+      pair = Pair { first, second: institutions[later] }
+      if kept_apart.has(pair) or kept_apart.has(Pair { first: pair.second, second: first }) {
+        continue
+      }
+
+      suggestions.push(Suggestion { pair, likeness: found })
+    }
+  }
+
+  suggestions
+}
+
+// Moves everyone at `dropped` to `kept`. If nobody is at `kept` yet, that renames the institution.
+pub fn merge_institutions(authors: [Author], dropped: Text, kept: Text) -> List<Author> {
+  claim result.size == authors.size
+  claim every at in 0..authors.size { is_merged(authors[at], result[at], dropped, kept) }
+
+  authors.map(author => moved(author, dropped, kept))
+}
+
+// Nothing changes but the institutions, none of those is lost or repeated, and nobody is given one
+// that they didn't have under either name.
+spec fn is_merged(before: Author, after: Author, dropped: Text, kept: Text) -> Bool {
+  (had, has) = (before.institutions, after.institutions)
+  after == Author { ..before, institutions: after.institutions }
+    and has.has(kept) == (had.has(kept) or had.has(dropped))
+    and (every name: Text {
+      if name != kept { has.has(name) == (had.has(name) and name != dropped) }
+    })
+    and (every later in 0..has.size {
+      every earlier in 0..later { has[earlier] != has[later] }
+    })
+}
+
+fn moved(author: Author, dropped: Text, kept: Text) -> Author {
+  claim is_merged(author, result, dropped, kept)
+
+  renamed = author.institutions.map(name => if name == dropped { kept } else { name })
+  Author { ..author, institutions: without_repeats(renamed) }
+}

@@ -14,6 +14,16 @@ pub fn plain_words(text: Str) -> List<Text> {
   words.filter(word => not word.is_empty()).map(word => "{word}")
 }
 
+// The items of a list that was typed with commas or semicolons.
+pub fn split_list(text: Str) -> List<Text> {
+  text.split_in(ascii_set(",;")).map(item => tidy(item)).filter(item => not item.is_empty())
+}
+
+// Adds a full stop, unless the text ends with one, as initials do.
+pub fn sentence(text: Str) -> Text {
+  if text.ends_with(".") { text } else { "{text}." }
+}
+
 // Joins items as in "a, b and c".
 pub fn listed(items: [Text]) -> Text {
   if items.size < 2 { return items.join("") }

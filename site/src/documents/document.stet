@@ -1,0 +1,38 @@
+// A document as styled blocks of text. The screen, the clipboard and the Word file are all made
+// from the same blocks, so they can't say different things.
+
+pub type Emphasis = plain | bold | raised
+pub data Run { text: Text, emphasis: Emphasis = :plain }
+
+pub type Style = kicker | title | byline | affiliation | note | heading | body
+pub data Block { style: Style, runs: List<Run> }
+
+pub fn plain(style: Style, text: Str) -> Block { Block { style, runs: [Run { text }] } }
+
+// A paragraph such as "Keywords: kelp", whose label is bold.
+pub fn labeled(label: Str, text: Str) -> Block {
+  Block { style: :body, runs: [Run { text: "{label}: ", emphasis: :bold }, Run { text }] }
+}
+
+// A line that begins with a raised number or sign.
+pub fn footnote(style: Style, mark: Str, text: Str) -> Block {
+  Block { style, runs: [Run { text: mark, emphasis: :raised }, Run { text: " {text}" }] }
+}
+
+pub fn to_text(blocks: [Block]) -> Text {
+  groups = blocks.chunks_by(block => block.style)
+  groups.map(group => group.map(block => block.text()).join("\n")).join("\n\n")
+}
+
+fn Block.text(self) -> Text {
+  @runs.map(run => if run.emphasis == :raised { raise_digits(run.text) } else { run.text }).join("")
+}
+
+fn raise_digits(text: Str) -> Text {
+  raised = "⁰¹²³⁴⁵⁶⁷⁸⁹".char_list()
+  text.char_list()
+    .map(char => "{if char.to_digit(10) is some(digit) { raised[digit] } else { char }}")
+    .join("")
+}
+
+expect raise_digits("9,10,†") == "⁹,¹⁰,†"

@@ -1,0 +1,41 @@
+import ./document { to_text }
+
+test "the title page marks each author, and explains each mark" {
+  paper = Paper { title: " Kelp\nreturns", journal: "Tides", keywords: "kelp, otters" }
+  authors = [
+    Author {
+      id: 1,
+      given: "Ana",
+      family: "Ruiz",
+      institutions: ["Lima", "Oslo"],
+      is_equal_contributor: true,
+    },
+    Author { id: 2, given: "Bo", family: "Li", is_equal_contributor: true },
+    Author {
+      id: 3,
+      given: "Cy",
+      family: "Ode",
+      email: "cy@example.org",
+      institutions: ["Accra", "Lima"],
+      is_corresponding: true,
+    },
+  ]
+  expect to_text(compose_title_page(paper, authors)) == """
+    For submission to Tides
+
+    Kelp returns
+
+    Ana Ruiz¹,²,†, Bo Li† and Cy Ode¹,³,*
+
+    ¹ Lima
+    ² Oslo
+    ³ Accra
+
+    † These authors contributed equally.
+    * Correspondence to Cy Ode (cy@example.org).
+
+    Keywords: kelp, otters
+    """
+}
+
+expect to_text(compose_title_page(Paper {}, [])) == "Untitled manuscript"

@@ -1,0 +1,102 @@
+// All that the corresponding author enters, and the changes that she can make to it. Numbers,
+// labels and findings are worked out from this, and never stored.
+import json { Json }
+import ./lists { without_repeats }
+import ./people/authors { Author, Role }
+import ./people/duplicates { Pair, merge_institutions }
+import ./prose
+
+// The two numbers are kept as they were typed, so that a mistake in one can be pointed out.
+pub data Paper {
+  title: Text = "",
+  running_title: Text = "",
+  journal: Text = "",
+  keywords: Text = "",
+  competing_interests: Text = "",
+  figure_count: Text = "",
+  word_limit: Text = "",
+}
+
+// `recipients` has authors' ids.
+pub data Funder { key id: Int, name: Text = "", grants: Text = "", recipients: List<Int> = [] }
+
+pub data Submission {
+  paper: Paper = Paper {},
+  authors: List<Author> = [],
+  kept_apart: List<Pair> = [],
+  funders: List<Funder> = [],
+  is_unfunded: Bool = false,
+  manuscript: Text = "",
+  captions: Text = "",
+}
+
+pub Paper is Json
+pub Funder is Json
+pub Submission is Json
+
+pub fn Funder.grant_numbers(self) -> List<Text> { prose.split_list(@grants) }
+
+fn unused_id(ids: [Int]) -> Int {
+  claim not ids.has(result)
+
+  var id = ids.size + 1
+  while ids.has(id) { id += 1 }
+
+  id
+}
+
+// Gives the author a new id, and returns it.
+pub fn Submission.add_author(edit self, author: Author) -> Int {
+  id = unused_id(@authors.map(other => other.id))
+  @authors.push(Author { ..author, id })
+  id
+}
+
+pub fn Submission.change_author(edit self, id: Int, change: fn(edit Author)) {
+  if edit @authors.first_where(author => author.id == id) is some(author) { change(edit author) }
+}
+
+pub fn Submission.remove_author(edit self, id: Int) {
+  claim @authors == old @authors.filter(author => author.id != id)
+
+  // The id may be used again, and its next owner mustn't inherit a grant.
+  claim every funder in @funders { not funder.recipients.has(id) }
+
+  @authors.retain(author => author.id != id)
+  for edit funder in @funders { funder.recipients.retain(recipient => recipient != id) }
+}
+
+pub fn Submission.affiliate(edit self, id: Int, institution: Str) {
+  name = prose.tidy(institution)
+  if name.is_empty() { return }
+  @change_author(id, author => author.institutions = without_repeats(author.institutions + [name]))
+}
+
+pub fn Submission.set_role(edit self, id: Int, role: Role, is_held: Bool) {
+  @change_author(id, author => {
+    author.roles = Role.all.filter(it => if it == role { is_held } else { author.roles.has(it) })
+  })
+}
+
+pub fn Submission.merge(edit self, dropped: Str, kept: Str) {
+  @authors = merge_institutions(@authors, dropped, kept)
+}
+
+pub fn Submission.add_funder(edit self) -> Int {
+  id = unused_id(@funders.map(funder => funder.id))
+  @funders.push(Funder { id })
+  @is_unfunded = false
+  id
+}
+
+pub fn Submission.change_funder(edit self, id: Int, change: fn(edit Funder)) {
+  if edit @funders.first_where(funder => funder.id == id) is some(funder) { change(edit funder) }
+}
+
+test "an institution is tidied, and isn't added twice or blank" {
+  var submission = Submission {}
+  id = submission.add_author(Author { id: 0 })
+  for name in [" Yale  University", "Yale University", " "] { submission.affiliate(id, name) }
+
+  expect submission.authors[0].institutions == ["Yale University"]
+}

@@ -1,0 +1,45 @@
+// The page's state: the submission, which is saved at every change, and its history.
+import storage
+import extra/undo
+import ./submission { Submission }
+
+var history = undo.History<Submission>.new(max_steps: 200)
+
+// This is the field that the latest change was typed in, or empty if it wasn't typed.
+var latest_field = ""
+
+// Undo would erase another tab's work, so a change from there ends the history.
+live saved = storage.slot("submission", Submission {}, on.outside_change: forget_history())
+
+pub live current = @saved.value
+pub live can_undo = @history.can_undo()
+pub live can_redo = @history.can_redo()
+
+// Every change goes through here. Those that are typed in one field, one after another, are undone
+// together.
+pub fn change(make_change: fn(edit Submission), field: Str = "") {
+  var next = copy @current
+  make_change(edit next)
+  if next == @current { return }
+
+  if field.is_empty() or field != @latest_field { @history.record(@current) }
+  @latest_field = field
+  @saved.set(next)
+}
+
+pub fn go_back() {
+  var earlier = copy @current
+  if @history.undo(edit earlier) { @saved.set(earlier) }
+  @latest_field = ""
+}
+
+pub fn go_forward() {
+  var later = copy @current
+  if @history.redo(edit later) { @saved.set(later) }
+  @latest_field = ""
+}
+
+fn forget_history() {
+  @history.clear()
+  @latest_field = ""
+}

@@ -1,0 +1,28 @@
+// Steps and questions that the page tests share.
+import json
+import test_tabs { BrowserTab, css, open_blank_tab }
+import ./people/authors { Author }
+import ./submission { Submission }
+
+pub fn open_with(saved: Submission) -> BrowserTab {
+  tab = open_blank_tab()
+  tab.store(:local, "submission", json.encode(saved))
+  tab.visit("/")
+  tab
+}
+
+pub fn three_authors() -> Submission {
+  Submission {
+    authors: [
+      Author { id: 1, given: "Ana", family: "Ruiz", institutions: ["Lima", "Oslo"] },
+      Author { id: 2, given: "Bo", family: "Li", institutions: ["Oslo"] },
+      Author { id: 3, given: "Abe", family: "Roy", institutions: ["Accra", "Lima"] },
+    ],
+  }
+}
+
+pub fn go_to(tab: BrowserTab, step: Str) { tab.click(css(".step-name", text: step)) }
+
+pub fn byline(tab: BrowserTab) -> Text { tab.texts(css(".desk .block-byline")).join("") }
+
+pub fn affiliations(tab: BrowserTab) -> List<Text> { tab.texts(css(".desk .block-affiliation")) }

@@ -1,0 +1,26 @@
+// What's worked out from the form. Each value reads only the part that it needs, so that typing a
+// name doesn't read the manuscript again.
+import ./documents/title_page { compose_title_page }
+import ./form
+import ./people/labels { label_authors }
+import ./people/numbering { number_institutions }
+
+pub live paper = form.current.paper
+pub live authors = form.current.authors
+
+pub live numbered = number_institutions(@authors)
+pub live institutions = @numbered.institutions
+pub live author_labels = label_authors(@authors)
+pub live title_blocks = compose_title_page(@paper, @authors)
+
+pub fn label_of(id: Int) -> Text {
+  if @authors.find_where(author => author.id == id) is some(at) { @author_labels[at] } else { "" }
+}
+
+pub fn marks_of(id: Int) -> List<Int> {
+  if @authors.find_where(author => author.id == id) is some(at) { @numbered.marks[at] } else { [] }
+}
+
+pub fn number_of(institution: Text) -> Text {
+  if @institutions.find(institution) is some(at) { "{at + 1}" } else { "" }
+}

@@ -1,0 +1,9 @@
+// The parts of the form, in the order that they're shown.
+import json { Json }
+
+pub table Step | label: Str {
+  paper        | "Paper"
+  authors      | "Authors"
+}
+
+pub Step is Json

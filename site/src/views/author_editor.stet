@@ -1,0 +1,137 @@
+// The details of one author.
+import icons { Icon }
+import text_search
+import widgets/combobox
+import widgets/toasts
+import ../form
+import ../navigation
+import ../people/authors { Author }
+import ../results
+import ./text_field { TextField }
+
+fn change(id: Int, make_change: fn(edit Author), field: Str = "") {
+  form.change(
+    it => it.change_author(id, make_change),
+    field: if field.is_empty() { "" } else { "{field} {id}" },
+  )
+}
+
+fn remove(author: Author) {
+  toasts.show("Removed {author.name()}. Undo brings them back.")
+  navigation.show_author(none)
+  form.change(it => it.remove_author(author.id))
+}
+
+pub view AuthorEditor(author: Author) {
+  live id = author.id
+
+  <div class="editor" id="author-editor">
+    <div class="field-pair">
+      <TextField
+        id="given-names"
+        label="Given names"
+        text={author.given}
+        on.type={change(@id, it => it.given = value, field: "given")}
+      />
+      <TextField
+        label="Family name"
+        text={author.family}
+        on.type={change(@id, it => it.family = value, field: "family")}
+      />
+      <TextField
+        label="Email"
+        inputmode="email"
+        text={author.email}
+        on.type={change(@id, it => it.email = value, field: "email")}
+      />
+      <TextField
+        label="ORCID iD"
+        placeholder="0000-0000-0000-0000"
+        text={author.orcid}
+        on.type={change(@id, it => it.orcid = value, field: "orcid")}
+      />
+    </div>
+    <fieldset>
+      <legend>"Institutions"</legend>
+      <Affiliations author={author}/>
+      <InstitutionPicker author={author}/>
+    </fieldset>
+    <div class="row">
+      <label>
+        <input
+          type="checkbox"
+          checked={author.is_corresponding}
+          on.change={change(@id, it => it.is_corresponding = checked)}
+        />
+        "Corresponding author"
+      </label>
+      <label>
+        <input
+          type="checkbox"
+          checked={author.is_equal_contributor}
+          on.change={change(@id, it => it.is_equal_contributor = checked)}
+        />
+        "Contributed equally"
+      </label>
+      <button class="ghost small end" on.click={remove(author)}>
+        <Icon name={icons.trash_2}/>"Remove author"
+      </button>
+    </div>
+  </div>
+}
+
+view Affiliations(author: Author) {
+  <ul class="affiliations" tabindex="-1">
+    for at, name in author.institutions key at {
+      <li>
+        <span class="numeral">{results.number_of(name)}</span>
+        <span class="name">{name}</span>
+        if at > 0 {
+          <button
+            class="ghost icon small"
+            aria-label="Move up {name}"
+            on.click={change(author.id, it => it.institutions.swap(at - 1, at))}
+          >
+            <Icon name={icons.arrow_up}/>
+          </button>
+        }
+        <button
+          class="ghost icon small"
+          aria-label="Remove {name}"
+          on.click={change(author.id, it => it.institutions.retain(other => other != name))}
+        >
+          <Icon name={icons.x}/>
+        </button>
+      </li>
+    }
+  </ul>
+}
+
+// Offers the institutions that other authors have, so that fewer duplicates are made.
+view InstitutionPicker(author: Author) {
+  var typed = ""
+  live offered = results.institutions.filter(
+    name => not author.institutions.has(name) and text_search.contains(name, @typed.trim())
+  )
+
+  fn add(name: Text) {
+    form.change(it => it.affiliate(author.id, name))
+    @typed = ""
+  }
+
+  // Leaving the field adds what's in it, which would otherwise be lost when this author is closed.
+  <form on.submit={add(copy @typed)}>
+    <combobox.Combobox
+      aria-label="Add an institution"
+      placeholder="Department, institution, city, country"
+      text={@typed}
+      options={@offered}
+      on.input={@typed = value}
+      on.pick={add(value)}
+      on.blur={add(copy @typed)}
+    >
+      view row(name) { {name} }
+    </combobox.Combobox>
+    <button>"Add"</button>
+  </form>
+}

@@ -1,0 +1,63 @@
+import test_tabs { css, role }
+import ../helpers { affiliations, byline, open_with, three_authors }
+import ../submission { Submission }
+
+with test_tabs
+
+test "the first author is entered by hand" {
+  tab = open_with(Submission {})
+  tab.click("Add author")
+  expect tab.is_focused("Given names")
+  tab.type("Given names", "Ana")
+  tab.type("Family name", "Ruiz")
+  tab.type("Email", "ana@example.org")
+  tab.type("Add an institution", "Botany, Lima")
+  tab.press("enter")
+  expect byline(tab) == "Ana Ruiz1,*" and affiliations(tab) == ["1 Botany, Lima"]
+  expect tab.texts(css(".desk .block-note")) == ["* Correspondence to Ana Ruiz (ana@example.org)."]
+}
+
+test "moving an author renumbers the institutions, unless the move is canceled" {
+  tab = open_with(three_authors())
+  handle = css(".authors > li:nth-child(3) > button:first-child")
+  tab.focus(handle)
+  for pressed in ["space", "up", "escape"] { tab.press(pressed) }
+
+  expect byline(tab) == "Ana Ruiz1,2, Bo Li2 and Abe Roy1,3"
+  tab.focus(handle)
+  for pressed in ["space", "up", "up", "space"] { tab.press(pressed) }
+
+  expect byline(tab) == "Abe Roy1,2, Ana Ruiz2,3 and Bo Li3"
+  expect affiliations(tab) == ["1 Accra", "2 Lima", "3 Oslo"]
+  expect tab.texts(css(".summary .numeral")) == ["1", "2", "2", "3", "3"]
+}
+
+test "removing an author leaves no gap, and shortens the label that clashed" {
+  tab = open_with(three_authors())
+  expect tab.texts(css(".author-label")) == ["A. Ruiz", "B.L.", "A. Roy"]
+  tab.click("Edit Abe Roy")
+  tab.click("Remove author")
+  expect affiliations(tab) == ["1 Lima", "2 Oslo"]
+  expect tab.texts(css(".author-label")) == ["A.R.", "B.L."]
+  tab.click("Undo")
+  expect byline(tab) == "Ana Ruiz1,2, Bo Li2 and Abe Roy1,3"
+}
+
+test "an author's institutions are picked, reordered and removed" {
+  tab = open_with(three_authors())
+  tab.click("Edit Ana Ruiz")
+  tab.type("Add an institution", "acc")
+  tab.click(role(:option, "Accra"))
+  tab.click("Move up Accra")
+  expect affiliations(tab) == ["1 Lima", "2 Accra", "3 Oslo"]
+  tab.click("Remove Lima")
+  expect affiliations(tab) == ["1 Accra", "2 Oslo", "3 Lima"]
+}
+
+test "an institution that's typed and then left goes to the author it was typed for" {
+  tab = open_with(three_authors())
+  tab.click("Edit Bo Li")
+  tab.type("Add an institution", "Pune")
+  tab.click("Edit Ana Ruiz")
+  expect byline(tab) == "Ana Ruiz1,2, Bo Li2,3 and Abe Roy1,4"
+}

@@ -6,6 +6,7 @@ import widgets/toasts
 import ../form
 import ../navigation
 import ../people/authors { Author }
+import ../people/contacts { email_problem, orcid_problem }
 import ../results
 import ./text_field { TextField }
 
@@ -42,12 +43,14 @@ pub view AuthorEditor(author: Author) {
         label="Email"
         inputmode="email"
         text={author.email}
+        problem={email_problem(author.email) else ""}
         on.type={change(@id, it => it.email = value, field: "email")}
       />
       <TextField
         label="ORCID iD"
         placeholder="0000-0000-0000-0000"
         text={author.orcid}
+        problem={orcid_problem(author.orcid) else ""}
         on.type={change(@id, it => it.orcid = value, field: "orcid")}
       />
     </div>

@@ -7,6 +7,7 @@ import ../people/authors { Author }
 import ../people/labels { initials }
 import ../results
 import ./author_editor { AuthorEditor }
+import ./paste_dialog { PasteDialog }
 
 fn add_author() {
   // Whoever starts the form is most likely the corresponding author.
@@ -16,14 +17,20 @@ fn add_author() {
 }
 
 pub view AuthorsStep() {
+  var is_pasting = false
+
   <header>
     <hgroup>
       <h2>"Authors"</h2><p>"Drag them into order, and the institutions renumber themselves."</p>
     </hgroup>
+    <button on.click={@is_pasting = true}>
+      <Icon name={icons.clipboard_paste}/>"Paste a list"
+    </button>
     <button class="primary" on.click={add_author()}><Icon name={icons.plus}/>"Add author"</button>
   </header>
+  if @is_pasting { <PasteDialog on.close={@is_pasting = false}/> }
   if results.authors.is_empty() {
-    <p class="empty">"There are no authors yet."</p>
+    <p class="empty">"There are no authors yet. Add one, or paste them all from a spreadsheet."</p>
   } else {
     <Sortable
       class="authors"

@@ -61,3 +61,25 @@ test "an institution that's typed and then left goes to the author it was typed 
   tab.click("Edit Ana Ruiz")
   expect byline(tab) == "Ana Ruiz1,2, Bo Li2,3 and Abe Roy1,4"
 }
+
+test "pasted authors are shown first, added at the end, and undone together" {
+  tab = open_with(three_authors())
+  tab.click("Paste a list")
+  expect tab.is_disabled("Add 0 authors")
+  tab.type("Authors to add", "Cy Ode | Pune; Lima\nBo Li")
+  expect tab.texts(css("dialog li small")) == ["Pune · Lima", ""]
+  expect tab.count(css(".badge", text: "Already listed")) == 1
+  tab.click("Add 2 authors")
+  expect byline(tab) == "Ana Ruiz1,2, Bo Li2, Abe Roy1,3, Cy Ode1,4 and Bo Li"
+  tab.click("Undo")
+  expect byline(tab) == "Ana Ruiz1,2, Bo Li2 and Abe Roy1,3"
+}
+
+test "a mistyped ORCID iD is pointed out until it's mended" {
+  tab = open_with(three_authors())
+  tab.click("Edit Bo Li")
+  tab.type("ORCID iD", "0000-0002-1825-0098")
+  expect tab.is_visible("One of its digits is mistyped.")
+  tab.type("ORCID iD", "0000-0002-1825-0097")
+  expect not tab.is_visible("One of its digits is mistyped.")
+}

@@ -6,6 +6,10 @@
   --font-heading: Charter, "Iowan Old Style", "Palatino Linotype", Georgia, "Liberation Serif", serif;
   --radius: 0.45rem;
   --tint: color-mix(in srgb, var(--primary-text) 11%, transparent);
+  --good: light-dark(#23704a, #74cf9f);
+  --caution: light-dark(#96590a, #f0b75a);
+  --bad: light-dark(#c02a22, #ff8e85);
+  --caution-tint: color-mix(in srgb, #eaa62c 17%, transparent);
   --desk: light-dark(#ebe5dc, #141110);
   --paper: light-dark(#fffefb, #262120);
 }

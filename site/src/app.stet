@@ -6,6 +6,7 @@ import widgets/tooltips
 import ./navigation
 import ./results
 import ./views/authors_step { AuthorsStep }
+import ./views/institutions_step { InstitutionsStep }
 import ./views/paper_step { PaperStep }
 import ./views/sheet { Sheet }
 import ./views/top_bar { TopBar }
@@ -49,6 +50,7 @@ view CurrentStep() {
       match navigation.step {
         :paper => <PaperStep/>
         :authors => <AuthorsStep/>
+        :institutions => <InstitutionsStep/>
       }
     </tabs.Panel>
   </div>

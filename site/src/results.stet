@@ -2,14 +2,17 @@
 // name doesn't read the manuscript again.
 import ./documents/title_page { compose_title_page }
 import ./form
+import ./people/duplicates { suggest_merges }
 import ./people/labels { label_authors }
 import ./people/numbering { number_institutions }
 
 pub live paper = form.current.paper
 pub live authors = form.current.authors
+live kept_apart = form.current.kept_apart
 
 pub live numbered = number_institutions(@authors)
 pub live institutions = @numbered.institutions
+pub live suggestions = suggest_merges(@institutions, @kept_apart)
 pub live author_labels = label_authors(@authors)
 pub live title_blocks = compose_title_page(@paper, @authors)
 

@@ -4,6 +4,7 @@ import json { Json }
 pub table Step | label: Str {
   paper        | "Paper"
   authors      | "Authors"
+  institutions | "Institutions"
 }
 
 pub Step is Json

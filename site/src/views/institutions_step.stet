@@ -69,10 +69,7 @@ view Question(suggestion: Suggestion) {
         <h3>"Are these the same place?"</h3>
         <small class="muted">{suggestion.likeness.reason}</small>
       </div>
-      <button
-        class="small"
-        on.click={if event.click_count <= 1 { form.change(it => it.kept_apart.push(@pair)) }}
-      >
+      <button class="small" on.click={form.change(it => it.kept_apart.push(@pair))}>
         "No, keep both"
       </button>
     </header>
@@ -100,12 +97,7 @@ view Candidate(name: Text, other: Text) {
       </span>
       <small class="muted">{members(name)}</small>
     </div>
-    // The next question slides under the pointer, so the second half of a double click is ignored.
-    <button
-      class="small"
-      aria-label="Merge as {name}"
-      on.click={if event.click_count <= 1 { approve_merge(other, name) }}
-    >
+    <button class="small" aria-label="Merge as {name}" on.click={approve_merge(other, name)}>
       <Icon name={icons.merge}/>"Merge as this"
     </button>
   </div>

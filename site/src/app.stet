@@ -6,6 +6,8 @@ import widgets/tooltips
 import ./navigation
 import ./results
 import ./views/authors_step { AuthorsStep }
+import ./views/contributions_step { ContributionsStep }
+import ./views/funding_step { FundingStep }
 import ./views/institutions_step { InstitutionsStep }
 import ./views/paper_step { PaperStep }
 import ./views/sheet { Sheet }
@@ -51,13 +53,19 @@ view CurrentStep() {
         :paper => <PaperStep/>
         :authors => <AuthorsStep/>
         :institutions => <InstitutionsStep/>
+        :contributions => <ContributionsStep/>
+        :funding => <FundingStep/>
       }
     </tabs.Panel>
   </div>
 }
 
 view Preview() {
-  <aside class="desk" aria-label="Preview" tabindex="0">
-    <Sheet name="Title page" blocks={results.title_blocks}/>
+  <aside class="desk" aria-label="Preview" tabindex="0" key={navigation.step}>
+    match navigation.step {
+      :paper | :authors | :institutions => <Sheet name="Title page" blocks={results.title_blocks}/>
+      :contributions => <Sheet name="Contribution statement" blocks={results.contribution_blocks}/>
+      :funding => <Sheet name="Funding statement" blocks={results.funding_blocks}/>
+    }
   </aside>
 }

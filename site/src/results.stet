@@ -1,5 +1,6 @@
 // What's worked out from the form. Each value reads only the part that it needs, so that typing a
 // name doesn't read the manuscript again.
+import ./documents/statements { compose_contributions, compose_funding }
 import ./documents/title_page { compose_title_page }
 import ./form
 import ./people/duplicates { suggest_merges }
@@ -8,6 +9,9 @@ import ./people/numbering { number_institutions }
 
 pub live paper = form.current.paper
 pub live authors = form.current.authors
+pub live funders = form.current.funders
+live is_unfunded = form.current.is_unfunded
+live grouping = form.current.grouping
 live kept_apart = form.current.kept_apart
 
 pub live numbered = number_institutions(@authors)
@@ -15,6 +19,8 @@ pub live institutions = @numbered.institutions
 pub live suggestions = suggest_merges(@institutions, @kept_apart)
 pub live author_labels = label_authors(@authors)
 pub live title_blocks = compose_title_page(@paper, @authors)
+pub live contribution_blocks = compose_contributions(@authors, @grouping)
+pub live funding_blocks = compose_funding(@authors, @funders, @is_unfunded)
 
 pub fn label_of(id: Int) -> Text {
   if @authors.find_where(author => author.id == id) is some(at) { @author_labels[at] } else { "" }

@@ -20,10 +20,17 @@ pub data Paper {
 // `recipients` has authors' ids.
 pub data Funder { key id: Int, name: Text = "", grants: Text = "", recipients: List<Int> = [] }
 
+// How the contribution statement is arranged.
+pub table Grouping | label: Str {
+  by_role          | "By role"
+  by_author        | "By author"
+}
+
 pub data Submission {
   paper: Paper = Paper {},
   authors: List<Author> = [],
   kept_apart: List<Pair> = [],
+  grouping: Grouping = :by_role,
   funders: List<Funder> = [],
   is_unfunded: Bool = false,
   manuscript: Text = "",
@@ -32,6 +39,7 @@ pub data Submission {
 
 pub Paper is Json
 pub Funder is Json
+pub Grouping is Json
 pub Submission is Json
 
 pub fn Funder.grant_numbers(self) -> List<Text> { prose.split_list(@grants) }

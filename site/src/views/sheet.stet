@@ -3,6 +3,9 @@ import ../documents/document { Block, Run }
 
 pub view Sheet(name: Str, blocks: [Block]) {
   <article class="paper" aria-label={name}>
+    if blocks.is_empty() {
+      <p class="muted">"The {name.lower_ascii()} will appear here."</p>
+    }
     for at, block in blocks key at {
       match block.style {
         :title => <h2 class="block-title"><Runs runs={block.runs}/></h2>

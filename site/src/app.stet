@@ -9,6 +9,8 @@ import ./views/authors_step { AuthorsStep }
 import ./views/contributions_step { ContributionsStep }
 import ./views/funding_step { FundingStep }
 import ./views/institutions_step { InstitutionsStep }
+import ./views/manuscript_step { ManuscriptStep }
+import ./views/marked_text { MarkedText }
 import ./views/paper_step { PaperStep }
 import ./views/sheet { Sheet }
 import ./views/top_bar { TopBar }
@@ -55,6 +57,7 @@ view CurrentStep() {
         :institutions => <InstitutionsStep/>
         :contributions => <ContributionsStep/>
         :funding => <FundingStep/>
+        :manuscript => <ManuscriptStep/>
       }
     </tabs.Panel>
   </div>
@@ -66,6 +69,7 @@ view Preview() {
       :paper | :authors | :institutions => <Sheet name="Title page" blocks={results.title_blocks}/>
       :contributions => <Sheet name="Contribution statement" blocks={results.contribution_blocks}/>
       :funding => <Sheet name="Funding statement" blocks={results.funding_blocks}/>
+      :manuscript => <MarkedText/>
     }
   </aside>
 }

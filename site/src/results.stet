@@ -3,6 +3,9 @@
 import ./documents/statements { compose_contributions, compose_funding }
 import ./documents/title_page { compose_title_page }
 import ./form
+import ./manuscript/captions { read_captions }
+import ./manuscript/reading { read_manuscript }
+import ./manuscript/report { report_figures }
 import ./people/duplicates { suggest_merges }
 import ./people/labels { label_authors }
 import ./people/numbering { number_institutions }
@@ -10,6 +13,9 @@ import ./people/numbering { number_institutions }
 pub live paper = form.current.paper
 pub live authors = form.current.authors
 pub live funders = form.current.funders
+pub live manuscript_text = form.current.manuscript
+pub live captions_text = form.current.captions
+live declared_figures = @paper.declared_figures()
 live is_unfunded = form.current.is_unfunded
 live grouping = form.current.grouping
 live kept_apart = form.current.kept_apart
@@ -21,6 +27,10 @@ pub live author_labels = label_authors(@authors)
 pub live title_blocks = compose_title_page(@paper, @authors)
 pub live contribution_blocks = compose_contributions(@authors, @grouping)
 pub live funding_blocks = compose_funding(@authors, @funders, @is_unfunded)
+
+pub live read_text = read_manuscript(@manuscript_text)
+pub live legends = read_captions(@captions_text)
+pub live figure_reports = report_figures(@read_text, @legends, @declared_figures)
 
 pub fn label_of(id: Int) -> Text {
   if @authors.find_where(author => author.id == id) is some(at) { @author_labels[at] } else { "" }

@@ -7,6 +7,7 @@ pub table Step  | label: Str {
   institutions  | "Institutions"
   contributions | "Contributions"
   funding       | "Funding"
+  manuscript    | "Manuscript"
 }
 
 pub Step is Json

@@ -1,6 +1,7 @@
 // All that the corresponding author enters, and the changes that she can make to it. Numbers,
 // labels and findings are worked out from this, and never stored.
 import json { Json }
+import ./figures/ranges { FigureCount }
 import ./lists { without_repeats }
 import ./people/authors { Author, Role }
 import ./people/duplicates { Pair, merge_institutions }
@@ -41,6 +42,12 @@ pub Paper is Json
 pub Funder is Json
 pub Grouping is Json
 pub Submission is Json
+
+pub fn Paper.declared_figures(self) -> FigureCount? {
+  FigureCount.of(try @figure_count.trim().to_int())
+}
+
+pub fn Paper.most_words(self) -> Int? { @word_limit.trim().replace(",", "").parse_digits(10) }
 
 pub fn Funder.grant_numbers(self) -> List<Text> { prose.split_list(@grants) }
 

@@ -1,0 +1,61 @@
+// Lists the figures. Each has a track that runs from the manuscript's start to its end, with a dot
+// for each citation, so first mentions that are in order make a staircase.
+import fields
+import extra/data_table
+import ../manuscript/report { FigureReport }
+import ../navigation
+import ../results
+
+data Row { at: Int, name: Text }
+Row is fields.Fields
+
+pub view FigureTable() {
+  live reports = results.figure_reports
+  live rows = List.filled_by(@reports.size, at => Row { at, name: @reports[at].figure.name() })
+  live columns = [
+    data_table.column("name", "Figure", sortable: false),
+    data_table.column("track", "Citations, from start to end", sortable: false, has_data: false),
+    data_table.column("verdict", "Check", sortable: false, has_data: false),
+  ]
+  live figures = data_table.table(@rows, row => row.name, @columns)
+
+  <data_table.Table table={@figures} label="Figures" class="figures">
+    view cell(row, field) {
+      figure = @reports.get(row.at) else return
+      match field {
+        "name" => <div class="about">
+          <b>{row.name}</b><small class="muted">{figure.captions.first() else "No caption"}</small>
+        </div>
+        "track" => <Track figure={figure}/>
+        else => <Verdict figure={figure}/>
+      }
+    }
+  </data_table.Table>
+  if @rows.size > 25 { <data_table.Footer table={@figures}/> }
+  <small class="muted">
+    "The large dots are first mentions, and should step down to the right. Press any dot to see its sentence."
+  </small>
+}
+
+view Track(figure: FigureReport) {
+  <div class="track">
+    for at, mention in figure.mentions {
+      <button
+        class="plain dot"
+        class.first={at == 0}
+        class.blamed={figure.blames(mention.offset)}
+        style.left="{mention.offset * 100 / max(results.read_text.length, 1)}%"
+        aria-label="Citation {at + 1} of {figure.figure.name()}"
+        data-tip={if not mention.section.is_empty() { mention.section }}
+        on.click={navigation.show_citation(mention.offset)}
+      ></button>
+    }
+  </div>
+}
+
+view Verdict(figure: FigureReport) {
+  <div class="verdict">
+    if figure.faults().is_empty() { <span class="badge success">"In order"</span> }
+    for fault in figure.faults() { <span class="badge danger">{fault.label}</span> }
+  </div>
+}

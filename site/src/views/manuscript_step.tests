@@ -1,0 +1,50 @@
+import test_tabs { BrowserTab, css }
+import ../helpers { go_to, open_with }
+import ../submission { Submission }
+
+with test_tabs
+
+fn open_pasted(text: Str, captions: Str) -> BrowserTab {
+  tab = open_with(Submission {})
+  go_to(tab, "Manuscript")
+  tab.type("Manuscript text", text)
+  tab.type("Figure captions", captions)
+  tab
+}
+
+fn verdicts(tab: BrowserTab) -> List<Text> { tab.texts(css(".verdict")) }
+
+const five_captions = "Fig. 1. A\nFig. 2. B\nFig. 3. C\nFig. 4. D\nFig. 5. E"
+
+test "each figure gets its verdict, which follows the text as it's mended" {
+  tab = open_pasted("First Fig. 4, then Figs. 1–3, Fig. 4b and Fig. 6.", five_captions)
+  expect tab.texts(css(".about small")) == ["A", "B", "C", "D", "E", "No caption"]
+  expect verdicts(tab) == ["In order", "In order", "In order", "Out of order", "Uncited", "Missing"]
+  expect tab.texts(css(".desk mark")) == ["Fig. 4", "Figs. 1–3", "Fig. 4b", "Fig. 6"]
+  expect tab.texts(css(".desk mark.blamed")) == ["Fig. 4", "Fig. 6"]
+  expect tab.texts(css(".desk p")) == ["First Fig. 4, then Figs. 1–3, Fig. 4b and Fig. 6."]
+  tab.type("Manuscript text", "Figs. 1–5")
+  expect verdicts(tab) == List.filled(5, "In order")
+}
+
+test "the captions are held to the number of figures that was declared" {
+  tab = open_pasted("See Figs. 1 and 2.", "Fig. 1. A\nFig. 2. B\nFig. 1. C")
+  tab.type("Main figures declared", "3")
+  expect verdicts(tab) == ["Captioned twice", "In order", "Missing"]
+  tab.type("Main figures declared", "1")
+  expect verdicts(tab) == ["Captioned twice", "Not declared"]
+  tab.type("Main figures declared", "two")
+  expect tab.is_visible("Enter a number from 0 to 999.")
+}
+
+test "a dot stands where its citation is, and leads to it" {
+  // The text is 40 bytes long, and its citations start at bytes 4 and 30.
+  tab = open_pasted("See Fig. 1 for this.\nAnd again Fig. 1b ok", "Fig. 1. A")
+  expect tab.is_visible("10 words of main text")
+  track = tab.bounding_box(css(".track"))
+  places = tab.bounding_boxes(css(".dot"))
+    .map(dot => ((dot.x + dot.width / 2.0 - track.x) / track.width * 100.0).round())
+  expect places == [10.0, 75.0]
+  tab.click("Citation 2 of Figure 1")
+  expect tab.texts(css("mark.shown")) == ["Fig. 1b"]
+}

@@ -56,6 +56,7 @@
 }
 
 @media screen and (min-width: 64rem) {
-  .app { display: grid; grid-template-rows: auto minmax(0, 1fr); height: 100dvh }
+  .app { display: flex; flex-direction: column; height: 100dvh }
+  .app > main { flex: 1; min-height: 0 }
   .form-side, .desk { height: 100%; overflow-y: auto }
 }

@@ -1,5 +1,6 @@
 // The frame of the page: the form on one side, and what it produces on the other.
 import extra/panes { Pane, Panes }
+import widgets/dialog
 import widgets/tabs
 import widgets/toasts
 import widgets/tooltips
@@ -13,6 +14,7 @@ import ./views/manuscript_step { ManuscriptStep }
 import ./views/marked_text { MarkedText }
 import ./views/paper_step { PaperStep }
 import ./views/sheet { Sheet }
+import ./views/starting_over { ExampleNotice }
 import ./views/top_bar { TopBar }
 
 const layout = [Pane { label: "Form", least: 520 }, Pane { label: "Preview", least: 360 }]
@@ -30,6 +32,7 @@ task follow_width {
 view Page() {
   <div class="app">
     <TopBar/>
+    <ExampleNotice/>
     <main>
       if @is_wide {
         <Panes panes={layout}>
@@ -42,6 +45,7 @@ view Page() {
         <Preview/>
       }
     </main>
+    <dialog.ConfirmDialog/>
     <toasts.ToastList/>
     <tooltips.Tooltips/>
   </div>

@@ -1,6 +1,7 @@
 // The page's state: the submission, which is saved at every change, and its history.
 import storage
 import extra/undo
+import ./example/example { moth_paper }
 import ./submission { Submission }
 
 var history = undo.History<Submission>.new(max_steps: 200)
@@ -9,7 +10,7 @@ var history = undo.History<Submission>.new(max_steps: 200)
 var latest_field = ""
 
 // Undo would erase another tab's work, so a change from there ends the history.
-live saved = storage.slot("submission", Submission {}, on.outside_change: forget_history())
+live saved = storage.slot("submission", moth_paper(), on.outside_change: forget_history())
 
 pub live current = @saved.value
 pub live can_undo = @history.can_undo()

@@ -3,6 +3,7 @@ import widgets/tabs
 import ../form
 import ../navigation
 import ../steps { Step }
+import ./starting_over { FormMenu }
 
 pub view TopBar() {
   <header>
@@ -37,6 +38,7 @@ pub view TopBar() {
       >
         <Icon name={icons.redo_2}/>
       </button>
+      <FormMenu/>
     </div>
   </header>
 }

@@ -19,8 +19,8 @@
 .step { display: grid; grid-template-columns: minmax(0, 1fr); gap: 1.1rem; max-width: 54rem; margin: 0 auto; padding: 1.5rem clamp(1rem, 4cqi, 2rem) 3rem }
 .step > header { display: flex; flex-wrap: wrap; align-items: center; gap: 0.5rem }
 .step hgroup { flex: 1 1 16rem }
-.step h2 { font-size: 1.6rem }
-.step h3 { font-size: 1.2rem }
+.step h2 { font-family: var(--font-heading); font-size: 1.7rem }
+.step h3 { font-size: 1rem }
 .field-pair { display: grid; align-items: start; gap: 0.9rem }
 .text-field { display: grid; gap: 0.25rem }
 .text-field input { width: 100% }

@@ -1,5 +1,5 @@
 .question { padding: 0; overflow: hidden }
-.question > header { display: flex; align-items: center; justify-content: space-between; gap: 0.75rem; padding: 0.6rem 1rem; background: var(--caution-tint) }
+.question > header { display: flex; align-items: center; justify-content: space-between; gap: 0.75rem; margin: 0; padding: 0.6rem 1rem; background: var(--caution-tint) }
 .question h3 { margin: 0; font-size: 1.05rem }
 .question button { flex: none }
 .candidate { display: flex; flex-wrap: wrap; align-items: center; justify-content: end; gap: 0.5rem 0.75rem; padding: 0.65rem 1rem; border-top: 1px solid var(--border) }

@@ -3,7 +3,7 @@ import icons { Icon }
 import widgets/toasts
 import ../form
 import ../people/duplicates { Suggestion }
-import ../prose { listed, plain_words }
+import ../prose { listed }
 import ../results
 import ./institution_dialog { InstitutionDialog }
 
@@ -80,7 +80,7 @@ view Question(suggestion: Suggestion) {
 
 // One of the two spellings, with the words that the other lacks marked.
 view Candidate(name: Text, other: Text) {
-  live other_words = plain_words(other)
+  live other_words = other.words().list().map(word => "{word.trim_suffix(",")}")
 
   <div class="candidate">
     <span class="numeral">{results.number_of(name)}</span>
@@ -88,7 +88,7 @@ view Candidate(name: Text, other: Text) {
       <span>
         for at, word in name.words().list() key at {
           if at > 0 { " " }
-          if plain_words(word).all(part => @other_words.has(part)) {
+          if @other_words.has(word.trim_suffix(",")) {
             {word}
           } else {
             <mark>{word}</mark>

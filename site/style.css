@@ -46,6 +46,8 @@
 /* The preview's side of the page. */
 .desk { position: relative; display: grid; grid-template-columns: minmax(0, 46rem); place-content: start center; gap: 1.5rem; padding: clamp(0.75rem, 2vw, 2rem); background: var(--desk) }
 
+.memo { padding: 0.8rem 1rem; border-radius: 2px; background: light-dark(#fff6d9, #342b1b); box-shadow: 0 1px 3px #0002 }
+
 .paper {
   padding: clamp(1.25rem, 3vw, 3rem);
   border-radius: 2px;

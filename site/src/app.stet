@@ -8,6 +8,7 @@ import ./navigation
 import ./results
 import ./views/authors_step { AuthorsStep }
 import ./views/contributions_step { ContributionsStep }
+import ./views/findings_list { FindingsList }
 import ./views/funding_step { FundingStep }
 import ./views/institutions_step { InstitutionsStep }
 import ./views/manuscript_step { ManuscriptStep }
@@ -68,7 +69,11 @@ view CurrentStep() {
 }
 
 view Preview() {
+  live found = results.findings.filter(it => it.step == navigation.step)
+
   <aside class="desk" aria-label="Preview" tabindex="0" key={navigation.step}>
+    // These are kept away from the fields, which would otherwise jump about as she types.
+    if not @found.is_empty() { <div class="memo"><FindingsList findings={@found}/></div> }
     match navigation.step {
       :paper | :authors | :institutions => <Sheet name="Title page" blocks={results.title_blocks}/>
       :contributions => <Sheet name="Contribution statement" blocks={results.contribution_blocks}/>

@@ -1,5 +1,6 @@
 // Where she is in the form.
 import storage
+import ./checks/finding { Finding }
 import ./steps { Step }
 
 live saved_step = storage.slot("step", Step.authors, area: :session)
@@ -19,4 +20,13 @@ pub fn show_author(id: Int?) { @open_author = id }
 pub fn show_citation(offset: Int) {
   @shown_citation = offset
   Window.scroll_to("citation-{offset}")
+}
+
+pub fn go_to_finding(found: Finding) {
+  go_to(found.step)
+  if found.step == :authors and found.author is not none {
+    show_author(found.author)
+    Window.focus("given-names")
+    Window.scroll_into_view("author-editor")
+  }
 }

@@ -1,5 +1,6 @@
 // What's worked out from the form. Each value reads only the part that it needs, so that typing a
 // name doesn't read the manuscript again.
+import ./checks/entries
 import ./documents/statements { compose_contributions, compose_funding }
 import ./documents/title_page { compose_title_page }
 import ./form
@@ -31,6 +32,12 @@ pub live funding_blocks = compose_funding(@authors, @funders, @is_unfunded)
 pub live read_text = read_manuscript(@manuscript_text)
 pub live legends = read_captions(@captions_text)
 pub live figure_reports = report_figures(@read_text, @legends, @declared_figures)
+
+pub live findings = entries.check_paper(@paper)
+  + entries.check_authors(@authors)
+  + entries.check_institutions(@suggestions)
+  + entries.check_contributions(@authors)
+  + entries.check_funders(@funders, @is_unfunded)
 
 pub fn label_of(id: Int) -> Text {
   if @authors.find_where(author => author.id == id) is some(at) { @author_labels[at] } else { "" }

@@ -1,13 +1,12 @@
 // The details of one author.
 import icons { Icon }
-import text_search
-import widgets/combobox
 import widgets/toasts
 import ../form
 import ../navigation
 import ../people/authors { Author }
 import ../people/contacts { email_problem, orcid_problem }
 import ../results
+import ./institution_picker { InstitutionPicker }
 import ./text_field { TextField }
 
 fn change(id: Int, make_change: fn(edit Author), field: Str = "") {
@@ -108,33 +107,4 @@ view Affiliations(author: Author) {
       </li>
     }
   </ul>
-}
-
-// Offers the institutions that other authors have, so that fewer duplicates are made.
-view InstitutionPicker(author: Author) {
-  var typed = ""
-  live offered = results.institutions.filter(
-    name => not author.institutions.has(name) and text_search.contains(name, @typed.trim())
-  )
-
-  fn add(name: Text) {
-    form.change(it => it.affiliate(author.id, name))
-    @typed = ""
-  }
-
-  // Leaving the field adds what's in it, which would otherwise be lost when this author is closed.
-  <form on.submit={add(copy @typed)}>
-    <combobox.Combobox
-      aria-label="Add an institution"
-      placeholder="Department, institution, city, country"
-      text={@typed}
-      options={@offered}
-      on.input={@typed = value}
-      on.pick={add(value)}
-      on.blur={add(copy @typed)}
-    >
-      view row(name) { {name} }
-    </combobox.Combobox>
-    <button>"Add"</button>
-  </form>
 }

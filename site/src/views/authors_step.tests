@@ -83,3 +83,11 @@ test "a mistyped ORCID iD is pointed out until it's mended" {
   tab.type("ORCID iD", "0000-0002-1825-0097")
   expect not tab.is_visible("One of its digits is mistyped.")
 }
+
+test "the click that leaves a typed institution still reaches what's below it" {
+  tab = open_with(three_authors())
+  tab.click("Edit Bo Li")
+  tab.type("Add an institution", "Pune")
+  tab.click("Corresponding author")
+  expect byline(tab) == "Ana Ruiz1,2, Bo Li2,3,* and Abe Roy1,4"
+}

@@ -22,7 +22,10 @@ h1 { display: flex; align-items: center; gap: 0.55rem; margin: 0; font-size: 1.2
 
 nav { min-width: 0 }
 nav :global([role=tablist]) { margin: 0; border: 0; box-shadow: none }
-nav :global([role=tab]) { min-height: 3.4rem }
+nav :global([role=tab]) { position: relative; min-height: 3.4rem }
+.done { display: flex; color: var(--good) }
+.tally { min-width: 1.15rem; padding-inline: 0.25rem; border-radius: 1rem; background: var(--caution); color: var(--background); font-size: 0.72rem; font-weight: 700; line-height: 1.15rem }
+.tally.blocking { background: var(--bad) }
 .tools { display: flex; gap: 0.125rem }
 
 @media (width < 72rem) {

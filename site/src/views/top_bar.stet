@@ -1,7 +1,9 @@
 import icons { Icon }
 import widgets/tabs
+import ../checks/finding { count_problems }
 import ../form
 import ../navigation
+import ../results
 import ../steps { Step }
 import ./starting_over { FormMenu }
 
@@ -44,5 +46,13 @@ pub view TopBar() {
 }
 
 view StepLabel(step: Step) {
+  live found = results.findings.filter(it => it.step == step)
+
   <span class="step-name">{step.label}</span>
+  if not @found.is_empty() {
+    <span class="tally" class.blocking={count_problems(@found) > 0}>"{@found.size}"</span>
+    <span class="sr-only">" to look at"</span>
+  } else {
+    <span class="done" role="img" aria-label="done"><Icon name={icons.check}/></span>
+  }
 }

@@ -1,0 +1,3 @@
+form { display: flex }
+form :global(input) { flex: 1; min-width: 0 }
+button { margin-inline-start: 0.5rem }

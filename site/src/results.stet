@@ -1,5 +1,6 @@
 // What's worked out from the form. Each value reads only the part that it needs, so that typing a
 // name doesn't read the manuscript again.
+import ./checks/declared
 import ./checks/entries
 import ./documents/statements { compose_contributions, compose_funding }
 import ./documents/title_page { compose_title_page }
@@ -7,6 +8,7 @@ import ./form
 import ./manuscript/captions { read_captions }
 import ./manuscript/reading { read_manuscript }
 import ./manuscript/report { report_figures }
+import ./manuscript/wording { Wording, find_grant_numbers }
 import ./people/duplicates { suggest_merges }
 import ./people/labels { label_authors }
 import ./people/numbering { number_institutions }
@@ -32,12 +34,18 @@ pub live funding_blocks = compose_funding(@authors, @funders, @is_unfunded)
 pub live read_text = read_manuscript(@manuscript_text)
 pub live legends = read_captions(@captions_text)
 pub live figure_reports = report_figures(@read_text, @legends, @declared_figures)
+live words = Wording(@manuscript_text)
+live grants_in_text = find_grant_numbers(@read_text)
 
 pub live findings = entries.check_paper(@paper)
   + entries.check_authors(@authors)
   + entries.check_institutions(@suggestions)
   + entries.check_contributions(@authors)
   + entries.check_funders(@funders, @is_unfunded)
+  + declared.check_grants(@funders, @words, @grants_in_text)
+  + declared.check_text(@paper, @read_text, @words)
+  + declared.check_declarations(@paper)
+  + declared.check_figures(@figure_reports)
 
 pub fn label_of(id: Int) -> Text {
   if @authors.find_where(author => author.id == id) is some(at) { @author_labels[at] } else { "" }

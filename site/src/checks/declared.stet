@@ -1,0 +1,81 @@
+// Checks the manuscript against what was declared.
+import ../figures/ranges { Figure, name_figures }
+import ../manuscript/reading { Reading }
+import ../manuscript/report { Fault, FigureReport }
+import ../manuscript/wording { Wording }
+import ../prose { tidy }
+import ../submission { Funder, Paper }
+import ./finding { Finding, advice, problem }
+
+pub fn check_declarations(paper: Paper) -> List<Finding> {
+  var found = List<Finding>()
+  if paper.declared_figures() is none {
+    found.push(problem(:manuscript, "Declare how many main figures there are."))
+  }
+
+  if not paper.word_limit.is_blank() and paper.most_words() is none {
+    found.push(problem(:manuscript, "The word limit isn't a number."))
+  }
+
+  found
+}
+
+pub fn check_text(paper: Paper, text: Reading, words: Wording) -> List<Finding> {
+  if text.paragraphs.is_empty() {
+    return [problem(:manuscript, "The manuscript hasn't been pasted.")]
+  }
+
+  var found = List<Finding>()
+  if paper.most_words() is some(limit) and text.word_count > limit {
+    excess = (text.word_count - limit).with_noun("word", "words")
+    found.push(problem(:manuscript, "The main text is {excess} over the limit."))
+  }
+
+  if not paper.title.is_blank() and not words.has(paper.title) {
+    found.push(advice(:manuscript, "The title that you entered isn't in the manuscript."))
+  }
+
+  found
+}
+
+pub fn check_figures(reports: [FigureReport]) -> List<Finding> {
+  Fault.all.flat_map(fault => {
+    at_fault = reports.filter(it => it.has(fault))
+
+    // Figures that have jumped ahead of the same others share a sentence.
+    groups =
+      at_fault.chunks_by(it => if fault == :out_of_order { it.overtakes } else { List<Figure>() })
+    groups.map(group => problem(:manuscript, describe(fault, group)))
+  })
+}
+
+fn describe(fault: Fault, group: [FigureReport]) -> Text {
+  names = name_figures(group.map(it => it.figure))
+  (are, have) = if group.size == 1 { ("is", "has") } else { ("are", "have") }
+  match fault {
+    :missing => "{names} {are} missing from the captions."
+    :uncited => "{names} {are} never cited."
+    :out_of_order => "{names} {are} first mentioned before {name_figures(group[0].overtakes)}."
+    :repeated => "{names} {have} more than one caption."
+    :undeclared => "{names} {are} beyond the number that you declared."
+  }
+}
+
+// `in_text` has the grant numbers that were found in the manuscript.
+pub fn check_grants(funders: [Funder], words: Wording, in_text: [Text]) -> List<Finding> {
+  if words == Wording("") { return [] }
+
+  named = funders.filter(funder => not funder.name.is_blank()).map(funder => tidy(funder.name))
+  grants = funders.flat_map(funder => funder.grant_numbers())
+  unthanked = named.filter(name => not words.has(name))
+    + grants.filter(grant => not words.has(grant)).map(grant => "Grant {grant}")
+  undeclared = in_text.filter(number => not grants.any(grant => Wording(grant).has(number)))
+
+  unthanked.map(name => advice(:funding, "{name} isn't mentioned in the manuscript."))
+    + undeclared.map(
+      number => advice(
+        :funding,
+        "The manuscript has {number}, which looks like a grant that isn't declared.",
+      )
+    )
+}

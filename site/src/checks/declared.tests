@@ -1,0 +1,47 @@
+import ../manuscript/captions { read_captions }
+import ../manuscript/reading { read_manuscript }
+import ../manuscript/report { report_figures }
+import ../manuscript/wording { find_grant_numbers }
+
+fn messages(found: [Finding]) -> List<Text> { found.map(it => it.message) }
+
+test "faults in figures are put in words" {
+  text = read_manuscript("See Figs. 2–3, Fig. 5, Fig. 1, Fig. 4 and Figs. 7–999.")
+  legends =
+    read_captions("Fig. 1. A\nFig. 2. B\nFig. 2. B\nFig. 3. C\nFig. 4. D\nFig. 5. E\nFig. 6. F")
+  expect messages(check_figures(report_figures(text, legends, 5))) == [
+    "Figures 7–999 are missing from the captions.",
+    "Figure 6 is never cited.",
+    "Figures 2 and 3 are first mentioned before Figure 1.",
+    "Figure 5 is first mentioned before Figures 1 and 4.",
+    "Figure 2 has more than one caption.",
+    "Figure 6 is beyond the number that you declared.",
+  ]
+}
+
+test "the text may reach the word limit but not pass it, and should have the title" {
+  (text, words) = (read_manuscript("Kelp returns, at last"), Wording("Kelp returns, at last"))
+  expect check_text(Paper { title: "Kelp Returns", word_limit: "4" }, text, words).is_empty()
+  expect messages(check_text(Paper { title: "Kelp returned", word_limit: "3" }, text, words)) == [
+    "The main text is 1 word over the limit.",
+    "The title that you entered isn't in the manuscript.",
+  ]
+}
+
+test "grants are compared in both directions" {
+  text = "We used kit 55512.\nFunding\nKelp Trust (K 10001, K-10003) paid in 2019–2022 (doi.org/10.1234/5)."
+  funders = [
+    Funder { id: 1, name: "Kelp Trust", grants: "K-10001, K-10002" },
+    Funder { id: 2, name: "Otter Fund" },
+  ]
+  expect messages(check_grants(funders, Wording(text), find_grant_numbers(read_manuscript(text))))
+    == [
+      "Otter Fund isn't mentioned in the manuscript.",
+      "Grant K-10002 isn't mentioned in the manuscript.",
+      "The manuscript has K-10003, which looks like a grant that isn't declared.",
+    ]
+  expect check_grants(funders, Wording(" "), []).is_empty()
+}
+
+expect check_declarations(Paper { figure_count: "0" }).is_empty()
+expect check_declarations(Paper { figure_count: "-1", word_limit: "lots" }).size == 2

@@ -62,3 +62,15 @@
   .app > main { flex: 1; min-height: 0 }
   .form-side, .desk { height: 100%; overflow-y: auto }
 }
+
+/* A printout has just the documents, each on a fresh sheet, whichever step is open. */
+.printout { display: none }
+
+@page { margin: 2cm }
+
+@media print {
+  .app > :not(.printout) { display: none !important }
+  .printout { display: block }
+  .paper { padding: 0; background: none; box-shadow: none }
+  .paper + .paper { break-before: page }
+}

@@ -1,4 +1,5 @@
 // The frame of the page: the form on one side, and what it produces on the other.
+import icons { Icon }
 import extra/panes { Pane, Panes }
 import widgets/dialog
 import widgets/tabs
@@ -6,9 +7,11 @@ import widgets/toasts
 import widgets/tooltips
 import ./navigation
 import ./results
+import ./steps { Step }
 import ./views/authors_step { AuthorsStep }
 import ./views/contributions_step { ContributionsStep }
 import ./views/findings_list { FindingsList }
+import ./views/finish_step { AllSheets, FinishStep }
 import ./views/funding_step { FundingStep }
 import ./views/institutions_step { InstitutionsStep }
 import ./views/manuscript_step { ManuscriptStep }
@@ -46,6 +49,7 @@ view Page() {
         <Preview/>
       }
     </main>
+    <div class="printout"><AllSheets/></div>
     <dialog.ConfirmDialog/>
     <toasts.ToastList/>
     <tooltips.Tooltips/>
@@ -63,6 +67,14 @@ view CurrentStep() {
         :contributions => <ContributionsStep/>
         :funding => <FundingStep/>
         :manuscript => <ManuscriptStep/>
+        :finish => <FinishStep/>
+      }
+      if Step.all.get(Int(navigation.step) + 1) is some(next) {
+        <footer class="row">
+          <button class="end" on.click={navigation.go_to(next)}>
+            "Next: {next.label}"<Icon name={icons.arrow_right}/>
+          </button>
+        </footer>
       }
     </tabs.Panel>
   </div>
@@ -79,6 +91,7 @@ view Preview() {
       :contributions => <Sheet name="Contribution statement" blocks={results.contribution_blocks}/>
       :funding => <Sheet name="Funding statement" blocks={results.funding_blocks}/>
       :manuscript => <MarkedText/>
+      :finish => <AllSheets/>
     }
   </aside>
 }

@@ -2,6 +2,7 @@
 // name doesn't read the manuscript again.
 import ./checks/declared
 import ./checks/entries
+import ./documents/record { Outcome, compose_record }
 import ./documents/statements { compose_contributions, compose_funding }
 import ./documents/title_page { compose_title_page }
 import ./form
@@ -27,7 +28,7 @@ pub live numbered = number_institutions(@authors)
 pub live institutions = @numbered.institutions
 pub live suggestions = suggest_merges(@institutions, @kept_apart)
 pub live author_labels = label_authors(@authors)
-pub live title_blocks = compose_title_page(@paper, @authors)
+pub live title_blocks = compose_title_page(@paper, @authors) + @funding_blocks
 pub live contribution_blocks = compose_contributions(@authors, @grouping)
 pub live funding_blocks = compose_funding(@authors, @funders, @is_unfunded)
 
@@ -46,6 +47,14 @@ pub live findings = entries.check_paper(@paper)
   + declared.check_text(@paper, @read_text, @words)
   + declared.check_declarations(@paper)
   + declared.check_figures(@figure_reports)
+
+pub live outcome = Outcome {
+  word_count: @read_text.word_count,
+  figures: @figure_reports,
+  findings: @findings,
+}
+
+pub live record_blocks = compose_record(form.current, @outcome)
 
 pub fn label_of(id: Int) -> Text {
   if @authors.find_where(author => author.id == id) is some(at) { @author_labels[at] } else { "" }

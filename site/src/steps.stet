@@ -8,6 +8,7 @@ pub table Step  | label: Str {
   contributions | "Contributions"
   funding       | "Funding"
   manuscript    | "Manuscript"
+  finish        | "Finish"
 }
 
 pub Step is Json

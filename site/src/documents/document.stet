@@ -14,6 +14,16 @@ pub fn labeled(label: Str, text: Str) -> Block {
   Block { style: :body, runs: [Run { text: "{label}: ", emphasis: :bold }, Run { text }] }
 }
 
+// Rows that have no text are left out.
+pub fn labeled_rows(rows: [(Str, Text)]) -> List<Block> {
+  rows.filter(row => not row.1.is_empty()).map(((label, text)) => labeled(label, text))
+}
+
+// A heading with nothing under it is left out.
+pub fn under_heading(heading: Str, blocks: [Block]) -> List<Block> {
+  if blocks.is_empty() { [] } else { [plain(:heading, heading)] + blocks }
+}
+
 // A line that begins with a raised number or sign.
 pub fn footnote(style: Style, mark: Str, text: Str) -> Block {
   Block { style, runs: [Run { text: mark, emphasis: :raised }, Run { text: " {text}" }] }

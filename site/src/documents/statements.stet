@@ -3,7 +3,7 @@ import ../people/authors { Author, Role }
 import ../people/labels { label_authors }
 import ../prose { listed, sentence, tidy }
 import ../submission { Funder, Grouping }
-import ./document { Block, labeled, plain }
+import ./document { Block, labeled, plain, under_heading }
 
 pub fn compose_contributions(authors: [Author], grouping: Grouping) -> List<Block> {
   lines = match grouping {
@@ -69,8 +69,4 @@ fn labels_where(authors: [Author], labels: [Text], is_wanted: fn(Author) -> Bool
   }
 
   wanted
-}
-
-fn under_heading(heading: Str, blocks: [Block]) -> List<Block> {
-  if blocks.is_empty() { [] } else { [plain(:heading, heading)] + blocks }
 }

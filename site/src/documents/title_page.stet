@@ -3,7 +3,7 @@ import ../people/authors { Author }
 import ../people/numbering { number_institutions }
 import ../prose { tidy }
 import ../submission { Paper }
-import ./document { Block, Run, footnote, labeled, plain }
+import ./document { Block, Run, footnote, labeled_rows, plain }
 
 pub fn compose_title_page(paper: Paper, authors: [Author]) -> List<Block> {
   numbering = number_institutions(authors)
@@ -58,10 +58,9 @@ fn contact(author: Author) -> Text {
 }
 
 fn details(paper: Paper) -> List<Block> {
-  rows = [
+  labeled_rows([
     ("Running title", tidy(paper.running_title)),
     ("Keywords", tidy(paper.keywords)),
     ("Competing interests", tidy(paper.competing_interests)),
-  ]
-  rows.filter(row => not row.1.is_empty()).map(((label, text)) => labeled(label, text))
+  ])
 }

@@ -1,0 +1,88 @@
+// What's still open, and the documents to take away.
+import icons { Icon }
+import widgets/toasts
+import ../checks/finding { count_problems }
+import ../documents/document { Block, to_text }
+import ../documents/word { word_type, write_word_file }
+import ../results
+import ./findings_list { FindingsList }
+import ./sheet { Sheet }
+
+table Output             | title: Str               | about: Str {
+  title_page             | "Title page"             | "Authors, institutions and funding"
+  contribution_statement | "Contribution statement" | "Who did what, in CRediT's terms"
+  submission_record      | "Submission record"      | "What was declared and checked"
+}
+
+fn blocks_of(output: Output) -> List<Block> {
+  match output {
+    :title_page => results.title_blocks
+    :contribution_statement => results.contribution_blocks
+    :submission_record => results.record_blocks
+  }
+}
+
+fn download(output: Output) {
+  name = "{output.name.replace("_", "-")}.docx"
+  Files.download(Files.from_bytes(name, word_type, write_word_file(blocks_of(output))))
+}
+
+action copy_text(output: Output) {
+  restart if running
+
+  if await Clipboard.write(to_text(blocks_of(output))) {
+    toasts.show("{output.title} copied.", kind: :success)
+  } else {
+    toasts.show("This browser wouldn't copy it. Try the Word file.", kind: :error)
+  }
+}
+
+pub view FinishStep() {
+  live is_ready = count_problems(results.findings) == 0
+
+  <header>
+    <hgroup>
+      <h2>"Finish"</h2><p>"Take these to your journal. This page sends nothing itself."</p>
+    </hgroup>
+    <button on.click={Window.print()}><Icon name={icons.printer}/>"Print all"</button>
+  </header>
+  <section class="card stack standing" class.ready={@is_ready}>
+    <h3>
+      <Icon name={if @is_ready { icons.badge_check } else { icons.file_pen_line }}/>
+      {results.outcome.status()}
+    </h3>
+    if results.findings.is_empty() {
+      <p class="muted">"The form is complete, and no check found anything to mend."</p>
+    } else {
+      <FindingsList findings={results.findings}/>
+    }
+  </section>
+  <ul class="list">
+    for output in Output.all { <OutputRow output={output}/> }
+  </ul>
+}
+
+view OutputRow(output: Output) {
+  live is_empty = blocks_of(output).is_empty()
+
+  <li>
+    <div><b>{output.title}</b><small>{output.about}</small></div>
+    <button
+      class="ghost"
+      aria-label="Copy {output.title}"
+      disabled={@is_empty}
+      on.click={copy_text(output)}
+    >
+      <Icon name={icons.clipboard}/>"Copy"
+    </button>
+    <button aria-label="{output.title} for Word" disabled={@is_empty} on.click={download(output)}>
+      <Icon name={icons.download}/>"Word"
+    </button>
+  </li>
+}
+
+pub view AllSheets() {
+  for output in Output.all if not blocks_of(output).is_empty() {
+    <Sheet name={output.title} blocks={blocks_of(output)}/>
+  }
+}

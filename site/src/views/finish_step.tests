@@ -1,0 +1,121 @@
+import test_tabs { BrowserTab, browser_only, css, open_tab }
+import ../helpers { go_to, open_with, three_authors }
+import ../submission { Funder, Paper, Submission }
+
+with test_tabs
+
+fn status(tab: BrowserTab) -> Text { tab.texts(css(".standing h3")).join("") }
+
+test "the example's mistakes are all found, and mending them makes it ready" {
+  set_time_limit(2m)
+  browser_only()
+  tab = open_tab("/")
+  go_to(tab, "Finish")
+  expect status(tab) == "Draft, with 7 problems to mend"
+  stray_grant = "The manuscript has RVP-77120, which looks like a grant that isn't declared."
+  expect tab.texts(css(".findings li")) == [
+    "“Dept. of Ecology, Univ. of Northmere, Tromso, Norway” may be a duplicate.",
+    "“Lakeshore Insitute of Entomology, Kunming, China” may be a duplicate.",
+    "“University of Alder, USA” may be a duplicate.",
+    "Yuki Tanaka has no role.",
+    stray_grant,
+    "Figure S3 is missing from the captions.",
+    "Figure 6 is never cited.",
+    "Figure 5 is first mentioned before Figures 2–4.",
+  ]
+
+  tab.click("“University of Alder, USA” may be a duplicate.")
+  tab.click("Merge as Lakeshore Institute of Entomology, Kunming, China")
+  tab.click("Merge as Department of Ecology, University of Northmere, Tromsø, Norway")
+  tab.click("No, keep both")
+  go_to(tab, "Contributions")
+  tab.click("Software by Yuki Tanaka (Y.T.)")
+  go_to(tab, "Manuscript")
+  tab.type(
+    "Manuscript text",
+    tab.value("Manuscript text").replace(" (Fig. 5)", "").replace("Fig. 5a–c", "Figs. 5–6"),
+  )
+  tab.type("Figure captions", tab.value("Figure captions") + "Figure S3. Visits by cloud cover.")
+  go_to(tab, "Finish")
+  expect status(tab) == "Ready to submit" and tab.texts(css(".findings li")) == [stray_grant]
+}
+
+test "a blank form says what it needs" {
+  tab = open_with(Submission {})
+  go_to(tab, "Finish")
+  expect tab.texts(css(".findings .problem")) == [
+    "The paper has no title.",
+    "The paper has no authors.",
+    "Add a funder, or say that there was none.",
+    "The manuscript hasn't been pasted.",
+    "Declare how many main figures there are.",
+  ]
+  expect tab.is_disabled("Copy Contribution statement")
+}
+
+fn open_small_paper() -> BrowserTab {
+  var saved = Submission {
+    ..three_authors(),
+    paper: Paper {
+      title: "Kelp",
+      journal: "Tides",
+      competing_interests: "None.",
+      figure_count: "2",
+    },
+    funders: [Funder { id: 1, name: "Sea Fund", grants: "K1", recipients: [3] }],
+    manuscript: "Kelp grew (Fig. 1) and grew (Fig. 1).\nFunding\nSea Fund, K1.",
+    captions: "Fig. 1. A\nFig. 2. B",
+  }
+
+  for edit author in saved.authors { author.roles = [:original_draft] }
+
+  saved.change_author(
+    2,
+    it => (it.is_corresponding, it.email, it.orcid) = (true, "bo@example.org", "0000000218250097"),
+  )
+  tab = open_with(saved)
+  go_to(tab, "Finish")
+  tab
+}
+
+test "the record says what was declared and what's still open" {
+  tab = open_small_paper()
+  tab.click("Copy Submission record")
+  expect (tab.copied() else "").lines().filter(line => not line.is_empty()) == [
+    "Submission record",
+    "Status: Draft, with 1 problem to mend",
+    "Title: Kelp",
+    "Journal: Tides",
+    "Main text: 8 words",
+    "Main figures declared: 2",
+    "Authors",
+    "1. Ana Ruiz: A. Ruiz · Lima · Oslo",
+    "2. Bo Li: B.L. · corresponding · bo@example.org · ORCID 0000-0002-1825-0097 · Oslo",
+    "3. Abe Roy: A. Roy · Accra · Lima",
+    "Funders",
+    "Sea Fund: K1",
+    "Figures",
+    "Figure 1: 2 citations, in order",
+    "Figure 2: 0 citations, uncited",
+    "Still open",
+    "Figure 2 is never cited.",
+  ]
+}
+
+test "each button gives its own document" {
+  tab = open_small_paper()
+  tab.click("Copy Contribution statement")
+  expect tab.copied() == "Author contributions\n\nWriting – original draft: A. Ruiz, B.L., A. Roy."
+  tab.click("Title page for Word")
+  file = tab.downloads()[0]
+  expect file.name == "title-page.docx"
+  expect file.body.contains("This work was funded by Sea Fund (grant K1 to A. Roy).")
+}
+
+test "a printout has the three documents and none of the form" {
+  tab = open_small_paper()
+  expect tab.is_visible("Print all") and not tab.is_visible(css(".printout"))
+  tab.set_printing(true)
+  expect not tab.is_visible("Print all") and tab.is_visible(css(".printout"))
+  expect tab.count(css(".printout .paper")) == 3
+}

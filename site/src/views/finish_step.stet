@@ -1,12 +1,16 @@
 // What's still open, and the documents to take away.
 import icons { Icon }
+import uploads
 import widgets/toasts
 import ../checks/finding { count_problems }
 import ../documents/document { Block, to_text }
+import ../documents/record_file { write_record_file }
 import ../documents/word { word_type, write_word_file }
+import ../form
 import ../results
 import ./findings_list { FindingsList }
 import ./sheet { Sheet }
+import ./starting_over
 
 table Output             | title: Str               | about: Str {
   title_page             | "Title page"             | "Authors, institutions and funding"
@@ -25,6 +29,11 @@ fn blocks_of(output: Output) -> List<Block> {
 fn download(output: Output) {
   name = "{output.name.replace("_", "-")}.docx"
   Files.download(Files.from_bytes(name, word_type, write_word_file(blocks_of(output))))
+}
+
+fn save_record() {
+  text = write_record_file(form.current, results.outcome, Clock.now())
+  Files.download(Files.from_bytes("submission-record.json", "application/json", text))
 }
 
 action copy_text(output: Output) {
@@ -60,6 +69,28 @@ pub view FinishStep() {
   <ul class="list">
     for output in Output.all { <OutputRow output={output}/> }
   </ul>
+  <RecordFileCard/>
+}
+
+view RecordFileCard() {
+  <uploads.DropZone class="record-file card stack" on.files={starting_over.open_record(value)}>
+    <h3>"Keep it, or hand it on"</h3>
+    <p class="muted">
+      "The form is saved only in this browser. A record file has all of it, with the manuscript, as JSON that you or a coauthor can open here."
+    </p>
+    <div class="row">
+      <button class="primary" on.click={save_record()}>
+        <Icon name={icons.download}/>"Save record"
+      </button>
+      <uploads.FileButton
+        accept=".json"
+        multiple={false}
+        on.files={starting_over.open_record(value)}
+      >
+        <Icon name={icons.folder_open}/>"Open a record"
+      </uploads.FileButton>
+    </div>
+  </uploads.DropZone>
 }
 
 view OutputRow(output: Output) {

@@ -1,4 +1,4 @@
-import test_tabs { BrowserTab, browser_only, css, open_tab }
+import test_tabs { BrowserTab, css, open_tab }
 import ../helpers { go_to, open_with, three_authors }
 import ../submission { Funder, Paper, Submission }
 
@@ -8,8 +8,10 @@ fn status(tab: BrowserTab) -> Text { tab.texts(css(".standing h3")).join("") }
 
 test "the example's mistakes are all found, and mending them makes it ready" {
   set_time_limit(2m)
-  browser_only()
   tab = open_tab("/")
+
+  // Asking about layout also moves this test to Chromium, where a page this full is much quicker.
+  expect not tab.overflows_horizontally(css("html"))
   go_to(tab, "Finish")
   expect status(tab) == "Draft, with 7 problems to mend"
   stray_grant = "The manuscript has RVP-77120, which looks like a grant that isn't declared."

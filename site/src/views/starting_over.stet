@@ -2,6 +2,8 @@
 import icons { Icon }
 import widgets/dialog
 import widgets/menus
+import widgets/toasts
+import ../documents/record_file { read_record_file }
 import ../example/example
 import ../form
 import ../navigation
@@ -27,6 +29,17 @@ action replace_form(next: Submission, step: Step) {
   form.change(it => it = next)
   navigation.show_author(none)
   navigation.go_to(step)
+}
+
+pub action open_record(files: List<File>) {
+  restart if running
+
+  file = files.first() else return
+  if await Files.read_text(file) is some(text) and read_record_file(text) is some(opened) {
+    replace_form(opened, :finish)
+  } else {
+    toasts.show("That file isn't a record that this page saved.", kind: :error)
+  }
 }
 
 pub view FormMenu() {

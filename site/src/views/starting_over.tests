@@ -1,5 +1,5 @@
 import test_tabs { css, open_tab }
-import ../helpers { byline, open_with, three_authors }
+import ../helpers { byline, go_to, open_with, three_authors }
 
 with test_tabs
 
@@ -22,4 +22,19 @@ test "her own work is only replaced if she agrees, and Undo brings it back" {
 
   tab.click("Undo")
   expect tab.count(css(".author-name")) == 3
+}
+
+test "a saved record opens in another browser, and any other file changes nothing" {
+  tab = open_with(three_authors())
+  go_to(tab, "Finish")
+  tab.click("Save record")
+  other = open_tab("/", browser: "coauthor")
+  go_to(other, "Finish")
+  other.add_file("notes.json", "application/json", `{}`.bytes)
+  other.drop_files(css(".record-file"), ["notes.json"])
+  expect other.is_visible("That file isn't a record that this page saved.")
+    and other.is_disabled("Undo")
+  other.add_file("record.json", "application/json", tab.downloads()[0].body)
+  other.drop_files(css(".record-file"), ["record.json"])
+  expect byline(other) == "Ana Ruiz1,2, Bo Li2 and Abe Roy1,3"
 }

@@ -1,0 +1,64 @@
+// The submission record as JSON. It has the results for other programs to read, and the whole form,
+// so that it can be opened again here.
+import json { Json }
+import ../lists { without_repeats }
+import ../people/labels { label_authors }
+import ../people/numbering { number_institutions }
+import ../submission { Submission }
+import ./record { Outcome }
+
+const format_name = "front-matter/1"
+
+data ListedAuthor is Json { name: Text, label: Text, institution_numbers: List<Int> }
+data ListedFigure is Json { name: Text, citations: Int, faults: List<Text> }
+
+data RecordFile is Json {
+  format: Text,
+  saved_at: Moment,
+  status: Text,
+  still_open: List<Text>,
+  authors: List<ListedAuthor>,
+  institutions: List<Text>,
+  figures: List<ListedFigure>,
+  word_count: Int,
+  form: Submission,
+}
+
+// The results in a file aren't trusted, since they're worked out again from its form.
+data Reopened is Json { format: Text, form: Submission }
+
+pub fn write_record_file(form: Submission, outcome: Outcome, now: Moment) -> Text {
+  (numbered, short_names) = (number_institutions(form.authors), label_authors(form.authors))
+  file = RecordFile {
+    format: format_name,
+    saved_at: now,
+    status: outcome.status(),
+    still_open: outcome.findings.map(found => found.message),
+    authors: List.filled_by(form.authors.size, at => ListedAuthor {
+      name: form.authors[at].name(),
+      label: short_names[at],
+      institution_numbers: numbered.marks[at],
+    }),
+    institutions: numbered.institutions,
+    figures: outcome.figures.map(it => ListedFigure {
+      name: it.figure.name(),
+      citations: it.mentions.size,
+      faults: it.faults().map(fault => "{fault.name}"),
+    }),
+    word_count: outcome.word_count,
+    form,
+  }
+
+  json.pretty(json.encode(file))
+}
+
+// Returns none for any other file, including a record whose ids were made to clash by hand.
+pub fn read_record_file(text: Str) -> Submission? {
+  file = try json.try_decode<Reopened>(text)
+  id_lists = [
+    file.form.authors.map(author => author.id),
+    file.form.funders.map(funder => funder.id),
+  ]
+  if file.format != format_name or id_lists.any(ids => without_repeats(ids) != ids) { return none }
+  file.form
+}

@@ -34,7 +34,7 @@ task follow_width {
 }
 
 view Page() {
-  <div class="app">
+  <div class="app" id="top">
     <TopBar/>
     <ExampleNotice/>
     <main>

@@ -1,5 +1,5 @@
 import test_tabs { css, open_tab }
-import ./helpers { go_to, open_with }
+import ./helpers { go_to, open_with, three_authors }
 import ./submission { Submission }
 
 with test_tabs
@@ -44,4 +44,34 @@ test "Undo can't erase another tab's work" {
   other.type("Journal", "Tides")
   expect tab.value("Journal") == "Tides" and other.value("Title") == "Kelp"
   expect tab.is_disabled("Undo")
+}
+
+test "each step fits a phone, and Next starts the one after it at its top" {
+  set_time_limit(2m)
+  tab = open_tab("/")
+  tab.resize(390, 800)
+  tab.click("Edit Wei Zhang")
+  for step in ["Institutions", "Contributions", "Funding", "Manuscript", "Finish"] {
+    expect not tab.overflows_horizontally(css("html"))
+    tab.click("Next: {step}")
+    expect tab.texts(css(".step h2")) == [step] and tab.bounding_box(css(".step h2")).y > 0.0
+  }
+
+  expect not tab.overflows_horizontally(css("html"))
+}
+
+test "the form goes on working when the browser can't save it" {
+  tab = open_with(Submission {})
+  go_to(tab, "Paper")
+  tab.set_storage_full(true)
+  tab.type("Title", "Kelp")
+  tab.type("Journal", "Tides")
+  expect tab.texts(css(".desk .paper > *")) == ["For submission to Tides", "Kelp"]
+}
+
+test "clicking and typing at random never breaks the page" {
+  set_time_limit(2m)
+  tab = open_with(three_authors())
+  go_to(tab, each("Authors", "Institutions", "Funding", "Manuscript"))
+  tab.run_random_steps(40)
 }

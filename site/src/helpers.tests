@@ -26,3 +26,9 @@ pub fn go_to(tab: BrowserTab, step: Str) { tab.click(css(".step-name", text: ste
 pub fn byline(tab: BrowserTab) -> Text { tab.texts(css(".desk .block-byline")).join("") }
 
 pub fn affiliations(tab: BrowserTab) -> List<Text> { tab.texts(css(".desk .block-affiliation")) }
+
+// Replaces a field's text at once, where `type` would go a key at a time.
+pub fn paste_over(tab: BrowserTab, field: Str, text: Str) {
+  tab.type(field, "")
+  tab.paste(field, text)
+}

@@ -13,7 +13,10 @@ pub var open_author: Int? = none
 // This is the offset of the citation that she last asked to see.
 pub var shown_citation: Int? = none
 
-pub fn go_to(next: Step) { @saved_step.set(next) }
+pub fn go_to(next: Step) {
+  @saved_step.set(next)
+  Window.scroll_to("top")
+}
 
 pub fn show_author(id: Int?) { @open_author = id }
 

@@ -41,9 +41,12 @@ pub view ContributionsStep() {
 }
 
 view RoleGrid() {
-  live columns = [data_table.column("name", "Author", sortable: false)] + Role.all.map(
-    role => data_table.column(role.name, role.label, sortable: false, has_data: false)
-  )
+  live columns = [
+    data_table.column("name", results.authors.size.with_noun("author", "authors"), sortable: false),
+  ]
+    + Role.all.map(
+      role => data_table.column(role.name, role.label, sortable: false, has_data: false)
+    )
   live grid = data_table.table(@contributors, row => "{row.id}", @columns, is_paged: false)
 
   <data_table.Table table={@grid} label="Roles" cards={false} class="role-grid pin-first">

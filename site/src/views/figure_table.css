@@ -17,6 +17,13 @@
 .dot:hover::before { scale: 1.3 }
 .dot.blamed { color: var(--bad) }
 
+@container (width < 36rem) {
+  .about small { display: none }
+  .about { display: block }
+  .track { min-width: 6rem }
+  .figures :global(th) { white-space: normal }
+}
+
 @media (min-width: 40rem) {
   .figures :global(td:nth-child(2)) { width: 48% }
 }

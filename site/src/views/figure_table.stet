@@ -14,12 +14,12 @@ pub view FigureTable() {
   live rows = List.filled_by(@reports.size, at => Row { at, name: @reports[at].figure.name() })
   live columns = [
     data_table.column("name", "Figure", sortable: false),
-    data_table.column("track", "Citations, from start to end", sortable: false, has_data: false),
+    data_table.column("track", "Where it's cited", sortable: false, has_data: false),
     data_table.column("verdict", "Check", sortable: false, has_data: false),
   ]
   live figures = data_table.table(@rows, row => row.name, @columns)
 
-  <data_table.Table table={@figures} label="Figures" class="figures">
+  <data_table.Table table={@figures} label="Figures" cards={false} class="figures">
     view cell(row, field) {
       figure = @reports.get(row.at) else return
       match field {
@@ -33,7 +33,7 @@ pub view FigureTable() {
   </data_table.Table>
   if @rows.size > 25 { <data_table.Footer table={@figures}/> }
   <small class="muted">
-    "The large dots are first mentions, and should step down to the right. Press any dot to see its sentence."
+    "Each line runs from the text's start to its end. The large dots are first mentions, and should step down to the right. Press any dot to see its sentence."
   </small>
 }
 

@@ -9,7 +9,7 @@ pub view FindingsList(findings: [Finding]) {
       <li class={found.weight.name}>
         match found.weight {
           :problem => <span role="img" aria-label="Problem"><Icon name={icons.circle_alert}/></span>
-          :advice => <span role="img" aria-label="Advice"><Icon name={icons.info}/></span>
+          :advice => <span role="img" aria-label="Advice"><Icon name={icons.lightbulb}/></span>
         }
         if found.step != navigation.step or (found.step == :authors and found.author is not none) {
           <button class="plain" on.click={navigation.go_to_finding(found)}>{found.message}</button>

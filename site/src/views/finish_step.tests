@@ -1,5 +1,5 @@
 import test_tabs { BrowserTab, css, open_tab }
-import ../helpers { go_to, open_with, three_authors }
+import ../helpers { go_to, open_with, paste_over, three_authors }
 import ../submission { Funder, Paper, Submission }
 
 with test_tabs
@@ -9,11 +9,10 @@ fn status(tab: BrowserTab) -> Text { tab.texts(css(".standing h3")).join("") }
 test "the example's mistakes are all found, and mending them makes it ready" {
   set_time_limit(2m)
   tab = open_tab("/")
+  tick = css("[aria-selected=true] .done")
 
-  // Asking about layout also moves this test to Chromium, where a page this full is much quicker.
-  expect not tab.overflows_horizontally(css("html"))
   go_to(tab, "Finish")
-  expect status(tab) == "Draft, with 7 problems to mend"
+  expect status(tab) == "Draft, with 7 problems to mend" and not tab.is_visible(tick)
   stray_grant = "The manuscript has RVP-77120, which looks like a grant that isn't declared."
   expect tab.texts(css(".findings li")) == [
     "“Dept. of Ecology, Univ. of Northmere, Tromso, Norway” may be a duplicate.",
@@ -33,13 +32,19 @@ test "the example's mistakes are all found, and mending them makes it ready" {
   go_to(tab, "Contributions")
   tab.click("Software by Yuki Tanaka (Y.T.)")
   go_to(tab, "Manuscript")
-  tab.type(
+  paste_over(
+    tab,
     "Manuscript text",
     tab.value("Manuscript text").replace(" (Fig. 5)", "").replace("Fig. 5a–c", "Figs. 5–6"),
   )
-  tab.type("Figure captions", tab.value("Figure captions") + "Figure S3. Visits by cloud cover.")
+  paste_over(
+    tab,
+    "Figure captions",
+    tab.value("Figure captions") + "Figure S3. Visits by cloud cover.",
+  )
   go_to(tab, "Finish")
   expect status(tab) == "Ready to submit" and tab.texts(css(".findings li")) == [stray_grant]
+  expect tab.is_visible(tick)
 }
 
 test "a blank form says what it needs" {

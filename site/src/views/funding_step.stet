@@ -13,7 +13,12 @@ fn add_funder() {
 }
 
 fn option_for(author: Author) -> combobox.Option {
-  combobox.Option { value: "{author.id}", label: "{author.name()} · {results.label_of(author.id)}" }
+  // A namesake's label is their name and a number, which tells them apart here too.
+  label = results.label_of(author.id)
+  combobox.Option {
+    value: "{author.id}",
+    label: if label.starts_with(author.name()) { label } else { author.name() },
+  }
 }
 
 pub view FundingStep() {

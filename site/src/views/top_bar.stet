@@ -45,6 +45,16 @@ pub view TopBar() {
   </header>
 }
 
+// Some steps have no findings only because they're waiting on others.
+fn can_be_done(step: Step) -> Bool {
+  match step {
+    :institutions => not results.institutions.is_empty()
+    :contributions => not results.authors.is_empty()
+    :finish => count_problems(results.findings) == 0
+    else => true
+  }
+}
+
 view StepLabel(step: Step) {
   live found = results.findings.filter(it => it.step == step)
 
@@ -52,7 +62,7 @@ view StepLabel(step: Step) {
   if not @found.is_empty() {
     <span class="tally" class.blocking={count_problems(@found) > 0}>"{@found.size}"</span>
     <span class="sr-only">" to look at"</span>
-  } else {
+  } else if can_be_done(step) {
     <span class="done" role="img" aria-label="done"><Icon name={icons.check}/></span>
   }
 }

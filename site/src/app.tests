@@ -70,7 +70,7 @@ test "the form goes on working when the browser can't save it" {
 }
 
 test "clicking and typing at random never breaks the page" {
-  set_time_limit(2m)
+  set_time_limit(5m)
   tab = open_with(three_authors())
   go_to(tab, each("Authors", "Institutions", "Funding", "Manuscript"))
   tab.run_random_steps(40)

@@ -7,10 +7,14 @@ import ./tokens { Tokens }
 // `start` and `end` are offsets in the paragraph, in bytes.
 pub data Citation { start: Int, end: Int, ranges: List<FigureRange> }
 
-// What joins an item to the one before it.
-type Link = comma | serial_comma | conjunction | tight_dash | loose_range
+// What joins an item to the one before it. A loose range has "to" or a spaced dash, which also have
+// other uses.
+type Link = comma | serial_comma | conjunction | firm_range | loose_range
 
 data Step { link: Link, item: Item, has_own_opening: Bool }
+
+// A number that counts something is followed by a noun or a unit, and not by one of these.
+const small_words = ["are", "were", "for", "in", "at", "with", "above", "below", "which", "where"]
 
 const verbs = [
   "show", "illustrate", "depict", "present", "display", "compare", "summarize", "summarise", "plot",
@@ -45,7 +49,7 @@ fn read_citation(tokens: Tokens, start: Int) -> (List<FigureRange>, Int)? {
   var ranges: List<FigureRange> = [between(previous.figure, previous.figure)]
   for step in read_steps(tokens, opening, previous) {
     if step.has_own_opening and is_comparison(tokens, start, previous) { break }
-    from = if step.link is :tight_dash | :loose_range { previous.figure } else { step.item.figure }
+    from = if step.link is :firm_range | :loose_range { previous.figure } else { step.item.figure }
     ranges.push(between(from, step.item.figure))
     previous = step.item
   }
@@ -61,9 +65,10 @@ fn read_steps(tokens: Tokens, opening: Opening, first: Item) -> List<Step> {
     is_sure = step.has_own_opening
       or step.item.has_prefix
       or (first.has_panels and step.item.has_panels)
-      or (follows_a_figure and step.link == :tight_dash)
+      or ((follows_a_figure or opening.is_plural) and step.link == :firm_range)
       or (opening.is_plural and is_promised(step.link, steps.last()?.link))
       or ends_a_phrase(tokens, step.item.end)
+      or (step.link != :comma and small_words.has(tokens.text(step.item.end)))
     steps.push(step)
     if is_sure { sure_count = steps.size }
     if step.link is :conjunction | :serial_comma and tokens.text(step.item.end) == "," { break }
@@ -73,13 +78,12 @@ fn read_steps(tokens: Tokens, opening: Opening, first: Item) -> List<Step> {
   steps
 }
 
-// A plural promises a second figure, and a list promises a last one after its "and".
+// A plural promises a second figure, and once a list is under way it's taken to go on.
 table is_promised(link: Link, link_before: Link?) -> Bool {
-  _             | none               => true
-  :conjunction  | _                  => true
-  :serial_comma | some(:comma)       => true
-  :loose_range  | some(:conjunction) => true
-  _             | _                  => false
+  _            | none or some(:comma) => true
+  :conjunction | _                    => true
+  :loose_range | some(:conjunction)   => true
+  _            | _                    => false
 }
 
 // A range can be written backward. One whose ends are in different series is just its last figure.
@@ -117,11 +121,12 @@ fn read_link(tokens: Tokens, at: Int) -> (Link, Int)? {
   if is_dash(tokens.text(at)) {
     end = if tokens.text(at + 1) == "-" { at + 2 } else { at + 1 }
     is_tight = tokens.is_attached(at) and tokens.is_attached(end) and tokens.text(at) != "—"
-    return (if is_tight { :tight_dash } else { :loose_range }, end)
+    return (if is_tight { :firm_range } else { :loose_range }, end)
   }
 
   match (tokens.text(at), tokens.text(at + 1)) {
-    ("to" | "through" | "thru", _) => (:loose_range, at + 1)
+    ("through" | "thru", _) => (:firm_range, at + 1)
+    ("to", _) => (:loose_range, at + 1)
     (",", "and" | "&" | "or") => (:serial_comma, at + 2)
     ("and" | "&" | "or", _) => (:conjunction, at + 1)
     (",", _) => (:comma, at + 1)

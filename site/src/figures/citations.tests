@@ -124,3 +124,18 @@ test "citations never overlap, whatever the text" (picks: List<u8>) {
     end = citation.end
   }
 }
+
+test "a range counts in full when the sentence goes on after it" {
+  expect cited(
+    each("Figs. 1, 2, 4–6 are maps", "Figs. 1–2, 4–6 have maps", "Figures 1, 2, 4 to 6 have maps")
+  ) == "Figures 1, 2 and 4–6"
+  expect cited(
+    each(
+      "See Figure 2 to 4 for maps",
+      "Figure 2 through 4 contain maps",
+      "Fig. 2 – 4 are maps",
+      "Figs. 2, 3, 4 have maps",
+    )
+  ) == "Figures 2–4"
+  expect cited("In Fig. 2, 3 in 10 died") == "Figure 2"
+}

@@ -1,5 +1,6 @@
 // Reads figure captions, each of which begins a paragraph with its figure's name.
 import unicode
+import ../figures/citations { find_citations }
 import ../figures/ranges { Figure }
 import ../figures/references { is_dash, read_item, read_opening }
 import ../figures/tokens { Tokens }
@@ -28,7 +29,7 @@ pub fn read_caption(paragraph: Str) -> Caption? {
   tokens = Tokens(line.first_chars(60))
   opening = try read_opening(tokens, 0)
   item = try read_item(tokens, opening.end, opening.series)
-  if opening.is_plural { return none }
+  if opening.is_plural or opens_with_several(line.first_chars(60)) { return none }
 
   after_number = if item.has_prefix { opening.end + 2 } else { opening.end + 1 }
   rest = line[tokens.all[after_number - 1].end..]
@@ -39,6 +40,10 @@ pub fn read_caption(paragraph: Str) -> Caption? {
   }
 
   none
+}
+
+fn opens_with_several(line: Str) -> Bool {
+  find_citations(line).any(citation => citation.start == 0 and citation.ranges.size > 1)
 }
 
 fn is_separator(mark: Str) -> Bool { mark is "." | ":" | "|" | "*" or is_dash(mark) }

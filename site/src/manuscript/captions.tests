@@ -34,3 +34,11 @@ test "a sentence isn't a caption" {
     )
   ) is none
 }
+
+test "a paragraph that opens with a range isn't a caption" {
+  expect read_caption(each("Figure 2-4 show it.", "Fig. 2–Fig. 4 show it.", "Fig. 2,3 show it."))
+    is none
+  expect shown("Figure 2 - 3D models") == ["Figure 2=3D models"]
+}
+
+expect shown("fig 1: sites\nfig 2: maps") == ["Figure 1=sites", "Figure 2=maps"]

@@ -40,7 +40,7 @@ fn runs_on(line: Str, next: Str) -> Bool {
     or line.ends_with("Extended Data")
     or line.ends_with(",")
     or ends_in_dash(line)
-    or (unicode.is_lower(first) and not line.ends_with("."))
+    or (unicode.is_lower(first) and not line.ends_with(".") and not next.starts_with("fig"))
 }
 
 fn ends_in_dash(line: Str) -> Bool { line.ends_with("-") or line.ends_with("–") }

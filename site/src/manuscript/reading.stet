@@ -1,6 +1,7 @@
 // Reads a pasted manuscript into paragraphs, with the citations in each.
 import unicode
 import ../figures/citations { Citation, find_citations }
+import ../prose { plain_words }
 import ./captions { read_caption }
 import ./paragraphs { Part, part_headed, split_paragraphs }
 
@@ -20,7 +21,7 @@ pub fn read_manuscript(manuscript: Str) -> Reading {
     if heading is some(next) { (part, section) = (next, text) }
 
     kind = if heading is none {
-      kind_of(part, read_caption(text) is not none)
+      kind_of(part, read_caption(text) is not none or is_placeholder(text))
     } else {
       Kind.heading
     }
@@ -34,12 +35,19 @@ pub fn read_manuscript(manuscript: Str) -> Reading {
   reading
 }
 
-table kind_of(part: Part, is_caption: Bool) -> Kind {
+table kind_of(part: Part, stands_for_a_figure: Bool) -> Kind {
   :main        | false => :main
   :back_matter | false => :back_matter
   _            | _     => :skipped
 }
 
-pub fn count_words(text: Str) -> Int {
+// Whether this is a note to the typesetter, such as "[Figure 2 about here]".
+fn is_placeholder(text: Str) -> Bool {
+  if text.size > 60 { return false }
+  words = plain_words(text)
+  words is ["insert" | "place" | "fig" | "figure" | "figures", ..] and words.last() == "here"
+}
+
+fn count_words(text: Str) -> Int {
   text.words().list().count(word => word.char_list().any(char => unicode.is_word_char(char)))
 }

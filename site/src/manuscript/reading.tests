@@ -29,3 +29,9 @@ test "only the main text's words are counted" {
 }
 
 expect read_manuscript(" \n") == Reading {}
+
+test "a note to the typesetter isn't a citation" {
+  expect read_manuscript(each("[Figure 2 about here]", "Insert Fig. 2 here.")).paragraphs[0].kind
+    == :skipped
+  expect read_manuscript("We show Fig. 2 here.").paragraphs[0].kind == :main
+}

@@ -61,6 +61,7 @@
   .app { display: flex; flex-direction: column; height: 100dvh }
   .app > main { flex: 1; min-height: 0 }
   .form-side, .desk { height: 100%; overflow-y: auto }
+  .paper:only-of-type { min-height: 65vh }
 }
 
 /* A printout has just the documents, each on a fresh sheet, whichever step is open. */

@@ -16,7 +16,16 @@
 
 /* The form's side of the page. Each view's own styles are in the file beside it. */
 .form-side { position: relative; container-type: inline-size }
-.step { display: grid; grid-template-columns: minmax(0, 1fr); gap: 1.1rem; max-width: 54rem; margin: 0 auto; padding: 1.5rem clamp(1rem, 4cqi, 2rem) 3rem }
+
+.step {
+  display: grid;
+  grid-template-columns: minmax(0, 1fr);
+  gap: 1.1rem;
+  max-width: 54rem;
+  margin: 0 auto;
+  padding: 1.5rem clamp(1rem, 4cqi, 2rem) 3rem;
+}
+
 .step > header { display: flex; flex-wrap: wrap; align-items: center; gap: 0.5rem }
 .step hgroup { flex: 1 1 16rem }
 .step h2 { font-family: var(--font-heading); font-size: 1.7rem }
@@ -44,9 +53,22 @@
 }
 
 /* The preview's side of the page. */
-.desk { position: relative; display: grid; grid-template-columns: minmax(0, 46rem); place-content: start center; gap: 1.5rem; padding: clamp(0.75rem, 2vw, 2rem); background: var(--desk) }
+.desk {
+  position: relative;
+  display: grid;
+  grid-template-columns: minmax(0, 46rem);
+  place-content: start center;
+  gap: 1.5rem;
+  padding: clamp(0.75rem, 2vw, 2rem);
+  background: var(--desk);
+}
 
-.memo { padding: 0.8rem 1rem; border-radius: 2px; background: light-dark(#fff6d9, #342b1b); box-shadow: 0 1px 3px #0002 }
+.memo {
+  padding: 0.8rem 1rem;
+  border-radius: 2px;
+  background: light-dark(#fff6d9, #342b1b);
+  box-shadow: 0 1px 3px #0002;
+}
 
 .paper {
   padding: clamp(1.25rem, 3vw, 3rem);

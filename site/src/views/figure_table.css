@@ -11,8 +11,28 @@
 }
 
 /* The button is larger than the dot that's drawn in it, so that it's easy to press. */
-.dot { position: absolute; top: 0; display: grid; place-items: center; width: 1.1rem; height: 1.5rem; min-height: 0; translate: -50%; color: var(--good) }
-.dot::before { content: ""; box-sizing: border-box; width: 0.55rem; height: 0.55rem; border: 2px solid; border-radius: 50%; background: var(--background) }
+.dot {
+  position: absolute;
+  top: 0;
+  display: grid;
+  place-items: center;
+  width: 1.1rem;
+  height: 1.5rem;
+  min-height: 0;
+  translate: -50%;
+  color: var(--good);
+}
+
+.dot::before {
+  content: "";
+  box-sizing: border-box;
+  width: 0.55rem;
+  height: 0.55rem;
+  border: 2px solid;
+  border-radius: 50%;
+  background: var(--background);
+}
+
 .dot.first { z-index: 1 }
 .dot.first::before { width: 0.9rem; height: 0.9rem; background: currentColor }
 .dot:hover::before { scale: 1.3 }

@@ -11,5 +11,10 @@ mark {
   scroll-margin-block: 35vh;
 }
 
-mark.blamed { color: var(--bad); text-decoration: underline wavy 1px; text-underline-offset: 0.25em }
+mark.blamed {
+  color: var(--bad);
+  text-decoration: underline wavy 1px;
+  text-underline-offset: 0.25em;
+}
+
 mark.shown { outline: 2px solid }

@@ -15,7 +15,7 @@
 }
 
 /* The form's side of the page. Each view's own styles are in the file beside it. */
-.form-side { position: relative; container-type: inline-size }
+.form-side { position: relative; container-type: inline-size; outline: none }
 
 .step {
   display: grid;

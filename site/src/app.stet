@@ -58,7 +58,7 @@ view Page() {
 
 view CurrentStep() {
   // The key makes each step start at its top.
-  <div class="form-side" key={navigation.step}>
+  <div class="form-side" id="form-side" tabindex="-1" key={navigation.step}>
     <tabs.Panel id="steps" class="step">
       match navigation.step {
         :paper => <PaperStep/>
@@ -69,15 +69,23 @@ view CurrentStep() {
         :manuscript => <ManuscriptStep/>
         :finish => <FinishStep/>
       }
-      if Step.all.get(Int(navigation.step) + 1) is some(next) {
-        <footer class="row">
-          <button class="end" on.click={navigation.go_to(next)}>
-            "Next: {next.label}"<Icon name={icons.arrow_right}/>
-          </button>
-        </footer>
-      }
+      if Step.all.get(Int(navigation.step) + 1) is some(next) { <NextButton step={next}/> }
     </tabs.Panel>
   </div>
+}
+
+view NextButton(step: Step) {
+  // This button goes with its step, so the focus needs somewhere to be.
+  fn go_on() {
+    Window.focus("form-side")
+    navigation.go_to(step)
+  }
+
+  <footer class="row">
+    <button class="end" on.click={go_on()}>
+      "Next: {step.label}"<Icon name={icons.arrow_right}/>
+    </button>
+  </footer>
 }
 
 view Preview() {

@@ -54,6 +54,7 @@ test "each step fits a phone, and Next starts the one after it at its top" {
   for step in ["Institutions", "Contributions", "Funding", "Manuscript", "Finish"] {
     expect not tab.overflows_horizontally(css("html"))
     tab.click("Next: {step}")
+    expect tab.is_focused(css(".form-side"))
     expect tab.texts(css(".step h2")) == [step] and tab.bounding_box(css(".step h2")).y > 0.0
   }
 

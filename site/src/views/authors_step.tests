@@ -1,4 +1,4 @@
-import test_tabs { css, role }
+import test_tabs { css, role, wait }
 import ../helpers { affiliations, byline, open_with, three_authors }
 import ../submission { Submission }
 
@@ -90,4 +90,22 @@ test "the click that leaves a typed institution still reaches what's below it" {
   tab.type("Add an institution", "Pune")
   tab.click("Corresponding author")
   expect byline(tab) == "Ana Ruiz1,2, Bo Li2,3,* and Abe Roy1,4"
+}
+
+test "an open author shows their institutions' numbers, and can be marked as an equal" {
+  tab = open_with(three_authors())
+  tab.click("Edit Abe Roy")
+  expect tab.texts(css(".affiliations .numeral")) == ["3", "1"]
+  tab.click("Contributed equally")
+  expect byline(tab) == "Ana Ruiz1,2, Bo Li2 and Abe Roy1,3,†"
+}
+
+test "an author is dragged by the pointer" {
+  tab = open_with(three_authors())
+  tab.point_at(css(".authors > li:nth-child(2) > button:first-child"), 8.0, 8.0)
+  tab.pointer_down()
+  for y in [30.0, 2.0] { tab.point_at(css(".authors"), 16.0, y) }
+  wait(200ms)
+  tab.pointer_up()
+  expect byline(tab) == "Bo Li1, Ana Ruiz1,2 and Abe Roy2,3"
 }

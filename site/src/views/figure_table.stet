@@ -31,7 +31,7 @@ pub view FigureTable() {
       }
     }
   </data_table.Table>
-  if @rows.size > 25 { <data_table.Footer table={@figures}/> }
+  if @figures.page_count > 1 { <data_table.Footer table={@figures}/> }
   <small class="muted">
     "Each line runs from the text's start to its end. The large dots are first mentions, and should step down to the right. Press any dot to see its sentence."
   </small>

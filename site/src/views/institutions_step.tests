@@ -17,6 +17,7 @@ test "duplicates stay apart until she picks the spelling to keep" {
   expect affiliations(tab) == ["1 Univ. of Oslo", "2 Lima", "3 University of Oslo", "4 Accra"]
   expect tab.texts(css(".question mark")) == ["Univ.", "University"]
   tab.click("Merge as University of Oslo")
+  expect tab.texts(css("ol.list .numeral")) == ["1", "2", "3"]
   expect affiliations(tab) == ["1 University of Oslo", "2 Lima", "3 Accra"]
   expect byline(tab) == "Ana Ruiz1,2, Bo Li1 and Abe Roy2,3"
   expect tab.texts(css("ol.list small"))

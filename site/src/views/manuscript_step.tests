@@ -48,3 +48,21 @@ test "a dot stands where its citation is, and leads to it" {
   tab.click("Citation 2 of Figure 1")
   expect tab.texts(css("mark.shown")) == ["Fig. 1b"]
 }
+
+test "a mark says which figures it cites, and the large dots are the first mentions" {
+  tab = open_pasted("See Figs. 1 to 3, and Fig. 2b.", five_captions)
+  expect tab.attribute(css("mark", text: "Figs. 1 to 3"), "data-tip") == "Cites Figures 1–3"
+  expect tab.count(css(".dot")) == 4 and tab.count(css(".dot.first[aria-label^='Citation 1']")) == 3
+}
+
+test "a word limit is checked as it's typed" {
+  tab = open_pasted("One two three four five.", "")
+  tab.type("Word limit, if any", "3")
+  expect tab.is_visible("The main text is 2 words over the limit.")
+}
+
+test "figures past the table's first page can be reached" {
+  tab = open_pasted("See Figs. 1–26.", "")
+  tab.click("Next page")
+  expect tab.texts(css(".about b")) == ["Figure 26"]
+}

@@ -139,3 +139,19 @@ test "a range counts in full when the sentence goes on after it" {
   ) == "Figures 2–4"
   expect cited("In Fig. 2, 3 in 10 died") == "Figure 2"
 }
+
+test "a list can go on after its and" {
+  expect cited("Growth slowed (Figs. 1 and 2, 3–5).") == "Figures 1–5"
+}
+
+test "a list goes on after panels that are set apart or subdivided" {
+  expect cited("(Figs. 1 A and 3 B)") == "Figures 1 and 3"
+  expect cited("(Figs. 1, A and B, and 2C)") == "Figures 1 and 2"
+  expect cited("(Figs. 1Ai–3C)") == "Figures 1–3"
+}
+
+test "a supplementary figure's number can come first" {
+  expect cited("(S1 Fig)") == "Figure S1"
+  expect cited("(S1 and S2 Figs)") == "Figures S1 and S2"
+  expect cited("(S1–S3 Figs)") == "Figures S1–S3"
+}

@@ -1,5 +1,5 @@
 import test_tabs { BrowserTab, css }
-import ../helpers { go_to, open_with }
+import ../helpers { go_to, open_with, paste_over }
 import ../submission { Submission }
 
 with test_tabs
@@ -65,4 +65,19 @@ test "figures past the table's first page can be reached" {
   tab = open_pasted("See Figs. 1–26.", "")
   tab.click("Next page")
   expect tab.texts(css(".about b")) == ["Figure 26"]
+}
+
+test "every figure in a list is cited, and a count after it isn't" {
+  tab = open_pasted("Growth slowed (Figs. 1 and 2, 3–5).", five_captions)
+  expect verdicts(tab) == List.filled(5, "In order")
+  paste_over(tab, "Manuscript text", "Growth slowed (Figs. 1Ai–3C).")
+  expect verdicts(tab) == ["In order", "In order", "In order", "Uncited", "Uncited"]
+  paste_over(tab, "Manuscript text", "In Figs. 1 and 2, 30 mice died.")
+  expect verdicts(tab) == ["In order", "In order", "Uncited", "Uncited", "Uncited"]
+  paste_over(
+    tab,
+    "Manuscript text",
+    "It grew (Figs. 1, A and B, and 2C) and fell (Figs. 3 A and 5 B).",
+  )
+  expect verdicts(tab) == ["In order", "In order", "In order", "Uncited", "In order"]
 }

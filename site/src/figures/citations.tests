@@ -155,3 +155,89 @@ test "a supplementary figure's number can come first" {
   expect cited("(S1 and S2 Figs)") == "Figures S1 and S2"
   expect cited("(S1–S3 Figs)") == "Figures S1–S3"
 }
+
+// One figure or range in a list. Its numbers are drawn as distances, so that the list runs upward.
+type Distance = Int where 0 <= it <= 3
+data Entry { gap: Distance, length: Distance, link: u8, dash: u8 }
+type Entries = List<Entry> where 1 <= it.size <= 5
+
+const links = [", ", " and ", ", and ", " & "]
+const dashes = ["–", "-", " – ", " to ", " through "]
+
+const panel_styles = [
+  "", "a", "B–D", "a, c", "(b)", " (a, b)", " A", " b", " A–C", " A and B", ", A and B", ", A to C",
+  "Ai", "Bii–iv", "A(ii)", "AB", "A′", "A1",
+]
+
+// Returns a list as an author would write it, and the numbers that she means by it.
+fn write_list(entries: Entries, prefix: Str, panels: Str) -> (Text, List<Int>) {
+  var text = "", meant = List<Int>()
+  for at, entry in entries {
+    first = (meant.last() else 0) + 1 + entry.gap
+    if at > 0 { text.add(links[entry.link % links.size]) }
+    text.add("{prefix}{first}{panels}")
+    if entry.length > 0 {
+      text.add("{dashes[entry.dash % dashes.size]}{prefix}{first + entry.length}{panels}")
+    }
+
+    meant += List.filled_by(entry.length + 1, step => first + step)
+  }
+
+  (text, meant)
+}
+
+fn names_in(text: Str) -> List<Text> { figures_in(text).map(figure => figure.name()) }
+
+test "any list cites just what it names, however its panels are written" (entries: Entries) {
+  for panels in panel_styles {
+    (list, meant) = write_list(entries, "", panels)
+    for text in [
+      "It grew (Figs. {list}).",
+      "It grew (Figs. {list} and Table 9).",
+      "Figures {list} show growth.",
+    ] {
+      expect (text, names_in(text)) == (text, meant.map(number => "Figure {number}"))
+    }
+  }
+}
+
+test "any supplementary list cites the same with Figs before or after it" (entries: Entries) {
+  for panels in ["", "A", "B–D"] {
+    (list, meant) = write_list(entries, "S", panels)
+    for text in ["It grew (Figs {list}).", "It grew ({list} Figs).", "See {list} Figs. 90 died."] {
+      expect (text, names_in(text)) == (text, meant.map(number => "Figure S{number}"))
+    }
+  }
+}
+
+test "an amount or a name after a citation adds no figure, and isn't marked" {
+  citation = each("Fig. 2", "Figs. 1 and 2", "Figs. 1, 2, and 4")
+  after = each(
+    "30 mice",
+    "24 h",
+    "300 K",
+    "5mV",
+    "10–20 cells",
+    "2–3-fold",
+    "3D models",
+    "30 and 40 mice",
+    "n = 5",
+    "U-87 cells",
+    "C-14",
+    "T cells",
+    "a 5-fold rise",
+    "Table S1",
+  )
+  expect marked("It grew ({citation}, {after}).") == [citation]
+}
+
+test "a new clause after a list's and isn't more of the list" {
+  clause = each("10, 20 and 30 mice died", "and 30 were lost", "S2 cells grew", "3 or 4 were lost")
+  expect cited("It's in Figs. 1 and 2, {clause}.") == "Figures 1 and 2"
+}
+
+test "an S number that belongs to something else isn't a figure" {
+  expect cited(each("Table S1 Fig. 2 shows it", "(site S1 Fig. 2)", "(S1 Table, Fig 2)"))
+    == "Figure 2"
+  expect cited(each("(S1 and S2 Tables) has figures", "In S1, 3 figures were drawn")) == ""
+}

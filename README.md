@@ -50,6 +50,11 @@ checked as ZIP and XML, but haven't been opened in Word.
 - Citations are read by rules of thumb for English. "Figs. 2, 3" is two figures, "In Fig. 2, 3 mice"
   is one, and "Fig. 2a–c" is panels of one. Numbering by chapter or appendix isn't understood, so
   "Figure 2.1" is Figure 2. Rest the pointer on a marked citation to see how it was read.
+- Panels may be written "1 A", "1, A and B" or "1Ai", and supplementary figures as "S1–S3 Figs".
+- A list goes on after "and 2," if its next numbers end the phrase, as in "(Figs. 1 and 2, 3–5)", or
+  include a range and come before a usual word such as "show" or "are". Before any other word
+  they're a count, as in "30 mice". A letter and a number with a hyphen between them are a name, as
+  in "Fig. 2, U-87 cells", so "Figs. 1 B-3" needs a dash to be a range.
 - The word count leaves out captions, references, the usual headings and back matter such as the
   acknowledgments.
 - Institutions that are spelled exactly alike, apart from spacing, are one without being asked about.

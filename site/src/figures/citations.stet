@@ -1,8 +1,8 @@
 // Finds the citations of figures in a paragraph. The hard part is knowing where one stops, since
 // "Figs. 2, 3" cites two figures, but "In Fig. 2, 3 mice died" cites one.
 import ./ranges { Figure, FigureRange }
-import ./references { Item, Opening, is_dash, read_item, read_opening }
-import ./tokens { Tokens }
+import ./references { Item, Opening, is_closer, is_dash, read_item, read_opening, with_closing }
+import ./tokens { Token, Tokens }
 
 // `start` and `end` are offsets in the paragraph, in bytes.
 pub data Citation { start: Int, end: Int, ranges: List<FigureRange> }
@@ -10,6 +10,8 @@ pub data Citation { start: Int, end: Int, ranges: List<FigureRange> }
 // What joins an item to the one before it. A loose range has "to" or a spaced dash, which also have
 // other uses.
 type Link = comma | serial_comma | conjunction | firm_range | loose_range
+
+fn Link.is_range(self) -> Bool { self is :firm_range | :loose_range }
 
 data Step { link: Link, item: Item, has_own_opening: Bool }
 
@@ -20,6 +22,21 @@ const verbs = [
   "show", "illustrate", "depict", "present", "display", "compare", "summarize", "summarise", "plot",
   "demonstrate", "reveal", "give", "respectively",
 ]
+
+// These can also follow a count, as in "In Fig. 2, 3 have died".
+const other_verbs = [
+  "are", "were", "have", "contain", "indicate", "confirm", "suggest", "support", "provide",
+  "represent", "describe", "report", "highlight", "outline", "exhibit",
+]
+
+// These are numbered S1, S2 and so on too.
+const other_supplements = [
+  "table", "tables", "text", "appendix", "movie", "movies", "video", "videos", "data", "dataset",
+  "file", "note", "section",
+]
+
+// Whether this is a verb that often has figures as its subject.
+fn is_verb(word: Str) -> Bool { verbs.has(word) or other_verbs.has(word) }
 
 pub fn find_citations(paragraph: Str) -> List<Citation> {
   if not paragraph.lower_ascii().contains("fig") { return [] }
@@ -44,38 +61,111 @@ pub fn find_citations(paragraph: Str) -> List<Citation> {
 
 // Returns what's cited, and the position of the token after the citation.
 fn read_citation(tokens: Tokens, start: Int) -> (List<FigureRange>, Int)? {
-  opening = try read_opening(tokens, start)
-  var previous = try read_item(tokens, opening.end, opening.series)
+  (first, steps) = try (read_opened_list(tokens, start) else read_closed_list(tokens, start))
+  var previous = first
   var ranges: List<FigureRange> = [between(previous.figure, previous.figure)]
-  for step in read_steps(tokens, opening, previous) {
-    if step.has_own_opening and is_comparison(tokens, start, previous) { break }
-    from = if step.link is :firm_range | :loose_range { previous.figure } else { step.item.figure }
+  for step in steps {
+    is_named_again = step.has_own_opening or previous.is_closed
+    if is_named_again and is_comparison(tokens, start, previous) { break }
+    from = if step.link.is_range() { previous.figure } else { step.item.figure }
     ranges.push(between(from, step.item.figure))
     previous = step.item
   }
 
-  (ranges, previous.end)
+  (
+    ranges,
+    if is_closer(tokens.text(previous.loose_end)) { previous.loose_end } else { previous.end },
+  )
 }
 
-// Reads all that could continue a citation, and then drops the doubtful numbers from its end.
-fn read_steps(tokens: Tokens, opening: Opening, first: Item) -> List<Step> {
-  var steps = List<Step>(), sure_count = 0
-  while read_step(tokens, opening, steps.last()?.item else first) is some(step) {
-    follows_a_figure = sure_count == steps.size
-    is_sure = step.has_own_opening
-      or step.item.has_prefix
-      or (first.has_panels and step.item.has_panels)
-      or ((follows_a_figure or opening.is_plural) and step.link == :firm_range)
-      or (opening.is_plural and is_promised(step.link, steps.last()?.link))
-      or ends_a_phrase(tokens, step.item.end)
-      or (step.link != :comma and small_words.has(tokens.text(step.item.end)))
-    steps.push(step)
-    if is_sure { sure_count = steps.size }
-    if step.link is :conjunction | :serial_comma and tokens.text(step.item.end) == "," { break }
+// Reads a list such as "Figs. 1 and 2", and drops the doubtful numbers from its end.
+fn read_opened_list(tokens: Tokens, start: Int) -> (Item, List<Step>)? {
+  opening = try read_opening(tokens, start)
+  first = try read_item(tokens, opening.end, opening.series)
+  var steps = read_steps(tokens, opening, first), sure_count = 0
+  var is_past_and = false, has_range_past_and = false
+  for at, step in steps {
+    link_before = steps.get(at - 1)?.link
+    if link_before is some(:conjunction | :serial_comma) and step.link is :comma | :serial_comma {
+      is_past_and = true
+    }
+
+    if is_past_and and step.link.is_range() { has_range_past_and = true }
+
+    (end, is_last) = (step.item.end, at == steps.size - 1)
+    is_sure = if is_past_and {
+      resumes_a_list(tokens, end, has_range_past_and, is_last)
+    } else {
+      step.item.has_prefix
+        or (first.has_panels and step.item.has_panels)
+        or ((sure_count == at or opening.is_plural) and step.link == :firm_range)
+        or (opening.is_plural and is_promised(step.link, link_before))
+        or ends_a_phrase(tokens, end)
+        or (step.link != :comma and small_words.has(tokens.text(end)))
+    }
+
+    // As in "Figs. 1–3, 5 and Table 2".
+    hands_over =
+      opening.is_plural and is_last and tokens.text(end) == "and" and not tokens.is_number(end + 1)
+    if is_sure or hands_over or step.has_own_opening or step.item.is_closed { sure_count = at + 1 }
   }
 
   steps.truncate(sure_count)
+  (first, steps)
+}
+
+// The comma in "Figs. 1 and 2, …" usually ends the list, so only the word after a later number can
+// show that it's a figure.
+fn resumes_a_list(tokens: Tokens, end: Int, has_range: Bool, is_last: Bool) -> Bool {
+  next = tokens.text(end)
+  if has_range {
+    return ends_a_phrase(tokens, end) or small_words.has(next) or is_verb(next)
+  }
+
+  ends_a_phrase(tokens, end) and is_last
+}
+
+// Reads a list such as "S1 and S2 Figs", as far as its last "Fig".
+fn read_closed_list(tokens: Tokens, start: Int) -> (Item, List<Step>)? {
+  if tokens.text(start) != "s" or other_supplements.has(tokens.text(start - 1)) { return none }
+
+  first = with_closing(tokens, try read_item(tokens, start, :supplementary))
+  all = read_steps(tokens, Opening { series: :supplementary, is_plural: true, end: start }, first)
+  steps = all[
+    ..all.find_where(step => not step.item.has_prefix and not step.link.is_range()) else all.size
+  ]
+  count = (steps.find_last_where(step => step.item.is_closed) else -1) + 1
+  if count == 0 and not first.is_closed { return none }
+  (first, steps[..count].list())
+}
+
+// Reads all that could continue a citation.
+fn read_steps(tokens: Tokens, opening: Opening, first: Item) -> List<Step> {
+  var steps = List<Step>()
+  while read_step(tokens, opening, steps.last()?.item else first) is some(step) {
+    var item = step.item
+    if (opening.is_plural or step.link != :comma) and has_loose_panels(tokens, item, first) {
+      item.end = item.loose_end
+    }
+
+    if item.figure.series == :supplementary { item = with_closing(tokens, item) }
+    steps.push(Step { ..step, item })
+  }
+
   steps
+}
+
+// This tells "3 B" from "24 h" and "300 K". Panels are the capitals A to H, or else they're written
+// like those of the list's first figure.
+fn has_loose_panels(tokens: Tokens, item: Item, first: Item) -> Bool {
+  label = loose_label(tokens, item) else return false
+  (label.is_capitalized and label.text.bytes is ['a'..='h'])
+    or loose_label(tokens, first)?.is_capitalized == label.is_capitalized
+}
+
+fn loose_label(tokens: Tokens, item: Item) -> Token? {
+  if item.loose_end == item.end { return none }
+  tokens.all[item.end - 1..item.loose_end].first_where(token => token.text[0] is 'a'..='z')
 }
 
 // A plural promises a second figure, and once a list is under way it's taken to go on.
@@ -100,7 +190,7 @@ fn between(from: Figure, to: Figure) -> FigureRange {
 }
 
 fn read_step(tokens: Tokens, opening: Opening, previous: Item) -> Step? {
-  (link, at) = try read_link(tokens, previous.end)
+  (link, at) = try read_link(tokens, previous.loose_end)
   if link is :comma | :serial_comma | :conjunction {
     return Step { link, item: try read_item(tokens, at, opening.series), has_own_opening: false }
   }
@@ -138,14 +228,14 @@ fn ends_a_phrase(tokens: Tokens, at: Int) -> Bool {
   match tokens.text(at) {
     "" | ")" | "]" | ";" => true
     // These can also be in the middle of a number, such as 2.5 or 1,200.
-    "." | "," | ":" => not (tokens.is_attached(at + 1) and tokens.text(at + 1).to_int() is not none)
+    "." | "," | ":" => not (tokens.is_attached(at + 1) and tokens.is_number(at + 1))
     else => verbs.has(tokens.text(at))
   }
 }
 
 // "Compare Fig. 1 to Fig. 4" says nothing of the figures between them.
 fn is_comparison(tokens: Tokens, start: Int, previous: Item) -> Bool {
-  tokens.text(previous.end) == "to"
+  tokens.text(previous.loose_end) == "to"
     and tokens.all[max(0, start - 4)..start].any(token => token.text.starts_with("compar"))
 }
 

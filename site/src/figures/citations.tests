@@ -241,3 +241,12 @@ test "an S number that belongs to something else isn't a figure" {
     == "Figure 2"
   expect cited(each("(S1 and S2 Tables) has figures", "In S1, 3 figures were drawn")) == ""
 }
+
+test "styles can be mixed in one citation" {
+  expect cited("(Figs. 1 and 2, 3 A–5 B)") == "Figures 1–5"
+  expect cited("See Fig 1 and S1 Fig. 30 mice died.") == "Figure 1 and Figure S1"
+  expect cited(each("(S1 Fig–S3 Fig)", "(S1–3 Figs)")) == "Figures S1–S3"
+  expect cited("Compare S1 Fig to S4 Fig") == "Figures S1 and S4"
+  expect marked("(Figs. 1 A and 3 B), (Fig. 2, A to C), (Table S1 and S2 Fig).")
+    == ["Figs. 1 A and 3 B", "Fig. 2, A to C", "S2 Fig"]
+}

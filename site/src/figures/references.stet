@@ -6,10 +6,21 @@ import ./tokens { Tokens }
 // The words before the number, such as "Fig." or "Extended Data Figures".
 pub data Opening { series: Series, is_plural: Bool, end: Int }
 
-// One figure's number with any panels, such as "S2" or "3a–c".
-pub data Item { figure: Figure, has_prefix: Bool, has_panels: Bool, end: Int }
+// One figure's number with any panels, such as "S2" or "3a–c". `loose_end` also takes in letters
+// that may or may not be panels, as in "3 B" and "3 h". A closed item ends in "Fig", as in "S2
+// Fig".
+pub data Item {
+  figure: Figure,
+  has_prefix: Bool,
+  has_panels: Bool,
+  is_closed: Bool = false,
+  end: Int,
+  loose_end: Int,
+}
 
 pub fn is_dash(text: Str) -> Bool { text is "-" | "‐" | "‑" | "‒" | "–" | "—" | "−" | "~" }
+
+pub fn is_closer(text: Str) -> Bool { text is ")" | "]" | ";" }
 
 pub fn read_opening(tokens: Tokens, start: Int) -> Opening? {
   (series, at) = read_qualifier(tokens, start)
@@ -40,12 +51,29 @@ pub fn read_item(tokens: Tokens, start: Int, series: Series) -> Item? {
   number = try FigureNumber.of(try tokens.text(at).to_int())
   figure = Figure { series: if has_prefix { :supplementary } else { series }, number }
   end = skip_panels(tokens, at + 1)
-  Item { figure, has_prefix, has_panels: end > at + 1, end }
+  Item {
+    figure,
+    has_prefix,
+    has_panels: end > at + 1,
+    end,
+    loose_end: skip_loose_panels(tokens, end),
+  }
+}
+
+// Takes in the "Fig" of "S2 Fig", unless that has its own number, as in "(site S2 Fig. 3)".
+pub fn with_closing(tokens: Tokens, item: Item) -> Item {
+  word = read_opening(tokens, item.loose_end) else return item
+  end = item.loose_end + 1
+  has_own_number = read_item(tokens, word.end, :main) is some(next)
+    and (tokens.text(end) != "." or is_closer(tokens.text(next.end)))
+  if word.series != :main or has_own_number { return item }
+  Item { ..item, is_closed: true, end, loose_end: end }
 }
 
 // Panels follow the number directly, as in "2a, c", or in brackets, as in "2 (a–c)".
 fn skip_panels(tokens: Tokens, start: Int) -> Int {
   if not tokens.is_attached(start) and tokens.text(start) != "(" { return start }
+  if is_subpanel(tokens.text(start)) { return start + 1 }
 
   var end = start, at = start, previous = ""
   loop {
@@ -65,10 +93,49 @@ fn skip_panels(tokens: Tokens, start: Int) -> Int {
   }
 }
 
+// Skips whatever else could name panels, as in "1 A", "1, A to C", "1AB", "1A′" and "1A(ii)".
+fn skip_loose_panels(tokens: Tokens, start: Int) -> Int {
+  var end = start, is_open = false
+  loop {
+    while tokens.is_attached(end) and is_suffix(tokens.text(end)) { end += 1 }
+    if is_open and tokens.text(end) == ")" { (end, is_open) = (end + 1, false) }
+
+    at = next_label(tokens, end) else return end
+    if (tokens.text(at) == "a" and end > start) or starts_a_name(tokens, at) { return end }
+    is_open = is_open or tokens.text(at - 1) == "("
+    end = at + 1
+  }
+}
+
+// The position of the panel's label that comes next, if there's one after any joining words.
+fn next_label(tokens: Tokens, start: Int) -> Int? {
+  var at = start
+  while tokens.text(at) is "," | "and" | "&" | "to" | "(" or is_dash(tokens.text(at)) { at += 1 }
+  label = tokens.text(at)
+  if is_panel(tokens, at) or is_subpanel(label) or numerals.has(label) { at } else { none }
+}
+
+// This tells "Fig. 2, U-87 cells" from "Figs. 1 A-3 C".
+fn starts_a_name(tokens: Tokens, at: Int) -> Bool {
+  if not is_dash(tokens.text(at + 1)) or not tokens.is_number(at + 2) { return false }
+
+  is_alone_after_comma = tokens.text(at - 1) == "," and tokens.is_number(at - 2)
+  is_alone_after_comma or (tokens.text(at + 1) == "-" and next_label(tokens, at + 3) is none)
+}
+
 fn is_panel(tokens: Tokens, at: Int) -> Bool {
   letter = tokens.text(at)
-  starts_a_number = tokens.is_attached(at + 1) and tokens.text(at + 1).to_int() is not none
+  starts_a_number = tokens.is_attached(at + 1) and tokens.is_number(at + 1)
   letter.size == 1 and letter[0] is 'a'..='z' and not starts_a_number
+}
+
+// "v" is left out, so that "eV" isn't a part of panel e.
+const numerals = ["i", "ii", "iii", "iv", "vi", "vii", "viii"]
+
+fn is_subpanel(text: Str) -> Bool { text.get(0) is some('a'..='h') and numerals.has(text[1..]) }
+
+fn is_suffix(text: Str) -> Bool {
+  text is "′" | "\u{2033}" | "'" | "’" or text.get(0) is some('a'..='z' | '0'..='9')
 }
 
 // This tells "2 (a, b)" from "2 (n = 5)".

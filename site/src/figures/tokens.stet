@@ -4,7 +4,7 @@ import unicode
 type Kind = letter | digit | mark | space
 
 // `text` is in lower case. `start` and `end` are offsets in the paragraph, in bytes.
-pub data Token { text: Text, start: Int, end: Int }
+pub data Token { text: Text, is_capitalized: Bool, start: Int, end: Int }
 
 pub type Tokens { pub readonly all: List<Token> }
 
@@ -17,7 +17,7 @@ pub fn Tokens.new(paragraph: Str) -> Tokens {
       token.text.add(text)
       token.end = end
     } else if kind != :space {
-      all.push(Token { text, start, end })
+      all.push(Token { text, is_capitalized: char is 'A'..='Z', start, end })
     }
 
     (previous, start) = (kind, end)
@@ -36,6 +36,8 @@ fn kind_of(char: Char) -> Kind {
 pub fn Tokens.text(self, at: Int) -> Str {
   if @all.get(at) is some(token) { token.text } else { "" }
 }
+
+pub fn Tokens.is_number(self, at: Int) -> Bool { @text(at).to_int() is not none }
 
 // Whether a token follows the one before it with no space between them.
 pub fn Tokens.is_attached(self, at: Int) -> Bool {

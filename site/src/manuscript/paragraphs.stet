@@ -1,6 +1,7 @@
 // Splits pasted text into paragraphs. A word processor gives one line for each, but text from a PDF
 // also breaks in the middle of sentences, and of citations.
 import unicode
+import ../figures/citations { find_citations }
 import ../prose
 
 // What a heading says about the text below it.
@@ -40,7 +41,19 @@ fn runs_on(line: Str, next: Str) -> Bool {
     or line.ends_with("Extended Data")
     or line.ends_with(",")
     or ends_in_dash(line)
+    or closes_a_citation(last_word, next)
     or (unicode.is_lower(first) and not line.ends_with(".") and not next.starts_with("fig"))
+}
+
+// Whether a line was broken inside a citation such as "S1 Fig".
+fn closes_a_citation(last_word: Str, next: Str) -> Bool {
+  next.starts_with("Fig")
+    and not opens_with_a_citation(next)
+    and opens_with_a_citation("{last_word} {next}")
+}
+
+fn opens_with_a_citation(text: Str) -> Bool {
+  find_citations(text.first_chars(30)).first()?.start == 0
 }
 
 fn ends_in_dash(line: Str) -> Bool { line.ends_with("-") or line.ends_with("–") }

@@ -45,7 +45,9 @@ table kind_of(part: Part, stands_for_a_figure: Bool) -> Kind {
 fn is_placeholder(text: Str) -> Bool {
   if text.size > 60 { return false }
   words = plain_words(text)
-  words is ["insert" | "place" | "fig" | "figure" | "figures", ..] and words.last() == "here"
+  opens_with_a_figure = words is ["insert" | "place" | "fig" | "figure" | "figures", ..]
+    or (words is [number, "fig" | "figure", ..] and number.trim_prefix("s").to_int() is not none)
+  opens_with_a_figure and words.last() == "here"
 }
 
 fn count_words(text: Str) -> Int {

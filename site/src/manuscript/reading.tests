@@ -31,7 +31,13 @@ test "only the main text's words are counted" {
 expect read_manuscript(" \n") == Reading {}
 
 test "a note to the typesetter isn't a citation" {
-  expect read_manuscript(each("[Figure 2 about here]", "Insert Fig. 2 here.")).paragraphs[0].kind
-    == :skipped
+  expect read_manuscript(
+    each("[Figure 2 about here]", "Insert Fig. 2 here.", "[S2 Fig about here]")
+  ).paragraphs[0].kind == :skipped
   expect read_manuscript("We show Fig. 2 here.").paragraphs[0].kind == :main
+}
+
+test "a citation that ends in Fig can be wrapped before it" {
+  citations = read_manuscript("It grew (S1\nFig).").paragraphs.flat_map(it => it.citations)
+  expect citations.map(it => (it.start, it.end)) == [(9, 15)]
 }

@@ -81,3 +81,9 @@ test "every figure in a list is cited, and a count after it isn't" {
   )
   expect verdicts(tab) == ["In order", "In order", "In order", "Uncited", "In order"]
 }
+
+test "a sentence that opens with a figure's panels is checked and counted" {
+  tab = open_pasted("It grew (Fig. 1).\nFig. 2 A and B show growth (Figs. 3–5).", five_captions)
+  expect verdicts(tab) == List.filled(5, "In order")
+  expect tab.is_visible("13 words of main text")
+}

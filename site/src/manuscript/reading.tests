@@ -41,3 +41,32 @@ test "a citation that ends in Fig can be wrapped before it" {
   citations = read_manuscript("It grew (S1\nFig).").paragraphs.flat_map(it => it.citations)
   expect citations.map(it => (it.start, it.end)) == [(9, 15)]
 }
+
+test "a sentence is read the same whether or not it opens its paragraph" {
+  name = each("Fig. 2", "Figure S2", "Extended Data Fig. 2")
+  subject = each(
+    " A shows",
+    " b depicts",
+    " C is",
+    " A also illustrates",
+    " A (left) shows",
+    "Ai shows",
+    "AB shows",
+    ".1 shows",
+    " A and B show",
+    " A–C clearly indicate",
+    " A, B and D are",
+    ", A and B, shows",
+    " (a) and (b) show",
+    " (Left) shows",
+    " A and Fig. 3 B show",
+    " A and Table 1 show",
+    ", related to Figure 1, shows",
+    " con\u{fb01}rms",
+  )
+  sentence = "{name}{subject} growth (Figs. 3–5)."
+  (alone, second) = (read_manuscript(sentence), read_manuscript("Yes. {sentence}"))
+  expect alone.word_count == second.word_count - 1
+  expect alone.paragraphs[0].citations.map(it => it.ranges)
+    == second.paragraphs[0].citations.map(it => it.ranges)
+}

@@ -55,6 +55,9 @@ checked as ZIP and XML, but haven't been opened in Word.
   include a range and come before a usual word such as "show" or "are". Before any other word
   they're a count, as in "30 mice". A letter and a number with a hyphen between them are a name, as
   in "Fig. 2, U-87 cells", so "Figs. 1 B-3" needs a dash to be a range.
+- "Fig. 2 A and B show growth" is a sentence and "Fig. 2 A map" is a caption. Only a list of the
+  usual verbs tells them apart, so "Fig. 2 A tracks growth" is taken for a caption. The preview
+  marks whatever it skips as "Not checked".
 - The word count leaves out captions, references, the usual headings and back matter such as the
   acknowledgments.
 - Institutions that are spelled exactly alike, apart from spacing, are one without being asked about.

@@ -26,7 +26,7 @@ const verbs = [
 // These can also follow a count, as in "In Fig. 2, 3 have died".
 const other_verbs = [
   "are", "were", "have", "contain", "indicate", "confirm", "suggest", "support", "provide",
-  "represent", "describe", "report", "highlight", "outline", "exhibit",
+  "represent", "describe", "report", "highlight", "outline", "exhibit", "examine", "explore", "explain", "quantify", "visualize", "visualise", "establish",
 ]
 
 // These are numbered S1, S2 and so on too.
@@ -36,7 +36,7 @@ const other_supplements = [
 ]
 
 // Whether this is a verb that often has figures as its subject.
-fn is_verb(word: Str) -> Bool { verbs.has(word) or other_verbs.has(word) }
+pub fn is_verb(word: Str) -> Bool { verbs.has(word) or other_verbs.has(word) }
 
 pub fn find_citations(paragraph: Str) -> List<Citation> {
   if not paragraph.lower_ascii().contains("fig") { return [] }

@@ -42,3 +42,14 @@ test "a paragraph that opens with a range isn't a caption" {
 }
 
 expect shown("fig 1: sites\nfig 2: maps") == ["Figure 1=sites", "Figure 2=maps"]
+
+test "a title can begin with letters that look like panels" {
+  title = each(
+    "A map of sites",
+    "A plot of growth",
+    "B cells show growth",
+    "C and N in soil",
+    "Q–Q plots",
+  )
+  expect shown("Fig. 2 {title}") == ["Figure 2={title}"]
+}

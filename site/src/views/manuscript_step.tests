@@ -87,3 +87,19 @@ test "a sentence that opens with a figure's panels is checked and counted" {
   expect verdicts(tab) == List.filled(5, "In order")
   expect tab.is_visible("13 words of main text")
 }
+
+test "the text under a heading after the references is checked" {
+  (heading, words) = each(
+    ("Appendix A", 4),
+    ("Supplementary Methods", 4),
+    ("Material and Methods", 8),
+    ("Experimental Procedures", 8),
+  )
+  references = "References\n1. Ito, K. Moths, Fig. 9 (2021)."
+  tab = open_pasted(
+    "It grew (Fig. 1).\n{references}\n{heading}\nIt fell (Figs. 2–5).",
+    five_captions,
+  )
+  expect verdicts(tab) == List.filled(5, "In order")
+  expect tab.is_visible("{words} words of main text")
+}

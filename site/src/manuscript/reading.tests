@@ -70,3 +70,54 @@ test "a sentence is read the same whether or not it opens its paragraph" {
   expect alone.paragraphs[0].citations.map(it => it.ranges)
     == second.paragraphs[0].citations.map(it => it.ranges)
 }
+
+// What an author means by a heading, for the text below it.
+type Meaning = counted | only_checked | unchecked
+
+const headings: List<(Text, Meaning)> = [
+  ("Results", :counted),
+  ("2. Material and Methods", :counted),
+  ("METHODS AND MATERIALS", :counted),
+  ("Experimental Procedures", :counted),
+  ("Experimental section", :counted),
+  ("Patients and methods", :counted),
+  ("Acknowledgments", :only_checked),
+  ("Appendices", :only_checked),
+  ("Appendix B", :only_checked),
+  ("APPENDIX II", :only_checked),
+  ("Appendix S1: The model", :only_checked),
+  ("Appendix A. Proofs", :only_checked),
+  ("Appendix C Field sites", :only_checked),
+  ("Supplementary Methods", :only_checked),
+  ("Supplementary Note 1: The model", :only_checked),
+  ("Supplemental Experimental Procedures", :only_checked),
+  ("Supporting Information", :only_checked),
+  ("References", :unchecked),
+  ("Literature Cited", :unchecked),
+  ("Supplementary References", :unchecked),
+  ("Appendix References", :unchecked),
+  ("Figure legends", :unchecked),
+  ("Supplemental Figure Legends", :unchecked),
+]
+
+test "a section is read as its own heading says, whatever came before it" (picks: List<u8>) {
+  sections = picks.map(pick => headings[pick % headings.size])
+  reading = read_manuscript(sections.map(it => "{it.0}\nIt fell (Fig. 2).").join("\n"))
+  expect reading.paragraphs.filter(it => not it.citations.is_empty()).map(it => it.section)
+    == sections.filter(it => it.1 != :unchecked).map(it => it.0)
+  expect reading.word_count == 4 * sections.count(it => it.1 == :counted)
+}
+
+test "a mention of an appendix isn't a heading" {
+  mention = each(
+    "Appendix A has the proofs.",
+    "Supplementary material is online.",
+    "Supplementary Table 1. Sites",
+    "It's in the\nSupplementary Methods.",
+    "It's in\nAppendix A. We dug.",
+    "We dug (see also\nAppendix B)",
+  )
+  expect read_manuscript("{mention}\nIt fell.").paragraphs.all(it => it.kind == :main)
+  expect read_manuscript("References\n{mention}\nIto, Fig. 9.").paragraphs[1..]
+    .all(it => it.kind == :skipped)
+}

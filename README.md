@@ -58,8 +58,11 @@ checked as ZIP and XML, but haven't been opened in Word.
 - "Fig. 2 A and B show growth" is a sentence and "Fig. 2 A map" is a caption. Only a list of the
   usual verbs tells them apart, so "Fig. 2 A tracks growth" is taken for a caption. The preview
   marks whatever it skips as "Not checked".
+- A reference list ends at the next usual heading that's on a line of its own, such as "Methods",
+  "Experimental Procedures", "Appendix A" or "Supplementary Methods". A heading of your own making
+  doesn't end it, so the text below that isn't checked.
 - The word count leaves out captions, references, the usual headings and back matter such as the
-  acknowledgments.
+  acknowledgments, appendices and supplementary sections.
 - Institutions that are spelled exactly alike, apart from spacing, are one without being asked about.
 - A submission is ready when it has no problems. Advice, such as a funder who isn't named in the
   manuscript, doesn't hold it back. The documents can be taken at any time, and the record says

@@ -32,17 +32,20 @@ pub fn split_paragraphs(text: Str) -> List<Text> {
 
 fn runs_on(line: Str, next: Str) -> Bool {
   first = next.first_chars(1).char_list().first() else return false
-  if line.is_empty() or part_headed(line) is not none or part_headed(next) is not none {
-    return false
-  }
+  if line.is_empty() or usual_part(line) is not none or usual_part(next) is not none { return false }
 
   last_word = (line.cut_last(' ').1 else line).trim_prefix("(").lower_ascii()
+  if supplement_part(next) is not none {
+    // A sentence that was wrapped before "Appendix A." has its full stop on that line.
+    return next.has('.') and last_word is "in" | "the" | "see" | "also" | "and" | "of" | "to"
+  }
+
   joining_words.has(last_word)
     or line.ends_with("Extended Data")
     or line.ends_with(",")
     or ends_in_dash(line)
     or closes_a_citation(last_word, next)
-    or (unicode.is_lower(first) and not line.ends_with(".") and not next.starts_with("fig"))
+    or (unicode.is_lower(first) and not line.ends_with(".") and not next.starts_with("fig") and supplement_part(line) is none)
 }
 
 // Whether a line was broken inside a citation such as "S1 Fig".
@@ -59,7 +62,9 @@ fn opens_with_a_citation(text: Str) -> Bool {
 fn ends_in_dash(line: Str) -> Bool { line.ends_with("-") or line.ends_with("–") }
 
 // Returns none unless the line is one of the usual headings, with or without a section number.
-pub fn part_headed(line: Str) -> Part? {
+pub fn part_headed(line: Str) -> Part? { usual_part(line) else supplement_part(line) }
+
+fn usual_part(line: Str) -> Part? {
   // A lone word in lower case is more likely the end of a sentence that was wrapped.
   if line.size > 60 or line.lower_ascii() == line { return none }
   part_named(
@@ -67,13 +72,43 @@ pub fn part_headed(line: Str) -> Part? {
   )
 }
 
+// Reads a heading such as "Appendix A", "Supplementary Methods" or "Appendix S1: The model".
+fn supplement_part(line: Str) -> Part? {
+  if line.size > 120 or line.lower_ascii() == line { return none }
+
+  name = line.trim_start_chars(ascii_set("0123456789. *#")).cut_in(ascii_set(".:|*")).0
+  (first, rest) = name.cut(' ')
+  is_appendix = first.lower_ascii() is "appendix" | "appendices" | "annex"
+  is_supplement = first.lower_ascii() is "supplementary" | "supplemental" | "supporting" | "si"
+  if not (is_appendix or is_supplement) or name.ends_with(")") { return none }
+
+  title = (rest else "").words().list().filter(word => not is_label(word)).join(" ")
+  words = prose.plain_words(title).filter(word => word != "and")
+  if part_named(words.join(" ")) is some(part) { return if part == :main { :back_matter } else { part } }
+
+  match words {
+    ["information" | "material" | "materials" | "text" | "note" | "notes"] => :back_matter
+    ["fig" | "figs" | "figure" | "table", ..] => none
+    // "Appendix A has the proofs" is a sentence.
+    else => if is_appendix and title.get(0) is not some('a'..='z' | '(') { :back_matter } else { none }
+  }
+}
+
+// Whether this numbers an appendix, as "A", "2", "S1" and "IV" do.
+fn is_label(word: Str) -> Bool {
+  word.size == 1 or word.bytes.any(byte => byte.is_digit()) or word.bytes.all(byte => byte is 'I' | 'V' | 'X')
+}
+
 table part_named(heading: Str) -> Part? {
   "abstract" or "summary" or "introduction" or "background" or "main" or "main text" => :main
   "results" or "discussion" or "results discussion" or "conclusion" or "conclusions" => :main
   "methods" or "materials methods" or "online methods" or "star methods" => :main
+  "material methods" or "methods materials" or "patients methods" or "method details" => :main
+  "experimental procedures" or "experimental section" or "experimental methods" => :main
   "acknowledgments" or "acknowledgements" or "funding" or "author contributions" => :back_matter
   "data availability" or "competing interests" or "appendix" => :back_matter
   "references" or "references notes" or "bibliography" or "literature cited" => :references
+  "references cited" or "additional references" or "methods references" => :references
   "figure legends" or "figure captions" or "legends" or "captions" or "list of figures" => :legends
   "supplementary figure legends" or "supplementary figure captions" => :legends
   else => none

@@ -20,7 +20,8 @@ pub fn read_manuscript(manuscript: Str) -> Reading {
     heading = part_headed(text)
     if heading is some(next) { (part, section) = (next, text) }
 
-    kind = if heading is none {
+    // An appendix's title can cite a figure, and only a paragraph's citations are marked.
+    kind = if heading is none or not find_citations(text).is_empty() {
       kind_of(part, read_caption(text) is not none or is_placeholder(text))
     } else {
       Kind.heading

@@ -111,6 +111,7 @@ test "a section is read as its own heading says, whatever came before it" (picks
 test "a mention of an appendix isn't a heading" {
   mention = each(
     "Appendix A has the proofs.",
+    "Appendix A (below) has them.",
     "Supplementary material is online.",
     "Supplementary Table 1. Sites",
     "It's in the\nSupplementary Methods.",
@@ -121,3 +122,5 @@ test "a mention of an appendix isn't a heading" {
   expect read_manuscript("References\n{mention}\nIto, Fig. 9.").paragraphs[1..]
     .all(it => it.kind == :skipped)
 }
+
+expect read_manuscript("Appendix A: Data for Fig. 2").paragraphs[0].kind == :back_matter

@@ -53,3 +53,16 @@ test "a title can begin with letters that look like panels" {
   )
   expect shown("Fig. 2 {title}") == ["Figure 2={title}"]
 }
+
+test "a caption can end on a word that a sentence would run on from" {
+  expect shown("Figure 1. Counts with lamps on\nFigure 2. Counts with lamps off")
+    == ["Figure 1=Counts with lamps on", "Figure 2=Counts with lamps off"]
+}
+
+test "a caption can open with a panel, a note or a Greek letter, or with its number" {
+  expect shown("Fig. 2 a Map of the sites. b Counts") == ["Figure 2=a Map of the sites. b Counts"]
+  expect shown("Fig. 1 (Color online) Kelp.") == ["Figure 1=(Color online) Kelp."]
+  expect shown("Fig. 1 β-catenin levels.") == ["Figure 1=β-catenin levels."]
+  expect shown("Figure S1, related to Figure 1. Kelp.") == ["Figure S1=related to Figure 1. Kelp."]
+  expect shown("S1 Fig. Kelp.") == ["Figure S1=Kelp."]
+}

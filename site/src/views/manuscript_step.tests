@@ -103,3 +103,27 @@ test "the text under a heading after the references is checked" {
   expect verdicts(tab) == List.filled(5, "In order")
   expect tab.is_visible("{words} words of main text")
 }
+
+test "supplementary figures are cited and captioned as journals ask" {
+  tab = open_pasted(
+    "It grew (Fig 1 and S1 Fig) and fell (S2–S4 Figs).",
+    "Fig 1. Kelp.\nS1 Fig. Sites.\nFigure S2, related to Figure 1. Otters.\nS4 Fig. Tides.",
+  )
+  names = ["Figure 1", "Figure S1", "Figure S2", "Figure S3", "Figure S4"].map(name => "{name}")
+  expect tab.texts(css(".about b")) == names
+  expect verdicts(tab) == ["In order", "In order", "In order", "Missing", "In order"]
+  expect tab.count(css(".dot")) == 5 and names.all(name => tab.count("Citation 1 of {name}") == 1)
+}
+
+test "captions that are left in the manuscript cite nothing" {
+  captions = """
+    Figure 1. Counts with lamps on
+    Figure 2. Counts with lamps off
+    Fig. 3 a Map of the sites. b Counts
+    Fig. 4 (Color online) Kelp.
+    Fig. 5 β-catenin levels.
+    """
+  tab = open_pasted("It grew (Fig. 1).\n{captions}", captions)
+  expect tab.is_visible("5 captions found in all") and tab.count(css(".dot")) == 1
+  expect verdicts(tab) == ["In order", "Uncited", "Uncited", "Uncited", "Uncited"]
+}

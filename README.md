@@ -55,9 +55,15 @@ checked as ZIP and XML, but haven't been opened in Word.
   include a range and come before a usual word such as "show" or "are". Before any other word
   they're a count, as in "30 mice". A letter and a number with a hyphen between them are a name, as
   in "Fig. 2, U-87 cells", so "Figs. 1 B-3" needs a dash to be a range.
-- "Fig. 2 A and B show growth" is a sentence and "Fig. 2 A map" is a caption. Only a list of the
-  usual verbs tells them apart, so "Fig. 2 A tracks growth" is taken for a caption. The preview
-  marks whatever it skips as "Not checked".
+- A paragraph is a **caption** if it opens with one figure's name and goes on to a stop, a title or
+  "related to". A title's first word has a capital, a digit or a Greek letter, and may follow panel
+  letters or a note in brackets. But if a usual verb comes next, as in "Fig. 2 A and B show growth",
+  it's a sentence. So "Fig. 2 A tracks growth" is mistaken for a caption, and "Fig. 2 a map" for a
+  sentence. The preview marks whatever it skips as "Not checked".
+- After a line that seems to run on, such as "with lamps on", "Figure 2. Counts" may begin a caption
+  or end a sentence. In the captions box it's a caption unless Figure 2 has another, so a wrapped
+  mention there can hide that a caption is missing. In the manuscript it's a caption only if the box
+  has that whole caption, word for word, and the same goes for a caption's later paragraphs.
 - A reference list ends at the next usual heading that's on a line of its own, such as "Methods",
   "Experimental Procedures", "Appendix A" or "Supplementary Methods". A heading of your own making
   doesn't end it, so the text below that isn't checked.

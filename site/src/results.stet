@@ -32,8 +32,9 @@ pub live title_blocks = compose_title_page(@paper, @authors) + @funding_blocks
 pub live contribution_blocks = compose_contributions(@authors, @grouping)
 pub live funding_blocks = compose_funding(@authors, @funders, @is_unfunded)
 
-pub live read_text = read_manuscript(@manuscript_text)
 pub live legends = read_captions(@captions_text)
+live legends_in_text = @legends.filter(caption => @words.has(caption.whole))
+pub live read_text = read_manuscript(@manuscript_text, captions: @legends_in_text)
 pub live figure_reports = report_figures(@read_text, @legends, @declared_figures)
 live words = Wording(@manuscript_text)
 live grants_in_text = find_grant_numbers(@read_text)

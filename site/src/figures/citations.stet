@@ -26,7 +26,8 @@ const verbs = [
 // These can also follow a count, as in "In Fig. 2, 3 have died".
 const other_verbs = [
   "are", "were", "have", "contain", "indicate", "confirm", "suggest", "support", "provide",
-  "represent", "describe", "report", "highlight", "outline", "exhibit", "examine", "explore", "explain", "quantify", "visualize", "visualise", "establish",
+  "represent", "describe", "report", "highlight", "outline", "exhibit", "examine", "explore",
+  "explain", "quantify", "visualize", "visualise", "establish",
 ]
 
 // These are numbered S1, S2 and so on too.

@@ -2,46 +2,106 @@
 import unicode
 import ../figures/citations { find_citations, is_verb }
 import ../figures/ranges { Figure }
-import ../figures/references { Item, is_dash, read_item, read_opening }
+import ../figures/references { Item, is_dash, read_item, read_opening, with_closing }
 import ../figures/tokens { Tokens }
-import ./paragraphs { part_headed, split_paragraphs }
+import ./paragraphs { paragraphs_of, part_headed, split_lines }
 
-pub data Caption { figure: Figure, text: Text }
+// `whole` is the text with the figure's name before it, as it was pasted.
+pub data Caption { figure: Figure, text: Text, whole: Text }
 
 // A paragraph that doesn't begin a caption goes on with the one before it.
 pub fn read_captions(text: Str) -> List<Caption> {
   var captions = List<Caption>()
-  for paragraph in split_paragraphs(text) {
+  for paragraph in split_at_captions(split_lines(text)) {
     if read_caption(paragraph) is some(caption) {
       captions.push(caption)
     } else if part_headed(paragraph) is none and edit captions.last() is some(last) {
       last.text = "{last.text} {paragraph}".trim()
+      last.whole.add(" {paragraph}")
     }
   }
 
   captions
 }
 
+// After "lamps on" or "as in", a line such as "Figure 2. Counts" may begin a caption or end a
+// sentence. It's taken for a caption unless its figure has another.
+fn split_at_captions(lines: [Text]) -> List<Text> {
+  var captioned = paragraphs_of(lines).filter_map(paragraph => read_caption(paragraph)?.figure)
+  var paragraphs = List<Text>(), start = 0
+  for at in 1..lines.size {
+    caption = read_caption(lines[at]) else continue
+    has_text = not caption.text.is_empty()
+      or (lines.get(at + 1) is some(next) and not next.is_empty() and read_caption(next) is none)
+    if captioned.has(caption.figure) or not has_text or splits_a_name(lines[at - 1], caption) {
+      continue
+    }
+
+    captioned.push(caption.figure)
+    paragraphs += paragraphs_of(lines[start..at])
+    start = at
+  }
+
+  paragraphs + paragraphs_of(lines[start..])
+}
+
+// Whether what looks like a caption of "Figure 2" is the end of "Supplementary Figure 2".
+fn splits_a_name(line_before: Str, caption: Caption) -> Bool {
+  caption.figure.series == :main
+    and ["Supplementary", "Supplemental", "Suppl.", "Extended Data"].any(
+      end => line_before.ends_with(end)
+    )
+}
+
+// If these lines begin with all of this caption, however it's wrapped, returns how many it fills.
+pub fn Caption.lines_filled(self, lines: [Text]) -> Int? {
+  // A name alone could as well end a sentence.
+  if @text.is_empty() { return none }
+
+  var rest: Str = @whole
+  for at, line in lines {
+    rest = (try rest.strip_prefix(line)).trim_start()
+    if rest.is_empty() { return at + 1 }
+  }
+
+  none
+}
+
 // "Figure 2. Growth" and "Fig. 2 Growth" are captions, but "Figure 2 shows growth" is a sentence.
 pub fn read_caption(paragraph: Str) -> Caption? {
   // Markdown puts these before a heading or bold text.
   line = paragraph.trim_start_chars(ascii_set("*#_ "))
-  tokens = Tokens(line.first_chars(60))
-  opening = try read_opening(tokens, 0)
-  item = try read_item(tokens, opening.end, opening.series)
-  if opening.is_plural or opens_with_several(line.first_chars(60)) or is_subject(tokens, item) {
-    return none
-  }
+  if not line.first_chars(60).lower_ascii().contains("fig") { return none }
 
-  after_number = if item.has_prefix { opening.end + 2 } else { opening.end + 1 }
-  rest = line[tokens.all[after_number - 1].end..]
-  words = unicode.split_prefix_where(rest, char => char == ' ' or is_separator("{char}")).1
-  if is_separator(tokens.text(after_number))
-      or starts_a_title(line[tokens.all[item.end - 1].end..]) {
-    return Caption { figure: item.figure, text: words }
+  tokens = Tokens(line.first_chars(160))
+  (item, after_name) = try read_name(tokens)
+  if opens_with_several(line.first_chars(60)) or is_subject(tokens, item) { return none }
+
+  rest = line[tokens.all[after_name - 1].end..]
+  words = unicode.split_prefix_where(rest, char => char is ' ' | ',' or is_separator("{char}")).1
+  if is_separator(tokens.text(after_name))
+      or says_related_to(tokens, item.end)
+      or has_title(line, tokens, item.end) {
+    return Caption { figure: item.figure, text: words, whole: paragraph }
   }
 
   none
+}
+
+// Reads "Figure 2" or "S2 Fig". Returns that figure, and the position of the token after its name.
+fn read_name(tokens: Tokens) -> (Item, Int)? {
+  if read_opening(tokens, 0) is some(opening) {
+    if opening.is_plural { return none }
+    item = try read_item(tokens, opening.end, opening.series)
+    return (item, if item.has_prefix { opening.end + 2 } else { opening.end + 1 })
+  }
+
+  item = with_closing(tokens, try read_item(tokens, 0, :main))
+  if not item.has_prefix or not item.is_closed or tokens.text(item.end - 1).ends_with("s") {
+    return none
+  }
+
+  (item, item.end)
 }
 
 fn opens_with_several(line: Str) -> Bool {
@@ -52,6 +112,7 @@ fn opens_with_several(line: Str) -> Bool {
 // title, so it takes a verb to tell "Fig. 2 A shows" from "Fig. 2 A map" and "Fig. 2 B cells".
 fn is_subject(tokens: Tokens, item: Item) -> Bool {
   var at = skip_brackets(tokens, item.loose_end)
+  if item.is_closed and tokens.text(at) == "." { at += 1 }
   if tokens.text(at) == "." and tokens.is_attached(at + 1) and tokens.is_number(at + 1) { at += 2 }
   while tokens.text(at) is "," | "also" | "both" | "together" or tokens.text(at).ends_with("ly") {
     at += 1
@@ -69,6 +130,46 @@ fn is_subject(tokens: Tokens, item: Item) -> Bool {
   }
 }
 
+// "Figure S1, related to Figure 1" begins a caption, unless its sentence goes on to a verb.
+fn says_related_to(tokens: Tokens, start: Int) -> Bool {
+  first = if tokens.text(start) == "," { start + 1 } else { start }
+  if tokens.text(first) != "related" or tokens.text(first + 1) != "to" { return false }
+
+  for at in first..tokens.all.size {
+    word = tokens.text(at)
+    if word is "." | ":" | "|" and tokens.text(at - 1) is not "fig" | "figs" { break }
+    if word is "is" | "was" | "has" or is_verb(word.trim_suffix("s")) { return false }
+  }
+
+  true
+}
+
+// Whether a title comes next, after any notes in brackets and panels' letters in lower case.
+fn has_title(line: Str, tokens: Tokens, start: Int) -> Bool {
+  // "Figure 2 (continued)" goes on with a caption that has begun already.
+  if tokens.text(start) == "(" and tokens.text(start + 1) is "cont" | "contd" | "continued" {
+    return false
+  }
+
+  var at = start
+  loop {
+    is_joiner = at > start and (tokens.text(at) is "," | "and" or is_dash(tokens.text(at)))
+    next = if is_joiner { at + 1 } else { at }
+    end = if is_small_letter(tokens, next) { next + 1 } else { skip_brackets(tokens, next) }
+    if end == next { break }
+    at = end
+  }
+
+  if at > start and tokens.text(at) is "." | ":" | "|" | ")" | "*" { return true }
+  if at > start and is_small_letter(tokens, at - 1) and tokens.text(at) == "," { at += 1 }
+  starts_a_title(line[tokens.all[at - 1].end..])
+    and (at == start or read_opening(tokens, at) is none)
+}
+
+fn is_small_letter(tokens: Tokens, at: Int) -> Bool {
+  tokens.text(at).bytes is ['a'..='z'] and not tokens.all[at].is_capitalized
+}
+
 // Skips a note such as "(left)", if there's one here.
 fn skip_brackets(tokens: Tokens, at: Int) -> Int {
   if tokens.text(at) != "(" { return at }
@@ -78,9 +179,14 @@ fn skip_brackets(tokens: Tokens, at: Int) -> Int {
 
 fn is_separator(mark: Str) -> Bool { mark is "." | ":" | "|" | "*" or is_dash(mark) }
 
-// A title's first word has a capital somewhere, as in "Growth" or "mRNA", or is a number.
+// A title's first word has a capital, a digit or a Greek letter, as "mRNA" and "β-catenin" do.
 fn starts_a_title(text: Str) -> Bool {
   word = text.trim_start().cut(' ').0
-  word.is_empty()
-    or (word[0] != '(' and word.char_list().any(char => unicode.is_upper(char) or char.is_digit()))
+  word.is_empty() or (word[0] != '(' and word.char_list().any(char => marks_a_title(char)))
+}
+
+fn marks_a_title(char: Char) -> Bool {
+  // Folding makes the micro sign a mu.
+  is_greek = unicode.script(unicode.fold_char(char)) == :greek
+  unicode.is_upper(char) or char.is_digit() or is_greek
 }

@@ -66,3 +66,17 @@ test "a caption can open with a panel, a note or a Greek letter, or with its num
   expect shown("Figure S1, related to Figure 1. Kelp.") == ["Figure S1=related to Figure 1. Kelp."]
   expect shown("S1 Fig. Kelp.") == ["Figure S1=Kelp."]
 }
+
+test "a mention that's wrapped onto its own line doesn't begin a caption" {
+  expect shown("Fig. 1. As in\nFig. 2. Bars are means.\nFig. 2. Kelp.")
+    == ["Figure 1=As in Fig. 2. Bars are means.", "Figure 2=Kelp."]
+  expect shown("Fig. 1. As in\nFig. 7.") == ["Figure 1=As in Fig. 7."]
+  expect shown("Fig. 1. See Supplementary\nFig. 7. Bars")
+    == ["Figure 1=See Supplementary Fig. 7. Bars"]
+  expect shown("Fig. 1. Kelp.\nFig. 1 (continued)") == ["Figure 1=Kelp. Fig. 1 (continued)"]
+}
+
+test "a sentence that opens with an S number isn't a caption" {
+  expect read_caption(each("S1 Fig shows it.", "S1 Fig. shows it.", "S1 and S2 Figs. It grew."))
+    is none
+}

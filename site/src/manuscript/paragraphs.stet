@@ -14,10 +14,13 @@ const joining_words = [
   "cf.", "e.g.",
 ]
 
-pub fn split_paragraphs(text: Str) -> List<Text> {
+pub fn split_lines(text: Str) -> List<Text> {
+  text.replace("\r\n", "\n").split_in(ascii_set("\n\r\u{b}\u{c}")).map(line => prose.tidy(line))
+}
+
+pub fn paragraphs_of(lines: [Text]) -> List<Text> {
   var paragraphs = List<Text>(), previous = ""
-  for raw in text.replace("\r\n", "\n").split_in(ascii_set("\n\r\u{b}\u{c}")) {
-    line = prose.tidy(raw)
+  for line in lines {
     if runs_on(previous, line) and edit paragraphs.last() is some(paragraph) {
       paragraph.add(if ends_in_dash(previous) { line } else { " {line}" })
     } else if not line.is_empty() {
@@ -32,7 +35,9 @@ pub fn split_paragraphs(text: Str) -> List<Text> {
 
 fn runs_on(line: Str, next: Str) -> Bool {
   first = next.first_chars(1).char_list().first() else return false
-  if line.is_empty() or usual_part(line) is not none or usual_part(next) is not none { return false }
+  if line.is_empty() or usual_part(line) is not none or usual_part(next) is not none {
+    return false
+  }
 
   last_word = (line.cut_last(' ').1 else line).trim_prefix("(").lower_ascii()
   if supplement_part(next) is not none {
@@ -45,7 +50,10 @@ fn runs_on(line: Str, next: Str) -> Bool {
     or line.ends_with(",")
     or ends_in_dash(line)
     or closes_a_citation(last_word, next)
-    or (unicode.is_lower(first) and not line.ends_with(".") and not next.starts_with("fig") and supplement_part(line) is none)
+    or (unicode.is_lower(first)
+      and not line.ends_with(".")
+      and not next.starts_with("fig")
+      and supplement_part(line) is none)
 }
 
 // Whether a line was broken inside a citation such as "S1 Fig".
@@ -84,19 +92,27 @@ fn supplement_part(line: Str) -> Part? {
 
   title = (rest else "").words().list().filter(word => not is_label(word)).join(" ")
   words = prose.plain_words(title).filter(word => word != "and")
-  if part_named(words.join(" ")) is some(part) { return if part == :main { :back_matter } else { part } }
+  if part_named(words.join(" ")) is some(part) {
+    return if part == :main { :back_matter } else { part }
+  }
 
   match words {
     ["information" | "material" | "materials" | "text" | "note" | "notes"] => :back_matter
     ["fig" | "figs" | "figure" | "table", ..] => none
     // "Appendix A has the proofs" is a sentence.
-    else => if is_appendix and title.get(0) is not some('a'..='z' | '(') { :back_matter } else { none }
+    else => if is_appendix and title.get(0) is not some('a'..='z' | '(') {
+      :back_matter
+    } else {
+      none
+    }
   }
 }
 
 // Whether this numbers an appendix, as "A", "2", "S1" and "IV" do.
 fn is_label(word: Str) -> Bool {
-  word.size == 1 or word.bytes.any(byte => byte.is_digit()) or word.bytes.all(byte => byte is 'I' | 'V' | 'X')
+  word.size == 1
+    or word.bytes.any(byte => byte.is_digit())
+    or word.bytes.all(byte => byte is 'I' | 'V' | 'X')
 }
 
 table part_named(heading: Str) -> Part? {
@@ -116,7 +132,7 @@ table part_named(heading: Str) -> Part? {
 
 test "lines are joined only where a sentence runs on" {
   pasted = "Results\r\nmRNA rose (Figs.\r\n2–\r\n4) and it\r\nstayed.\r\nIt fell.\n\n\nthe end"
-  expect split_paragraphs(pasted)
+  expect paragraphs_of(split_lines(pasted))
     == ["Results", "mRNA rose (Figs. 2–4) and it stayed.", "It fell.", "the end"]
 }
 

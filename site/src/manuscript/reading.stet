@@ -2,8 +2,8 @@
 import unicode
 import ../figures/citations { Citation, find_citations }
 import ../prose { plain_words }
-import ./captions { read_caption }
-import ./paragraphs { Part, part_headed, split_paragraphs }
+import ./captions { Caption, read_caption }
+import ./paragraphs { Part, paragraphs_of, part_headed, split_lines }
 
 // Captions and references are `skipped`. Otherwise every caption that was left in the manuscript
 // would cite its own figure, and no figure could be found to be uncited.
@@ -14,15 +14,16 @@ pub data Paragraph { text: Text, kind: Kind, section: Text, offset: Int, citatio
 
 pub data Reading { paragraphs: List<Paragraph> = [], length: Int = 0, word_count: Int = 0 }
 
-pub fn read_manuscript(manuscript: Str) -> Reading {
+// `captions` are those of the captions box, which may have been left in the manuscript as well.
+pub fn read_manuscript(manuscript: Str, captions: [Caption] = []) -> Reading {
   var reading = Reading {}, part = Part.main, section = ""
-  for text in split_paragraphs(manuscript) {
+  for (text, is_caption) in split_around(split_lines(manuscript), captions) {
     heading = part_headed(text)
     if heading is some(next) { (part, section) = (next, text) }
 
     // An appendix's title can cite a figure, and only a paragraph's citations are marked.
     kind = if heading is none or not find_citations(text).is_empty() {
-      kind_of(part, read_caption(text) is not none or is_placeholder(text))
+      kind_of(part, is_caption or read_caption(text) is not none or is_placeholder(text))
     } else {
       Kind.heading
     }
@@ -34,6 +35,24 @@ pub fn read_manuscript(manuscript: Str) -> Reading {
   }
 
   reading
+}
+
+// Returns the paragraphs, and whether each is one of these captions. A caption is set apart whole,
+// even if it has several paragraphs, or seems to run on from the line before it or into the next.
+fn split_around(lines: [Text], captions: [Caption]) -> List<(Text, Bool)> {
+  var paragraphs = List<(Text, Bool)>(), start = 0
+  for at, line in lines {
+    if at < start or line.is_empty() { continue }
+    for caption in captions {
+      count = caption.lines_filled(lines[at..]) else continue
+      paragraphs += paragraphs_of(lines[start..at]).map(text => (text, false))
+      paragraphs.push((caption.whole, true))
+      start = at + count
+      break
+    }
+  }
+
+  paragraphs + paragraphs_of(lines[start..]).map(text => (text, false))
 }
 
 table kind_of(part: Part, stands_for_a_figure: Bool) -> Kind {

@@ -4,7 +4,7 @@ import ./reading { read_manuscript }
 // Says of each figure how many captions and citations it has.
 fn tally(manuscript: Str, captions: Str) -> List<Text> {
   legends = read_captions(captions)
-  report_figures(read_manuscript(manuscript), legends, none)
+  report_figures(read_manuscript(manuscript, captions: legends), legends, none)
     .map(it => "{it.figure.name()}: {it.captions.size} captioned, {it.mentions.size} cited")
 }
 

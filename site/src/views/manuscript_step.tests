@@ -127,3 +127,9 @@ test "captions that are left in the manuscript cite nothing" {
   expect tab.is_visible("5 captions found in all") and tab.count(css(".dot")) == 1
   expect verdicts(tab) == ["In order", "Uncited", "Uncited", "Uncited", "Uncited"]
 }
+
+test "a caption from the box is skipped whole in the manuscript, and nothing beside it is" {
+  caption = "Fig. 2. Moths.\nFig. 2b has the lamps on"
+  tab = open_pasted("With the lamps on\n{caption}\nIt grew (Fig. 1).", "Fig. 1. Kelp.\n{caption}")
+  expect verdicts(tab) == ["In order", "Uncited"] and tab.is_visible("8 words of main text")
+}

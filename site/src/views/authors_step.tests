@@ -109,3 +109,14 @@ test "an author is dragged by the pointer" {
   tab.pointer_up()
   expect byline(tab) == "Bo Li1, Ana Ruiz1,2 and Abe Roy2,3"
 }
+
+test "a pasted sheet's first and second affiliations are institutions" {
+  tab = open_with(Submission {})
+  tab.click("Paste a list")
+  headings = "Name\tFirst affiliation\tSecond affiliation\tInstitution email"
+  tab.paste("Authors to add", "{headings}\nAna Ruiz\tYale\tOslo\tana@example.org")
+  tab.click("Add 1 author")
+  expect byline(tab) == "Ana Ruiz1,2" and affiliations(tab) == ["1 Yale", "2 Oslo"]
+  tab.click("Edit Ana Ruiz")
+  expect tab.value("Email") == "ana@example.org"
+}

@@ -36,3 +36,44 @@ test "a name is split in any of its usual forms" {
 test "any text can be pasted" (text: Text) {
   expect read_authors(text).all(author => author.has_name())
 }
+
+// Each cell of a row, with the headings that someone might put over it.
+const headed_cells: List<(Text, List<Text>)> = [
+  ("Ana", ["First", "First name", "Given name(s)", "Author first", "First and middle names"]),
+  ("Ruiz", ["Last", "Last name", "Family name", "Surname (required)"]),
+  ("Yale", ["Affiliation 1", "First affiliation", "Primary institution", "1st institution"]),
+  ("Oslo", ["Institution name", "Second affiliation", "Last affiliation", "Other affiliations"]),
+  (
+    "ana@example.org",
+    ["E-mail", "Institution email", "Institution's e-mail", "Work email address", "First email"],
+  ),
+  ("Software", ["Roles", "First contribution", "Main contributions"]),
+  ("", ["Second email", "Third affiliation"]),
+  (
+    "555",
+    ["First author", "Last updated", "Given consent", "Institution phone", "Previous institution"],
+  ),
+]
+
+test "a cell goes to its own field, however the columns are headed and ordered" (
+  picks: List<(u8, u8)>,
+) {
+  drawn = List
+    .filled_by(headed_cells.size, at => {
+      (heading, place) = picks.get(at) else (0, 0)
+      (place, headed_cells[at].1[heading % headed_cells[at].1.size], headed_cells[at].0)
+    })
+    .sorted_by(it => it.0)
+  cells = drawn.map(it => it.2)
+
+  expect read_authors("{drawn.map(it => it.1).join("\t")}\n{cells.join("\t")}") == [
+    Author {
+      id: 0,
+      given: "Ana",
+      family: "Ruiz",
+      email: "ana@example.org",
+      institutions: cells.filter(cell => cell is "Yale" | "Oslo"),
+      roles: [:software],
+    },
+  ]
+}

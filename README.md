@@ -69,6 +69,8 @@ checked as ZIP and XML, but haven't been opened in Word.
   doesn't end it, so the text below that isn't checked.
 - The word count leaves out captions, references, the usual headings and back matter such as the
   acknowledgments, appendices and supplementary sections.
+- A pasted column is known by its heading, so "First affiliation" is an institution and "Institution
+  email" is an email. An author gets the first email in her row, and unknown columns are left out.
 - Institutions that are spelled exactly alike, apart from spacing, are one without being asked about.
 - A submission is ready when it has no problems. Advice, such as a funder who isn't named in the
   manuscript, doesn't hold it back. The documents can be taken at any time, and the record says

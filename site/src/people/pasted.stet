@@ -20,18 +20,42 @@ pub fn read_authors(text: Str) -> List<Author> {
   authors.filter(author => author.has_name())
 }
 
-fn column_headed(words: [Text]) -> Column {
-  match words.filter(word => word is not "author" | "authors" | "your") {
-    [] if not words.is_empty() => :name
-    ["name" | "names"] | ["full", "name"] => :name
-    ["first" | "given" | "middle" | "forename" | "firstname", ..] => :given
-    ["last" | "family" | "surname" | "lastname", ..] => :family
+// These only say which one, so it's the word after them that says what a column holds.
+const qualifiers = [
+  "first", "second", "third", "fourth", "fifth", "last", "1st", "2nd", "3rd", "4th", "5th",
+  "primary", "secondary", "main", "other", "additional", "work", "contact", "institutional",
+  "university",
+]
+
+fn column_headed(heading: [Text]) -> Column {
+  if heading is ["first" | "last", "author"] { return :ignored }
+
+  words = heading.filter(word => word is not "author" | "authors" | "your" | "s")
+  is_a_name = words.all(
+    word => word is "first" | "given" | "middle" | "last" | "family" | "and" | "or" | "required"
+  ) or words.any(word => word.contains("name") or word.starts_with("initial"))
+  match words.filter(word => not qualifiers.has(word)) {
+    ["institution" | "institutions" | "affiliation" | "affiliations", ..] =>
+      institution_column(words)
     ["email", ..] | ["e", "mail", ..] => :email
     ["orcid", ..] => :orcid
-    ["institution" | "institutions" | "affiliation" | "affiliations", ..] => :institutions
     ["roles" | "contribution" | "contributions" | "credit", ..] => :roles
-    else => :ignored
+    else => match words {
+      [] if heading.any(word => word != "s") => :name
+      ["name" | "names"] | ["full", "name"] => :name
+      ["first" | "given" | "middle" | "forename" | "firstname", ..] if is_a_name => :given
+      ["last" | "family" | "surname" | "lastname", ..] if is_a_name => :family
+      else => :ignored
+    }
   }
+}
+
+// "Institution email" holds an email, and not an institution.
+fn institution_column(words: [Text]) -> Column {
+  if words.any(word => word is "email" | "mail") { return :email }
+  is_a_detail =
+    words.any(word => word is "phone" | "telephone" | "fax" | "id" | "ror" | "url" | "website")
+  if is_a_detail { :ignored } else { :institutions }
 }
 
 // With no headings, the name comes first and each other cell is known by what's in it.
@@ -59,7 +83,7 @@ fn read_row(row: [Text], columns: [Column]) -> Author {
       :name => (author.given, author.family) = split_name(tidy(cell))
       :given => author.given = tidy("{author.given} {cell}")
       :family => author.family = tidy(cell)
-      :email => author.email = tidy(cell)
+      :email => if author.email.is_empty() { author.email = tidy(cell) }
       :orcid => author.orcid = tidy(cell)
       :institutions => author.institutions += cell.split(';').list().map(name => tidy(name))
       :roles => author.roles = without_repeats(author.roles + read_roles(cell))

@@ -76,3 +76,11 @@ test "clicking and typing at random never breaks the page" {
   go_to(tab, each("Authors", "Institutions", "Funding", "Manuscript"))
   tab.run_random_steps(40)
 }
+
+test "the first screen's sheet is as long as its text" {
+  tab = open_tab("/")
+  tab.resize(1400, 900)
+  (sheet, last) =
+    (tab.bounding_box(css(".desk .paper")), tab.bounding_box(css(".desk .paper > :last-child")))
+  expect last.y + last.height <= sheet.y + sheet.height
+}

@@ -1,5 +1,6 @@
-import test_tabs { css, open_tab }
-import ./helpers { go_to, open_with, three_authors }
+import test_tabs { BrowserTab, css, open_tab }
+import ./helpers { go_to, open_with, paste_over, three_authors }
+import ./steps { Step }
 import ./submission { Submission }
 
 with test_tabs
@@ -83,4 +84,32 @@ test "the first screen's sheet is as long as its text" {
   (sheet, last) =
     (tab.bounding_box(css(".desk .paper")), tab.bounding_box(css(".desk .paper > :last-child")))
   expect last.y + last.height <= sheet.y + sheet.height
+}
+
+fn bottoms(tab: BrowserTab, selector: Str) -> List<F64> {
+  tab.bounding_boxes(css(selector)).map(box => box.y + box.height)
+}
+
+fn expect_text_on_sheets(tab: BrowserTab, window_height: Int) {
+  tab.scroll_by(css(".desk"), 0.0, 100000.0)
+  sheets = bottoms(tab, ".desk .paper")
+  for at, last_line in bottoms(tab, ".desk .paper > :last-child") {
+    expect last_line < sheets[at] <= F64(window_height)
+  }
+}
+
+test "every preview ends on its sheet, and can be scrolled to its end" {
+  set_time_limit(2m)
+  (width, height) = each((1400, 900), (1366, 700))
+  tab = open_tab("/")
+  tab.resize(width, height)
+  for step in Step.all {
+    go_to(tab, step.label)
+    expect_text_on_sheets(tab, height)
+  }
+
+  go_to(tab, "Manuscript")
+  paste_over(tab, "Manuscript text", "It grew (Fig. 1).\n".repeat(200))
+  expect tab.count(css(".desk .paper > p")) == 200
+  expect_text_on_sheets(tab, height)
 }

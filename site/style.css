@@ -57,6 +57,8 @@
   position: relative;
   display: grid;
   grid-template-columns: minmax(0, 46rem);
+  /* A row of automatic height would shrink to its sheet's min-height, to fit the desk. */
+  grid-auto-rows: max-content;
   place-content: start center;
   gap: 1.5rem;
   padding: clamp(0.75rem, 2vw, 2rem);

@@ -114,7 +114,7 @@ fn is_subject(tokens: Tokens, item: Item) -> Bool {
   var at = skip_brackets(tokens, item.loose_end)
   if item.is_closed and tokens.text(at) == "." { at += 1 }
   if tokens.text(at) == "." and tokens.is_attached(at + 1) and tokens.is_number(at + 1) { at += 2 }
-  while tokens.text(at) is "," | "also" | "both" | "together" or tokens.text(at).ends_with("ly") {
+  while tokens.text(at) is "," | "also" | "both" | "together" | "clearly" | "respectively" {
     at += 1
   }
 
@@ -123,7 +123,8 @@ fn is_subject(tokens: Tokens, item: Item) -> Bool {
 
   has_several_panels = item.loose_end > item.end + 1
   match word.text {
-    "is" | "was" | "has" => true
+    // A late letter is more likely a symbol, as in "Fig. 2 N is limiting".
+    "is" | "was" | "has" => tokens.text(at - 1).bytes is not ['j'..='z']
     "and" => read_opening(tokens, at + 1) is not none or tokens.text(at + 1) is "table" | "tables"
     "plots" => false  // As in "Fig. 2 Q–Q plots".
     else => is_verb(word.text.trim_suffix("s")) and (has_several_panels or word.text.ends_with("s"))
@@ -160,7 +161,10 @@ fn has_title(line: Str, tokens: Tokens, start: Int) -> Bool {
     at = end
   }
 
-  if at > start and tokens.text(at) is "." | ":" | "|" | ")" | "*" { return true }
+  if at > start and tokens.text(at) is "." | ":" | "|" | ")" | "*" {
+    return not (tokens.is_attached(at + 1) and is_small_letter(tokens, at + 1))  // As in "i.e.".
+  }
+
   if at > start and is_small_letter(tokens, at - 1) and tokens.text(at) == "," { at += 1 }
   starts_a_title(line[tokens.all[at - 1].end..])
     and (at == start or read_opening(tokens, at) is none)

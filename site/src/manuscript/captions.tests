@@ -29,6 +29,7 @@ test "a sentence isn't a caption" {
       "Figure 2A shows it.",
       "Figure 2 (left) shows it.",
       "Figure 2, too.",
+      "Figure 2 i.e. the map shows it.",
       "Figures 2–4 show it.",
       "",
     )
@@ -50,6 +51,9 @@ test "a title can begin with letters that look like panels" {
     "B cells show growth",
     "C and N in soil",
     "Q–Q plots",
+    "Assembly is slow",
+    "A fly explores",
+    "N is limiting",
   )
   expect shown("Fig. 2 {title}") == ["Figure 2={title}"]
 }

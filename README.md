@@ -32,6 +32,7 @@ a JSON file that you or a coauthor can open again.
 | Authors with the same initials get distinct labels. | Each author gets a label, and no two are the same. | That a label is the shortest of "W.Z.", "W. Zhang", "Wei Zhang" and "Wei Zhang (2)" that will do. That case, accents and hyphens don't count as differences. Putting the labels in the statements. |
 | A citation of a range counts as citing every figure within it. | Once citations have been read, a figure counts as cited exactly when it's within one of their ranges. | Reading the citations out of the text. |
 | Figures that are uncited, missing or out of order are found. | Given the citations and captions that were read, each of the three checks finds exactly the figures defined below. | Reading the captions, feeding the checks, and showing what they find. |
+| A caption never counts as a citation of its own figure. | Nothing. | All of it, on drawn captions that are left anywhere in a manuscript. What's taken for a caption is defined below. |
 | Institutions are merged only with approval. | A merge moves everyone from one name to the other. Nobody loses or gains any other institution or has one twice, and nothing else about them changes. | Guessing which names are duplicates, and waiting for approval. |
 
 The proofs are about calls that return. All the rest is only tested, including the checks of grants,
@@ -51,10 +52,11 @@ checked as ZIP and XML, but haven't been opened in Word.
   is one, and "Fig. 2a–c" is panels of one. Numbering by chapter or appendix isn't understood, so
   "Figure 2.1" is Figure 2. Rest the pointer on a marked citation to see how it was read.
 - Panels may be written "1 A", "1, A and B" or "1Ai", and supplementary figures as "S1–S3 Figs".
-- A list goes on after "and 2," if its next numbers end the phrase, as in "(Figs. 1 and 2, 3–5)", or
-  include a range and come before a usual word such as "show" or "are". Before any other word
-  they're a count, as in "30 mice". A letter and a number with a hyphen between them are a name, as
-  in "Fig. 2, U-87 cells", so "Figs. 1 B-3" needs a dash to be a range.
+- A list goes on after "and 2," if its next numbers end the phrase, as in "(Figs. 1 and 2, 3–5)". A
+  range there also counts if the list opens a sentence, follows "see", or comes before a usual word
+  such as "for". Otherwise it's an amount, as in "In Figs. 1 and 2, 3–5 mice died".
+- A letter and a number with a hyphen between them are a name, as in "Fig. 2, U-87 cells", so
+  "Figs. 1 B-3" needs a dash to be a range.
 - A paragraph is a **caption** if it opens with one figure's name and goes on to a stop, a title or
   "related to". A title's first word has a capital, a digit or a Greek letter, and may follow panel
   letters or a note in brackets. But if a usual verb comes next, as in "Fig. 2 A and B show growth",

@@ -95,7 +95,9 @@ fn read_opened_list(tokens: Tokens, start: Int) -> (Item, List<Step>)? {
 
     (end, is_last) = (step.item.end, at == steps.size - 1)
     is_sure = if is_past_and {
-      resumes_a_list(tokens, end, has_range_past_and, is_last)
+      // The comma in "Figs. 1 and 2, …" usually ends the list, so the plural promises no more.
+      (ends_a_phrase(tokens, end) and (is_last or has_range_past_and))
+        or (has_range_past_and and is_range_of_figures(tokens, start, step))
     } else {
       step.item.has_prefix
         or (first.has_panels and step.item.has_panels)
@@ -115,15 +117,17 @@ fn read_opened_list(tokens: Tokens, start: Int) -> (Item, List<Step>)? {
   (first, steps)
 }
 
-// The comma in "Figs. 1 and 2, …" usually ends the list, so only the word after a later number can
-// show that it's a figure.
-fn resumes_a_list(tokens: Tokens, end: Int, has_range: Bool, is_last: Bool) -> Bool {
-  next = tokens.text(end)
-  if has_range {
-    return ends_a_phrase(tokens, end) or small_words.has(next) or is_verb(next)
-  }
+// Judges what comes after "Figs. 1 and 2," in mid-sentence, by the words around the whole citation.
+fn is_range_of_figures(tokens: Tokens, start: Int, step: Step) -> Bool {
+  (before, after) = (tokens.text(start - 1), tokens.text(step.item.end))
+  if step.link.is_range() and (step.item.has_prefix or before is "" | "." | "see") { return true }
 
-  ends_a_phrase(tokens, end) and is_last
+  // In "In Figs. 1 and 2, 10–20 were dead", the range is the verb's subject.
+  if is_verb(after) or after == "(" {
+    before is not "in" | "from" | "for"
+  } else {
+    small_words.has(after)
+  }
 }
 
 // Reads a list such as "S1 and S2 Figs", as far as its last "Fig".

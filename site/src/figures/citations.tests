@@ -142,6 +142,15 @@ test "a range counts in full when the sentence goes on after it" {
 
 test "a list can go on after its and" {
   expect cited("Growth slowed (Figs. 1 and 2, 3–5).") == "Figures 1–5"
+  expect cited(
+    each(
+      "Figs. 1 and 2, 3–5 track it",
+      "See Figs. 1 and 2, and 3–5 too",
+      "(Figs. 1 and 2, 3–5 (left))",
+      "Thus Figs. 1 and 2, 3–5 are maps",
+      "In Figs. 1 and 2, 3–5, 30 mice died",
+    )
+  ) == "Figures 1–5"
 }
 
 test "a list goes on after panels that are set apart or subdivided" {
@@ -232,7 +241,14 @@ test "an amount or a name after a citation adds no figure, and isn't marked" {
 }
 
 test "a new clause after a list's and isn't more of the list" {
-  clause = each("10, 20 and 30 mice died", "and 30 were lost", "S2 cells grew", "3 or 4 were lost")
+  clause = each(
+    "10, 20 and 30 mice died",
+    "and 30 were lost",
+    "S2 cells grew",
+    "3 or 4 were lost",
+    "10–20 were lost",
+    "3–5 mice died",
+  )
   expect cited("It's in Figs. 1 and 2, {clause}.") == "Figures 1 and 2"
 }
 

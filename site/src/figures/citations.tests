@@ -266,3 +266,10 @@ test "styles can be mixed in one citation" {
   expect marked("(Figs. 1 A and 3 B), (Fig. 2, A to C), (Table S1 and S2 Fig).")
     == ["Figs. 1 A and 3 B", "Fig. 2, A to C", "S2 Fig"]
 }
+
+test "no other supplement is taken for a figure when it's listed with one" {
+  link = each(", ", " and ", ", and ")
+  other = each("S2 Table", "S2 Text", "S2 Movie", "S2 and S3 Tables", "S2–S4 Videos")
+  expect cited("(Fig 1{link}{other})") == "Figure 1"
+  expect cited("(Fig 1, S1 Fig{link}{other})") == "Figure 1 and Figure S1"
+}

@@ -157,7 +157,20 @@ fn read_steps(tokens: Tokens, opening: Opening, first: Item) -> List<Step> {
     steps.push(Step { ..step, item })
   }
 
+  if steps.last() is some(last) and names_other_supplements(tokens, last.item.end) {
+    while steps.last() is some(step) and step.item.has_prefix and not step.item.is_closed {
+      _ = steps.pop()
+    }
+  }
+
   steps
+}
+
+// Whether this is like the last word of "S2 and S3 Tables".
+fn names_other_supplements(tokens: Tokens, at: Int) -> Bool {
+  other_supplements.has(tokens.text(at))
+    and tokens.all[at].is_capitalized
+    and read_item(tokens, at + 1, :main) is none
 }
 
 // This tells "3 B" from "24 h" and "300 K". Panels are the capitals A to H, or else they're written

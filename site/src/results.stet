@@ -33,6 +33,8 @@ pub live contribution_blocks = compose_contributions(@authors, @grouping)
 pub live funding_blocks = compose_funding(@authors, @funders, @is_unfunded)
 
 pub live legends = read_captions(@captions_text)
+
+// While this stays the same, typing a caption doesn't read the manuscript again.
 live legends_in_text = @legends.filter(caption => @words.has(caption.whole))
 pub live read_text = read_manuscript(@manuscript_text, captions: @legends_in_text)
 pub live figure_reports = report_figures(@read_text, @legends, @declared_figures)

@@ -73,10 +73,8 @@ fn read_citation(tokens: Tokens, start: Int) -> (List<FigureRange>, Int)? {
     previous = step.item
   }
 
-  (
-    ranges,
-    if is_closer(tokens.text(previous.loose_end)) { previous.loose_end } else { previous.end },
-  )
+  end = if is_closer(tokens.text(previous.loose_end)) { previous.loose_end } else { previous.end }
+  (ranges, end)
 }
 
 // Reads a list such as "Figs. 1 and 2", and drops the doubtful numbers from its end.
@@ -135,13 +133,16 @@ fn read_closed_list(tokens: Tokens, start: Int) -> (Item, List<Step>)? {
   if tokens.text(start) != "s" or other_supplements.has(tokens.text(start - 1)) { return none }
 
   first = with_closing(tokens, try read_item(tokens, start, :supplementary))
-  all = read_steps(tokens, Opening { series: :supplementary, is_plural: true, end: start }, first)
-  steps = all[
-    ..all.find_where(step => not step.item.has_prefix and not step.link.is_range()) else all.size
-  ]
-  count = (steps.find_last_where(step => step.item.is_closed) else -1) + 1
-  if count == 0 and not first.is_closed { return none }
-  (first, steps[..count].list())
+  opening = Opening { series: :supplementary, is_plural: true, end: start }
+  var steps = read_steps(tokens, opening, first), closed_count = 0
+  for at, step in steps {
+    if not step.item.has_prefix and not step.link.is_range() { break }
+    if step.item.is_closed { closed_count = at + 1 }
+  }
+
+  if closed_count == 0 and not first.is_closed { return none }
+  steps.truncate(closed_count)
+  (first, steps)
 }
 
 // Reads all that could continue a citation.

@@ -27,13 +27,17 @@ const qualifiers = [
   "university",
 ]
 
+// A heading that's made of these is about a name without saying so, unlike "Last updated".
+const name_words = [
+  "first", "given", "middle", "last", "family", "initial", "initials", "and", "or", "s", "required",
+  "optional",
+]
+
 fn column_headed(heading: [Text]) -> Column {
   if heading is ["first" | "last", "author"] { return :ignored }
 
-  words = heading.filter(word => word is not "author" | "authors" | "your" | "s")
-  is_a_name = words.all(
-    word => word is "first" | "given" | "middle" | "last" | "family" | "and" | "or" | "required"
-  ) or words.any(word => word.contains("name") or word.starts_with("initial"))
+  words = heading.filter(word => word is not "author" | "authors" | "your")
+  is_a_name = words.all(word => name_words.has(word)) or words.any(word => word.contains("name"))
   match words.filter(word => not qualifiers.has(word)) {
     ["institution" | "institutions" | "affiliation" | "affiliations", ..] =>
       institution_column(words)
@@ -41,7 +45,7 @@ fn column_headed(heading: [Text]) -> Column {
     ["orcid", ..] => :orcid
     ["roles" | "contribution" | "contributions" | "credit", ..] => :roles
     else => match words {
-      [] if heading.any(word => word != "s") => :name
+      [] if not heading.is_empty() => :name
       ["name" | "names"] | ["full", "name"] => :name
       ["first" | "given" | "middle" | "forename" | "firstname", ..] if is_a_name => :given
       ["last" | "family" | "surname" | "lastname", ..] if is_a_name => :family

@@ -158,20 +158,33 @@ fn read_steps(tokens: Tokens, opening: Opening, first: Item) -> List<Step> {
     steps.push(Step { ..step, item })
   }
 
-  if steps.last() is some(last) and names_other_supplements(tokens, last.item.end) {
-    while steps.last() is some(step) and step.item.has_prefix and not step.item.is_closed {
-      _ = steps.pop()
-    }
-  }
-
+  steps.truncate(count_figure_steps(tokens, steps))
   steps
 }
 
-// Whether this is like the last word of "S2 and S3 Tables".
-fn names_other_supplements(tokens: Tokens, at: Int) -> Bool {
-  other_supplements.has(tokens.text(at))
-    and tokens.all[at].is_capitalized
-    and read_item(tokens, at + 1, :main) is none
+// A list's last numbers can belong to another noun, as in "Figs. S1–S3, S1 and S2 Tables".
+fn count_figure_steps(tokens: Tokens, steps: [Step]) -> Int {
+  last = steps.last()?.item else return 0
+  noun = tokens.text(last.end)
+  is_claimed = last.has_prefix
+    and not last.is_closed
+    and other_supplements.has(noun)
+    and tokens.all[last.end].is_capitalized
+    and read_item(tokens, last.end + 1, :main) is none
+  if not is_claimed { return steps.size }
+
+  var count = steps.size - 1
+  while noun.ends_with("s") and steps.get(count - 1)?.item is some(item) {
+    if not item.has_prefix
+        or item.is_closed
+        or item.figure.number >= steps[count].item.figure.number {
+      break
+    }
+
+    count -= 1
+  }
+
+  count
 }
 
 // This tells "3 B" from "24 h" and "300 K". Panels are the capitals A to H, or else they're written

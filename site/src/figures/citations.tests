@@ -273,3 +273,7 @@ test "no other supplement is taken for a figure when it's listed with one" {
   expect cited("(Fig 1{link}{other})") == "Figure 1"
   expect cited("(Fig 1, S1 Fig{link}{other})") == "Figure 1 and Figure S1"
 }
+
+test "a range of figures keeps its end when tables are listed after it" {
+  expect cited("(Figs. S1–S3, {each("S4 Table", "S1 and S2 Tables")})") == "Figures S1–S3"
+}

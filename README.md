@@ -54,7 +54,12 @@ checked as ZIP and XML, but haven't been opened in Word.
 - Panels may be written "1 A", "1, A and B" or "1Ai", and supplementary figures as "S1–S3 Figs".
 - A list goes on after "and 2," if its next numbers end the phrase, as in "(Figs. 1 and 2, 3–5)". A
   range there also counts if the list opens a sentence, follows "see", or comes before a usual word
-  such as "for". Otherwise it's an amount, as in "In Figs. 1 and 2, 3–5 mice died".
+  such as "for". Otherwise it's an amount, as in "In Figs. 1 and 2, 3–5 mice died". So is one before a
+  plural noun, as in "See Figs. 1 and 2, 10–20 cells".
+- After a comma, a number or a range with a usual unit, such as "10–20 min", ends the list. A letter
+  that may be a unit or a panel, as in "24h" or "7d", is a unit if its number is ten or more past the
+  last figure, or if it follows the "and 2," of a list with no panels. But the very next number is a
+  figure, as in "(Figs. 1 and 2, 3h)", and so is the second one after "Figs.", as in "Figs. 1, 24h".
 - A letter and a number with a hyphen between them are a name, as in "Fig. 2, U-87 cells", so
   "Figs. 1 B-3" needs a dash to be a range.
 - A paragraph is a **caption** if it opens with one figure's name and goes on to a stop, a title or

@@ -1,5 +1,6 @@
 // Finds the citations of figures in a paragraph. The hard part is knowing where one stops, since
 // "Figs. 2, 3" cites two figures, but "In Fig. 2, 3 mice died" cites one.
+import ./amounts { has_unit, is_count, may_have_unit }
 import ./ranges { Figure, FigureRange }
 import ./references { Item, Opening, is_closer, is_dash, read_item, read_opening, with_closing }
 import ./tokens { Token, Tokens }
@@ -82,7 +83,7 @@ fn read_opened_list(tokens: Tokens, start: Int) -> (Item, List<Step>)? {
   opening = try read_opening(tokens, start)
   first = try read_item(tokens, opening.end, opening.series)
   var steps = read_steps(tokens, opening, first), sure_count = 0
-  var is_past_and = false, has_range_past_and = false
+  var is_past_and = false, has_range_past_and = false, phrase_start = 0
   for at, step in steps {
     link_before = steps.get(at - 1)?.link
     if link_before is some(:conjunction | :serial_comma) and step.link is :comma | :serial_comma {
@@ -90,6 +91,16 @@ fn read_opened_list(tokens: Tokens, start: Int) -> (Item, List<Step>)? {
     }
 
     if is_past_and and step.link.is_range() { has_range_past_and = true }
+
+    // A unit at the end of "10–20 min" belongs to the whole phrase.
+    if step.link is :comma | :serial_comma or (step.link == :conjunction and not is_past_and) {
+      phrase_start = at
+    }
+
+    if is_measurement(tokens, opening, first, steps[..at + 1], phrase_start) {
+      sure_count = min(sure_count, phrase_start)
+      break
+    }
 
     (end, is_last) = (step.item.end, at == steps.size - 1)
     is_sure = if is_past_and {
@@ -115,10 +126,40 @@ fn read_opened_list(tokens: Tokens, start: Int) -> (Item, List<Step>)? {
   (first, steps)
 }
 
+// Whether the steps from `phrase_start` on are an amount with a unit, such as ", 10–20 min".
+fn is_measurement(
+  tokens: Tokens,
+  opening: Opening,
+  first: Item,
+  steps: [Step],
+  phrase_start: Int,
+) -> Bool {
+  (earlier, phrase, last) = (steps[..phrase_start], steps[phrase_start], steps[steps.size - 1].item)
+  is_needed = opening.is_plural and earlier.is_empty()  // As in "Figs. 1, 24h".
+  if is_needed or phrase.link is not :comma | :serial_comma { return false }
+  if has_unit(tokens, last) { return true }
+  if phrase.link != :comma or not may_have_unit(tokens, last) { return false }
+
+  // In "14d and 15a", the second letter shows that the first is a panel too.
+  if read_step(tokens, opening, last)?.item is some(next)
+      and next.has_panels
+      and not may_have_unit(tokens, next) {
+    return false
+  }
+
+  // The letter is a panel, unless its number or its style is out of keeping with the list.
+  previous = (earlier.last()?.item else first).figure.number
+  has_ended = earlier.any(step => step.link is :conjunction | :serial_comma)
+  has_panels = first.has_letters() or earlier.any(step => step.item.has_letters())
+  phrase.item.figure.number != previous + 1
+    and (last.figure.number >= previous + 10 or (has_ended and not has_panels))
+}
+
 // Judges what comes after "Figs. 1 and 2," in mid-sentence, by the words around the whole citation.
 fn is_range_of_figures(tokens: Tokens, start: Int, step: Step) -> Bool {
   (before, after) = (tokens.text(start - 1), tokens.text(step.item.end))
-  if step.link.is_range() and (step.item.has_prefix or before is "" | "." | "see") { return true }
+  is_announced = before is "" | "." | "see" and not is_count(tokens, step.item)
+  if step.link.is_range() and (step.item.has_prefix or is_announced) { return true }
 
   // In "In Figs. 1 and 2, 10–20 were dead", the range is the verb's subject.
   if is_verb(after) or after == "(" {

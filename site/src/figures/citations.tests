@@ -277,3 +277,89 @@ test "no other supplement is taken for a figure when it's listed with one" {
 test "a range of figures keeps its end when tables are listed after it" {
   expect cited("(Figs. S1–S3, {each("S4 Table", "S1 and S2 Tables")})") == "Figures S1–S3"
 }
+
+test "an amount after a list's and isn't more figures" {
+  expect cited(each("It grew (Figs. 1 and 2, 24h).", "See Figs. 1 and 2, 10–20 min after dosing."))
+    == "Figures 1 and 2"
+}
+
+// # stands for a citation and what follows it. Each of these leads to a different rule.
+const sentences = [
+  "It grew (#).", "It grew (see #).", "It grew (#, n = 5).", "See #.", "See # after dosing.",
+  "# after dosing, show growth.", "In # later, it grew.",
+]
+
+test "a measurement adds no figure, after any list and in any sentence" {
+  citation =
+    each("Fig. 2", "Fig. 2a", "Figs. 1, 2", "Figs. 1–3", "Figs. 1 and 2", "Figs. 1a and 2b")
+  amounts = [
+    "24h", "24 h", "14d", "30s", "37C", "300K", "40x", "12–24h", "24–48 h", "24h, 48h",
+    "24h and 48h", "5 min", "3–5 min", "10–20 min", "10 to 20 mg", "3–5 days", "4–8 °C", "10–20%",
+    "5–10 µm", "2–3-fold",
+  ]
+  for sentence in sentences {
+    for amount in amounts {
+      text = sentence.replace("#", "{citation}, {amount}")
+      expect (text, marked(text)) == (text, [citation])
+    }
+  }
+}
+
+test "nor does a count or a short time after a list's and" {
+  citation = each("Figs. 1 and 2", "Figs. 1, 2, and 4", "Figs. S1 and S2")
+  for sentence in sentences {
+    for amount in ["6h", "7d", "6–8h", "3–5 mice", "10–20 cells", "6–8 and 10–12 min"] {
+      text = sentence.replace("#", "{citation}, {amount}")
+      expect (text, marked(text)) == (text, [citation])
+    }
+  }
+}
+
+test "a panel isn't lost for looking like a unit" {
+  citation = each(
+    "Figs. 1 and 2, 3h",
+    "Figs. 1 and 2, 3–5d",
+    "Figs. 1 and 2, 4C",
+    "Figs. 1 and 2, 6H",
+    "Figs. 1 and 2, 14a",
+    "Figs. 1 and 2, 14d–f",
+    "Figs. 1 and 2, S14d",
+    "Figs. 1a and 2b, 6h",
+    "Figs. 1 and 2b, 6h",
+    "Figs. 1 and 24h",
+    "Figs. 1, 24h",
+    "Figs. 1a, 2b, 14d and 15a",
+    "Figs. 1, 2, and 24h",
+    "Figs. 22 and 23, 24h",
+    "Fig. 1, 4d",
+  )
+  expect marked("It grew ({citation}).") == [citation]
+}
+
+test "a unit takes only its own numbers from a list" {
+  expect cited(
+    each(
+      "See Figs. 1–2 and 3, and 10–20 min later it fell.",
+      "See Figs. 1 and 2, 2–3, and 10 min later it fell.",
+      "We drew Figs. 1, 2 and 3 days later.",
+      "See the Figs. 1, 2, 3 MS spectra.",
+    )
+  ) == "Figures 1–3"
+}
+
+test "a range after a list's and is kept when no noun or unit follows it" {
+  expect cited(
+    each(
+      "See Figs. 1 and 2, 10–12 for more.",
+      "See Figs. 1 and 2, 10–12 on growth.",
+      "See Figs. 1 and 2, 10–12 showing growth.",
+      "See Figs. 1 and 2, 10–12 as well.",
+      "See Figs. 1 and 2, 10–12 and Table 1.",
+      "See Figs. 1 and 2, 10–12 [7].",
+      "See Figs. 1 and 2, 10–12 insets.",
+      "Figs. 1 and 2, 10–12 address it.",
+      "Figs. 1 and 2, 10–12 thus agree.",
+      "Figs. 1 and 2, 10–12 do too.",
+    )
+  ) == "Figures 1, 2 and 10–12"
+}

@@ -14,9 +14,12 @@ pub data Item {
   has_prefix: Bool,
   has_panels: Bool,
   is_closed: Bool = false,
+  number_end: Int,
   end: Int,
   loose_end: Int,
 }
+
+pub fn Item.has_letters(self) -> Bool { @loose_end > @number_end }
 
 pub fn is_dash(text: Str) -> Bool { text is "-" | "‐" | "‑" | "‒" | "–" | "—" | "−" | "~" }
 
@@ -55,6 +58,7 @@ pub fn read_item(tokens: Tokens, start: Int, series: Series) -> Item? {
     figure,
     has_prefix,
     has_panels: end > at + 1,
+    number_end: at + 1,
     end,
     loose_end: skip_loose_panels(tokens, end),
   }

@@ -93,7 +93,7 @@ fn read_name(tokens: Tokens) -> (Item, Int)? {
   if read_opening(tokens, 0) is some(opening) {
     if opening.is_plural { return none }
     item = try read_item(tokens, opening.end, opening.series)
-    return (item, if item.has_prefix { opening.end + 2 } else { opening.end + 1 })
+    return (item, item.number_end)
   }
 
   item = with_closing(tokens, try read_item(tokens, 0, :main))

@@ -1,0 +1,49 @@
+// Tells an amount from a figure's number, by the word that follows it.
+import ./references { Item }
+import ./tokens { Tokens }
+
+const units = [
+  "%", "°", "℃", "×", "fold", "percent", "ms", "sec", "min", "mins", "hr", "hrs", "wk", "yr",
+  "seconds", "minutes", "hours", "days", "weeks", "months", "years", "nm", "mm", "cm", "km", "ng",
+  "mg", "kg", "ml", "mv", "hz", "khz", "kda", "bp", "kb", "ppm", "rpm", "μm", "μg", "μl", "μs",
+]
+
+const micro_sign = "\u{b5}"
+
+// Whether the number has a unit that can't be a panel, as in "20 min" and "3-fold".
+pub fn has_unit(tokens: Tokens, item: Item) -> Bool {
+  at = if tokens.text(item.number_end) == "-" { item.number_end + 1 } else { item.number_end }
+  word = tokens.all.get(at) else return false
+
+  // "MS" and "ML" aren't units.
+  if item.has_prefix or (word.is_capitalized and word.text != "hz") { return false }
+  units.has(word.text.replace(micro_sign, "μ"))
+}
+
+// Whether the number has one letter that could as well be a unit as a panel, as in "24h".
+pub fn may_have_unit(tokens: Tokens, item: Item) -> Bool {
+  letter = tokens.all.get(item.number_end) else return false
+
+  // The n of "24h, n = 5" has been read as a second panel.
+  is_alone = item.loose_end == item.number_end + 1 or tokens.text(item.loose_end) is "=" | "<"
+  is_unit = match letter.text.bytes {
+    ['c'] => letter.is_capitalized and item.figure.number >= 20
+    ['d' | 'g' | 'h'] => not letter.is_capitalized
+    ['j'..='z'] => true
+    else => false
+  }
+
+  is_unit and is_alone and not item.has_prefix
+}
+
+// Whether the number counts or measures what follows it, as in "20 cells" and "5 h". The verb in
+// "Figs. 3–5 track it" has a plural subject, so it doesn't end like a plural noun.
+pub fn is_count(tokens: Tokens, item: Item) -> Bool {
+  word = tokens.text(item.end)
+  if word is "panels" | "insets" | "legends" | "captions" | "whereas" { return false }
+
+  is_plural = word.size > 3 and word.ends_with("s") and word.bytes is not [.., 's' | 'u' | 'i', 's']
+  is_plural
+    or word is "mice" | "fish" | "men" | "women" | "children" | "people" | "larvae" | "nuclei"
+    or (not item.has_panels and may_have_unit(tokens, item))
+}

@@ -4,7 +4,7 @@ import json { Json }
 import ./figures/ranges { FigureCount }
 import ./lists { without_repeats }
 import ./people/authors { Author, Role }
-import ./people/duplicates { Pair, merge_institutions }
+import ./people/duplicates { Pair, is_merged, merge_institutions }
 import ./prose
 
 // The two numbers are kept as they were typed, so that a mistake in one can be pointed out.
@@ -94,6 +94,10 @@ pub fn Submission.set_role(edit self, id: Int, role: Role, is_held: Bool) {
 }
 
 pub fn Submission.merge(edit self, dropped: Str, kept: Str) {
+  claim identical(self, Submission { ..old self, authors: @authors })
+  claim @authors.size == old @authors.size
+  claim every at, author in old @authors { is_merged(author, @authors[at], dropped, kept) }
+
   @authors = merge_institutions(@authors, dropped, kept)
 }
 

@@ -1,6 +1,6 @@
 // Finds institutions that may have been entered twice, and merges those that the author approves.
 import json { Json }
-import ../lists { without_repeats }
+import ../lists { has_no_repeats, without_repeats }
 import ./authors { Author }
 import ./likeness { Likeness, Name, compare }
 
@@ -37,17 +37,24 @@ pub fn merge_institutions(authors: [Author], dropped: Text, kept: Text) -> List<
 }
 
 // Nothing changes but the institutions, none of those is lost or repeated, and nobody is given one
-// that they didn't have under either name.
-spec fn is_merged(before: Author, after: Author, dropped: Text, kept: Text) -> Bool {
+// that they didn't have under either name. Their order decides their numbers, so that's kept too.
+pub spec fn is_merged(before: Author, after: Author, dropped: Text, kept: Text) -> Bool {
   (had, has) = (before.institutions, after.institutions)
+  respelled = had.map(name => if name == dropped { kept } else { name })
   after == Author { ..before, institutions: after.institutions }
     and has.has(kept) == (had.has(kept) or had.has(dropped))
     and (every name: Text {
       if name != kept { has.has(name) == (had.has(name) and name != dropped) }
     })
+    and has_no_repeats(has)
     and (every later in 0..has.size {
-      every earlier in 0..later { has[earlier] != has[later] }
+      every earlier in 0..later {
+        any at in 0..had.size {
+          respelled[at] == has[earlier] and not respelled[..at + 1].has(has[later])
+        }
+      }
     })
+    and (if has_no_repeats(respelled) { has == respelled })
 }
 
 fn moved(author: Author, dropped: Text, kept: Text) -> Author {

@@ -1,6 +1,7 @@
 // All that the corresponding author enters, and the changes that she can make to it. Numbers,
 // labels and findings are worked out from this, and never stored.
 import json { Json }
+import extra/sortable/moves { Move }
 import ./figures/ranges { FigureCount }
 import ./lists { without_repeats }
 import ./people/authors { Author, Role }
@@ -70,6 +71,27 @@ pub fn Submission.add_author(edit self, author: Author) -> Int {
 pub fn Submission.change_author(edit self, id: Int, change: fn(edit Author)) {
   if edit @authors.first_where(author => author.id == id) is some(author) { change(edit author) }
 }
+
+pub fn Submission.move_author(edit self, move: Move<Int>) {
+  // The same authors remain, each with her own institutions and all her other details.
+  claim is_permutation(@authors, old @authors)
+  claim identical(self, Submission { ..old self, authors: @authors })
+
+  // The others keep their order, and she lands just before the one she was dropped on, or last.
+  claim @authors.filter(it => it.id != move.id) == (old @authors).filter(it => it.id != move.id)
+  claim if has_id(old @authors, move.id) {
+    match move.before {
+      none => @authors.last()?.id == move.id
+      some(next) => if next != move.id and has_id(old @authors, next) {
+        any at in 1..@authors.size { @authors[at - 1].id == move.id and @authors[at].id == next }
+      }
+    }
+  }
+
+  move.apply(edit @authors, author => author.id)
+}
+
+spec fn has_id(authors: [Author], id: Int) -> Bool { authors.any(author => author.id == id) }
 
 pub fn Submission.remove_author(edit self, id: Int) {
   claim @authors == old @authors.filter(author => author.id != id)

@@ -39,7 +39,7 @@ pub view AuthorsStep() {
       id={author => author.id}
       name={author => author.name()}
       by_handle_only
-      on.move={form.change(it => value.apply(edit it.authors, author => author.id))}
+      on.move={form.change(it => it.move_author(value))}
     >
       view row(author) { <AuthorRow author={author}/> }
     </Sortable>

@@ -10,13 +10,11 @@ pub fn label_authors(authors: [Author]) -> List<Text> {
   claim result.size == authors.size
   claim are_distinct(result)
 
-  initials_taken = authors.map(author => reading(initials(author)))
-  short_names_taken = authors.map(author => reading(short_name(author)))
-  number_repeats(authors.map(author => {
-    if is_unique(initials(author), initials_taken) { return initials(author) }
-    if is_unique(short_name(author), short_names_taken) { return short_name(author) }
-    author.name()
-  }))
+  // Nobody gets a label that was made from another's name.
+  claim every at, author in authors { stands_for(result[at], author) }
+  claim every at in 0..authors.size { is_numbered_in_turn(shortest_forms(authors), result, at) }
+
+  number_repeats(shortest_forms(authors))
 }
 
 spec fn are_distinct(labels: [Text]) -> Bool {
@@ -27,6 +25,51 @@ spec fn are_distinct(labels: [Text]) -> Bool {
   }
 }
 
+spec fn stands_for(label: Text, author: Author) -> Bool {
+  is_made_from(label, initials(author))
+    or is_made_from(label, short_name(author))
+    or is_made_from(label, author.name())
+}
+
+spec fn is_made_from(label: Text, form: Text) -> Bool {
+  label == form or any number: Int { label == numbered(form, number) }
+}
+
+spec fn shortest_form(authors: [Author], author: Author) -> Text {
+  (letters, short) = (initials(author), short_name(author))
+  if authors.count(other => reads_alike(initials(other), letters)) <= 1 { return letters }
+  if authors.count(other => reads_alike(short_name(other), short)) <= 1 { return short }
+  author.name()
+}
+
+// A form gets a number only if it would be mistaken without one. That's the lowest that's still
+// free, so namesakes can't have each other's.
+spec fn is_numbered_in_turn(forms: [Text], labels: [Text], at: Int) -> Bool {
+  require 0 <= at < labels.size <= forms.size
+
+  any turn: Int {
+    turn >= 1
+      and labels[at] == attempt(forms, at, turn)
+      and every earlier in 1..turn { is_taken(labels[..at], attempt(forms, at, earlier)) }
+  }
+}
+
+spec fn attempt(forms: [Text], at: Int, turn: Int) -> Text {
+  require 0 <= at < forms.size
+
+  if turn == 1 and forms.count(other => reads_alike(other, forms[at])) <= 1 {
+    forms[at]
+  } else {
+    numbered(forms[at], turn)
+  }
+}
+
+spec fn is_taken(labels: [Text], label: Text) -> Bool {
+  any other in labels { reads_alike(other, label) }
+}
+
+spec fn reads_alike(first: Text, second: Text) -> Bool { reading(first) == reading(second) }
+
 // A reader won't tell labels apart by their case, accents or hyphens, so those don't count.
 fn reading(label: Str) -> Text { text_search.fold(label).replace("-", "") }
 
@@ -35,20 +78,51 @@ fn is_unique(label: Str, readings: [Text]) -> Bool {
   readings.count(other => other == own) <= 1
 }
 
+fn shortest_forms(authors: [Author]) -> List<Text> {
+  claim result.size == authors.size
+  claim every at, author in authors { result[at] == shortest_form(authors, author) }
+
+  initials_taken = authors.map(author => reading(initials(author)))
+  short_names_taken = authors.map(author => reading(short_name(author)))
+  prove every author in authors {
+    initials_taken.count(other => other == reading(initials(author)))
+      == authors.count(other => reads_alike(initials(other), initials(author)))
+  }
+
+  prove every author in authors {
+    short_names_taken.count(other => other == reading(short_name(author)))
+      == authors.count(other => reads_alike(short_name(other), short_name(author)))
+  }
+
+  authors.map(author => {
+    if is_unique(initials(author), initials_taken) { return initials(author) }
+    if is_unique(short_name(author), short_names_taken) { return short_name(author) }
+    author.name()
+  })
+}
+
 fn number_repeats(wanted: [Text]) -> List<Text> {
   claim result.size == wanted.size
   claim are_distinct(result)
+  claim every at, form in wanted { is_made_from(result[at], form) }
+  claim every at in 0..wanted.size { is_numbered_in_turn(wanted, result, at) }
 
   readings = wanted.map(label => reading(label))
   var labels = List<Text>(), taken = List<Text>()
-  for base in wanted {
+  for at, base in wanted {
     invariant are_distinct(labels) and taken == labels.map(given => reading(given))
+    invariant labels.size == at
+    invariant every done in 0..at { is_made_from(labels[done], wanted[done]) }
+    invariant every done in 0..at { is_numbered_in_turn(wanted, labels, done) }
 
     var number = 1
-    var label: Text = if is_unique(base, readings) { base } else { "{base} (1)" }
+    var label: Text = if is_unique(base, readings) { base } else { numbered(base, 1) }
     while taken.has(reading(label)) {
+      invariant number >= 1 and label == attempt(wanted, at, number)
+      invariant every earlier in 1..number { is_taken(labels, attempt(wanted, at, earlier)) }
+
       number += 1
-      label = "{base} ({number})"
+      label = numbered(base, number)
     }
 
     taken.push(reading(label))
@@ -57,6 +131,8 @@ fn number_repeats(wanted: [Text]) -> List<Text> {
 
   labels
 }
+
+fn numbered(form: Str, number: Int) -> Text { "{form} ({number})" }
 
 pub fn initials(author: Author) -> Text {
   letters = initials_of("{author.given} {author.family}")

@@ -7,6 +7,17 @@ pub data Run { text: Text, emphasis: Emphasis = :plain }
 pub type Style = kicker | title | byline | affiliation | note | heading | body
 pub data Block { style: Style, runs: List<Run> }
 
+// A run as a claim spells it out. A proof's text has no limit on its size, so a Run can't hold it.
+pub spec data Piece { text: [u8], emphasis: Emphasis }
+
+pub spec fn pieces(runs: [Run]) -> [Piece] {
+  runs.map(run => Piece { text: run.text, emphasis: run.emphasis })
+}
+
+pub spec fn plain_piece(text: [u8]) -> Piece { Piece { text, emphasis: :plain } }
+
+pub spec fn raised_piece(text: [u8]) -> Piece { Piece { text, emphasis: :raised } }
+
 pub fn plain(style: Style, text: Str) -> Block { Block { style, runs: [Run { text }] } }
 
 // A paragraph such as "Keywords: kelp", whose label is bold.

@@ -33,8 +33,14 @@ pub fn number_institutions(authors: [Author]) -> Numbering {
     }
   }
 
+  claim every own in result.marks { is_rising(own) }
+
   institutions = without_repeats(authors.flat_map(author => author.institutions))
   Numbering { institutions, marks: authors.map(author => marks_of(author, institutions)) }
+}
+
+spec fn is_rising(numbers: [Int]) -> Bool {
+  every at in 1..numbers.size { numbers[at - 1] < numbers[at] }
 }
 
 // An author's numbers are printed from low to high, whatever order they were entered in.
@@ -43,6 +49,8 @@ fn marks_of(author: Author, institutions: [Text]) -> List<Int> {
     result.has(number)
       == (1 <= number <= institutions.size and author.institutions.has(institutions[number - 1]))
   }
+
+  claim is_rising(result)
 
   var marks = List<Int>()
   for at, name in institutions {

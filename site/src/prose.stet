@@ -21,13 +21,26 @@ pub fn split_list(text: Str) -> List<Text> {
 
 // Adds a full stop, unless the text ends with one, as initials do.
 pub fn sentence(text: Str) -> Text {
+  claim result == with_full_stop(text)
+
   if text.ends_with(".") { text } else { "{text}." }
+}
+
+pub spec fn with_full_stop(text: [u8]) -> [u8] {
+  if text.last() == '.' { text } else { text + "." }
 }
 
 // Joins items as in "a, b and c".
 pub fn listed(items: [Text]) -> Text {
+  claim result == as_list(items)
+
   if items.size < 2 { return items.join("") }
   "{items[..items.size - 1].join(", ")} and {items[items.size - 1]}"
+}
+
+pub spec fn as_list(items: [[u8]]) -> [u8] {
+  last = items.last() else return ""
+  if items.size == 1 { last } else { items[..items.size - 1].join(", ") + " and " + last }
 }
 
 expect tidy(" Ana\u{a0} María\n\tRuiz ") == "Ana María Ruiz"

@@ -18,6 +18,10 @@ pub spec fn plain_piece(text: [u8]) -> Piece { Piece { text, emphasis: :plain } 
 
 pub spec fn raised_piece(text: [u8]) -> Piece { Piece { text, emphasis: :raised } }
 
+pub spec fn bold_piece(text: [u8]) -> Piece { Piece { text, emphasis: :bold } }
+
+pub spec fn spelled_out(blocks: [Block]) -> [[Piece]] { blocks.map(block => pieces(block.runs)) }
+
 pub fn plain(style: Style, text: Str) -> Block { Block { style, runs: [Run { text }] } }
 
 // A paragraph such as "Keywords: kelp", whose label is bold.

@@ -1,11 +1,23 @@
 // Writes the contribution and funding statements.
 import ../people/authors { Author, Role }
 import ../people/labels { label_authors }
-import ../prose { listed, sentence, tidy }
+import ../prose { as_list, listed, sentence, tidy, with_full_stop }
 import ../submission { Funder, Grouping }
-import ./document { Block, labeled, plain, under_heading }
+import ./document {
+  Block, Piece, bold_piece, labeled, pieces, plain, plain_piece, spelled_out, under_heading,
+}
 
 pub fn compose_contributions(authors: [Author], grouping: Grouping) -> List<Block> {
+  // The claims of label_authors say that these are distinct, and that each is its author's own.
+  spec labels = label_authors(authors)
+  spec credits = match grouping {
+    :by_role => Role.all.flat_map(role => role_credit(authors, labels, role))
+    :by_author => range_list(0, authors.size).flat_map(at => author_credit(authors[at], labels[at]))
+  }
+
+  claim spelled_out(result)
+    == if credits.is_empty() { [] } else { [[plain_piece("Author contributions")]] + credits }
+
   lines = match grouping {
     :by_role => lines_by_role(authors)
     :by_author => lines_by_author(authors)
@@ -14,16 +26,53 @@ pub fn compose_contributions(authors: [Author], grouping: Grouping) -> List<Bloc
   under_heading("Author contributions", lines)
 }
 
+// A role's line has the labels of those who hold it, and of nobody else.
+spec fn role_credit(authors: [Author], labels: [Text], role: Role) -> [[Piece]] {
+  credit(role.label, labels_of(authors, labels, author => author.roles.has(role)))
+}
+
+spec fn labels_of(authors: [Author], labels: [Text], is_meant: fn(Author) -> Bool) -> [Text] {
+  places = range_list(0, min(authors.size, labels.size))
+  places.filter(at => is_meant(authors[at])).map(at => labels[at])
+}
+
+spec fn author_credit(author: Author, label: Text) -> [[Piece]] {
+  credit(label, Role.all.filter(role => author.roles.has(role)).map(role => role.label))
+}
+
+// This is one line, or none if there's nothing to put on it.
+spec fn credit(label: [u8], items: [[u8]]) -> [[Piece]] {
+  if items.is_empty() { return [] }
+  [[bold_piece(label + ": "), plain_piece(with_full_stop(items.join(", ")))]]
+}
+
 fn lines_by_role(authors: [Author]) -> List<Block> {
+  claim spelled_out(result)
+    == Role.all.flat_map(role => role_credit(authors, label_authors(authors), role))
+
   labels = label_authors(authors)
-  Role.all.filter_map(
-    role => line(role.label, labels_where(authors, labels, it => it.roles.has(role)))
-  )
+  var lines = List<Block>()
+  for at, role in Role.all {
+    invariant spelled_out(lines)
+      == Role.all[..at].flat_map(done => role_credit(authors, labels, done))
+
+    holders = labels_where(authors, labels, author => author.roles.has(role))
+    if line(role.label, holders) is some(block) { lines.push(block) }
+  }
+
+  lines
 }
 
 fn lines_by_author(authors: [Author]) -> List<Block> {
+  spec labels = label_authors(authors)
+  claim spelled_out(result)
+    == range_list(0, authors.size).flat_map(at => author_credit(authors[at], labels[at]))
+
   var lines = List<Block>()
   for at, label in label_authors(authors) {
+    invariant spelled_out(lines)
+      == range_list(0, at).flat_map(done => author_credit(authors[done], labels[done]))
+
     roles = Role.all.filter(role => authors[at].roles.has(role)).map(role => "{role.label}")
     if line(label, roles) is some(block) { lines.push(block) }
   }
@@ -32,6 +81,8 @@ fn lines_by_author(authors: [Author]) -> List<Block> {
 }
 
 fn line(label: Str, items: [Text]) -> Block? {
+  claim credit(label, items) == if result is some(block) { [pieces(block.runs)] } else { [] }
+
   if items.is_empty() { none } else { labeled(label, sentence(items.join(", "))) }
 }
 
@@ -63,8 +114,14 @@ fn source(funder: Funder, recipients: [Text]) -> Text {
 }
 
 fn labels_where(authors: [Author], labels: [Text], is_wanted: fn(Author) -> Bool) -> List<Text> {
+  require labels.size == authors.size
+  claim result == labels_of(authors, labels, is_wanted)
+
   var wanted = List<Text>()
   for at, author in authors {
+    invariant wanted
+      == range_list(0, at).filter(done => is_wanted(authors[done])).map(done => labels[done])
+
     if is_wanted(author) { wanted.push(labels[at]) }
   }
 

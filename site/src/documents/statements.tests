@@ -1,0 +1,15 @@
+import ./document { to_text }
+
+// Their ids are not their places, and one between them has no role.
+const namesakes = [
+  Author { id: 3, given: "Wei", family: "Zhang", roles: [:software, :methodology] },
+  Author { id: 0, given: "Wanda", family: "Zielinski" },
+  Author { id: 1, given: "Wei", family: "Zhang", roles: [:software] },
+]
+
+test "namesakes are each credited with their own roles" {
+  expect to_text(compose_contributions(namesakes, :by_role)[1..])
+    == "Methodology: Wei Zhang (1).\nSoftware: Wei Zhang (1), Wei Zhang (2)."
+  expect to_text(compose_contributions(namesakes, :by_author)[1..])
+    == "Wei Zhang (1): Methodology, Software.\nWei Zhang (2): Software."
+}

@@ -87,21 +87,47 @@ fn line(label: Str, items: [Text]) -> Block? {
 }
 
 pub fn compose_funding(authors: [Author], funders: [Funder], is_unfunded: Bool) -> List<Block> {
+  spec thanked = funders.filter(funder => not funder.name.is_blank())
+  claim if not thanked.is_empty() {
+    everyone = as_list(thanked.map(funder => thanks(funder, authors, label_authors(authors))))
+    spelled_out(result) == [
+      [plain_piece("Funding")],
+      [plain_piece(with_full_stop("This work was funded by " + everyone))],
+    ]
+  }
+
   if funders.is_empty() and is_unfunded {
     return under_heading("Funding", [plain(:body, "This work received no specific funding.")])
   }
 
   labels = label_authors(authors)
-  sources = funders.filter(funder => not funder.name.is_blank()).map(funder => {
-    source(funder, labels_where(authors, labels, author => funder.recipients.has(author.id)))
-  })
+  sources = funders
+    .filter(funder => not funder.name.is_blank())
+    .map(funder => source(funder, authors, labels))
+  prove sources == thanked.map(funder => thanks(funder, authors, labels))
 
   if sources.is_empty() { return [] }
   under_heading("Funding", [plain(:body, sentence("This work was funded by {listed(sources)}"))])
 }
 
+spec fn thanks(funder: Funder, authors: [Author], labels: [Text]) -> [u8] {
+  recipients = labels_of(authors, labels, author => funder.recipients.has(author.id))
+  (name, numbers) = (tidy(funder.name), funder.grant_numbers())
+  grants = (if numbers.size == 1 { "grant " } else { "grants " }) + as_list(numbers)
+  match (numbers.is_empty(), recipients.is_empty()) {
+    (true, true) => name
+    (true, false) => name + " (to " + as_list(recipients) + ")"
+    (false, true) => name + " (" + grants + ")"
+    (false, false) => name + " (" + grants + " to " + as_list(recipients) + ")"
+  }
+}
+
 // A source reads like "Wellcome (grants 12 and 34 to A.R.)".
-fn source(funder: Funder, recipients: [Text]) -> Text {
+fn source(funder: Funder, authors: [Author], labels: [Text]) -> Text {
+  require labels.size == authors.size
+  claim result == thanks(funder, authors, labels)
+
+  recipients = labels_where(authors, labels, author => funder.recipients.has(author.id))
   grants = funder.grant_numbers()
   var details = List<Text>()
   if not grants.is_empty() {

@@ -13,3 +13,14 @@ test "namesakes are each credited with their own roles" {
   expect to_text(compose_contributions(namesakes, :by_author)[1..])
     == "Wei Zhang (1): Methodology, Software.\nWei Zhang (2): Software."
 }
+
+test "a grant goes to the authors with its ids, in the order of the byline" {
+  funders = [
+    Funder { id: 1, name: "Sea Fund", grants: "K1; K2", recipients: [1, 0, 9] },
+    Funder { id: 2, name: " ", recipients: [0] },
+    Funder { id: 3, name: "Kelp Trust", recipients: [3] },
+  ]
+  expect to_text(compose_funding(namesakes, funders, false)[1..])
+    == "This work was funded by Sea Fund (grants K1 and K2 to W. Zielinski and Wei Zhang (2))"
+      + " and Kelp Trust (to Wei Zhang (1))."
+}

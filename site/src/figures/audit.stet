@@ -3,7 +3,7 @@
 import ../lists { without_repeats }
 import ./ranges { Figure, FigureCount, FigureRange }
 
-spec fn is_cited(citations: [FigureRange], figure: Figure) -> Bool {
+pub spec fn is_cited(citations: [FigureRange], figure: Figure) -> Bool {
   any range in citations {
     range.series == figure.series and range.first <= figure.number <= range.last
   }
@@ -27,19 +27,27 @@ pub fn uncited_figures(citations: [FigureRange], captioned: [Figure]) -> List<Fi
 
 // A figure is missing if it has no caption, though it's cited, or a later one in its series has a
 // caption, or it's among the main figures that the author declared.
+pub spec fn is_missing(
+  citations: [FigureRange],
+  captioned: [Figure],
+  declared: Int,
+  figure: Figure,
+) -> Bool {
+  not captioned.has(figure)
+    and (is_cited(citations, figure)
+      or (any later in captioned {
+        later.series == figure.series and later.number > figure.number
+      })
+      or (figure.series == :main and figure.number <= declared))
+}
+
 pub fn missing_figures(
   citations: [FigureRange],
   captioned: [Figure],
   declared: FigureCount,
 ) -> List<Figure> {
   claim every figure: Figure {
-    result.has(figure)
-      == (not captioned.has(figure)
-        and (is_cited(citations, figure)
-          or (any later in captioned {
-            later.series == figure.series and later.number > figure.number
-          })
-          or (figure.series == :main and figure.number <= declared)))
+    result.has(figure) == is_missing(citations, captioned, declared, figure)
   }
 
   up_to_captions =
@@ -52,18 +60,19 @@ pub fn missing_figures(
   cited_figures(expected).filter(figure => not captioned.has(figure))
 }
 
+pub spec fn jumps_ahead(citations: [FigureRange], figure: Figure, other: Figure) -> Bool {
+  other.series == figure.series
+    and other.number < figure.number
+    and is_cited(citations, other)
+    and any end in 0..=citations.size {
+      is_cited(citations[..end], figure) and not is_cited(citations[..end], other)
+    }
+}
+
 // The lower-numbered figures whose first mention comes after this one's. If there are any, this
 // figure is out of order. One that's never mentioned isn't among them, since it's reported anyway.
 pub fn figures_overtaken(citations: [FigureRange], figure: Figure) -> List<Figure> {
-  claim every other: Figure {
-    result.has(other)
-      == (other.series == figure.series
-        and other.number < figure.number
-        and is_cited(citations, other)
-        and any end in 0..=citations.size {
-          is_cited(citations[..end], figure) and not is_cited(citations[..end], other)
-        })
-  }
+  claim every other: Figure { result.has(other) == jumps_ahead(citations, figure, other) }
 
   own = first_mention(citations, figure) else return []
   lower = FigureRange { series: figure.series, first: 1, last: figure.number }.figures()

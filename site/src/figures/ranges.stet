@@ -1,4 +1,5 @@
 // Figures, and the ranges of them that a manuscript cites.
+import ../lists { has_no_repeats }
 import ../prose
 
 // Each series is numbered, and has to be mentioned in order, apart from the others.
@@ -33,6 +34,9 @@ pub fn FigureRange.figures(self) -> List<Figure> {
 pub fn Figure.name(self) -> Text { name_figures([self]) }
 
 pub fn in_order(figures: [Figure]) -> List<Figure> {
+  claim every figure: Figure { result.has(figure) == figures.has(figure) }
+  claim if has_no_repeats(figures) { has_no_repeats(result) }
+
   figures.sorted_by(figure => (Int(figure.series), figure.number))
 }
 

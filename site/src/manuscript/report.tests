@@ -60,3 +60,79 @@ test "any captions are each found once, and add no citation wherever they're lef
 test "any caption that's only in the manuscript cites nothing" (choice: Choice) {
   expect tally("It grew.\n{first_line(choice).replace("#", "1")}", "").is_empty()
 }
+
+// With so few figures, citations and captions often name the same one.
+type Few = Int where 1 <= it <= 4
+data Cite { is_supplementary: Bool, from: Few, to: Few, ends_paragraph: Bool }
+
+fn number_of(is_supplementary: Bool, number: Int) -> Text {
+  if is_supplementary { "S{number}" } else { "{number}" }
+}
+
+// Judges one figure as README.md says to, without reading any text.
+fn plain_faults(
+  cites: [Cite],
+  captions: [(Bool, Few)],
+  declared: Few?,
+  is_supplementary: Bool,
+  number: Int,
+) -> List<Fault> {
+  // A reader meets the number that opens a range before the rest, which matters in "Figs. 3–1".
+  ranges = cites
+    .filter(it => it.is_supplementary == is_supplementary)
+    .flat_map(it => [Cite { ..it, to: it.from }, it])
+  captioned = captions.filter(it => it.0 == is_supplementary).map(it => Int(it.1))
+  firsts = List.filled_by(number + 1, own => {
+    ranges.find_where(it => min(it.from, it.to) <= own <= max(it.from, it.to))
+  })
+
+  (count, first) = (captioned.count(it => it == number), firsts[number])
+  is_declared = not is_supplementary and number <= (declared else 0)
+
+  var faults = List<Fault>()
+  if count == 0 and (first is not none or is_declared or captioned.any(it => it > number)) {
+    faults.push(:missing)
+  }
+
+  if count > 0 and first is none { faults.push(:uncited) }
+  if first is some(own) and firsts.any(it => (it else 0) > own) { faults.push(:out_of_order) }
+  if count > 1 { faults.push(:repeated) }
+  if count > 0 and declared is not none and not is_supplementary and not is_declared {
+    faults.push(:undeclared)
+  }
+
+  faults
+}
+
+test "the verdicts on pasted text agree with a plain model" (
+  cites: List<Cite>,
+  captions: List<(Bool, Few)>,
+  declared: Few?,
+) {
+  var text = ""
+  for cite in cites {
+    (from, to) =
+      (number_of(cite.is_supplementary, cite.from), number_of(cite.is_supplementary, cite.to))
+    text.add(if from == to { "It grew (Fig. {to})." } else { "See Figs. {from}–{to}." })
+    text.add(if cite.ends_paragraph { "\n" } else { " " })
+  }
+
+  var expected = List<(Text, List<Fault>)>()
+  for is_supplementary in [false, true] {
+    for number in 1..=4 {
+      faults = plain_faults(cites, captions, declared, is_supplementary, number)
+      if not faults.is_empty() or captions.has((is_supplementary, number)) {
+        expected.push(("Figure {number_of(is_supplementary, number)}", faults))
+      }
+    }
+  }
+
+  box = captions.map(it => "\nFigure {number_of(it.0, it.1)}. Kelp.").join("")
+  legends = read_captions(box)
+  reports = report_figures(
+    read_manuscript(text + box, captions: legends),
+    legends,
+    declared.map(it => FigureCount(it)),
+  )
+  expect reports.map(it => (it.figure.name(), it.faults())) == expected
+}

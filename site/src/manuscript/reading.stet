@@ -16,8 +16,24 @@ pub data Reading { paragraphs: List<Paragraph> = [], length: Int = 0, word_count
 
 // `captions` are those of the captions box, which may have been left in the manuscript as well.
 pub fn read_manuscript(manuscript: Str, captions: [Caption] = []) -> Reading {
+  spec pieces = split_around(split_lines(manuscript), captions)
+  claim result.paragraphs.size == pieces.size
+  claim every at, piece in pieces { is_read_from(result.paragraphs[at], piece.0, piece.1) }
+
+  // However the text was split, whatever reads as a caption cites no figure, and so not its own.
+  claim every paragraph in result.paragraphs {
+    if read_caption(paragraph.text) is not none { paragraph.citations.is_empty() }
+  }
+
   var reading = Reading {}, part = Part.main, section = ""
-  for (text, is_caption) in split_around(split_lines(manuscript), captions) {
+  for at, (text, is_caption) in split_around(split_lines(manuscript), captions) {
+    invariant reading.paragraphs.size == at
+    invariant every done in 0..at {
+      is_read_from(reading.paragraphs[done], pieces[done].0, pieces[done].1)
+    }
+
+    invariant part == (part_headed(section) else :main)
+
     heading = part_headed(text)
     if heading is some(next) { (part, section) = (next, text) }
 
@@ -35,6 +51,21 @@ pub fn read_manuscript(manuscript: Str, captions: [Caption] = []) -> Reading {
   }
 
   reading
+}
+
+// A caption cites nothing. Nothing else loses a citation, but for a note to the typesetter and the
+// text under a heading of references or legends.
+spec fn is_read_from(paragraph: Paragraph, text: Text, is_in_captions_box: Bool) -> Bool {
+  is_caption = is_in_captions_box or read_caption(text) is not none
+  is_unchecked = is_caption
+    or is_placeholder(text)
+    or part_headed(paragraph.section) is some(:references | :legends)
+  paragraph.text == text
+    and if is_unchecked {
+      paragraph.citations.is_empty()
+    } else {
+      paragraph.citations == find_citations(text)
+    }
 }
 
 // Returns the paragraphs, and whether each is one of these captions. A caption is set apart whole,

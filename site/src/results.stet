@@ -2,7 +2,8 @@
 // name doesn't read the manuscript again.
 import ./checks/declared
 import ./checks/entries
-import ./documents/record { Outcome, compose_record }
+import ./checks/outcome { Outcome }
+import ./documents/record { compose_record }
 import ./documents/statements { compose_contributions, compose_funding }
 import ./documents/title_page { compose_title_page }
 import ./form
@@ -41,7 +42,7 @@ pub live figure_reports = report_figures(@read_text, @legends, @declared_figures
 live words = Wording(@manuscript_text)
 live grants_in_text = find_grant_numbers(@read_text)
 
-pub live findings = entries.check_paper(@paper)
+live other_findings = entries.check_paper(@paper)
   + entries.check_authors(@authors)
   + entries.check_institutions(@suggestions)
   + entries.check_contributions(@authors)
@@ -49,13 +50,10 @@ pub live findings = entries.check_paper(@paper)
   + declared.check_grants(@funders, @words, @grants_in_text)
   + declared.check_text(@paper, @read_text, @words)
   + declared.check_declarations(@paper)
-  + declared.check_figures(@figure_reports)
 
-pub live outcome = Outcome {
-  word_count: @read_text.word_count,
-  figures: @figure_reports,
-  findings: @findings,
-}
+pub live outcome = Outcome(@read_text.word_count, @figure_reports, @other_findings)
+pub live findings = @outcome.findings
+pub live is_ready = @outcome.is_ready()
 
 pub live record_blocks = compose_record(form.current, @outcome)
 

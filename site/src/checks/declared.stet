@@ -5,7 +5,7 @@ import ../manuscript/report { Fault, FigureReport }
 import ../manuscript/wording { Wording }
 import ../prose { tidy }
 import ../submission { Funder, Paper }
-import ./finding { Finding, advice, problem }
+import ./finding { Finding, advice, is_all_advice, problem }
 
 pub fn check_declarations(paper: Paper) -> List<Finding> {
   var found = List<Finding>()
@@ -38,7 +38,15 @@ pub fn check_text(paper: Paper, text: Reading, words: Wording) -> List<Finding> 
   found
 }
 
+pub spec fn are_faultless(reports: [FigureReport]) -> Bool {
+  every checked in reports {
+    every fault: Fault { not checked.has(fault) }
+  }
+}
+
 pub fn check_figures(reports: [FigureReport]) -> List<Finding> {
+  claim is_all_advice(result) == are_faultless(reports)
+
   Fault.all.flat_map(fault => {
     at_fault = reports.filter(it => it.has(fault))
 

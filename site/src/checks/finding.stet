@@ -16,4 +16,8 @@ pub fn advice(step: Step, message: Str, author: Int? = none) -> Finding {
   Finding { step, weight: :advice, message, author }
 }
 
+pub spec fn is_all_advice(findings: [Finding]) -> Bool {
+  every found in findings { found.weight == :advice }
+}
+
 pub fn count_problems(findings: [Finding]) -> Int { findings.count(it => it.weight == :problem) }

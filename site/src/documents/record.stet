@@ -1,5 +1,5 @@
 // Lays out the submission record, which says what was declared and what the checks found.
-import ../checks/finding { Finding, count_problems }
+import ../checks/outcome { Outcome }
 import ../manuscript/report { FigureReport }
 import ../people/authors { Author }
 import ../people/contacts { read_orcid }
@@ -7,18 +7,6 @@ import ../people/labels { label_authors }
 import ../prose { tidy }
 import ../submission { Submission }
 import ./document { Block, labeled, labeled_rows, plain, under_heading }
-
-// What the checks made of a submission.
-pub data Outcome { word_count: Int, figures: List<FigureReport>, findings: List<Finding> }
-
-pub fn Outcome.status(self) -> Text {
-  problems = count_problems(@findings)
-  if problems == 0 {
-    "Ready to submit"
-  } else {
-    "Draft, with {problems.with_noun("problem", "problems")} to mend"
-  }
-}
 
 pub fn compose_record(entered: Submission, outcome: Outcome) -> List<Block> {
   overview = labeled_rows([

@@ -1,11 +1,11 @@
 // The submission record as JSON. It has the results for other programs to read, and the whole form,
 // so that it can be opened again here.
 import json { Json }
+import ../checks/outcome { Outcome }
 import ../lists { without_repeats }
 import ../people/labels { label_authors }
 import ../people/numbering { number_institutions }
 import ../submission { Submission }
-import ./record { Outcome }
 
 const format_name = "front-matter/1"
 

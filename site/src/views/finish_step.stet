@@ -2,7 +2,6 @@
 import icons { Icon }
 import uploads
 import widgets/toasts
-import ../checks/finding { count_problems }
 import ../documents/document { Block, to_text }
 import ../documents/record_file { write_record_file }
 import ../documents/word { word_type, write_word_file }
@@ -47,17 +46,15 @@ action copy_text(output: Output) {
 }
 
 pub view FinishStep() {
-  live is_ready = count_problems(results.findings) == 0
-
   <header>
     <hgroup>
       <h2>"Finish"</h2><p>"Take these to your journal. This page sends nothing itself."</p>
     </hgroup>
     <button on.click={Window.print()}><Icon name={icons.printer}/>"Print all"</button>
   </header>
-  <section class="card stack standing" class.ready={@is_ready}>
+  <section class="card stack standing" class.ready={results.is_ready}>
     <h3>
-      <Icon name={if @is_ready { icons.badge_check } else { icons.file_pen_line }}/>
+      <Icon name={if results.is_ready { icons.badge_check } else { icons.file_pen_line }}/>
       {results.outcome.status()}
     </h3>
     if results.findings.is_empty() {

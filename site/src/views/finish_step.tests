@@ -1,3 +1,4 @@
+import json { Json }
 import test_tabs { BrowserTab, css, open_tab }
 import ../helpers { go_to, open_with, paste_over, three_authors }
 import ../submission { Funder, Paper, Submission }
@@ -125,4 +126,33 @@ test "a printout has the three documents and none of the form" {
   tab.set_printing(true)
   expect not tab.is_visible("Print all") and tab.is_visible(css(".printout"))
   expect tab.count(css(".printout .paper")) == 3
+}
+
+data SavedFigure is Json { faults: List<Text> }
+data SavedRecord is Json { status: Text, figures: List<SavedFigure> }
+
+test "any one fault in the figures keeps a paper a draft, on the page and in its record" {
+  set_time_limit(2m)
+  tab = open_small_paper()
+  (text, captions, fault) = each(
+    ("See Figs. 1–2.", "Fig. 1. A\nFig. 2. B", ""),
+    ("See Fig. 1.", "Fig. 1. A\nFig. 2. B", "uncited"),
+    ("See Figs. 1–2.", "Fig. 1. A", "missing"),
+    ("See Fig. 1.", "Fig. 1. A", "missing"),
+    ("See Fig. 2 and Fig. 1.", "Fig. 1. A\nFig. 2. B", "out_of_order"),
+    ("See Figs. 1–2.", "Fig. 1. A\nFig. 2. B\nFig. 2. C", "repeated"),
+    ("See Figs. 1–3.", "Fig. 1. A\nFig. 2. B\nFig. 3. C", "undeclared"),
+  )
+  go_to(tab, "Manuscript")
+  paste_over(tab, "Manuscript text", text)
+  paste_over(tab, "Figure captions", captions)
+  go_to(tab, "Finish")
+  tab.click("Save record")
+
+  is_sound = fault.is_empty()
+  saved = json.decode<SavedRecord>(tab.downloads()[0].body)
+  expect status(tab) == if is_sound { "Ready to submit" } else { "Draft, with 1 problem to mend" }
+  expect tab.is_visible(css(".standing.ready")) == is_sound
+  expect tab.is_visible(css("[aria-selected=true] .done")) == is_sound
+  expect saved.status == status(tab) and saved.figures.flat_map(it => it.faults).join(" ") == fault
 }

@@ -50,7 +50,7 @@ fn can_be_done(step: Step) -> Bool {
   match step {
     :institutions => not results.institutions.is_empty()
     :contributions => not results.authors.is_empty()
-    :finish => count_problems(results.findings) == 0
+    :finish => results.is_ready
     else => true
   }
 }

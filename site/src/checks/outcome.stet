@@ -1,0 +1,79 @@
+// What the checks made of a submission, and whether it's ready.
+import ../figures/audit { is_cited, jumps_ahead }
+import ../figures/ranges { Figure, FigureCount }
+import ../manuscript/captions { Caption }
+import ../manuscript/reading { Reading }
+import ../manuscript/report { Fault, FigureReport, deserves, ranges_in, report_figures }
+import ./declared { are_faultless, check_figures }
+import ./finding { Finding, count_problems, is_all_advice }
+
+pub type Outcome {
+  pub readonly word_count: Int,
+  pub readonly figures: List<FigureReport>,
+  pub readonly findings: List<Finding>,
+}
+  // A figure's fault can't be left out of the findings, or passed off as advice.
+  claim if is_all_advice(@findings) { are_faultless(@figures) }
+
+// `others` has the findings of every check but that of the figures.
+pub fn Outcome.new(
+  word_count: Int,
+  take figures: List<FigureReport>,
+  others: [Finding],
+) -> Outcome {
+  claim result.figures == old figures
+  claim is_all_advice(result.findings) == (is_all_advice(others) and are_faultless(old figures))
+
+  findings = others + check_figures(figures)
+  Outcome { word_count, figures, findings }
+}
+
+pub fn Outcome.is_ready(self) -> Bool {
+  claim result == is_all_advice(@findings)
+
+  count_problems(@findings) == 0
+}
+
+pub fn Outcome.status(self) -> Text {
+  claim (result == "Ready to submit") == is_all_advice(@findings)
+
+  if @is_ready() { return "Ready to submit" }
+  "Draft, with {count_problems(@findings).with_noun("problem", "problems")} to mend"
+}
+
+// What an editor can count on, in a paper that the form calls ready.
+pub proof fn ready_paper_has_sound_figures(
+  outcome: Outcome,
+  text: Reading,
+  legends: [Caption],
+  count: FigureCount?,
+  figure: Figure,
+  other: Figure,
+) {
+  spec captioned = legends.map(caption => caption.figure)
+  claim if report_figures(text, legends, count) returns reports {
+    if outcome.figures == reports and outcome.status() == "Ready to submit" {
+      captioned.has(figure) == is_cited(ranges_in(text), figure)
+        and not jumps_ahead(ranges_in(text), figure, other)
+        and (if figure.series == :main and count is some(last) {
+          captioned.has(figure) == (figure.number <= last)
+        })
+        and (if captioned.has(figure)
+            and other.series == figure.series
+            and other.number < figure.number {
+              captioned.has(other)
+            })
+    }
+  }
+
+  if report_figures(text, legends, count) returns reports {
+    if outcome.figures == reports and outcome.status() == "Ready to submit" {
+      prove are_faultless(reports)
+      prove not deserves(text, legends, count, figure, :missing)
+      prove not deserves(text, legends, count, figure, :uncited)
+      prove not deserves(text, legends, count, figure, :out_of_order)
+      prove not deserves(text, legends, count, figure, :undeclared)
+      prove not deserves(text, legends, count, other, :missing)
+    }
+  }
+}

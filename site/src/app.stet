@@ -5,7 +5,9 @@ import widgets/dialog
 import widgets/tabs
 import widgets/toasts
 import widgets/tooltips
+import ./form
 import ./navigation
+import ./people/duplicates { nobody_is_moved }
 import ./results
 import ./steps { Step }
 import ./views/authors_step { AuthorsStep }
@@ -13,6 +15,7 @@ import ./views/contributions_step { ContributionsStep }
 import ./views/findings_list { FindingsList }
 import ./views/finish_step { AllSheets, FinishStep }
 import ./views/funding_step { FundingStep }
+import ./views/institution_dialog
 import ./views/institutions_step { InstitutionsStep }
 import ./views/manuscript_step { ManuscriptStep }
 import ./views/marked_text { MarkedText }
@@ -20,6 +23,17 @@ import ./views/paper_step { PaperStep }
 import ./views/sheet { Sheet }
 import ./views/starting_over { ExampleNotice }
 import ./views/top_bar { TopBar }
+
+// Institutions are merged only by the two views that ask for her approval. No other edit, in any
+// handler or task, moves an author from one institution to another.
+claim never uses form.merge except [
+  institutions_step.Candidate,
+  institution_dialog.InstitutionDialog,
+]
+
+claim never uses form.start_over except [starting_over.replace_form]
+claim never uses form.save except [form.save_edit, form.merge, form.start_over]
+claim before form.save_edit(was, next) { nobody_is_moved(was.authors, next.authors) }
 
 const layout = [Pane { label: "Form", least: 520 }, Pane { label: "Preview", least: 360 }]
 const wide_screen = "(min-width: 64rem)"

@@ -16,14 +16,30 @@ pub live current = @saved.value
 pub live can_undo = @history.can_undo()
 pub live can_redo = @history.can_redo()
 
-// Every change goes through here. Those that are typed in one field, one after another, are undone
-// together.
+// Every change but a merge or a new form goes through here. Those that are typed in one field, one
+// after another, are undone together.
 pub fn change(make_change: fn(edit Submission), field: Str = "") {
   var next = copy @current
   make_change(edit next)
-  if next == @current { return }
+  save_edit(@current, next, field)
+}
 
-  if field.is_empty() or field != @latest_field { @history.record(@current) }
+// The claims in app.stet say which views may call this.
+pub fn merge(dropped: Str, kept: Str) {
+  var next = copy @current
+  next.merge(dropped, kept)
+  save(@current, next)
+}
+
+pub fn start_over(next: Submission) { save(@current, next) }
+
+// This sets ordinary edits apart, so that app.stet can claim that none of them is a merge.
+fn save_edit(was: Submission, next: Submission, field: Str) { save(was, next, field: field) }
+
+fn save(was: Submission, next: Submission, field: Str = "") {
+  if next == was { return }
+
+  if field.is_empty() or field != @latest_field { @history.record(was) }
   @latest_field = field
   @saved.set(next)
 }

@@ -68,6 +68,26 @@ pub fn Submission.add_author(edit self, author: Author) -> Int {
   id
 }
 
+pub fn Submission.add_authors(edit self, added: [Author]) {
+  // They keep their own spellings, however like another author's those are.
+  claim is_extended(old @authors, added, @authors)
+
+  for at, author in added {
+    invariant is_extended(old @authors, added[..at], @authors)
+
+    _ = @add_author(author)
+  }
+}
+
+spec fn is_extended(before: [Author], added: [Author], after: [Author]) -> Bool {
+  after.size == before.size + added.size
+    and after[..before.size] == before
+    and every at in before.size..after.size {
+      after[at] == Author { ..added[at - before.size], id: after[at].id }
+        and not has_id(before, after[at].id)
+    }
+}
+
 pub fn Submission.change_author(edit self, id: Int, change: fn(edit Author)) {
   if edit @authors.first_where(author => author.id == id) is some(author) { change(edit author) }
 }
@@ -104,6 +124,18 @@ pub fn Submission.remove_author(edit self, id: Int) {
 }
 
 pub fn Submission.affiliate(edit self, id: Int, institution: Str) {
+  // She gets the spelling that was typed, and never another's that looks like it.
+  claim @authors.size == old @authors.size
+  claim every at, author in old @authors {
+    every name: Text {
+      @authors[at].institutions.has(name)
+        == (author.institutions.has(name)
+          or ((old @authors).find_where(it => it.id == id) == at
+            and name == prose.tidy(institution)
+            and name != ""))
+    }
+  }
+
   name = prose.tidy(institution)
   if name.is_empty() { return }
   @change_author(id, author => author.institutions = without_repeats(author.institutions + [name]))

@@ -57,6 +57,19 @@ pub spec fn is_merged(before: Author, after: Author, dropped: Text, kept: Text) 
     and (if has_no_repeats(respelled) { has == respelled })
 }
 
+// No author has had one institution put in place of another, as she would by a merge.
+pub spec fn nobody_is_moved(before: [Author], after: [Author]) -> Bool {
+  every now in after {
+    (every was in before { was.id != now.id }) or any was in before {
+      was.id == now.id and (has_all_of(was, now) or has_all_of(now, was))
+    }
+  }
+}
+
+spec fn has_all_of(author: Author, other: Author) -> Bool {
+  every name in other.institutions { author.institutions.has(name) }
+}
+
 fn moved(author: Author, dropped: Text, kept: Text) -> Author {
   claim is_merged(author, result, dropped, kept)
 

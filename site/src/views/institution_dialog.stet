@@ -11,7 +11,7 @@ pub view InstitutionDialog(name: Text, on.close) {
   live is_merge = @others.has(@wanted)
 
   fn save() {
-    form.change(it => it.merge(name, @wanted))
+    form.merge(name, @wanted)
     on.close()
   }
 

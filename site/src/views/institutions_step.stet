@@ -17,7 +17,7 @@ fn members(institution: Text) -> Text {
 
 fn approve_merge(dropped: Text, kept: Text) {
   toasts.show("Merged into {kept}.", kind: :success)
-  form.change(it => it.merge(dropped, kept))
+  form.merge(dropped, kept)
 }
 
 pub view InstitutionsStep() {

@@ -59,3 +59,19 @@ test "a rename reaches every author, and one that would merge says so" {
   tab.click("Merge")
   expect byline(tab) == "Ana Ruiz1,2, Bo Li3 and Abe Roy2"
 }
+
+test "nothing is merged by typing, pasting, reloading or backing out of the dialog" {
+  tab = open_with(three_authors())
+  tab.click("Edit Bo Li")
+  tab.type("Add an institution", "LIMA")
+  tab.click("Add")
+  tab.click("Paste a list")
+  tab.type("Authors to add", "Cy Ode | OSLO\nDi Wu | oslo")
+  tab.click("Add 2 authors")
+  go_to(tab, "Institutions")
+  tab.click("Rename or merge LIMA")
+  tab.type("Or merge it into", "Lima")
+  if each(true, false) { tab.click("Cancel") } else { tab.press("escape") }
+  tab.reload()
+  expect affiliations(tab) == ["1 Lima", "2 Oslo", "3 LIMA", "4 Accra", "5 OSLO", "6 oslo"]
+}

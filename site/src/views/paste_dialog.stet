@@ -11,7 +11,7 @@ pub view PasteDialog(on.close) {
   live found = read_authors(@text)
 
   fn add_all() {
-    form.change(it => for author in @found { _ = it.add_author(author) })
+    form.change(it => it.add_authors(@found))
     toasts.show("Added {@found.size.with_noun("author", "authors")}.", kind: :success)
     on.close()
   }

@@ -26,7 +26,7 @@ action replace_form(next: Submission, step: Step) {
     }
   }
 
-  form.change(it => it = next)
+  form.start_over(next)
   navigation.show_author(none)
   navigation.go_to(step)
 }

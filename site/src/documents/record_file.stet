@@ -28,8 +28,23 @@ data RecordFile is Json {
 data Reopened is Json { format: Text, form: Submission }
 
 pub fn write_record_file(form: Submission, outcome: Outcome, now: Moment) -> Text {
+  json.pretty(json.encode(record_of(form, outcome, now)))
+}
+
+fn record_of(form: Submission, outcome: Outcome, now: Moment) -> RecordFile {
+  // The file has the same status, labels and numbers as the documents.
+  spec numbers = number_institutions(form.authors)
+  spec labels = label_authors(form.authors)
+  claim result.status == outcome.status()
+  claim result.institutions == numbers.institutions and result.authors.size == form.authors.size
+  claim every at, listed in result.authors {
+    listed.name == form.authors[at].name()
+      and listed.label == labels[at]
+      and listed.institution_numbers == numbers.marks[at]
+  }
+
   (numbered, short_names) = (number_institutions(form.authors), label_authors(form.authors))
-  file = RecordFile {
+  RecordFile {
     format: format_name,
     saved_at: now,
     status: outcome.status(),
@@ -48,8 +63,6 @@ pub fn write_record_file(form: Submission, outcome: Outcome, now: Moment) -> Tex
     word_count: outcome.word_count,
     form,
   }
-
-  json.pretty(json.encode(file))
 }
 
 // Returns none for any other file, including a record whose ids were made to clash by hand.

@@ -39,3 +39,13 @@ test "the title page marks each author, and explains each mark" {
 }
 
 expect to_text(compose_title_page(Paper {}, [])) == "Untitled manuscript"
+
+test "copied text raises every digit of the numbers, and none in the names" {
+  names = List.filled_by(11, at => "Unit {at}")
+  authors = [
+    Author { id: 1, family: "Li", institutions: names },
+    Author { id: 2, family: "Roy", institutions: ["Unit 10", "Unit 1"] },
+  ]
+  lines = to_text(compose_title_page(Paper {}, authors)).lines().map(line => "{line}")
+  expect lines[2] == "Li¹,²,³,⁴,⁵,⁶,⁷,⁸,⁹,¹⁰,¹¹ and Roy²,¹¹" and lines.last() == "¹¹ Unit 10"
+}

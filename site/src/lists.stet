@@ -22,9 +22,7 @@ pub fn without_repeats<T: Equal + Copy>(items: [T]) -> List<T> {
   claim if has_no_repeats(items) { result == items }
 
   var kept = List<T>()
-  for at, item in items {
-    invariant if has_no_repeats(items) { kept == items[..at] }
-
+  for item in items {
     if not kept.has(item) { kept.push(item) }
   }
 

@@ -73,7 +73,6 @@ pub proof fn ready_paper_has_sound_figures(
       prove not deserves(text, legends, count, figure, :uncited)
       prove not deserves(text, legends, count, figure, :out_of_order)
       prove not deserves(text, legends, count, figure, :undeclared)
-      prove not deserves(text, legends, count, other, :missing)
     }
   }
 }

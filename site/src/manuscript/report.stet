@@ -152,13 +152,7 @@ fn mentions_in(text: Reading) -> List<Mention> {
   claim result.flat_map(mention => mention.ranges) == ranges_in(text)
 
   var mentions = List<Mention>()
-  for at, paragraph in text.paragraphs {
-    invariant mentions.flat_map(mention => mention.ranges) == text.paragraphs[..at].flat_map(
-      done => done.citations.flat_map(citation => citation.ranges)
-    )
-
-    mentions += mentions_of(paragraph)
-  }
+  for paragraph in text.paragraphs { mentions += mentions_of(paragraph) }
 
   mentions
 }

@@ -26,18 +26,27 @@ a JSON file that you or a coauthor can open again.
 
 ## The rules, and how far each is proved
 
-| Rule | Proved, for every input | Only tested |
+| Rule | Proved, for every input | Where the proof stops, and tests take over |
 |-|-|-|
-| Institutions are numbered by first appearance, with no gaps, however the authors are reordered. | For authors in any order, the list has each of their institutions once, in order of first appearance, and nothing else. Each author has just the numbers of their own. | Moving an author, and printing the numbers. |
-| Authors with the same initials get distinct labels. | Each author gets a label, and no two are the same. | That a label is the shortest of "W.Z.", "W. Zhang", "Wei Zhang" and "Wei Zhang (2)" that will do. That case, accents and hyphens don't count as differences. Putting the labels in the statements. |
-| A citation of a range counts as citing every figure within it. | Once citations have been read, a figure counts as cited exactly when it's within one of their ranges. | Reading the citations out of the text. |
-| Figures that are uncited, missing or out of order are found. | Given the citations and captions that were read, each of the three checks finds exactly the figures defined below. | Reading the captions, feeding the checks, and showing what they find. |
-| A caption never counts as a citation of its own figure. | Nothing. | All of it, on drawn captions that are left anywhere in a manuscript. What's taken for a caption is defined below. |
-| Institutions are merged only with approval. | A merge moves everyone from one name to the other. Nobody loses or gains any other institution or has one twice, and nothing else about them changes. | Guessing which names are duplicates, and waiting for approval. |
+| Institutions are numbered by first appearance, with no gaps, however the authors are reordered. | The title page lists each of the authors' institutions once, numbered from 1 by first appearance. Its byline has every author in order, with just the numbers of her own, from low to high. | Spelling out an author's name, and the numbers in the form's own lists. |
+| Moving an author changes only the order. | The same authors remain, each with her own institutions and details. She lands before the author she was dropped on, or last, and the others keep their order. | Turning a drag or a key into that move. |
+| Authors with the same initials get distinct labels. | No two labels are the same. Each is its own author's, and the first of "W.Z.", "W. Zhang", "Wei Zhang" and "Wei Zhang (2)" that will do. Namesakes take the lowest free number, in the byline's order. | Making those forms from a name. That case, accents and hyphens don't count as differences. The labels in the form's own lists. |
+| The statements credit the right people. | The contribution statement, in either grouping, puts each label with just its author's roles. The funding statement gives each named funder just its recipients' labels. | Ticking roles, choosing recipients, and splitting the grant numbers. |
+| A citation of a range counts as citing every figure within it. | Once citations have been read, a figure counts as cited exactly when it's within one of their ranges. | Reading the citations out of a paragraph, and telling them from amounts. |
+| Figures that are uncited, missing or out of order are found. | Given the citations and captions that were read, each captioned or missing figure is listed once, with exactly the verdicts defined below. No figure at fault is left out. | Reading the captions and the declared number. The list's order, the dots and the findings' wording. |
+| A caption never counts as a citation of its own figure. | A paragraph that's taken for a caption cites nothing, whether it reads as one or was matched with the captions box. Any other keeps all the citations read in it, unless it's a note to the typesetter or under a heading of references or legends. | Splitting paragraphs, and deciding what's a caption, a note or a heading. |
+| "Ready to submit" means that no figure is uncited, missing or out of order. | That's the status exactly when no figure has a fault and no other check found a problem. The cited figures are then just the captioned ones, with no gaps, in order, and as many as were declared. | All the reading above, and results.stet, which hands each step's answer to the next. |
+| Institutions are merged only with approval. | Only a "Merge as this" choice and the "Rename or merge" dialog can call for a merge. No other edit, in any handler or task, both takes an institution from an author and gives her another. Adding an institution or a list of authors keeps their spellings. | That those two wait for their buttons, and pass the names that they show. Undo, Redo, another tab's changes and opening another form, which each replace the whole form. Reading a pasted list, and guessing duplicates. |
+| A merge changes only that name. | It moves everyone from one name to the other. Nobody loses or gains any other institution or has one twice. Each author's stay in order, with the merged one in the earlier place, and nothing else in the form changes. | Saving the result. |
 
-The proofs are about calls that return. All the rest is only tested, including the checks of grants,
-title, length, emails and ORCID iDs, and saving, Undo and the exports. The Word files have been
-checked as ZIP and XML, but haven't been opened in Word.
+The proofs about documents end at their blocks of text. Drawing those, copying them and writing them
+for Word are tested. The record file is proved to be given the same status, labels and numbers, but
+its JSON and the printed record are only tested. So is all the rest, including the checks of grants,
+title, length, emails and ORCID iDs, and saving. The Word files have been checked as ZIP and XML, but
+haven't been opened in Word.
+
+The proofs are about calls that return, and the one about every handler rests on Stet's experimental
+model of a page. None of these rules depends on a check at run time.
 
 ## What the page takes things to mean
 
@@ -45,7 +54,10 @@ checked as ZIP and XML, but haven't been opened in Word.
 - It's **missing** if it has no caption, though it's cited, or a later figure has a caption, or it's
   within the number of main figures that was declared.
 - It's **out of order** if a lower-numbered figure is first mentioned after it. Main, Extended Data
-  and supplementary figures are ordered separately, and each series runs from 1 to 999.
+  and supplementary figures are ordered separately, and each series runs from 1 to 999. A range
+  that's written backward, as in "Figs. 3–1", mentions Figure 3 first.
+- It's **captioned twice** if it has more than one caption, and **not declared** if it's a main figure
+  with a caption, past the number that was declared.
 - Captions, the reference list and notes such as "[Figure 2 about here]" cite nothing, even if
   they're pasted with the manuscript. Nor does "Fig. 3 of ref. 12".
 - Citations are read by rules of thumb for English. "Figs. 2, 3" is two figures, "In Fig. 2, 3 mice"
@@ -59,7 +71,7 @@ checked as ZIP and XML, but haven't been opened in Word.
 - After a comma, a number or a range with a usual unit, such as "10–20 min", ends the list. A letter
   that may be a unit or a panel, as in "24h" or "7d", is a unit if its number is ten or more past the
   last figure, or if it follows the "and 2," of a list with no panels. But the very next number is a
-  figure, as in "(Figs. 1 and 2, 3h)", and so is the second one after "Figs.", as in "Figs. 1, 24h".
+  figure, as in "(Figs. 1 and 2, 3h)". So is the second entry after "Figs.", whatever its unit.
 - A letter and a number with a hyphen between them are a name, as in "Fig. 2, U-87 cells", so
   "Figs. 1 B-3" needs a dash to be a range.
 - A paragraph is a **caption** if it opens with one figure's name and goes on to a stop, a title or

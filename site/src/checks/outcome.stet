@@ -41,7 +41,8 @@ pub fn Outcome.status(self) -> Text {
   "Draft, with {count_problems(@findings).with_noun("problem", "problems")} to mend"
 }
 
-// What an editor can count on, in a paper that the form calls ready.
+// What an editor can count on, in a paper that the form calls ready. Its cited figures are just its
+// captioned ones, and they're in order, as many as were declared, and numbered with no gaps.
 pub proof fn ready_paper_has_sound_figures(
   outcome: Outcome,
   text: Reading,

@@ -54,6 +54,7 @@ spec fn is_numbered_in_turn(forms: [Text], labels: [Text], at: Int) -> Bool {
   }
 }
 
+// The labels that a form can give are "Li" or "Li (1)", and then "Li (2)", "Li (3)" and so on.
 spec fn attempt(forms: [Text], at: Int, turn: Int) -> Text {
   require 0 <= at < forms.size
 

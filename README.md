@@ -65,9 +65,9 @@ model of a page. None of these rules depends on a check at run time.
   "Figure 2.1" is Figure 2. Rest the pointer on a marked citation to see how it was read.
 - Panels may be written "1 A", "1, A and B" or "1Ai", and supplementary figures as "S1–S3 Figs".
 - A list goes on after "and 2," if its next numbers end the phrase, as in "(Figs. 1 and 2, 3–5)". A
-  range there also counts if the list opens a sentence, follows "see", or comes before a usual word
-  such as "for". Otherwise it's an amount, as in "In Figs. 1 and 2, 3–5 mice died". So is one before a
-  plural noun, as in "See Figs. 1 and 2, 10–20 cells".
+  range there also counts before a usual word such as "for", or with "see" before the list, such as
+  "too". If the list opens a sentence, it counts unless a plural noun or a usual unit follows, so a
+  rare unit is mistaken for a verb. Otherwise it's an amount, as in "In Figs. 1 and 2, 3–5 mice died".
 - After a comma, a number or a range with a usual unit, such as "10–20 min", ends the list. A letter
   that may be a unit or a panel, as in "24h" or "7d", is a unit if its number is ten or more past the
   last figure, or if it follows the "and 2," of a list with no panels. But the very next number is a

@@ -8,6 +8,13 @@ const units = [
   "mg", "kg", "ml", "mv", "hz", "khz", "kda", "bp", "kb", "ppm", "rpm", "μm", "μg", "μl", "μs",
 ]
 
+// These can follow "See Figs. 3–5", and none is a thing to count.
+const linking_words = [
+  "and", "or", "but", "too", "also", "as", "on", "of", "to", "from", "by", "about", "that", "whose",
+  "when", "while", "if", "here", "instead", "again", "plus", "along", "together", "panel", "inset",
+  "panels", "insets", "legends", "captions", "whereas",
+]
+
 const micro_sign = "\u{b5}"
 
 // Whether the number has a unit that can't be a panel, as in "20 min" and "3-fold".
@@ -40,10 +47,16 @@ pub fn may_have_unit(tokens: Tokens, item: Item) -> Bool {
 // "Figs. 3–5 track it" has a plural subject, so it doesn't end like a plural noun.
 pub fn is_count(tokens: Tokens, item: Item) -> Bool {
   word = tokens.text(item.end)
-  if word is "panels" | "insets" | "legends" | "captions" | "whereas" { return false }
+  if linking_words.has(word) { return false }
 
   is_plural = word.size > 3 and word.ends_with("s") and word.bytes is not [.., 's' | 'u' | 'i', 's']
   is_plural
     or word is "mice" | "fish" | "men" | "women" | "children" | "people" | "larvae" | "nuclei"
     or (not item.has_panels and may_have_unit(tokens, item))
+}
+
+// Whether what follows the number can't be what it counts, as in "3–5 too" and "3–5 showing it".
+pub fn stands_alone(tokens: Tokens, item: Item) -> Bool {
+  word = tokens.text(item.end)
+  item.has_panels or linking_words.has(word) or word.ends_with("ing") or word is "[" | "—"
 }

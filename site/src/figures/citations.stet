@@ -1,6 +1,6 @@
 // Finds the citations of figures in a paragraph. The hard part is knowing where one stops, since
 // "Figs. 2, 3" cites two figures, but "In Fig. 2, 3 mice died" cites one.
-import ./amounts { has_unit, is_count, may_have_unit }
+import ./amounts { has_unit, is_count, may_have_unit, stands_alone }
 import ./ranges { Figure, FigureRange }
 import ./references { Item, Opening, is_closer, is_dash, read_item, read_opening, with_closing }
 import ./tokens { Token, Tokens }
@@ -158,7 +158,12 @@ fn is_measurement(
 // Judges what comes after "Figs. 1 and 2," in mid-sentence, by the words around the whole citation.
 fn is_range_of_figures(tokens: Tokens, start: Int, step: Step) -> Bool {
   (before, after) = (tokens.text(start - 1), tokens.text(step.item.end))
-  is_announced = before is "" | "." | "see" and not is_count(tokens, step.item)
+  is_announced = match before {
+    "" | "." => not is_count(tokens, step.item)
+    "see" => stands_alone(tokens, step.item)
+    else => false
+  }
+
   if step.link.is_range() and (step.item.has_prefix or is_announced) { return true }
 
   // In "In Figs. 1 and 2, 10–20 were dead", the range is the verb's subject.

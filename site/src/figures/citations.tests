@@ -315,6 +315,11 @@ test "nor does a count or a short time after a list's and" {
   }
 }
 
+test "after see, a range is an amount before any noun or unit at all" {
+  noun = each("mmol", "Gy", "dpi", "kPa", "adult mice", "lux")
+  expect cited("See Figs. 1 and 2, 10–20 {noun} each.") == "Figures 1 and 2"
+}
+
 test "a panel isn't lost for looking like a unit" {
   citation = each(
     "Figs. 1 and 2, 3h",

@@ -35,3 +35,8 @@ test "reordering authors with different names doesn't change their labels" {
   names = ["Wei/Zhang", "Wen/Zhang", "Wei/Zhou", "Ada/King", "Al/Khan", "Bo/Li"]
   expect labels_of(names.reversed()) == labels_of(names).reversed()
 }
+
+test "nor does a mark that can't be seen, or a space in place of a hyphen" {
+  expect labels_of(["Wei/Zhang", "Wen/Zhang\u{200b}"]) == ["Wei Zhang", "Wen Zhang\u{200b}"]
+  expect labels_of(["Ana/Gil Paz", "Abe/Gil-Paz"]) == ["Ana Gil Paz", "Abe Gil-Paz"]
+}

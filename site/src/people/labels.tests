@@ -40,3 +40,25 @@ test "nor does a mark that can't be seen, or a space in place of a hyphen" {
   expect labels_of(["Wei/Zhang", "Wen/Zhang\u{200b}"]) == ["Wei Zhang", "Wen Zhang\u{200b}"]
   expect labels_of(["Ana/Gil Paz", "Abe/Gil-Paz"]) == ["Ana Gil Paz", "Abe Gil-Paz"]
 }
+
+// Each row is one family name, as a keyboard, a web page or a typesetter might give it.
+const spellings: List<List<Text>> = [
+  ["Zhang", "Zhang\u{200b}", "\u{202a}Zhang\u{202c}", "Zh\u{ad}ang", "\u{feff} Zhang", "Zhang*"],
+  ["Gil-Paz", "Gil Paz", "Gil\u{2010}Paz", "Gil\u{2011}Paz", "Gil–Paz", "Gil-\u{200d}Paz"],
+  ["O'Neil", "O’Neil", "O'NEIL\u{200e}"],
+]
+
+test "how a name was typed never decides how long a label is" (picks: List<(u8, u8, u8)>) {
+  var usual = List<Author>(), varied = List<Author>()
+  for (first, last, spelling) in picks.first_items(6) {
+    (given, row) = (["Wei", "Wen", "Ada"][first % 3], spellings[last % spellings.size])
+    usual.push(Author { id: 0, given, family: row[0] })
+    varied.push(Author { id: 0, given, family: row[spelling % row.size] })
+  }
+
+  expect label_authors(varied).map(it => legible(it)) == label_authors(usual).map(it => legible(it))
+}
+
+fn legible(label: Str) -> Text {
+  label.lower_ascii().bytes.filter(byte => byte is 'a'..='z' | '0'..='9' | '.').utf8_lossy()
+}

@@ -71,8 +71,16 @@ spec fn is_taken(labels: [Text], label: Text) -> Bool {
 
 spec fn reads_alike(first: Text, second: Text) -> Bool { reading(first) == reading(second) }
 
-// A reader won't tell labels apart by their case, accents or hyphens, so those don't count.
-fn reading(label: Str) -> Text { text_search.fold(label).replace("-", "") }
+// A reader tells labels apart by their letters, digits and stops. Case, accents, hyphens, spaces
+// and marks that can't be seen don't count.
+fn reading(label: Str) -> Text {
+  folded = text_search.fold(label)
+  unicode.split_where(folded, char => not is_noticed(char)).join("")
+}
+
+fn is_noticed(char: Char) -> Bool {
+  char == '.' or (unicode.is_word_char(char) and not unicode.is_default_ignorable(char))
+}
 
 fn is_unique(label: Str, readings: [Text]) -> Bool {
   own = reading(label)
@@ -149,7 +157,11 @@ fn short_name(author: Author) -> Text {
 fn initials_of(name: Str) -> Text {
   composed = unicode.nfc(name)
   words = unicode.split_where(composed, char => char.is_space() or char == '.')
-  words.map(word => word.split('-').list().filter_map(part => initial_of(part)).join("-")).join("")
+  words.map(word => split_at_hyphens(word).filter_map(part => initial_of(part)).join("-")).join("")
+}
+
+fn split_at_hyphens(word: Str) -> List<Str> {
+  unicode.split_where(word, char => char is '-' | '\u{2010}' | '\u{2011}' | '–')
 }
 
 fn initial_of(word: Str) -> Text? {

@@ -113,3 +113,12 @@ test "every preview ends on its sheet, and can be scrolled to its end" {
   expect tab.count(css(".desk .paper > p")) == 200
   expect_text_on_sheets(tab, height)
 }
+
+test "Undo brings back captions that were typed over by mistake" {
+  tab = open_with(Submission {})
+  go_to(tab, "Manuscript")
+  tab.type("Figure captions", "Figure 1. Kelp.")
+  tab.type("Figure captions", "x")
+  tab.click("Undo")
+  expect tab.value("Figure captions") == "Figure 1. Kelp."
+}

@@ -120,3 +120,26 @@ test "a pasted sheet's first and second affiliations are institutions" {
   tab.click("Edit Ana Ruiz")
   expect tab.value("Email") == "ana@example.org"
 }
+
+test "Undo takes back an institution that's still being typed, and nothing before it" {
+  tab = open_with(three_authors())
+  tab.click("Edit Bo Li")
+  tab.type("Email", "bo@example.org")
+  tab.type("Add an institution", "Pune")
+  tab.click("Undo")
+  expect tab.value("Email") == "bo@example.org" and affiliations(tab).size == 3
+  tab.click("Redo")
+  expect affiliations(tab) == ["1 Lima", "2 Oslo", "3 Pune", "4 Accra"]
+}
+
+test "a list that was typed outlasts Escape, until it's added or canceled" {
+  tab = open_with(three_authors())
+  tab.click("Paste a list")
+  tab.type("Authors to add", "Cy Ode | Pune")
+  tab.press("escape")
+  tab.click("Paste a list")
+  expect tab.value("Authors to add") == "Cy Ode | Pune"
+  tab.click(each("Add 1 author", "Cancel"))
+  tab.click("Paste a list")
+  expect tab.value("Authors to add") == ""
+}

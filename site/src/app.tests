@@ -1,7 +1,7 @@
 import test_tabs { BrowserTab, css, open_tab }
 import ./helpers { go_to, open_with, paste_over, three_authors }
 import ./steps { Step }
-import ./submission { Submission }
+import ./submission { Funder, Submission }
 
 with test_tabs
 
@@ -121,4 +121,31 @@ test "Undo brings back captions that were typed over by mistake" {
   tab.type("Figure captions", "x")
   tab.click("Undo")
   expect tab.value("Figure captions") == "Figure 1. Kelp."
+}
+
+const text_fields = [
+  ("Paper", "Title"), ("Paper", "Journal"), ("Paper", "Running title"), ("Paper", "Keywords"),
+  ("Paper", "Competing interests"), ("Authors", "Given names"), ("Authors", "Family name"),
+  ("Authors", "Email"), ("Authors", "ORCID iD"), ("Funding", "Funder"),
+  ("Funding", "Grant numbers"), ("Manuscript", "Manuscript text"),
+  ("Manuscript", "Figure captions"),
+]
+
+test "in any field, Undo and Redo pass through each text that was typed over" {
+  (step, field) = text_fields[each(0..text_fields.size)]
+  drafts = ["Kelp returns", "海藻が戻る", "Otters \"left\"", ""]
+  tab = open_with(Submission { funders: [Funder { id: 1 }] })
+  tab.click("Add author")
+  go_to(tab, step)
+  for draft in drafts { tab.type(field, draft) }
+
+  for draft in reverse drafts[..3] {
+    tab.click("Undo")
+    expect tab.value(field) == draft
+  }
+
+  for draft in drafts[1..] {
+    tab.click("Redo")
+    expect tab.value(field) == draft
+  }
 }

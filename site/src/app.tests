@@ -149,3 +149,14 @@ test "in any field, Undo and Redo pass through each text that was typed over" {
     expect tab.value(field) == draft
   }
 }
+
+test "mending a typo doesn't split what's undone" {
+  tab = open_with(Submission {})
+  go_to(tab, "Paper")
+  tab.type("Title", "Kel海")
+  for pressed in ["backspace", "p"] { tab.press(pressed) }
+
+  expect tab.value("Title") == "Kelp"
+  tab.click("Undo")
+  expect tab.value("Title") == "" and tab.is_disabled("Undo")
+}

@@ -1,8 +1,11 @@
 // The page's state: the submission, which is saved at every change, and its history.
+import json
 import storage
 import extra/undo
 import ./example/example { moth_paper }
 import ./submission { Submission }
+
+const most_bytes_in_a_character = 4
 
 var history = undo.History<Submission>.new(max_steps: 200)
 
@@ -17,7 +20,7 @@ pub live can_undo = @history.can_undo()
 pub live can_redo = @history.can_redo()
 
 // Every change but a merge or a new form goes through here. Those that are typed in one field, one
-// after another, are undone together.
+// after another, are undone together, until one wipes out some text.
 pub fn change(make_change: fn(edit Submission), field: Str = "") {
   var next = copy @current
   make_change(edit next)
@@ -39,9 +42,18 @@ fn save_edit(was: Submission, next: Submission, field: Str) { save(was, next, fi
 fn save(was: Submission, next: Submission, field: Str = "") {
   if next == was { return }
 
-  if field.is_empty() or field != @latest_field { @history.record(was) }
+  if field.is_empty() or field != @latest_field or wipes_text(was, next) { @history.record(was) }
   @latest_field = field
   @saved.set(next)
+}
+
+// Whether more than a character was taken out at once, as when a selection is typed over. Comparing
+// the forms as they're saved covers every field.
+fn wipes_text(was: Submission, next: Submission) -> Bool {
+  (before, after) = (json.encode(was), json.encode(next))
+  start = before.common_prefix(after).size
+  end = before.size - before[start..].common_suffix(after[start..]).size
+  end - start > most_bytes_in_a_character
 }
 
 pub fn go_back() {

@@ -15,6 +15,8 @@ fn add(id: Int, name: Text) {
   @typed = ""
 }
 
+pub fn add_what_was_typed() { add(@typed_for, copy @typed) }
+
 // What's left in the field is added, so that it isn't lost. That waits until the click or the key
 // that left is over, since the new row would move whatever was being pressed.
 action add_what_was_left() {
@@ -24,7 +26,7 @@ action add_what_was_left() {
 
   // A checkbox's change comes just after its click, and drawing between the two would undo it.
   await sleep(0s)
-  add(@typed_for, copy @typed)
+  add_what_was_typed()
 }
 
 pub view InstitutionPicker(author: Author) {

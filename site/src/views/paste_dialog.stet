@@ -6,13 +6,20 @@ import ../people/authors { Author }
 import ../people/pasted { read_authors }
 import ../results
 
+// This is outside the view, so that a stray Escape doesn't lose a list that was typed by hand.
+var text = ""
+
 pub view PasteDialog(on.close) {
-  var text = ""
   live found = read_authors(@text)
 
   fn add_all() {
     form.change(it => it.add_authors(@found))
     toasts.show("Added {@found.size.with_noun("author", "authors")}.", kind: :success)
+    clear_and_close()
+  }
+
+  fn clear_and_close() {
+    @text = ""
     on.close()
   }
 
@@ -34,7 +41,7 @@ pub view PasteDialog(on.close) {
         for at, author in @found key at { <FoundAuthor author={author}/> }
       </ul>
       <footer>
-        <button type="button" on.click={on.close()}>"Cancel"</button>
+        <button type="button" on.click={clear_and_close()}>"Cancel"</button>
         <button class="primary" disabled={@found.is_empty()}>
           "Add {@found.size.with_noun("author", "authors")}"
         </button>

@@ -5,7 +5,14 @@ import ../form
 import ../navigation
 import ../results
 import ../steps { Step }
+import ./institution_picker
 import ./starting_over { FormMenu }
+
+fn undo() {
+  // An institution that's still in its field is her latest edit. Adding it later would clear Redo.
+  institution_picker.add_what_was_typed()
+  form.go_back()
+}
 
 pub view TopBar() {
   <header>
@@ -27,7 +34,7 @@ pub view TopBar() {
         aria-label="Undo"
         data-tip="Undo"
         disabled={not form.can_undo}
-        on.click={form.go_back()}
+        on.click={undo()}
       >
         <Icon name={icons.undo_2}/>
       </button>

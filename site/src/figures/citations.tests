@@ -368,3 +368,9 @@ test "a range after a list's and is kept when no noun or unit follows it" {
     )
   ) == "Figures 1, 2 and 10–12"
 }
+
+test "a figure outside the main series doesn't cite the main one with its number" {
+  expect cited("It grew (Supporting Figure 2).") == "Figure S2"
+  expect cited("It grew (Ext. Data Fig. 2).") == "Extended Data Figure 2"
+  expect cited("It grew (Appendix Figure 2).") == ""
+}

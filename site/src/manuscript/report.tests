@@ -136,3 +136,22 @@ test "the verdicts on pasted text agree with a plain model" (
   )
   expect reports.map(it => (it.figure.name(), it.faults())) == expected
 }
+
+test "a series is the same in citations and captions, whatever it's called" {
+  kinds = ["Supplementary", "Supplemental", "Supporting", "Suppl.", "Supp", "Sup.", "Supplement"]
+  nouns = ["", " Information", " Material", " Materials", " Data", " Appendix"]
+  names = kinds.flat_map(kind => nouns.map(noun => ("{kind}{noun}", "Figure S1")))
+    + ["Extended Data", "Ext. Data", "Extended", "ED"].map(it => ("{it}", "Extended Data Figure 1"))
+  for (name, meant) in names {
+    for space in [" ", "~"] {
+      citation = "{name} Fig. 1".replace(" ", space)
+      expect (citation, tally("It grew ({citation}).", "Figure 1. Kelp.\n{name} Figure 1. Sites."))
+        == (citation, ["Figure 1: 1 captioned, 0 cited", "{meant}: 1 captioned, 1 cited"])
+    }
+  }
+}
+
+test "an ordinary word before a figure doesn't change its series" {
+  lead = each("The data supporting", "We extended", "To supplement", "It's in the Supplement.")
+  expect tally("{lead} Figure 1 is new.", "") == ["Figure 1: 0 captioned, 1 cited"]
+}

@@ -51,7 +51,7 @@ pub fn find_citations(paragraph: Str) -> List<Citation> {
       continue
     }
 
-    if not is_in_another_paper(tokens, end) {
+    if not is_in_another_paper(tokens, end) and not is_in_appendix(tokens, at, ranges) {
       citations.push(Citation { start: tokens.all[at].start, end: tokens.all[end - 1].end, ranges })
     }
 
@@ -215,7 +215,7 @@ fn count_figure_steps(tokens: Tokens, steps: [Step]) -> Int {
   is_claimed = last.has_prefix
     and not last.is_closed
     and other_supplements.has(noun)
-    and tokens.all[last.end].is_capitalized
+    and tokens.is_capitalized(last.end)
     and read_item(tokens, last.end + 1, :main) is none
   if not is_claimed { return steps.size }
 
@@ -322,4 +322,9 @@ fn is_in_another_paper(tokens: Tokens, at: Int) -> Bool {
   names_a_paper = tokens.text(at + 1) is "ref" | "["
     or (tokens.text(at + 2) == "et" and tokens.text(at + 3) == "al")
   tokens.text(at) is "of" | "in" | "from" and names_a_paper
+}
+
+// An appendix's own series isn't checked, but "Appendix Figure 2" mustn't pass for Figure 2.
+fn is_in_appendix(tokens: Tokens, start: Int, ranges: [FigureRange]) -> Bool {
+  tokens.text(start - 1) == "appendix" and ranges.all(range => range.series == :main)
 }

@@ -374,3 +374,9 @@ test "a figure outside the main series doesn't cite the main one with its number
   expect cited("It grew (Ext. Data Fig. 2).") == "Extended Data Figure 2"
   expect cited("It grew (Appendix Figure 2).") == ""
 }
+
+test "a tilde is a space, a dash or the word about" {
+  expect cited(each("(Figs.~1,~2~and~3)", "Figs.~1 to~3", "Figs. 1~3", "Fig. 1~Fig. 3"))
+    == "Figures 1–3"
+  expect cited("(Fig. 2, ~30)") == "Figure 2"
+}

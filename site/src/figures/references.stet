@@ -31,21 +31,30 @@ pub fn read_opening(tokens: Tokens, start: Int) -> Opening? {
   if word is not "fig" | "figs" | "figure" | "figures" { return none }
 
   // After the whole word, a full stop ends the sentence.
-  var end = if word.size <= 4 and tokens.text(at + 1) == "." { at + 2 } else { at + 1 }
-
-  // LaTeX writes a space that can't be broken as a tilde.
-  if tokens.text(end) == "~" { end += 1 }
+  end = if word.size <= 4 and tokens.text(at + 1) == "." { at + 2 } else { at + 1 }
   Opening { series, is_plural: word.ends_with("s"), end }
 }
 
-fn read_qualifier(tokens: Tokens, at: Int) -> (Series, Int) {
-  match (tokens.text(at), tokens.text(at + 1)) {
-    ("extended", "data") => (:extended, at + 2)
-    ("supp" | "suppl", ".") => (:supplementary, at + 2)
-    ("supplementary" | "supporting", "information" | "material") => (:supplementary, at + 2)
-    ("supplementary" | "supplemental" | "supp" | "suppl" | "si", _) => (:supplementary, at + 1)
-    else => (:main, at)
-  }
+// Reads a name such as "Extended Data", "Suppl." or "Supporting Information".
+fn read_qualifier(tokens: Tokens, start: Int) -> (Series, Int) {
+  word = tokens.text(start)
+  if word == "extended" and tokens.text(start + 1) == "data" { return (:extended, start + 2) }
+
+  series = series_named(word, tokens.is_capitalized(start))
+  if series == :main { return (:main, start) }
+
+  var end = start + 1
+  if word is "sup" | "supp" | "suppl" | "ext" and tokens.text(end) == "." { end += 1 }
+  if tokens.text(end) is "data" | "information" | "material" | "materials" | "appendix" { end += 1 }
+  (series, end)
+}
+
+// Some of these need a capital, since "the data supporting Figure 2" cites a main figure.
+table series_named(word: Str, is_capitalized: Bool) -> Series {
+  "supplementary" or "supplemental" or "sup" or "supp" or "suppl" or "si" | _ => :supplementary
+  "supporting" or "supplement" | true => :supplementary
+  "extended" or "ext" or "ed" | true => :extended
+  _ | _ => :main
 }
 
 pub fn read_item(tokens: Tokens, start: Int, series: Series) -> Item? {

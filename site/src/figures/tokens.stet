@@ -23,7 +23,25 @@ pub fn Tokens.new(paragraph: Str) -> Tokens {
     (previous, start) = (kind, end)
   }
 
-  Tokens { all }
+  Tokens { all: if paragraph.has('~') { without_ties(all) } else { all } }
+}
+
+fn without_ties(all: [Token]) -> List<Token> {
+  var kept = List<Token>()
+  for at, token in all {
+    if not (0 < at < all.size - 1 and is_tie(all[at - 1], token, all[at + 1])) { kept.push(token) }
+  }
+
+  kept
+}
+
+// LaTeX writes a space that can't be broken as a tilde. But in "1~3" or "1~Fig. 3" a tilde is a
+// dash, and after a space it means "about".
+fn is_tie(before: Token, token: Token, after: Token) -> Bool {
+  if token.text != "~" or before.end != token.start or token.end != after.start { return false }
+  before.text is "." | "," | "&"
+    or before.text.bytes is ['a'..='z', _, ..]
+    or after.text is "and" | "to" | "through"
 }
 
 fn kind_of(char: Char) -> Kind {
@@ -36,6 +54,8 @@ fn kind_of(char: Char) -> Kind {
 pub fn Tokens.text(self, at: Int) -> Str {
   if @all.get(at) is some(token) { token.text } else { "" }
 }
+
+pub fn Tokens.is_capitalized(self, at: Int) -> Bool { @all.get(at)?.is_capitalized == true }
 
 pub fn Tokens.is_number(self, at: Int) -> Bool { @text(at).to_int() is not none }
 

@@ -171,7 +171,7 @@ fn has_title(line: Str, tokens: Tokens, start: Int) -> Bool {
 }
 
 fn is_small_letter(tokens: Tokens, at: Int) -> Bool {
-  tokens.text(at).bytes is ['a'..='z'] and not tokens.all[at].is_capitalized
+  tokens.text(at).bytes is ['a'..='z'] and not tokens.is_capitalized(at)
 }
 
 // Skips a note such as "(left)", if there's one here.

@@ -380,3 +380,8 @@ test "a tilde is a space, a dash or the word about" {
     == "Figures 1–3"
   expect cited("(Fig. 2, ~30)") == "Figure 2"
 }
+
+test "a range is whole in any series, and before any usual verb" {
+  expect cited("(Supplementary Fig. 1–Fig. 3)") == "Figures S1–S3"
+  expect cited(each("Figure 1 to 4 indicate growth.", "(Figs. 1 through to 4)")) == "Figures 1–4"
+}

@@ -385,3 +385,25 @@ test "a range is whole in any series, and before any usual verb" {
   expect cited("(Supplementary Fig. 1–Fig. 3)") == "Figures S1–S3"
   expect cited(each("Figure 1 to 4 indicate growth.", "(Figs. 1 through to 4)")) == "Figures 1–4"
 }
+
+test "a range cites all within it, whatever its series, its dash and its sentence" {
+  (series, meant) = each(
+    ("", "Figures 2–5"),
+    ("Supplementary ", "Figures S2–S5"),
+    ("Extended Data ", "Extended Data Figures 2–5"),
+  )
+  more_dashes = ["---", "―", "－", "～", " up to ", " through to ", ", …, ", ", ..., "]
+  for dash in dashes.list() + more_dashes {
+    for range in [
+      "Figs. 2{dash}5",
+      "Figure 2{dash}5",
+      "Fig. 2{dash}Fig. 5",
+      "Fig. 2{dash}{series}Fig. 5",
+    ] {
+      for sentence in ["It grew (#).", "# indicate it.", "# clearly show it.", "In # we see it."] {
+        text = sentence.replace("#", "{series}{range}")
+        expect (text, cited(text)) == (text, "{meant}")
+      }
+    }
+  }
+}

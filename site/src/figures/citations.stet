@@ -40,6 +40,10 @@ const other_supplements = [
 // Whether this is a verb that often has figures as its subject.
 pub fn is_verb(word: Str) -> Bool { verbs.has(word) or other_verbs.has(word) }
 
+fn cannot_be_counted(word: Str) -> Bool {
+  small_words.has(word) or is_verb(word) or word is "shows" | "clearly" | "together" | "the" | "we"
+}
+
 pub fn find_citations(paragraph: Str) -> List<Citation> {
   if not paragraph.lower_ascii().contains("fig") { return [] }
 
@@ -113,7 +117,7 @@ fn read_opened_list(tokens: Tokens, start: Int) -> (Item, List<Step>)? {
         or ((sure_count == at or opening.is_plural) and step.link == :firm_range)
         or (opening.is_plural and is_promised(step.link, link_before))
         or ends_a_phrase(tokens, end)
-        or (step.link != :comma and small_words.has(tokens.text(end)))
+        or (step.link != :comma and cannot_be_counted(tokens.text(end)))
     }
 
     // As in "Figs. 1–3, 5 and Table 2".
@@ -274,11 +278,15 @@ fn read_step(tokens: Tokens, opening: Opening, previous: Item) -> Step? {
   }
 
   if read_opening(tokens, at) is some(again) {
-    return Step {
-      link,
-      item: try read_item(tokens, again.end, again.series),
-      has_own_opening: true,
+    var item = try read_item(tokens, again.end, again.series)
+
+    // In "Extended Data Fig. 1–Fig. 3", the series isn't named again.
+    is_shortened = item.figure.series == :main and not previous.has_prefix
+    if is_shortened and item.figure.number > previous.figure.number {
+      item.figure.series = previous.figure.series
     }
+
+    return Step { link, item, has_own_opening: true }
   }
 
   // In "Figs. S1–3", the 3 is supplementary too.
@@ -287,13 +295,19 @@ fn read_step(tokens: Tokens, opening: Opening, previous: Item) -> Step? {
 
 fn read_link(tokens: Tokens, at: Int) -> (Link, Int)? {
   if is_dash(tokens.text(at)) {
-    end = if tokens.text(at + 1) == "-" { at + 2 } else { at + 1 }
-    is_tight = tokens.is_attached(at) and tokens.is_attached(end) and tokens.text(at) != "—"
+    var end = at + 1
+    while tokens.text(end) == "-" { end += 1 }
+
+    is_long = tokens.text(at) is "—" | "―" or end > at + 2
+    is_tight = tokens.is_attached(at) and tokens.is_attached(end) and not is_long
     return (if is_tight { :firm_range } else { :loose_range }, end)
   }
 
   match (tokens.text(at), tokens.text(at + 1)) {
+    ("through" | "up", "to") => (:loose_range, at + 2)
     ("through" | "thru", _) => (:firm_range, at + 1)
+    (",", "…") if tokens.text(at + 2) == "," => (:loose_range, at + 3)
+    (",", ".") if tokens.text(at + 4) == "," => (:loose_range, at + 5)
     ("to", _) => (:loose_range, at + 1)
     (",", "and" | "&" | "or") => (:serial_comma, at + 2)
     ("and" | "&" | "or", _) => (:conjunction, at + 1)

@@ -21,7 +21,9 @@ pub data Item {
 
 pub fn Item.has_letters(self) -> Bool { @loose_end > @number_end }
 
-pub fn is_dash(text: Str) -> Bool { text is "-" | "‐" | "‑" | "‒" | "–" | "—" | "−" | "~" }
+pub fn is_dash(text: Str) -> Bool {
+  text is "-" | "‐" | "‑" | "‒" | "–" | "—" | "―" | "−" | "－" | "~" | "～"
+}
 
 pub fn is_closer(text: Str) -> Bool { text is ")" | "]" | ";" }
 

@@ -407,3 +407,13 @@ test "a range cites all within it, whatever its series, its dash and its sentenc
     }
   }
 }
+
+test "a list goes on after a note or a semicolon" {
+  expect cited(
+    each(
+      "Figs. 1 (top) and 2 (bottom) show it.",
+      "It grew (Figs. 1A; 2B).",
+      "(Fig. 1 and 2 and Table 1)",
+    )
+  ) == "Figures 1 and 2"
+}

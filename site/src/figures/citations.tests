@@ -175,7 +175,7 @@ const dashes = ["–", "-", " – ", " to ", " through "]
 
 const panel_styles = [
   "", "a", "B–D", "a, c", "(b)", " (a, b)", " A", " b", " A–C", " A and B", ", A and B", ", A to C",
-  "Ai", "Bii–iv", "A(ii)", "AB", "A′", "A1",
+  "Ai", "Bii–iv", "A(ii)", "AB", "A′", "A1", " (top)", "B (white arrows)", "(a) (inset)",
 ]
 
 // Returns a list as an author would write it, and the numbers that she means by it.
@@ -416,4 +416,26 @@ test "a list goes on after a note or a semicolon" {
       "(Fig. 1 and 2 and Table 1)",
     )
   ) == "Figures 1 and 2"
+}
+
+test "a list with panels can have semicolons, and places between commas" (entries: Entries) {
+  (list, meant) = write_list(entries, "", each("a", "B–D", "A,C"))
+  for varied in [list.replace(", ", "; "), list.replace(", ", ", top, ")] {
+    expect (varied, names_in("It grew (Figs. {varied})."))
+      == (varied, meant.map(it => "Figure {it}"))
+  }
+}
+
+test "what else follows a note or a semicolon adds no figure, and a note hides none" {
+  after = each(
+    "; 12, 13",
+    "; 30 mice",
+    "; 24h",
+    "; 3D models",
+    "; S2 cells",
+    " (top), 30 mice",
+    " (top), 30 (60%) died",
+  )
+  expect cited("It grew (Figs. 1A and 2B{after}).") == "Figures 1 and 2"
+  expect cited("Figs. 1 (see Fig. 5) and more") == "Figures 1 and 5"
 }

@@ -2,7 +2,9 @@
 // "Figs. 2, 3" cites two figures, but "In Fig. 2, 3 mice died" cites one.
 import ./amounts { has_unit, is_count, may_have_unit, stands_alone }
 import ./ranges { Figure, FigureRange }
-import ./references { Item, Opening, is_closer, is_dash, read_item, read_opening, with_closing }
+import ./references {
+  Item, Opening, is_closer, is_dash, read_item, read_opening, skip_note, with_closing,
+}
 import ./tokens { Token, Tokens }
 
 // `start` and `end` are offsets in the paragraph, in bytes.
@@ -106,7 +108,7 @@ fn read_opened_list(tokens: Tokens, start: Int) -> (Item, List<Step>)? {
       break
     }
 
-    (end, is_last) = (step.item.end, at == steps.size - 1)
+    (end, is_last) = (skip_note(tokens, step.item.end), at == steps.size - 1)
     is_sure = if is_past_and {
       // The comma in "Figs. 1 and 2, …" usually ends the list, so the plural promises no more.
       (ends_a_phrase(tokens, end) and (is_last or has_range_past_and))
@@ -121,8 +123,10 @@ fn read_opened_list(tokens: Tokens, start: Int) -> (Item, List<Step>)? {
     }
 
     // As in "Figs. 1–3, 5 and Table 2".
-    hands_over =
-      opening.is_plural and is_last and tokens.text(end) == "and" and not tokens.is_number(end + 1)
+    hands_over = is_last
+      and tokens.text(end) == "and"
+      and not tokens.is_number(end + 1)
+      and (opening.is_plural or other_supplements.has(tokens.text(end + 1)))
     if is_sure or hands_over or step.has_own_opening or step.item.is_closed { sure_count = at + 1 }
   }
 
@@ -272,9 +276,15 @@ fn between(from: Figure, to: Figure) -> FigureRange {
 }
 
 fn read_step(tokens: Tokens, opening: Opening, previous: Item) -> Step? {
-  (link, at) = try read_link(tokens, previous.loose_end)
+  start = skip_note(tokens, previous.loose_end)
+  (link, at) = try read_link(tokens, start)
   if link is :comma | :serial_comma | :conjunction {
-    return Step { link, item: try read_item(tokens, at, opening.series), has_own_opening: false }
+    item = try read_item(tokens, at, opening.series)
+    if tokens.text(start) == ";" and not (opening.is_plural and is_sure_figure(tokens, item)) {
+      return none
+    }
+
+    return Step { link, item, has_own_opening: false }
   }
 
   if read_opening(tokens, at) is some(again) {
@@ -293,6 +303,13 @@ fn read_step(tokens: Tokens, opening: Opening, previous: Item) -> Step? {
   Step { link, item: try read_item(tokens, at, previous.figure.series), has_own_opening: false }
 }
 
+// After a semicolon, a bare number is more likely a reference, as in "(Figs. 1 and 2; 12, 13)".
+fn is_sure_figure(tokens: Tokens, item: Item) -> Bool {
+  end = skip_note(tokens, item.loose_end)
+  (item.has_prefix or item.has_panels)
+    and (ends_a_phrase(tokens, end) or read_link(tokens, end) is not none)
+}
+
 fn read_link(tokens: Tokens, at: Int) -> (Link, Int)? {
   if is_dash(tokens.text(at)) {
     var end = at + 1
@@ -309,9 +326,9 @@ fn read_link(tokens: Tokens, at: Int) -> (Link, Int)? {
     (",", "…") if tokens.text(at + 2) == "," => (:loose_range, at + 3)
     (",", ".") if tokens.text(at + 4) == "," => (:loose_range, at + 5)
     ("to", _) => (:loose_range, at + 1)
-    (",", "and" | "&" | "or") => (:serial_comma, at + 2)
+    ("," | ";", "and" | "&" | "or") => (:serial_comma, at + 2)
     ("and" | "&" | "or", _) => (:conjunction, at + 1)
-    (",", _) => (:comma, at + 1)
+    ("," | ";", _) => (:comma, at + 1)
     else => none
   }
 }

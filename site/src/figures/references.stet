@@ -85,6 +85,24 @@ pub fn with_closing(tokens: Tokens, item: Item) -> Item {
   Item { ..item, is_closed: true, end, loose_end: end }
 }
 
+// Skips a few words that say where in a figure to look, as in "(white arrows)" or ", top,".
+pub fn skip_note(tokens: Tokens, start: Int) -> Int {
+  if tokens.text(start) == "," and tokens.text(start + 2) is "," | ";" {
+    return if places.has(tokens.text(start + 1)) { start + 2 } else { start }
+  }
+
+  if tokens.text(start) != "(" { return start }
+  for at in start + 1..=start + 4 {
+    word = tokens.text(at)
+    if word == ")" { return at + 1 }
+    if word.bytes is not ['a'..='z', ..] { break }
+  }
+
+  start
+}
+
+const places = ["top", "middle", "bottom", "left", "center", "centre", "right", "inset", "arrows"]
+
 // Panels follow the number directly, as in "2a, c", or in brackets, as in "2 (a–c)".
 fn skip_panels(tokens: Tokens, start: Int) -> Int {
   if not tokens.is_attached(start) and tokens.text(start) != "(" { return start }

@@ -439,3 +439,16 @@ test "what else follows a note or a semicolon adds no figure, and a note hides n
   expect cited("It grew (Figs. 1A and 2B{after}).") == "Figures 1 and 2"
   expect cited("Figs. 1 (see Fig. 5) and more") == "Figures 1 and 5"
 }
+
+test "what's counted after a citation isn't a figure" {
+  expect cited(
+    each(
+      "In Figs. 2(a) and (b), 100 samples are drawn.",
+      "It grew (Figs. 2A–C, 10–20 min).",
+      "In Figure 2, 10, 20 and 30 mice died.",
+      "As shown in Fig. 2a, 3D models agree.",
+      "In Fig. 2, S2 cells grew.",
+    )
+  ) == "Figure 2"
+  expect cited("Figs. 1 and 2, 10–20 Gy each, show it.") == "Figures 1 and 2"
+}

@@ -290,8 +290,17 @@ const sentences = [
 ]
 
 test "a measurement adds no figure, after any list and in any sentence" {
-  citation =
-    each("Fig. 2", "Fig. 2a", "Figs. 1, 2", "Figs. 1–3", "Figs. 1 and 2", "Figs. 1a and 2b")
+  citation = each(
+    "Fig. 2",
+    "Fig. 2a",
+    "Figs. 1, 2",
+    "Figs. 1–3",
+    "Figs. 1 and 2",
+    "Figs. 1a and 2b",
+    "Figs. 1A–C",
+    "Figs. 1a, b",
+    "Figs. 1(a) and (b)",
+  )
   amounts = [
     "24h", "24 h", "14d", "30s", "37C", "300K", "40x", "12–24h", "24–48 h", "24h, 48h",
     "24h and 48h", "5 min", "3–5 min", "10–20 min", "10 to 20 mg", "3–5 days", "4–8 °C", "10–20%",
@@ -451,4 +460,39 @@ test "what's counted after a citation isn't a figure" {
     )
   ) == "Figure 2"
   expect cited("Figs. 1 and 2, 10–20 Gy each, show it.") == "Figures 1 and 2"
+}
+
+test "the clause after an opening phrase adds no figure, whatever the phrase cites" {
+  citation = each(
+    "Fig. 2",
+    "Fig. 2a",
+    "Figs. 2A–C",
+    "Figs. 2a and b",
+    "Figs. 1, 2",
+    "Figs. 1–3",
+    "Figs. 1, 3, 5",
+    "Figs. S1, S2",
+  )
+  clauses = [
+    "30 mice died", "8 adult mice died", "41 of 48 died", "10–20 cells grew", "8 were lost",
+    "95% died", "8-week-old mice died", "293T cells grew", "8.5 mg sufficed", "8,200 cells grew",
+  ]
+  for lead in ["In", "From", "As shown in", "As can be seen from"] {
+    for clause in clauses {
+      text = "It fell. {lead} {citation}, {clause}."
+      expect (text, marked(text)) == (text, [citation])
+    }
+
+    // Nor is a figure lost when the phrase has no comma to close it.
+    for clause in [
+      "we see it",
+      "the mice died",
+      "it grew",
+      "and Table 1, it grew",
+      "below, it grew",
+    ] {
+      text = "{lead} {citation} {clause}."
+      expect (text, marked(text)) == (text, [citation])
+    }
+  }
 }

@@ -6,6 +6,7 @@ const units = [
   "%", "°", "℃", "×", "fold", "percent", "ms", "sec", "min", "mins", "hr", "hrs", "wk", "yr",
   "seconds", "minutes", "hours", "days", "weeks", "months", "years", "nm", "mm", "cm", "km", "ng",
   "mg", "kg", "ml", "mv", "hz", "khz", "kda", "bp", "kb", "ppm", "rpm", "μm", "μg", "μl", "μs",
+  "mol", "mmol", "μmol", "nmol", "kpa", "kev", "kv", "mw", "dpi", "dpf", "hpf", "lux",
 ]
 
 // These can follow "See Figs. 3–5", and none is a thing to count.
@@ -44,13 +45,14 @@ pub fn may_have_unit(tokens: Tokens, item: Item) -> Bool {
 }
 
 // Whether the number counts or measures what follows it, as in "20 cells" and "5 h". The verb in
-// "Figs. 3–5 track it" has a plural subject, so it doesn't end like a plural noun.
+// "Figs. 3–5 track it" has a plural subject, so it doesn't end like a plural noun. Nor has it a capital, as "Gy" has.
 pub fn is_count(tokens: Tokens, item: Item) -> Bool {
   word = tokens.text(item.end)
   if linking_words.has(word) { return false }
 
   is_plural = word.size > 3 and word.ends_with("s") and word.bytes is not [.., 's' | 'u' | 'i', 's']
   is_plural
+    or tokens.is_capitalized(item.end)
     or word is "mice" | "fish" | "men" | "women" | "children" | "people" | "larvae" | "nuclei"
     or (not item.has_panels and may_have_unit(tokens, item))
 }

@@ -3,7 +3,8 @@
 import ./amounts { has_unit, is_count, may_have_unit, stands_alone }
 import ./ranges { Figure, FigureRange }
 import ./references {
-  Item, Opening, is_closer, is_dash, read_item, read_opening, skip_note, with_closing,
+  Item, Opening, is_closer, is_dash, names_several_panels, read_item, read_opening, skip_note,
+  with_closing,
 }
 import ./tokens { Token, Tokens }
 
@@ -31,6 +32,12 @@ const other_verbs = [
   "are", "were", "have", "contain", "indicate", "confirm", "suggest", "support", "provide",
   "represent", "describe", "report", "highlight", "outline", "exhibit", "examine", "explore",
   "explain", "quantify", "visualize", "visualise", "establish",
+]
+
+// These can follow "In Figs. 1, 3" with no comma between.
+const words_after_a_list = [
+  "the", "a", "an", "we", "it", "one", "this", "these", "there", "all", "each", "and", "for",
+  "above", "below", "(", "[",
 ]
 
 // These are numbered S1, S2 and so on too.
@@ -89,6 +96,10 @@ fn read_opened_list(tokens: Tokens, start: Int) -> (Item, List<Step>)? {
   opening = try read_opening(tokens, start)
   first = try read_item(tokens, opening.end, opening.series)
   var steps = read_steps(tokens, opening, first), sure_count = 0
+  if follows_opening_words(tokens, start) {
+    steps.truncate(find_clause(tokens, opening, first, steps) else steps.size)
+  }
+
   var is_past_and = false, has_range_past_and = false, phrase_start = 0
   for at, step in steps {
     link_before = steps.get(at - 1)?.link
@@ -134,6 +145,39 @@ fn read_opened_list(tokens: Tokens, start: Int) -> (Item, List<Step>)? {
   (first, steps)
 }
 
+// Whether the sentence has only got as far as "In" or "As shown in".
+fn follows_opening_words(tokens: Tokens, start: Int) -> Bool {
+  tokens.text(start - 1) is "in" | "from"
+    and (tokens.is_capitalized(start - 1)
+      or tokens.all[max(0, start - 5)..start].any(it => it.text == "as" and it.is_capitalized))
+}
+
+// In "In Figs. 1, 2, 30 mice died", one of the commas begins the main clause. Returns its step.
+fn find_clause(tokens: Tokens, opening: Opening, first: Item, steps: [Step]) -> Int? {
+  last = try steps.last()
+  end = skip_note(tokens, last.item.end)
+  if ends_a_phrase(tokens, end) or words_after_a_list.has(tokens.text(end)) { return none }
+
+  // The singular promised one figure, so "10, 20 and 30 mice" is all of a piece.
+  if not opening.is_plural
+      and steps.all(step => not step.item.has_panels and not step.item.has_prefix) {
+    return steps.find_where(step => step.link == :comma)
+  }
+
+  // The comma in "8,200" has no space after it.
+  at = try steps.find_last_where(step => {
+    not step.link.is_range()
+      and (step.item.has_prefix or not tokens.is_attached(step.item.number_end - 1))
+  })
+
+  (previous, item) = (steps.get(at - 1)?.item else first, steps[at].item)
+  belongs_to_list = (at == 0 and not names_several_panels(tokens, first))
+    or item.figure.number == previous.figure.number + 1
+    or (previous.has_panels and item.has_panels)
+    or item.has_prefix
+  if steps[at].link != :comma or (opening.is_plural and belongs_to_list) { none } else { at }
+}
+
 // Whether the steps from `phrase_start` on are an amount with a unit, such as ", 10–20 min".
 fn is_measurement(
   tokens: Tokens,
@@ -143,9 +187,14 @@ fn is_measurement(
   phrase_start: Int,
 ) -> Bool {
   (earlier, phrase, last) = (steps[..phrase_start], steps[phrase_start], steps[steps.size - 1].item)
-  is_needed = opening.is_plural and earlier.is_empty()  // As in "Figs. 1, 24h".
-  if is_needed or phrase.link is not :comma | :serial_comma { return false }
+  if phrase.link is not :comma | :serial_comma { return false }
   if has_unit(tokens, last) { return true }
+
+  // The plural of "Figs. 1, 24h" needs a second figure, but that of "Figs. 1a–c, 24h" doesn't.
+  if opening.is_plural and earlier.is_empty() and not names_several_panels(tokens, first) {
+    return false
+  }
+
   if phrase.link != :comma or not may_have_unit(tokens, last) { return false }
 
   // In "14d and 15a", the second letter shows that the first is a panel too.

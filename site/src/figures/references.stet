@@ -21,6 +21,10 @@ pub data Item {
 
 pub fn Item.has_letters(self) -> Bool { @loose_end > @number_end }
 
+pub fn names_several_panels(tokens: Tokens, item: Item) -> Bool {
+  tokens.all[item.number_end..item.loose_end].count(token => token.text.bytes is ['a'..='z']) > 1
+}
+
 pub fn is_dash(text: Str) -> Bool {
   text is "-" | "‐" | "‑" | "‒" | "–" | "—" | "―" | "−" | "－" | "~" | "～"
 }

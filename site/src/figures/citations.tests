@@ -496,3 +496,8 @@ test "the clause after an opening phrase adds no figure, whatever the phrase cit
     }
   }
 }
+
+test "a label in brackets isn't another paper, and a named paper is" {
+  expect cited("It's in Fig. 3 in [Ca2+] units.") == "Figure 3"
+  expect cited(each("As in Fig. 3 of Ito (2019).", "(Ito 2019, their Fig. 3)")) == ""
+}

@@ -1,6 +1,7 @@
 // Finds the citations of figures in a paragraph. The hard part is knowing where one stops, since
 // "Figs. 2, 3" cites two figures, but "In Fig. 2, 3 mice died" cites one.
 import ./amounts { has_unit, is_count, may_have_unit, stands_alone }
+import ./other_papers { is_in_another_paper }
 import ./ranges { Figure, FigureRange }
 import ./references {
   Item, Opening, is_closer, is_dash, names_several_panels, read_item, read_opening, skip_note,
@@ -64,7 +65,7 @@ pub fn find_citations(paragraph: Str) -> List<Citation> {
       continue
     }
 
-    if not is_in_another_paper(tokens, end) and not is_in_appendix(tokens, at, ranges) {
+    if not is_in_another_paper(tokens, at, end) and not is_in_appendix(tokens, at, ranges) {
       citations.push(Citation { start: tokens.all[at].start, end: tokens.all[end - 1].end, ranges })
     }
 
@@ -395,13 +396,6 @@ fn ends_a_phrase(tokens: Tokens, at: Int) -> Bool {
 fn is_comparison(tokens: Tokens, start: Int, previous: Item) -> Bool {
   tokens.text(previous.loose_end) == "to"
     and tokens.all[max(0, start - 4)..start].any(token => token.text.starts_with("compar"))
-}
-
-// Whether what follows a citation is like "of ref. 12" or "in Ito et al.".
-fn is_in_another_paper(tokens: Tokens, at: Int) -> Bool {
-  names_a_paper = tokens.text(at + 1) is "ref" | "["
-    or (tokens.text(at + 2) == "et" and tokens.text(at + 3) == "al")
-  tokens.text(at) is "of" | "in" | "from" and names_a_paper
 }
 
 // An appendix's own series isn't checked, but "Appendix Figure 2" mustn't pass for Figure 2.

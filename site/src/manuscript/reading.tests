@@ -1,3 +1,6 @@
+import ../figures/audit { cited_figures }
+import ../figures/ranges { name_figures }
+
 const pasted = """
   A title
 
@@ -124,3 +127,13 @@ test "a mention of an appendix isn't a heading" {
 }
 
 expect read_manuscript("Appendix A: Data for Fig. 2").paragraphs[0].kind == :back_matter
+
+fn cited_in(manuscript: Str) -> Text {
+  citations = read_manuscript(manuscript).paragraphs.flat_map(it => it.citations)
+  name_figures(cited_figures(citations.flat_map(it => it.ranges)))
+}
+
+test "a note in other words cites nothing, and a sentence that ends like one does" {
+  expect cited_in(each("[Insert Figure 2]", "[Please insert Figure 2 about here]")) == ""
+  expect cited_in("Figure 2 also applies here.") == "Figure 2"
+}

@@ -137,3 +137,36 @@ test "a note in other words cites nothing, and a sentence that ends like one doe
   expect cited_in(each("[Insert Figure 2]", "[Please insert Figure 2 about here]")) == ""
   expect cited_in("Figure 2 also applies here.") == "Figure 2"
 }
+
+test "no note cites a figure, however it's worded and set off" {
+  name =
+    each("Figure 2", "FIGURE 2", "Figs. 2 and 3", "Table 1 and Fig. 2a", "Supplementary Fig. 2")
+  wordings = [
+    "# here",
+    "# about here",
+    "# goes here",
+    "Insert #",
+    "Please insert # near here",
+    "# should be placed here",
+  ]
+  frames = ["#", "[#]", "(#)", "<<#>>", "--- # ---", "**#**", "-----\n#\n-----"]
+  notes = frames.flat_map(frame => wordings.map(it => frame.replace("#", it)))
+    + ["[#]", "<#>", "It rose. [# about here] It rose.", "It rose (insert # here)."]
+  for note in notes {
+    text = "It grew (Fig. 1).\n{note.replace("#", name)}\nmRNA fell (Fig. 9)."
+    expect (text, cited_in(text)) == (text, "Figures 1 and 9")
+  }
+}
+
+test "a short line that's part of the text isn't a note" {
+  line = each(
+    "Figure 2 is relevant here.",
+    "(Fig. 2)",
+    "[Fig. 2(a)].",
+    "We show Fig. 2 here.",
+    "Insert size fell (Fig. 2).",
+    "Place cells fired here (Fig. 2).",
+    "(as in Fig. 2 here)",
+  )
+  expect cited_in("It grew\n{line}") == "Figure 2"
+}

@@ -65,7 +65,8 @@ pub fn find_citations(paragraph: Str) -> List<Citation> {
       continue
     }
 
-    if not is_in_another_paper(tokens, at, end) and not is_in_appendix(tokens, at, ranges) {
+    is_elsewhere = is_in_another_paper(tokens, at, end) or is_in_appendix(tokens, at, ranges)
+    if not is_elsewhere and not is_being_placed(tokens, at, end) {
       citations.push(Citation { start: tokens.all[at].start, end: tokens.all[end - 1].end, ranges })
     }
 
@@ -401,4 +402,13 @@ fn is_comparison(tokens: Tokens, start: Int, previous: Item) -> Bool {
 // An appendix's own series isn't checked, but "Appendix Figure 2" mustn't pass for Figure 2.
 fn is_in_appendix(tokens: Tokens, start: Int, ranges: [FigureRange]) -> Bool {
   tokens.text(start - 1) == "appendix" and ranges.all(range => range.series == :main)
+}
+
+// A note to the typesetter, such as "[Fig. 2 about here]", can stand in the middle of a paragraph.
+fn is_being_placed(tokens: Tokens, start: Int, end: Int) -> Bool {
+  match (tokens.text(end), tokens.text(end + 1)) {
+    ("about" | "near" | "around" | "goes", "here") | ("here", "]") => true
+    ("here", _) => tokens.all[max(0, start - 4)..start].any(token => token.text == "insert")
+    else => false
+  }
 }

@@ -3,6 +3,7 @@
 import unicode
 import ../figures/citations { find_citations }
 import ../prose
+import ./notes { is_placeholder }
 
 // What a heading says about the text below it.
 pub type Part = main | back_matter | references | legends
@@ -21,7 +22,7 @@ pub fn split_lines(text: Str) -> List<Text> {
 pub fn paragraphs_of(lines: [Text]) -> List<Text> {
   var paragraphs = List<Text>(), previous = ""
   for line in lines {
-    if runs_on(previous, line) and edit paragraphs.last() is some(paragraph) {
+    if edit paragraphs.last() is some(paragraph) and runs_on(previous, line) and not is_placeholder(paragraph) {
       paragraph.add(if ends_in_dash(previous) { line } else { " {line}" })
     } else if not line.is_empty() {
       paragraphs.push(line)
@@ -67,7 +68,8 @@ fn opens_with_a_citation(text: Str) -> Bool {
   find_citations(text.first_chars(30)).first()?.start == 0
 }
 
-fn ends_in_dash(line: Str) -> Bool { line.ends_with("-") or line.ends_with("–") }
+// A row of hyphens is a rule across the page.
+fn ends_in_dash(line: Str) -> Bool { (line.ends_with("-") and not line.ends_with("---")) or line.ends_with("–") }
 
 // Returns none unless the line is one of the usual headings, with or without a section number.
 pub fn part_headed(line: Str) -> Part? { usual_part(line) else supplement_part(line) }

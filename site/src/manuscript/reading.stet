@@ -1,8 +1,8 @@
 // Reads a pasted manuscript into paragraphs, with the citations in each.
 import unicode
 import ../figures/citations { Citation, find_citations }
-import ../prose { plain_words }
 import ./captions { Caption, read_caption }
+import ./notes { is_placeholder }
 import ./paragraphs { Part, paragraphs_of, part_headed, split_lines }
 
 // Captions and references are `skipped`. Otherwise every caption that was left in the manuscript
@@ -90,15 +90,6 @@ table kind_of(part: Part, stands_for_a_figure: Bool) -> Kind {
   :main        | false => :main
   :back_matter | false => :back_matter
   _            | _     => :skipped
-}
-
-// Whether this is a note to the typesetter, such as "[Figure 2 about here]".
-fn is_placeholder(text: Str) -> Bool {
-  if text.size > 60 { return false }
-  words = plain_words(text)
-  opens_with_a_figure = words is ["insert" | "place" | "fig" | "figure" | "figures", ..]
-    or (words is [number, "fig" | "figure", ..] and number.trim_prefix("s").to_int() is not none)
-  opens_with_a_figure and words.last() == "here"
 }
 
 fn count_words(text: Str) -> Int {

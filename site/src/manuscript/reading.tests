@@ -170,3 +170,9 @@ test "a short line that's part of the text isn't a note" {
   )
   expect cited_in("It grew\n{line}") == "Figure 2"
 }
+
+test "a citation from a PDF can be hyphenated, or wrapped after a bracket" {
+  expect cited_in("It grew (Fig-\nure 2) and fell (Supple-\nmentary Fig. 3).")
+    == "Figure 2 and Figure S3"
+  expect cited_in(each("It grew [Fig.\n2].", "It grew (\u{fb01}g. 2).")) == "Figure 2"
+}

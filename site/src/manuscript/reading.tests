@@ -176,3 +176,36 @@ test "a citation from a PDF can be hyphenated, or wrapped after a bracket" {
     == "Figure 2 and Figure S3"
   expect cited_in(each("It grew [Fig.\n2].", "It grew (\u{fb01}g. 2).")) == "Figure 2"
 }
+
+test "a sentence cites the same wherever its lines are broken" {
+  // A word can be hyphenated at a =, and a line can be broken at a ^ or a space.
+  citation = each(
+    "(Fig=ure 2)",
+    "(\u{fb01}g=ures 2 & 4)",
+    "[Figs. 2(a) and 4(b)]",
+    "(Figs. 2^–^4)",
+    "(Figs. 2‐^4)",
+    "(Figs. 2 – 4)",
+    "(Sup=ple=men=tary Fig. 2)",
+    "(Supp. Fig. 2)",
+    "(SI Figs. 2, 4)",
+    "(Sup=port=ing In=for=ma=tion Fig. 2)",
+    "(Ex=tended Data Fig. 2)",
+    "(P < 0.05; Fig. 2 A)",
+    "(Ito;Fig. 2)12",
+    "(S2 and S4 Figs)",
+    "(Figs. 2A; 4B)",
+  )
+  sentence = "It grew {citation}. It fell (Fig. 9)."
+  expected = cited_in(unbroken(sentence))
+  expect expected != "Figure 9"
+  for at, byte in sentence.bytes {
+    if byte is not ' ' | '=' | '^' { continue }
+    text = unbroken(sentence[..at] + (if byte == '=' { "-\n" } else { "\n" }) + sentence[at + 1..])
+    expect (text, cited_in(text)) == (text, expected)
+  }
+
+  expect cited_in(unbroken(sentence.replace("=", "\u{ad}"))) == expected
+}
+
+fn unbroken(text: Str) -> Text { text.replace("=", "").replace("^", "") }

@@ -7,7 +7,7 @@ import ./references {
   Item, Opening, is_closer, is_dash, names_several_panels, read_item, read_opening, skip_note,
   with_closing,
 }
-import ./tokens { Token, Tokens }
+import ./tokens { Token, Tokens, may_name_a_figure }
 
 // `start` and `end` are offsets in the paragraph, in bytes.
 pub data Citation { start: Int, end: Int, ranges: List<FigureRange> }
@@ -55,7 +55,7 @@ fn cannot_be_counted(word: Str) -> Bool {
 }
 
 pub fn find_citations(paragraph: Str) -> List<Citation> {
-  if not paragraph.lower_ascii().contains("fig") { return [] }
+  if not may_name_a_figure(paragraph) { return [] }
 
   tokens = Tokens(paragraph)
   var citations = List<Citation>(), at = 0

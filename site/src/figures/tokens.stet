@@ -8,11 +8,25 @@ pub data Token { text: Text, is_capitalized: Bool, start: Int, end: Int }
 
 pub type Tokens { pub readonly all: List<Token> }
 
+const soft_hyphen = '\u{ad}'
+const fi_ligature = '\u{fb01}'
+
+// These are the words of a citation that are long enough to be hyphenated at the end of a line.
+const long_words = [
+  "figure", "figures", "supplementary", "supplemental", "supporting", "extended", "information",
+  "material", "materials",
+]
+
+// This is a quick test, which saves splitting most text into tokens.
+pub fn may_name_a_figure(text: Str) -> Bool {
+  text.lower_ascii().contains("fig") or text.contains("{fi_ligature}g")
+}
+
 pub fn Tokens.new(paragraph: Str) -> Tokens {
   var all = List<Token>(), previous = Kind.space, start = 0
   for char in paragraph.chars {
-    (kind, text) = (kind_of(char), "{char}".lower_ascii())
-    end = start + text.size
+    kind = if char == soft_hyphen and previous == :letter { previous } else { kind_of(char) }
+    (text, end) = (spelling_of(char), start + "{char}".size)
     if kind == previous and kind is :letter | :digit and edit all.last() is some(token) {
       token.text.add(text)
       token.end = end
@@ -23,7 +37,26 @@ pub fn Tokens.new(paragraph: Str) -> Tokens {
     (previous, start) = (kind, end)
   }
 
-  Tokens { all: if paragraph.has('~') { without_ties(all) } else { all } }
+  if paragraph.has('~') { all = without_ties(all) }
+  rejoin_words(edit all)
+  Tokens { all }
+}
+
+fn spelling_of(char: Char) -> Text {
+  if char == soft_hyphen { return "" }
+  if char == fi_ligature { "fi" } else { "{char}".lower_ascii() }
+}
+
+fn rejoin_words(edit all: List<Token>) {
+  for at in reverse 0..all.size {
+    if all.get(at + 1)?.text != "-" { continue }
+    last = all.get(at + 2) else continue
+    word = all[at].text + last.text
+    if long_words.has(word) {
+      all[at] = Token { ..all[at], text: word, end: last.end }
+      all.remove_range(at + 1, at + 3)
+    }
+  }
 }
 
 fn without_ties(all: [Token]) -> List<Token> {

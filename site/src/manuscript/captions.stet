@@ -3,7 +3,7 @@ import unicode
 import ../figures/citations { find_citations, is_verb }
 import ../figures/ranges { Figure }
 import ../figures/references { Item, is_dash, read_item, read_opening, with_closing }
-import ../figures/tokens { Tokens }
+import ../figures/tokens { Tokens, may_name_a_figure }
 import ./paragraphs { paragraphs_of, part_headed, split_lines }
 
 // `whole` is the text with the figure's name before it, as it was pasted.
@@ -71,7 +71,7 @@ pub fn Caption.lines_filled(self, lines: [Text]) -> Int? {
 pub fn read_caption(paragraph: Str) -> Caption? {
   // Markdown puts these before a heading or bold text.
   line = paragraph.trim_start_chars(ascii_set("*#_ "))
-  if not line.first_chars(60).lower_ascii().contains("fig") { return none }
+  if not may_name_a_figure(line.first_chars(60)) { return none }
 
   tokens = Tokens(line.first_chars(160))
   (item, after_name) = try read_name(tokens)

@@ -1,4 +1,5 @@
 // Knows a note to the typesetter, such as "[Figure 2 about here]", which cites nothing.
+import ../figures/tokens { may_name_a_figure }
 import ../prose { plain_words }
 
 const note_words = [
@@ -9,7 +10,7 @@ const note_words = [
 
 // Whether all of this text is a note.
 pub fn is_placeholder(text: Str) -> Bool {
-  if text.size > 160 or not text.lower_ascii().contains("fig") { return false }
+  if text.size > 160 or not may_name_a_figure(text) { return false }
 
   words = plain_words(text)
   is_bracketed = text.bytes is ['[', .., ']'] | ['<', .., '>']

@@ -11,7 +11,7 @@ pub type Part = main | back_matter | references | legends
 // A sentence can't end on one of these words.
 const joining_words = [
   "fig.", "figs.", "fig", "figs", "figure", "figures", "supplementary", "supplemental", "suppl.",
-  "extended", "in", "see", "and", "to", "of", "by", "from", "with", "through", "also", "on", "as",
+  "supp.", "supporting",  "extended", "in", "see", "and", "to", "of", "by", "from", "with", "through", "also", "on", "as",
   "cf.", "e.g.",
 ]
 
@@ -50,22 +50,20 @@ fn runs_on(line: Str, next: Str) -> Bool {
     or line.ends_with("Extended Data")
     or line.ends_with(",")
     or ends_in_dash(line)
-    or closes_a_citation(last_word, next)
+    or splits_a_citation(line, next)
     or (unicode.is_lower(first)
       and not line.ends_with(".")
       and not next.starts_with("fig")
       and supplement_part(line) is none)
 }
 
-// Whether a line was broken inside a citation such as "S1 Fig".
-fn closes_a_citation(last_word: Str, next: Str) -> Bool {
-  next.starts_with("Fig")
-    and not opens_with_a_citation(next)
-    and opens_with_a_citation("{last_word} {next}")
-}
+// Whether a line was broken inside a citation, such as "S1 Fig" or "Supp. Figs. 1 & 2".
+fn splits_a_citation(line: Str, next: Str) -> Bool {
+  (tail, head) = (line.last_bytes(80), next.first_bytes(40))
 
-fn opens_with_a_citation(text: Str) -> Bool {
-  find_citations(text.first_chars(30)).first()?.start == 0
+  // A line that opens with a whole citation may begin a caption, unless a bracket is still open.
+  if find_citations(head).first()?.start == 0 { return line.count("(") > line.count(")") }
+  find_citations("{tail} {head}").any(it => it.start < tail.size < it.end)
 }
 
 // A row of hyphens is a rule across the page.

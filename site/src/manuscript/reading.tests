@@ -209,3 +209,9 @@ test "a sentence cites the same wherever its lines are broken" {
 }
 
 fn unbroken(text: Str) -> Text { text.replace("=", "").replace("^", "") }
+
+test "a heading can have a Roman numeral, and a wrapped line isn't a heading" {
+  expect cited_in("It grew.\nVI. REFERENCES\nIto, Fig. 2.") == ""
+  expect cited_in("References\nIto (2020).\nII. METHODS\nWe dug (Fig. 2).") == "Figure 2"
+  expect cited_in("It grew (see\nFigure Legends).\nIt fell (Fig. 2).") == "Figure 2"
+}

@@ -85,6 +85,11 @@ const headings: List<(Text, Meaning)> = [
   ("Experimental section", :counted),
   ("Patients and methods", :counted),
   ("Acknowledgments", :only_checked),
+  ("Acknowledgement", :only_checked),
+  ("Authors’ contributions", :only_checked),
+  ("Conflict of interest", :only_checked),
+  ("Declaration of interests", :only_checked),
+  ("Data availability statement", :only_checked),
   ("Appendices", :only_checked),
   ("Appendix B", :only_checked),
   ("APPENDIX II", :only_checked),
@@ -97,6 +102,8 @@ const headings: List<(Text, Meaning)> = [
   ("Supporting Information", :only_checked),
   ("References", :unchecked),
   ("Literature Cited", :unchecked),
+  ("Works Cited", :unchecked),
+  ("Reference list", :unchecked),
   ("Supplementary References", :unchecked),
   ("Appendix References", :unchecked),
   ("Figure legends", :unchecked),
@@ -214,4 +221,20 @@ test "a heading can have a Roman numeral, and a wrapped line isn't a heading" {
   expect cited_in("It grew.\nVI. REFERENCES\nIto, Fig. 2.") == ""
   expect cited_in("References\nIto (2020).\nII. METHODS\nWe dug (Fig. 2).") == "Figure 2"
   expect cited_in("It grew (see\nFigure Legends).\nIt fell (Fig. 2).") == "Figure 2"
+}
+
+test "a heading's words make a heading under any numbering, but not at the end of a sentence" {
+  for heading in ["Methods", "Results", "Funding", "References", "Figure Legends"] {
+    for frame in [
+      "3 #", "3.1. #", "IV. #", "IV #", "B. #", "(b) #", "**#**", "#:", "#.", "# 112", "# (3)",
+    ] {
+      line = frame.replace("#", heading)
+      expect (line, part_headed(line)) == (line, part_headed(heading))
+    }
+
+    for frame in ["#).", "(#).", "#) and", "#,", "# 12, 345–350 (2015).", "# 12 and 13.", "a #"] {
+      line = frame.replace("#", heading)
+      expect (line, part_headed(line)) == (line, none)
+    }
+  }
 }

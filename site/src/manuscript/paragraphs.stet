@@ -75,9 +75,28 @@ pub fn part_headed(line: Str) -> Part? { usual_part(line) else supplement_part(l
 fn usual_part(line: Str) -> Part? {
   // A lone word in lower case is more likely the end of a sentence that was wrapped.
   if line.size > 60 or line.lower_ascii() == line { return none }
-  part_named(
-    prose.plain_words(line).filter(word => word.to_int() is none and word != "and").join(" ")
-  )
+
+  // So are "Methods)." and "Methods 12, 345 (2015).", though one number may be the line's own.
+  after = unicode.split_suffix_where(line, char => not unicode.is_letter(char)).1
+  if after.starts_with(")") or after.has(',') { return none }
+
+  var words = prose.plain_words(line)
+  if opens_with_a_label(line) { _ = words.remove(0) }
+  start = try words.find_where(word => word.to_int() is none)
+  if words[start..].count(word => word.to_int() is not none) > 1 or words.last() == "and" { return none }
+
+  part_named(words.filter(word => word.to_int() is none and word is not "and" | "statement").join(" "))
+}
+
+// Whether a line opens like "IV Results" or "B. Results".
+fn opens_with_a_label(line: Str) -> Bool {
+  first = line.trim_start_chars(ascii_set("*#( ")).cut(' ').0
+  label = first.trim_end_chars(ascii_set(".)"))
+  match label.bytes {
+    [] => false
+    ['A'..='Z' | 'a'..='z'] if label != first => true
+    else => label.bytes.all(byte => byte is 'I' | 'V' | 'X')
+  }
 }
 
 // Reads a heading such as "Appendix A", "Supplementary Methods" or "Appendix S1: The model".
@@ -123,6 +142,10 @@ table part_named(heading: Str) -> Part? {
   "experimental procedures" or "experimental section" or "experimental methods" => :main
   "acknowledgments" or "acknowledgements" or "funding" or "author contributions" => :back_matter
   "data availability" or "competing interests" or "appendix" => :back_matter
+  "acknowledgment" or "acknowledgement" or "authors contributions" => :back_matter
+  "conflict of interest" or "conflicts of interest" or "declaration of interests" => :back_matter
+  "code availability" or "declaration of competing interest" => :back_matter
+  "works cited" or "reference list" => :references
   "references" or "references notes" or "bibliography" or "literature cited" => :references
   "references cited" or "additional references" or "methods references" => :references
   "figure legends" or "figure captions" or "legends" or "captions" or "list of figures" => :legends

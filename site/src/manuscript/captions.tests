@@ -84,3 +84,10 @@ test "a sentence that opens with an S number isn't a caption" {
   expect read_caption(each("S1 Fig shows it.", "S1 Fig. shows it.", "S1 and S2 Figs. It grew."))
     is none
 }
+
+test "a caption that's continued is still one, and those in a list are found" {
+  expect shown("Figure 1. Kelp.\nFigure 1. (continued)").size == 1
+  expect shown(
+    each("• Figure 1. Kelp\n• Figure 2. S2 cells", "Figure 1 - Kelp\nFigure 2 - S2 cells")
+  ) == ["Figure 1=Kelp", "Figure 2=S2 cells"]
+}

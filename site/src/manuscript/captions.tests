@@ -91,3 +91,25 @@ test "a caption that's continued is still one, and those in a list are found" {
     each("• Figure 1. Kelp\n• Figure 2. S2 cells", "Figure 1 - Kelp\nFigure 2 - S2 cells")
   ) == ["Figure 1=Kelp", "Figure 2=S2 cells"]
 }
+
+test "each caption is found once, however the list is laid out" {
+  (bullet, line_break) = (
+    each("", "• ", "- ", "* ", "\u{f0b7}\t", "#. ", "#)\t"),
+    each("\n", "\r\n", "\u{2028}", "\u{2029}"),
+  )
+  for stop in [". ", ": ", " - ", " – ", " | ", " "] {
+    for title in ["Kelp", "S2 cells", "24, 48 and 72 h", "3D models", "Continued growth"] {
+      for again in ["(continued)", "Continued", "Cont.", "(Cont’d.)", "continued on next page"] {
+        lines = [(1, title), (1, again), (2, title)].map(
+          it => "{bullet}Figure #{stop}{it.1}".replace("#", "{it.0}")
+        )
+        text = lines.join(line_break)
+        expect (text, read_captions(text).map(it => it.figure.name()))
+          == (text, ["Figure 1", "Figure 2"])
+      }
+    }
+  }
+}
+
+expect read_caption(each("Fig. 2 – 4 are maps.", "Fig. 2 – Fig. 4 agree.", "- Figure 2 shows it."))
+  is none

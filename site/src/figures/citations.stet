@@ -50,7 +50,8 @@ const other_supplements = [
 // Whether this is a verb that often has figures as its subject.
 pub fn is_verb(word: Str) -> Bool { verbs.has(word) or other_verbs.has(word) }
 
-fn cannot_be_counted(word: Str) -> Bool {
+// Whether a number before this word has to be a figure's, and not an amount.
+pub fn cannot_be_counted(word: Str) -> Bool {
   small_words.has(word) or is_verb(word) or word is "shows" | "clearly" | "together" | "the" | "we"
 }
 

@@ -1,6 +1,6 @@
 // Reads figure captions, each of which begins a paragraph with its figure's name.
 import unicode
-import ../figures/citations { find_citations, is_verb }
+import ../figures/citations { cannot_be_counted, find_citations, is_verb }
 import ../figures/ranges { Figure }
 import ../figures/references { Item, is_dash, read_item, read_opening, with_closing }
 import ../figures/tokens { Tokens, may_name_a_figure }
@@ -13,7 +13,7 @@ pub data Caption { figure: Figure, text: Text, whole: Text }
 pub fn read_captions(text: Str) -> List<Caption> {
   var captions = List<Caption>()
   for paragraph in split_at_captions(split_lines(text)) {
-    if read_caption(paragraph) is some(caption) {
+    if read_new_caption(paragraph) is some(caption) {
       captions.push(caption)
     } else if part_headed(paragraph) is none and edit captions.last() is some(last) {
       last.text = "{last.text} {paragraph}".trim()
@@ -24,13 +24,22 @@ pub fn read_captions(text: Str) -> List<Caption> {
   captions
 }
 
+// "Figure 2 (continued)" goes on with a caption that has begun already.
+fn read_new_caption(paragraph: Str) -> Caption? {
+  caption = try read_caption(paragraph)
+  tokens = Tokens(caption.text.trim_prefix("(").first_chars(20))
+  is_continued = tokens.text(0) is "cont" | "contd" | "continued"
+    and tokens.text(1) is "" | "." | ":" | "(" | ")" | "'" | "’" | "on" | "from"
+  if is_continued { none } else { caption }
+}
+
 // After "lamps on" or "as in", a line such as "Figure 2. Counts" may begin a caption or end a
 // sentence. It's taken for a caption unless its figure has another.
 fn split_at_captions(lines: [Text]) -> List<Text> {
-  var captioned = paragraphs_of(lines).filter_map(paragraph => read_caption(paragraph)?.figure)
+  var captioned = paragraphs_of(lines).filter_map(paragraph => read_new_caption(paragraph)?.figure)
   var paragraphs = List<Text>(), start = 0
   for at in 1..lines.size {
-    caption = read_caption(lines[at]) else continue
+    caption = read_new_caption(lines[at]) else continue
     has_text = not caption.text.is_empty()
       or (lines.get(at + 1) is some(next) and not next.is_empty() and read_caption(next) is none)
     if captioned.has(caption.figure) or not has_text or splits_a_name(lines[at - 1], caption) {
@@ -69,13 +78,12 @@ pub fn Caption.lines_filled(self, lines: [Text]) -> Int? {
 
 // "Figure 2. Growth" and "Fig. 2 Growth" are captions, but "Figure 2 shows growth" is a sentence.
 pub fn read_caption(paragraph: Str) -> Caption? {
-  // Markdown puts these before a heading or bold text.
-  line = paragraph.trim_start_chars(ascii_set("*#_ "))
+  line = without_bullet(paragraph)
   if not may_name_a_figure(line.first_chars(60)) { return none }
 
   tokens = Tokens(line.first_chars(160))
   (item, after_name) = try read_name(tokens)
-  if opens_with_several(line.first_chars(60)) or is_subject(tokens, item) { return none }
+  if opens_with_several(line, tokens, after_name) or is_subject(tokens, item) { return none }
 
   rest = line[tokens.all[after_name - 1].end..]
   words = unicode.split_prefix_where(rest, char => char is ' ' | ',' or is_separator("{char}")).1
@@ -104,8 +112,26 @@ fn read_name(tokens: Tokens) -> (Item, Int)? {
   (item, item.end)
 }
 
-fn opens_with_several(line: Str) -> Bool {
-  find_citations(line).any(citation => citation.start == 0 and citation.ranges.size > 1)
+// Drops what a list puts before an item, and what Markdown puts before a heading or bold text.
+fn without_bullet(paragraph: Str) -> Str {
+  (first, rest) = paragraph.cut(' ')
+  is_numbered =
+    2 <= first.size <= 3 and first.trim_start_chars(ascii_set("0123456789")) is "." | ")"
+  is_bullet = first is "•" | "·" | "-" | "–" | "\u{f0b7}"  // The last of these is Word's.
+  line = if is_numbered or is_bullet { rest else "" } else { paragraph }
+  line.trim_start_chars(ascii_set("*#_ "))
+}
+
+fn opens_with_several(line: Str, tokens: Tokens, after_name: Int) -> Bool {
+  citations = find_citations(line.first_chars(60))
+  several = citations.first_where(it => it.start == 0 and it.ranges.size > 1) else return false
+
+  // A spaced dash can also stand before a title, as in "Fig. 2 – 24, 48 and 72 h".
+  may_be_titled = is_dash(tokens.text(after_name))
+    and not tokens.is_attached(after_name)
+    and read_opening(tokens, after_name + 1) is none
+  next = tokens.all.count(token => token.start < several.end)
+  not may_be_titled or cannot_be_counted(tokens.text(next))
 }
 
 // Whether the figure is the subject of a sentence. A panel's letter can look like the start of a
@@ -147,11 +173,6 @@ fn says_related_to(tokens: Tokens, start: Int) -> Bool {
 
 // Whether a title comes next, after any notes in brackets and panels' letters in lower case.
 fn has_title(line: Str, tokens: Tokens, start: Int) -> Bool {
-  // "Figure 2 (continued)" goes on with a caption that has begun already.
-  if tokens.text(start) == "(" and tokens.text(start + 1) is "cont" | "contd" | "continued" {
-    return false
-  }
-
   var at = start
   loop {
     is_joiner = at > start and (tokens.text(at) is "," | "and" or is_dash(tokens.text(at)))

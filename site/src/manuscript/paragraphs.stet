@@ -16,8 +16,11 @@ const joining_words = [
 ]
 
 pub fn split_lines(text: Str) -> List<Text> {
-  text.replace("\r\n", "\n").split_in(ascii_set("\n\r\u{b}\u{c}")).map(line => prose.tidy(line))
+  plain = text.replace("\r\n", "\n")
+  unicode.split_where(plain, char => breaks_a_line(char)).map(line => prose.tidy(line))
 }
+
+fn breaks_a_line(char: Char) -> Bool { char is '\n' | '\r' | '\u{b}' | '\u{c}' | '\u{2028}' | '\u{2029}' }
 
 pub fn paragraphs_of(lines: [Text]) -> List<Text> {
   var paragraphs = List<Text>(), previous = ""

@@ -77,3 +77,13 @@ test "a cell goes to its own field, however the columns are headed and ordered" 
     },
   ]
 }
+
+test "no column of a name overwrites another" {
+  pasted = each(
+    "Name\tSurname\nAna\tRuiz",
+    "Name\tFirst name\tLast name\nAna Ruiz\tAna\tRuiz",
+    "First name\tLast name\tFull name\nAna\tRuiz\t",
+    "First name\tLast name\tAuthor #\nAna\tRuiz\t1",
+  )
+  expect read_authors(pasted) == [Author { id: 0, given: "Ana", family: "Ruiz" }]
+}

@@ -87,3 +87,46 @@ test "no column of a name overwrites another" {
   )
   expect read_authors(pasted) == [Author { id: 0, given: "Ana", family: "Ruiz" }]
 }
+
+// Each of these sets of headings and cells says all of one name.
+const name_layouts: List<List<(Text, Text)>> = [
+  [("First name", "Ana María"), ("Last name", "Ruiz")],
+  [("First name", "Ana"), ("Middle name", "María"), ("Last name", "Ruiz")],
+  [("Name", "Ana María"), ("Surname", "Ruiz")],
+  [("Name", "Ana"), ("Middle name", "María"), ("Surname", "Ruiz")],
+  [("First name", "Ana María"), ("Name", "Ruiz")],
+  [("Name", "Ana María Ruiz"), ("First name", "Ana María"), ("Last name", "Ruiz")],
+  [("Name", "Ana María Ruiz"), ("First name", ""), ("Last name", "")],
+  [("Name", "Ana María Ruiz"), ("Last name", "Ruiz")],
+  [("Name", "Ana María Ruiz"), ("First name", "Ana")],
+  [("Given names", "Ana María"), ("First surname", "Ruiz"), ("Last name 2", "")],
+  [("First and last name", "Ana María Ruiz")],
+  [("Last name, first name", "Ruiz, Ana María")],
+  [("Name of author", "Ana María Ruiz")],
+  [("Co-author", "Ana María Ruiz")],
+]
+
+const other_cells: List<(Text, Text)> = [
+  ("Author #", "1"), ("Full name", ""), ("ORCID", "0000-0002-1825-0097"), ("ORCID verified", "yes"),
+  ("Affiliation1", "Yale"), ("Institution country", "USA"),
+]
+
+test "an author is read whole from any columns, in any order" (places: List<u8>) {
+  for layout in name_layouts {
+    cells = layout + other_cells
+    drawn = List
+      .filled_by(cells.size, at => (places.get(at) else 0, cells[at]))
+      .sorted_by(it => it.0)
+      .map(it => it.1)
+    pasted = "{drawn.map(it => it.0).join("\t")}\n{drawn.map(it => it.1).join("\t")}"
+    ana = Author {
+      id: 0,
+      given: "Ana María",
+      family: "Ruiz",
+      orcid: "0000-0002-1825-0097",
+      institutions: ["Yale"],
+    }
+
+    expect (pasted, read_authors(pasted)) == (pasted, [ana])
+  }
+}

@@ -5,7 +5,7 @@ import ../prose { plain_words, tidy }
 import ./authors { Author, Role }
 import ./contacts { orcid_digits }
 
-type Column = name | given | family | email | orcid | institutions | roles | ignored
+type Column = name | given | middle | family | email | orcid | institutions | roles | ignored
 
 pub fn read_authors(text: Str) -> List<Author> {
   cells = clipboard_text.read(if text.has('\t') { text } else { text.replace("|", "\t") })
@@ -33,32 +33,50 @@ const name_words = [
   "optional",
 ]
 
+const digits = ascii_set("0123456789")
+
 fn column_headed(heading: [Text]) -> Column {
   if heading is ["first" | "last", "author"] { return :ignored }
+  if heading is ["co", "author" | "authors"] | ["co", "author", "name"] { return :name }
 
-  words = heading.filter(word => word is not "author" | "authors" | "your")
+  words = heading
+    .filter(word => word is not "author" | "authors" | "coauthor" | "of" | "your")
+    .map(word => if word.to_int() is none { "{word.trim_end_chars(digits)}" } else { word })
   is_a_name = words.all(word => name_words.has(word)) or words.any(word => word.contains("name"))
   match words.filter(word => not qualifiers.has(word)) {
     ["institution" | "institutions" | "affiliation" | "affiliations", ..] =>
       institution_column(words)
     ["email", ..] | ["e", "mail", ..] => :email
+    ["orcid", .., "verified" | "checked" | "confirmed"] => :ignored
     ["orcid", ..] => :orcid
     ["roles" | "contribution" | "contributions" | "credit", ..] => :roles
     else => match words {
       [] if not heading.is_empty() => :name
       ["name" | "names"] | ["full", "name"] => :name
-      ["first" | "given" | "middle" | "forename" | "firstname", ..] if is_a_name => :given
-      ["last" | "family" | "surname" | "lastname", ..] if is_a_name => :family
+      ["middle", ..] if is_a_name => :middle
+      ["first" | "second", "surname"] => :family
+      [first, ..] if is_a_name and (means_given(first) or means_family(first)) => name_column(words)
       else => :ignored
     }
   }
 }
 
+fn means_given(word: Str) -> Bool { word is "first" | "given" | "forename" | "firstname" }
+
+fn means_family(word: Str) -> Bool { word is "last" | "family" | "surname" | "lastname" }
+
+// "First and last name" holds both.
+fn name_column(words: [Text]) -> Column {
+  if not words.any(word => means_family(word)) { return :given }
+  if words.any(word => means_given(word)) { :name } else { :family }
+}
+
 // "Institution email" holds an email, and not an institution.
 fn institution_column(words: [Text]) -> Column {
   if words.any(word => word is "email" | "mail") { return :email }
-  is_a_detail =
-    words.any(word => word is "phone" | "telephone" | "fax" | "id" | "ror" | "url" | "website")
+  is_a_detail = words.any(
+    word => word is "phone" | "telephone" | "fax" | "id" | "ror" | "url" | "website"
+  ) or words is [_, "city" | "state" | "country"]
   if is_a_detail { :ignored } else { :institutions }
 }
 
@@ -81,22 +99,55 @@ fn column_holding(cell: Str) -> Column {
 }
 
 fn read_row(row: [Text], columns: [Column]) -> Author {
-  var author = Author { id: 0 }
+  (given, family) = read_name(row, columns)
+  var author = Author { id: 0, given, family }
   for at, cell in row.first_items(columns.size) {
     match columns[at] {
-      :name => (author.given, author.family) = split_name(tidy(cell))
-      :given => author.given = tidy("{author.given} {cell}")
-      :family => author.family = tidy(cell)
       :email => if author.email.is_empty() { author.email = tidy(cell) }
-      :orcid => author.orcid = tidy(cell)
+      :orcid => if author.orcid.is_empty() { author.orcid = tidy(cell) }
       :institutions => author.institutions += cell.split(';').list().map(name => tidy(name))
       :roles => author.roles = without_repeats(author.roles + read_roles(cell))
-      :ignored => {}
+      :name | :given | :middle | :family | :ignored => {}
     }
   }
 
   author.institutions = without_repeats(author.institutions.filter(name => not name.is_empty()))
   author
+}
+
+// Returns the given and family names. A "Name" column may have both, or the one that the rest lack.
+fn read_name(row: [Text], columns: [Column]) -> (Text, Text) {
+  (first, middle, family) = (
+    cells_of(row, columns, :given).join(" "),
+    cells_of(row, columns, :middle).join(" "),
+    cells_of(row, columns, :family).join(" "),
+  )
+
+  // A number is her place in the byline, under "Author #".
+  name = cells_of(row, columns, :name).first_where(cell => cell.to_int() is none) else ""
+  if name.is_empty() or (first != "" and family != "") { return (tidy("{first} {middle}"), family) }
+
+  (words, known) = (plain_words(name), plain_words("{first} {family}"))
+  if known.is_empty() or (words.size > known.size and known.all(word => words.has(word))) {
+    (given, last) = split_name(name)
+    return (if given.has(' ') { given } else { tidy("{given} {middle}") }, last)
+  }
+
+  if family.is_empty() {
+    (tidy("{first} {middle}"), name)
+  } else {
+    (tidy("{name} {middle}"), family)
+  }
+}
+
+// Blank cells are left out.
+fn cells_of(row: [Text], columns: [Column], wanted: Column) -> List<Text> {
+  var cells = List<Text>()
+  for at, cell in row {
+    if columns.get(at) == wanted and not cell.is_blank() { cells.push(tidy(cell)) }
+  }
+
+  cells
 }
 
 // The family name is what's before a comma, or else the last word with particles such as "van".

@@ -94,6 +94,7 @@ const name_layouts: List<List<(Text, Text)>> = [
   [("First name", "Ana"), ("Middle name", "María"), ("Last name", "Ruiz")],
   [("Name", "Ana María"), ("Surname", "Ruiz")],
   [("Name", "Ana"), ("Middle name", "María"), ("Surname", "Ruiz")],
+  [("Name", "Ana Ruiz"), ("Middle name", "María")],
   [("First name", "Ana María"), ("Name", "Ruiz")],
   [("Name", "Ana María Ruiz"), ("First name", "Ana María"), ("Last name", "Ruiz")],
   [("Name", "Ana María Ruiz"), ("First name", ""), ("Last name", "")],
@@ -108,7 +109,7 @@ const name_layouts: List<List<(Text, Text)>> = [
 
 const other_cells: List<(Text, Text)> = [
   ("Author #", "1"), ("Full name", ""), ("ORCID", "0000-0002-1825-0097"), ("ORCID verified", "yes"),
-  ("Affiliation1", "Yale"), ("Institution country", "USA"),
+  ("Affiliation1", "Yale"), ("Institution country", "USA"), ("Co-first author", "yes"),
 ]
 
 test "an author is read whole from any columns, in any order" (places: List<u8>) {

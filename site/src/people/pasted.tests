@@ -131,3 +131,8 @@ test "an author is read whole from any columns, in any order" (places: List<u8>)
     expect (pasted, read_authors(pasted)) == (pasted, [ana])
   }
 }
+
+test "without headings, a second given name doesn't make a family name an institution" {
+  expect read_authors("Bo\tLi\tOslo\nAna María\tRuiz\tYale\nCy\tOde\tPune")[1]
+    == Author { id: 0, given: "Ana María", family: "Ruiz", institutions: ["Yale"] }
+}

@@ -136,3 +136,16 @@ test "without headings, a second given name doesn't make a family name an instit
   expect read_authors("Bo\tLi\tOslo\nAna María\tRuiz\tYale\nCy\tOde\tPune")[1]
     == Author { id: 0, given: "Ana María", family: "Ruiz", institutions: ["Yale"] }
 }
+
+test "without headings, an unusual name is read like the rest of its sheet" (place: u8) {
+  (given, family) = each(("Ana María", "Ruiz"), ("J. R.", "van Dam"), ("", "Sukarno"), ("", "张伟"))
+  var authors: List<Author> = [
+    Author { id: 0, given: "Bo", family: "Li", institutions: ["Botany, Oslo"] },
+    Author { id: 0, given: "Cy", family: "Ode", institutions: ["Pune University"] },
+  ]
+  authors.insert(place % 3, Author { id: 0, given, family, institutions: ["Yale"] })
+  for gap in [" ", "\u{a0}", "\t"] {
+    pasted = authors.map(it => "{it.given}{gap}{it.family}\t{it.institutions[0]}").join("\n")
+    expect (pasted, read_authors(pasted)) == (pasted, authors)
+  }
+}

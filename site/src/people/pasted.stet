@@ -14,7 +14,7 @@ pub fn read_authors(text: Str) -> List<Author> {
   authors = if headings.any(column => column is :name | :given | :family) {
     rows[1..].map(row => read_row(row, headings))
   } else {
-    rows.map(row => read_row(row, guess_columns(row)))
+    read_without_headings(rows)
   }
 
   authors.filter(author => author.has_name())
@@ -80,13 +80,36 @@ fn institution_column(words: [Text]) -> Column {
   if is_a_detail { :ignored } else { :institutions }
 }
 
-// With no headings, the name comes first and each other cell is known by what's in it.
-fn guess_columns(row: [Text]) -> List<Column> {
+// "Ana María | Ruiz" looks like "Ana Ruiz | Yale", so a row goes by most of those of its length.
+fn read_without_headings(rows: [List<Text>]) -> List<Author> {
+  guesses = rows.map(row => (row.size, seems_split(row)))
+  rows.map(row => {
+    split = guesses.count(guess => guess == (row.size, true))
+    whole = guesses.count(guess => guess == (row.size, false))
+    read_row(row, guess_columns(row, if split == whole { seems_split(row) } else { split > whole }))
+  })
+}
+
+// The name comes first and each other cell is known by what's in it.
+fn guess_columns(row: [Text], is_split: Bool) -> List<Column> {
   var columns = row.map(cell => column_holding(cell))
-  is_split = columns.get(1) == :institutions and not row[0].trim().has(' ') and not row[1].has(',')
-  if is_split { (columns[0], columns[1]) = (:given, :family) } else { columns[0] = :name }
+  if is_split and may_be_family_name(row[1]) {
+    (columns[0], columns[1]) = (:given, :family)
+  } else {
+    columns[0] = :name
+  }
 
   columns
+}
+
+// Whether the name seems to fill two cells.
+fn seems_split(row: [Text]) -> Bool {
+  [first, second, ..] = row else return false
+  not tidy(first).has(' ') and may_be_family_name(second)
+}
+
+fn may_be_family_name(cell: Str) -> Bool {
+  not cell.has(',') and column_holding(cell) == :institutions
 }
 
 fn column_holding(cell: Str) -> Column {

@@ -33,3 +33,5 @@ test "any two texts can be compared" (first: Text, second: Text) {
   _ = compare(Name(first), Name(second))
   expect compare(Name(first), Name(first)) == :punctuation
 }
+
+expect likeness("King's College London", "Kings College London") == :punctuation

@@ -35,3 +35,20 @@ test "any two texts can be compared" (first: Text, second: Text) {
 }
 
 expect likeness("King's College London", "Kings College London") == :punctuation
+
+test "a name is noticed whichever marks inside its words are kept, dropped or spaced" (
+  picks: List<u8>,
+) {
+  name = "St. Mary's Children's Hospital, Sun Yat-sen University"
+  var retyped = "", marks_seen = 0
+  for char in name.chars {
+    is_mark = char is '\'' | '-' | '.'
+    pick = if is_mark { (picks.get(marks_seen) else 0) % 3 } else { 0 }
+    retyped.add(["{char}", "", " "][pick])
+    if is_mark { marks_seen += 1 }
+  }
+
+  expect likeness(name, retyped) == :punctuation
+  expect likeness(name, retyped.replace("University", "Univ.")) == :abbreviation
+  expect likeness(name, "{retyped}, China") == :address
+}

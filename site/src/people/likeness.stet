@@ -33,7 +33,8 @@ pub fn Name.new(name: Str) -> Name {
 }
 
 pub fn compare(first: Name, second: Name) -> Likeness? {
-  var left = copy first.words, right = copy second.words
+  var left = closed_up(first.words, second.words), right = closed_up(second.words, first.words)
+  is_in_same_order = left.map(word => word.text) == right.map(word => word.text)
   has_acronym =
     [cancel_acronyms(edit left, edit right), cancel_acronyms(edit right, edit left)].has(true)
   _ = cancel(edit left, edit right, (a, b) => a == b)
@@ -44,11 +45,25 @@ pub fn compare(first: Name, second: Name) -> Likeness? {
   if not left.is_empty() or not right.is_empty() { return none }
   if has_typo { return :spelling }
   if has_acronym or has_short_word { return :abbreviation }
-  if first.words.map(word => word.text) == second.words.map(word => word.text) {
-    :punctuation
-  } else {
-    :order
+  if is_in_same_order { :punctuation } else { :order }
+}
+
+// Joins words that the other name has as one, such as "king" and "s", or "yat" and "sen".
+fn closed_up(words: [Word], others: [Word]) -> List<Word> {
+  var joined = List<Word>()
+  for word in words {
+    if edit joined.last() is some(last) and is_lacking(words, others, last.text + word.text) {
+      last.text.add(word.text)
+    } else {
+      joined.push(word)
+    }
   }
+
+  joined
+}
+
+fn is_lacking(words: [Word], others: [Word], text: Str) -> Bool {
+  others.any(other => other.text == text) and not words.any(own => own.text == text)
 }
 
 // Removes each pair of words that match, one from either side, and says whether there were any.

@@ -45,7 +45,8 @@ pub fn may_have_unit(tokens: Tokens, item: Item) -> Bool {
 }
 
 // Whether the number counts or measures what follows it, as in "20 cells" and "5 h". The verb in
-// "Figs. 3–5 track it" has a plural subject, so it doesn't end like a plural noun. Nor has it a capital, as "Gy" has.
+// "Figs. 3–5 track it" has a plural subject, so it doesn't end like a plural noun. Nor has it a
+// capital, as "Gy" has.
 pub fn is_count(tokens: Tokens, item: Item) -> Bool {
   word = tokens.text(item.end)
   if linking_words.has(word) { return false }

@@ -21,14 +21,21 @@ fn names_a_paper(tokens: Tokens, at: Int) -> Bool {
 // This tells "[12]" and "[Ito19]" from "[0, 1]", "[3H]thymidine" and "[Ca2+]".
 fn is_reference_key(tokens: Tokens, at: Int) -> Bool {
   next = tokens.text(at + 1)
-  if tokens.text(at).to_int() is some(number) { return number > 0 and (next is "]" | "," or is_dash(next)) }
+  if tokens.text(at).to_int() is some(number) {
+    return number > 0 and (next is "]" | "," or is_dash(next))
+  }
+
   next is "," | "et" | "and" | "&" or (tokens.is_number(at + 1) and next.size >= 2)
 }
 
 // Reads "van Dijk et al.", "Ito (2019)" or "Ito and Ruiz (2019)".
 fn names_authors(tokens: Tokens, start: Int) -> Bool {
   var name = start
-  while tokens.text(name) is "van" | "von" | "de" | "der" | "den" and tokens.text(name + 1) != "et" { name += 1 }
+  while tokens.text(name) is "van" | "von" | "de" | "der" | "den"
+      and tokens.text(name + 1) != "et" {
+    name += 1
+  }
+
   if tokens.text(name + 1) == "et" and tokens.text(name + 2) == "al" { return true }
 
   open = if tokens.text(name + 1) is "and" | "&" { name + 3 } else { name + 1 }

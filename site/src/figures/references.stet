@@ -59,8 +59,8 @@ fn read_qualifier(tokens: Tokens, start: Int) -> (Series, Int) {
 table series_named(word: Str, is_capitalized: Bool) -> Series {
   "supplementary" or "supplemental" or "sup" or "supp" or "suppl" or "si" | _ => :supplementary
   "supporting" or "supplement" | true => :supplementary
-  "extended" or "ext" or "ed" | true => :extended
-  _ | _ => :main
+  "extended" or "ext" or "ed"  | true => :extended
+  _                            | _    => :main
 }
 
 pub fn read_item(tokens: Tokens, start: Int, series: Series) -> Item? {

@@ -11,8 +11,8 @@ pub type Part = main | back_matter | references | legends
 // A sentence can't end on one of these words.
 const joining_words = [
   "fig.", "figs.", "fig", "figs", "figure", "figures", "supplementary", "supplemental", "suppl.",
-  "supp.", "supporting",  "extended", "in", "see", "and", "to", "of", "by", "from", "with", "through", "also", "on", "as",
-  "cf.", "e.g.",
+  "supp.", "supporting", "extended", "in", "see", "and", "to", "of", "by", "from", "with",
+  "through", "also", "on", "as", "cf.", "e.g.",
 ]
 
 pub fn split_lines(text: Str) -> List<Text> {
@@ -20,12 +20,16 @@ pub fn split_lines(text: Str) -> List<Text> {
   unicode.split_where(plain, char => breaks_a_line(char)).map(line => prose.tidy(line))
 }
 
-fn breaks_a_line(char: Char) -> Bool { char is '\n' | '\r' | '\u{b}' | '\u{c}' | '\u{2028}' | '\u{2029}' }
+fn breaks_a_line(char: Char) -> Bool {
+  char is '\n' | '\r' | '\u{b}' | '\u{c}' | '\u{2028}' | '\u{2029}'
+}
 
 pub fn paragraphs_of(lines: [Text]) -> List<Text> {
   var paragraphs = List<Text>(), previous = ""
   for line in lines {
-    if edit paragraphs.last() is some(paragraph) and runs_on(previous, line) and not is_placeholder(paragraph) {
+    if edit paragraphs.last() is some(paragraph)
+        and runs_on(previous, line)
+        and not is_placeholder(paragraph) {
       paragraph.add(if ends_in_dash(previous) { line } else { " {line}" })
     } else if not line.is_empty() {
       paragraphs.push(line)
@@ -70,7 +74,9 @@ fn splits_a_citation(line: Str, next: Str) -> Bool {
 }
 
 // A row of hyphens is a rule across the page.
-fn ends_in_dash(line: Str) -> Bool { (line.ends_with("-") and not line.ends_with("---")) or line.ends_with("–") }
+fn ends_in_dash(line: Str) -> Bool {
+  (line.ends_with("-") and not line.ends_with("---")) or line.ends_with("–")
+}
 
 // Returns none unless the line is one of the usual headings, with or without a section number.
 pub fn part_headed(line: Str) -> Part? { usual_part(line) else supplement_part(line) }
@@ -86,9 +92,13 @@ fn usual_part(line: Str) -> Part? {
   var words = prose.plain_words(line)
   if opens_with_a_label(line) { _ = words.remove(0) }
   start = try words.find_where(word => word.to_int() is none)
-  if words[start..].count(word => word.to_int() is not none) > 1 or words.last() == "and" { return none }
+  if words[start..].count(word => word.to_int() is not none) > 1 or words.last() == "and" {
+    return none
+  }
 
-  part_named(words.filter(word => word.to_int() is none and word is not "and" | "statement").join(" "))
+  part_named(
+    words.filter(word => word.to_int() is none and word is not "and" | "statement").join(" ")
+  )
 }
 
 // Whether a line opens like "IV Results" or "B. Results".
@@ -153,7 +163,7 @@ table part_named(heading: Str) -> Part? {
   "references cited" or "additional references" or "methods references" => :references
   "figure legends" or "figure captions" or "legends" or "captions" or "list of figures" => :legends
   "supplementary figure legends" or "supplementary figure captions" => :legends
-  else => none
+  else                              => none
 }
 
 test "lines are joined only where a sentence runs on" {

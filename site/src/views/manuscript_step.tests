@@ -1,4 +1,4 @@
-import test_tabs { BrowserTab, css }
+import test_tabs { BrowserTab, becomes_true, css }
 import ../helpers { go_to, open_with, paste_over }
 import ../submission { Submission }
 
@@ -132,4 +132,11 @@ test "a caption from the box is skipped whole in the manuscript, and nothing bes
   caption = "Fig. 2. Moths.\nFig. 2b has the lamps on"
   tab = open_pasted("With the lamps on\n{caption}\nIt grew (Fig. 1).", "Fig. 1. Kelp.\n{caption}")
   expect verdicts(tab) == ["In order", "Uncited"] and tab.is_visible("8 words of main text")
+}
+
+test "the keyboard can find out how a citation was read" {
+  tab = open_pasted("See Figs. 1 to 3.", five_captions)
+  tab.focus(css(".desk"))
+  tab.press("tab")
+  expect becomes_true(2s, () => tab.is_visible("Cites Figures 1–3"))
 }

@@ -160,3 +160,12 @@ test "mending a typo doesn't split what's undone" {
   tab.click("Undo")
   expect tab.value("Title") == "" and tab.is_disabled("Undo")
 }
+
+test "every tooltip is on something that the keyboard can reach" {
+  tab = open_tab("/")
+  go_to(tab, each("Authors", "Institutions", "Manuscript"))
+  expect tab.count(css("main [data-tip]")) > 0
+
+  // An author's signs are spelled out by the checkboxes in her details.
+  expect tab.texts(css("[data-tip]:not(button):not([tabindex='0']):not(.sign)")).is_empty()
+}

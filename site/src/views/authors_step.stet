@@ -55,6 +55,7 @@ view AuthorRow(author: Author) {
     class="plain summary"
     aria-label="Edit {author.name()}"
     aria-expanded={@is_open}
+    data-tip={if @is_lengthened { "Another author has the same initials" }}
     on.click={navigation.show_author(if @is_open { none } else { author.id })}
   >
     <span class="author-name">{author.name()}</span>
@@ -62,13 +63,7 @@ view AuthorRow(author: Author) {
       <span class="sign" data-tip="Corresponding author"><Icon name={icons.mail}/></span>
     }
     if author.is_equal_contributor { <span class="sign" data-tip="Contributed equally">"†"</span> }
-    <span
-      class="author-label"
-      class.lengthened={@is_lengthened}
-      data-tip={if @is_lengthened { "Another author has the same initials" }}
-    >
-      {@label}
-    </span>
+    <span class="author-label" class.lengthened={@is_lengthened}>{@label}</span>
     <span class="numbers">
       for number in results.marks_of(author.id) { <span class="numeral">"{number}"</span> }
     </span>

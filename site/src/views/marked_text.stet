@@ -38,6 +38,7 @@ view CitationMark(paragraph: Paragraph, citation: Citation) {
 
   <mark
     id="citation-{@offset}"
+    tabindex="0"
     class.blamed={results.figure_reports.any(figure => figure.blames(@offset))}
     class.shown={navigation.shown_citation == @offset}
     data-tip="Cites {name_figures(cited_figures(citation.ranges))}"

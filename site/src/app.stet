@@ -35,6 +35,9 @@ claim never uses form.start_over except [starting_over.replace_form]
 claim never uses form.save except [form.save_edit, form.merge, form.start_over]
 claim before form.save_edit(was, next) { nobody_is_moved(was.authors, next.authors) }
 
+// Nothing goes around those by saving the form itself, apart from Undo and Redo.
+claim never uses Storage.set except [form.save, form.go_back, form.go_forward, navigation.go_to]
+
 const layout = [Pane { label: "Form", least: 520 }, Pane { label: "Preview", least: 360 }]
 const wide_screen = "(min-width: 64rem)"
 

@@ -19,6 +19,7 @@ pub fn read_manuscript(manuscript: Str, captions: [Caption] = []) -> Reading {
   spec pieces = split_around(split_lines(manuscript), captions)
   claim result.paragraphs.size == pieces.size
   claim every at, piece in pieces { is_read_from(result.paragraphs[at], piece.0, piece.1) }
+  claim every at in 0..pieces.size { is_under_latest_heading(result.paragraphs, at) }
 
   // However the text was split, whatever reads as a caption cites no figure, and so not its own.
   claim every paragraph in result.paragraphs {
@@ -32,6 +33,8 @@ pub fn read_manuscript(manuscript: Str, captions: [Caption] = []) -> Reading {
       is_read_from(reading.paragraphs[done], pieces[done].0, pieces[done].1)
     }
 
+    invariant every done in 0..at { is_under_latest_heading(reading.paragraphs, done) }
+    invariant section == if at == 0 { "" } else { reading.paragraphs[at - 1].section }
     invariant part == (part_headed(section) else :main)
 
     heading = part_headed(text)
@@ -66,6 +69,14 @@ spec fn is_read_from(paragraph: Paragraph, text: Text, is_in_captions_box: Bool)
     } else {
       paragraph.citations == find_citations(text)
     }
+}
+
+// A section lasts until the next heading and no longer, so references can't hide what follows them.
+spec fn is_under_latest_heading(all: [Paragraph], at: Int) -> Bool {
+  require 0 <= at < all.size
+
+  if part_headed(all[at].text) is not none { return all[at].section == all[at].text }
+  if at == 0 { all[at].section == "" } else { all[at].section == all[at - 1].section }
 }
 
 // Returns the paragraphs, and whether each is one of these captions. A caption is set apart whole,

@@ -8,6 +8,9 @@ import ../submission { Funder, Paper }
 import ./finding { Finding, advice, is_all_advice, problem }
 
 pub fn check_declarations(paper: Paper) -> List<Finding> {
+  // Without this number, a last figure that's neither cited nor captioned would go unnoticed.
+  claim if paper.declared_figures() is none { not is_all_advice(result) }
+
   var found = List<Finding>()
   if paper.declared_figures() is none {
     found.push(problem(:manuscript, "Declare how many main figures there are."))

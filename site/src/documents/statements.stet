@@ -96,6 +96,11 @@ pub fn compose_funding(authors: [Author], funders: [Funder], is_unfunded: Bool) 
     ]
   }
 
+  // It never tells a journal that the work had no funding unless she said so.
+  claim if thanked.is_empty() {
+    result.is_empty() == not (funders.is_empty() and is_unfunded)
+  }
+
   if funders.is_empty() and is_unfunded {
     return under_heading("Funding", [plain(:body, "This work received no specific funding.")])
   }

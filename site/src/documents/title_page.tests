@@ -49,3 +49,14 @@ test "copied text raises every digit of the numbers, and none in the names" {
   lines = to_text(compose_title_page(Paper {}, authors)).lines().map(line => "{line}")
   expect lines[2] == "Li¹,²,³,⁴,⁵,⁶,⁷,⁸,⁹,¹⁰,¹¹ and Roy²,¹¹" and lines.last() == "¹¹ Unit 10"
 }
+
+test "every corresponding author is named, each with her own address" {
+  authors = [
+    Author { id: 1, family: "Ruiz", email: "ruiz@example.org", is_corresponding: true },
+    Author { id: 2, family: "Li", email: "li@example.org" },
+    Author { id: 3, family: "Roy", email: "roy@example.org", is_corresponding: true },
+  ]
+  expect notes(authors) == [
+    footnote(:note, "*", "Correspondence to Ruiz (ruiz@example.org) and Roy (roy@example.org)."),
+  ]
+}

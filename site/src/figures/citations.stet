@@ -163,6 +163,7 @@ fn find_clause(tokens: Tokens, opening: Opening, first: Item, steps: [Step]) -> 
 
   // The singular promised one figure, so "10, 20 and 30 mice" is all of a piece.
   if not opening.is_plural
+      and last.link is :conjunction | :serial_comma
       and steps.all(step => not step.item.has_panels and not step.item.has_prefix) {
     return steps.find_where(step => step.link == :comma)
   }

@@ -534,3 +534,8 @@ test "a figure is another paper's just when the words around it name that paper"
 
   expect marked("(Ito 2019, their {citation}; Ruiz 2020, {citation} therein)").is_empty()
 }
+
+expect cited("(supporting information Fig. 2)") == "Figure S2"
+
+expect cited(each("In Fig. 1, 2, 30 mice died.", "In Fig. 1 and 2, 30 mice died."))
+  == "Figures 1 and 2"

@@ -44,23 +44,24 @@ pub fn read_opening(tokens: Tokens, start: Int) -> Opening? {
 // Reads a name such as "Extended Data", "Suppl." or "Supporting Information".
 fn read_qualifier(tokens: Tokens, start: Int) -> (Series, Int) {
   word = tokens.text(start)
-  if word == "extended" and tokens.text(start + 1) == "data" { return (:extended, start + 2) }
-
-  series = series_named(word, tokens.is_capitalized(start))
-  if series == :main { return (:main, start) }
-
-  var end = start + 1
-  if word is "sup" | "supp" | "suppl" | "ext" and tokens.text(end) == "." { end += 1 }
-  if tokens.text(end) is "data" | "information" | "material" | "materials" | "appendix" { end += 1 }
-  (series, end)
+  is_cut_short = word is "sup" | "supp" | "suppl" | "ext" and tokens.text(start + 1) == "."
+  next = if is_cut_short { start + 2 } else { start + 1 }
+  has_noun = tokens.text(next) is "data" | "information" | "material" | "materials" | "appendix"
+  series = series_named(word, has_noun or tokens.is_capitalized(start))
+  if series == :main {
+    (:main, start)
+  } else {
+    (series, if has_noun { next + 1 } else { next })
+  }
 }
 
-// Some of these need a capital, since "the data supporting Figure 2" cites a main figure.
-table series_named(word: Str, is_capitalized: Bool) -> Series {
-  "supplementary" or "supplemental" or "sup" or "supp" or "suppl" or "si" | _ => :supplementary
-  "supporting" or "supplement" | true => :supplementary
-  "extended" or "ext" or "ed"  | true => :extended
-  _                            | _    => :main
+// Some of these need a capital or a noun, since "the data supporting Figure 2" cites a main figure.
+table series_named(word: Str, is_a_name: Bool) -> Series {
+  "supplementary" or "supplemental"  | _    => :supplementary
+  "sup" or "supp" or "suppl" or "si" | _    => :supplementary
+  "supporting" or "supplement"       | true => :supplementary
+  "extended" or "ext" or "ed"        | true => :extended
+  _                                  | _    => :main
 }
 
 pub fn read_item(tokens: Tokens, start: Int, series: Series) -> Item? {

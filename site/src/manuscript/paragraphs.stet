@@ -69,7 +69,8 @@ fn splits_a_citation(line: Str, next: Str) -> Bool {
   (tail, head) = (line.last_bytes(80), next.first_bytes(40))
 
   // A line that opens with a whole citation may begin a caption, unless a bracket is still open.
-  if find_citations(head).first()?.start == 0 { return line.count("(") > line.count(")") }
+  unbulleted = head.trim_prefix("- ").trim_prefix("– ")
+  if find_citations(unbulleted).first()?.start == 0 { return line.count("(") > line.count(")") }
   find_citations("{tail} {head}").any(it => it.start < tail.size < it.end)
 }
 

@@ -238,3 +238,7 @@ test "a heading's words make a heading under any numbering, but not at the end o
     }
   }
 }
+
+test "a bullet isn't the dash of a range" {
+  expect cited_in("- Growth is in Fig. 1\n- Fig. 4 shows deaths") == "Figures 1 and 4"
+}

@@ -76,7 +76,11 @@ pub fn figures_overtaken(citations: [FigureRange], figure: Figure) -> List<Figur
 
   own = first_mention(citations, figure) else return []
   lower = FigureRange { series: figure.series, first: 1, last: figure.number }.figures()
-  lower.filter(other => first_mention(citations, other) is some(at) and at > own)
+
+  // Those in its own range can't come later. Skipping them keeps a slip such as "2–500" quick.
+  lower.filter(other => {
+    not citations[own].covers(other) and first_mention(citations, other) is some(at) and at > own
+  })
 }
 
 fn first_mention(citations: [FigureRange], figure: Figure) -> Int? {

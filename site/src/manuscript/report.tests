@@ -155,3 +155,47 @@ test "an ordinary word before a figure doesn't change its series" {
   lead = each("The data supporting", "We extended", "To supplement", "It's in the Supplement.")
   expect tally("{lead} Figure 1 is new.", "") == ["Figure 1: 0 captioned, 1 cited"]
 }
+
+test "any jumble can be read, and each of its citations can be marked" (picks: List<u8>) {
+  pieces = [
+    "Fig.",
+    "Figs. ",
+    "\u{fb01}g",
+    "-\n",
+    "ure ",
+    "In ",
+    "Supp. ",
+    "1",
+    "20",
+    "S",
+    "a",
+    "–",
+    ",",
+    ";",
+    "~",
+    ".",
+    " and ",
+    " (top)",
+    "(",
+    ")",
+    "[",
+    "]",
+    " ",
+    "\n",
+    "é",
+    "\u{ad}",
+    "• ",
+    "IV. ",
+    "Methods",
+    " here",
+  ]
+  text = picks.map(pick => "{pieces[pick % pieces.size]}").join("")
+  for paragraph in read_manuscript(text, captions: read_captions(text)).paragraphs {
+    var end = 0
+    for citation in paragraph.citations {
+      expect end <= citation.start
+        and paragraph.text.slice(citation.start, citation.end) is not none
+      end = citation.end
+    }
+  }
+}

@@ -9,6 +9,19 @@ written in Stet, whose pages are experimental, and it has only been tried in Chr
     stet test           # runs the tests
     stet release        # writes the site to site/dist
 
+## Open questions for the owner
+
+The spec doesn't settle these. Those down to line numbers can give a figure the wrong verdict.
+
+| Question | Today | The alternative |
+|-|-|-|
+| Should other series be checked? | "Figure A1", "Figure EV1", "eFigure 1", "Appendix Figure 1" and "Fig. (1)" are ignored, so a paper can be ready with one uncited. "Figure 2.1" and "Figure 2—figure supplement 1" are Figure 2. | Add those series, or warn of each name that wasn't understood. |
+| Should a doubtful citation be put to her? | It's guessed. "(Figs. 1, 24h)" cites Figure 24, "(Figs. 1 and 2, 6h)" doesn't cite 6, "Figs. 21–3" is 3 to 21, and "(Ito 2019, Fig. 3)" and "Fig. 3 in the Supplement" are her main Figure 3. | List them as advice. |
+| Should skipped text hold back "Ready to submit"? | It's only marked "Not checked". That includes a sentence that's mistaken for a caption, and a section with an unusual heading after the references. | Give advice when skipped text cites a figure. |
+| Should a PDF's line numbers be taken out? | They're read as text, so a "Fig." at the end of a line cites the next line's number. | Drop numbers that count up line by line. |
+| Is "Figure 1A. Kelp" a caption? | No, so Figure 1 is missing. | Join the panels' captions into one. |
+| How should "Jr." and degrees be printed? | A pasted "Ana Ruiz, PhD" is shown as "PhD Ana Ruiz", for her to mend. | Give them a field, or drop degrees. |
+
 ## Using it
 
 The page opens on an invented paper with 21 authors and some mistakes to mend. Press **Start my
@@ -22,7 +35,8 @@ own** for a blank form, and go through the tabs. Each tab counts what's still op
    as text or on paper.
 
 The form is saved in the browser as you type, and Undo works until you reload. **Save record** gives
-a JSON file that you or a coauthor can open again.
+a JSON file that you or a coauthor can open again. What's in a dialog or in the field that adds an
+institution isn't saved until it's added, and a browser that's killed can lose its last minute.
 
 ## The rules, and how far each is proved
 
@@ -30,12 +44,12 @@ a JSON file that you or a coauthor can open again.
 |-|-|-|
 | Institutions are numbered by first appearance, with no gaps, however the authors are reordered. | The title page lists each of the authors' institutions once, numbered from 1 by first appearance. Its byline has every author in order, with just the numbers of her own, from low to high. | Spelling out an author's name, and the numbers in the form's own lists. |
 | Moving an author changes only the order. | The same authors remain, each with her own institutions and details. She lands before the author she was dropped on, or last, and the others keep their order. | Turning a drag or a key into that move. |
-| Authors with the same initials get distinct labels. | No two labels are the same. Each is its own author's, and the first of "W.Z.", "W. Zhang", "Wei Zhang" and "Wei Zhang (2)" that will do. Namesakes take the lowest free number, in the byline's order. | Making those forms from a name. That case, accents and hyphens don't count as differences. The labels in the form's own lists. |
-| The statements credit the right people. | The contribution statement, in either grouping, puts each label with just its author's roles. The funding statement gives each named funder just its recipients' labels. | Ticking roles, choosing recipients, and splitting the grant numbers. |
+| Authors with the same initials get distinct labels. | No two labels are the same. Each is its own author's, and the first of "W.Z.", "W. Zhang", "Wei Zhang" and "Wei Zhang (2)" that will do. Namesakes take the lowest free number, in the byline's order. | Making those forms from a name. That case, accents, hyphens, spaces and invisible marks don't count as differences. A Cyrillic "А.К." still differs from "A.K.". The labels in the form's own lists. |
+| The statements credit the right people. | The contribution statement, in either grouping, puts each label with just its author's roles. The funding statement gives each named funder just its recipients' labels. With no funder named, there's a statement only if she said that there was no funding. | Ticking roles, choosing recipients, and splitting the grant numbers. |
 | A citation of a range counts as citing every figure within it. | Once citations have been read, a figure counts as cited exactly when it's within one of their ranges. | Reading the citations out of a paragraph, and telling them from amounts. |
 | Figures that are uncited, missing or out of order are found. | Given the citations and captions that were read, each captioned or missing figure is listed once, with exactly the verdicts defined below. No figure at fault is left out. | Reading the captions and the declared number. The list's order, the dots and the findings' wording. |
-| A caption never counts as a citation of its own figure. | A paragraph that's taken for a caption cites nothing, whether it reads as one or was matched with the captions box. Any other keeps all the citations read in it, unless it's a note to the typesetter or under a heading of references or legends. | Splitting paragraphs, and deciding what's a caption, a note or a heading. |
-| "Ready to submit" means that no figure is uncited, missing or out of order. | That's the status exactly when no figure has a fault and no other check found a problem. The cited figures are then just the captioned ones, with no gaps, in order, and as many as were declared. | All the reading above, and results.stet, which hands each step's answer to the next. |
+| A caption never counts as a citation of its own figure. | A paragraph that's taken for a caption cites nothing, whether it reads as one or was matched with the captions box. Any other keeps all the citations read in it, unless it's a note to the typesetter, or the latest heading is one of references or legends. | Splitting paragraphs, and deciding what's a caption, a note or a heading. |
+| "Ready to submit" means that no figure is uncited, missing or out of order. | That's the status exactly when no figure has a fault and no other check found a problem. The cited figures are then just the captioned ones, with no gaps, in order, and as many as were declared. Declaring no number is a problem. | All the reading above, and results.stet, which hands each step's answer to the next. |
 | Institutions are merged only with approval. | Only a "Merge as this" choice and the "Rename or merge" dialog can call for a merge. No other edit, in any handler or task, both takes an institution from an author and gives her another. Adding an institution or a list of authors keeps their spellings. | That those two wait for their buttons, and pass the names that they show. Undo, Redo, another tab's changes and opening another form, which each replace the whole form. Reading a pasted list, and guessing duplicates. |
 | A merge changes only that name. | It moves everyone from one name to the other. Nobody loses or gains any other institution or has one twice. Each author's stay in order, with the merged one in the earlier place, and nothing else in the form changes. | Saving the result. |
 
@@ -58,27 +72,35 @@ model of a page. None of these rules depends on a check at run time.
   that's written backward, as in "Figs. 3–1", mentions Figure 3 first.
 - It's **captioned twice** if it has more than one caption, and **not declared** if it's a main figure
   with a caption, past the number that was declared.
-- Captions, the reference list and notes such as "[Figure 2 about here]" cite nothing, even if
-  they're pasted with the manuscript. Nor does "Fig. 3 of ref. 12".
+- Captions, the reference list and notes such as "[Figure 2 about here]" or "[Insert Figure 2]" cite
+  nothing, even if they're pasted with the manuscript. Nor do "Fig. 3 of ref. 12", "Fig. 3 in Ito
+  (2019)" and "their Fig. 3".
+- "Supporting Figure 1" and "Suppl. Data Fig. 1" are Figure S1, and "Ext. Data" and "ED" are Extended
+  Data. A range keeps its series, as in "Supplementary Fig. 1–Fig. 3".
 - Citations are read by rules of thumb for English. "Figs. 2, 3" is two figures, "In Fig. 2, 3 mice"
   is one, and "Fig. 2a–c" is panels of one. Numbering by chapter or appendix isn't understood, so
-  "Figure 2.1" is Figure 2. Rest the pointer on a marked citation to see how it was read.
+  "Figure 2.1" is Figure 2. Point at a marked citation, or tab to it, to see how it was read.
 - Panels may be written "1 A", "1, A and B" or "1Ai", and supplementary figures as "S1–S3 Figs".
+- A list goes on past a note such as "(top)". After "Figs.", it goes on past a semicolon if the next
+  number has a panel or an S, since a bare one may be a reference.
+- In a sentence that opens with "In Fig." or "As shown in Fig.", a comma before a counted thing ends
+  the list, as in "In Figs. 2a and b, 30 mice died".
 - A list goes on after "and 2," if its next numbers end the phrase, as in "(Figs. 1 and 2, 3–5)". A
   range there also counts before a usual word such as "for", or with "see" before the list, such as
-  "too". If the list opens a sentence, it counts unless a plural noun or a usual unit follows, so a
-  rare unit is mistaken for a verb. Otherwise it's an amount, as in "In Figs. 1 and 2, 3–5 mice died".
+  "too". If the list opens a sentence, it counts unless a plural noun, a capital or a usual unit
+  follows, so a rare unit in lower case is mistaken for a verb. Otherwise it's an amount.
 - After a comma, a number or a range with a usual unit, such as "10–20 min", ends the list. A letter
   that may be a unit or a panel, as in "24h" or "7d", is a unit if its number is ten or more past the
   last figure, or if it follows the "and 2," of a list with no panels. But the very next number is a
-  figure, as in "(Figs. 1 and 2, 3h)". So is the second entry after "Figs.", whatever its unit.
+  figure, as in "(Figs. 1 and 2, 3h)". So is one that the plural needs, as in "(Figs. 1, 24h)".
 - A letter and a number with a hyphen between them are a name, as in "Fig. 2, U-87 cells", so
   "Figs. 1 B-3" needs a dash to be a range.
 - A paragraph is a **caption** if it opens with one figure's name and goes on to a stop, a title or
   "related to". A title's first word has a capital, a digit or a Greek letter, and may follow panel
   letters or a note in brackets. But if a usual verb comes next, as in "Fig. 2 A and B show growth",
   it's a sentence. So "Fig. 2 A tracks growth" is mistaken for a caption, and "Fig. 2 a map" for a
-  sentence. The preview marks whatever it skips as "Not checked".
+  sentence. The preview marks whatever it skips as "Not checked". A caption may follow a bullet, and
+  one that says "continued" isn't a second caption.
 - After a line that seems to run on, such as "with lamps on", "Figure 2. Counts" may begin a caption
   or end a sentence. In the captions box it's a caption unless Figure 2 has another, so a wrapped
   mention there can hide that a caption is missing. In the manuscript it's a caption only if the box
@@ -90,6 +112,8 @@ model of a page. None of these rules depends on a check at run time.
   acknowledgments, appendices and supplementary sections.
 - A pasted column is known by its heading, so "First affiliation" is an institution and "Institution
   email" is an email. An author gets the first email in her row, and unknown columns are left out.
+  "Name" is the whole name, or the part that the other columns lack. With no headings, a name fills
+  two cells if it seems to in most rows of the same length.
 - Institutions that are spelled exactly alike, apart from spacing, are one without being asked about.
 - A submission is ready when it has no problems. Advice, such as a funder who isn't named in the
   manuscript, doesn't hold it back. The documents can be taken at any time, and the record says

@@ -2,7 +2,7 @@
 import json
 import test_tabs { BrowserTab, css, open_blank_tab }
 import ./people/authors { Author }
-import ./submission { Submission }
+import ./submission { Paper, Submission }
 
 pub fn open_with(saved: Submission) -> BrowserTab {
   tab = open_blank_tab()
@@ -19,6 +19,22 @@ pub fn three_authors() -> Submission {
       Author { id: 3, given: "Abe", family: "Roy", institutions: ["Accra", "Lima"] },
     ],
   }
+}
+
+// A form with no problems, and nothing to advise.
+pub fn ready_form() -> Submission {
+  var saved = Submission {
+    ..three_authors(),
+    paper: Paper { title: "It grew", competing_interests: "None.", figure_count: "2" },
+    is_unfunded: true,
+    manuscript: "It grew (Figs. 1 and 2).",
+    captions: "Figure 1. Kelp.\nFigure 2. Otters.",
+  }
+
+  for edit author in saved.authors { author.roles = [:original_draft] }
+
+  saved.change_author(2, it => (it.is_corresponding, it.email) = (true, "bo@example.org"))
+  saved
 }
 
 pub fn go_to(tab: BrowserTab, step: Str) { tab.click(css(".step-name", text: step)) }

@@ -1,5 +1,5 @@
 import test_tabs { BrowserTab, becomes_true, css }
-import ../helpers { go_to, open_with, paste_over }
+import ../helpers { go_to, open_with, paste_over, ready_form }
 import ../submission { Submission }
 
 with test_tabs
@@ -139,4 +139,39 @@ test "the keyboard can find out how a citation was read" {
   tab.focus(css(".desk"))
   tab.press("tab")
   expect becomes_true(2s, () => tab.is_visible("Cites Figures 1–3"))
+}
+
+fn advice_shown(tab: BrowserTab) -> List<Text> { tab.texts(css(".memo .advice")) }
+
+fn record_lines(tab: BrowserTab) -> List<Text> {
+  go_to(tab, "Finish")
+  tab.click("Copy Submission record")
+  (tab.copied() else "").lines().map(line => "{line}")
+}
+
+test "names that can't be checked are listed once each, and the paper is still ready" {
+  var saved = ready_form()
+  saved.manuscript.add(" See Figure A1, Fig. EV2 and eFigure 3. Figure A1 has more.")
+  saved.captions.add("\nFigure A2. Tides.")
+  tab = open_with(saved)
+  go_to(tab, "Manuscript")
+  message = "This page can't check Figure A1, Figure EV2, eFigure 3 and Figure A2."
+  expect verdicts(tab) == ["In order", "In order"] and advice_shown(tab) == [message]
+  record = record_lines(tab)
+  expect record.has("Status: Ready to submit") and record.has(message)
+}
+
+test "a figure that's only named in unchecked text is pointed out, unless it's missing" {
+  var saved = ready_form()
+  saved.manuscript.add(
+    "\nReferences\n1. Ito, K. Moths (2021).\nField sampling\nIt fell (Figs. 2 and 3)."
+  )
+  tab = open_with(saved)
+  message = "Figure 3 is named in text that wasn't checked, and has no caption."
+  record = record_lines(tab)
+  expect record.has("Status: Ready to submit") and record.has(message)
+  go_to(tab, "Manuscript")
+  expect verdicts(tab) == ["In order", "In order"] and advice_shown(tab) == [message]
+  tab.type("Main figures declared", "3")
+  expect verdicts(tab) == ["In order", "In order", "Missing"] and advice_shown(tab).is_empty()
 }

@@ -175,3 +175,65 @@ test "a figure that's only named in unchecked text is pointed out, unless it's m
   tab.type("Main figures declared", "3")
   expect verdicts(tab) == ["In order", "In order", "Missing"] and advice_shown(tab).is_empty()
 }
+
+fn open_ready_with(manuscript: Str, captions: Str) -> BrowserTab {
+  tab = open_with(Submission { ..ready_form(), manuscript, captions })
+  go_to(tab, "Manuscript")
+  tab
+}
+
+// # stands for a figure's number.
+const namings = [
+  "It fell (Fig. #).", "Figure #. Tides.", "Fig. # – 24, 48 and 72 h", "Fig. # A tracks growth.",
+  "Figure 1. Kelp, as in Fig. #.", "[Figure #]", "[Figure # about here]", "Insert Fig. # here.",
+]
+
+const sections = ["Results", "Funding", "References", "References\nField work", "Figure legends"]
+
+test "a figure with no caption is reported once, wherever it's named" (picks: List<(u8, u8, u8)>) {
+  set_time_limit(2m)
+  var text = ready_form().manuscript, named = List<Int>()
+  for (section, naming, pick) in picks.first_items(4) {
+    number = 2 + Int(pick % 4)
+    text.add("\n{sections[section % sections.size]}\n")
+    text.add(namings[naming % namings.size].replace("#", "{number}"))
+    named.push(number)
+  }
+
+  tab = open_ready_with(text, ready_form().captions)
+  (rows, advised) = (tab.texts(css(".about b")), advice_shown(tab).join(" "))
+  for number in 1..=6 {
+    is_advised = advised.replace("3–5", "3, 4, 5").contains(" {number}")
+    times = rows.count(row => row == "Figure {number}") + (if is_advised { 1 } else { 0 })
+    expect (text, number, times)
+      == (text, number, if number <= 2 or named.has(number) { 1 } else { 0 })
+  }
+}
+
+test "a figure is either checked or said not to be, whatever its name" {
+  name = each(
+    "Figure 3",
+    "Figure S3",
+    "Extended Data Figure 3",
+    "Figure A3",
+    "Figure B.3",
+    "Figure EV3",
+    "Figure S-3",
+    "Figure S 3",
+    "Figure III",
+    "Figure C",
+    "eFigure 3",
+    "Appendix Figure 3",
+    "Appendix Figure A3",
+    "Supplementary Figure E3",
+  )
+  (text, captions) = (ready_form().manuscript, ready_form().captions)
+  tab = if each(true, false) {
+    open_ready_with("{text} It fell ({name}).", captions)
+  } else {
+    open_ready_with(text, "{captions}\n{name}. Tides.")
+  }
+
+  is_checked = tab.texts(css(".about b")).has(name)
+  expect advice_shown(tab).join("") == if is_checked { "" } else { "This page can't check {name}." }
+}

@@ -17,7 +17,6 @@ The spec doesn't settle these. Those down to line numbers can give a figure the 
 |-|-|-|
 | Should other series be checked? | "Figure A1", "Figure EV1", "eFigure 1", "Appendix Figure 1" and "Fig. (1)" are ignored, so a paper can be ready with one uncited. "Figure 2.1" and "Figure 2—figure supplement 1" are Figure 2. | Add those series, or warn of each name that wasn't understood. |
 | Should a doubtful citation be put to her? | It's guessed. "(Figs. 1, 24h)" cites Figure 24, "(Figs. 1 and 2, 6h)" doesn't cite 6, "Figs. 21–3" is 3 to 21, and "(Ito 2019, Fig. 3)" and "Fig. 3 in the Supplement" are her main Figure 3. | List them as advice. |
-| Should skipped text hold back "Ready to submit"? | It's only marked "Not checked". That includes a sentence that's mistaken for a caption, and a section with an unusual heading after the references. | Give advice when skipped text cites a figure. |
 | Should a PDF's line numbers be taken out? | They're read as text, so a "Fig." at the end of a line cites the next line's number. | Drop numbers that count up line by line. |
 | Is "Figure 1A. Kelp" a caption? | No, so Figure 1 is missing. | Join the panels' captions into one. |
 | How should "Jr." and degrees be printed? | A pasted "Ana Ruiz, PhD" is shown as "PhD Ana Ruiz", for her to mend. | Give them a field, or drop degrees. |
@@ -108,6 +107,9 @@ model of a page. None of these rules depends on a check at run time.
 - A reference list ends at the next usual heading that's on a line of its own, such as "Methods",
   "Experimental Procedures", "Appendix A" or "Supplementary Methods". A heading of your own making
   doesn't end it, so the text below that isn't checked.
+- Advice lists each figure that's named in text marked "Not checked", has no caption in the box and
+  isn't already missing. That text is read like any other, so "Fig. 9" in a reference is listed, and
+  "Fig. 9 of Ito (2019)" isn't.
 - The word count leaves out captions, references, the usual headings and back matter such as the
   acknowledgments, appendices and supplementary sections.
 - A pasted column is known by its heading, so "First affiliation" is an institution and "Institution

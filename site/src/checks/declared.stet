@@ -72,6 +72,16 @@ fn describe(fault: Fault, group: [FigureReport]) -> Text {
   }
 }
 
+pub fn check_overlooked(figures: [Figure]) -> List<Finding> {
+  claim is_all_advice(result) and result.is_empty() == figures.is_empty()
+
+  if figures.is_empty() { return [] }
+
+  (are, have) = if figures.size == 1 { ("is", "has") } else { ("are", "have") }
+  names = name_figures(figures)
+  [advice(:manuscript, "{names} {are} named in text that wasn't checked, and {have} no caption.")]
+}
+
 // `in_text` has the grant numbers that were found in the manuscript.
 pub fn check_grants(funders: [Funder], words: Wording, in_text: [Text]) -> List<Finding> {
   if words == Wording("") { return [] }

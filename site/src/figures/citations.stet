@@ -55,7 +55,8 @@ pub fn cannot_be_counted(word: Str) -> Bool {
   small_words.has(word) or is_verb(word) or word is "shows" | "clearly" | "together" | "the" | "we"
 }
 
-pub fn find_citations(paragraph: Str) -> List<Citation> {
+// `with_notes` also finds the figures that a note to the typesetter names, but doesn't cite.
+pub fn find_citations(paragraph: Str, with_notes: Bool = false) -> List<Citation> {
   if not may_name_a_figure(paragraph) { return [] }
 
   tokens = Tokens(paragraph)
@@ -67,7 +68,7 @@ pub fn find_citations(paragraph: Str) -> List<Citation> {
     }
 
     is_elsewhere = is_in_another_paper(tokens, at, end) or is_in_appendix(tokens, at, ranges)
-    if not is_elsewhere and not is_being_placed(tokens, at, end) {
+    if not is_elsewhere and (with_notes or not is_being_placed(tokens, at, end)) {
       citations.push(Citation { start: tokens.all[at].start, end: tokens.all[end - 1].end, ranges })
     }
 

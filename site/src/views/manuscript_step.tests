@@ -190,23 +190,18 @@ const namings = [
 
 const sections = ["Results", "Funding", "References", "References\nField work", "Figure legends"]
 
-test "a figure with no caption is reported once, wherever it's named" (picks: List<(u8, u8, u8)>) {
+test "a figure with no caption is reported once, wherever it's named" {
   set_time_limit(2m)
-  var text = ready_form().manuscript, named = List<Int>()
-  for (section, naming, pick) in picks.first_items(4) {
-    number = 2 + Int(pick % 4)
-    text.add("\n{sections[section % sections.size]}\n")
-    text.add(namings[naming % namings.size].replace("#", "{number}"))
-    named.push(number)
-  }
-
-  tab = open_ready_with(text, ready_form().captions)
-  (rows, advised) = (tab.texts(css(".about b")), advice_shown(tab).join(" "))
-  for number in 1..=6 {
-    is_advised = advised.replace("3–5", "3, 4, 5").contains(" {number}")
-    times = rows.count(row => row == "Figure {number}") + (if is_advised { 1 } else { 0 })
-    expect (text, number, times)
-      == (text, number, if number <= 2 or named.has(number) { 1 } else { 0 })
+  tab = open_ready_with("", ready_form().captions)
+  for section in sections {
+    for naming in namings {
+      // Figure 2 has a caption, Figure 3 is missing, and Figure 4 is only named here.
+      lines = [2, 3, 4].map(number => naming.replace("#", "{number}"))
+      text = "It grew (Figs. 1–3).\n{section}\n{lines.join("\n")}"
+      paste_over(tab, "Manuscript text", text)
+      told = tab.texts(css(".about b")) + advice_shown(tab).map(it => "{it.cut_text(" is ").0}")
+      expect (text, told) == (text, ["Figure 1", "Figure 2", "Figure 3", "Figure 4"])
+    }
   }
 }
 

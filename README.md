@@ -15,7 +15,6 @@ The spec doesn't settle these. Those down to line numbers can give a figure the 
 
 | Question | Today | The alternative |
 |-|-|-|
-| Should other series be checked? | "Figure A1", "Figure EV1", "eFigure 1", "Appendix Figure 1" and "Fig. (1)" are ignored, so a paper can be ready with one uncited. "Figure 2.1" and "Figure 2—figure supplement 1" are Figure 2. | Add those series, or warn of each name that wasn't understood. |
 | Should a doubtful citation be put to her? | It's guessed. "(Figs. 1, 24h)" cites Figure 24, "(Figs. 1 and 2, 6h)" doesn't cite 6, "Figs. 21–3" is 3 to 21, and "(Ito 2019, Fig. 3)" and "Fig. 3 in the Supplement" are her main Figure 3. | List them as advice. |
 | Should a PDF's line numbers be taken out? | They're read as text, so a "Fig." at the end of a line cites the next line's number. | Drop numbers that count up line by line. |
 | Is "Figure 1A. Kelp" a caption? | No, so Figure 1 is missing. | Join the panels' captions into one. |
@@ -107,6 +106,12 @@ model of a page. None of these rules depends on a check at run time.
 - A reference list ends at the next usual heading that's on a line of its own, such as "Methods",
   "Experimental Procedures", "Appendix A" or "Supplementary Methods". A heading of your own making
   doesn't end it, so the text below that isn't checked.
+- Advice lists, once each, the names that the page can't check, from the checked text and from the
+  starts of lines in the captions box. Those have up to four letters before the number ("Figure A1",
+  "Fig. EV2", "Figure S-1"), or a capital or a Roman numeral in its place, or begin with "eFigure",
+  "sFigure" or "Appendix Figure". "Figs. A1–A3" gives all three. They get no verdict, so a paper can
+  be ready with one uncited. Other words before "Figure" aren't noticed, so "Online Figure 1" is
+  Figure 1, and a name after a list, as in "(Figs. 1 and 2, P14)", can be mistaken for a figure's.
 - Advice lists each figure that's named in text marked "Not checked", has no caption in the box and
   isn't already missing. That text is read like any other, so "Fig. 9" in a reference is listed, and
   "Fig. 9 of Ito (2019)" isn't.

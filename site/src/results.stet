@@ -10,7 +10,7 @@ import ./form
 import ./manuscript/captions { read_captions }
 import ./manuscript/reading { read_manuscript }
 import ./manuscript/report { report_figures }
-import ./manuscript/unchecked { find_skipped_ranges, overlooked_figures }
+import ./manuscript/unchecked { find_skipped_ranges, other_names_in_captions, other_names_in_text, overlooked_figures }
 import ./manuscript/wording { Wording, find_grant_numbers }
 import ./people/duplicates { suggest_merges }
 import ./people/labels { label_authors }
@@ -40,6 +40,8 @@ pub live legends = read_captions(@captions_text)
 live legends_in_text = @legends.filter(caption => @words.has(caption.whole))
 pub live read_text = read_manuscript(@manuscript_text, captions: @legends_in_text)
 pub live figure_reports = report_figures(@read_text, @legends, @declared_figures)
+live names_in_text = other_names_in_text(@read_text)
+live names_in_captions = other_names_in_captions(@captions_text)
 live skipped_ranges = find_skipped_ranges(@read_text)
 live overlooked = overlooked_figures(@skipped_ranges, @figure_reports)
 live words = Wording(@manuscript_text)
@@ -53,6 +55,7 @@ live other_findings = entries.check_paper(@paper)
   + declared.check_grants(@funders, @words, @grants_in_text)
   + declared.check_text(@paper, @read_text, @words)
   + declared.check_declarations(@paper)
+  + declared.check_other_names(@names_in_text + @names_in_captions)
   + declared.check_overlooked(@overlooked)
 
 pub live outcome = Outcome(@read_text.word_count, @figure_reports, @other_findings)

@@ -1,9 +1,10 @@
 // Checks the manuscript against what was declared.
 import ../figures/ranges { Figure, name_figures }
+import ../lists { without_repeats }
 import ../manuscript/reading { Reading }
 import ../manuscript/report { Fault, FigureReport }
 import ../manuscript/wording { Wording }
-import ../prose { tidy }
+import ../prose { listed, tidy }
 import ../submission { Funder, Paper }
 import ./finding { Finding, advice, is_all_advice, problem }
 
@@ -70,6 +71,13 @@ fn describe(fault: Fault, group: [FigureReport]) -> Text {
     :repeated => "{names} {have} more than one caption."
     :undeclared => "{names} {are} beyond the number that you declared."
   }
+}
+
+pub fn check_other_names(names: [Text]) -> List<Finding> {
+  claim is_all_advice(result) and result.is_empty() == names.is_empty()
+
+  if names.is_empty() { return [] }
+  [advice(:manuscript, "This page can't check {listed(without_repeats(names))}.")]
 }
 
 pub fn check_overlooked(figures: [Figure]) -> List<Finding> {

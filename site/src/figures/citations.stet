@@ -14,9 +14,9 @@ pub data Citation { start: Int, end: Int, ranges: List<FigureRange> }
 
 // What joins an item to the one before it. A loose range has "to" or a spaced dash, which also have
 // other uses.
-type Link = comma | serial_comma | conjunction | firm_range | loose_range
+pub type Link = comma | serial_comma | conjunction | firm_range | loose_range
 
-fn Link.is_range(self) -> Bool { self is :firm_range | :loose_range }
+pub fn Link.is_range(self) -> Bool { self is :firm_range | :loose_range }
 
 data Step { link: Link, item: Item, has_own_opening: Bool }
 
@@ -79,7 +79,7 @@ pub fn find_citations(paragraph: Str, with_notes: Bool = false) -> List<Citation
 }
 
 // Returns what's cited, and the position of the token after the citation.
-fn read_citation(tokens: Tokens, start: Int) -> (List<FigureRange>, Int)? {
+pub fn read_citation(tokens: Tokens, start: Int) -> (List<FigureRange>, Int)? {
   (first, steps) = try (read_opened_list(tokens, start) else read_closed_list(tokens, start))
   var previous = first
   var ranges: List<FigureRange> = [between(previous.figure, previous.figure)]
@@ -364,7 +364,7 @@ fn is_sure_figure(tokens: Tokens, item: Item) -> Bool {
     and (ends_a_phrase(tokens, end) or read_link(tokens, end) is not none)
 }
 
-fn read_link(tokens: Tokens, at: Int) -> (Link, Int)? {
+pub fn read_link(tokens: Tokens, at: Int) -> (Link, Int)? {
   if is_dash(tokens.text(at)) {
     var end = at + 1
     while tokens.text(end) == "-" { end += 1 }
@@ -387,7 +387,7 @@ fn read_link(tokens: Tokens, at: Int) -> (Link, Int)? {
   }
 }
 
-fn ends_a_phrase(tokens: Tokens, at: Int) -> Bool {
+pub fn ends_a_phrase(tokens: Tokens, at: Int) -> Bool {
   match tokens.text(at) {
     "" | ")" | "]" | ";" => true
     // These can also be in the middle of a number, such as 2.5 or 1,200.

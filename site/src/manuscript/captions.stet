@@ -113,7 +113,7 @@ fn read_name(tokens: Tokens) -> (Item, Int)? {
 }
 
 // Drops what a list puts before an item, and what Markdown puts before a heading or bold text.
-fn without_bullet(paragraph: Str) -> Str {
+pub fn without_bullet(paragraph: Str) -> Str {
   (first, rest) = paragraph.cut(' ')
   is_numbered =
     2 <= first.size <= 3 and first.trim_start_chars(ascii_set("0123456789")) is "." | ")"

@@ -12,7 +12,7 @@ pub type Part = main | back_matter | references | legends
 const joining_words = [
   "fig.", "figs.", "fig", "figs", "figure", "figures", "supplementary", "supplemental", "suppl.",
   "supp.", "supporting", "extended", "in", "see", "and", "to", "of", "by", "from", "with",
-  "through", "also", "on", "as", "cf.", "e.g.",
+  "through", "also", "on", "as", "cf.", "e.g.", "efig.", "efigs.", "efigure", "efigures",
 ]
 
 pub fn split_lines(text: Str) -> List<Text> {

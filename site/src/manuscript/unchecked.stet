@@ -1,11 +1,22 @@
 // Finds the figures that got no verdict, so that she can be told to check them herself.
 import ../figures/audit { cited_figures, is_cited }
 import ../figures/citations { find_citations }
+import ../figures/other_names { find_other_names }
 import ../figures/ranges { Figure, FigureCount, FigureRange }
 import ../lists { has_no_repeats }
-import ./captions { Caption, read_caption }
+import ./captions { Caption, read_caption, without_bullet }
+import ./paragraphs { split_lines }
 import ./reading { Reading }
 import ./report { FigureReport, deserves, report_figures }
+
+pub fn other_names_in_text(text: Reading) -> List<Text> {
+  text.paragraphs.filter(it => it.kind != :skipped).flat_map(it => find_other_names(it.text))
+}
+
+pub fn other_names_in_captions(captions: Str) -> List<Text> {
+  split_lines(captions)
+    .flat_map(line => find_other_names(without_bullet(line), only_at_start: true))
+}
 
 // All that's named in the text that's marked "Not checked".
 pub fn find_skipped_ranges(text: Reading) -> List<FigureRange> {

@@ -1,0 +1,157 @@
+// Finds the names of figures that are in no series that the page checks, such as "Figure A1".
+import ./citations { Link, cannot_be_counted, ends_a_phrase, read_citation, read_link }
+import ./other_papers { is_in_another_paper }
+import ./references { Item, is_dash, read_item, read_opening, skip_note }
+import ./tokens { Tokens, may_name_a_figure }
+
+// The words before a label, which `name` spells in full. After them, the page checks just the
+// labels with one of `checked_prefixes`.
+data Lead { name: Text, is_plural: Bool, checked_prefixes: List<Text>, end: Int }
+
+// "EV2b" is the prefix "EV" and the item "2b". "C" and "IV" have no item.
+data Label { prefix: Text, item: Item?, end: Int }
+
+// Names are spelled alike however they were written, so "Fig. A1b" gives "Figure A1".
+pub fn find_other_names(text: Str, only_at_start: Bool = false) -> List<Text> {
+  if not may_name_a_figure(text) { return [] }
+
+  tokens = Tokens(text)
+  var names = List<Text>(), at = 0
+  while at < tokens.all.size and (at == 0 or not only_at_start) {
+    (found, end) = read_names(tokens, at) else {
+      // The "Fig" of "S1 Fig. A map" begins no name.
+      at = read_citation(tokens, at).map(it => it.1) else (at + 1)
+      continue
+    }
+
+    if only_at_start or not is_in_another_paper(tokens, at, end) { names += found }
+    at = end
+  }
+
+  names
+}
+
+// Reads a list such as "Figs. 1 and A1–A3". Also returns the position of the token after it.
+fn read_names(tokens: Tokens, start: Int) -> (List<Text>, Int)? {
+  lead = try read_lead(tokens, start)
+  var previous = try read_label(tokens, lead.end)
+
+  // As in "this figure I drew".
+  if previous.item is none and not tokens.is_capitalized(start) { return none }
+
+  var labels: List<Text> = []
+  if not lead.checks(previous) { labels.push(previous.spelled()) }
+  while read_next(tokens, lead, previous) is some((link, next)) {
+    if not lead.checks(next) {
+      if link.is_range() { labels += spell_between(previous, next) }
+      labels.push(next.spelled())
+    }
+
+    previous = next
+  }
+
+  (labels.map(label => "{lead.name} {label}"), previous.end)
+}
+
+fn read_lead(tokens: Tokens, start: Int) -> Lead? {
+  word = tokens.text(start)
+  if word is "efig" | "efigs" | "efigure" | "efigures" | "sfig" | "sfigs" | "sfigure" | "sfigures" {
+    end = if word.size <= 5 and tokens.text(start + 1) == "." { start + 2 } else { start + 1 }
+    name = "{word[..1]}Figure"
+    return Lead { name, is_plural: word.ends_with("s"), checked_prefixes: [], end }
+  }
+
+  opening = try read_opening(tokens, if word == "appendix" { start + 1 } else { start })
+  (is_plural, end) = (opening.is_plural, opening.end)
+  if word == "appendix" and opening.series == :main {
+    return Lead { name: "Appendix Figure", is_plural, checked_prefixes: ["S"], end }
+  }
+
+  qualifier = if opening.series == :supplementary {
+    "Supplementary "
+  } else {
+    opening.series.qualifier
+  }
+
+  Lead { name: "{qualifier}Figure", is_plural, checked_prefixes: ["", "S"], end }
+}
+
+fn Lead.checks(self, label: Label) -> Bool {
+  label.item is not none and @checked_prefixes.has(label.prefix)
+}
+
+fn read_label(tokens: Tokens, start: Int) -> Label? {
+  if read_item(tokens, start, :main) is some(item) {
+    return Label { prefix: if item.has_prefix { "S" } else { "" }, item, end: item.end }
+  }
+
+  (letters, is_capitalized) = (tokens.text(start).upper_ascii(), tokens.is_capitalized(start))
+  is_short = letters.size <= if is_capitalized { 4 } else { 2 }
+  if letters.bytes is not ['A'..='Z', ..] or not is_short { return none }
+
+  (gap, at) = read_gap(tokens, start + 1)
+  if read_item(tokens, at, :main) is some(item)
+      and not item.has_prefix
+      and (gap != " " or (is_capitalized and letters.size <= 2)) {
+    return Label { prefix: letters + gap, item, end: item.end }
+  }
+
+  is_whole = letters.size == 1 or letters.bytes.all(byte => byte is 'I' | 'V' | 'X')
+  if not is_capitalized or not is_whole { return none }
+  Label { prefix: letters, item: none, end: start + 1 }
+}
+
+// Reads what's between the letter and the number of "A1", "A.1", "A-1" or "A 1".
+fn read_gap(tokens: Tokens, at: Int) -> (Text, Int) {
+  if not tokens.is_attached(at) { return (" ", at) }
+  if tokens.is_attached(at + 1) and tokens.text(at) == "." { return (".", at + 1) }
+  if tokens.is_attached(at + 1) and is_dash(tokens.text(at)) { ("-", at + 1) } else { ("", at) }
+}
+
+fn read_next(tokens: Tokens, lead: Lead, previous: Label) -> (Link, Label)? {
+  // The nearer end comes first, since the second letter of "A.1 and A.2" looks like a panel.
+  for end in [previous.end, previous.item?.loose_end else previous.end] {
+    (link, at) = read_link(tokens, skip_note(tokens, end)) else continue
+    var next = read_label(tokens, at) else continue
+    if link.is_range() and next.prefix.is_empty() { next.prefix = previous.prefix }
+    if not may_follow(tokens, previous, next) { continue }
+
+    signs = [
+      lead.is_plural or link == :firm_range,
+      link != :comma and (link != :loose_range or next.prefix == previous.prefix),
+      next.prefix == previous.prefix and not tokens.is_number(at),
+      ends_a_phrase(tokens, next.end)
+        or cannot_be_counted(tokens.text(next.end))
+        or read_link(tokens, next.end) is not none,
+    ]
+    if signs.count(sign => sign) >= 2 { return (link, next) }
+  }
+
+  none
+}
+
+// A list can go on in another series, but not to "CD4" or "Eq.3", or to the panel of "2A1 and A2".
+fn may_follow(tokens: Tokens, previous: Label, next: Label) -> Bool {
+  item = previous.item else return next.item is none
+  if next.item is none { return false }
+
+  letters = next.prefix.trim_end_chars(ascii_set(".- "))
+  has_numbered_panel = item.has_letters() and tokens.is_number(item.loose_end - 1)
+  next.prefix == previous.prefix
+    or letters is "" | "EV"
+    or (letters.size == 1 and not has_numbered_panel)
+}
+
+fn Label.spelled(self) -> Text {
+  if @item is some(item) { "{@prefix}{item.figure.number}" } else { @prefix }
+}
+
+// The labels within a range, without its ends.
+fn spell_between(from: Label, to: Label) -> List<Text> {
+  var within = List<Text>()
+  if from.prefix == to.prefix and from.item is some(first) and to.item is some(last) {
+    for number in first.figure.number + 1..last.figure.number { within.push("{to.prefix}{number}") }
+  }
+
+  within
+}

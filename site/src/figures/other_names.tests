@@ -1,0 +1,52 @@
+fn named(text: Str) -> Text { find_other_names(text).join(", ") }
+
+test "a name is spelled one way, without its panels" {
+  expect named(each("Fig. A1b shows", "(FIGURE A1)", "fig.~a1", "Figure A1 (top), 30 mice"))
+    == "Figure A1"
+  expect named(each("eFig. 3A", "In eFigure 3, 30 mice died", "In eFigure 3, 10–20 mice died"))
+    == "eFigure 3"
+}
+
+test "a list or a range gives each of its names, in any series" {
+  (lead, prefix) = each(
+    ("Figure", "A"),
+    ("Figure", "A."),
+    ("Figure", "S-"),
+    ("Figure", "EV"),
+    ("eFigure", ""),
+    ("Appendix Figure", ""),
+  )
+  for list in [
+    "#1, #2 and #3", "#1–#3", "#1–3", "#1 to #3", "#1 (top) and #2–#3", "#1a, #2b, #3c",
+  ] {
+    for sentence in ["It grew (@).", "@ have more."] {
+      text = sentence.replace("@", "{lead}s {list.replace("#", prefix)}")
+      expect (text, find_other_names(text)) == (text, [1, 2, 3].map(it => "{lead} {prefix}{it}"))
+    }
+  }
+}
+
+test "a name is found in a list of figures that are checked" {
+  expect named(each("(Figs. 1, S2 and A1)", "(Fig. 2 and A1)", "Figs. 1–3, A1 show it."))
+    == "Figure A1"
+}
+
+test "figures that are checked, another paper's and ordinary words give no name" {
+  expect named(
+    each(
+      "(Figs. 1, A and B, and S2C)",
+      "(Figs. 2A1 and A2)",
+      "(Fig.1 and Fig.2 and Eq.3)",
+      "(Figs. 1 and 2, U-87 cells)",
+      "(Fig. 2, P14)",
+      "Figure 2 - T1, T2 and T3",
+      "Supplementary Appendix Figure 1 and Appendix Figure S1",
+      "S1 Fig. A map",
+      "See S1–S3 Figs. CD4 cells died.",
+      "Figure A1 of Ito (2019)",
+      "Figure Legends",
+      "In this figure I show 3 mice, and the figure is 4.",
+      "config 2",
+    )
+  ) == ""
+}

@@ -232,3 +232,18 @@ test "a figure is either checked or said not to be, whatever its name" {
   is_checked = tab.texts(css(".about b")).has(name)
   expect advice_shown(tab).join("") == if is_checked { "" } else { "This page can't check {name}." }
 }
+
+// In `layout`, # stands for a line's number and @ for its text.
+fn numbered(lines: [Str], layout: Str) -> Text {
+  List
+    .filled_by(lines.size, at => layout.replace("#", "{101 + at}").replace("@", lines[at]))
+    .join("\n")
+}
+
+test "a PDF's line numbers aren't figures or words" {
+  text = "Kelp grew in the spring (Fig.\n1) and then it slowed (Figs. 2–\n5) in the fall."
+    + "\nIt was cold at every site.".repeat(9)
+  tab = open_ready_with(numbered(text.lines(), each("@", "# @", "@ #")), five_captions)
+  tab.type("Main figures declared", "5")
+  expect verdicts(tab) == List.filled(5, "In order") and tab.is_visible("70 words of main text")
+}

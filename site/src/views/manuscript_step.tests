@@ -1,6 +1,6 @@
 import test_tabs { BrowserTab, becomes_true, css }
 import ../helpers { go_to, open_with, paste_over, ready_form }
-import ../submission { Submission }
+import ../submission { Funder, Submission }
 
 with test_tabs
 
@@ -246,4 +246,53 @@ test "a PDF's line numbers aren't figures or words" {
   tab = open_ready_with(numbered(text.lines(), each("@", "# @", "@ #")), five_captions)
   tab.type("Main figures declared", "5")
   expect verdicts(tab) == List.filled(5, "In order") and tab.is_visible("70 words of main text")
+}
+
+// All that the page has made of the two boxes.
+fn all_read(tab: BrowserTab) -> List<Text> {
+  tab.texts(css(".desk article, .about")) + record_lines(tab)
+}
+
+// Breaks the lines after every few words.
+fn wrapped(text: Str, width: Int) -> Text {
+  text.lines()
+    .flat_map(line => line.words().list().chunks(width).list().map(it => it.join(" ")))
+    .join("\n")
+}
+
+test "numbering the lines changes nothing that the page reads, shows or records" {
+  set_time_limit(2m)
+  width = each(1, 3)
+  captions = wrapped(
+    "Figure 1. Kelp at each of the sites that we swam in.\nFigure 2. Otters.\nBars in Fig. 2b are the means of all our counts.\nFigure A1. Tides in spring.",
+    width,
+  )
+  text = wrapped(
+    "It grew (Figs. 3 to 5) and fell (Fig. 1).\nFunding\nSea Fund paid, by grant K 10001.\nReferences\nIto, Fig. 9.",
+    width,
+  ).replace("Funding", "{captions}\nFunding")
+  reads = ["@", "# @", "@ #", " #\t@\u{a0}# "].map(layout => {
+    tab = open_with(Submission {
+      ..ready_form(),
+      funders: [Funder { id: 1, name: "Sea Fund", grants: "K 10001" }],
+      manuscript: numbered(text.lines(), layout),
+      captions: numbered(captions.lines(), layout),
+    })
+
+    go_to(tab, "Manuscript")
+    all_read(tab)
+  })
+
+  for other in reads { expect other == reads[0] }
+}
+
+test "a box keeps its line numbers, and says under it that they were left out" {
+  field = each("Manuscript text", "Figure captions")
+  (tab, notes) = (open_ready_with("", ""), css(".text-field:has(textarea):has(small)"))
+  text = numbered(List.filled(10, "It was cold."), "# @")
+  tab.paste(field, text)
+  expect tab.value(field) == text and tab.is_visible("Line numbers were left out.")
+  expect tab.texts(notes) is [only] and only.starts_with(field)
+  paste_over(tab, field, text.cut_last('\n').0)
+  expect tab.count(notes) == 0
 }

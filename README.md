@@ -11,12 +11,11 @@ written in Stet, whose pages are experimental, and it has only been tried in Chr
 
 ## Open questions for the owner
 
-The spec doesn't settle these. Those down to line numbers can give a figure the wrong verdict.
+The spec doesn't settle these.
 
 | Question | Today | The alternative |
 |-|-|-|
 | Should a doubtful citation be put to her? | It's guessed. "(Figs. 1, 24h)" cites Figure 24, "(Figs. 1 and 2, 6h)" doesn't cite 6, "Figs. 21–3" is 3 to 21, and "(Ito 2019, Fig. 3)" and "Fig. 3 in the Supplement" are her main Figure 3. | List them as advice. |
-| Should a PDF's line numbers be taken out? | They're read as text, so a "Fig." at the end of a line cites the next line's number. | Drop numbers that count up line by line. |
 | Is "Figure 1A. Kelp" a caption? | No, so Figure 1 is missing. | Join the panels' captions into one. |
 | How should "Jr." and degrees be printed? | A pasted "Ana Ruiz, PhD" is shown as "PhD Ana Ruiz", for her to mend. | Give them a field, or drop degrees. |
 
@@ -115,6 +114,12 @@ model of a page. None of these rules depends on a check at run time.
 - Advice lists each figure that's named in text marked "Not checked", has no caption in the box and
   isn't already missing. That text is read like any other, so "Fig. 9" in a reference is listed, and
   "Fig. 9 of Ito (2019)" isn't.
+- In either box, ten or more lines in a row, blank ones aside, have **line numbers** if each begins
+  with a bare number one higher than the last, or each ends with one. Those aren't read, previewed or
+  counted. The box keeps them, and a line under it says that they were left out. A bare number is
+  digits with a space between them and the text, so "12." and "12Kelp" stay. So do shorter runs, and
+  numbers on every fifth line. Anything else that fits loses its numbers too, such as a table's rows,
+  or ten lines that just say "Figure 1" to "Figure 10".
 - The word count leaves out captions, references, the usual headings and back matter such as the
   acknowledgments, appendices and supplementary sections.
 - A pasted column is known by its heading, so "First affiliation" is an institution and "Institution

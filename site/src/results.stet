@@ -8,6 +8,7 @@ import ./documents/statements { compose_contributions, compose_funding }
 import ./documents/title_page { compose_title_page }
 import ./form
 import ./manuscript/captions { read_captions }
+import ./manuscript/line_numbers { without_line_numbers }
 import ./manuscript/reading { read_manuscript }
 import ./manuscript/report { report_figures }
 import ./manuscript/unchecked { find_skipped_ranges, other_names_in_captions, other_names_in_text, overlooked_figures }
@@ -34,17 +35,25 @@ pub live title_blocks = compose_title_page(@paper, @authors) + @funding_blocks
 pub live contribution_blocks = compose_contributions(@authors, @grouping)
 pub live funding_blocks = compose_funding(@authors, @funders, @is_unfunded)
 
-pub live legends = read_captions(@captions_text)
+// The boxes keep what she pasted, and all the checks read it without its line numbers.
+live unnumbered_manuscript = without_line_numbers(@manuscript_text)
+live unnumbered_captions = without_line_numbers(@captions_text)
+pub live is_manuscript_numbered = @unnumbered_manuscript is not none
+pub live are_captions_numbered = @unnumbered_captions is not none
+live manuscript_to_read = @unnumbered_manuscript else @manuscript_text
+live captions_to_read = @unnumbered_captions else @captions_text
+
+pub live legends = read_captions(@captions_to_read)
 
 // While this stays the same, typing a caption doesn't read the manuscript again.
 live legends_in_text = @legends.filter(caption => @words.has(caption.whole))
-pub live read_text = read_manuscript(@manuscript_text, captions: @legends_in_text)
+pub live read_text = read_manuscript(@manuscript_to_read, captions: @legends_in_text)
 pub live figure_reports = report_figures(@read_text, @legends, @declared_figures)
 live names_in_text = other_names_in_text(@read_text)
-live names_in_captions = other_names_in_captions(@captions_text)
+live names_in_captions = other_names_in_captions(@captions_to_read)
 live skipped_ranges = find_skipped_ranges(@read_text)
 live overlooked = overlooked_figures(@skipped_ranges, @figure_reports)
-live words = Wording(@manuscript_text)
+live words = Wording(@manuscript_to_read)
 live grants_in_text = find_grant_numbers(@read_text)
 
 live other_findings = entries.check_paper(@paper)

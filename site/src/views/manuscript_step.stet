@@ -18,23 +18,33 @@ pub view ManuscriptStep() {
 }
 
 view PastedTexts() {
-  <label>
-    "Manuscript text"
-    <textarea
-      spellcheck="false"
-      value={results.manuscript_text}
-      on.input={form.change(it => it.manuscript = value, field: "manuscript")}
-    ></textarea>
-  </label>
-  <label>
-    "Figure captions"
-    <textarea
-      spellcheck="false"
-      placeholder="Figure 1. Begin each caption on a new line."
-      value={results.captions_text}
-      on.input={form.change(it => it.captions = value, field: "captions")}
-    ></textarea>
-  </label>
+  <div class="text-field">
+    <label>
+      "Manuscript text"
+      <textarea
+        spellcheck="false"
+        value={results.manuscript_text}
+        on.input={form.change(it => it.manuscript = value, field: "manuscript")}
+      ></textarea>
+    </label>
+    if results.is_manuscript_numbered { <LineNumbersNote/> }
+  </div>
+  <div class="text-field">
+    <label>
+      "Figure captions"
+      <textarea
+        spellcheck="false"
+        placeholder="Figure 1. Begin each caption on a new line."
+        value={results.captions_text}
+        on.input={form.change(it => it.captions = value, field: "captions")}
+      ></textarea>
+    </label>
+    if results.are_captions_numbered { <LineNumbersNote/> }
+  </div>
+}
+
+view LineNumbersNote() {
+  <small class="muted">"Line numbers were left out."</small>
 }
 
 view Declarations() {

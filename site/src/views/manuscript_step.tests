@@ -296,3 +296,10 @@ test "a box keeps its line numbers, and says under it that they were left out" {
   paste_over(tab, field, text.cut_last('\n').0)
   expect tab.count(notes) == 0
 }
+
+test "a range of panels isn't lost for ending in a letter that may be a unit" {
+  captions = List.filled_by(12, at => "Figure S{at + 1}. Kelp.").join("\n")
+  tab = open_ready_with("It grew (Supplementary Figs. 1, 2, 5a–12d).", captions)
+  tab.type("Main figures declared", "0")
+  expect tab.texts(css(".memo li")) == ["Figures S3 and S4 are never cited."]
+}

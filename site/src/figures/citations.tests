@@ -539,3 +539,24 @@ expect cited("(supporting information Fig. 2)") == "Figure S2"
 
 expect cited(each("In Fig. 1, 2, 30 mice died.", "In Fig. 1 and 2, 30 mice died."))
   == "Figures 1 and 2"
+
+test "a range that starts at a panel is whole, whatever ends it and wherever it stands" {
+  list = each("Fig. 1,", "Figs. 1, 2,", "Figs. 1 and 2,", "Figs. 1a–c,", "Figs. 1, 2, and")
+  frames = sentences.list() + ["In # kelp grows.", "It's in # and 10–20 min later it fell."]
+  for start in ["5a", "5B", "5C", "5f", "5(a)", "5 A", "5a, b", "5Ai"] {
+    for end in ["–12d", "-12h", " to 12g", " – 12K", "–12b", "–12"] {
+      for frame in frames {
+        text = frame.replace("#", "{list} {start}{end}")
+        numbers = figures_in(text).map(figure => Int(figure.number)).filter(number => number > 2)
+        expect (text, numbers) == (text, [5, 6, 7, 8, 9, 10, 11, 12])
+      }
+    }
+  }
+}
+
+test "a range that starts at a unit is still an amount" {
+  amount = each("5d–12d", "12h–24h", "4C–37C", "5 C–20 C", "5min–20min", "5x–40x")
+  expect cited("It grew (Figs. 1, 2, {amount}).") == "Figures 1 and 2"
+}
+
+expect cited("In Fig. 1, {each("2D–3D", "5 A–10 A", "1e-5")} steps were used.") == "Figure 1"

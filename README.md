@@ -90,6 +90,10 @@ model of a page. None of these rules depends on a check at run time.
   that may be a unit or a panel, as in "24h" or "7d", is a unit if its number is ten or more past the
   last figure, or if it follows the "and 2," of a list with no panels. But the very next number is a
   figure, as in "(Figs. 1 and 2, 3h)". So is one that the plural needs, as in "(Figs. 1, 24h)".
+- A range that starts at a panel whose letter is no unit is a range of figures, however it ends, as
+  in "(Figs. 1, 2, 5a–12d)". So a chemist's "In Fig. 2, 3a–3f" cites Figure 3. The letters d, g, h
+  and j to z may be units, so "5d–12d" is guessed at as above. So are "4C–37C", "2D–3D", "5 A–10 A"
+  and "1e-5", and "5a to 12", which may be no range.
 - A letter and a number with a hyphen between them are a name, as in "Fig. 2, U-87 cells", so
   "Figs. 1 B-3" needs a dash to be a range.
 - A paragraph is a **caption** if it opens with one figure's name and goes on to a stop, a title or

@@ -44,6 +44,18 @@ pub fn may_have_unit(tokens: Tokens, item: Item) -> Bool {
   is_unit and is_alone and not item.has_prefix
 }
 
+// Whether a range starts at a panel whose letter is no unit, as "5a–12d" does.
+pub fn starts_at_a_panel(tokens: Tokens, from: Item, to: Item) -> Bool {
+  letter = tokens.text(from.number_end)
+  is_set_apart = from.loose_end == from.number_end + 1 and letter.bytes is ['a'..='z']
+  if not (from.has_panels or is_set_apart) or may_have_unit(tokens, from) { return false }
+
+  // The letters of "1e-5", "5 A–10 A", "4C–37C" and "2D–3D" may not be panels at all.
+  if letter == "e" and tokens.text(from.end) == "-" and not to.has_letters() { return false }
+  letter != tokens.text(to.number_end)
+    or (from.has_panels and not (tokens.is_capitalized(from.number_end) and letter is "c" | "d"))
+}
+
 // Whether the number counts or measures what follows it, as in "20 cells" and "5 h". The verb in
 // "Figs. 3–5 track it" has a plural subject, so it doesn't end like a plural noun. Nor has it a
 // capital, as "Gy" has.

@@ -1,6 +1,6 @@
 // Finds the citations of figures in a paragraph. The hard part is knowing where one stops, since
 // "Figs. 2, 3" cites two figures, but "In Fig. 2, 3 mice died" cites one.
-import ./amounts { has_unit, is_count, may_have_unit, stands_alone }
+import ./amounts { has_unit, is_count, may_have_unit, stands_alone, starts_at_a_panel }
 import ./other_papers { is_in_another_paper }
 import ./ranges { Figure, FigureRange }
 import ./references {
@@ -118,6 +118,11 @@ fn read_opened_list(tokens: Tokens, start: Int) -> (Item, List<Step>)? {
       phrase_start = at
     }
 
+    if ends_a_range_of_panels(tokens, steps, at) {
+      (sure_count, phrase_start) = (at + 1, at + 1)
+      continue
+    }
+
     if is_measurement(tokens, opening, first, steps[..at + 1], phrase_start) {
       sure_count = min(sure_count, phrase_start)
       break
@@ -175,12 +180,23 @@ fn find_clause(tokens: Tokens, opening: Opening, first: Item, steps: [Step]) -> 
       and (step.item.has_prefix or not tokens.is_attached(step.item.number_end - 1))
   })
 
+  if ends_a_range_of_panels(tokens, steps, at + 1) { return none }
+
   (previous, item) = (steps.get(at - 1)?.item else first, steps[at].item)
   belongs_to_list = (at == 0 and not names_several_panels(tokens, first))
     or item.figure.number == previous.figure.number + 1
     or (previous.has_panels and item.has_panels)
     or item.has_prefix
   if steps[at].link != :comma or (opening.is_plural and belongs_to_list) { none } else { at }
+}
+
+// Whether this step is the end of a list's range such as "5a–12d", which is never an amount.
+fn ends_a_range_of_panels(tokens: Tokens, steps: [Step], at: Int) -> Bool {
+  (some(from), some(to)) = (steps.get(at - 1), steps.get(at)) else return false
+
+  // In "Fig. 1 and 2a to 3 decimal places", there's no range.
+  is_range = to.link == :firm_range or (to.link == :loose_range and to.item.has_letters())
+  is_range and not from.link.is_range() and starts_at_a_panel(tokens, from.item, to.item)
 }
 
 // Whether the steps from `phrase_start` on are an amount with a unit, such as ", 10–20 min".

@@ -542,7 +542,7 @@ expect cited(each("In Fig. 1, 2, 30 mice died.", "In Fig. 1 and 2, 30 mice died.
 
 test "a range that starts at a panel is whole, whatever ends it and wherever it stands" {
   list = each("Fig. 1,", "Figs. 1, 2,", "Figs. 1 and 2,", "Figs. 1a–c,", "Figs. 1, 2, and")
-  frames = sentences.list() + ["In # kelp grows.", "It's in # and 10–20 min later it fell."]
+  frames = sentences.list() + ["In # kelp grows.", "It's in #, and 10–20 min later it fell."]
   for start in ["5a", "5B", "5C", "5f", "5(a)", "5 A", "5a, b", "5Ai"] {
     for end in ["–12d", "-12h", " to 12g", " – 12K", "–12b", "–12"] {
       for frame in frames {

@@ -303,3 +303,12 @@ test "a range of panels isn't lost for ending in a letter that may be a unit" {
   tab.type("Main figures declared", "0")
   expect tab.texts(css(".memo li")) == ["Figures S3 and S4 are never cited."]
 }
+
+test "a citation in brackets can be wrapped onto its own line, and a note there is still a note" {
+  text = "It grew (Fig. 1) and then slowed\n[Figs. 2(a)–5(b)]\nin the fall."
+  tab = open_ready_with(text, five_captions)
+  tab.type("Main figures declared", "5")
+  expect verdicts(tab) == List.filled(5, "In order")
+  paste_over(tab, "Manuscript text", "It grew (Figs. 1–4).\n[Figure 5]\nIt fell.")
+  expect verdicts(tab) == ["In order", "In order", "In order", "In order", "Uncited"]
+}

@@ -242,3 +242,41 @@ test "a heading's words make a heading under any numbering, but not at the end o
 test "a bullet isn't the dash of a range" {
   expect cited_in("- Growth is in Fig. 1\n- Fig. 4 shows deaths") == "Figures 1 and 4"
 }
+
+test "a citation in brackets is the same however many of its sentence's lines are broken" {
+  citation = each(
+    "[Fig. 2]",
+    "[Figs. 2(a)–5(b)]",
+    "[Figures 2 to 5]",
+    "[Figs. 2, 4 and S1]",
+    "[Extended Data Fig. 2]",
+    "[S2–S4 Figs]",
+    "<Supplementary Fig. 2>",
+  )
+  for ending in ["in May.", "fighting back.", "and fell [12]"] {
+    words = "It grew {citation} {ending}".words().list()
+    expected = cited_in(words.join(" "))
+    expect expected != ""
+    for last in 2..words.size {
+      for first in 1..last {
+        text =
+          [words[..first], words[first..last], words[last..]].map(it => it.join(" ")).join("\n")
+        expect (text, cited_in(text)) == (text, expected)
+      }
+    }
+  }
+}
+
+test "a note is a note before any line, unless it's only figures and the line goes on from it" {
+  expect cited_in(
+    each(
+      "[Insert Figure 2]\nin May.",
+      "[Figure 2 about here]\nin May.",
+      "[Table 1 and Fig. 2]\nin May.",
+      "[Figure 2]\n\nin May.",
+      "[Figure 2]\npH fell.",
+      "[Figure 2]\nfig 2: maps",
+      "[Figure 2]",
+    )
+  ) == ""
+}

@@ -72,6 +72,9 @@ model of a page. None of these rules depends on a check at run time.
 - Captions, the reference list and notes such as "[Figure 2 about here]" or "[Insert Figure 2]" cite
   nothing, even if they're pasted with the manuscript. Nor do "Fig. 3 of ref. 12", "Fig. 3 in Ito
   (2019)" and "their Fig. 3".
+- Brackets that hold only figures, such as "[Figure 5]", are a note if they have a line to
+  themselves, unless the next line goes on in lower case. A blank line doesn't, nor does a caption or
+  a word with a capital in it, such as "mRNA". But "p53" does.
 - "Supporting Figure 1" and "Suppl. Data Fig. 1" are Figure S1, and "Ext. Data" and "ED" are Extended
   Data. A range keeps its series, as in "Supplementary Fig. 1–Fig. 3".
 - Citations are read by rules of thumb for English. "Figs. 2, 3" is two figures, "In Fig. 2, 3 mice"

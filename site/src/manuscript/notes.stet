@@ -1,11 +1,15 @@
 // Knows a note to the typesetter, such as "[Figure 2 about here]", which cites nothing.
+import unicode
 import ../figures/tokens { may_name_a_figure }
 import ../prose { plain_words }
 
 const note_words = [
-  "please", "insert", "inserted", "place", "placed", "should", "to", "be", "goes", "go", "about",
-  "near", "around", "approximately", "here", "and", "fig", "figs", "figure", "figures", "table",
-  "tables", "supplementary", "extended", "data",
+  "please", "insert", "inserted", "place", "placed", "should", "be", "goes", "go", "about",
+  "near", "around", "approximately", "here", "table", "tables",
+]
+
+const citation_words = [
+  "fig", "figs", "figure", "figures", "supplementary", "extended", "data", "and", "to",
 ]
 
 // Whether all of this text is a note.
@@ -13,14 +17,26 @@ pub fn is_placeholder(text: Str) -> Bool {
   if text.size > 160 or not may_name_a_figure(text) { return false }
 
   words = plain_words(text)
-  is_bracketed = text.bytes is ['[', .., ']'] | ['<', .., '>']
   signs = [
-    is_bracketed or words is ["insert" | "place" | "please", ..],
+    is_bracketed(text) or words is ["insert" | "place" | "please", ..],
     words.last() == "here",
-    words.all(word => note_words.has(word) or is_label(word)),
+    words.all(word => note_words.has(word) or citation_words.has(word) or is_label(word)),
   ]
   signs.count(sign => sign) >= 2
 }
+
+// Whether what looks like a note is a citation, in a sentence that goes on in the next line. A word
+// with a capital anywhere in it, such as "mRNA", may begin a sentence.
+pub fn is_wrapped_citation(text: Str, next: Str) -> Bool {
+  opening = next.cut(' ').0.char_list()
+  is_bracketed(text)
+    and plain_words(text).all(word => citation_words.has(word) or is_label(word))
+    and opening.first() is some(first)
+    and unicode.is_lower(first)
+    and not opening.any(char => unicode.is_upper(char))
+}
+
+fn is_bracketed(text: Str) -> Bool { text.bytes is ['[', .., ']'] | ['<', .., '>'] }
 
 // Whether this numbers a figure or a panel, as "2", "s1" and "b" do.
 fn is_label(word: Str) -> Bool { word.size == 1 or word.bytes.any(byte => byte.is_digit()) }

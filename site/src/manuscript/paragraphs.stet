@@ -3,7 +3,8 @@
 import unicode
 import ../figures/citations { find_citations }
 import ../prose
-import ./notes { is_placeholder }
+import ./captions { read_caption }
+import ./notes { is_placeholder, is_wrapped_citation }
 
 // What a heading says about the text below it.
 pub type Part = main | back_matter | references | legends
@@ -27,9 +28,7 @@ fn breaks_a_line(char: Char) -> Bool {
 pub fn paragraphs_of(lines: [Text]) -> List<Text> {
   var paragraphs = List<Text>(), previous = ""
   for line in lines {
-    if edit paragraphs.last() is some(paragraph)
-        and runs_on(previous, line)
-        and not is_placeholder(paragraph) {
+    if edit paragraphs.last() is some(paragraph) and runs_on(paragraph, previous, line) {
       paragraph.add(if ends_in_dash(previous) { line } else { " {line}" })
     } else if not line.is_empty() {
       paragraphs.push(line)
@@ -41,20 +40,25 @@ pub fn paragraphs_of(lines: [Text]) -> List<Text> {
   paragraphs
 }
 
-fn runs_on(line: Str, next: Str) -> Bool {
+// `line` is the one before `next`, which is either blank or the paragraph's last so far.
+fn runs_on(paragraph: Str, line: Str, next: Str) -> Bool {
   first = next.first_chars(1).char_list().first() else return false
   if line.is_empty() or usual_part(line) is not none or usual_part(next) is not none {
     return false
   }
 
-  last_word = (line.cut_last(' ').1 else line).trim_prefix("(").lower_ascii()
+  if is_placeholder(paragraph) {
+    return is_wrapped_citation(paragraph, next) and read_caption(next) is none
+  }
+
+  last_word = (line.cut_last(' ').1 else line).trim_start_chars(ascii_set("([<")).lower_ascii()
   if supplement_part(next) is not none {
     // A sentence that was wrapped before "Appendix A." has its full stop on that line.
     return next.has('.') and last_word is "in" | "the" | "see" | "also" | "and" | "of" | "to"
   }
 
   joining_words.has(last_word)
-    or line.ends_with("Extended Data")
+    or paragraph.ends_with("Extended Data")
     or line.ends_with(",")
     or ends_in_dash(line)
     or splits_a_citation(line, next)

@@ -280,3 +280,6 @@ test "a note is a note before any line, unless it's only figures and the line go
     )
   ) == ""
 }
+
+expect cited_in("It grew [Supplementary\nFig. 2] and fell (Extended\nData\nFig. 3).")
+  == "Extended Data Figure 3 and Figure S2"

@@ -312,3 +312,10 @@ test "a citation in brackets can be wrapped onto its own line, and a note there 
   paste_over(tab, "Manuscript text", "It grew (Figs. 1–4).\n[Figure 5]\nIt fell.")
   expect verdicts(tab) == ["In order", "In order", "In order", "In order", "Uncited"]
 }
+
+test "a figure's number can be in brackets" {
+  tab = open_ready_with("It grew (Figs. (1)–(5)). Fig. (1) has more.", five_captions)
+  tab.type("Main figures declared", "5")
+  expect verdicts(tab) == List.filled(5, "In order")
+  expect tab.texts(css(".desk mark")) == ["Figs. (1)–(5)", "Fig. (1)"]
+}

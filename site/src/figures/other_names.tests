@@ -50,3 +50,6 @@ test "figures that are checked, another paper's and ordinary words give no name"
     )
   ) == ""
 }
+
+expect named(each("Figs. (A1) and (A2)", "Figs. (1, A1–A2)")) == "Figure A1, Figure A2"
+expect named("Appendix Fig. (1) and eFigure (3)") == "Appendix Figure 1, eFigure 3"

@@ -113,3 +113,5 @@ test "each caption is found once, however the list is laid out" {
 
 expect read_caption(each("Fig. 2 – 4 are maps.", "Fig. 2 – Fig. 4 agree.", "- Figure 2 shows it."))
   is none
+
+expect read_caption("Fig. (1). Kelp") is none

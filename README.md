@@ -81,6 +81,10 @@ model of a page. None of these rules depends on a check at run time.
   is one, and "Fig. 2a–c" is panels of one. Numbering by chapter or appendix isn't understood, so
   "Figure 2.1" is Figure 2. Point at a marked citation, or tab to it, to see how it was read.
 - Panels may be written "1 A", "1, A and B" or "1Ai", and supplementary figures as "S1–S3 Figs".
+- "Fig. (1)", "Figs. (1)–(5)" and "Figs. (1, 2)" are read as if they had no brackets. It takes
+  brackets on the first number, so "Fig. 2 and (3)" is one figure. After "figure" in lower case,
+  they're a reference, as in "this figure (12)", unless it opens a phrase or follows a word such as
+  "in" or "see". "Fig. (1). Kelp" isn't a caption, so in the manuscript it cites Figure 1.
 - A list goes on past a note such as "(top)". After "Figs.", it goes on past a semicolon if the next
   number has a panel or an S, since a bare one may be a reference.
 - In a sentence that opens with "In Fig." or "As shown in Fig.", a comma before a counted thing ends

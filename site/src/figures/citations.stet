@@ -1,6 +1,7 @@
 // Finds the citations of figures in a paragraph. The hard part is knowing where one stops, since
 // "Figs. 2, 3" cites two figures, but "In Fig. 2, 3 mice died" cites one.
 import ./amounts { has_unit, is_count, may_have_unit, stands_alone, starts_at_a_panel }
+import ./brackets { unbracketed_tokens }
 import ./other_papers { is_in_another_paper }
 import ./ranges { Figure, FigureRange }
 import ./references {
@@ -59,7 +60,7 @@ pub fn cannot_be_counted(word: Str) -> Bool {
 pub fn find_citations(paragraph: Str, with_notes: Bool = false) -> List<Citation> {
   if not may_name_a_figure(paragraph) { return [] }
 
-  tokens = Tokens(paragraph)
+  tokens = unbracketed_tokens(paragraph)
   var citations = List<Citation>(), at = 0
   while at < tokens.all.size {
     (ranges, end) = read_citation(tokens, at) else {

@@ -1,4 +1,5 @@
 // Finds the names of figures that are in no series that the page checks, such as "Figure A1".
+import ./brackets { unbracketed_tokens }
 import ./citations { Link, cannot_be_counted, ends_a_phrase, read_citation, read_link }
 import ./other_papers { is_in_another_paper }
 import ./references { Item, is_dash, read_item, read_opening, skip_note }
@@ -15,7 +16,7 @@ data Label { prefix: Text, item: Item?, end: Int }
 pub fn find_other_names(text: Str, only_at_start: Bool = false) -> List<Text> {
   if not may_name_a_figure(text) { return [] }
 
-  tokens = Tokens(text)
+  tokens = unbracketed_tokens(text)
   var names = List<Text>(), at = 0
   while at < tokens.all.size and (at == 0 or not only_at_start) {
     (found, end) = read_names(tokens, at) else {

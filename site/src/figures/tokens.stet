@@ -83,6 +83,14 @@ fn kind_of(char: Char) -> Kind {
   if unicode.is_letter(char) { :letter } else { :mark }
 }
 
+// The tokens just inside take over the brackets' places, so they touch what the brackets touched.
+pub fn Tokens.drop_brackets(edit self, open: Int, close: Int) {
+  @all[open + 1].start = @all[open].start
+  @all[close - 1].end = @all[close].end
+  _ = @all.remove(close)
+  _ = @all.remove(open)
+}
+
 // This is empty past either end, so that a reader can look ahead or behind freely.
 pub fn Tokens.text(self, at: Int) -> Str {
   if @all.get(at) is some(token) { token.text } else { "" }

@@ -143,3 +143,13 @@ test "a list that was typed outlasts Escape, until it's added or canceled" {
   tab.click("Paste a list")
   expect tab.value("Authors to add") == ""
 }
+
+test "a pasted name loses its degrees, and keeps its Jr. after the family name" {
+  tab = open_with(Submission {})
+  tab.click("Paste a list")
+  names = ["Ana Ruiz, MD, Ph.D.", "John Smith, Jr.", "John Smith", "Tom Lee III", "Rahman, Md"]
+  tab.paste("Authors to add", "Name\tAffiliation\n{names.map(name => "{name}\tYale").join("\n")}")
+  tab.click("Add 5 authors")
+  expect byline(tab) == "Ana Ruiz1, John Smith Jr.1, John Smith1, Tom Lee III1 and Md Rahman1"
+  expect tab.texts(css(".author-label")) == ["A.R.", "J. Smith Jr.", "J. Smith", "T.L.", "M.R."]
+}

@@ -62,3 +62,27 @@ test "how a name was typed never decides how long a label is" (picks: List<(u8, 
 fn legible(label: Str) -> Text {
   label.lower_ascii().bytes.filter(byte => byte is 'a'..='z' | '0'..='9' | '.').utf8_lossy()
 }
+
+test "a suffix gives no initial, and ends every longer label" (picks: List<(u8, u8)>) {
+  suffix = each(" Jr.", ", Jr.", " Sr", " II", " III", " IV")
+  plain = picks.first_items(5).map(((given, family)) => Author {
+    id: 0,
+    given: ["John", "Jane", "Ada"][given % 3],
+    family: ["Smith", "Sato", "van Dam"][family % 3],
+  })
+
+  meant = label_authors(plain).map(label => match label.cut_text(" (") {
+    (name, some(number)) => "{name}{suffix} ({number}"
+    else => if label.has(' ') { label + suffix } else { label }
+  })
+
+  expect label_authors(plain.map(it => Author { ..it, family: it.family + suffix })) == meant
+}
+
+test "the stop of a Jr. doesn't tell labels apart" {
+  expect labels_of(["John/Smith Jr.", "Jim/Smith Jr"]) == ["John Smith Jr.", "Jim Smith Jr"]
+  expect labels_of(["Al/Li Sr.", "Al/Li Sr"]) == ["Al Li Sr. (1)", "Al Li Sr (2)"]
+}
+
+expect labels_of(["Naoki/Ii", "Sok/IV", "Tom Lee/III", "John Smith Jr."])
+  == ["N.I.", "S.I.", "T.L.", "J.S."]

@@ -149,3 +149,52 @@ test "without headings, an unusual name is read like the rest of its sheet" (pla
     expect (pasted, read_authors(pasted)) == (pasted, authors)
   }
 }
+
+test "what follows a name changes nothing but the end of its family name, in any columns" {
+  (suffix, gap) = (each("", "Jr.", "Sr", "II", "III", "IV"), each(" ", ", ", ",", ",\u{a0}"))
+  sheets = name_layouts
+      .map(it => "{it.map(cell => cell.0).join("\t")}\n{it.map(cell => cell.1).join("\t")}")
+      .map(sheet => if sheet.contains("Ruiz,") {
+        "{sheet}#"
+      } else {
+        sheet.replace("Ruiz", "Ruiz#")
+      })
+    + ["Jan van Dam# | Yale", "Ana | Ruiz# | Yale", "Name | Surname\nAna Ruiz | Ruiz#"]
+  for degrees in ["", "PhD", "M.D.", "MSc", "M.P.H", "MD_Ph.D.", "Ph. D.", "MD/PhD", "MD, MS_MPH"] {
+    ending = [suffix, degrees].filter(it => it != "").map(it => "_{it}").join("").replace("_", gap)
+    for sheet in sheets {
+      var meant = read_authors(sheet.replace("#", ""))[0]
+      meant.family = tidy("{meant.family} {suffix}")
+      pasted = sheet.replace("#", ending)
+      expect (pasted, read_authors(pasted)) == (pasted, [meant])
+    }
+  }
+}
+
+test "a Jr. ends up after the family name, wherever it was written" {
+  pasted = each(
+    "Smith Jr., John",
+    "Smith, Jr., John",
+    "Smith, John, Jr.",
+    "John Smith, MD, Jr.",
+    "First | Last\nJohn Jr. | Smith",
+  )
+  expect read_authors(pasted) == [Author { id: 0, given: "John", family: "Smith Jr." }]
+}
+
+test "a name or initials that look like a degree or a suffix are kept" {
+  (pasted, meant) = each(
+    ("Rahman, MD", "MD/Rahman"),
+    ("Rahman, MD, PhD", "MD/Rahman"),
+    ("Abdur Rahman, Md.", "Md./Abdur Rahman"),
+    ("MD Abdur Rahman", "MD Abdur/Rahman"),
+    ("Smith Jr., M.D.", "M.D./Smith Jr."),
+    ("Ivanov, IV", "IV/Ivanov"),
+    ("Gil Paz, I.V.", "I.V./Gil Paz"),
+    ("Gil Paz, M.A.", "M.A./Gil Paz"),
+    ("Wei Li MA", "Wei Li/MA"),
+    ("Naoki Ii", "Naoki/Ii"),
+    ("First | Last\nAbdur Rahman | MD", "Abdur Rahman/MD"),
+  )
+  expect read_authors(pasted).map(author => "{author.given}/{author.family}") == [meant]
+}

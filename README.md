@@ -17,7 +17,6 @@ The spec doesn't settle these.
 |-|-|-|
 | Should a doubtful citation be put to her? | It's guessed. "(Figs. 1, 24h)" cites Figure 24, "(Figs. 1 and 2, 6h)" doesn't cite 6, "Figs. 21–3" is 3 to 21, and "(Ito 2019, Fig. 3)" and "Fig. 3 in the Supplement" are her main Figure 3. | List them as advice. |
 | Is "Figure 1A. Kelp" a caption? | No, so Figure 1 is missing. | Join the panels' captions into one. |
-| How should "Jr." and degrees be printed? | A pasted "Ana Ruiz, PhD" is shown as "PhD Ana Ruiz", for her to mend. | Give them a field, or drop degrees. |
 
 ## Using it
 
@@ -137,6 +136,14 @@ model of a page. None of these rules depends on a check at run time.
   email" is an email. An author gets the first email in her row, and unknown columns are left out.
   "Name" is the whole name, or the part that the other columns lack. With no headings, a name fills
   two cells if it seems to in most rows of the same length.
+- After a pasted name of two or more words, in one cell or several, these degrees are dropped, in
+  these capitals and with or without a comma or stops: PhD, MD, MSc, MPH, BSc, DSc, ScD, DPhil, MPhil,
+  DrPH, PharmD, MBBS, MBChB, MBA, DVM and DDS. So are MS, MA, BS, BA, RN, DO and JD, with a comma and
+  no stops. "Rahman, MD" is MD Rahman, but "Gil Paz, M.D." loses its initials. A name that ends in any
+  other degree is left for her to mend, and a typed name is never changed.
+- A pasted Jr., Sr., II, III or IV goes after the family name, with no comma, though "Ivanov, IV" is
+  IV Ivanov. Whether pasted or typed there, it gives no initial and appears in the longer labels, as
+  in "J. Smith Jr.". The stop of "Jr." doesn't tell two labels apart.
 - Institutions that are spelled exactly alike, apart from spacing, are one without being asked about.
 - A submission is ready when it has no problems. Advice, such as a funder who isn't named in the
   manuscript, doesn't hold it back. The documents can be taken at any time, and the record says

@@ -3,6 +3,7 @@ import text_search
 import unicode
 import ../prose
 import ./authors { Author }
+import ./endings { cut_suffix }
 
 // Gives each author the shortest of "W.Z.", "W. Zhang" and "Wei Zhang" that's theirs alone.
 // Namesakes are numbered in the order of the byline, as in "Wei Zhang (2)".
@@ -72,9 +73,9 @@ spec fn is_taken(labels: [Text], label: Text) -> Bool {
 spec fn reads_alike(first: Text, second: Text) -> Bool { reading(first) == reading(second) }
 
 // A reader tells labels apart by their letters, digits and stops. Case, accents, hyphens, spaces
-// and marks that can't be seen don't count.
+// and marks that can't be seen don't count, and nor does the stop of "Jr." or "Sr.".
 fn reading(label: Str) -> Text {
-  folded = text_search.fold(label)
+  folded = text_search.fold(label).replace("jr.", "jr").replace("sr.", "sr")
   unicode.split_where(folded, char => not is_noticed(char)).join("")
 }
 
@@ -144,8 +145,16 @@ fn number_repeats(wanted: [Text]) -> List<Text> {
 fn numbered(form: Str, number: Int) -> Text { "{form} ({number})" }
 
 pub fn initials(author: Author) -> Text {
-  letters = initials_of("{author.given} {author.family}")
+  letters = initials_of(name_without_suffix(author))
   if letters.is_empty() { "?" } else { letters }
+}
+
+fn name_without_suffix(author: Author) -> Text {
+  name = prose.tidy("{author.given} {author.family}")
+  (rest, suffix) = cut_suffix(name) else return name
+
+  // A lone "IV" after one given name is the family name itself.
+  if prose.tidy(author.family) == suffix and not rest.has(' ') { name } else { rest }
 }
 
 fn short_name(author: Author) -> Text {

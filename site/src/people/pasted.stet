@@ -4,6 +4,7 @@ import ../lists { without_repeats }
 import ../prose { plain_words, tidy }
 import ./authors { Author, Role }
 import ./contacts { orcid_digits }
+import ./endings { split_ending }
 
 type Column = name | given | middle | family | email | orcid | institutions | roles | ignored
 
@@ -109,7 +110,8 @@ fn seems_split(row: [Text]) -> Bool {
 }
 
 fn may_be_family_name(cell: Str) -> Bool {
-  not cell.has(',') and column_holding(cell) == :institutions
+  not split_ending(tidy(cell), follows_a_word: true).0.has(',')
+    and column_holding(cell) == :institutions
 }
 
 fn column_holding(cell: Str) -> Column {
@@ -138,16 +140,24 @@ fn read_row(row: [Text], columns: [Column]) -> Author {
   author
 }
 
-// Returns the given and family names. A "Name" column may have both, or the one that the rest lack.
+// Returns the given and family names, without degrees, and with any "Jr." after the family name.
 fn read_name(row: [Text], columns: [Column]) -> (Text, Text) {
-  (first, middle, family) = (
-    cells_of(row, columns, :given).join(" "),
-    cells_of(row, columns, :middle).join(" "),
+  // A number is her place in the byline, under "Author #".
+  name_cell = cells_of(row, columns, :name).first_where(cell => cell.to_int() is none) else ""
+  first = split_ending(cells_of(row, columns, :given).join(" "))
+  name = split_ending(name_cell, follows_a_word: first.0 != "")
+  last = split_ending(
     cells_of(row, columns, :family).join(" "),
+    follows_a_word: first.0 != "" or name.0 != "",
   )
 
-  // A number is her place in the byline, under "Author #".
-  name = cells_of(row, columns, :name).first_where(cell => cell.to_int() is none) else ""
+  (given, family) = join_name(name.0, first.0, cells_of(row, columns, :middle).join(" "), last.0)
+  suffix = [last.1, name.1, first.1].first_where(it => it != "") else ""
+  (given, tidy("{family} {suffix}"))
+}
+
+// A "Name" column may have both the given and the family names, or the one that the rest lack.
+fn join_name(name: Str, first: Str, middle: Str, family: Str) -> (Text, Text) {
   if name.is_empty() or (first != "" and family != "") { return (tidy("{first} {middle}"), family) }
 
   (words, known) = (plain_words(name), plain_words("{first} {family}"))

@@ -1,6 +1,6 @@
 import json { Json }
 import test_tabs { BrowserTab, css, open_tab }
-import ../helpers { go_to, open_with, paste_over, three_authors }
+import ../helpers { go_to, open_with, paste_over, ready_form, three_authors }
 import ../submission { Funder, Paper, Submission }
 
 with test_tabs
@@ -155,4 +155,60 @@ test "any one fault in the figures keeps a paper a draft, on the page and in its
   expect tab.is_visible(css(".standing.ready")) == is_sound
   expect tab.is_visible(css("[aria-selected=true] .done")) == is_sound
   expect saved.status == status(tab) and saved.figures.flat_map(it => it.faults).join(" ") == fault
+}
+
+// The status, and then each problem.
+fn standing(tab: BrowserTab) -> List<Text> {
+  go_to(tab, "Finish")
+  tab.texts(css(".standing h3, .findings .problem"))
+}
+
+const one_problem = "Draft, with 1 problem to mend"
+
+test "a ready form becomes a draft when its title is cleared" {
+  tab = open_with(ready_form())
+  expect standing(tab) == ["Ready to submit"]
+  go_to(tab, "Paper")
+  tab.type("Title", "")
+  expect standing(tab) == [one_problem, "The paper has no title."]
+}
+
+test "a ready form becomes a draft when it no longer says that there was no funding" {
+  tab = open_with(ready_form())
+  expect standing(tab) == ["Ready to submit"]
+  go_to(tab, "Funding")
+  tab.click("This work had no specific funding")
+  expect standing(tab) == [one_problem, "Add a funder, or say that there was none."]
+}
+
+table Lapse   | problem: Str {
+  title       | "The paper has no title."
+  authors     | "The paper has no authors."
+  email       | "Bo Li needs an email address for correspondence."
+  institution | "“OSLO” may be a duplicate."
+  role        | "Ana Ruiz has no role."
+  funding     | "Add a funder, or say that there was none."
+  funder      | "A funder has no name."
+  manuscript  | "The manuscript hasn't been pasted."
+  length      | "The main text is 1 word over the limit."
+  declaration | "Declare how many main figures there are."
+}
+
+test "any one problem makes a draft of a form that's otherwise ready" {
+  var saved = ready_form()
+  lapse = each(Lapse.all)
+  match lapse {
+    :title => saved.paper.title = " "
+    :authors => saved.authors = []
+    :email => saved.authors[1].email = ""
+    :institution => saved.authors[2].institutions.push("OSLO")
+    :role => saved.authors[0].roles = []
+    :funding => saved.is_unfunded = false
+    :funder => _ = saved.add_funder()
+    :manuscript => (saved.manuscript, saved.captions, saved.paper.figure_count) = ("", "", "0")
+    :length => saved.paper.word_limit = "5"
+    :declaration => saved.paper.figure_count = ""
+  }
+
+  expect standing(open_with(saved)) == [one_problem, lapse.problem]
 }

@@ -11,7 +11,9 @@ import ./manuscript/captions { read_captions }
 import ./manuscript/line_numbers { without_line_numbers }
 import ./manuscript/reading { read_manuscript }
 import ./manuscript/report { report_figures }
-import ./manuscript/unchecked { find_skipped_ranges, other_names_in_captions, other_names_in_text, overlooked_figures }
+import ./manuscript/unchecked {
+  find_skipped_ranges, other_names_in_captions, other_names_in_text, overlooked_figures,
+}
 import ./manuscript/wording { Wording, find_grant_numbers }
 import ./people/duplicates { suggest_merges }
 import ./people/labels { label_authors }

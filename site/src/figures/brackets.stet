@@ -9,7 +9,11 @@ pub fn unbracketed_tokens(paragraph: Str) -> Tokens {
     if bracket_after_name(tokens, at) is some(open) { unbracket_list(edit tokens, open) }
 
     // The "Fig" of "S1 Fig (12)" has its number already.
-    at = if tokens.text(at) == "s" and read_citation(tokens, at) is some((_, end)) { end } else { at + 1 }
+    at = if tokens.text(at) == "s" and read_citation(tokens, at) is some((_, end)) {
+      end
+    } else {
+      at + 1
+    }
   }
 
   tokens
@@ -51,7 +55,8 @@ fn unbracket_list(edit tokens: Tokens, start: Int) {
 
 // If brackets open here and hold only figures' numbers, returns the position of the closing one.
 fn closer_of_numbers(tokens: Tokens, open: Int) -> Int? {
-  has_number = tokens.is_number(open + 1) or (tokens.is_attached(open + 2) and tokens.is_number(open + 2))
+  has_number =
+    tokens.is_number(open + 1) or (tokens.is_attached(open + 2) and tokens.is_number(open + 2))
   if tokens.text(open) != "(" or not has_number { return none }
 
   var at = open + 2, depth = 1

@@ -32,7 +32,9 @@ pub fn split_ending(cell: Str, follows_a_word: Bool = false) -> (Text, Text) {
   }
 
   // As in "Smith, Jr., John".
-  if suffix == "" and name.cut_last(',') is (start, some(given)) and cut_suffix(start) is some((family, own)) {
+  if suffix == ""
+      and name.cut_last(',') is (start, some(given))
+      and cut_suffix(start) is some((family, own)) {
     return ("{family},{given}", own)
   }
 
@@ -46,7 +48,8 @@ pub fn cut_suffix(name: Str) -> (Str, Str)? {
 }
 
 fn cut_last_word(name: Str) -> (Str, Str)? {
-  (start, last) = unicode.split_suffix_where(name.trim_end_chars(gaps), char => char is not ' ' | ',')
+  (start, last) =
+    unicode.split_suffix_where(name.trim_end_chars(gaps), char => char is not ' ' | ',')
   rest = start.trim_end_chars(gaps)
   if rest.is_empty() { none } else { (rest, last) }
 }

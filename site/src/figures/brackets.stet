@@ -1,5 +1,6 @@
 // Lets "Fig. (1)" and "Figs. (1)–(5)" be read as if they had no brackets.
 import ./citations { read_citation, read_link }
+import ./other_names { starts_a_number }
 import ./references { skip_note }
 import ./tokens { Tokens }
 
@@ -30,7 +31,10 @@ fn bracket_after_name(tokens: Tokens, at: Int) -> Int? {
   if tokens.text(open) == "(" { open } else { none }
 }
 
-const words_before_a_name = ["in", "see", "also", "from", "of", "by", "and", "to", "supplementary"]
+const words_before_a_name = [
+  "in", "see", "also", "from", "of", "by", "and", "to", "supplementary", "supplemental", "data",
+  "appendix",
+]
 
 // In "this figure (12)" and "sales figures (3, 4)", the numbers are references.
 fn is_plain_noun(tokens: Tokens, at: Int) -> Bool {
@@ -55,9 +59,7 @@ fn unbracket_list(edit tokens: Tokens, start: Int) {
 
 // If brackets open here and hold only figures' numbers, returns the position of the closing one.
 fn closer_of_numbers(tokens: Tokens, open: Int) -> Int? {
-  has_number =
-    tokens.is_number(open + 1) or (tokens.is_attached(open + 2) and tokens.is_number(open + 2))
-  if tokens.text(open) != "(" or not has_number { return none }
+  if tokens.text(open) != "(" or not starts_a_number(tokens, open + 1) { return none }
 
   var at = open + 2, depth = 1
   while may_be_in_list(tokens, at) {

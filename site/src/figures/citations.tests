@@ -575,6 +575,7 @@ test "any list cites the same with brackets around its numbers" (entries: Entrie
 }
 
 expect cited(each("Fig.(1)–Fig.(3)", "Fig. 1 to Fig. (3)", "Figs. (1)–3")) == "Figures 1–3"
+expect cited("(Extended Data figure (2))") == "Extended Data Figure 2"
 
 test "other brackets add no figure" {
   expect cited(

@@ -81,6 +81,9 @@ fn Lead.checks(self, label: Label) -> Bool {
   label.item is not none and @checked_prefixes.has(label.prefix)
 }
 
+// Whether a figure's number starts here, in any series.
+pub fn starts_a_number(tokens: Tokens, at: Int) -> Bool { read_label(tokens, at)?.item is not none }
+
 fn read_label(tokens: Tokens, start: Int) -> Label? {
   if read_item(tokens, start, :main) is some(item) {
     return Label { prefix: if item.has_prefix { "S" } else { "" }, item, end: item.end }
@@ -99,6 +102,12 @@ fn read_label(tokens: Tokens, start: Int) -> Label? {
 
   is_whole = letters.size == 1 or letters.bytes.all(byte => byte is 'I' | 'V' | 'X')
   if not is_capitalized or not is_whole { return none }
+
+  // A number that no series has, as in "S0", is still part of the name.
+  if gap == "" and tokens.is_number(at) {
+    return Label { prefix: letters + tokens.text(at), item: none, end: at + 1 }
+  }
+
   Label { prefix: letters, item: none, end: start + 1 }
 }
 
@@ -123,7 +132,7 @@ fn read_next(tokens: Tokens, lead: Lead, previous: Label) -> (Link, Label)? {
       next.prefix == previous.prefix and not tokens.is_number(at),
       ends_a_phrase(tokens, next.end)
         or cannot_be_counted(tokens.text(next.end))
-        or read_link(tokens, next.end) is not none,
+        or (read_link(tokens, next.end) is some((_, after)) and starts_a_number(tokens, after)),
     ]
     if signs.count(sign => sign) >= 2 { return (link, next) }
   }
@@ -151,7 +160,8 @@ fn Label.spelled(self) -> Text {
 fn spell_between(from: Label, to: Label) -> List<Text> {
   var within = List<Text>()
   if from.prefix == to.prefix and from.item is some(first) and to.item is some(last) {
-    for number in first.figure.number + 1..last.figure.number { within.push("{to.prefix}{number}") }
+    (one, other) = (first.figure.number, last.figure.number)
+    for number in min(one, other) + 1..max(one, other) { within.push("{to.prefix}{number}") }
   }
 
   within

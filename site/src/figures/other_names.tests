@@ -1,3 +1,5 @@
+import ./citations { find_citations }
+
 fn named(text: Str) -> Text { find_other_names(text).join(", ") }
 
 test "a name is spelled one way, without its panels" {
@@ -39,6 +41,7 @@ test "figures that are checked, another paper's and ordinary words give no name"
       "(Fig.1 and Fig.2 and Eq.3)",
       "(Figs. 1 and 2, U-87 cells)",
       "(Fig. 2, P14)",
+      "Fig. 1 and T2-weighted images",
       "Figure 2 - T1, T2 and T3",
       "Supplementary Appendix Figure 1 and Appendix Figure S1",
       "S1 Fig. A map",
@@ -52,4 +55,21 @@ test "figures that are checked, another paper's and ordinary words give no name"
 }
 
 expect named(each("Figs. (A1) and (A2)", "Figs. (1, A1–A2)")) == "Figure A1, Figure A2"
+expect named("Fig. (A.1), Fig. (S-1) and Fig. S0") == "Figure A.1, Figure S-1, Figure S0"
+expect named("Figs. A3–A1") == "Figure A3, Figure A2, Figure A1"
 expect named("Appendix Fig. (1) and eFigure (3)") == "Appendix Figure 1, eFigure 3"
+
+test "any jumble of names and brackets can be read, and its citations marked" (picks: List<u8>) {
+  pieces = [
+    "Fig. ", "Figs. (", "eFigure ", "Appendix ", "A", "S", "IV", "1", "20", "(", ")", "-", ".",
+    ", ", " and ", "é",
+  ]
+  text = picks.map(pick => "{pieces[pick % pieces.size]}").join("")
+  expect find_other_names(text).all(name => name.contains("Figure "))
+
+  var end = 0
+  for citation in find_citations(text) {
+    expect end <= citation.start and text.slice(citation.start, citation.end) is not none
+    end = citation.end
+  }
+}

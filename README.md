@@ -9,15 +9,6 @@ written in Stet, whose pages are experimental, and it has only been tried in Chr
     stet test           # runs the tests
     stet release        # writes the site to site/dist
 
-## Open questions for the owner
-
-The spec doesn't settle these.
-
-| Question | Today | The alternative |
-|-|-|-|
-| Should a doubtful citation be put to her? | It's guessed. "(Figs. 1, 24h)" cites Figure 24, "(Figs. 1 and 2, 6h)" doesn't cite 6, "Figs. 21–3" is 3 to 21, and "(Ito 2019, Fig. 3)" and "Fig. 3 in the Supplement" are her main Figure 3. | List them as advice. |
-| Is "Figure 1A. Kelp" a caption? | No, so Figure 1 is missing. | Join the panels' captions into one. |
-
 ## Using it
 
 The page opens on an invented paper with 21 authors and some mistakes to mend. Press **Start my
@@ -45,7 +36,9 @@ institution isn't saved until it's added, and a browser that's killed can lose i
 | A citation of a range counts as citing every figure within it. | Once citations have been read, a figure counts as cited exactly when it's within one of their ranges. | Reading the citations out of a paragraph, and telling them from amounts. |
 | Figures that are uncited, missing or out of order are found. | Given the citations and captions that were read, each captioned or missing figure is listed once, with exactly the verdicts defined below. No figure at fault is left out. | Reading the captions and the declared number. The list's order, the dots and the findings' wording. |
 | A caption never counts as a citation of its own figure. | A paragraph that's taken for a caption cites nothing, whether it reads as one or was matched with the captions box. Any other keeps all the citations read in it, unless it's a note to the typesetter, or the latest heading is one of references or legends. | Splitting paragraphs, and deciding what's a caption, a note or a heading. |
-| "Ready to submit" means that no figure is uncited, missing or out of order. | That's the status exactly when no figure has a fault and no other check found a problem. The cited figures are then just the captioned ones, with no gaps, in order, and as many as were declared. Declaring no number is a problem. | All the reading above, and results.stet, which hands each step's answer to the next. |
+| A line number that the rule finds never counts as a figure or as a word. | A line loses its first or last word exactly when that's among ten numbers in a row that count up, blank lines aside. No line is lost or moved. | Splitting the lines, knowing a bare number and cutting it off. That every check is given the text without them. |
+| She's told what went unchecked. | Of the figures that were found in unchecked text, the list for that advice has just those with no caption that aren't missing, once each. Each of the two kinds of advice is given exactly when its list isn't empty, and neither is ever a problem. | Finding those figures, finding the names that can't be checked, and the wording. |
+| "Ready to submit" means that no figure is uncited, missing or out of order. | That's the status exactly when no figure has a fault and no other check found a problem. The cited figures are then just the captioned ones, with no gaps, in order, and as many as were declared. Declaring no number is a problem. | All the reading above, and results.stet, which hands each step's answer to the next. A problem from each check is tried alone, on a form that's otherwise ready. |
 | Institutions are merged only with approval. | Only a "Merge as this" choice and the "Rename or merge" dialog can call for a merge. No other edit, in any handler or task, both takes an institution from an author and gives her another. Adding an institution or a list of authors keeps their spellings. | That those two wait for their buttons, and pass the names that they show. Undo, Redo, another tab's changes and opening another form, which each replace the whole form. Reading a pasted list, and guessing duplicates. |
 | A merge changes only that name. | It moves everyone from one name to the other. Nobody loses or gains any other institution or has one twice. Each author's stay in order, with the merged one in the earlier place, and nothing else in the form changes. | Saving the result. |
 
@@ -65,12 +58,13 @@ model of a page. None of these rules depends on a check at run time.
   within the number of main figures that was declared.
 - It's **out of order** if a lower-numbered figure is first mentioned after it. Main, Extended Data
   and supplementary figures are ordered separately, and each series runs from 1 to 999. A range
-  that's written backward, as in "Figs. 3–1", mentions Figure 3 first.
+  that's written backward, as in "Figs. 3–1", mentions Figure 3 first, and "Figs. 21–3" is 3 to 21.
 - It's **captioned twice** if it has more than one caption, and **not declared** if it's a main figure
   with a caption, past the number that was declared.
 - Captions, the reference list and notes such as "[Figure 2 about here]" or "[Insert Figure 2]" cite
   nothing, even if they're pasted with the manuscript. Nor do "Fig. 3 of ref. 12", "Fig. 3 in Ito
-  (2019)" and "their Fig. 3".
+  (2019)" and "their Fig. 3". But "(Ito 2019, Fig. 3)" and "Fig. 3 in the Supplement" are her main
+  Figure 3.
 - Brackets that hold only figures, such as "[Figure 5]", are a note if they have a line to
   themselves, unless the next line goes on in lower case. A blank line doesn't, nor does a caption or
   a word with a capital in it, such as "mRNA". But "p53" does.
@@ -78,12 +72,14 @@ model of a page. None of these rules depends on a check at run time.
   Data. A range keeps its series, as in "Supplementary Fig. 1–Fig. 3".
 - Citations are read by rules of thumb for English. "Figs. 2, 3" is two figures, "In Fig. 2, 3 mice"
   is one, and "Fig. 2a–c" is panels of one. Numbering by chapter or appendix isn't understood, so
-  "Figure 2.1" is Figure 2. Point at a marked citation, or tab to it, to see how it was read.
+  "Figure 2.1" is Figure 2, as is "Figure 2—figure supplement 1". A doubtful citation is guessed at,
+  with no warning. Point at a marked citation, or tab to it, to see how it was read.
 - Panels may be written "1 A", "1, A and B" or "1Ai", and supplementary figures as "S1–S3 Figs".
 - "Fig. (1)", "Figs. (1)–(5)" and "Figs. (1, 2)" are read as if they had no brackets. It takes
   brackets on the first number, so "Fig. 2 and (3)" is one figure. After "figure" in lower case,
   they're a reference, as in "this figure (12)", unless it opens a phrase or follows a word such as
-  "in" or "see". "Fig. (1). Kelp" isn't a caption, so in the manuscript it cites Figure 1.
+  "in" or "see". Brackets with words in them, as in "Fig. (1, top)", cite nothing. "Fig. (1). Kelp"
+  isn't a caption, so in the manuscript it cites Figure 1.
 - A list goes on past a note such as "(top)". After "Figs.", it goes on past a semicolon if the next
   number has a panel or an S, since a bare one may be a reference.
 - In a sentence that opens with "In Fig." or "As shown in Fig.", a comma before a counted thing ends
@@ -95,7 +91,8 @@ model of a page. None of these rules depends on a check at run time.
 - After a comma, a number or a range with a usual unit, such as "10–20 min", ends the list. A letter
   that may be a unit or a panel, as in "24h" or "7d", is a unit if its number is ten or more past the
   last figure, or if it follows the "and 2," of a list with no panels. But the very next number is a
-  figure, as in "(Figs. 1 and 2, 3h)". So is one that the plural needs, as in "(Figs. 1, 24h)".
+  figure, as in "(Figs. 1 and 2, 3h)". So is one that the plural needs, as in "(Figs. 1, 24h)", which
+  cites Figure 24. "(Figs. 1 and 2, 6h)" doesn't cite Figure 6.
 - A range that starts at a panel whose letter is no unit is a range of figures, however it ends, as
   in "(Figs. 1, 2, 5a–12d)". So a chemist's "In Fig. 2, 3a–3f" cites Figure 3. The letters d, g, h
   and j to z may be units, so "5d–12d" is guessed at as above. So are "4C–37C", "2D–3D", "5 A–10 A"
@@ -107,7 +104,8 @@ model of a page. None of these rules depends on a check at run time.
   letters or a note in brackets. But if a usual verb comes next, as in "Fig. 2 A and B show growth",
   it's a sentence. So "Fig. 2 A tracks growth" is mistaken for a caption, and "Fig. 2 a map" for a
   sentence. The preview marks whatever it skips as "Not checked". A caption may follow a bullet, and
-  one that says "continued" isn't a second caption.
+  one that says "continued" isn't a second caption. "Figure 1A. Kelp" is no caption, so it leaves
+  Figure 1 missing.
 - After a line that seems to run on, such as "with lamps on", "Figure 2. Counts" may begin a caption
   or end a sentence. In the captions box it's a caption unless Figure 2 has another, so a wrapped
   mention there can hide that a caption is missing. In the manuscript it's a caption only if the box
@@ -121,9 +119,10 @@ model of a page. None of these rules depends on a check at run time.
   "sFigure" or "Appendix Figure". "Figs. A1–A3" gives all three. They get no verdict, so a paper can
   be ready with one uncited. Other words before "Figure" aren't noticed, so "Online Figure 1" is
   Figure 1, and a name after a list, as in "(Figs. 1 and 2, P14)", can be mistaken for a figure's.
+  A list isn't checked past such a name, so "Figs. A1 and S2" doesn't cite S2.
 - Advice lists each figure that's named in text marked "Not checked", has no caption in the box and
   isn't already missing. That text is read like any other, so "Fig. 9" in a reference is listed, and
-  "Fig. 9 of Ito (2019)" isn't.
+  "Fig. 9 of Ito (2019)" isn't. Nor is a name such as "Figure A1" that's only there.
 - In either box, ten or more lines in a row, blank ones aside, have **line numbers** if each begins
   with a bare number one higher than the last, or each ends with one. Those aren't read, previewed or
   counted. The box keeps them, and a line under it says that they were left out. A bare number is

@@ -148,6 +148,38 @@ model of a page. None of these rules depends on a check at run time.
   manuscript, doesn't hold it back. The documents can be taken at any time, and the record says
   whether it's a draft.
 
+### Tables
+
+All that's said above of figures goes for tables too: the five verdicts, the three series, the
+guesses about citations, the notes, the captions and both kinds of advice. These rules are their own.
+
+- Each series of tables is ordered apart from the others and from the figures. A list or a range
+  never runs from a figure into a table or back, and nor does its series. So "Supplementary Fig. 1
+  and Table 2" cites the main Table 2, and "Fig. 1–Table 3" cites just those two.
+- The word has to be whole, so "Tab. 2" cites nothing.
+- In lower case, "table 2" is a citation only if it opens a phrase or follows a small word such as
+  "in", "see" or "and". So "the water table 2 m down" isn't one, but nor is "we updated table 2",
+  and "sat on table 2" is. "supplementary table 2" and "S2 table" always are.
+- After "Table" or "Tables" with a capital T, a main table may have a **Roman numeral** in capitals,
+  from I to XXXIX. "Table IV" and "Table IVb" are Table 4, and are listed so. Others get advice, such
+  as "Table XL", "Table SII" and "Supplementary Table II". Later in a list, an "I" before a word is
+  the pronoun, as in "In Table II, I show", unless it follows the plain "and" of a plural.
+- Their captions go in the same box as the figures', in any order, and each ends the one above it.
+  "Table legends", "List of tables" and "Figure and table captions" are headings of legends.
+- In the manuscript, a table's **rows** are the lines after its caption that have a tab between two
+  cells, once line numbers are left out. They end at the first other line that isn't blank. The
+  caption and its rows are "Not checked", so they cite nothing and aren't counted, and a row is never
+  a heading. Only a caption in the box saves the table from being missing.
+- So a row with one filled cell ends a table, as do ten rows of two cells whose first counts up, since
+  those lose their numbers. A heading with a tab after its number is one more row, if it comes
+  straight after them. Rows under "Table A1", which is no caption, are read as text.
+- **Main tables declared** is a number from 0 to 999. It may be blank so long as no main table is
+  cited or captioned. Anything else is a problem.
+- The **limit on figures and tables** counts each main figure and main table once, whether it's
+  captioned or missing. Going over it is a problem, and so is a limit that isn't a whole number.
+- Tables are listed after the figures, on the page and in the record, and apart from them in the
+  record file. A form or a file from before tables were checked opens with the two new fields blank.
+
 ## The code
 
 In site/src, people/, figures/, manuscript/, checks/ and documents/ hold the rules, with no vars or

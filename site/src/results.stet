@@ -6,6 +6,7 @@ import ./checks/outcome { Outcome }
 import ./documents/record { compose_record }
 import ./documents/statements { compose_contributions, compose_funding }
 import ./documents/title_page { compose_title_page }
+import ./figures/ranges { Declared }
 import ./form
 import ./manuscript/captions { read_captions }
 import ./manuscript/line_numbers { without_line_numbers }
@@ -24,7 +25,7 @@ pub live authors = form.current.authors
 pub live funders = form.current.funders
 pub live manuscript_text = form.current.manuscript
 pub live captions_text = form.current.captions
-live declared_figures = @paper.declared_figures()
+live declared_counts = Declared { figures: @paper.declared_figures() }
 live is_unfunded = form.current.is_unfunded
 live grouping = form.current.grouping
 live kept_apart = form.current.kept_apart
@@ -50,7 +51,7 @@ pub live legends = read_captions(@captions_to_read)
 // While this stays the same, typing a caption doesn't read the manuscript again.
 live legends_in_text = @legends.filter(caption => @words.has(caption.whole))
 pub live read_text = read_manuscript(@manuscript_to_read, captions: @legends_in_text)
-pub live figure_reports = report_figures(@read_text, @legends, @declared_figures)
+pub live figure_reports = report_figures(@read_text, @legends, @declared_counts)
 live names_in_text = other_names_in_text(@read_text)
 live names_in_captions = other_names_in_captions(@captions_to_read)
 live skipped_ranges = find_skipped_ranges(@read_text)

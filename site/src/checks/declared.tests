@@ -1,3 +1,4 @@
+import ../figures/ranges { Declared }
 import ../manuscript/captions { read_captions }
 import ../manuscript/reading { read_manuscript }
 import ../manuscript/report { report_figures }
@@ -9,7 +10,7 @@ test "faults in figures are put in words" {
   text = read_manuscript("See Figs. 2–3, Fig. 5, Fig. 1, Fig. 4 and Figs. 7–999.")
   legends =
     read_captions("Fig. 1. A\nFig. 2. B\nFig. 2. B\nFig. 3. C\nFig. 4. D\nFig. 5. E\nFig. 6. F")
-  expect messages(check_figures(report_figures(text, legends, 5))) == [
+  expect messages(check_figures(report_figures(text, legends, Declared { figures: 5 }))) == [
     "Figures 7–999 are missing from the captions.",
     "Figure 6 is never cited.",
     "Figures 2 and 3 are first mentioned before Figure 1.",

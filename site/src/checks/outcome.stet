@@ -1,6 +1,6 @@
 // What the checks made of a submission, and whether it's ready.
 import ../figures/audit { is_cited, jumps_ahead }
-import ../figures/ranges { Figure, FigureCount }
+import ../figures/ranges { Declared, Figure }
 import ../manuscript/captions { Caption }
 import ../manuscript/reading { Reading }
 import ../manuscript/report { Fault, FigureReport, deserves, ranges_in, report_figures }
@@ -47,16 +47,16 @@ pub proof fn ready_paper_has_sound_figures(
   outcome: Outcome,
   text: Reading,
   legends: [Caption],
-  count: FigureCount?,
+  declared: Declared,
   figure: Figure,
   other: Figure,
 ) {
   spec captioned = legends.map(caption => caption.figure)
-  claim if report_figures(text, legends, count) returns reports {
+  claim if report_figures(text, legends, declared) returns reports {
     if outcome.figures == reports and outcome.status() == "Ready to submit" {
       captioned.has(figure) == is_cited(ranges_in(text), figure)
         and not jumps_ahead(ranges_in(text), figure, other)
-        and (if figure.series == :main and count is some(last) {
+        and (if declared.count_in(figure.series) is some(last) {
           captioned.has(figure) == (figure.number <= last)
         })
         and (if captioned.has(figure)
@@ -67,13 +67,13 @@ pub proof fn ready_paper_has_sound_figures(
     }
   }
 
-  if report_figures(text, legends, count) returns reports {
+  if report_figures(text, legends, declared) returns reports {
     if outcome.figures == reports and outcome.status() == "Ready to submit" {
       prove are_faultless(reports)
-      prove not deserves(text, legends, count, figure, :missing)
-      prove not deserves(text, legends, count, figure, :uncited)
-      prove not deserves(text, legends, count, figure, :out_of_order)
-      prove not deserves(text, legends, count, figure, :undeclared)
+      prove not deserves(text, legends, declared, figure, :missing)
+      prove not deserves(text, legends, declared, figure, :uncited)
+      prove not deserves(text, legends, declared, figure, :out_of_order)
+      prove not deserves(text, legends, declared, figure, :undeclared)
     }
   }
 }

@@ -1,7 +1,7 @@
 // Finds the figures that are uncited, missing or first mentioned out of order. `citations` always
 // has the ranges that the manuscript cites, in the order that a reader meets them.
 import ../lists { without_repeats }
-import ./ranges { Figure, FigureCount, FigureRange }
+import ./ranges { Declared, Figure, FigureRange, Series }
 
 pub spec fn is_cited(citations: [FigureRange], figure: Figure) -> Bool {
   any range in citations {
@@ -26,11 +26,11 @@ pub fn uncited_figures(citations: [FigureRange], captioned: [Figure]) -> List<Fi
 }
 
 // A figure is missing if it has no caption, though it's cited, or a later one in its series has a
-// caption, or it's among the main figures that the author declared.
+// caption, or it's among the main figures or tables that the author declared.
 pub spec fn is_missing(
   citations: [FigureRange],
   captioned: [Figure],
-  declared: Int,
+  declared: Declared,
   figure: Figure,
 ) -> Bool {
   not captioned.has(figure)
@@ -38,13 +38,13 @@ pub spec fn is_missing(
       or (any later in captioned {
         later.series == figure.series and later.number > figure.number
       })
-      or (figure.series == :main and figure.number <= declared))
+      or figure.number <= (declared.count_in(figure.series) else 0))
 }
 
 pub fn missing_figures(
   citations: [FigureRange],
   captioned: [Figure],
-  declared: FigureCount,
+  declared: Declared,
 ) -> List<Figure> {
   claim every figure: Figure {
     result.has(figure) == is_missing(citations, captioned, declared, figure)
@@ -53,8 +53,10 @@ pub fn missing_figures(
   up_to_captions =
     captioned.map(figure => FigureRange { series: figure.series, first: 1, last: figure.number })
   var expected = citations.list() + up_to_captions
-  if declared > 0 {
-    expected.push(FigureRange { series: :main, first: 1, last: declared })
+  for series in [Series { noun: :figure }, Series { noun: :table }] {
+    if declared.count_in(series) is some(last) and last > 0 {
+      expected.push(FigureRange { series, first: 1, last })
+    }
   }
 
   cited_figures(expected).filter(figure => not captioned.has(figure))

@@ -3,10 +3,10 @@
 import ./amounts { has_unit, is_count, may_have_unit, stands_alone, starts_at_a_panel }
 import ./brackets { unbracketed_tokens }
 import ./other_papers { is_in_another_paper }
-import ./ranges { Figure, FigureRange }
+import ./ranges { Figure, FigureRange, Series }
 import ./references {
-  Item, Opening, is_closer, is_dash, names_several_panels, read_item, read_opening, skip_note,
-  with_closing,
+  Item, Opening, is_closer, is_dash, names_several_panels, read_any_item, read_item, read_opening,
+  skip_note, with_closing,
 }
 import ./tokens { Token, Tokens, may_name_a_figure }
 
@@ -257,8 +257,9 @@ fn is_range_of_figures(tokens: Tokens, start: Int, step: Step) -> Bool {
 fn read_closed_list(tokens: Tokens, start: Int) -> (Item, List<Step>)? {
   if tokens.text(start) != "s" or other_supplements.has(tokens.text(start - 1)) { return none }
 
-  first = with_closing(tokens, try read_item(tokens, start, :supplementary))
-  opening = Opening { series: :supplementary, is_plural: true, end: start }
+  series = Series { noun: :figure, tier: :supplementary }
+  first = with_closing(tokens, try read_item(tokens, start, series))
+  opening = Opening { series, is_plural: true, end: start }
   var steps = read_steps(tokens, opening, first), closed_count = 0
   for at, step in steps {
     if not step.item.has_prefix and not step.link.is_range() { break }
@@ -279,7 +280,7 @@ fn read_steps(tokens: Tokens, opening: Opening, first: Item) -> List<Step> {
       item.end = item.loose_end
     }
 
-    if item.figure.series == :supplementary { item = with_closing(tokens, item) }
+    if item.figure.series.tier == :supplementary { item = with_closing(tokens, item) }
     steps.push(Step { ..step, item })
   }
 
@@ -295,7 +296,7 @@ fn count_figure_steps(tokens: Tokens, steps: [Step]) -> Int {
     and not last.is_closed
     and other_supplements.has(noun)
     and tokens.is_capitalized(last.end)
-    and read_item(tokens, last.end + 1, :main) is none
+    and read_any_item(tokens, last.end + 1) is none
   if not is_claimed { return steps.size }
 
   var count = steps.size - 1
@@ -362,7 +363,7 @@ fn read_step(tokens: Tokens, opening: Opening, previous: Item) -> Step? {
     var item = try read_item(tokens, again.end, again.series)
 
     // In "Extended Data Fig. 1–Fig. 3", the series isn't named again.
-    is_shortened = item.figure.series == :main and not previous.has_prefix
+    is_shortened = item.figure.series.tier == :main and not previous.has_prefix
     if is_shortened and item.figure.number > previous.figure.number {
       item.figure.series = previous.figure.series
     }
@@ -421,7 +422,7 @@ fn is_comparison(tokens: Tokens, start: Int, previous: Item) -> Bool {
 
 // An appendix's own series isn't checked, but "Appendix Figure 2" mustn't pass for Figure 2.
 fn is_in_appendix(tokens: Tokens, start: Int, ranges: [FigureRange]) -> Bool {
-  tokens.text(start - 1) == "appendix" and ranges.all(range => range.series == :main)
+  tokens.text(start - 1) == "appendix" and ranges.all(range => range.series.tier == :main)
 }
 
 // A note to the typesetter, such as "[Fig. 2 about here]", can stand in the middle of a paragraph.

@@ -2,7 +2,7 @@
 import ./brackets { unbracketed_tokens }
 import ./citations { Link, cannot_be_counted, ends_a_phrase, read_citation, read_link }
 import ./other_papers { is_in_another_paper }
-import ./references { Item, is_dash, read_item, read_opening, skip_note }
+import ./references { Item, is_dash, read_any_item, read_opening, skip_note }
 import ./tokens { Tokens, may_name_a_figure }
 
 // The words before a label, which `name` spells in full. After them, the page checks just the
@@ -64,14 +64,14 @@ fn read_lead(tokens: Tokens, start: Int) -> Lead? {
 
   opening = try read_opening(tokens, if word == "appendix" { start + 1 } else { start })
   (is_plural, end) = (opening.is_plural, opening.end)
-  if word == "appendix" and opening.series == :main {
+  if word == "appendix" and opening.series.tier == :main {
     return Lead { name: "Appendix Figure", is_plural, checked_prefixes: ["S"], end }
   }
 
-  qualifier = if opening.series == :supplementary {
+  qualifier = if opening.series.tier == :supplementary {
     "Supplementary "
   } else {
-    opening.series.qualifier
+    opening.series.tier.qualifier
   }
 
   Lead { name: "{qualifier}Figure", is_plural, checked_prefixes: ["", "S"], end }
@@ -85,7 +85,7 @@ fn Lead.checks(self, label: Label) -> Bool {
 pub fn starts_a_number(tokens: Tokens, at: Int) -> Bool { read_label(tokens, at)?.item is not none }
 
 fn read_label(tokens: Tokens, start: Int) -> Label? {
-  if read_item(tokens, start, :main) is some(item) {
+  if read_any_item(tokens, start) is some(item) {
     return Label { prefix: if item.has_prefix { "S" } else { "" }, item, end: item.end }
   }
 
@@ -94,7 +94,7 @@ fn read_label(tokens: Tokens, start: Int) -> Label? {
   if letters.bytes is not ['A'..='Z', ..] or not is_short { return none }
 
   (gap, at) = read_gap(tokens, start + 1)
-  if read_item(tokens, at, :main) is some(item)
+  if read_any_item(tokens, at) is some(item)
       and not item.has_prefix
       and (gap != " " or (is_capitalized and letters.size <= 2)) {
     return Label { prefix: letters + gap, item, end: item.end }

@@ -1,6 +1,6 @@
 // Reads the pieces of a reference to a figure, which citations and captions both begin with. In
 // each piece, `end` is the position of the token after it.
-import ./ranges { Figure, FigureNumber, Series }
+import ./ranges { Figure, FigureNumber, Series, Tier }
 import ./tokens { Tokens }
 
 // The words before the number, such as "Fig." or "Extended Data Figures".
@@ -32,31 +32,31 @@ pub fn is_dash(text: Str) -> Bool {
 pub fn is_closer(text: Str) -> Bool { text is ")" | "]" | ";" }
 
 pub fn read_opening(tokens: Tokens, start: Int) -> Opening? {
-  (series, at) = read_qualifier(tokens, start)
+  (tier, at) = read_qualifier(tokens, start)
   word = tokens.text(at)
   if word is not "fig" | "figs" | "figure" | "figures" { return none }
 
   // After the whole word, a full stop ends the sentence.
   end = if word.size <= 4 and tokens.text(at + 1) == "." { at + 2 } else { at + 1 }
-  Opening { series, is_plural: word.ends_with("s"), end }
+  Opening { series: Series { noun: :figure, tier }, is_plural: word.ends_with("s"), end }
 }
 
 // Reads a name such as "Extended Data", "Suppl." or "Supporting Information".
-fn read_qualifier(tokens: Tokens, start: Int) -> (Series, Int) {
+fn read_qualifier(tokens: Tokens, start: Int) -> (Tier, Int) {
   word = tokens.text(start)
   is_cut_short = word is "sup" | "supp" | "suppl" | "ext" and tokens.text(start + 1) == "."
   next = if is_cut_short { start + 2 } else { start + 1 }
   has_noun = tokens.text(next) is "data" | "information" | "material" | "materials" | "appendix"
-  series = series_named(word, has_noun or tokens.is_capitalized(start))
-  if series == :main {
+  tier = tier_named(word, has_noun or tokens.is_capitalized(start))
+  if tier == :main {
     (:main, start)
   } else {
-    (series, if has_noun { next + 1 } else { next })
+    (tier, if has_noun { next + 1 } else { next })
   }
 }
 
 // Some of these need a capital or a noun, since "the data supporting Figure 2" cites a main figure.
-table series_named(word: Str, is_a_name: Bool) -> Series {
+table tier_named(word: Str, is_a_name: Bool) -> Tier {
   "supplementary" or "supplemental"  | _    => :supplementary
   "sup" or "supp" or "suppl" or "si" | _    => :supplementary
   "supporting" or "supplement"       | true => :supplementary
@@ -68,7 +68,8 @@ pub fn read_item(tokens: Tokens, start: Int, series: Series) -> Item? {
   has_prefix = tokens.text(start) == "s" and tokens.is_attached(start + 1)
   at = if has_prefix { start + 1 } else { start }
   number = try FigureNumber.of(try tokens.text(at).to_int())
-  figure = Figure { series: if has_prefix { :supplementary } else { series }, number }
+  tier = if has_prefix { Tier.supplementary } else { series.tier }
+  figure = Figure { series: Series { ..series, tier }, number }
   end = skip_panels(tokens, at + 1)
   Item {
     figure,
@@ -80,13 +81,18 @@ pub fn read_item(tokens: Tokens, start: Int, series: Series) -> Item? {
   }
 }
 
+// Reads an item for its shape alone, where its series doesn't matter.
+pub fn read_any_item(tokens: Tokens, start: Int) -> Item? {
+  read_item(tokens, start, Series { noun: :figure })
+}
+
 // Takes in the "Fig" of "S2 Fig", unless that has its own number, as in "(site S2 Fig. 3)".
 pub fn with_closing(tokens: Tokens, item: Item) -> Item {
   word = read_opening(tokens, item.loose_end) else return item
   end = item.loose_end + 1
-  has_own_number = read_item(tokens, word.end, :main) is some(next)
+  has_own_number = read_item(tokens, word.end, word.series) is some(next)
     and (tokens.text(end) != "." or is_closer(tokens.text(next.end)))
-  if word.series != :main or has_own_number { return item }
+  if word.series.tier != :main or has_own_number { return item }
   Item { ..item, is_closed: true, end, loose_end: end }
 }
 

@@ -2,7 +2,7 @@
 import unicode
 import ../figures/citations { cannot_be_counted, find_citations, is_verb }
 import ../figures/ranges { Figure }
-import ../figures/references { Item, is_dash, read_item, read_opening, with_closing }
+import ../figures/references { Item, is_dash, read_any_item, read_item, read_opening, with_closing }
 import ../figures/tokens { Tokens, may_name_a_figure }
 import ./paragraphs { paragraphs_of, part_headed, split_lines }
 
@@ -56,7 +56,7 @@ fn split_at_captions(lines: [Text]) -> List<Text> {
 
 // Whether what looks like a caption of "Figure 2" is the end of "Supplementary Figure 2".
 fn splits_a_name(line_before: Str, caption: Caption) -> Bool {
-  caption.figure.series == :main
+  caption.figure.series.tier == :main
     and ["Supplementary", "Supplemental", "Suppl.", "Extended Data"].any(
       end => line_before.ends_with(end)
     )
@@ -104,7 +104,7 @@ fn read_name(tokens: Tokens) -> (Item, Int)? {
     return (item, item.number_end)
   }
 
-  item = with_closing(tokens, try read_item(tokens, 0, :main))
+  item = with_closing(tokens, try read_any_item(tokens, 0))
   if not item.has_prefix or not item.is_closed or tokens.text(item.end - 1).ends_with("s") {
     return none
   }

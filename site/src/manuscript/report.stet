@@ -2,7 +2,7 @@
 import ../figures/audit {
   figures_overtaken, is_cited, is_missing, jumps_ahead, missing_figures, uncited_figures,
 }
-import ../figures/ranges { Figure, FigureCount, FigureRange, in_order }
+import ../figures/ranges { Declared, Figure, FigureRange, in_order }
 import ../lists { has_no_repeats, without_repeats }
 import ./captions { Caption }
 import ./reading { Paragraph, Reading }
@@ -58,28 +58,23 @@ pub spec fn ranges_in(text: Reading) -> [FigureRange] {
 pub spec fn deserves(
   text: Reading,
   legends: [Caption],
-  declared: FigureCount?,
+  declared: Declared,
   figure: Figure,
   fault: Fault,
 ) -> Bool {
   (citations, captioned) = (ranges_in(text), legends.map(caption => caption.figure))
   match fault {
-    :missing => is_missing(citations, captioned, declared else 0, figure)
+    :missing => is_missing(citations, captioned, declared, figure)
     :uncited => captioned.has(figure) and not is_cited(citations, figure)
     :out_of_order => any other: Figure { jumps_ahead(citations, figure, other) }
     :repeated => legends.count(caption => caption.figure == figure) > 1
     :undeclared => captioned.has(figure)
-      and figure.series == :main
-      and declared is some(count)
+      and declared.count_in(figure.series) is some(count)
       and figure.number > count
   }
 }
 
-pub fn report_figures(
-  text: Reading,
-  legends: [Caption],
-  declared: FigureCount?,
-) -> List<FigureReport> {
+pub fn report_figures(text: Reading, legends: [Caption], declared: Declared) -> List<FigureReport> {
   // Each figure that's listed has all the faults that it deserves, and no others.
   claim every report in result {
     every fault: Fault {
@@ -105,7 +100,7 @@ pub fn report_figures(
   mentions = mentions_in(text)
   citations = mentions.flat_map(mention => mention.ranges)
   captioned = legends.map(caption => caption.figure)
-  missing = missing_figures(citations, captioned, declared else 0)
+  missing = missing_figures(citations, captioned, declared)
   uncited = uncited_figures(citations, captioned)
   prove identical(citations, ranges_in(text))
 
@@ -125,8 +120,7 @@ pub fn report_figures(
       mentions: mentions.filter(mention => mention.ranges.any(range => range.covers(figure))),
       is_missing: missing.has(figure),
       is_uncited: uncited.has(figure),
-      is_undeclared: figure.series == :main
-        and figure.number > (declared else figure.number)
+      is_undeclared: figure.number > (declared.count_in(figure.series) else figure.number)
         and captioned.has(figure),
       overtakes: figures_overtaken(citations, figure),
     }

@@ -1,10 +1,11 @@
+import ../figures/ranges { FigureCount }
 import ./captions { read_captions }
 import ./reading { read_manuscript }
 
 // Says of each figure how many captions and citations it has.
 fn tally(manuscript: Str, captions: Str) -> List<Text> {
   legends = read_captions(captions)
-  report_figures(read_manuscript(manuscript, captions: legends), legends, none)
+  report_figures(read_manuscript(manuscript, captions: legends), legends, Declared {})
     .map(it => "{it.figure.name()}: {it.captions.size} captioned, {it.mentions.size} cited")
 }
 
@@ -129,11 +130,10 @@ test "the verdicts on pasted text agree with a plain model" (
 
   box = captions.map(it => "\nFigure {number_of(it.0, it.1)}. Kelp.").join("")
   legends = read_captions(box)
-  reports = report_figures(
-    read_manuscript(text + box, captions: legends),
-    legends,
-    declared.map(it => FigureCount(it)),
-  )
+  reports = report_figures(read_manuscript(text + box, captions: legends), legends, Declared {
+    figures: declared.map(it => FigureCount(it)),
+  })
+
   expect reports.map(it => (it.figure.name(), it.faults())) == expected
 }
 

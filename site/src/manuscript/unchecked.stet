@@ -2,7 +2,7 @@
 import ../figures/audit { cited_figures, is_cited }
 import ../figures/citations { find_citations }
 import ../figures/other_names { find_other_names }
-import ../figures/ranges { Figure, FigureCount, FigureRange }
+import ../figures/ranges { Declared, Figure, FigureRange }
 import ../lists { has_no_repeats }
 import ./captions { Caption, read_caption, without_bullet }
 import ./paragraphs { split_lines }
@@ -45,13 +45,13 @@ pub proof fn overlooked_figures_have_no_verdict(
   named: [FigureRange],
   text: Reading,
   legends: [Caption],
-  count: FigureCount?,
+  declared: Declared,
   figure: Figure,
 ) {
-  claim if report_figures(text, legends, count) returns reports {
+  claim if report_figures(text, legends, declared) returns reports {
     overlooked_figures(named, reports).has(figure)
       == (is_cited(named, figure)
         and not legends.any(caption => caption.figure == figure)
-        and not deserves(text, legends, count, figure, :missing))
+        and not deserves(text, legends, declared, figure, :missing))
   }
 }

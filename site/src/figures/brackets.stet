@@ -25,6 +25,7 @@ fn bracket_after_name(tokens: Tokens, at: Int) -> Int? {
   open = match tokens.text(at).trim_prefix("e") {
     "fig" | "figs" => if tokens.text(at + 1) == "." { at + 2 } else { at + 1 }
     "figure" | "figures" if not is_plain_noun(tokens, at) => at + 1
+    "table" | "tables" => at + 1
     else => return none
   }
 

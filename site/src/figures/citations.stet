@@ -1,14 +1,14 @@
-// Finds the citations of figures in a paragraph. The hard part is knowing where one stops, since
-// "Figs. 2, 3" cites two figures, but "In Fig. 2, 3 mice died" cites one.
+// Finds the citations of figures and tables in a paragraph. The hard part is knowing where one
+// stops, since "Figs. 2, 3" cites two figures, but "In Fig. 2, 3 mice died" cites one.
 import ./amounts { has_unit, is_count, may_have_unit, stands_alone, starts_at_a_panel }
 import ./brackets { unbracketed_tokens }
 import ./other_papers { is_in_another_paper }
-import ./ranges { Figure, FigureRange, Series }
+import ./ranges { Figure, FigureRange, Noun, Series }
 import ./references {
-  Item, Opening, is_closer, is_dash, names_several_panels, read_any_item, read_item, read_opening,
-  skip_note, with_closing,
+  Item, Opening, closing_noun, is_closer, is_dash, names_several_panels, noun_named, read_any_item,
+  read_item, read_opening, skip_note, with_closing,
 }
-import ./tokens { Token, Tokens, may_name_a_figure }
+import ./tokens { Token, Tokens, may_name_either }
 
 // `start` and `end` are offsets in the paragraph, in bytes.
 pub data Citation { start: Int, end: Int, ranges: List<FigureRange> }
@@ -20,6 +20,10 @@ pub type Link = comma | serial_comma | conjunction | firm_range | loose_range
 pub fn Link.is_range(self) -> Bool { self is :firm_range | :loose_range }
 
 data Step { link: Link, item: Item, has_own_opening: Bool }
+
+// Citations with only links between them. No list runs into a table, so this is how one note can
+// place both of "[Table 1 and Fig. 2 about here]". `start` and `next` are tokens' positions.
+data Chain { start: Int = 0, next: Int? = none, citations_before: Int = 0, has_table: Bool = false }
 
 // A number that counts something is followed by a noun or a unit, and not by one of these.
 const small_words = ["are", "were", "for", "in", "at", "with", "above", "below", "which", "where"]
@@ -44,9 +48,14 @@ const words_after_a_list = [
 
 // These are numbered S1, S2 and so on too.
 const other_supplements = [
-  "table", "tables", "text", "appendix", "movie", "movies", "video", "videos", "data", "dataset",
-  "file", "note", "section",
+  "text", "appendix", "movie", "movies", "video", "videos", "data", "dataset", "file", "note",
+  "section",
 ]
+
+// Whether this is a word for something that has numbers of its own, apart from this noun's.
+fn names_another(word: Str, noun: Noun) -> Bool {
+  other_supplements.has(word) or (noun_named(word) is some(named) and named != noun)
+}
 
 // Whether this is a verb that often has figures as its subject.
 pub fn is_verb(word: Str) -> Bool { verbs.has(word) or other_verbs.has(word) }
@@ -58,18 +67,27 @@ pub fn cannot_be_counted(word: Str) -> Bool {
 
 // `with_notes` also finds the figures that a note to the typesetter names, but doesn't cite.
 pub fn find_citations(paragraph: Str, with_notes: Bool = false) -> List<Citation> {
-  if not may_name_a_figure(paragraph) { return [] }
+  if not may_name_either(paragraph) { return [] }
 
   tokens = unbracketed_tokens(paragraph)
-  var citations = List<Citation>(), at = 0
+  var citations = List<Citation>(), at = 0, chain = Chain {}
   while at < tokens.all.size {
     (ranges, end) = read_citation(tokens, at) else {
       at += 1
       continue
     }
 
+    if chain.next != at {
+      chain = Chain { start: at, citations_before: citations.size }
+    }
+
+    chain.next = read_link(tokens, end).map(it => it.1)
+    if ranges[0].series.noun == :table { chain.has_table = true }
+
     is_elsewhere = is_in_another_paper(tokens, at, end) or is_in_appendix(tokens, at, ranges)
-    if not is_elsewhere and (with_notes or not is_being_placed(tokens, at, end)) {
+    if chain.has_table and not with_notes and is_being_placed(tokens, chain.start, end) {
+      citations.truncate(chain.citations_before)
+    } else if not is_elsewhere and (with_notes or not is_being_placed(tokens, at, end)) {
       citations.push(Citation { start: tokens.all[at].start, end: tokens.all[end - 1].end, ranges })
     }
 
@@ -81,7 +99,9 @@ pub fn find_citations(paragraph: Str, with_notes: Bool = false) -> List<Citation
 
 // Returns what's cited, and the position of the token after the citation.
 pub fn read_citation(tokens: Tokens, start: Int) -> (List<FigureRange>, Int)? {
-  (first, steps) = try (read_opened_list(tokens, start) else read_closed_list(tokens, start))
+  (first, steps) = try (read_opened_list(tokens, start)
+    else read_closed_list(tokens, start, :figure)
+    else read_closed_list(tokens, start, :table))
   var previous = first
   var ranges: List<FigureRange> = [between(previous.figure, previous.figure)]
   for step in steps {
@@ -147,7 +167,7 @@ fn read_opened_list(tokens: Tokens, start: Int) -> (Item, List<Step>)? {
     hands_over = is_last
       and tokens.text(end) == "and"
       and not tokens.is_number(end + 1)
-      and (opening.is_plural or other_supplements.has(tokens.text(end + 1)))
+      and (opening.is_plural or names_another(tokens.text(end + 1), opening.series.noun))
     if is_sure or hands_over or step.has_own_opening or step.item.is_closed { sure_count = at + 1 }
   }
 
@@ -254,10 +274,10 @@ fn is_range_of_figures(tokens: Tokens, start: Int, step: Step) -> Bool {
 }
 
 // Reads a list such as "S1 and S2 Figs", as far as its last "Fig".
-fn read_closed_list(tokens: Tokens, start: Int) -> (Item, List<Step>)? {
-  if tokens.text(start) != "s" or other_supplements.has(tokens.text(start - 1)) { return none }
+fn read_closed_list(tokens: Tokens, start: Int, noun: Noun) -> (Item, List<Step>)? {
+  if tokens.text(start) != "s" or names_another(tokens.text(start - 1), noun) { return none }
 
-  series = Series { noun: :figure, tier: :supplementary }
+  series = Series { noun, tier: :supplementary }
   first = with_closing(tokens, try read_item(tokens, start, series))
   opening = Opening { series, is_plural: true, end: start }
   var steps = read_steps(tokens, opening, first), closed_count = 0
@@ -284,33 +304,59 @@ fn read_steps(tokens: Tokens, opening: Opening, first: Item) -> List<Step> {
     steps.push(Step { ..step, item })
   }
 
-  steps.truncate(count_figure_steps(tokens, steps))
+  steps.truncate(count_figure_steps(tokens, opening, first, steps))
   steps
 }
 
 // A list's last numbers can belong to another noun, as in "Figs. S1–S3, S1 and S2 Tables".
-fn count_figure_steps(tokens: Tokens, steps: [Step]) -> Int {
+fn count_figure_steps(tokens: Tokens, opening: Opening, first: Item, steps: [Step]) -> Int {
   last = steps.last()?.item else return 0
-  noun = tokens.text(last.end)
-  is_claimed = last.has_prefix
-    and not last.is_closed
-    and other_supplements.has(noun)
-    and tokens.is_capitalized(last.end)
-    and read_any_item(tokens, last.end + 1) is none
-  if not is_claimed { return steps.size }
-
-  var count = steps.size - 1
-  while noun.ends_with("s") and steps.get(count - 1)?.item is some(item) {
-    if not item.has_prefix
-        or item.is_closed
-        or item.figure.number >= steps[count].item.figure.number {
-      break
+  var count = steps.size - 1, fewest = 0
+  if has_other_noun(tokens, last) {
+    // All of the range in "Fig 1 and S1–3 Table" is the table's.
+    if steps[count].link.is_range() and is_unclaimed(steps, count - 1) {
+      count -= 1
+    } else if not last.has_prefix {
+      return steps.size
     }
 
+    // But "Figs. S1 and S2, S3 and S4 Tables" needs its second figure, and a range needs its end.
+    needs_another = opening.is_plural and not names_several_panels(tokens, first)
+    if needs_another or (first.has_prefix and steps[0].link.is_range()) { fewest = 1 }
+  } else if not is_other_supplement(tokens, last) {
+    return steps.size
+  }
+
+  while tokens.text(last.end).ends_with("s")
+      and count > fewest
+      and is_unclaimed(steps, count - 1)
+      and steps[count - 1].item.figure.number < steps[count].item.figure.number {
     count -= 1
   }
 
   count
+}
+
+// Whether this step is an S number with no noun after it.
+fn is_unclaimed(steps: [Step], at: Int) -> Bool {
+  steps.get(at) is some(step) and step.item.has_prefix and not step.item.is_closed
+}
+
+// As in "(Table 1 and S2 Fig)", but not "In Tables S1 and S2 figures in bold are means".
+fn has_other_noun(tokens: Tokens, item: Item) -> Bool {
+  not item.is_closed
+    and closing_noun(tokens, item) is some(noun)
+    and noun != item.figure.series.noun
+    and (tokens.is_capitalized(item.loose_end) or ends_a_phrase(tokens, item.loose_end + 1))
+}
+
+// As in "S2 Movie".
+fn is_other_supplement(tokens: Tokens, item: Item) -> Bool {
+  item.has_prefix
+    and not item.is_closed
+    and other_supplements.has(tokens.text(item.end))
+    and tokens.is_capitalized(item.end)
+    and read_any_item(tokens, item.end + 1) is none
 }
 
 // This tells "3 B" from "24 h" and "300 K". Panels are the capitals A to H, or else they're written
@@ -360,6 +406,8 @@ fn read_step(tokens: Tokens, opening: Opening, previous: Item) -> Step? {
   }
 
   if read_opening(tokens, at) is some(again) {
+    if again.series.noun != opening.series.noun { return none }
+
     var item = try read_item(tokens, again.end, again.series)
 
     // In "Extended Data Fig. 1–Fig. 3", the series isn't named again.

@@ -200,13 +200,13 @@ fn names_in(text: Str) -> List<Text> { figures_in(text).map(figure => figure.nam
 test "any list cites just what it names, however its panels are written" (entries: Entries) {
   for panels in panel_styles {
     (list, meant) = write_list(entries, "", panels)
-    for text in [
-      "It grew (Figs. {list}).",
-      "It grew (Figs. {list} and Table 9).",
-      "Figures {list} show growth.",
-    ] {
-      expect (text, names_in(text)) == (text, meant.map(number => "Figure {number}"))
+    figures = meant.map(number => "Figure {number}")
+    for text in ["It grew (Figs. {list}).", "Figures {list} show growth."] {
+      expect (text, names_in(text)) == (text, figures)
     }
+
+    with_table = "It grew (Figs. {list} and Table 9)."
+    expect (with_table, names_in(with_table)) == (with_table, figures + ["Table 9"])
   }
 }
 
@@ -235,9 +235,10 @@ test "an amount or a name after a citation adds no figure, and isn't marked" {
     "C-14",
     "T cells",
     "a 5-fold rise",
-    "Table S1",
+    "Movie S1",
   )
   expect marked("It grew ({citation}, {after}).") == [citation]
+  expect marked("It grew ({citation}, Table S1).") == [citation, "Table S1"]
 }
 
 test "a new clause after a list's and isn't more of the list" {
@@ -253,9 +254,10 @@ test "a new clause after a list's and isn't more of the list" {
 }
 
 test "an S number that belongs to something else isn't a figure" {
-  expect cited(each("Table S1 Fig. 2 shows it", "(site S1 Fig. 2)", "(S1 Table, Fig 2)"))
-    == "Figure 2"
-  expect cited(each("(S1 and S2 Tables) has figures", "In S1, 3 figures were drawn")) == ""
+  expect cited(each("Table S1 Fig. 2 shows it", "(S1 Table, Fig 2)")) == "Figure 2 and Table S1"
+  expect cited("(site S1 Fig. 2)") == "Figure 2"
+  expect cited("(S1 and S2 Tables) has figures") == "Tables S1 and S2"
+  expect cited("In S1, 3 figures were drawn") == ""
 }
 
 test "styles can be mixed in one citation" {
@@ -264,18 +266,26 @@ test "styles can be mixed in one citation" {
   expect cited(each("(S1 Fig–S3 Fig)", "(S1–3 Figs)")) == "Figures S1–S3"
   expect cited("Compare S1 Fig to S4 Fig") == "Figures S1 and S4"
   expect marked("(Figs. 1 A and 3 B), (Fig. 2, A to C), (Table S1 and S2 Fig).")
-    == ["Figs. 1 A and 3 B", "Fig. 2, A to C", "S2 Fig"]
+    == ["Figs. 1 A and 3 B", "Fig. 2, A to C", "Table S1", "S2 Fig"]
 }
 
 test "no other supplement is taken for a figure when it's listed with one" {
   link = each(", ", " and ", ", and ")
-  other = each("S2 Table", "S2 Text", "S2 Movie", "S2 and S3 Tables", "S2–S4 Videos")
-  expect cited("(Fig 1{link}{other})") == "Figure 1"
-  expect cited("(Fig 1, S1 Fig{link}{other})") == "Figure 1 and Figure S1"
+  (other, tables) = each(
+    ("S2 Table", "Table S2"),
+    ("S2 Text", ""),
+    ("S2 Movie", ""),
+    ("S2 and S3 Tables", "Table S2, Table S3"),
+    ("S2–S4 Videos", ""),
+  )
+  for (figures, meant) in [("Fig 1", "Figure 1"), ("Fig 1, S1 Fig", "Figure 1, Figure S1")] {
+    expect names_in("({figures}{link}{other})").join(", ") == "{meant}, {tables}".trim_suffix(", ")
+  }
 }
 
 test "a range of figures keeps its end when tables are listed after it" {
-  expect cited("(Figs. S1–S3, {each("S4 Table", "S1 and S2 Tables")})") == "Figures S1–S3"
+  expect cited("(Figs. S1–S3, S4 Table)") == "Figures S1–S3 and Table S4"
+  expect cited("(Figs. S1–S3, S1 and S2 Tables)") == "Figures S1–S3 and Tables S1 and S2"
 }
 
 test "an amount after a list's and isn't more figures" {
@@ -368,7 +378,6 @@ test "a range after a list's and is kept when no noun or unit follows it" {
       "See Figs. 1 and 2, 10–12 on growth.",
       "See Figs. 1 and 2, 10–12 showing growth.",
       "See Figs. 1 and 2, 10–12 as well.",
-      "See Figs. 1 and 2, 10–12 and Table 1.",
       "See Figs. 1 and 2, 10–12 [7].",
       "See Figs. 1 and 2, 10–12 insets.",
       "Figs. 1 and 2, 10–12 address it.",
@@ -376,6 +385,7 @@ test "a range after a list's and is kept when no noun or unit follows it" {
       "Figs. 1 and 2, 10–12 do too.",
     )
   ) == "Figures 1, 2 and 10–12"
+  expect cited("See Figs. 1 and 2, 10–12 and Table 1.") == "Figures 1, 2 and 10–12 and Table 1"
 }
 
 test "a figure outside the main series doesn't cite the main one with its number" {
@@ -418,13 +428,9 @@ test "a range cites all within it, whatever its series, its dash and its sentenc
 }
 
 test "a list goes on after a note or a semicolon" {
-  expect cited(
-    each(
-      "Figs. 1 (top) and 2 (bottom) show it.",
-      "It grew (Figs. 1A; 2B).",
-      "(Fig. 1 and 2 and Table 1)",
-    )
-  ) == "Figures 1 and 2"
+  expect cited(each("Figs. 1 (top) and 2 (bottom) show it.", "It grew (Figs. 1A; 2B)."))
+    == "Figures 1 and 2"
+  expect cited("(Fig. 1 and 2 and Table 1)") == "Figures 1 and 2 and Table 1"
 }
 
 test "a list with panels can have semicolons, and places between commas" (entries: Entries) {
@@ -488,12 +494,13 @@ test "the clause after an opening phrase adds no figure, whatever the phrase cit
       "we see it",
       "the mice died",
       "it grew",
-      "and Table 1, it grew",
       "below, it grew",
     ] {
       text = "{lead} {citation} {clause}."
       expect (text, marked(text)) == (text, [citation])
     }
+
+    expect marked("{lead} {citation} and Table 1, it grew.") == [citation, "Table 1"]
   }
 }
 
@@ -591,4 +598,87 @@ test "other brackets add no figure" {
       "Fig. 2 has the Figures (20% more)",
     )
   ) == "Figure 2"
+}
+
+test "tables are cited singly, in lists and in ranges, in each series" {
+  (text, meant) = each(
+    ("Tables 1–3 show it.", "Tables 1–3"),
+    ("(TABLE~2b)", "Table 2"),
+    ("(Table S2)", "Table S2"),
+    ("(S1 Table)", "Table S1"),
+    ("(S1–S3 Tables)", "Tables S1–S3"),
+    ("Supplementary Tables 1 and 2", "Tables S1 and S2"),
+    ("(Extended Data Table 1–Table 3)", "Extended Data Tables 1–3"),
+    ("Tables (1) and (3)", "Tables 1 and 3"),
+    ("In Table 2, 30 mice died.", "Table 2"),
+    ("In Tables S1 and S2 figures in bold are means.", "Tables S1 and S2"),
+    ("See Table 3 of ref. 12, their Table 4 and Appendix Table 5.", ""),
+    ("It's in the Table. 3 died.", ""),
+  )
+  expect cited(text) == meant
+}
+
+test "any list of tables is read as that list of figures is" (entries: Entries) {
+  for (prefix, panels) in [("", ""), ("", "a"), ("", " B"), ("S", "")] {
+    list = write_list(entries, prefix, panels).0
+    for naming in ["@ {list}", "@s {list}", "Supplementary @s {list}", "{list} @s"] {
+      for after in ["", ", 30 mice", ", 24h", " and 7", " of ref. 12", " about here"] {
+        for sentence in sentences {
+          text = sentence.replace("#", naming + after)
+          as_figures =
+            names_in(text.replace("@", "Figure")).map(it => it.replace("Figure", "Table"))
+          expect (text, names_in(text.replace("@", "Table"))) == (text, as_figures)
+        }
+      }
+    }
+  }
+}
+
+// @ stands for a noun.
+const namings = [
+  "@ 2", "@ 7", "@s 1–3", "@s 4 and 5", "@ S6", "@s S1 and S2", "@s S1–S3", "Supplementary @ 1",
+  "Extended Data @s 1–2", "S3 @", "S8 and S9 @s", "S7–S9 @", "S7–9 @s",
+]
+
+test "figures and tables that are listed together cite just what each would alone" {
+  (first_noun, second_noun) = each(("Figure", "Table"), ("Table", "Figure"), ("Table", "Fig"))
+  for link in [", ", "; ", " and ", ", and ", "–", " to "] {
+    for first in namings.map(it => it.replace("@", first_noun)) {
+      for second in namings.map(it => it.replace("@", second_noun)) {
+        // In "Figure S6–S8 and S9 Tables", nothing says whose the range is.
+        if link is "–" | " to " and first.contains(" S") and second.bytes is ['S', '0'..='9', ..] {
+          continue
+        }
+
+        text = "It grew ({first}{link}{second})."
+        expect (text, names_in(text)) == (text, names_in(first) + names_in(second))
+      }
+    }
+  }
+}
+
+expect cited("(Figure S1–S3 Table)") == "Figure S1 and Table S3"
+
+test "in lower case, a table is only cited where it opens a phrase or follows a small word" {
+  expect cited(
+    each("(table 2)", "(Ito; table 2)", "as table 2 shows", "in table (2)", "It fell. table 2")
+  ) == "Table 2"
+  expect cited(each("(supplementary table 2)", "the S2 table")) == "Table S2"
+  expect cited("(Fig. 1-table 3)") == "Figure 1 and Table 3"
+  expect cited(
+    each(
+      "the water table 2 m down",
+      "the water-table 2 m down",
+      "a 2 × 2 table (12)",
+      "water tables 1–3 m down",
+      "It was stable 2 days later.",
+    )
+  ) == ""
+}
+
+test "a note in mid-paragraph places all the figures and tables that it lists" {
+  names =
+    each("Table 2", "Table 2 and Table 3", "Fig. 2 and Table 2", "Tables 2, 3 and 4 and Fig. 2")
+  note = each("[# about here]", "(insert # here)").replace("#", names)
+  expect cited("It grew (Table 1). {note} It fell (Fig. 1).") == "Figure 1 and Table 1"
 }

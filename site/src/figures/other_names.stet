@@ -65,7 +65,12 @@ fn read_lead(tokens: Tokens, start: Int) -> Lead? {
   opening = try read_opening(tokens, if word == "appendix" { start + 1 } else { start })
   (is_plural, end) = (opening.is_plural, opening.end)
   if word == "appendix" and opening.series.tier == :main {
-    return Lead { name: "Appendix Figure", is_plural, checked_prefixes: ["S"], end }
+    return Lead {
+      name: "Appendix {opening.series.noun.singular}",
+      is_plural,
+      checked_prefixes: ["S"],
+      end,
+    }
   }
 
   qualifier = if opening.series.tier == :supplementary {
@@ -74,7 +79,12 @@ fn read_lead(tokens: Tokens, start: Int) -> Lead? {
     opening.series.tier.qualifier
   }
 
-  Lead { name: "{qualifier}Figure", is_plural, checked_prefixes: ["", "S"], end }
+  Lead {
+    name: "{qualifier}{opening.series.noun.singular}",
+    is_plural,
+    checked_prefixes: ["", "S"],
+    end,
+  }
 }
 
 fn Lead.checks(self, label: Label) -> Bool {

@@ -1,13 +1,13 @@
 // Reads the pieces of a reference to a figure, which citations and captions both begin with. In
 // each piece, `end` is the position of the token after it.
-import ./ranges { Figure, FigureNumber, Series, Tier }
+import ./ranges { Figure, FigureNumber, Noun, Series, Tier }
 import ./tokens { Tokens }
 
-// The words before the number, such as "Fig." or "Extended Data Figures".
+// The words before the number, such as "Fig." or "Extended Data Tables".
 pub data Opening { series: Series, is_plural: Bool, end: Int }
 
 // One figure's number with any panels, such as "S2" or "3a–c". `loose_end` also takes in letters
-// that may or may not be panels, as in "3 B" and "3 h". A closed item ends in "Fig", as in "S2
+// that may or may not be panels, as in "3 B" and "3 h". A closed item ends in its noun, as in "S2
 // Fig".
 pub data Item {
   figure: Figure,
@@ -33,12 +33,37 @@ pub fn is_closer(text: Str) -> Bool { text is ")" | "]" | ";" }
 
 pub fn read_opening(tokens: Tokens, start: Int) -> Opening? {
   (tier, at) = read_qualifier(tokens, start)
+  if is_plain_table(tokens, start) { none } else { read_noun(tokens, at, tier) }
+}
+
+pub table noun_named(word: Str) -> Noun? {
+  "fig" or "figs" or "figure" or "figures" => :figure
+  "table" or "tables"                      => :table
+  else                                     => none
+}
+
+fn read_noun(tokens: Tokens, at: Int, tier: Tier) -> Opening? {
   word = tokens.text(at)
-  if word is not "fig" | "figs" | "figure" | "figures" { return none }
+  noun = try noun_named(word)
 
   // After the whole word, a full stop ends the sentence.
   end = if word.size <= 4 and tokens.text(at + 1) == "." { at + 2 } else { at + 1 }
-  Opening { series: Series { noun: :figure, tier }, is_plural: word.ends_with("s"), end }
+  Opening { series: Series { noun, tier }, is_plural: word.ends_with("s"), end }
+}
+
+const words_before_a_table = [
+  "in", "see", "also", "from", "of", "by", "and", "or", "but", "to", "through", "with", "as", "on",
+  "per", "cf", "than", "while", "whereas", "insert", "appendix",
+]
+
+// In lower case, "table" only begins a name if it opens a phrase or follows one of those words,
+// unlike "the water table 2 m down".
+fn is_plain_table(tokens: Tokens, at: Int) -> Bool {
+  if noun_named(tokens.text(at)) != :table or tokens.is_capitalized(at) { return false }
+
+  is_hyphenated = tokens.text(at - 1) is "-" | "‐" | "‑" and tokens.is_attached(at - 1)
+  before = if is_hyphenated and not tokens.is_number(at - 2) { at - 2 } else { at - 1 }
+  tokens.is_word(before) and not words_before_a_table.has(tokens.text(before))
 }
 
 // Reads a name such as "Extended Data", "Suppl." or "Supporting Information".
@@ -86,13 +111,19 @@ pub fn read_any_item(tokens: Tokens, start: Int) -> Item? {
   read_item(tokens, start, Series { noun: :figure })
 }
 
-// Takes in the "Fig" of "S2 Fig", unless that has its own number, as in "(site S2 Fig. 3)".
+// Reads the "Fig" of "S2 Fig", unless that has its own number, as in "(site S2 Fig. 3)".
+pub fn closing_noun(tokens: Tokens, item: Item) -> Noun? {
+  word = try read_noun(tokens, item.loose_end, :main)
+  has_own_number = read_any_item(tokens, word.end) is some(next)
+    and (tokens.text(item.loose_end + 1) != "." or is_closer(tokens.text(next.end)))
+  if has_own_number { none } else { word.series.noun }
+}
+
+// Takes in that word, if it's the item's own noun.
 pub fn with_closing(tokens: Tokens, item: Item) -> Item {
-  word = read_opening(tokens, item.loose_end) else return item
+  if closing_noun(tokens, item) != item.figure.series.noun { return item }
+
   end = item.loose_end + 1
-  has_own_number = read_item(tokens, word.end, word.series) is some(next)
-    and (tokens.text(end) != "." or is_closer(tokens.text(next.end)))
-  if word.series.tier != :main or has_own_number { return item }
   Item { ..item, is_closed: true, end, loose_end: end }
 }
 

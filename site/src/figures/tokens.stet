@@ -14,12 +14,19 @@ const fi_ligature = '\u{fb01}'
 // These are the words of a citation that are long enough to be hyphenated at the end of a line.
 const long_words = [
   "figure", "figures", "supplementary", "supplemental", "supporting", "extended", "information",
-  "material", "materials",
+  "material", "materials", "table", "tables",
 ]
 
 // This is a quick test, which saves splitting most text into tokens.
+pub fn may_name_either(text: Str) -> Bool { may_name_a_figure(text) or may_name_a_table(text) }
+
 pub fn may_name_a_figure(text: Str) -> Bool {
   text.lower_ascii().contains("fig") or text.contains("{fi_ligature}g")
+}
+
+pub fn may_name_a_table(text: Str) -> Bool {
+  lower = text.lower_ascii()
+  lower.contains("table") or lower.contains("ta-ble") or lower.contains("ta{soft_hyphen}ble")
 }
 
 pub fn Tokens.new(paragraph: Str) -> Tokens {
@@ -97,6 +104,11 @@ pub fn Tokens.text(self, at: Int) -> Str {
 }
 
 pub fn Tokens.is_capitalized(self, at: Int) -> Bool { @all.get(at)?.is_capitalized == true }
+
+// Whether this is a word or a number, and not a mark.
+pub fn Tokens.is_word(self, at: Int) -> Bool {
+  @text(at).char_list().any(char => kind_of(char) != :mark)
+}
 
 pub fn Tokens.is_number(self, at: Int) -> Bool { @text(at).to_int() is not none }
 

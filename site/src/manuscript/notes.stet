@@ -1,20 +1,22 @@
 // Knows a note to the typesetter, such as "[Figure 2 about here]", which cites nothing.
 import unicode
-import ../figures/tokens { may_name_a_figure }
+import ../figures/references { read_opening }
+import ../figures/tokens { Tokens, may_name_a_figure, may_name_a_table }
 import ../prose { plain_words }
 
 const note_words = [
   "please", "insert", "inserted", "place", "placed", "should", "be", "goes", "go", "about",
-  "near", "around", "approximately", "here", "table", "tables",
+  "near", "around", "approximately", "here",
 ]
 
 const citation_words = [
-  "fig", "figs", "figure", "figures", "supplementary", "extended", "data", "and", "to",
+  "fig", "figs", "figure", "figures", "table", "tables", "supplementary", "extended", "data", "and",
+  "to",
 ]
 
 // Whether all of this text is a note.
 pub fn is_placeholder(text: Str) -> Bool {
-  if text.size > 160 or not may_name_a_figure(text) { return false }
+  if text.size > 160 or not (may_name_a_figure(text) or has_a_table(text)) { return false }
 
   words = plain_words(text)
   signs = [
@@ -34,6 +36,18 @@ pub fn is_wrapped_citation(text: Str, next: Str) -> Bool {
     and opening.first() is some(first)
     and unicode.is_lower(first)
     and not opening.any(char => unicode.is_upper(char))
+}
+
+// This tells "[Insert table here]" from "Place cells were stable here".
+fn has_a_table(text: Str) -> Bool {
+  if not may_name_a_table(text) { return false }
+
+  tokens = Tokens(text)
+  for at in 0..tokens.all.size {
+    if read_opening(tokens, at)?.series.noun == :table { return true }
+  }
+
+  false
 }
 
 fn is_bracketed(text: Str) -> Bool { text.bytes is ['[', .., ']'] | ['<', .., '>'] }

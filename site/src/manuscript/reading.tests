@@ -272,7 +272,8 @@ test "a note is a note before any line, unless it's only figures and the line go
     each(
       "[Insert Figure 2]\nin May.",
       "[Figure 2 about here]\nin May.",
-      "[Table 1 and Fig. 2]\nin May.",
+      "[Table 1 and Fig. 2 here]\nin May.",
+      "[Table 1 and Fig. 2]\nIt fell.",
       "[Figure 2]\n\nin May.",
       "[Figure 2]\npH fell.",
       "[Figure 2]\nfig 2: maps",
@@ -283,3 +284,21 @@ test "a note is a note before any line, unless it's only figures and the line go
 
 expect cited_in("It grew [Supplementary\nFig. 2] and fell (Extended\nData\nFig. 3).")
   == "Extended Data Figure 3 and Figure S2"
+
+test "a table in brackets is a note or a wrapped citation, as a figure is" {
+  expect cited_in("It grew\n[Table 1 and Fig. 2]\nin May.") == "Figure 2 and Table 1"
+  note = each("[Table 3]", "[Table 3 about here]", "Insert table 3 here.", "[S1 Table near here]")
+  expect read_manuscript("It grew.\n{note}\nIt fell.").paragraphs[1].kind == :skipped
+}
+
+test "a line that only sounds like a table's note is counted" {
+  expect read_manuscript(
+    each("Place cells were stable here.", "Please note water tables here.")
+  ).word_count == 5
+}
+
+test "a table's citation can be wrapped or hyphenated" {
+  expect cited_in(each("It grew (Ta-\nble 2).", "It grew (Ta\u{ad}ble 2).", "See Table\n2."))
+    == "Table 2"
+  expect cited_in("The water\ntable 2 m down fell.") == ""
+}

@@ -117,10 +117,10 @@ test "every preview ends on its sheet, and can be scrolled to its end" {
 test "Undo brings back captions that were typed over by mistake" {
   tab = open_with(Submission {})
   go_to(tab, "Manuscript")
-  tab.type("Figure captions", "Figure 1. Kelp.")
-  tab.type("Figure captions", "x")
+  tab.type("Figure and table captions", "Figure 1. Kelp.")
+  tab.type("Figure and table captions", "x")
   tab.click("Undo")
-  expect tab.value("Figure captions") == "Figure 1. Kelp."
+  expect tab.value("Figure and table captions") == "Figure 1. Kelp."
 }
 
 const text_fields = [
@@ -128,7 +128,7 @@ const text_fields = [
   ("Paper", "Competing interests"), ("Authors", "Given names"), ("Authors", "Family name"),
   ("Authors", "Email"), ("Authors", "ORCID iD"), ("Funding", "Funder"),
   ("Funding", "Grant numbers"), ("Manuscript", "Manuscript text"),
-  ("Manuscript", "Figure captions"),
+  ("Manuscript", "Figure and table captions"),
 ]
 
 test "in any field, Undo and Redo pass through each text that was typed over" {

@@ -54,9 +54,13 @@ pub fn check_figures(reports: [FigureReport]) -> List<Finding> {
   Fault.all.flat_map(fault => {
     at_fault = reports.filter(it => it.has(fault))
 
-    // Figures that have jumped ahead of the same others share a sentence.
-    groups =
-      at_fault.chunks_by(it => if fault == :out_of_order { it.overtakes } else { List<Figure>() })
+    // Tables get sentences of their own. Those that have jumped ahead of the same others share one.
+    groups = at_fault.chunks_by(
+      it => (
+        it.figure.series.noun,
+        if fault == :out_of_order { it.overtakes } else { List<Figure>() },
+      )
+    )
     groups.map(group => problem(:manuscript, describe(fault, group)))
   })
 }

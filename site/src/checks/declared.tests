@@ -20,6 +20,19 @@ test "faults in figures are put in words" {
   ]
 }
 
+test "faults in tables get sentences of their own" {
+  text = read_manuscript("See Table 2, Table 1 and Tables S1–S3.")
+  legends = read_captions("Table 1. A\nFig. 1. B\nTable 2. C\nTable 2. D\nTable 3. E")
+  expect messages(check_figures(report_figures(text, legends, Declared { tables: 2 }))) == [
+    "Tables S1–S3 are missing from the captions.",
+    "Figure 1 is never cited.",
+    "Table 3 is never cited.",
+    "Table 2 is first mentioned before Table 1.",
+    "Table 2 has more than one caption.",
+    "Table 3 is beyond the number that you declared.",
+  ]
+}
+
 test "the text may reach the word limit but not pass it, and should have the title" {
   (text, words) = (read_manuscript("Kelp returns, at last"), Wording("Kelp returns, at last"))
   expect check_text(Paper { title: "Kelp Returns", word_limit: "4" }, text, words).is_empty()

@@ -1,9 +1,12 @@
-// Reads figure captions, each of which begins a paragraph with its figure's name.
+// Reads captions, each of which begins a paragraph with its figure's or table's name.
 import unicode
-import ../figures/citations { cannot_be_counted, find_citations, is_verb }
-import ../figures/ranges { Figure }
-import ../figures/references { Item, is_dash, read_any_item, read_item, read_opening, with_closing }
-import ../figures/tokens { Tokens, may_name_a_figure }
+import ../figures/amounts { has_unit, may_have_unit }
+import ../figures/citations { cannot_be_counted, find_citations, is_verb, read_citation }
+import ../figures/ranges { Figure, Series }
+import ../figures/references {
+  Item, closing_noun, is_dash, read_any_item, read_item, read_opening, with_closing,
+}
+import ../figures/tokens { Tokens, may_name_either }
 import ./paragraphs { paragraphs_of, part_headed, split_lines }
 
 // `whole` is the text with the figure's name before it, as it was pasted.
@@ -79,11 +82,12 @@ pub fn Caption.lines_filled(self, lines: [Text]) -> Int? {
 // "Figure 2. Growth" and "Fig. 2 Growth" are captions, but "Figure 2 shows growth" is a sentence.
 pub fn read_caption(paragraph: Str) -> Caption? {
   line = without_bullet(paragraph)
-  if not may_name_a_figure(line.first_chars(60)) { return none }
+  if not may_name_either(line.first_chars(60)) { return none }
 
   tokens = Tokens(line.first_chars(160))
   (item, after_name) = try read_name(tokens)
   if opens_with_several(line, tokens, after_name) or is_subject(tokens, item) { return none }
+  if is_depth(tokens, item) { return none }
 
   rest = line[tokens.all[after_name - 1].end..]
   words = unicode.split_prefix_where(rest, char => char is ' ' | ',' or is_separator("{char}")).1
@@ -104,12 +108,21 @@ fn read_name(tokens: Tokens) -> (Item, Int)? {
     return (item, item.number_end)
   }
 
-  item = with_closing(tokens, try read_any_item(tokens, 0))
-  if not item.has_prefix or not item.is_closed or tokens.text(item.end - 1).ends_with("s") {
-    return none
-  }
+  noun = try closing_noun(tokens, try read_any_item(tokens, 0))
+  item = with_closing(tokens, try read_item(tokens, 0, Series { noun }))
+  if not item.has_prefix or tokens.text(item.end - 1).ends_with("s") { return none }
 
   (item, item.end)
+}
+
+// A line can be wrapped in the middle of "the water table 1.5 m down".
+fn is_depth(tokens: Tokens, item: Item) -> Bool {
+  is_decimal = tokens.text(item.number_end) == "."
+    and tokens.is_attached(item.number_end + 1)
+    and tokens.is_number(item.number_end + 1)
+  tokens.text(0) == "table"
+    and not tokens.is_capitalized(0)
+    and (is_decimal or has_unit(tokens, item) or may_have_unit(tokens, item))
 }
 
 // Drops what a list puts before an item, and what Markdown puts before a heading or bold text.
@@ -142,6 +155,11 @@ fn is_subject(tokens: Tokens, item: Item) -> Bool {
   if tokens.text(at) == "." and tokens.is_attached(at + 1) and tokens.is_number(at + 1) { at += 2 }
   while tokens.text(at) is "," | "also" | "both" | "together" | "clearly" | "respectively" {
     at += 1
+  }
+
+  // "Fig. 1–Table 3 show it" is no range, but it's no title either.
+  if is_dash(tokens.text(at)) and read_citation(tokens, at + 1) is some((ranges, end)) {
+    return ranges[0].series.noun != item.figure.series.noun and is_verb(tokens.text(end))
   }
 
   word = tokens.all.get(at) else return false
@@ -187,8 +205,13 @@ fn has_title(line: Str, tokens: Tokens, start: Int) -> Bool {
   }
 
   if at > start and is_small_letter(tokens, at - 1) and tokens.text(at) == "," { at += 1 }
-  starts_a_title(line[tokens.all[at - 1].end..])
-    and (at == start or read_opening(tokens, at) is none)
+  starts_a_title(line[tokens.all[at - 1].end..]) and (at == start or not starts_a_name(tokens, at))
+}
+
+// With no number, "Table" can begin a panel's title, as in "Fig. 2 (a) Table of counts".
+fn starts_a_name(tokens: Tokens, at: Int) -> Bool {
+  opening = read_opening(tokens, at) else return false
+  opening.series.noun == :figure or read_any_item(tokens, opening.end) is not none
 }
 
 fn is_small_letter(tokens: Tokens, at: Int) -> Bool {

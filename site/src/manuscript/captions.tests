@@ -115,3 +115,44 @@ expect read_caption(each("Fig. 2 – 4 are maps.", "Fig. 2 – Fig. 4 agree.", "
   is none
 
 expect read_caption("Fig. (1). Kelp") is none
+
+test "a table's caption is known by the same rules as a figure's" {
+  opening = each(
+    "@ 2. Sites",
+    "@ 2 | Sites",
+    "**@ 2:** Sites",
+    "• @ 2 Sites",
+    "@ 2\nSites",
+    "@ 2 (a) Sites",
+    "@ 2 – 24, 48 and 72 h",
+    "@ 2. Sites\n@ 2 (continued)",
+    "@ S2, related to @ 1. Sites",
+    "S2 @. Sites",
+    "Extended Data @ 2 | Sites",
+    "@ 1. With lamps on\n@ 2. Sites",
+    "@ 1. See Supplementary\n@ 2. Sites",
+    "@ 2 shows it.",
+    "@ 2 A and B show it.",
+    "@ 2–@ 4 show it.",
+    "@s 2 and 3. Sites",
+  )
+  expect shown(opening.replace("@", "Table"))
+    == shown(opening.replace("@", "Figure")).map(it => it.replace("Figure", "Table"))
+}
+
+test "a table's caption ends the one above it, and they can be in any order" {
+  expect shown(
+    "Table 2. Tides\nFigure 2. Lamps on\nTable 1. Sites\nTable legends\nS1 Table. Counts"
+  ) == ["Table 2=Tides", "Figure 2=Lamps on", "Table 1=Sites", "Table S1=Counts"]
+  expect shown("fig 1: kelp\ntable 1: sites\ntable 1: maps")
+    == ["Figure 1=kelp", "Table 1=sites", "Table 1=maps"]
+}
+
+test "a table that's only a word doesn't begin or spoil a figure's caption" {
+  depth = each("1.5 m down", "2 m. It fell", "20 cm. It fell")
+  expect shown("Fig. 1. The water\ntable {depth}") == ["Figure 1=The water table {depth}"]
+  expect shown("Fig. 1 (a) Table of counts") == ["Figure 1=(a) Table of counts"]
+}
+
+expect read_caption(each("Fig. 1–Table 3 show it.", "Table 1 and Fig. 2 show it.")) is none
+expect shown("Figure 1 - Table 1 as a map") == ["Figure 1=Table 1 as a map"]

@@ -65,6 +65,7 @@ fn runs_on(paragraph: Str, line: Str, next: Str) -> Bool {
     or (unicode.is_lower(first)
       and not line.ends_with(".")
       and not next.starts_with("fig")
+      and not (next.starts_with("table") and read_caption(next) is not none)
       and supplement_part(line) is none)
 }
 
@@ -168,6 +169,10 @@ table part_named(heading: Str) -> Part? {
   "references cited" or "additional references" or "methods references" => :references
   "figure legends" or "figure captions" or "legends" or "captions" or "list of figures" => :legends
   "supplementary figure legends" or "supplementary figure captions" => :legends
+  "table legends" or "table captions" or "list of tables" => :legends
+  "supplementary table legends" or "supplementary table captions" => :legends
+  "figure table legends" or "figure table captions" or "list of figures tables" => :legends
+  "table figure legends" or "table figure captions" or "list of tables figures" => :legends
   else                              => none
 }
 

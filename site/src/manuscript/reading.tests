@@ -108,6 +108,11 @@ const headings: List<(Text, Meaning)> = [
   ("Appendix References", :unchecked),
   ("Figure legends", :unchecked),
   ("Supplemental Figure Legends", :unchecked),
+  ("Table legends", :unchecked),
+  ("TABLE CAPTIONS", :unchecked),
+  ("List of Tables", :unchecked),
+  ("Figure and table legends", :unchecked),
+  ("Supplemental Table Legends", :unchecked),
 ]
 
 test "a section is read as its own heading says, whatever came before it" (picks: List<u8>) {
@@ -123,13 +128,20 @@ test "a mention of an appendix isn't a heading" {
     "Appendix A has the proofs.",
     "Appendix A (below) has them.",
     "Supplementary material is online.",
-    "Supplementary Table 1. Sites",
+    "Supplementary Table 1 has the sites",
     "It's in the\nSupplementary Methods.",
     "It's in\nAppendix A. We dug.",
     "We dug (see also\nAppendix B)",
   )
   expect read_manuscript("{mention}\nIt fell.").paragraphs.all(it => it.kind == :main)
   expect read_manuscript("References\n{mention}\nIto, Fig. 9.").paragraphs[1..]
+    .all(it => it.kind == :skipped)
+}
+
+test "a supplementary table's caption isn't a heading" {
+  caption = "Supplementary Table 1. Sites"
+  expect read_manuscript("{caption}\nIt fell.").paragraphs.map(it => it.kind) == [:skipped, :main]
+  expect read_manuscript("References\n{caption}\nIto, Fig. 9.").paragraphs[1..]
     .all(it => it.kind == :skipped)
 }
 

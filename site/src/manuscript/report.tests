@@ -1,4 +1,4 @@
-import ../figures/ranges { FigureCount }
+import ../figures/ranges { FigureCount, Noun }
 import ./captions { read_captions }
 import ./reading { read_manuscript }
 
@@ -39,38 +39,45 @@ fn first_line(choice: Choice) -> Text {
   "{openings[choice.opening % openings.size]} {title}{endings[choice.ending % endings.size]}"
 }
 
+fn with_noun(text: Str, noun: Noun) -> Text {
+  if noun == :figure { return text }
+  text.replace("Figure", "Table").replace("Fig. S", "Table S").replace("Fig.", "Table.")
+}
+
 test "any captions are each found once, and add no citation wherever they're left" (
   choices: Choices,
+  noun: Noun,
 ) {
   var captions = "", scattered = "", expected = List<Text>()
   var body = ""
   for at, choice in choices {
     later = later_lines[choice.later_line % later_lines.size]
-    caption = "{first_line(choice)}{later}\n".replace("#", "{at + 1}")
-    sentence = "It grew (Fig. S{at + 1}).\n"
+    caption = with_noun("{first_line(choice)}{later}\n", noun).replace("#", "{at + 1}")
+    sentence = with_noun("It grew (Fig. S{at + 1}).\n", noun)
     captions.add(caption)
     body.add(sentence)
     scattered.add("{leads[choice.lead % leads.size]}\n{caption}{sentence}")
-    expected.push("Figure S{at + 1}: 1 captioned, 1 cited")
+    expected.push("{noun.singular} S{at + 1}: 1 captioned, 1 cited")
   }
 
   expect tally(body + captions, captions) == expected
   expect tally(scattered, captions) == expected
 }
 
-test "any caption that's only in the manuscript cites nothing" (choice: Choice) {
-  expect tally("It grew.\n{first_line(choice).replace("#", "1")}", "").is_empty()
+test "any caption that's only in the manuscript cites nothing" (choice: Choice, noun: Noun) {
+  expect tally("It grew.\n{with_noun(first_line(choice), noun).replace("#", "1")}", "").is_empty()
 }
 
 // With so few figures, citations and captions often name the same one.
 type Few = Int where 1 <= it <= 4
-data Cite { is_supplementary: Bool, from: Few, to: Few, ends_paragraph: Bool }
+data Cite { is_table: Bool, is_supplementary: Bool, from: Few, to: Few, ends_paragraph: Bool }
 
 fn number_of(is_supplementary: Bool, number: Int) -> Text {
   if is_supplementary { "S{number}" } else { "{number}" }
 }
 
-// Judges one figure as README.md says to, without reading any text.
+// Judges one figure as README.md says to, without reading any text. It's only given the citations
+// and captions of figures, or else only those of tables.
 fn plain_faults(
   cites: [Cite],
   captions: [(Bool, Few)],
@@ -107,33 +114,45 @@ fn plain_faults(
 
 test "the verdicts on pasted text agree with a plain model" (
   cites: List<Cite>,
-  captions: List<(Bool, Few)>,
-  declared: Few?,
+  figure_captions: List<(Bool, Few)>,
+  table_captions: List<(Bool, Few)>,
+  figure_count: Few?,
+  table_count: Few?,
 ) {
   var text = ""
   for cite in cites {
     (from, to) =
       (number_of(cite.is_supplementary, cite.from), number_of(cite.is_supplementary, cite.to))
-    text.add(if from == to { "It grew (Fig. {to})." } else { "See Figs. {from}–{to}." })
+    (one, several) = if cite.is_table { ("Table", "Tables") } else { ("Fig.", "Figs.") }
+    text.add(if from == to { "It grew ({one} {to})." } else { "See {several} {from}–{to}." })
     text.add(if cite.ends_paragraph { "\n" } else { " " })
   }
 
-  var expected = List<(Text, List<Fault>)>()
-  for is_supplementary in [false, true] {
-    for number in 1..=4 {
-      faults = plain_faults(cites, captions, declared, is_supplementary, number)
-      if not faults.is_empty() or captions.has((is_supplementary, number)) {
-        expected.push(("Figure {number_of(is_supplementary, number)}", faults))
+  var expected = List<(Text, List<Fault>)>(), box = ""
+  for is_table in [false, true] {
+    noun = if is_table { "Table" } else { "Figure" }
+    captions = if is_table { table_captions } else { figure_captions }
+    declared = if is_table { table_count } else { figure_count }
+    own_cites = cites.filter(cite => cite.is_table == is_table)
+    for is_supplementary in [false, true] {
+      for number in 1..=4 {
+        faults = plain_faults(own_cites, captions, declared, is_supplementary, number)
+        if not faults.is_empty() or captions.has((is_supplementary, number)) {
+          expected.push(("{noun} {number_of(is_supplementary, number)}", faults))
+        }
       }
     }
+
+    box = captions.map(it => "\n{noun} {number_of(it.0, it.1)}. Kelp.").join("") + box
   }
 
-  box = captions.map(it => "\nFigure {number_of(it.0, it.1)}. Kelp.").join("")
   legends = read_captions(box)
-  reports = report_figures(read_manuscript(text + box, captions: legends), legends, Declared {
-    figures: declared.map(it => FigureCount(it)),
-  })
+  counts = Declared {
+    figures: figure_count.map(it => FigureCount(it)),
+    tables: table_count.map(it => FigureCount(it)),
+  }
 
+  reports = report_figures(read_manuscript(text + box, captions: legends), legends, counts)
   expect reports.map(it => (it.figure.name(), it.faults())) == expected
 }
 

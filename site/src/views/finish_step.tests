@@ -40,8 +40,8 @@ test "the example's mistakes are all found, and mending them makes it ready" {
   )
   paste_over(
     tab,
-    "Figure captions",
-    tab.value("Figure captions") + "Figure S3. Visits by cloud cover.",
+    "Figure and table captions",
+    tab.value("Figure and table captions") + "Figure S3. Visits by cloud cover.",
   )
   go_to(tab, "Finish")
   expect status(tab) == "Ready to submit" and tab.texts(css(".findings li")) == [stray_grant]
@@ -145,7 +145,7 @@ test "any one fault in the figures keeps a paper a draft, on the page and in its
   )
   go_to(tab, "Manuscript")
   paste_over(tab, "Manuscript text", text)
-  paste_over(tab, "Figure captions", captions)
+  paste_over(tab, "Figure and table captions", captions)
   go_to(tab, "Finish")
   tab.click("Save record")
 

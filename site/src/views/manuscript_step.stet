@@ -31,10 +31,10 @@ view PastedTexts() {
   </div>
   <div class="text-field">
     <label>
-      "Figure captions"
+      "Figure and table captions"
       <textarea
         spellcheck="false"
-        placeholder="Figure 1. Begin each caption on a new line."
+        placeholder="Figure 1. Begin each caption on a new line.\nTable 1. They can be in any order."
         value={results.captions_text}
         on.input={form.change(it => it.captions = value, field: "captions")}
       ></textarea>

@@ -8,7 +8,7 @@ fn open_pasted(text: Str, captions: Str) -> BrowserTab {
   tab = open_with(Submission {})
   go_to(tab, "Manuscript")
   tab.type("Manuscript text", text)
-  tab.type("Figure captions", captions)
+  tab.type("Figure and table captions", captions)
   tab
 }
 
@@ -287,7 +287,7 @@ test "numbering the lines changes nothing that the page reads, shows or records"
 }
 
 test "a box keeps its line numbers, and says under it that they were left out" {
-  field = each("Manuscript text", "Figure captions")
+  field = each("Manuscript text", "Figure and table captions")
   (tab, notes) = (open_ready_with("", ""), css(".text-field:has(textarea):has(small)"))
   text = numbered(List.filled(10, "It was cold."), "# @")
   tab.paste(field, text)

@@ -1,11 +1,12 @@
 // Lets "Fig. (1)" and "Figs. (1)–(5)" be read as if they had no brackets.
 import ./citations { read_citation, read_link }
+import ./numerals { arabic_tokens }
 import ./other_names { starts_a_number }
 import ./references { skip_note }
 import ./tokens { Tokens }
 
 pub fn unbracketed_tokens(paragraph: Str) -> Tokens {
-  var tokens = Tokens(paragraph), at = 0
+  var tokens = arabic_tokens(paragraph), at = 0
   while at < tokens.all.size {
     if bracket_after_name(tokens, at) is some(open) { unbracket_list(edit tokens, open) }
 

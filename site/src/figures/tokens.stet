@@ -4,7 +4,7 @@ import unicode
 type Kind = letter | digit | mark | space
 
 // `text` is in lower case. `start` and `end` are offsets in the paragraph, in bytes.
-pub data Token { text: Text, is_capitalized: Bool, start: Int, end: Int }
+pub data Token { text: Text, is_capitalized: Bool, capital_count: Int, start: Int, end: Int }
 
 pub type Tokens { pub readonly all: List<Token> }
 
@@ -34,11 +34,13 @@ pub fn Tokens.new(paragraph: Str) -> Tokens {
   for char in paragraph.chars {
     kind = if char == soft_hyphen and previous == :letter { previous } else { kind_of(char) }
     (text, end) = (spelling_of(char), start + "{char}".size)
+    capital_count = if char is 'A'..='Z' { 1 } else { 0 }
     if kind == previous and kind is :letter | :digit and edit all.last() is some(token) {
       token.text.add(text)
+      token.capital_count += capital_count
       token.end = end
     } else if kind != :space {
-      all.push(Token { text, is_capitalized: char is 'A'..='Z', start, end })
+      all.push(Token { text, is_capitalized: capital_count == 1, capital_count, start, end })
     }
 
     (previous, start) = (kind, end)
@@ -96,6 +98,24 @@ pub fn Tokens.drop_brackets(edit self, open: Int, close: Int) {
   @all[close - 1].end = @all[close].end
   _ = @all.remove(close)
   _ = @all.remove(open)
+}
+
+// Puts a number in place of a word's first letters. Any that are left become a token of their own.
+pub fn Tokens.write_as_digits(edit self, at: Int, letter_count: Int, number: Int) {
+  word = copy @all[at]
+  rest = word.text[letter_count..]
+  end = word.end - rest.size
+  @all[at] = Token { ..word, text: "{number}", is_capitalized: false, capital_count: 0, end }
+  if rest.is_empty() { return }
+
+  capital_count = word.capital_count - letter_count
+  @all.insert(at + 1, Token {
+    text: rest,
+    is_capitalized: capital_count > 0,
+    capital_count,
+    start: end,
+    end: word.end,
+  })
 }
 
 // This is empty past either end, so that a reader can look ahead or behind freely.

@@ -2,6 +2,7 @@
 import unicode
 import ../figures/amounts { has_unit, may_have_unit }
 import ../figures/citations { cannot_be_counted, find_citations, is_verb, read_citation }
+import ../figures/numerals { arabic_tokens }
 import ../figures/ranges { Figure, Series }
 import ../figures/references {
   Item, closing_noun, is_dash, read_any_item, read_item, read_opening, with_closing,
@@ -84,7 +85,7 @@ pub fn read_caption(paragraph: Str) -> Caption? {
   line = without_bullet(paragraph)
   if not may_name_either(line.first_chars(60)) { return none }
 
-  tokens = Tokens(line.first_chars(160))
+  tokens = arabic_tokens(line.first_chars(160))
   (item, after_name) = try read_name(tokens)
   if opens_with_several(line, tokens, after_name) or is_subject(tokens, item) { return none }
   if is_depth(tokens, item) { return none }

@@ -156,3 +156,11 @@ test "a table that's only a word doesn't begin or spoil a figure's caption" {
 
 expect read_caption(each("Fig. 1–Table 3 show it.", "Table 1 and Fig. 2 show it.")) is none
 expect shown("Figure 1 - Table 1 as a map") == ["Figure 1=Table 1 as a map"]
+
+expect read_caption("Table IVb\u{ad} Sites") is none
+
+test "a table's caption can have a Roman numeral" {
+  expect shown("TABLE I. Sites.\nTable IV: Tides\nTABLE XII\nOTTERS\nTable V shows it.")
+    == ["Table 1=Sites.", "Table 4=Tides", "Table 12=OTTERS Table V shows it."]
+  expect shown(each("Figure IV. Kelp", "table IV. Kelp", "Supplementary Table IV. Kelp")).is_empty()
+}

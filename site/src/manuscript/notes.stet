@@ -22,7 +22,7 @@ pub fn is_placeholder(text: Str) -> Bool {
   signs = [
     is_bracketed(text) or words is ["insert" | "place" | "please", ..],
     words.last() == "here",
-    words.all(word => note_words.has(word) or citation_words.has(word) or is_label(word)),
+    words.all(word => note_words.has(word) or citation_words.has(word) or is_label(word, text)),
   ]
   signs.count(sign => sign) >= 2
 }
@@ -32,7 +32,7 @@ pub fn is_placeholder(text: Str) -> Bool {
 pub fn is_wrapped_citation(text: Str, next: Str) -> Bool {
   opening = next.cut(' ').0.char_list()
   is_bracketed(text)
-    and plain_words(text).all(word => citation_words.has(word) or is_label(word))
+    and plain_words(text).all(word => citation_words.has(word) or is_label(word, text))
     and opening.first() is some(first)
     and unicode.is_lower(first)
     and not opening.any(char => unicode.is_upper(char))
@@ -52,5 +52,9 @@ fn has_a_table(text: Str) -> Bool {
 
 fn is_bracketed(text: Str) -> Bool { text.bytes is ['[', .., ']'] | ['<', .., '>'] }
 
-// Whether this numbers a figure or a panel, as "2", "s1" and "b" do.
-fn is_label(word: Str) -> Bool { word.size == 1 or word.bytes.any(byte => byte.is_digit()) }
+// Whether this numbers a figure or a panel, as "2", "s1" and "b" do, or a table, as "iv" does.
+fn is_label(word: Str, text: Str) -> Bool {
+  word.size == 1
+    or word.bytes.any(byte => byte.is_digit())
+    or (word.bytes.all(byte => byte is 'i' | 'v' | 'x') and has_a_table(text))
+}

@@ -299,7 +299,13 @@ expect cited_in("It grew [Supplementary\nFig. 2] and fell (Extended\nData\nFig. 
 
 test "a table in brackets is a note or a wrapped citation, as a figure is" {
   expect cited_in("It grew\n[Table 1 and Fig. 2]\nin May.") == "Figure 2 and Table 1"
-  note = each("[Table 3]", "[Table 3 about here]", "Insert table 3 here.", "[S1 Table near here]")
+  note = each(
+    "[Table 3]",
+    "[Table 3 about here]",
+    "Insert table 3 here.",
+    "[S1 Table near here]",
+    "[Table IV]",
+  )
   expect read_manuscript("It grew.\n{note}\nIt fell.").paragraphs[1].kind == :skipped
 }
 
@@ -310,7 +316,14 @@ test "a line that only sounds like a table's note is counted" {
 }
 
 test "a table's citation can be wrapped or hyphenated" {
-  expect cited_in(each("It grew (Ta-\nble 2).", "It grew (Ta\u{ad}ble 2).", "See Table\n2."))
-    == "Table 2"
+  expect cited_in(
+    each(
+      "It grew (Ta-\nble 2).",
+      "It grew (Ta\u{ad}ble 2).",
+      "See Table\n2.",
+      "See Table\nII.",
+      "It grew\n[Table II]\nin May.",
+    )
+  ) == "Table 2"
   expect cited_in("The water\ntable 2 m down fell.") == ""
 }

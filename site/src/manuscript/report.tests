@@ -207,6 +207,8 @@ test "any jumble can be read, and each of its citations can be marked" (picks: L
     "IV. ",
     "Methods",
     " here",
+    "Table ",
+    "Tables II",
   ]
   text = picks.map(pick => "{pieces[pick % pieces.size]}").join("")
   for paragraph in read_manuscript(text, captions: read_captions(text)).paragraphs {

@@ -6,7 +6,6 @@ import ./checks/outcome { Outcome }
 import ./documents/record { compose_record }
 import ./documents/statements { compose_contributions, compose_funding }
 import ./documents/title_page { compose_title_page }
-import ./figures/ranges { Declared }
 import ./form
 import ./manuscript/captions { read_captions }
 import ./manuscript/line_numbers { without_line_numbers }
@@ -25,7 +24,7 @@ pub live authors = form.current.authors
 pub live funders = form.current.funders
 pub live manuscript_text = form.current.manuscript
 pub live captions_text = form.current.captions
-live declared_counts = Declared { figures: @paper.declared_figures() }
+live declared_counts = @paper.declared()
 live is_unfunded = form.current.is_unfunded
 live grouping = form.current.grouping
 live kept_apart = form.current.kept_apart
@@ -70,7 +69,7 @@ live other_findings = entries.check_paper(@paper)
   + declared.check_other_names(@names_in_text + @names_in_captions)
   + declared.check_overlooked(@overlooked)
 
-pub live outcome = Outcome(@read_text.word_count, @figure_reports, @other_findings)
+pub live outcome = Outcome(@paper, @read_text.word_count, @figure_reports, @other_findings)
 pub live findings = @outcome.findings
 pub live is_ready = @outcome.is_ready()
 

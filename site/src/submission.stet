@@ -2,13 +2,13 @@
 // labels and findings are worked out from this, and never stored.
 import json { Json }
 import extra/sortable/moves { Move }
-import ./figures/ranges { FigureCount }
+import ./figures/ranges { Declared, FigureCount }
 import ./lists { without_repeats }
 import ./people/authors { Author, Role }
 import ./people/duplicates { Pair, is_merged, merge_institutions }
 import ./prose
 
-// The two numbers are kept as they were typed, so that a mistake in one can be pointed out.
+// The numbers are kept as they were typed, so that a mistake in one can be pointed out.
 pub data Paper {
   title: Text = "",
   running_title: Text = "",
@@ -17,6 +17,8 @@ pub data Paper {
   competing_interests: Text = "",
   figure_count: Text = "",
   word_limit: Text = "",
+  table_count: Text = "",
+  display_limit: Text = "",  // The most main figures and tables that the journal takes.
 }
 
 // `recipients` has authors' ids.
@@ -44,8 +46,17 @@ pub Funder is Json
 pub Grouping is Json
 pub Submission is Json
 
-pub fn Paper.declared_figures(self) -> FigureCount? {
-  FigureCount.of(try @figure_count.trim().to_int())
+pub fn Paper.declared(self) -> Declared {
+  Declared { figures: read_count(@figure_count), tables: read_count(@table_count) }
+}
+
+fn read_count(typed: Str) -> FigureCount? { FigureCount.of(try typed.trim().to_int()) }
+
+// A comma may only mark thousands, since "6,5" isn't 65.
+pub fn Paper.most_displays(self) -> Int? {
+  typed = @display_limit.trim()
+  limit = try typed.replace(",", "").parse_digits(10)
+  if typed.has(',') and typed != limit.with_commas() { none } else { limit }
 }
 
 pub fn Paper.most_words(self) -> Int? { @word_limit.trim().replace(",", "").parse_digits(10) }

@@ -1,5 +1,5 @@
 // Checks the manuscript against what was declared.
-import ../figures/ranges { Figure, name_figures }
+import ../figures/ranges { Figure, Series, name_figures }
 import ../lists { without_repeats }
 import ../manuscript/reading { Reading }
 import ../manuscript/report { Fault, FigureReport }
@@ -10,10 +10,10 @@ import ./finding { Finding, advice, is_all_advice, problem }
 
 pub fn check_declarations(paper: Paper) -> List<Finding> {
   // Without this number, a last figure that's neither cited nor captioned would go unnoticed.
-  claim if paper.declared_figures() is none { not is_all_advice(result) }
+  claim if paper.declared().figures is none { not is_all_advice(result) }
 
   var found = List<Finding>()
-  if paper.declared_figures() is none {
+  if paper.declared().figures is none {
     found.push(problem(:manuscript, "Declare how many main figures there are."))
   }
 
@@ -22,6 +22,48 @@ pub fn check_declarations(paper: Paper) -> List<Finding> {
   }
 
   found
+}
+
+// Whether the number of main tables is declared as it has to be, and the journal's limit is kept.
+pub spec fn keeps_to_counts(paper: Paper, reports: [FigureReport]) -> Bool {
+  mains = reports.filter(it => it.figure.series.tier == :main)
+  needs_no_count = paper.table_count.is_blank()
+    and every checked in mains { checked.figure.series.noun == :figure }
+  is_within_limit = paper.most_displays() is some(limit) and mains.size <= limit
+  (paper.declared().tables is not none or needs_no_count)
+    and (paper.display_limit.is_blank() or is_within_limit)
+}
+
+pub fn check_counts(paper: Paper, reports: [FigureReport]) -> List<Finding> {
+  claim is_all_advice(result) == keeps_to_counts(paper, reports)
+
+  var found = List<Finding>()
+  has_main_table = reports.any(it => it.figure.series == Series { noun: :table })
+  if paper.declared().tables is none and (has_main_table or not paper.table_count.is_blank()) {
+    found.push(problem(:manuscript, "Declare how many main tables there are."))
+  }
+
+  if paper.display_limit.is_blank() { return found }
+
+  count = count_displays(reports)
+  match paper.most_displays() {
+    none => found.push(problem(:manuscript, "The limit on figures and tables isn't a number."))
+    some(limit) => if count > limit {
+      message = "The paper has {name_displays(count)}, {count - limit} over the limit."
+      found.push(problem(:manuscript, message))
+    }
+  }
+
+  found
+}
+
+// The limit counts each main figure and main table once, whether it's captioned or missing.
+pub fn count_displays(reports: [FigureReport]) -> Int {
+  reports.count(it => it.figure.series.tier == :main)
+}
+
+pub fn name_displays(count: Int) -> Text {
+  count.with_noun("main figure or table", "main figures and tables")
 }
 
 pub fn check_text(paper: Paper, text: Reading, words: Wording) -> List<Finding> {

@@ -59,3 +59,36 @@ test "grants are compared in both directions" {
 
 expect check_declarations(Paper { figure_count: "0" }).is_empty()
 expect check_declarations(Paper { figure_count: "-1", word_limit: "lots" }).size == 2
+
+fn count_messages(paper: Paper, manuscript: Str, captions: Str) -> List<Text> {
+  reports = report_figures(read_manuscript(manuscript), read_captions(captions), paper.declared())
+  messages(check_counts(paper, reports))
+}
+
+test "the number of tables may only be blank while no main table is cited or captioned" {
+  (blank, declare) = (Paper { table_count: " " }, "Declare how many main tables there are.")
+  expect count_messages(blank, "Fig. 1, Table S1", "Extended Data Table 1. A").is_empty()
+  expect count_messages(blank, "See Table 1.", "") == [declare]
+  expect count_messages(blank, "", "Table 1. A") == [declare]
+  expect count_messages(Paper { table_count: each("two", "-1", "1000", "1.5") }, "", "")
+    == [declare]
+  expect count_messages(Paper { table_count: each("0", " 999 ") }, "See Table 1.", "").is_empty()
+}
+
+test "the limit counts each main figure and table once, whether it's captioned or missing" {
+  // Figure 2 is only cited, Table 1 is skipped and Table 3 is only declared.
+  text = "See Figs. 1–2, Fig. 1, Fig. S1 and Extended Data Table 1."
+  captions = "Fig. 1. A\nFig. 1. B\nTable 2. C\nTable S1. D"
+  (display_limit, expected) = each(
+    ("", ""),
+    ("5", ""),
+    ("1,000", ""),
+    ("4", "The paper has 5 main figures and tables, 1 over the limit."),
+    ("0", "The paper has 5 main figures and tables, 5 over the limit."),
+  )
+  expect count_messages(Paper { table_count: "3", display_limit }, text, captions).join("")
+    == expected
+}
+
+expect count_messages(Paper { display_limit: each("six", "-1", "6.5", "6,5", ",") }, "", "")
+  == ["The limit on figures and tables isn't a number."]

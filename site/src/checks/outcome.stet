@@ -4,7 +4,8 @@ import ../figures/ranges { Declared, Figure }
 import ../manuscript/captions { Caption }
 import ../manuscript/reading { Reading }
 import ../manuscript/report { Fault, FigureReport, deserves, ranges_in, report_figures }
-import ./declared { are_faultless, check_figures }
+import ../submission { Paper }
+import ./declared { are_faultless, check_counts, check_figures, keeps_to_counts }
 import ./finding { Finding, count_problems, is_all_advice }
 
 pub type Outcome {
@@ -15,16 +16,20 @@ pub type Outcome {
   // A figure's fault can't be left out of the findings, or passed off as advice.
   claim if is_all_advice(@findings) { are_faultless(@figures) }
 
-// `others` has the findings of every check but that of the figures.
+// `others` has the findings of every check but those of the figures and tables.
 pub fn Outcome.new(
+  paper: Paper,
   word_count: Int,
   take figures: List<FigureReport>,
   others: [Finding],
 ) -> Outcome {
   claim result.figures == old figures
-  claim is_all_advice(result.findings) == (is_all_advice(others) and are_faultless(old figures))
+  claim is_all_advice(result.findings)
+    == (is_all_advice(others)
+      and keeps_to_counts(paper, old figures)
+      and are_faultless(old figures))
 
-  findings = others + check_figures(figures)
+  findings = others + check_counts(paper, figures) + check_figures(figures)
   Outcome { word_count, figures, findings }
 }
 

@@ -1,6 +1,8 @@
 import ../helpers { three_authors }
 
-fn written(form: Submission) -> Text { write_record_file(form, Outcome(0, [], []), Clock.now()) }
+fn written(form: Submission) -> Text {
+  write_record_file(form, Outcome(form.paper, 0, [], []), Clock.now())
+}
 
 test "the file gives each author's label and numbers" {
   file = json.decode<RecordFile>(written(three_authors()))

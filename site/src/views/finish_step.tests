@@ -192,6 +192,9 @@ table Lapse   | problem: Str {
   manuscript  | "The manuscript hasn't been pasted."
   length      | "The main text is 1 word over the limit."
   declaration | "Declare how many main figures there are."
+  table_count | "Declare how many main tables there are."
+  table       | "Table 1 is missing from the captions."
+  limit       | "The paper has 2 main figures and tables, 1 over the limit."
 }
 
 test "any one problem makes a draft of a form that's otherwise ready" {
@@ -208,6 +211,9 @@ test "any one problem makes a draft of a form that's otherwise ready" {
     :manuscript => (saved.manuscript, saved.captions, saved.paper.figure_count) = ("", "", "0")
     :length => saved.paper.word_limit = "5"
     :declaration => saved.paper.figure_count = ""
+    :table_count => saved.paper.table_count = "none"
+    :table => saved.paper.table_count = "1"
+    :limit => saved.paper.display_limit = "1"
   }
 
   expect standing(open_with(saved)) == [one_problem, lapse.problem]

@@ -1,3 +1,5 @@
+import ../checks/declared { count_displays, name_displays }
+import ../figures/ranges { FigureCount, Noun }
 import ../form
 import ../results
 import ./figure_table { FigureTable }
@@ -54,28 +56,42 @@ view Declarations() {
     label="Main figures declared"
     inputmode="numeric"
     text={@paper.figure_count}
-    hint="{results.legends.size.with_noun("caption", "captions")} found in all"
-    problem={
-      if @paper.figure_count.is_blank() or @paper.declared_figures() is not none {
-        ""
-      } else {
-        "Enter a number from 0 to 999."
-      }
-    }
+    hint="{count_captions(:figure).with_noun("caption", "captions")} found in all"
+    problem={count_problem(@paper.figure_count, @paper.declared().figures)}
     on.type={form.change(it => it.paper.figure_count = value, field: "figure count")}
+  />
+  <TextField
+    label="Main tables declared"
+    inputmode="numeric"
+    text={@paper.table_count}
+    hint="{count_captions(:table).with_noun("table caption", "table captions")} found in all"
+    problem={count_problem(@paper.table_count, @paper.declared().tables)}
+    on.type={form.change(it => it.paper.table_count = value, field: "table count")}
   />
   <TextField
     label="Word limit, if any"
     inputmode="numeric"
     text={@paper.word_limit}
     hint="{results.read_text.word_count.with_noun("word", "words")} of main text"
-    problem={
-      if @paper.word_limit.is_blank() or @paper.most_words() is not none {
-        ""
-      } else {
-        "Enter a whole number."
-      }
-    }
+    problem={limit_problem(@paper.word_limit, @paper.most_words())}
     on.type={form.change(it => it.paper.word_limit = value, field: "word limit")}
   />
+  <TextField
+    label="Limit on figures and tables, if any"
+    inputmode="numeric"
+    text={@paper.display_limit}
+    hint={name_displays(count_displays(results.figure_reports))}
+    problem={limit_problem(@paper.display_limit, @paper.most_displays())}
+    on.type={form.change(it => it.paper.display_limit = value, field: "display limit")}
+  />
+}
+
+fn count_captions(noun: Noun) -> Int { results.legends.count(it => it.figure.series.noun == noun) }
+
+fn count_problem(typed: Str, count: FigureCount?) -> Str {
+  if typed.is_blank() or count is not none { "" } else { "Enter a number from 0 to 999." }
+}
+
+fn limit_problem(typed: Str, limit: Int?) -> Str {
+  if typed.is_blank() or limit is not none { "" } else { "Enter a whole number." }
 }

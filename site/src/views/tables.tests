@@ -1,0 +1,144 @@
+// The page's checks of tables, from what's pasted to what's shown and recorded.
+import test_tabs { BrowserTab, css, open_blank_tab, open_tab }
+import ../helpers { go_to, open_with, paste_over, ready_form }
+
+with test_tabs
+
+const text_box = "Manuscript text"
+const captions_box = "Figure and table captions"
+
+fn captions_for(noun: Str, count: Int) -> Text {
+  List.filled_by(count, at => "{noun} {at + 1}. Kelp.\n").join("")
+}
+
+// A form that's ready but for this text, with so many figures and tables captioned and declared.
+fn open_paper(text: Str, figures: Int = 1, tables: Int = 1, more_captions: Str = "") -> BrowserTab {
+  var saved = ready_form()
+  (saved.paper.figure_count, saved.paper.table_count) = ("{figures}", "{tables}")
+  saved.manuscript = text
+  saved.captions = captions_for("Figure", figures) + captions_for("Table", tables) + more_captions
+  tab = open_with(saved)
+  go_to(tab, "Manuscript")
+  tab
+}
+
+fn verdicts(tab: BrowserTab) -> List<Text> {
+  (names, checks) = (tab.texts(css(".about b")), tab.texts(css(".verdict")))
+  List.filled_by(names.size, at => "{names[at]}: {checks[at]}")
+}
+
+fn problems(tab: BrowserTab) -> List<Text> { tab.texts(css(".memo .problem")) }
+
+fn is_ready(tab: BrowserTab) -> Bool {
+  go_to(tab, "Finish")
+  status = tab.texts(css(".standing h3"))
+  go_to(tab, "Manuscript")
+  status == ["Ready to submit"]
+}
+
+const faulty_text = "It grew (Fig. 1; Table 2). It fell (Tables 1 and 4).\n[Table 3 about here]\nSee Table 3 of ref. 12."
+
+const its_problems: List<Text> = [
+  "Table 4 is missing from the captions.",
+  "Table 3 is never cited.",
+  "Table 2 is first mentioned before Table 1.",
+]
+
+test "tables get the figures' verdicts, and each fault is a problem" {
+  tab = open_paper(faulty_text, tables: 3)
+  expect verdicts(tab) == [
+    "Figure 1: In order",
+    "Table 1: In order",
+    "Table 2: Out of order",
+    "Table 3: Uncited",
+    "Table 4: Missing",
+  ]
+  expect problems(tab) == its_problems and not is_ready(tab)
+}
+
+test "a table with a Roman numeral is listed by its number" {
+  captions = "TABLE I. Sites.\nTABLE II. Kelp.\nTABLE III. Depths.\nTABLE IV. Tides."
+  text = "It grew (Fig. 1 and Tables II–IV), as the table I made shows."
+  tab = open_paper(text, tables: 0, more_captions: captions)
+  tab.type("Main tables declared", "4")
+  expect verdicts(tab)[1..]
+    == ["Table 1: Uncited", "Table 2: In order", "Table 3: In order", "Table 4: In order"]
+  paste_over(tab, captions_box, tab.value(captions_box) + "\nTable 4. Otters.")
+  expect verdicts(tab)[4] == "Table 4: Captioned twice"
+}
+
+test "a range doesn't run from a figure into a table, and a water table is none" {
+  text = "It grew (Fig. 1–Table 3). The water table 2 m down fell (table 1)."
+  expect verdicts(open_paper(text, figures: 3, tables: 3)) == [
+    "Figure 1: In order",
+    "Figure 2: Uncited",
+    "Figure 3: Uncited",
+    "Table 1: In order",
+    "Table 2: Uncited",
+    "Table 3: Out of order",
+  ]
+}
+
+// The page saved this before it knew of tables.
+const old_record = """
+  \{"format": "front-matter/1", "saved_at": "2027-01-07T09:00:00Z", "status": "Ready to submit",
+  "still_open": [], "authors": [\{"name": "Bo Li", "label": "B.L.", "institution_numbers": [1]}],
+  "institutions": ["Oslo"], "figures": [\{"name": "Figure 1", "citations": 1, "faults": []}],
+  "word_count": 4, "form": \{"paper": \{"title": "It grew", "running_title": "", "journal": "",
+  "keywords": "", "competing_interests": "None.", "figure_count": "1", "word_limit": ""},
+  "authors": [\{"id": 1, "given": "Bo", "family": "Li", "email": "bo@example.org", "orcid": "",
+  "institutions": ["Oslo"], "roles": ["original_draft"], "is_corresponding": true,
+  "is_equal_contributor": false}], "kept_apart": [], "grouping": "by_role", "funders": [],
+  "is_unfunded": true, "manuscript": "It grew (Fig. 1).", "captions": "Figure 1. Kelp."}}
+  """
+
+fn open_file(record: [u8]) -> BrowserTab {
+  tab = open_tab("/", browser: "coauthor")
+  go_to(tab, "Finish")
+  tab.add_file("record.json", "application/json", record)
+  tab.drop_files(css(".record-file"), ["record.json"])
+  go_to(tab, "Manuscript")
+  tab
+}
+
+test "an old record opens ready, and needs a number of tables once it has one" {
+  set_time_limit(2m)
+  tab = open_file(old_record.bytes)
+  expect is_ready(tab) and tab.value(text_box) == "It grew (Fig. 1)."
+  expect tab.value("Main tables declared") == ""
+  expect tab.value("Limit on figures and tables, if any") == ""
+  paste_over(tab, text_box, "It grew (Fig. 1). See Table 1.")
+  paste_over(tab, captions_box, "Figure 1. Kelp.\nTable 1. Sites.")
+  expect problems(tab) == ["Declare how many main tables there are."] and not is_ready(tab)
+  expect tab.is_visible("1 caption found in all") and tab.is_visible("1 table caption found in all")
+  tab.type("Main tables declared", "0")
+  expect verdicts(tab)[1..] == ["Table 1: Not declared"]
+  tab.type("Main tables declared", "2")
+  expect verdicts(tab)[1..] == ["Table 1: In order", "Table 2: Missing"]
+  tab.type("Main tables declared", "1")
+  expect is_ready(tab)
+}
+
+test "a form that the browser saved before opens with the new fields blank" {
+  tab = open_blank_tab()
+  tab.store(:local, "submission", `{"paper":{"figure_count":"3","word_limit":"9"}}`)
+  tab.visit("/")
+  go_to(tab, "Manuscript")
+  fields = ["Main figures declared", "Main tables declared", "Limit on figures and tables, if any"]
+  expect fields.map(field => tab.value(field)) == ["3", "", ""]
+}
+
+test "main figures and tables are held to the journal's limit together" {
+  text = "It grew (Figs. 1–4; Tables 1–3; Table S1)."
+  tab = open_paper(text, figures: 4, tables: 3, more_captions: "Table S1. Tides.")
+  expect tab.is_visible("7 main figures and tables")
+  (limit, problem) = each(
+    ("", ""),
+    ("7", ""),
+    ("6", "The paper has 7 main figures and tables, 1 over the limit."),
+    ("six", "The limit on figures and tables isn't a number."),
+  )
+  tab.type("Limit on figures and tables, if any", limit)
+  expect tab.is_visible("Enter a whole number.") == (limit == "six")
+  expect problems(tab).join("\n") == problem and is_ready(tab) == problem.is_empty()
+}

@@ -13,6 +13,8 @@ import ./paragraphs { paragraphs_of, part_headed, split_lines }
 // `whole` is the text with the figure's name before it, as it was pasted.
 pub data Caption { figure: Figure, text: Text, whole: Text }
 
+pub fn Caption.is_of_a_table(self) -> Bool { @figure.series.noun == :table }
+
 // A paragraph that doesn't begin a caption goes on with the one before it.
 pub fn read_captions(text: Str) -> List<Caption> {
   var captions = List<Caption>()

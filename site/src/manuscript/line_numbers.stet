@@ -1,11 +1,13 @@
 // Takes out the line numbers that come with text from a PDF.
-import ./paragraphs { split_lines }
+import unicode
+import ./paragraphs { split_keeping_cells }
 
 const shortest_run = 10
+const gaps = ascii_set(" \t")
 
-// Returns none if the text has no line numbers.
+// Returns none if the text has no line numbers. The tabs between a table's cells are kept.
 pub fn without_line_numbers(text: Str) -> Text? {
-  lines = split_lines(text)
+  lines = split_keeping_cells(text)
   kept = unnumbered(lines)
   if kept == lines { none } else { kept.join("\n") }
 }
@@ -85,12 +87,15 @@ fn starts_a_run(numbers: [Int?], start: Int) -> Bool {
   true
 }
 
-fn first_number(line: Str) -> Int? { line.cut(' ').0.parse_digits(10) }
+fn first_number(line: Str) -> Int? { line.cut_in(gaps).0.parse_digits(10) }
 
-fn last_number(line: Str) -> Int? { (line.cut_last(' ').1 else line).parse_digits(10) }
+fn last_number(line: Str) -> Int? { cut_last_word(line).1.parse_digits(10) }
 
 fn trimmed(line: Str, loses_first_word: Bool, loses_last_word: Bool) -> Text {
-  rest = if loses_first_word { line.cut(' ').1 else "" } else { line }
-  if not loses_last_word { return rest }
-  if rest.cut_last(' ') is (before, some(_)) { before } else { "" }
+  rest = if loses_first_word { line.cut_in(gaps).1 else "" } else { line }
+  if loses_last_word { cut_last_word(rest).0.trim_end() } else { rest }
+}
+
+fn cut_last_word(line: Str) -> (Str, Str) {
+  unicode.split_suffix_where(line, char => char is not ' ' | '\t')
 }

@@ -17,8 +17,15 @@ const joining_words = [
 ]
 
 pub fn split_lines(text: Str) -> List<Text> {
+  split_keeping_cells(text).map(line => line.replace("\t", " "))
+}
+
+// Each line is tidied, and only has a tab where there's one between two cells.
+pub fn split_keeping_cells(text: Str) -> List<Text> {
   plain = text.replace("\r\n", "\n")
-  unicode.split_where(plain, char => breaks_a_line(char)).map(line => prose.tidy(line))
+  unicode.split_where(plain, char => breaks_a_line(char)).map(line => {
+    line.split_text("\t").map(cell => prose.tidy(cell)).filter(cell => cell != "").join("\t")
+  })
 }
 
 fn breaks_a_line(char: Char) -> Bool {
@@ -28,16 +35,20 @@ fn breaks_a_line(char: Char) -> Bool {
 pub fn paragraphs_of(lines: [Text]) -> List<Text> {
   var paragraphs = List<Text>(), previous = ""
   for line in lines {
-    if edit paragraphs.last() is some(paragraph) and runs_on(paragraph, previous, line) {
-      paragraph.add(if ends_in_dash(previous) { line } else { " {line}" })
-    } else if not line.is_empty() {
-      paragraphs.push(line)
-    }
-
+    add_line(edit paragraphs, previous, line)
     previous = line
   }
 
   paragraphs
+}
+
+// `previous` is the line before this one.
+pub fn add_line(edit paragraphs: List<Text>, previous: Str, line: Str) {
+  if edit paragraphs.last() is some(paragraph) and runs_on(paragraph, previous, line) {
+    paragraph.add(if ends_in_dash(previous) { "{line}" } else { " {line}" })
+  } else if not line.is_empty() {
+    paragraphs.push(line)
+  }
 }
 
 // `line` is the one before `next`, which is either blank or the paragraph's last so far.

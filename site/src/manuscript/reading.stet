@@ -3,10 +3,11 @@ import unicode
 import ../figures/citations { Citation, find_citations }
 import ./captions { Caption, read_caption }
 import ./notes { is_placeholder }
-import ./paragraphs { Part, paragraphs_of, part_headed, split_lines }
+import ./paragraphs { Part, part_headed }
+import ./pieces { Piece, split_around }
 
-// Captions and references are `skipped`. Otherwise every caption that was left in the manuscript
-// would cite its own figure, and no figure could be found to be uncited.
+// Captions, tables' rows and references are `skipped`. Otherwise every caption that was left in the
+// manuscript would cite its own figure, and no figure could be found to be uncited.
 pub type Kind = heading | main | back_matter | skipped
 
 // `section` is the latest heading, and `offset` is how many bytes of text that's read come first.
@@ -16,10 +17,11 @@ pub data Reading { paragraphs: List<Paragraph> = [], length: Int = 0, word_count
 
 // `captions` are those of the captions box, which may have been left in the manuscript as well.
 pub fn read_manuscript(manuscript: Str, captions: [Caption] = []) -> Reading {
-  spec pieces = split_around(split_lines(manuscript), captions)
+  spec pieces = split_around(manuscript, captions)
   claim result.paragraphs.size == pieces.size
-  claim every at, piece in pieces { is_read_from(result.paragraphs[at], piece.0, piece.1) }
-  claim every at in 0..pieces.size { is_under_latest_heading(result.paragraphs, at) }
+  claim every at, piece in pieces { is_read_from(result.paragraphs[at], piece) }
+  claim every at, piece in pieces { is_under_latest_heading(result.paragraphs, at, piece) }
+  claim result.word_count == result.paragraphs.sum(words_counted)
 
   // However the text was split, whatever reads as a caption cites no figure, and so not its own.
   claim every paragraph in result.paragraphs {
@@ -27,22 +29,25 @@ pub fn read_manuscript(manuscript: Str, captions: [Caption] = []) -> Reading {
   }
 
   var reading = Reading {}, part = Part.main, section = ""
-  for at, (text, is_caption) in split_around(split_lines(manuscript), captions) {
+  for at, piece in split_around(manuscript, captions) {
     invariant reading.paragraphs.size == at
+    invariant every done in 0..at { is_read_from(reading.paragraphs[done], pieces[done]) }
+
     invariant every done in 0..at {
-      is_read_from(reading.paragraphs[done], pieces[done].0, pieces[done].1)
+      is_under_latest_heading(reading.paragraphs, done, pieces[done])
     }
 
-    invariant every done in 0..at { is_under_latest_heading(reading.paragraphs, done) }
+    invariant reading.word_count == reading.paragraphs.sum(words_counted)
     invariant section == if at == 0 { "" } else { reading.paragraphs[at - 1].section }
     invariant part == (part_headed(section) else :main)
 
-    heading = part_headed(text)
+    Piece { text, source } = piece
+    heading = if source == :row { none } else { part_headed(text) }
     if heading is some(next) { (part, section) = (next, text) }
 
     // An appendix's title can cite a figure, and only a paragraph's citations are marked.
     kind = if heading is none or not find_citations(text).is_empty() {
-      kind_of(part, is_caption or read_caption(text) is not none or is_placeholder(text))
+      kind_of(part, source != :prose or read_caption(text) is not none or is_placeholder(text))
     } else {
       Kind.heading
     }
@@ -56,45 +61,38 @@ pub fn read_manuscript(manuscript: Str, captions: [Caption] = []) -> Reading {
   reading
 }
 
-// A caption cites nothing. Nothing else loses a citation, but for a note to the typesetter and the
-// text under a heading of references or legends.
-spec fn is_read_from(paragraph: Paragraph, text: Text, is_in_captions_box: Bool) -> Bool {
-  is_caption = is_in_captions_box or read_caption(text) is not none
+// A caption or a table's row cites nothing, and isn't main text. Nothing else loses a citation, but
+// for a note to the typesetter and the text under a heading of references or legends.
+spec fn is_read_from(paragraph: Paragraph, piece: Piece) -> Bool {
+  text = piece.text
+  is_caption = piece.source == :boxed_caption or read_caption(text) is not none
   is_unchecked = is_caption
+    or piece.source == :row
     or is_placeholder(text)
     or part_headed(paragraph.section) is some(:references | :legends)
   paragraph.text == text
+    and (if piece.source == :row { paragraph.kind == :skipped })
     and if is_unchecked {
-      paragraph.citations.is_empty()
+      paragraph.citations.is_empty() and paragraph.kind != :main
     } else {
       paragraph.citations == find_citations(text)
     }
 }
 
-// A section lasts until the next heading and no longer, so references can't hide what follows them.
-spec fn is_under_latest_heading(all: [Paragraph], at: Int) -> Bool {
-  require 0 <= at < all.size
-
-  if part_headed(all[at].text) is not none { return all[at].section == all[at].text }
-  if at == 0 { all[at].section == "" } else { all[at].section == all[at - 1].section }
+spec fn words_counted(paragraph: Paragraph) -> Int {
+  if paragraph.kind == :main { count_words(paragraph.text) } else { 0 }
 }
 
-// Returns the paragraphs, and whether each is one of these captions. A caption is set apart whole,
-// even if it has several paragraphs, or seems to run on from the line before it or into the next.
-fn split_around(lines: [Text], captions: [Caption]) -> List<(Text, Bool)> {
-  var paragraphs = List<(Text, Bool)>(), start = 0
-  for at, line in lines {
-    if at < start or line.is_empty() { continue }
-    for caption in captions {
-      count = caption.lines_filled(lines[at..]) else continue
-      paragraphs += paragraphs_of(lines[start..at]).map(text => (text, false))
-      paragraphs.push((caption.whole, true))
-      start = at + count
-      break
-    }
+// A section lasts until the next heading and no longer, so references can't hide what follows them.
+// A row is no heading, even if it only says "References" and a number.
+spec fn is_under_latest_heading(all: [Paragraph], at: Int, piece: Piece) -> Bool {
+  require 0 <= at < all.size
+
+  if piece.source != :row and part_headed(all[at].text) is not none {
+    return all[at].section == all[at].text
   }
 
-  paragraphs + paragraphs_of(lines[start..]).map(text => (text, false))
+  if at == 0 { all[at].section == "" } else { all[at].section == all[at - 1].section }
 }
 
 table kind_of(part: Part, stands_for_a_figure: Bool) -> Kind {

@@ -79,6 +79,27 @@ test "a range doesn't run from a figure into a table, and a water table is none"
   ]
 }
 
+test "a table that's left in the manuscript cites nothing and isn't counted" {
+  more_rows = List.filled_by(each(0, 12), at => "{at + 1}\tSouth\tdry\n").join("")
+  left_in = "Table 1. Sites, as in Fig. 2.\nSite\tSource\nNorth\tTable 5\n{more_rows}"
+  tab = open_paper("It grew (Fig. 1).\n{left_in}It fell.", figures: 2)
+  expect verdicts(tab) == ["Figure 1: In order", "Figure 2: Uncited", "Table 1: Uncited"]
+  expect tab.is_visible("6 words of main text")
+  expect tab.texts(css(".memo .advice"))
+    == ["Table 5 is named in text that wasn't checked, and has no caption."]
+  expect tab.texts(css(".desk article p:not(.skipped)")) == ["It grew (Fig. 1).", "It fell."]
+  expect tab.texts(css(".desk .skipped"))[..3] == [
+    "Not checked Table 1. Sites, as in Fig. 2.",
+    "Not checked Site Source",
+    "Not checked North Table 5",
+  ]
+}
+
+test "only a caption in the box saves a table from being missing" {
+  tab = open_paper("It grew (Fig. 1; Tables 1 and 2).\nTable 2. Tides.\nSite\tHeight")
+  expect verdicts(tab)[1..] == ["Table 1: In order", "Table 2: Missing"]
+}
+
 // The page saved this before it knew of tables.
 const old_record = """
   \{"format": "front-matter/1", "saved_at": "2027-01-07T09:00:00Z", "status": "Ready to submit",

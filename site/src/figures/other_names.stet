@@ -1,9 +1,9 @@
-// Finds the names of figures that are in no series that the page checks, such as "Figure A1".
+// Finds the names that are in no series that the page checks, such as "Figure A1" and "eTable 2".
 import ./brackets { unbracketed_tokens }
 import ./citations { Link, cannot_be_counted, ends_a_phrase, read_citation, read_link }
 import ./other_papers { is_in_another_paper }
 import ./references { Item, is_dash, read_any_item, read_opening, skip_note }
-import ./tokens { Tokens, may_name_a_figure }
+import ./tokens { Tokens, may_name_either }
 
 // The words before a label, which `name` spells in full. After them, the page checks just the
 // labels with one of `checked_prefixes`.
@@ -14,7 +14,7 @@ data Label { prefix: Text, item: Item?, end: Int }
 
 // Names are spelled alike however they were written, so "Fig. A1b" gives "Figure A1".
 pub fn find_other_names(text: Str, only_at_start: Bool = false) -> List<Text> {
-  if not may_name_a_figure(text) { return [] }
+  if not may_name_either(text) { return [] }
 
   tokens = unbracketed_tokens(text)
   var names = List<Text>(), at = 0
@@ -35,7 +35,7 @@ pub fn find_other_names(text: Str, only_at_start: Bool = false) -> List<Text> {
 // Reads a list such as "Figs. 1 and A1–A3". Also returns the position of the token after it.
 fn read_names(tokens: Tokens, start: Int) -> (List<Text>, Int)? {
   lead = try read_lead(tokens, start)
-  var previous = try read_label(tokens, lead.end)
+  var previous = try (read_label(tokens, lead.end) else read_table_numeral(tokens, lead))
 
   // As in "this figure I drew".
   if previous.item is none and not tokens.is_capitalized(start) { return none }
@@ -62,6 +62,11 @@ fn read_lead(tokens: Tokens, start: Int) -> Lead? {
     return Lead { name, is_plural: word.ends_with("s"), checked_prefixes: [], end }
   }
 
+  if is_lettered_table(tokens, start) {
+    name = "{word[..1]}Table"
+    return Lead { name, is_plural: word.ends_with("s"), checked_prefixes: [], end: start + 1 }
+  }
+
   opening = try read_opening(tokens, if word == "appendix" { start + 1 } else { start })
   (is_plural, end) = (opening.is_plural, opening.end)
   if word == "appendix" and opening.series.tier == :main {
@@ -85,6 +90,24 @@ fn read_lead(tokens: Tokens, start: Int) -> Lead? {
     checked_prefixes: ["", "S"],
     end,
   }
+}
+
+// Only its capital T tells "sTable 2" from "stable 2", "Stable 2" and "STABLE 2".
+pub fn is_lettered_table(tokens: Tokens, at: Int) -> Bool {
+  match tokens.text(at) {
+    "etable" | "etables" => true
+    "stable" | "stables" => not tokens.is_capitalized(at) and tokens.all[at].capital_count > 0
+    else => false
+  }
+}
+
+// Reads a numeral that no main table has, as in "Table XL" and "Table SII".
+fn read_table_numeral(tokens: Tokens, lead: Lead) -> Label? {
+  token = try tokens.all.get(lead.end)
+  is_numeral = token.capital_count == token.text.size
+    and token.text.trim_prefix("s").bytes.all(byte => byte is 'i' | 'v' | 'x' | 'l')
+  if not is_numeral or not lead.name.ends_with("Table") { return none }
+  Label { prefix: token.text.upper_ascii(), item: none, end: lead.end + 1 }
 }
 
 fn Lead.checks(self, label: Label) -> Bool {

@@ -62,14 +62,53 @@ expect named("Appendix Fig. (1) and eFigure (3)") == "Appendix Figure 1, eFigure
 test "any jumble of names and brackets can be read, and its citations marked" (picks: List<u8>) {
   pieces = [
     "Fig. ", "Figs. (", "eFigure ", "Appendix ", "A", "S", "IV", "1", "20", "(", ")", "-", ".",
-    ", ", " and ", "é",
+    ", ", " and ", "é", "Table ", "Tables (", "eTable ", "b",
   ]
   text = picks.map(pick => "{pieces[pick % pieces.size]}").join("")
-  expect find_other_names(text).all(name => name.contains("Figure "))
+  expect find_other_names(text).all(name => name.contains("Figure ") or name.contains("Table "))
 
   var end = 0
   for citation in find_citations(text) {
     expect end <= citation.start and text.slice(citation.start, citation.end) is not none
     end = citation.end
   }
+}
+
+test "a table's name is spelled as a figure's is" {
+  (text, meant) = each(
+    ("(Table A1b)", "Table A1"),
+    ("Tables EV1–EV3", "Table EV1, Table EV2, Table EV3"),
+    ("eTables 1 and 2", "eTable 1, eTable 2"),
+    ("eTable (2) and sTable 3", "eTable 2, sTable 3"),
+    ("Appendix Table 1 and appendix table 2", "Appendix Table 1, Appendix Table 2"),
+    ("(Tables I and A1; Fig. A1 and Table B.2)", "Table A1, Figure A1, Table B.2"),
+  )
+  expect named(text) == meant
+}
+
+test "a numeral that isn't read is a name that can't be checked" {
+  name = each(
+    "Table XL",
+    "Table IIII",
+    "Table SII",
+    "Supplementary Table II",
+    "Appendix Table IV",
+    "Figure IV",
+  )
+  expect named("It grew ({name}).") == name
+}
+
+test "tables that are checked, another paper's and ordinary words give no name" {
+  expect named(
+    each(
+      "(Tables I–IV, S2 and 7)",
+      "In Table II, I show it.",
+      "S1 Table A map",
+      "Table A1 of Ito (2019)",
+      "Table Legends",
+      "the table I made",
+      "the water table T1",
+      "It was stable 2 days later. Stable 13C rose. STABLE 15N",
+    )
+  ) == ""
 }

@@ -1,5 +1,6 @@
 // Knows a note to the typesetter, such as "[Figure 2 about here]", which cites nothing.
 import unicode
+import ../figures/other_names { is_lettered_table }
 import ../figures/references { read_opening }
 import ../figures/tokens { Tokens, may_name_a_figure, may_name_a_table }
 import ../prose { plain_words }
@@ -44,7 +45,9 @@ fn has_a_table(text: Str) -> Bool {
 
   tokens = Tokens(text)
   for at in 0..tokens.all.size {
-    if read_opening(tokens, at)?.series.noun == :table { return true }
+    if read_opening(tokens, at)?.series.noun == :table or is_lettered_table(tokens, at) {
+      return true
+    }
   }
 
   false

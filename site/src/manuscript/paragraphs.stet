@@ -2,6 +2,7 @@
 // also breaks in the middle of sentences, and of citations.
 import unicode
 import ../figures/citations { find_citations }
+import ../figures/other_names { find_other_names }
 import ../prose
 import ./captions { read_caption }
 import ./notes { is_placeholder, is_wrapped_citation }
@@ -73,6 +74,7 @@ fn runs_on(paragraph: Str, line: Str, next: Str) -> Bool {
     or line.ends_with(",")
     or ends_in_dash(line)
     or splits_a_citation(line, next)
+    or splits_a_table_name(line, next)
     or (unicode.is_lower(first)
       and not line.ends_with(".")
       and not next.starts_with("fig")
@@ -88,6 +90,15 @@ fn splits_a_citation(line: Str, next: Str) -> Bool {
   unbulleted = head.trim_prefix("- ").trim_prefix("– ")
   if find_citations(unbulleted).first()?.start == 0 { return line.count("(") > line.count(")") }
   find_citations("{tail} {head}").any(it => it.start < tail.size < it.end)
+}
+
+// Whether a line was broken inside a name such as "Table A1". Unlike "Figure", the word doesn't run
+// on by itself, since a line can end in "water table", or be the heading "Tables".
+fn splits_a_table_name(line: Str, next: Str) -> Bool {
+  word = (line.cut_last(' ').1 else line).trim_start_chars(ascii_set("([<"))
+  word.lower_ascii().trim_suffix("s").ends_with("table")
+    and word.lower_ascii() != word
+    and not find_other_names("{word} {next.first_bytes(40)}", only_at_start: true).is_empty()
 }
 
 // A row of hyphens is a rule across the page.

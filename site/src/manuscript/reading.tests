@@ -327,3 +327,8 @@ test "a table's citation can be wrapped or hyphenated" {
   ) == "Table 2"
   expect cited_in("The water\ntable 2 m down fell.") == ""
 }
+
+test "a line that ends in the word table doesn't run on into a caption" {
+  line = each("Tables", "Depth of the water table")
+  expect cited_in("{line}\n{each("Table 1. Sites.", "Figure 1. Kelp.")}") == ""
+}

@@ -1,4 +1,4 @@
-// Finds the figures that got no verdict, so that she can be told to check them herself.
+// Finds the figures and tables that got no verdict, so that she can be told to check them herself.
 import ../figures/audit { cited_figures, is_cited }
 import ../figures/citations { find_citations }
 import ../figures/other_names { find_other_names }

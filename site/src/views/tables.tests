@@ -67,6 +67,17 @@ test "a table with a Roman numeral is listed by its number" {
   expect verdicts(tab)[4] == "Table 4: Captioned twice"
 }
 
+test "each series of tables is checked apart, and advice lists the names that can't be" {
+  tab = open_paper(
+    "It grew (Supplementary Tables 1–3 and Fig. 1; Extended Data Table 1). See Table 1, eTable 2 and Table A1.",
+    more_captions: "Extended Data Table 1 | Sites.\nS1 Table. Counts.\nSupplementary Table 2: Tides.\nTable S3. Otters.",
+  )
+  names = ["Figure 1", "Table 1", "Extended Data Table 1", "Table S1", "Table S2", "Table S3"]
+  expect verdicts(tab) == names.map(name => "{name}: In order")
+  expect tab.texts(css(".memo .advice")) == ["This page can't check eTable 2 and Table A1."]
+  expect is_ready(tab)
+}
+
 test "a range doesn't run from a figure into a table, and a water table is none" {
   text = "It grew (Fig. 1–Table 3). The water table 2 m down fell (table 1)."
   expect verdicts(open_paper(text, figures: 3, tables: 3)) == [

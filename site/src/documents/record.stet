@@ -1,6 +1,6 @@
 // Lays out the submission record, which says what was declared and what the checks found.
 import ../checks/outcome { Outcome }
-import ../manuscript/report { FigureReport }
+import ../manuscript/report { FigureReport, reports_on }
 import ../people/authors { Author }
 import ../people/contacts { read_orcid }
 import ../people/labels { label_authors }
@@ -16,6 +16,8 @@ pub fn compose_record(entered: Submission, outcome: Outcome) -> List<Block> {
     ("Main text", outcome.word_count.with_noun("word", "words")),
     ("Word limit", tidy(entered.paper.word_limit)),
     ("Main figures declared", tidy(entered.paper.figure_count)),
+    ("Main tables declared", tidy(entered.paper.table_count)),
+    ("Limit on figures and tables", tidy(entered.paper.display_limit)),
   ])
   funders = entered.funders.filter(funder => not funder.name.is_blank()).map(funder => {
     grants = funder.grant_numbers()
@@ -28,7 +30,8 @@ pub fn compose_record(entered: Submission, outcome: Outcome) -> List<Block> {
   under_heading("Submission record", overview)
     + under_heading("Authors", author_lines(entered.authors))
     + under_heading("Funders", funders)
-    + under_heading("Figures", outcome.figures.map(figure => figure_line(figure)))
+    + under_heading("Figures", reports_on(:figure, outcome.figures).map(it => figure_line(it)))
+    + under_heading("Tables", reports_on(:table, outcome.figures).map(it => figure_line(it)))
     + under_heading("Still open", outcome.findings.map(found => plain(:body, found.message)))
 }
 

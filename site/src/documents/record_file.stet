@@ -3,6 +3,7 @@
 import json { Json }
 import ../checks/outcome { Outcome }
 import ../lists { without_repeats }
+import ../manuscript/report { FigureReport, reports_on }
 import ../people/labels { label_authors }
 import ../people/numbering { number_institutions }
 import ../submission { Submission }
@@ -20,6 +21,7 @@ data RecordFile is Json {
   authors: List<ListedAuthor>,
   institutions: List<Text>,
   figures: List<ListedFigure>,
+  tables: List<ListedFigure>,
   word_count: Int,
   form: Submission,
 }
@@ -55,13 +57,18 @@ fn record_of(form: Submission, outcome: Outcome, now: Moment) -> RecordFile {
       institution_numbers: numbered.marks[at],
     }),
     institutions: numbered.institutions,
-    figures: outcome.figures.map(it => ListedFigure {
-      name: it.figure.name(),
-      citations: it.mentions.size,
-      faults: it.faults().map(fault => "{fault.name}"),
-    }),
+    figures: reports_on(:figure, outcome.figures).map(it => listing_of(it)),
+    tables: reports_on(:table, outcome.figures).map(it => listing_of(it)),
     word_count: outcome.word_count,
     form,
+  }
+}
+
+fn listing_of(checked: FigureReport) -> ListedFigure {
+  ListedFigure {
+    name: checked.figure.name(),
+    citations: checked.mentions.size,
+    faults: checked.faults().map(fault => "{fault.name}"),
   }
 }
 

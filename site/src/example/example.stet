@@ -16,6 +16,7 @@ pub fn moth_paper() -> Submission {
     keywords: "light pollution, moths, pollination, seed set",
     competing_interests: "The authors declare none.",
     figure_count: "6",
+    table_count: "2",
     word_limit: "3,000",
   }
 

@@ -1,8 +1,8 @@
-// Gathers what's known about each figure that's cited, captioned or expected.
+// Gathers what's known about each figure or table that's cited, captioned or expected.
 import ../figures/audit {
   figures_overtaken, is_cited, is_missing, jumps_ahead, missing_figures, uncited_figures,
 }
-import ../figures/ranges { Declared, Figure, FigureRange, in_order }
+import ../figures/ranges { Declared, Figure, FigureRange, Noun, in_order }
 import ../lists { has_no_repeats, without_repeats }
 import ./captions { Caption }
 import ./reading { Paragraph, Reading }
@@ -48,6 +48,11 @@ pub fn FigureReport.faults(self) -> List<Fault> {
 pub fn FigureReport.blames(self, offset: Int) -> Bool {
   at = @mentions.find_where(mention => mention.offset == offset) else return false
   @is_missing or (at == 0 and @has(:out_of_order))
+}
+
+// Just the figures, or just the tables.
+pub fn reports_on(noun: Noun, reports: [FigureReport]) -> List<FigureReport> {
+  reports.filter(report => report.figure.series.noun == noun)
 }
 
 // All that the text cites, in the order that a reader meets it.

@@ -1,7 +1,9 @@
 .figures :global(td) { padding-block: 0.3rem }
 .about { display: grid; grid-template-columns: minmax(0, 12rem); line-height: 1.3 }
 .about small { overflow: hidden; text-overflow: ellipsis; white-space: nowrap }
-.verdict { display: flex; flex-wrap: wrap; gap: 0.2rem }
+
+/* The width lines up the tables' tracks with the figures'. */
+.verdict { display: flex; flex-wrap: wrap; gap: 0.2rem; min-width: 6rem }
 
 .track {
   position: relative;

@@ -1,25 +1,27 @@
-// Lists the figures. Each has a track that runs from the manuscript's start to its end, with a dot
-// for each citation, so first mentions that are in order make a staircase.
+// Lists the figures, or the tables. Each has a track that runs from the manuscript's start to its
+// end, with a dot for each citation, so first mentions that are in order make a staircase.
 import fields
 import extra/data_table
-import ../manuscript/report { FigureReport }
+import ../figures/ranges { Noun }
+import ../manuscript/report { FigureReport, reports_on }
 import ../navigation
 import ../results
 
 data Row { at: Int, name: Text }
 Row is fields.Fields
 
-pub view FigureTable() {
-  live reports = results.figure_reports
+pub view FigureTable(noun: Noun) {
+  live reports = reports_on(noun, results.figure_reports)
   live rows = List.filled_by(@reports.size, at => Row { at, name: @reports[at].figure.name() })
   live columns = [
-    data_table.column("name", "Figure", sortable: false),
+    data_table.column("name", noun.singular, sortable: false),
     data_table.column("track", "Where it's cited", sortable: false, has_data: false),
     data_table.column("verdict", "Check", sortable: false, has_data: false),
   ]
   live figures = data_table.table(@rows, row => row.name, @columns)
 
-  <data_table.Table table={@figures} label="Figures" cards={false} class="figures">
+  if @reports.is_empty() { return }
+  <data_table.Table table={@figures} label={noun.plural} cards={false} class="figures">
     view cell(row, field) {
       figure = @reports.get(row.at) else return
       match field {
@@ -32,9 +34,6 @@ pub view FigureTable() {
     }
   </data_table.Table>
   if @figures.page_count > 1 { <data_table.Footer table={@figures}/> }
-  <small class="muted">
-    "Each line runs from the text's start to its end. The large dots are first mentions, and should step down to the right. Press any dot to see its sentence."
-  </small>
 }
 
 view Track(figure: FigureReport) {

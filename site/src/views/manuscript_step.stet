@@ -13,9 +13,12 @@ pub view ManuscriptStep() {
   </header>
   <div class="field-pair"><PastedTexts/><Declarations/></div>
   if results.figure_reports.is_empty() {
-    <p class="empty">"Each figure will be listed here, with the places that cite it."</p>
+    <p class="empty">"Each figure and table will be listed here, with the places that cite it."</p>
   } else {
-    <FigureTable/>
+    for noun in Noun.all { <FigureTable noun={noun}/> }
+    <small class="muted">
+      "Each line runs from the text's start to its end. The large dots are first mentions, and should step down to the right. Press any dot to see its sentence."
+    </small>
   }
 }
 

@@ -1,4 +1,5 @@
 // The page's checks of tables, from what's pasted to what's shown and recorded.
+import json { Json }
 import test_tabs { BrowserTab, css, open_blank_tab, open_tab }
 import ../helpers { go_to, open_with, paste_over, ready_form }
 
@@ -54,6 +55,27 @@ test "tables get the figures' verdicts, and each fault is a problem" {
     "Table 4: Missing",
   ]
   expect problems(tab) == its_problems and not is_ready(tab)
+}
+
+test "a table's citations are marked, and its dots lead to them" {
+  tab = open_paper(faulty_text, tables: 3)
+  expect tab.texts(css(".desk mark")) == ["Fig. 1", "Table 2", "Tables 1 and 4"]
+  expect tab.texts(css(".desk mark.blamed")) == ["Table 2", "Tables 1 and 4"]
+  expect tab.attribute(css("mark", text: "Table 2"), "data-tip") == "Cites Table 2"
+  tab.click("Citation 1 of Table 4")
+  expect tab.texts(css("mark.shown")) == ["Tables 1 and 4"]
+}
+
+test "figures and tables each have a list only if there are any" {
+  (figures, tables, headings) = each((1, 0, "Figure"), (0, 1, "Table"), (1, 1, "Figure Table"))
+  tab = open_paper("It grew.", figures: figures, tables: tables)
+  expect tab.texts(css(".figures thead th:first-child")).join(" ") == headings
+}
+
+test "the example has two tables, both in order" {
+  tab = open_tab("/")
+  go_to(tab, "Manuscript")
+  expect verdicts(tab)[9..] == ["Table 1: In order", "Table 2: In order"]
 }
 
 test "a table with a Roman numeral is listed by its number" {
@@ -131,6 +153,39 @@ fn open_file(record: [u8]) -> BrowserTab {
   tab.drop_files(css(".record-file"), ["record.json"])
   go_to(tab, "Manuscript")
   tab
+}
+
+data Listed is Json { name: Text, citations: Int, faults: List<Text> }
+data SavedRecord is Json { figures: List<Listed>, tables: List<Listed> }
+
+test "the record and its file list tables apart from figures, and the file opens again" {
+  set_time_limit(2m)
+  tab = open_paper(faulty_text, tables: 3)
+  tab.type("Limit on figures and tables, if any", "8")
+  go_to(tab, "Finish")
+  tab.click("Copy Submission record")
+  lines = (tab.copied() else "").lines().filter(line => not line.is_empty()).join("\n")
+  expect lines.contains(
+    "Main figures declared: 1\nMain tables declared: 3\nLimit on figures and tables: 8\n"
+  )
+  expect lines.contains("""
+    Figures
+    Figure 1: 1 citation, in order
+    Tables
+    Table 1: 1 citation, in order
+    Table 2: 1 citation, out of order
+    Table 3: 0 citations, uncited
+    Table 4: 1 citation, missing
+    Still open
+    """)
+
+  tab.click("Save record")
+  file = tab.downloads()[0].body
+  saved = json.decode<SavedRecord>(file)
+  expect saved.figures.map(it => it.name) == ["Figure 1"]
+  expect saved.tables.map(it => "{it.name}: {it.citations} {it.faults.join("")}")
+    == ["Table 1: 1 ", "Table 2: 1 out_of_order", "Table 3: 0 uncited", "Table 4: 1 missing"]
+  expect problems(open_file(file)) == its_problems
 }
 
 test "an old record opens ready, and needs a number of tables once it has one" {

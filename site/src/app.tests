@@ -124,10 +124,18 @@ test "Undo brings back captions that were typed over by mistake" {
 }
 
 const text_fields = [
-  ("Paper", "Title"), ("Paper", "Journal"), ("Paper", "Running title"), ("Paper", "Keywords"),
-  ("Paper", "Competing interests"), ("Authors", "Given names"), ("Authors", "Family name"),
-  ("Authors", "Email"), ("Authors", "ORCID iD"), ("Funding", "Funder"),
-  ("Funding", "Grant numbers"), ("Manuscript", "Manuscript text"),
+  ("Paper", "Title"),
+  ("Paper", "Journal"),
+  ("Paper", "Running title"),
+  ("Paper", "Keywords"),
+  ("Paper", "Competing interests"),
+  ("Authors", "Given names"),
+  ("Authors", "Family name"),
+  ("Authors", "Email"),
+  ("Authors", "ORCID iD"),
+  ("Funding", "Funder"),
+  ("Funding", "Grant numbers"),
+  ("Manuscript", "Manuscript text"),
   ("Manuscript", "Figure and table captions"),
 ]
 

@@ -1,6 +1,7 @@
 // What the checks made of a submission, and whether it's ready.
 import ../figures/audit { is_cited, jumps_ahead }
 import ../figures/ranges { Declared, Figure }
+import ../lists { has_no_repeats }
 import ../manuscript/captions { Caption }
 import ../manuscript/reading { Reading }
 import ../manuscript/report { Fault, FigureReport, deserves, ranges_in, report_figures }
@@ -80,5 +81,41 @@ pub proof fn ready_paper_has_sound_figures(
       prove not deserves(text, legends, declared, figure, :out_of_order)
       prove not deserves(text, legends, declared, figure, :undeclared)
     }
+  }
+}
+
+// Nor is a ready paper over the journal's limit. However many different main figures and tables an
+// editor finds in its text and its captions, they're within it. If one is a table, they're
+// declared.
+pub proof fn ready_paper_keeps_to_counts(
+  paper: Paper,
+  text: Reading,
+  legends: [Caption],
+  others: [Finding],
+  found: [Figure],
+) {
+  require has_no_repeats(found)
+  require every figure in found {
+    figure.series.tier == :main
+      and (is_cited(ranges_in(text), figure) or legends.any(caption => caption.figure == figure))
+  }
+
+  claim if report_figures(text, legends, paper.declared()) returns reports {
+    if Outcome(paper, text.word_count, reports, others) returns outcome {
+      if outcome.status() == "Ready to submit" {
+        (paper.display_limit.is_blank()
+            or (paper.most_displays() is some(limit) and found.size <= limit))
+          and (if found.any(figure => figure.series.noun == :table) {
+            paper.declared().tables is not none
+          })
+      }
+    }
+  }
+
+  if report_figures(text, legends, paper.declared()) returns reports {
+    spec mains = reports.filter(it => it.figure.series.tier == :main).map(it => it.figure)
+    prove every figure in found { reports.map(it => it.figure).has(figure) }
+    prove every figure in found { mains.has(figure) }
+    proof pigeonhole(found, figure => figure, mains)
   }
 }

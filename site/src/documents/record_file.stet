@@ -39,6 +39,8 @@ fn record_of(form: Submission, outcome: Outcome, now: Moment) -> RecordFile {
   spec labels = label_authors(form.authors)
   claim result.status == outcome.status()
   claim result.institutions == numbers.institutions and result.authors.size == form.authors.size
+  claim result.figures.size == outcome.figures.count(it => it.figure.series.noun == :figure)
+  claim result.tables.size == outcome.figures.count(it => it.figure.series.noun == :table)
   claim every at, listed in result.authors {
     listed.name == form.authors[at].name()
       and listed.label == labels[at]

@@ -88,3 +88,28 @@ pub fn figures_overtaken(citations: [FigureRange], figure: Figure) -> List<Figur
 fn first_mention(citations: [FigureRange], figure: Figure) -> Int? {
   citations.find_where(range => range.covers(figure))
 }
+
+// Tables and figures never stand in for each other. Taking away all of the other noun's citations,
+// captions and declared number leaves one as cited or as missing as it was. Nor can the other noun
+// put it out of order.
+pub proof fn nouns_are_audited_apart(
+  citations: [FigureRange],
+  captioned: [Figure],
+  declared: Declared,
+  figure: Figure,
+  other: Figure,
+) {
+  spec noun = figure.series.noun
+  spec own_citations = citations.filter(range => range.series.noun == noun)
+  spec own_captions = captioned.filter(it => it.series.noun == noun)
+  spec own_count = if noun == :figure {
+    Declared { figures: declared.figures }
+  } else {
+    Declared { tables: declared.tables }
+  }
+
+  claim is_cited(citations, figure) == is_cited(own_citations, figure)
+  claim is_missing(citations, captioned, declared, figure)
+    == is_missing(own_citations, own_captions, own_count, figure)
+  claim if jumps_ahead(citations, figure, other) { other.series.noun == noun }
+}

@@ -99,6 +99,11 @@ pub fn find_citations(paragraph: Str, with_notes: Bool = false) -> List<Citation
 
 // Returns what's cited, and the position of the token after the citation.
 pub fn read_citation(tokens: Tokens, start: Int) -> (List<FigureRange>, Int)? {
+  // No list or range runs from a figure into a table, or back.
+  claim if result is some((ranges, _)) {
+    every range in ranges { range.series.noun == ranges[0].series.noun }
+  }
+
   (first, steps) = try (read_opened_list(tokens, start)
     else read_closed_list(tokens, start, :figure)
     else read_closed_list(tokens, start, :table))
@@ -116,8 +121,14 @@ pub fn read_citation(tokens: Tokens, start: Int) -> (List<FigureRange>, Int)? {
   (ranges, end)
 }
 
+spec fn keeps_to(noun: Noun, steps: [Step]) -> Bool {
+  every step in steps { step.item.figure.series.noun == noun }
+}
+
 // Reads a list such as "Figs. 1 and 2", and drops the doubtful numbers from its end.
 fn read_opened_list(tokens: Tokens, start: Int) -> (Item, List<Step>)? {
+  claim if result is some((first, steps)) { keeps_to(first.figure.series.noun, steps) }
+
   opening = try read_opening(tokens, start)
   first = try read_item(tokens, opening.end, opening.series)
   var steps = read_steps(tokens, opening, first), sure_count = 0
@@ -275,6 +286,8 @@ fn is_range_of_figures(tokens: Tokens, start: Int, step: Step) -> Bool {
 
 // Reads a list such as "S1 and S2 Figs", as far as its last "Fig".
 fn read_closed_list(tokens: Tokens, start: Int, noun: Noun) -> (Item, List<Step>)? {
+  claim if result is some((first, steps)) { keeps_to(first.figure.series.noun, steps) }
+
   if tokens.text(start) != "s" or names_another(tokens.text(start - 1), noun) { return none }
 
   series = Series { noun, tier: :supplementary }
@@ -293,6 +306,8 @@ fn read_closed_list(tokens: Tokens, start: Int, noun: Noun) -> (Item, List<Step>
 
 // Reads all that could continue a citation.
 fn read_steps(tokens: Tokens, opening: Opening, first: Item) -> List<Step> {
+  claim if first.figure.series.noun == opening.series.noun { keeps_to(opening.series.noun, result) }
+
   var steps = List<Step>()
   while read_step(tokens, opening, steps.last()?.item else first) is some(step) {
     var item = step.item

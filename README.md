@@ -16,8 +16,8 @@ own** for a blank form, and go through the tabs. Each tab counts what's still op
 
 1. Enter the paper and its authors, or paste the authors from a spreadsheet. Drag them into order.
 2. Say whether institutions that look alike are the same, tick each author's roles, and add funders.
-3. Paste the manuscript and its captions. Each figure gets a verdict and a line that shows where
-   it's cited, and each citation is marked in the text.
+3. Paste the manuscript and its captions. Each figure and table gets a verdict and a line that shows
+   where it's cited, and each citation is marked in the text.
 4. Take away the title page, the contribution statement and the submission record, as Word files,
    as text or on paper.
 
@@ -33,20 +33,21 @@ institution isn't saved until it's added, and a browser that's killed can lose i
 | Moving an author changes only the order. | The same authors remain, each with her own institutions and details. She lands before the author she was dropped on, or last, and the others keep their order. | Turning a drag or a key into that move. |
 | Authors with the same initials get distinct labels. | No two labels are the same. Each is its own author's, and the first of "W.Z.", "W. Zhang", "Wei Zhang" and "Wei Zhang (2)" that will do. Namesakes take the lowest free number, in the byline's order. | Making those forms from a name. That case, accents, hyphens, spaces and invisible marks don't count as differences. A Cyrillic "А.К." still differs from "A.K.". The labels in the form's own lists. |
 | The statements credit the right people. | The contribution statement, in either grouping, puts each label with just its author's roles. The funding statement gives each named funder just its recipients' labels. With no funder named, there's a statement only if she said that there was no funding. | Ticking roles, choosing recipients, and splitting the grant numbers. |
-| A citation of a range counts as citing every figure within it. | Once citations have been read, a figure counts as cited exactly when it's within one of their ranges. | Reading the citations out of a paragraph, and telling them from amounts. |
-| Figures that are uncited, missing or out of order are found. | Given the citations and captions that were read, each captioned or missing figure is listed once, with exactly the verdicts defined below. No figure at fault is left out. | Reading the captions and the declared number. The list's order, the dots and the findings' wording. |
-| A caption never counts as a citation of its own figure. | A paragraph that's taken for a caption cites nothing, whether it reads as one or was matched with the captions box. Any other keeps all the citations read in it, unless it's a note to the typesetter, or the latest heading is one of references or legends. | Splitting paragraphs, and deciding what's a caption, a note or a heading. |
+| A citation of a range counts as citing every figure or table within it. | Once citations have been read, each counts as cited exactly when it's within one of their ranges. | Reading the citations out of a paragraph, and telling them from amounts. |
+| Figures and tables that are uncited, missing or out of order are found. | Given the citations and captions that were read, each one that's captioned or missing is listed once, with exactly the verdicts defined below. None at fault is left out. | Reading the captions and the declared numbers, and giving each number to its series. The lists' order, the dots and the findings' wording. |
+| Tables and figures never stand in for each other. | No citation that's read has both a figure and a table. Whether a figure is cited or missing is the same with all the tables taken away, and no table puts it out of order. The reverse holds too. | Telling which of the two a citation or a caption names, and whose the numbers are in "Fig 1, S2 and S3 Tables". Keeping "Supplementary" from carrying across. |
+| A caption never cites its own figure or table, and a table that's left in the manuscript isn't counted. | A paragraph that's taken for a caption cites nothing and adds no words, whether it reads as one or was matched with the captions box. The same goes for a line that's taken for a row, which is never a heading. Any other keeps all the citations read in it, unless it's a note to the typesetter, or the latest heading is one of references or legends. | Splitting paragraphs, and deciding what's a caption, a row, a note or a heading. Counting a paragraph's words. |
 | A line number that the rule finds never counts as a figure or as a word. | A line loses its first or last word exactly when that's among ten numbers in a row that count up, blank lines aside. No line is lost or moved. | Splitting the lines, knowing a bare number and cutting it off. That every check is given the text without them. |
-| She's told what went unchecked. | Of the figures that were found in unchecked text, the list for that advice has just those with no caption that aren't missing, once each. Each of the two kinds of advice is given exactly when its list isn't empty, and neither is ever a problem. | Finding those figures, finding the names that can't be checked, and the wording. |
-| "Ready to submit" means that no figure is uncited, missing or out of order. | That's the status exactly when no figure has a fault and no other check found a problem. The cited figures are then just the captioned ones, with no gaps, in order, and as many as were declared. Declaring no number is a problem. | All the reading above, and results.stet, which hands each step's answer to the next. A problem from each check is tried alone, on a form that's otherwise ready. |
+| She's told what went unchecked. | Of the figures and tables that were found in unchecked text, the list for that advice has just those with no caption that aren't missing, once each. Each of the two kinds of advice is given exactly when its list isn't empty, and neither is ever a problem. | Finding those, finding the names that can't be checked, and the wording. |
+| "Ready to submit" means that no figure or table is uncited, missing or out of order, and that the limit is kept. | That's the status exactly when none has a fault, the tables are declared as they must be, the limit is kept and no other check found a problem. The cited ones are then just the captioned ones, with no gaps, in order, and as many as were declared. The main ones that are cited or captioned are within any limit, and if one is a table, a number of tables was declared. Declaring no number of figures is a problem. | All the reading above, reading the limit, and results.stet, which hands each step's answer to the next. A problem from each check is tried alone, on a form that's otherwise ready. |
 | Institutions are merged only with approval. | Only a "Merge as this" choice and the "Rename or merge" dialog can call for a merge. No other edit, in any handler or task, both takes an institution from an author and gives her another. Adding an institution or a list of authors keeps their spellings. | That those two wait for their buttons, and pass the names that they show. Undo, Redo, another tab's changes and opening another form, which each replace the whole form. Reading a pasted list, and guessing duplicates. |
 | A merge changes only that name. | It moves everyone from one name to the other. Nobody loses or gains any other institution or has one twice. Each author's stay in order, with the merged one in the earlier place, and nothing else in the form changes. | Saving the result. |
 
 The proofs about documents end at their blocks of text. Drawing those, copying them and writing them
-for Word are tested. The record file is proved to be given the same status, labels and numbers, but
-its JSON and the printed record are only tested. So is all the rest, including the checks of grants,
-title, length, emails and ORCID iDs, and saving. The Word files have been checked as ZIP and XML, but
-haven't been opened in Word.
+for Word are tested. The record file is proved to be given the same status, labels and numbers, and
+as many figures and as many tables, but its JSON and the printed record are only tested. So is all
+the rest, including the checks of grants, title, length, emails and ORCID iDs, and saving. The Word
+files have been checked as ZIP and XML, but haven't been opened in Word.
 
 The proofs are about calls that return, and the one about every handler rests on Stet's experimental
 model of a page. None of these rules depends on a check at run time.
@@ -65,7 +66,7 @@ model of a page. None of these rules depends on a check at run time.
   nothing, even if they're pasted with the manuscript. Nor do "Fig. 3 of ref. 12", "Fig. 3 in Ito
   (2019)" and "their Fig. 3". But "(Ito 2019, Fig. 3)" and "Fig. 3 in the Supplement" are her main
   Figure 3.
-- Brackets that hold only figures, such as "[Figure 5]", are a note if they have a line to
+- Brackets that hold only figures or tables, such as "[Figure 5]", are a note if they have a line to
   themselves, unless the next line goes on in lower case. A blank line doesn't, nor does a caption or
   a word with a capital in it, such as "mRNA". But "p53" does.
 - "Supporting Figure 1" and "Suppl. Data Fig. 1" are Figure S1, and "Ext. Data" and "ED" are Extended
@@ -129,8 +130,8 @@ model of a page. None of these rules depends on a check at run time.
   digits with a space between them and the text, so "12." and "12Kelp" stay. So do shorter runs, and
   numbers on every fifth line. Anything else that fits loses its numbers too, such as a table's rows,
   or ten lines that just say "Figure 1" to "Figure 10".
-- The word count leaves out captions, references, the usual headings and back matter such as the
-  acknowledgments, appendices and supplementary sections.
+- The word count leaves out captions, tables' rows, references, the usual headings and back matter
+  such as the acknowledgments, appendices and supplementary sections.
 - A pasted column is known by its heading, so "First affiliation" is an institution and "Institution
   email" is an email. An author gets the first email in her row, and unknown columns are left out.
   "Name" is the whole name, or the part that the other columns lack. With no headings, a name fills
@@ -156,14 +157,19 @@ guesses about citations, the notes, the captions and both kinds of advice. These
 - Each series of tables is ordered apart from the others and from the figures. A list or a range
   never runs from a figure into a table or back, and nor does its series. So "Supplementary Fig. 1
   and Table 2" cites the main Table 2, and "Fig. 1–Table 3" cites just those two.
+- In "Figs. S1 and S2, S3 and S4 Tables", the figures keep what their plural or their first range
+  needs, and the rising S numbers after that are the tables'. A note in mid-paragraph, such as "[Fig.
+  2 and Table 1 about here]", covers all that it lists if one of them is a table.
 - The word has to be whole, so "Tab. 2" cites nothing.
 - In lower case, "table 2" is a citation only if it opens a phrase or follows a small word such as
   "in", "see" or "and". So "the water table 2 m down" isn't one, but nor is "we updated table 2",
-  and "sat on table 2" is. "supplementary table 2" and "S2 table" always are.
+  and "sat on table 2" is, as is any that opens a paragraph. "supplementary table 2" and "S2 table"
+  always are. A wrapped line such as "table 1.5 m down" is no caption.
 - After "Table" or "Tables" with a capital T, a main table may have a **Roman numeral** in capitals,
   from I to XXXIX. "Table IV" and "Table IVb" are Table 4, and are listed so. Others get advice, such
   as "Table XL", "Table SII" and "Supplementary Table II". Later in a list, an "I" before a word is
-  the pronoun, as in "In Table II, I show", unless it follows the plain "and" of a plural.
+  the pronoun, as in "In Table II, I show", unless it ends a range or follows the plain "and" of a
+  plural. "(Table 2, IV)" is one table, and "Tables II–XL" cites only Table 2, with no advice.
 - Their captions go in the same box as the figures', in any order, and each ends the one above it.
   "Table legends", "List of tables" and "Figure and table captions" are headings of legends.
 - In the manuscript, a table's **rows** are the lines after its caption that have a tab between two
@@ -184,7 +190,8 @@ guesses about citations, the notes, the captions and both kinds of advice. These
 
 In site/src, people/, figures/, manuscript/, checks/ and documents/ hold the rules, with no vars or
 views. form.stet keeps the submission, results.stet works out all that follows from it, and views/
-draws that.
+draws that. A table is a `Figure` there too, in a series whose noun is `:table`, so one set of
+rules and proofs covers both.
 
 The page uses Stet's look, panes, sortable, data_table, undo, uploads, icons, tabs, dialog, menus,
 toasts, tooltips and combobox. It leaves these parts:

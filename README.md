@@ -149,6 +149,23 @@ model of a page. None of these rules depends on a check at run time.
   manuscript, doesn't hold it back. The documents can be taken at any time, and the record says
   whether it's a draft.
 
+### Typed labels
+
+- What's typed in an author's **Label in the statements** is her label: in the list of authors, in
+  both statements, in the record and in its file. Spaces at its ends are dropped, and a run of them
+  becomes one. Its capitals are kept, and it gets a stop only to end a sentence.
+- While that field is blank or has only spaces, her label is worked out from the names, and is the
+  field's placeholder. No typed label changes it, so clearing them all gives the old labels back.
+- Typing a label never changes the byline, the institutions' numbers, or anyone's roles or grants.
+- **No two authors ever share a label, even a typed one.** If it reads like the label of an author
+  who typed none, or like one typed for an earlier author, it takes the lowest free number from 2, as
+  in "M.P. (2)". Its field says so, and there's advice. Case, accents, spaces and marks other than
+  stops don't tell it apart. Nor does a last stop, since "M.P" ends a sentence as "M.P.".
+- It may be the label that another author gave up by typing her own. Nothing checks that it suits
+  the name, or that it has no comma.
+- A grant's recipients are still picked by name. A pasted list never fills the field, and a form or
+  a file from before there was one opens with it blank.
+
 ### Tables
 
 All that's said above of figures goes for tables too: the five verdicts, the three series, the

@@ -34,6 +34,7 @@ pub data Author {
   roles: List<Role> = [],
   is_corresponding: Bool = false,
   is_equal_contributor: Bool = false,
+  typed_label: Text = "",  // This is kept just as it was typed, spaces and all.
 }
 
 pub Author is Json
@@ -42,4 +43,10 @@ pub fn Author.has_name(self) -> Bool { not prose.tidy("{@given}{@family}").is_em
 
 pub fn Author.name(self) -> Text {
   if @has_name() { prose.tidy("{@given} {@family}") } else { "Unnamed author" }
+}
+
+// This is none if her label is left for the page to work out.
+pub fn Author.chosen_label(self) -> Text? {
+  label = prose.tidy(@typed_label)
+  if label.is_empty() { none } else { label }
 }

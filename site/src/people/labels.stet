@@ -5,9 +5,48 @@ import ../prose
 import ./authors { Author }
 import ./endings { cut_suffix }
 
+// Gives each author the label that was typed for her, or else the one that's worked out from the
+// names. A typed label that would be mistaken for another's is numbered, as in "M.P. (2)".
+pub fn label_authors(authors: [Author]) -> List<Text> {
+  claim result.size == authors.size
+  claim are_distinct(result)
+
+  worked_out = work_out_labels(authors)
+  var labels = List.filled_by(authors.size, at => authors[at].chosen_label() else worked_out[at])
+  var readings = labels.map(label => closing_reading(label))
+  is_typed = authors.map(author => author.chosen_label() is not none)
+  for at in 0..authors.size {
+    if is_typed[at] and must_give_way(readings, is_typed, at) {
+      labels[at] = with_free_number(labels[at], readings)
+      readings[at] = closing_reading(labels[at])
+    }
+  }
+
+  labels
+}
+
+// A typed label gives way to any that was worked out, and to one that's earlier in the byline.
+fn must_give_way(readings: [Text], is_typed: [Bool], at: Int) -> Bool {
+  for other, its_reading in readings {
+    if (other < at or not is_typed[other]) and its_reading == readings[at] { return true }
+  }
+
+  false
+}
+
+fn with_free_number(label: Str, taken: [Text]) -> Text {
+  var number = 2
+  while taken.has(closing_reading(numbered(label, number))) { number += 1 }
+
+  numbered(label, number)
+}
+
+// How a label reads at the end of a sentence, where "M.P" can't be told from "M.P.".
+fn closing_reading(label: Str) -> Text { prose.sentence(reading(label)) }
+
 // Gives each author the shortest of "W.Z.", "W. Zhang" and "Wei Zhang" that's theirs alone.
 // Namesakes are numbered in the order of the byline, as in "Wei Zhang (2)".
-pub fn label_authors(authors: [Author]) -> List<Text> {
+pub fn work_out_labels(authors: [Author]) -> List<Text> {
   claim result.size == authors.size
   claim are_distinct(result)
 

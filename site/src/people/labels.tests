@@ -86,3 +86,64 @@ test "the stop of a Jr. doesn't tell labels apart" {
 
 expect labels_of(["Naoki/Ii", "Sok/IV", "Tom Lee/III", "John Smith Jr."])
   == ["N.I.", "S.I.", "T.L.", "J.S."]
+
+// Left to the page, these are "A. Okafor", "A. Olsen", "M.-j.P." and "I.S.".
+const coauthors = [
+  Author { id: 1, given: "Amara", family: "Okafor" },
+  Author { id: 2, given: "Anders", family: "Olsen" },
+  Author { id: 3, given: "Min-jun", family: "Park" },
+  Author { id: 4, given: "Ingrid", family: "Solberg" },
+]
+
+fn labels_after_typing(typed: [Str]) -> List<Text> {
+  label_authors(List.filled_by(4, at => Author { ..coauthors[at], typed_label: typed[at] }))
+}
+
+test "a typed label loses only its spare spaces, and shortens nobody else's" {
+  expect labels_after_typing(["  a.\u{a0} ok\t", " \u{a0} ", "MP", ""])
+    == ["a. ok", "A. Olsen", "MP", "I.S."]
+}
+
+test "a typed label that reads like a worked-out one is numbered, wherever that one stands" {
+  typed = each("I.S.", "i.s.", "Í.-S.", "I. S.", "I.S", "I.\u{200b}S.")
+  expect labels_after_typing([typed, "", "", ""]) == ["{typed} (2)", "A. Olsen", "M.-j.P.", "I.S."]
+  expect labels_after_typing(["", "", "", "A. Olsen"])
+    == ["A. Okafor", "A. Olsen", "M.-j.P.", "A. Olsen (2)"]
+}
+
+test "the first author keeps a label that's typed for several" {
+  expect labels_after_typing(["A.O.", "A.O.", "", "a.o."])
+    == ["A.O.", "A.O. (2)", "M.-j.P.", "a.o. (3)"]
+}
+
+test "a number never makes a label that's typed for someone else" {
+  expect labels_after_typing(["X", "X", "X (2)", "X3"]) == ["X", "X (4)", "X (2)", "X3"]
+}
+
+test "a label that nobody else is using may be typed" {
+  expect labels_after_typing(["A. Olsen", "A. Okafor", "M.J.P.", "I.S."])
+    == ["A. Olsen", "A. Okafor", "M.J.P.", "I.S."]
+  expect labels_after_typing(["IS", "", "", ""]) == ["IS", "A. Olsen", "M.-j.P.", "I.S."]
+}
+
+const tempting_labels = ["", " ", "W.Z.", "w.z", "W. Zhang", "Wei Zhang (2)", "W.Z. (2)", "A.Z."]
+
+test "whatever is typed, labels differ and blank fields keep theirs" (picks: List<(u8, u8, u8)>) {
+  authors = picks.first_items(7).map(((given, family, typed)) => Author {
+    id: 0,
+    given: ["Wei", "Wen", "Ada"][given % 3],
+    family: ["Zhang", "Zhou"][family % 2],
+    typed_label: tempting_labels[typed % tempting_labels.size],
+  })
+
+  labels = label_authors(authors)
+  cleared = label_authors(authors.map(it => Author { ..it, typed_label: "" }))
+  expect Set.of(labels.map(it => legible(prose.sentence(it)))).size == authors.size
+  for at, author in authors {
+    if author.typed_label.is_blank() {
+      expect labels[at] == cleared[at]
+    } else {
+      expect labels[at] == author.typed_label or labels[at].starts_with("{author.typed_label} (")
+    }
+  }
+}

@@ -133,6 +133,7 @@ const text_fields = [
   ("Authors", "Family name"),
   ("Authors", "Email"),
   ("Authors", "ORCID iD"),
+  ("Authors", "Label in the statements"),
   ("Funding", "Funder"),
   ("Funding", "Grant numbers"),
   ("Manuscript", "Manuscript text"),
@@ -140,6 +141,7 @@ const text_fields = [
 ]
 
 test "in any field, Undo and Redo pass through each text that was typed over" {
+  set_time_limit(2m)
   (step, field) = text_fields[each(0..text_fields.size)]
   drafts = ["Kelp returns", "海藻が戻る", "Otters \"left\"", ""]
   tab = open_with(Submission { funders: [Funder { id: 1 }] })

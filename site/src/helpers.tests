@@ -1,6 +1,6 @@
 // Steps and questions that the page tests share.
 import json
-import test_tabs { BrowserTab, css, open_blank_tab }
+import test_tabs { BrowserTab, css, open_blank_tab, open_tab }
 import ./people/authors { Author }
 import ./submission { Paper, Submission }
 
@@ -8,6 +8,16 @@ pub fn open_with(saved: Submission) -> BrowserTab {
   tab = open_blank_tab()
   tab.store(:local, "submission", json.encode(saved))
   tab.visit("/")
+  tab
+}
+
+// Opens a record file in another browser, and goes to a step.
+pub fn open_file(record: [u8], step: Str) -> BrowserTab {
+  tab = open_tab("/", browser: "coauthor")
+  go_to(tab, "Finish")
+  tab.add_file("record.json", "application/json", record)
+  tab.drop_files(css(".record-file"), ["record.json"])
+  go_to(tab, step)
   tab
 }
 

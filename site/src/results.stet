@@ -16,7 +16,7 @@ import ./manuscript/unchecked {
 }
 import ./manuscript/wording { Wording, find_grant_numbers }
 import ./people/duplicates { suggest_merges }
-import ./people/labels { label_authors }
+import ./people/labels { label_authors, work_out_labels }
 import ./people/numbering { number_institutions }
 
 pub live paper = form.current.paper
@@ -33,6 +33,7 @@ pub live numbered = number_institutions(@authors)
 pub live institutions = @numbered.institutions
 pub live suggestions = suggest_merges(@institutions, @kept_apart)
 pub live author_labels = label_authors(@authors)
+live worked_out_labels = work_out_labels(@authors)
 pub live title_blocks = compose_title_page(@paper, @authors) + @funding_blocks
 pub live contribution_blocks = compose_contributions(@authors, @grouping)
 pub live funding_blocks = compose_funding(@authors, @funders, @is_unfunded)
@@ -77,6 +78,12 @@ pub live record_blocks = compose_record(form.current, @outcome)
 
 pub fn label_of(id: Int) -> Text {
   if @authors.find_where(author => author.id == id) is some(at) { @author_labels[at] } else { "" }
+}
+
+// The label that she has while none is typed for her.
+pub fn worked_out_label_of(id: Int) -> Text {
+  at = @authors.find_where(author => author.id == id) else return ""
+  @worked_out_labels[at]
 }
 
 pub fn marks_of(id: Int) -> List<Int> {

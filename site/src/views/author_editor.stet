@@ -52,6 +52,12 @@ pub view AuthorEditor(author: Author) {
         problem={orcid_problem(author.orcid) else ""}
         on.type={change(@id, it => it.orcid = value, field: "orcid")}
       />
+      <TextField
+        label="Label in the statements"
+        placeholder={results.worked_out_label_of(@id)}
+        text={author.typed_label}
+        on.type={change(@id, it => it.typed_label = value, field: "label")}
+      />
     </div>
     <fieldset>
       <legend>"Institutions"</legend>

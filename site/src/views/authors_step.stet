@@ -49,7 +49,7 @@ pub view AuthorsStep() {
 view AuthorRow(author: Author) {
   live is_open = navigation.open_author == author.id
   live label = results.label_of(author.id)
-  live is_lengthened = @label != initials(author)
+  live is_lengthened = author.chosen_label() is none and @label != initials(author)
 
   <button
     class="plain summary"

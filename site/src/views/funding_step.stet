@@ -13,8 +13,8 @@ fn add_funder() {
 }
 
 fn option_for(author: Author) -> combobox.Option {
-  // A namesake's label is their name and a number, which tells them apart here too.
-  label = results.label_of(author.id)
+  // A namesake's worked-out label is their name and a number, which tells them apart here too.
+  label = results.worked_out_label_of(author.id)
   combobox.Option {
     value: "{author.id}",
     label: if label.starts_with(author.name()) { label } else { author.name() },

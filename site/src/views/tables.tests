@@ -1,7 +1,7 @@
 // The page's checks of tables, from what's pasted to what's shown and recorded.
 import json { Json }
 import test_tabs { BrowserTab, css, open_blank_tab, open_tab }
-import ../helpers { go_to, open_with, paste_over, ready_form }
+import ../helpers { go_to, open_file, open_with, paste_over, ready_form }
 
 with test_tabs
 
@@ -146,15 +146,6 @@ const old_record = """
   "is_unfunded": true, "manuscript": "It grew (Fig. 1).", "captions": "Figure 1. Kelp."}}
   """
 
-fn open_file(record: [u8]) -> BrowserTab {
-  tab = open_tab("/", browser: "coauthor")
-  go_to(tab, "Finish")
-  tab.add_file("record.json", "application/json", record)
-  tab.drop_files(css(".record-file"), ["record.json"])
-  go_to(tab, "Manuscript")
-  tab
-}
-
 data Listed is Json { name: Text, citations: Int, faults: List<Text> }
 data SavedRecord is Json { figures: List<Listed>, tables: List<Listed> }
 
@@ -185,12 +176,12 @@ test "the record and its file list tables apart from figures, and the file opens
   expect saved.figures.map(it => it.name) == ["Figure 1"]
   expect saved.tables.map(it => "{it.name}: {it.citations} {it.faults.join("")}")
     == ["Table 1: 1 ", "Table 2: 1 out_of_order", "Table 3: 0 uncited", "Table 4: 1 missing"]
-  expect problems(open_file(file)) == its_problems
+  expect problems(open_file(file, "Manuscript")) == its_problems
 }
 
 test "an old record opens ready, and needs a number of tables once it has one" {
   set_time_limit(2m)
-  tab = open_file(old_record.bytes)
+  tab = open_file(old_record.bytes, "Manuscript")
   expect is_ready(tab) and tab.value(text_box) == "It grew (Fig. 1)."
   expect tab.value("Main tables declared") == ""
   expect tab.value("Limit on figures and tables, if any") == ""

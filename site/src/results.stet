@@ -61,6 +61,7 @@ live grants_in_text = find_grant_numbers(@read_text)
 
 live other_findings = entries.check_paper(@paper)
   + entries.check_authors(@authors)
+  + entries.check_labels(@authors, @author_labels)
   + entries.check_institutions(@suggestions)
   + entries.check_contributions(@authors)
   + entries.check_funders(@funders, @is_unfunded)

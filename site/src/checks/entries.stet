@@ -79,6 +79,25 @@ fn check_repeats(authors: [Author]) -> List<Finding> {
   found
 }
 
+// A later edit to anyone's name can make a typed label clash, so its field isn't enough to say so.
+pub fn check_labels(authors: [Author], labels: [Text]) -> List<Finding> {
+  require labels.size == authors.size
+
+  var found = List<Finding>()
+  for at, author in authors {
+    message = label_advice(author, labels[at]) else continue
+    found.push(advice(:authors, message, author.id))
+  }
+
+  found
+}
+
+// `label` is the one that she has in the statements.
+pub fn label_advice(author: Author, label: Str) -> Text? {
+  if (try author.chosen_label()) == label { return none }
+  "{author.name()}'s label reads like another author's, so the statements have “{label}”."
+}
+
 pub fn check_institutions(suggestions: [Suggestion]) -> List<Finding> {
   suggestions.map(it => problem(:institutions, "“{it.pair.second}” may be a duplicate."))
 }

@@ -1,6 +1,7 @@
 // The details of one author.
 import icons { Icon }
 import widgets/toasts
+import ../checks/entries { label_advice }
 import ../form
 import ../navigation
 import ../people/authors { Author }
@@ -56,6 +57,7 @@ pub view AuthorEditor(author: Author) {
         label="Label in the statements"
         placeholder={results.worked_out_label_of(@id)}
         text={author.typed_label}
+        hint={label_advice(author, results.label_of(@id)) else ""}
         on.type={change(@id, it => it.typed_label = value, field: "label")}
       />
     </div>

@@ -1,7 +1,7 @@
 // A label that's typed for an author, from its field to the documents.
 import json { Json }
 import test_tabs { BrowserTab, css, open_blank_tab, open_tab, role }
-import ../helpers { affiliations, byline, go_to, open_file, open_with, three_authors }
+import ../helpers { affiliations, byline, go_to, open_file, open_with, ready_form, three_authors }
 import ../submission { Funder }
 
 with test_tabs
@@ -159,4 +159,34 @@ test "namesakes with typed labels can still be told apart as a grant's recipient
   expect tab.texts(role(:option)) == ["Bo Li (1)", "Bo Li (2)"]
   tab.click(role(:option, "Bo Li (2)"))
   expect statement(tab, step: "Funding") == ["This work was funded by Kelp Trust (to B.Y.L.)."]
+}
+
+const numbered_advice =
+  "Ana Ruiz's label reads like another author's, so the statements have “B.L. (2)”."
+
+test "a label that's another author's is numbered, and she's told until it's mended" {
+  tab = open_with(ready_form())
+  tab.click("Edit Ana Ruiz")
+  tab.type(field, "B.L.")
+  expect statement(tab) == ["Writing – original draft: B.L. (2), B.L., A. Roy."]
+  expect tab.value(field) == "B.L."
+  expect tab.texts(css(".editor small, .findings li")) == [numbered_advice, numbered_advice]
+  tab.type(field, " A.M.R. ")
+  expect listed_labels(tab) == ["A.M.R.", "B.L.", "A. Roy"]
+  expect tab.count(css(".editor small, .findings li")) == 0
+}
+
+test "a clash that comes from editing another's name is advice, which opens its author" {
+  var saved = ready_form()
+  saved.change_author(1, it => it.typed_label = "B.L.")
+  saved.change_author(2, it => it.family = "Wu")
+  tab = open_with(saved)
+  expect listed_labels(tab) == ["B.L.", "B.W.", "A. Roy"]
+  tab.click("Edit Bo Wu")
+  tab.type("Family name", "Li")
+  expect listed_labels(tab) == ["B.L. (2)", "B.L.", "A. Roy"]
+  go_to(tab, "Finish")
+  expect tab.texts(css(".standing h3")) == ["Ready to submit"]
+  tab.click(numbered_advice)
+  expect tab.value("Family name") == "Ruiz"
 }

@@ -31,7 +31,7 @@
 .step h2 { font-family: var(--font-heading); font-size: 1.7rem }
 .step h3 { font-size: 1rem }
 .field-pair { display: grid; align-items: start; gap: 0.9rem }
-.text-field { display: grid; gap: 0.25rem }
+.text-field { display: grid; gap: 0.25rem; overflow-wrap: anywhere }
 .text-field input { width: 100% }
 
 @container (width > 30rem) {

@@ -19,6 +19,14 @@
 
 .author-name { color: var(--foreground); font-weight: 600; overflow-wrap: anywhere }
 .sign { display: inline-flex; color: var(--primary-text) }
-.author-label { padding: 0.05rem 0.4rem; border-radius: 0.3rem; font-size: 0.78rem }
+
+.author-label {
+  max-width: 45%;
+  padding: 0.05rem 0.4rem;
+  border-radius: 0.3rem;
+  font-size: 0.78rem;
+  overflow-wrap: break-word;
+}
+
 .lengthened { background: var(--tint); color: var(--primary-text) }
 .numbers { display: flex; gap: 0.2rem; margin-inline-start: auto }

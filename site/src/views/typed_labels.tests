@@ -190,3 +190,13 @@ test "a clash that comes from editing another's name is advice, which opens its 
   tab.click(numbered_advice)
   expect tab.value("Family name") == "Ruiz"
 }
+
+test "a long label fits a phone, and so does the advice about it" {
+  var saved = three_authors()
+  for edit author in saved.authors { author.typed_label = "A.B.".repeat(20) }
+
+  tab = open_with(saved)
+  tab.resize(390, 800)
+  tab.click("Edit Bo Li")
+  expect not tab.overflows_horizontally(css("html"))
+}

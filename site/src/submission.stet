@@ -4,7 +4,7 @@ import json { Json }
 import extra/sortable/moves { Move }
 import ./figures/ranges { Declared, FigureCount }
 import ./lists { without_repeats }
-import ./people/authors { Author, Role }
+import ./people/authors { Author, Role, differ_only_in_labels }
 import ./people/duplicates { Pair, is_merged, merge_institutions }
 import ./prose
 
@@ -156,6 +156,18 @@ pub fn Submission.set_role(edit self, id: Int, role: Role, is_held: Bool) {
   @change_author(id, author => {
     author.roles = Role.all.filter(it => if it == role { is_held } else { author.roles.has(it) })
   })
+}
+
+pub fn Submission.set_label(edit self, id: Int, typed: Str) {
+  // Everyone keeps her place, name, institutions, roles and grants.
+  claim identical(self, Submission { ..old self, authors: @authors })
+  claim differ_only_in_labels(old @authors, @authors)
+  claim every at, author in old @authors {
+    @authors[at].typed_label
+      == if (old @authors).find_where(it => it.id == id) == at { typed } else { author.typed_label }
+  }
+
+  @change_author(id, author => author.typed_label = typed)
 }
 
 pub fn Submission.merge(edit self, dropped: Str, kept: Str) {

@@ -1,5 +1,5 @@
 // Lays out the title page.
-import ../people/authors { Author }
+import ../people/authors { Author, differ_only_in_labels }
 import ../people/numbering { number_institutions }
 import ../prose { tidy }
 import ../submission { Paper }
@@ -27,6 +27,27 @@ pub fn compose_title_page(paper: Paper, authors: [Author]) -> List<Block> {
   if not authors.is_empty() { blocks.push(byline(authors, numbering.marks)) }
 
   blocks + affiliations(numbering.institutions) + notes(authors) + details(paper)
+}
+
+// Whatever labels are typed, the institutions keep their numbers, and the same byline is due.
+pub proof fn labels_leave_the_byline_alone(before: [Author], after: [Author], line: Block) {
+  require differ_only_in_labels(before, after)
+  claim if number_institutions(before) returns earlier {
+    if number_institutions(after) returns later {
+      earlier == later
+        and is_byline(line, before, earlier.marks) == is_byline(line, after, later.marks)
+    }
+  }
+
+  if number_institutions(before) returns earlier and number_institutions(after) returns later {
+    prove before.map(it => it.institutions) == after.map(it => it.institutions)
+    prove before.flat_map(it => it.institutions) == after.flat_map(it => it.institutions)
+    prove earlier.institutions == later.institutions
+    prove earlier.marks == later.marks
+    prove every at in 0..before.size {
+      byline_entry(before, earlier.marks, at) == byline_entry(after, later.marks, at)
+    }
+  }
 }
 
 // The lines are numbered 1, 2, 3 and so on, and each has the name that goes with its number.

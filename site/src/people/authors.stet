@@ -50,3 +50,9 @@ pub fn Author.chosen_label(self) -> Text? {
   label = prose.tidy(@typed_label)
   if label.is_empty() { none } else { label }
 }
+
+pub spec fn differ_only_in_labels(before: [Author], after: [Author]) -> Bool {
+  after.size == before.size and every at, author in before {
+    after[at] == Author { ..author, typed_label: after[at].typed_label }
+  }
+}

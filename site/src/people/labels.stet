@@ -2,31 +2,167 @@
 import text_search
 import unicode
 import ../prose
-import ./authors { Author }
+import ./authors { Author, differ_only_in_labels }
 import ./endings { cut_suffix }
 
 // Gives each author the label that was typed for her, or else the one that's worked out from the
 // names. A typed label that would be mistaken for another's is numbered, as in "M.P. (2)".
 pub fn label_authors(authors: [Author]) -> List<Text> {
+  spec usual = work_out_labels(authors)
+  spec asked = range_list(0, authors.size).map(at => authors[at].chosen_label() else usual[at])
+  spec chosen = authors.map(author => author.chosen_label() is not none)
   claim result.size == authors.size
   claim are_distinct(result)
+  claim every at in 0..authors.size { is_granted(asked, chosen, at, result[at]) }
+
+  // Whatever is typed for the others, a blank field leaves an author's label as it was.
+  claim every at, author in authors {
+    if author.chosen_label() is none { result[at] == usual[at] }
+  }
+
+  // The stop that ends a sentence can't give one author's credit to another.
+  claim every at in 0..authors.size {
+    if chosen[at] { stands_apart(result, at) }
+  }
 
   worked_out = work_out_labels(authors)
-  var labels = List.filled_by(authors.size, at => authors[at].chosen_label() else worked_out[at])
-  var readings = labels.map(label => closing_reading(label))
+  wanted = List.filled_by(authors.size, at => authors[at].chosen_label() else worked_out[at])
   is_typed = authors.map(author => author.chosen_label() is not none)
-  for at in 0..authors.size {
-    if is_typed[at] and must_give_way(readings, is_typed, at) {
-      labels[at] = with_free_number(labels[at], readings)
-      readings[at] = closing_reading(labels[at])
+  prove wanted == asked
+  labels = number_clashes(wanted, is_typed)
+  prove every at in 0..authors.size {
+    if not is_typed[at] { labels[at] == worked_out[at] }
+  }
+
+  prove every later in 0..labels.size {
+    every earlier in 0..later {
+      if is_typed[earlier] or is_typed[later] { not ends_alike(labels[earlier], labels[later]) }
+    }
+  }
+
+  prove every later in 0..labels.size {
+    every earlier in 0..later {
+      if is_typed[earlier] or is_typed[later] { reading(labels[earlier]) != reading(labels[later]) }
     }
   }
 
   labels
 }
 
+// Typing a label, or clearing one, changes none of those that are worked out.
+pub proof fn only_names_are_worked_from(before: [Author], after: [Author]) {
+  require differ_only_in_labels(before, after)
+  claim if work_out_labels(before) returns earlier {
+    if work_out_labels(after) returns later { earlier == later }
+  }
+
+  if work_out_labels(before) returns _ and work_out_labels(after) returns _ {
+    prove every at in 0..before.size {
+      initials(before[at]) == initials(after[at])
+        and short_name(before[at]) == short_name(after[at])
+        and before[at].name() == after[at].name()
+    }
+
+    prove before.map(it => reading(initials(it))) == after.map(it => reading(initials(it)))
+    prove before.map(it => reading(short_name(it))) == after.map(it => reading(short_name(it)))
+    prove shortest_forms(before) == shortest_forms(after)
+  }
+}
+
+spec fn is_granted(wanted: [Text], is_typed: [Bool], at: Int, label: Text) -> Bool {
+  require 0 <= at < wanted.size <= is_typed.size
+
+  if not is_contested(wanted, is_typed, at) { return label == wanted[at] }
+  any number: Int { number >= 2 and label == numbered(wanted[at], number) }
+}
+
 // A typed label gives way to any that was worked out, and to one that's earlier in the byline.
+spec fn is_contested(wanted: [Text], is_typed: [Bool], at: Int) -> Bool {
+  require 0 <= at < wanted.size <= is_typed.size
+
+  is_typed[at] and any other in 0..wanted.size {
+    (other < at or not is_typed[other]) and ends_alike(wanted[other], wanted[at])
+  }
+}
+
+spec fn stands_apart(labels: [Text], at: Int) -> Bool {
+  require 0 <= at < labels.size
+
+  every other in 0..labels.size { other == at or not ends_alike(labels[other], labels[at]) }
+}
+
+spec fn ends_alike(first: Text, second: Text) -> Bool {
+  prose.with_full_stop(reading(first)) == prose.with_full_stop(reading(second))
+}
+
+fn number_clashes(wanted: [Text], is_typed: [Bool]) -> List<Text> {
+  require is_typed.size == wanted.size
+  claim result.size == wanted.size
+  claim every at in 0..wanted.size { is_granted(wanted, is_typed, at, result[at]) }
+  claim every at in 0..wanted.size {
+    if is_typed[at] { stands_apart(result, at) }
+  }
+
+  readings = wanted.map(label => closing_reading(label))
+  var labels = List<Text>(), taken = copy readings
+  for at, base in wanted {
+    invariant labels.size == at
+    invariant every done in 0..at { is_granted(wanted, is_typed, done, labels[done]) }
+    invariant every label in wanted { taken.has(closing_reading(label)) }
+    invariant every label in labels { closing_reading(label) returns _ }
+    invariant every label in labels { taken.has(closing_reading(label)) }
+    invariant every done in 0..at {
+      (labels[done] == wanted[done] and not is_contested(wanted, is_typed, done))
+        or every label in wanted { not ends_alike(label, labels[done]) }
+    }
+
+    invariant every later in 0..at {
+      every earlier in 0..later {
+        if is_typed[earlier] or is_typed[later] { not ends_alike(labels[earlier], labels[later]) }
+      }
+    }
+
+    gives_way = is_typed[at] and must_give_way(readings, is_typed, at)
+    prove gives_way == is_contested(wanted, is_typed, at)
+    if gives_way {
+      label = with_free_number(base, taken)
+      prove every other in wanted { not ends_alike(other, label) }
+      prove every other in labels { not ends_alike(other, label) }
+      taken.push(closing_reading(label))
+      labels.push(label)
+    } else {
+      prove every earlier in 0..at {
+        if is_typed[at] { not ends_alike(wanted[earlier], base) }
+      }
+
+      prove every earlier in 0..at {
+        if is_typed[earlier] and not is_typed[at] and not is_contested(wanted, is_typed, earlier) {
+          not ends_alike(base, wanted[earlier])
+        }
+      }
+
+      prove every earlier in 0..at {
+        if is_typed[earlier] or is_typed[at] { not ends_alike(labels[earlier], base) }
+      }
+
+      labels.push(base)
+    }
+
+    prove is_granted(wanted, is_typed, at, labels[at])
+    prove every earlier in 0..at {
+      if is_typed[earlier] or is_typed[at] { not ends_alike(labels[earlier], labels[at]) }
+    }
+  }
+
+  labels
+}
+
 fn must_give_way(readings: [Text], is_typed: [Bool], at: Int) -> Bool {
+  require 0 <= at < readings.size <= is_typed.size
+  claim result == any other in 0..readings.size {
+    (other < at or not is_typed[other]) and readings[other] == readings[at]
+  }
+
   for other, its_reading in readings {
     if (other < at or not is_typed[other]) and its_reading == readings[at] { return true }
   }
@@ -35,6 +171,9 @@ fn must_give_way(readings: [Text], is_typed: [Bool], at: Int) -> Bool {
 }
 
 fn with_free_number(label: Str, taken: [Text]) -> Text {
+  claim not taken.has(closing_reading(result))
+  claim any number: Int { number >= 2 and result == numbered(label, number) }
+
   var number = 2
   while taken.has(closing_reading(numbered(label, number))) { number += 1 }
 

@@ -58,7 +58,7 @@ pub view AuthorEditor(author: Author) {
         placeholder={results.worked_out_label_of(@id)}
         text={author.typed_label}
         hint={label_advice(author, results.label_of(@id)) else ""}
-        on.type={change(@id, it => it.typed_label = value, field: "label")}
+        on.type={form.change(it => it.set_label(@id, value), field: "label {@id}")}
       />
     </div>
     <fieldset>

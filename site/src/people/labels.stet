@@ -126,32 +126,16 @@ fn number_clashes(wanted: [Text], is_typed: [Bool]) -> List<Text> {
     prove gives_way == is_contested(wanted, is_typed, at)
     if gives_way {
       label = with_free_number(base, taken)
+      prove every other in wanted { closing_reading(other) != closing_reading(label) }
       prove every other in wanted { not ends_alike(other, label) }
       prove every other in labels { not ends_alike(other, label) }
       taken.push(closing_reading(label))
       labels.push(label)
     } else {
-      prove every earlier in 0..at {
-        if is_typed[at] { not ends_alike(wanted[earlier], base) }
-      }
-
-      prove every earlier in 0..at {
-        if is_typed[earlier] and not is_typed[at] and not is_contested(wanted, is_typed, earlier) {
-          not ends_alike(base, wanted[earlier])
-        }
-      }
-
-      prove every earlier in 0..at {
-        if is_typed[earlier] or is_typed[at] { not ends_alike(labels[earlier], base) }
-      }
-
       labels.push(base)
     }
 
     prove is_granted(wanted, is_typed, at, labels[at])
-    prove every earlier in 0..at {
-      if is_typed[earlier] or is_typed[at] { not ends_alike(labels[earlier], labels[at]) }
-    }
   }
 
   labels

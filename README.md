@@ -14,7 +14,8 @@ written in Stet, whose pages are experimental, and it has only been tried in Chr
 The page opens on an invented paper with 21 authors and some mistakes to mend. Press **Start my
 own** for a blank form, and go through the tabs. Each tab counts what's still open in it.
 
-1. Enter the paper and its authors, or paste the authors from a spreadsheet. Drag them into order.
+1. Enter the paper and its authors, or paste the authors from a spreadsheet. Drag them into order,
+   and type a label for any who don't go by the initials that the page gives them.
 2. Say whether institutions that look alike are the same, tick each author's roles, and add funders.
 3. Paste the manuscript and its captions. Each figure and table gets a verdict and a line that shows
    where it's cited, and each citation is marked in the text.
@@ -31,7 +32,9 @@ institution isn't saved until it's added, and a browser that's killed can lose i
 |-|-|-|
 | Institutions are numbered by first appearance, with no gaps, however the authors are reordered. | The title page lists each of the authors' institutions once, numbered from 1 by first appearance. Its byline has every author in order, with just the numbers of her own, from low to high. | Spelling out an author's name, and the numbers in the form's own lists. |
 | Moving an author changes only the order. | The same authors remain, each with her own institutions and details. She lands before the author she was dropped on, or last, and the others keep their order. | Turning a drag or a key into that move. |
-| Authors with the same initials get distinct labels. | No two labels are the same. Each is its own author's, and the first of "W.Z.", "W. Zhang", "Wei Zhang" and "Wei Zhang (2)" that will do. Namesakes take the lowest free number, in the byline's order. | Making those forms from a name. That case, accents, hyphens, spaces and invisible marks don't count as differences. A Cyrillic "А.К." still differs from "A.K.". The labels in the form's own lists. |
+| Authors with the same initials get distinct labels. | No two labels are the same, whether typed or worked out. One that's worked out is its own author's, and the first of "W.Z.", "W. Zhang", "Wei Zhang" and "Wei Zhang (2)" that will do. Namesakes take the lowest free number, in the byline's order. | Making those forms from a name. That case, accents, hyphens, spaces and invisible marks don't count as differences. A Cyrillic "А.К." still differs from "A.K.". The labels in the form's own lists. |
+| A typed label is used, unless it would be mistaken for another's. | An author has just the label that was typed for her, unless it reads like that of an author who typed none, or like one typed for an earlier author. Then she has it with a number. Even at the end of a sentence, it reads like nobody else's. An author with a blank field has her worked-out label, which no typed label changes. | Dropping the spare spaces, and so knowing a blank field. Which labels read alike, and that the number is the lowest free. The placeholder and the advice. |
+| Typing a label never changes the byline, the institutions' numbers, or anyone's roles or grants. | Setting a label changes that one field of that one author, and nothing else in the form. Authors who differ only in that field get the same byline and numbers. | That the field sets the label of the author who's open. Undo, saving and pasting. |
 | The statements credit the right people. | The contribution statement, in either grouping, puts each label with just its author's roles. The funding statement gives each named funder just its recipients' labels. With no funder named, there's a statement only if she said that there was no funding. | Ticking roles, choosing recipients, and splitting the grant numbers. |
 | A citation of a range counts as citing every figure or table within it. | Once citations have been read, each counts as cited exactly when it's within one of their ranges. | Reading the citations out of a paragraph, and telling them from amounts. |
 | Figures and tables that are uncited, missing or out of order are found. | Given the citations and captions that were read, each one that's captioned or missing is listed once, with exactly the verdicts defined below. None at fault is left out. | Reading the captions and the declared numbers, and giving each number to its series. The lists' order, the dots and the findings' wording. |

@@ -126,10 +126,9 @@ fn number_clashes(wanted: [Text], is_typed: [Bool]) -> List<Text> {
     prove gives_way == is_contested(wanted, is_typed, at)
     if gives_way {
       label = with_free_number(base, taken)
-      prove every other in wanted { closing_reading(other) != closing_reading(label) }
+      taken.push(closing_reading(label))
       prove every other in wanted { not ends_alike(other, label) }
       prove every other in labels { not ends_alike(other, label) }
-      taken.push(closing_reading(label))
       labels.push(label)
     } else {
       labels.push(base)

@@ -28,32 +28,46 @@ institution isn't saved until it's added, and a browser that's killed can lose i
 
 ## The rules, and how far each is proved
 
-| Rule | Proved, for every input | Where the proof stops, and tests take over |
-|-|-|-|
-| Institutions are numbered by first appearance, with no gaps, however the authors are reordered. | The title page lists each of the authors' institutions once, numbered from 1 by first appearance. Its byline has every author in order, with just the numbers of her own, from low to high. | Spelling out an author's name, and the numbers in the form's own lists. |
-| Moving an author changes only the order. | The same authors remain, each with her own institutions and details. She lands before the author she was dropped on, or last, and the others keep their order. | Turning a drag or a key into that move. |
-| Authors with the same initials get distinct labels. | No two labels are the same, whether typed or worked out. One that's worked out is its own author's, and the first of "W.Z.", "W. Zhang", "Wei Zhang" and "Wei Zhang (2)" that will do. Namesakes take the lowest free number, in the byline's order. | Making those forms from a name. That case, accents, hyphens, spaces and invisible marks don't count as differences. A Cyrillic "А.К." still differs from "A.K.". The labels in the form's own lists. |
-| A typed label is used, unless it would be mistaken for another's. | An author has just the label that was typed for her, unless it reads like that of an author who typed none, or like one typed for an earlier author. Then she has it with a number. Even at the end of a sentence, it reads like nobody else's. An author with a blank field has her worked-out label, which no typed label changes. | Dropping the spare spaces, and so knowing a blank field. Which labels read alike, and that the number is the lowest free. The placeholder and the advice. |
-| Typing a label never changes the byline, the institutions' numbers, or anyone's roles or grants. | Setting a label changes that one field of that one author, and nothing else in the form. Authors who differ only in that field get the same byline and numbers. | That the field sets the label of the author who's open. Undo, saving and pasting. |
-| The statements credit the right people. | The contribution statement, in either grouping, puts each label with just its author's roles. The funding statement gives each named funder just its recipients' labels. With no funder named, there's a statement only if she said that there was no funding. | Ticking roles, choosing recipients, and splitting the grant numbers. |
-| A citation of a range counts as citing every figure or table within it. | Once citations have been read, each counts as cited exactly when it's within one of their ranges. | Reading the citations out of a paragraph, and telling them from amounts. |
-| Figures and tables that are uncited, missing or out of order are found. | Given the citations and captions that were read, each one that's captioned or missing is listed once, with exactly the verdicts defined below. None at fault is left out. | Reading the captions and the declared numbers, and giving each number to its series. The lists' order, the dots and the findings' wording. |
-| Tables and figures never stand in for each other. | No citation that's read has both a figure and a table. Whether a figure is cited or missing is the same with all the tables taken away, and no table puts it out of order. The reverse holds too. | Telling which of the two a citation or a caption names, and whose the numbers are in "Fig 1, S2 and S3 Tables". Keeping "Supplementary" from carrying across. |
-| A caption never cites its own figure or table, and a table that's left in the manuscript isn't counted. | A paragraph that's taken for a caption cites nothing and adds no words, whether it reads as one or was matched with the captions box. The same goes for a line that's taken for a row, which is never a heading. Any other keeps all the citations read in it, unless it's a note to the typesetter, or the latest heading is one of references or legends. | Splitting paragraphs, and deciding what's a caption, a row, a note or a heading. Counting a paragraph's words. |
-| A line number that the rule finds never counts as a figure or as a word. | A line loses its first or last word exactly when that's among ten numbers in a row that count up, blank lines aside. No line is lost or moved. | Splitting the lines, knowing a bare number and cutting it off. That every check is given the text without them. |
-| She's told what went unchecked. | Of the figures and tables that were found in unchecked text, the list for that advice has just those with no caption that aren't missing, once each. Each of the two kinds of advice is given exactly when its list isn't empty, and neither is ever a problem. | Finding those, finding the names that can't be checked, and the wording. |
-| "Ready to submit" means that no figure or table is uncited, missing or out of order, and that the limit is kept. | That's the status exactly when none has a fault, the tables are declared as they must be, the limit is kept and no other check found a problem. The cited ones are then just the captioned ones, with no gaps, in order, and as many as were declared. The main ones that are cited or captioned are within any limit, and if one is a table, a number of tables was declared. Declaring no number of figures is a problem. | All the reading above, reading the limit, and results.stet, which hands each step's answer to the next. A problem from each check is tried alone, on a form that's otherwise ready. |
-| Institutions are merged only with approval. | Only a "Merge as this" choice and the "Rename or merge" dialog can call for a merge. No other edit, in any handler or task, both takes an institution from an author and gives her another. Adding an institution or a list of authors keeps their spellings. | That those two wait for their buttons, and pass the names that they show. Undo, Redo, another tab's changes and opening another form, which each replace the whole form. Reading a pasted list, and guessing duplicates. |
-| A merge changes only that name. | It moves everyone from one name to the other. Nobody loses or gains any other institution or has one twice. Each author's stay in order, with the merged one in the earlier place, and nothing else in the form changes. | Saving the result. |
+Two gaps are shared by many of the rules, and there the page is only tested.
 
-The proofs about documents end at their blocks of text. Drawing those, copying them and writing them
-for Word are tested. The record file is proved to be given the same status, labels and numbers, and
-as many figures and as many tables, but its JSON and the printed record are only tested. So is all
-the rest, including the checks of grants, title, length, emails and ORCID iDs, and saving. The Word
+- **Reading pasted text.** Citations, captions, notes, headings, tables' rows and lists of authors are
+  found by rules of thumb. The proofs begin with what was found. So a misreading can make a faulty
+  paper "Ready to submit", and it's worth looking over the marked manuscript. REVIEWS.md has cases.
+- **The page around the rules.** That's whether each field, drag and button makes the right change,
+  whether each check is handed the right text, and what's then drawn, copied, printed or saved.
+
+### Authors and institutions
+
+| Rule | Proved | Only tested |
+|-|-|-|
+| Institutions are numbered by first appearance, with no gaps, however the authors are reordered. | The title page lists each institution once, numbered that way from 1. The byline has every author in order, with just her own numbers, from low to high. | How a name is spelled out. |
+| Moving an author changes only the order. | Everyone keeps her details. The author lands before the one she was dropped on, or last, and the others keep their order. | |
+| Authors with the same initials get distinct labels. | No two labels have the same text. One that's worked out is the first of "W.Z.", "W. Zhang" and "Wei Zhang" that's its author's alone. Namesakes are numbered in the byline's order. **Two can still print alike:** "A. K" and "A. K." do at the end of a sentence. | Making those forms from a name. Which labels read alike: case, accents, hyphens, spaces and invisible marks don't tell them apart, but a Cyrillic "А.К." differs from "A.K.". |
+| A typed label is used, unless it would be mistaken for another's. | It's used as typed, unless it reads like a worked-out label or an earlier author's typed one. Then it gets a number, and reads like nobody else's, even at the end of a sentence. Authors with a blank field keep their labels. | Dropping spare spaces, which labels read alike, and that the number is the lowest free. |
+| Typing a label never changes the byline, the institutions' numbers, or anyone's roles or grants. | It changes one field of one author, and the byline and the numbers don't depend on that field. | |
+| The statements credit the right people. | The contribution statement, in either grouping, gives each label just its author's roles. The funding statement gives each named funder just its recipients' labels. With no funder named, there's a statement only if she said that there was no funding. | Splitting the grant numbers. |
+| Institutions are merged only with approval. | Only "Merge as this" and the "Rename or merge" dialog can merge. No other edit swaps one of an author's institutions for another. A name that's added is never respelled to match one that's there. | Guessing duplicates. That those two wait for a press, and merge the names that they show. Undo, Redo, another tab's changes and opening another form, which each replace the whole form. |
+| A merge changes only that name. | Everyone at one name moves to the other, and nothing else in the form changes. An author's institutions stay in order, and if she had both, she keeps the earlier place. | |
+
+### Figures and tables
+
+| Rule | Proved, of what was found in the text | Only tested |
+|-|-|-|
+| A citation of a range counts as citing every figure or table within it. | A figure or table counts as cited exactly when a citation names it, or has it within a range. | Noticing a range, and where it ends. |
+| Figures and tables that are uncited, missing or out of order are found. | Each one that's captioned or missing is listed once, with exactly the verdicts defined below. None at fault is left out. | Reading the declared numbers, and which series each is for. The findings' wording. |
+| Tables and figures never stand in for each other. | No list or range has both. A table's citations, captions and declared number never make a figure cited, missing or out of order, nor the reverse. | Telling which of the two is named, and in which series. |
+| A caption never cites its own figure or table, and a table that's left in the manuscript isn't counted. | What's recognized as a caption or a row cites nothing and adds no words. Other text keeps its citations, except in a note to the typesetter or under a heading of references or legends. | Recognizing them. A caption that's missed cites its own figure. |
+| A line number never counts as a figure or as a word. | A line loses its first or last word exactly when that's among ten numbers in a row that count up, blank lines aside. No line is lost or moved. Shorter runs keep their numbers. | Knowing a bare number, and cutting it off. |
+| She's told of figures and tables that went unchecked. | One that's named in unchecked text gets advice, unless it has a caption or is already reported missing. So does a name that the page can't check. This advice never holds a paper back. | Finding those names. |
+| "Ready to submit" means that no figure or table is uncited, missing or out of order, and that the limit on figures and tables is kept. | In a ready paper, the cited ones are just the captioned ones, in order and with no gaps. The main ones are as many as were declared, and within any limit. The number of figures has to be declared, and so does that of tables if there's a main one. Only a problem holds a paper back. | Reading the limit, and that the other checks find what they should. |
+
+The record file is proved to be given the same status, labels and institutions' numbers as the
+documents, and as many figures and tables. Everything else is only tested, including the printed
+record, the word count and its limit, and the checks of grants, title, emails and ORCID iDs. The Word
 files have been checked as ZIP and XML, but haven't been opened in Word.
 
-The proofs are about calls that return, and the one about every handler rests on Stet's experimental
-model of a page. None of these rules depends on a check at run time.
+The proofs hold for every input, but don't rule out a crash or a hang. The one about approving merges
+rests on Stet's experimental model of a page. None depends on a check at run time.
 
 ## What the page takes things to mean
 

@@ -180,6 +180,8 @@ Each was tried on the page, and may be deliberate.
 - An appendix or a supplement counts toward the word limit from a subheading such as "Methods" or
   "Background" on, though README.md says that those are left out.
 - "We picked figs 3 weeks later" cites Figure 3.
+- A sentence that's wrapped as `The model reproduces⏎Figure 2. It fell.` leaves Figure 2 uncited,
+  since its second line is taken for a caption.
 
 **Pasted authors.** The dialog shows how each was read, but nothing points these out.
 - "N/A" under "Affiliation 2" becomes a numbered institution. With no headings, so does

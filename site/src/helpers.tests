@@ -47,6 +47,30 @@ pub fn ready_form() -> Submission {
   saved
 }
 
+fn captions_for(noun: Str, count: Int) -> Text {
+  List.filled_by(count, at => "{noun} {at + 1}. Kelp.\n").join("")
+}
+
+// A form that's ready but for this text, with so many figures and tables captioned and declared.
+pub fn open_paper(text: Str, figures: Int = 1, tables: Int = 1, more_captions: Str = "") -> BrowserTab {
+  var saved = ready_form()
+  (saved.paper.figure_count, saved.paper.table_count) = ("{figures}", "{tables}")
+  saved.manuscript = text
+  saved.captions = captions_for("Figure", figures) + captions_for("Table", tables) + more_captions
+  tab = open_with(saved)
+  go_to(tab, "Manuscript")
+  tab
+}
+
+pub fn problems(tab: BrowserTab) -> List<Text> { tab.texts(css(".memo .problem")) }
+
+pub fn is_ready(tab: BrowserTab) -> Bool {
+  go_to(tab, "Finish")
+  status = tab.texts(css(".standing h3"))
+  go_to(tab, "Manuscript")
+  status == ["Ready to submit"]
+}
+
 pub fn go_to(tab: BrowserTab, step: Str) { tab.click(css(".step-name", text: step)) }
 
 pub fn byline(tab: BrowserTab) -> Text { tab.texts(css(".desk .block-byline")).join("") }

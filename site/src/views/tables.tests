@@ -1,40 +1,16 @@
 // The page's checks of tables, from what's pasted to what's shown and recorded.
 import json { Json }
 import test_tabs { BrowserTab, css, open_blank_tab, open_tab }
-import ../helpers { go_to, open_file, open_with, paste_over, ready_form }
+import ../helpers { go_to, is_ready, open_file, open_paper, paste_over, problems }
 
 with test_tabs
 
 const text_box = "Manuscript text"
 const captions_box = "Figure and table captions"
 
-fn captions_for(noun: Str, count: Int) -> Text {
-  List.filled_by(count, at => "{noun} {at + 1}. Kelp.\n").join("")
-}
-
-// A form that's ready but for this text, with so many figures and tables captioned and declared.
-fn open_paper(text: Str, figures: Int = 1, tables: Int = 1, more_captions: Str = "") -> BrowserTab {
-  var saved = ready_form()
-  (saved.paper.figure_count, saved.paper.table_count) = ("{figures}", "{tables}")
-  saved.manuscript = text
-  saved.captions = captions_for("Figure", figures) + captions_for("Table", tables) + more_captions
-  tab = open_with(saved)
-  go_to(tab, "Manuscript")
-  tab
-}
-
 fn verdicts(tab: BrowserTab) -> List<Text> {
   (names, checks) = (tab.texts(css(".about b")), tab.texts(css(".verdict")))
   List.filled_by(names.size, at => "{names[at]}: {checks[at]}")
-}
-
-fn problems(tab: BrowserTab) -> List<Text> { tab.texts(css(".memo .problem")) }
-
-fn is_ready(tab: BrowserTab) -> Bool {
-  go_to(tab, "Finish")
-  status = tab.texts(css(".standing h3"))
-  go_to(tab, "Manuscript")
-  status == ["Ready to submit"]
 }
 
 const faulty_text = "It grew (Fig. 1; Table 2). It fell (Tables 1 and 4).\n[Table 3 about here]\nSee Table 3 of ref. 12."

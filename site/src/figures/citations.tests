@@ -682,3 +682,53 @@ test "a note in mid-paragraph places all the figures and tables that it lists" {
   note = each("[# about here]", "(insert # here)").replace("#", names)
   expect cited("It grew (Table 1). {note} It fell (Fig. 1).") == "Figure 1 and Table 1"
 }
+
+// # stands for a citation. No range in these can be an amount, though the word after it is unusual.
+const plain_sentences = [
+  "# list the sites.", "It fell. # track the loss.", "# lists them.", "They vary, and # list them.",
+  "The loss is seen in # as a dip.", "See # on growth.", "In # kelp grows.",
+]
+
+test "a range is whole, whatever joins its ends and whatever is listed before it" (gap: Distance) {
+  noun = each("Figure", "Table")
+  leads = [
+    (" ", 0), ("s ", 0), ("s 1, ", 1), ("s 1 and ", 1), ("s 1, and ", 1), ("s 1, 2 and ", 2),
+    ("s 1, 2, and ", 2), ("s 1, 2, or ", 2), ("s 1–2 and ", 2), ("s 1–2, and ", 2),
+  ]
+  for (lead, count) in leads {
+    first = count + 1 + gap
+    meant = (List.filled_by(count, at => at + 1) + [first, first + 1, first + 2]).map(
+      number => "{noun} {number}"
+    )
+    for link in [" to ", " through to ", " through ", "–"] {
+      for sentence in plain_sentences {
+        text = sentence.replace("#", "{noun}{lead}{first}{link}{first + 2}")
+        expect (text, names_in(text)) == (text, meant)
+      }
+    }
+  }
+}
+
+test "an amount after to is no range, even where a range could stand" {
+  citation = each("Table 2", "Tables 1, 2, and 4")
+  for sentence in ["We cut #.", "# is enough.", "We cut the means shown in #."] {
+    for amount in ["7 decimal places", "7 significant digits", "30 rows"] {
+      text = sentence.replace("#", "{citation} to {amount}")
+      expect (text, marked(text)) == (text, [citation])
+    }
+  }
+
+  expect cited("Table 2 to {each("50%", "30 min")} is enough.") == "Table 2"
+}
+
+test "nor is a range of amounts that opens a clause" {
+  (text, meant) = each(
+    ("It's in Figs. 1–3, and 10 to 20 adult mice died.", "Figures 1–3"),
+    ("It's in Figs. 1–3, and 10 to 20 of them died.", "Figures 1–3"),
+    ("In Fig. 1, 3 to 5 each died.", "Figure 1"),
+    ("In Fig. 1 up to 30 adult mice died.", "Figure 1"),
+    ("We scaled the values in Fig. 1 to 100 as a baseline.", "Figure 1"),
+    ("We cut the means shown in Fig. 1 to 2 or 3 digits.", "Figure 1"),
+  )
+  expect cited(text) == meant
+}

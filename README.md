@@ -106,6 +106,11 @@ rests on Stet's experimental model of a page. None depends on a check at run tim
   range there also counts before a usual word such as "for", or with "see" before the list, such as
   "too". If the list opens a sentence, it counts unless a plural noun, a capital or a usual unit
   follows, so a rare unit in lower case is mistaken for a verb. Otherwise it's an amount.
+- A range with "to" is whole after ", and", as in "Figures 1, 2, and 4 to 6", and after a singular
+  that opens a sentence, as in "Table 1 to 3 list the sites". There it's only an amount before a
+  plural noun, a capital, a usual unit, "decimal" or "significant". In mid-sentence a singular needs
+  more, such as a stop or a usual verb after it, or "see", "seen in" or "shown in" before it and a
+  word such as "as" after it. So "we put Table 1 to 3 online" cites only Table 1.
 - After a comma, a number or a range with a usual unit, such as "10–20 min", ends the list. A letter
   that may be a unit or a panel, as in "24h" or "7d", is a unit if its number is ten or more past the
   last figure, or if it follows the "and 2," of a list with no panels. But the very next number is a

@@ -179,11 +179,60 @@ fn read_opened_list(tokens: Tokens, start: Int) -> (Item, List<Step>)? {
       and tokens.text(end) == "and"
       and not tokens.is_number(end + 1)
       and (opening.is_plural or names_another(tokens.text(end + 1), opening.series.noun))
-    if is_sure or hands_over or step.has_own_opening or step.item.is_closed { sure_count = at + 1 }
+    if is_sure
+        or hands_over
+        or step.has_own_opening
+        or step.item.is_closed
+        or is_range_in_context(tokens, start, opening, steps, at, sure_count == at) {
+      sure_count = at + 1
+    }
   }
 
   steps.truncate(sure_count)
   (first, steps)
+}
+
+// Judges a range that's followed by no usual verb or stop. "Table 4 to 6" is one in "Table 4 to 6
+// list the sites", but not in "We cut Table 4 to 6 rows".
+fn is_range_in_context(
+  tokens: Tokens,
+  start: Int,
+  opening: Opening,
+  steps: [Step],
+  at: Int,
+  is_start_cited: Bool,
+) -> Bool {
+  (step, link_before) = (steps[at], steps.get(at - 1)?.link)
+  after = tokens.text(step.item.end)
+  if step.link.is_range() and after == "list" { return true }
+
+  // A spaced dash may set off an aside, unless it's in the last entry of a list.
+  ends_a_list = opening.is_plural and link_before == :serial_comma
+  has_to =
+    tokens.text(step.item.number_end - 2) == "to" and tokens.text(step.item.number_end - 3) != "up"
+  if step.link != :loose_range or link_before == :comma or not (has_to or ends_a_list) {
+    return false
+  }
+
+  if has_unit(tokens, step.item) or after is "decimal" | "significant" { return false }
+
+  // After an opening "In", there's no verb yet that an amount could belong to.
+  if follows_opening_words(tokens, start) { return true }
+  if is_count(tokens, step.item) and not is_singular_verb(tokens, step.item.end) { return false }
+  if tokens.text(start - 1) is "" | "." or (ends_a_list and is_start_cited) { return true }
+
+  is_pointed_to = tokens.text(start - 1) == "see"
+    or (tokens.text(start - 2) is "seen" | "shown" and tokens.text(start - 1) == "in")
+  (ends_a_list or is_pointed_to)
+    and at == steps.size - 1
+    and after != "of"
+    and stands_alone(tokens, step.item)
+}
+
+// This tells "Figure 1 to 3 tracks the loss" from "Table 1 to 30 rows".
+fn is_singular_verb(tokens: Tokens, at: Int) -> Bool {
+  stem = tokens.text(at).strip_suffix("s") else return false
+  is_verb(stem) or stem == "list" or tokens.text(at + 1) is "the" | "it" | "them" | "how"
 }
 
 // Whether the sentence has only got as far as "In" or "As shown in".

@@ -686,7 +686,8 @@ test "a note in mid-paragraph places all the figures and tables that it lists" {
 // # stands for a citation. No range in these can be an amount, though the word after it is unusual.
 const plain_sentences = [
   "# list the sites.", "It fell. # track the loss.", "# lists them.", "They vary, and # list them.",
-  "The loss is seen in # as a dip.", "See # on growth.", "In # kelp grows.",
+  "The loss is seen in # as a dip.", "See # on growth.", "In # kelp grows.", "# tracks the loss.",
+  "# reveals that it fell.",
 ]
 
 test "a range is whole, whatever joins its ends and whatever is listed before it" (gap: Distance) {
@@ -721,11 +722,12 @@ test "an amount after to is no range, even where a range could stand" {
   expect cited("Table 2 to {each("50%", "30 min")} is enough.") == "Table 2"
 }
 
-test "nor is a range of amounts that opens a clause" {
+test "nor is an amount that belongs to the rest of its sentence" {
   (text, meant) = each(
     ("It's in Figs. 1–3, and 10 to 20 adult mice died.", "Figures 1–3"),
     ("It's in Figs. 1–3, and 10 to 20 of them died.", "Figures 1–3"),
     ("In Fig. 1, 3 to 5 each died.", "Figure 1"),
+    ("As shown in Fig. 1 to 3 decimal places, it fell.", "Figure 1"),
     ("In Fig. 1 up to 30 adult mice died.", "Figure 1"),
     ("We scaled the values in Fig. 1 to 100 as a baseline.", "Figure 1"),
     ("We cut the means shown in Fig. 1 to 2 or 3 digits.", "Figure 1"),

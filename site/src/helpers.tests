@@ -52,7 +52,12 @@ fn captions_for(noun: Str, count: Int) -> Text {
 }
 
 // A form that's ready but for this text, with so many figures and tables captioned and declared.
-pub fn open_paper(text: Str, figures: Int = 1, tables: Int = 1, more_captions: Str = "") -> BrowserTab {
+pub fn open_paper(
+  text: Str,
+  figures: Int = 1,
+  tables: Int = 1,
+  more_captions: Str = "",
+) -> BrowserTab {
   var saved = ready_form()
   (saved.paper.figure_count, saved.paper.table_count) = ("{figures}", "{tables}")
   saved.manuscript = text

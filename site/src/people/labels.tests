@@ -84,6 +84,11 @@ test "the stop of a Jr. doesn't tell labels apart" {
   expect labels_of(["Al/Li Sr.", "Al/Li Sr"]) == ["Al Li Sr. (1)", "Al Li Sr (2)"]
 }
 
+test "nor does a last stop" {
+  expect labels_of(["Arun/K", "Anil/K."]) == ["Arun K", "Anil K."]
+  expect labels_of(["Arun/K", "Arun/K."]) == ["Arun K (1)", "Arun K. (2)"]
+}
+
 expect labels_of(["Naoki/Ii", "Sok/IV", "Tom Lee/III", "John Smith Jr."])
   == ["N.I.", "S.I.", "T.L.", "J.S."]
 

@@ -1,5 +1,7 @@
 import test_tabs { css }
 import ../helpers { go_to, open_with, three_authors }
+import ../people/authors { Author }
+import ../submission { Submission }
 
 test "ticked roles become a statement, by role or by author" with test_tabs {
   tab = open_with(three_authors())
@@ -14,4 +16,16 @@ test "ticked roles become a statement, by role or by author" with test_tabs {
   tab.click("Validation by Bo Li (B.L.)")
   expect tab.texts(css(".desk .block-body"))
     == ["A. Ruiz: Software.", "A. Roy: Methodology, Software."]
+}
+
+test "names that differ by a last stop get labels that can be told apart" with test_tabs {
+  tab = open_with(Submission {
+    authors: [
+      Author { id: 1, given: "Arun", family: "K", roles: [:software] },
+      Author { id: 2, given: "Anil", family: "K.", roles: [:validation] },
+    ],
+  })
+
+  go_to(tab, "Contributions")
+  expect tab.texts(css(".desk .block-body")) == ["Software: Arun K.", "Validation: Anil K."]
 }

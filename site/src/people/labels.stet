@@ -20,6 +20,13 @@ pub fn label_authors(authors: [Author]) -> List<Text> {
     if author.chosen_label() is none { result[at] == usual[at] }
   }
 
+  // No two labels print alike, even with the stop that ends a sentence.
+  claim every later in 0..result.size {
+    every earlier in 0..later {
+      prose.with_full_stop(result[earlier]) != prose.with_full_stop(result[later])
+    }
+  }
+
   // The stop that ends a sentence can't give one author's credit to another.
   claim every at in 0..authors.size {
     if chosen[at] { stands_apart(result, at) }

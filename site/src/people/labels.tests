@@ -116,6 +116,11 @@ test "a typed label that reads like a worked-out one is numbered, wherever that 
     == ["A. Okafor", "A. Olsen", "M.-j.P.", "A. Olsen (2)"]
 }
 
+test "a last stop doesn't tell typed labels apart, whatever comes before it" {
+  typed = each("M.P", "(M.P.)", "M.P.*", "M.P.\u{200b}")
+  expect labels_after_typing([typed, "{typed}.", "", ""])[..2] == [typed, "{typed}. (2)"]
+}
+
 test "the first author keeps a label that's typed for several" {
   expect labels_after_typing(["A.O.", "A.O.", "", "a.o."])
     == ["A.O.", "A.O. (2)", "M.-j.P.", "a.o. (3)"]

@@ -42,8 +42,8 @@ Two gaps are shared by many of the rules, and there the page is only tested.
 |-|-|-|
 | Institutions are numbered by first appearance, with no gaps, however the authors are reordered. | The title page lists each institution once, numbered that way from 1. The byline has every author in order, with just her own numbers, from low to high. | How a name is spelled out. |
 | Moving an author changes only the order. | Everyone keeps her details. The author lands before the one she was dropped on, or last, and the others keep their order. | |
-| Authors with the same initials get distinct labels. | No two labels have the same text. One that's worked out is the first of "W.Z.", "W. Zhang" and "Wei Zhang" that's its author's alone. Namesakes are numbered in the byline's order. **Two can still print alike:** "A. K" and "A. K." do at the end of a sentence. | Making those forms from a name. Which labels read alike: case, accents, hyphens, spaces and invisible marks don't tell them apart, but a Cyrillic "А.К." differs from "A.K.". |
-| A typed label is used, unless it would be mistaken for another's. | It's used as typed, unless it reads like a worked-out label or an earlier author's typed one. Then it gets a number, and reads like nobody else's, even at the end of a sentence. Authors with a blank field keep their labels. | Dropping spare spaces, which labels read alike, and that the number is the lowest free. |
+| Authors with the same initials get distinct labels. | No two labels have the same text, typed or not, even with the stop that ends a sentence. One that's worked out is the first of "W.Z.", "W. Zhang" and "Wei Zhang" that's its author's alone. Namesakes are numbered in the byline's order. | Making those forms from a name. Which labels read alike: case, accents, hyphens, spaces, invisible marks and a last stop don't tell them apart, but a Cyrillic "А.К." differs from "A.K.". |
+| A typed label is used, unless it would be mistaken for another's. | It's used as typed, unless it reads like a worked-out label or an earlier author's typed one. Then it gets a number, and reads like nobody else's. Authors with a blank field keep their labels. | Dropping spare spaces, which labels read alike, and that the number is the lowest free. |
 | Typing a label never changes the byline, the institutions' numbers, or anyone's roles or grants. | It changes one field of one author, and the byline and the numbers don't depend on that field. | |
 | The statements credit the right people. | The contribution statement, in either grouping, gives each label just its author's roles. The funding statement gives each named funder just its recipients' labels. With no funder named, there's a statement only if she said that there was no funding. | Splitting the grant numbers. |
 | Institutions are merged only with approval. | Only "Merge as this" and the "Rename or merge" dialog can merge. No other edit swaps one of an author's institutions for another. A name that's added is never respelled to match one that's there. | Guessing duplicates. That those two wait for a press, and merge the names that they show. Undo, Redo, another tab's changes and opening another form, which each replace the whole form. |
@@ -166,6 +166,8 @@ rests on Stet's experimental model of a page. None depends on a check at run tim
 - A pasted Jr., Sr., II, III or IV goes after the family name, with no comma, though "Ivanov, IV" is
   IV Ivanov. Whether pasted or typed there, it gives no initial and appears in the longer labels, as
   in "J. Smith Jr.". The stop of "Jr." doesn't tell two labels apart.
+- Nor does a last stop, or one before a last number. So Arun K and Anil K. are labeled with their
+  whole names, and Arun K and Arun K. are namesakes: "Arun K (1)" and "Arun K. (2)".
 - Institutions that are spelled exactly alike, apart from spacing, are one without being asked about.
 - A submission is ready when it has no problems. Advice, such as a funder who isn't named in the
   manuscript, doesn't hold it back. The documents can be taken at any time, and the record says

@@ -27,11 +27,6 @@ pub fn label_authors(authors: [Author]) -> List<Text> {
     }
   }
 
-  // The stop that ends a sentence can't give one author's credit to another.
-  claim every at in 0..authors.size {
-    if chosen[at] { stands_apart(result, at) }
-  }
-
   worked_out = work_out_labels(authors)
   wanted = List.filled_by(authors.size, at => authors[at].chosen_label() else worked_out[at])
   is_typed = authors.map(author => author.chosen_label() is not none)
@@ -39,12 +34,6 @@ pub fn label_authors(authors: [Author]) -> List<Text> {
   labels = number_clashes(wanted, is_typed)
   prove every at in 0..authors.size {
     if not is_typed[at] { labels[at] == worked_out[at] }
-  }
-
-  prove every later in 0..labels.size {
-    every earlier in 0..later {
-      if is_typed[earlier] or is_typed[later] { not ends_alike(labels[earlier], labels[later]) }
-    }
   }
 
   prove every later in 0..labels.size {
@@ -88,18 +77,14 @@ spec fn is_contested(wanted: [Text], is_typed: [Bool], at: Int) -> Bool {
   require 0 <= at < wanted.size <= is_typed.size
 
   is_typed[at] and any other in 0..wanted.size {
-    (other < at or not is_typed[other]) and ends_alike(wanted[other], wanted[at])
+    (other < at or not is_typed[other]) and reads_alike(wanted[other], wanted[at])
   }
 }
 
 spec fn stands_apart(labels: [Text], at: Int) -> Bool {
   require 0 <= at < labels.size
 
-  every other in 0..labels.size { other == at or not ends_alike(labels[other], labels[at]) }
-}
-
-spec fn ends_alike(first: Text, second: Text) -> Bool {
-  prose.with_full_stop(reading(first)) == prose.with_full_stop(reading(second))
+  every other in 0..labels.size { other == at or not reads_alike(labels[other], labels[at]) }
 }
 
 fn number_clashes(wanted: [Text], is_typed: [Bool]) -> List<Text> {
@@ -110,22 +95,22 @@ fn number_clashes(wanted: [Text], is_typed: [Bool]) -> List<Text> {
     if is_typed[at] { stands_apart(result, at) }
   }
 
-  readings = wanted.map(label => closing_reading(label))
+  readings = wanted.map(label => reading(label))
   var labels = List<Text>(), taken = copy readings
   for at, base in wanted {
     invariant labels.size == at
     invariant every done in 0..at { is_granted(wanted, is_typed, done, labels[done]) }
-    invariant every label in wanted { taken.has(closing_reading(label)) }
-    invariant every label in labels { closing_reading(label) returns _ }
-    invariant every label in labels { taken.has(closing_reading(label)) }
+    invariant every label in wanted { taken.has(reading(label)) }
+    invariant every label in labels { reading(label) returns _ }
+    invariant every label in labels { taken.has(reading(label)) }
     invariant every done in 0..at {
       (labels[done] == wanted[done] and not is_contested(wanted, is_typed, done))
-        or every label in wanted { not ends_alike(label, labels[done]) }
+        or every label in wanted { not reads_alike(label, labels[done]) }
     }
 
     invariant every later in 0..at {
       every earlier in 0..later {
-        if is_typed[earlier] or is_typed[later] { not ends_alike(labels[earlier], labels[later]) }
+        if is_typed[earlier] or is_typed[later] { not reads_alike(labels[earlier], labels[later]) }
       }
     }
 
@@ -133,9 +118,9 @@ fn number_clashes(wanted: [Text], is_typed: [Bool]) -> List<Text> {
     prove gives_way == is_contested(wanted, is_typed, at)
     if gives_way {
       label = with_free_number(base, taken)
-      taken.push(closing_reading(label))
-      prove every other in wanted { not ends_alike(other, label) }
-      prove every other in labels { not ends_alike(other, label) }
+      taken.push(reading(label))
+      prove every other in wanted { not reads_alike(other, label) }
+      prove every other in labels { not reads_alike(other, label) }
       labels.push(label)
     } else {
       labels.push(base)
@@ -161,17 +146,14 @@ fn must_give_way(readings: [Text], is_typed: [Bool], at: Int) -> Bool {
 }
 
 fn with_free_number(label: Str, taken: [Text]) -> Text {
-  claim not taken.has(closing_reading(result))
+  claim not taken.has(reading(result))
   claim any number: Int { number >= 2 and result == numbered(label, number) }
 
   var number = 2
-  while taken.has(closing_reading(numbered(label, number))) { number += 1 }
+  while taken.has(reading(numbered(label, number))) { number += 1 }
 
   numbered(label, number)
 }
-
-// How a label reads at the end of a sentence, where "M.P" can't be told from "M.P.".
-fn closing_reading(label: Str) -> Text { prose.sentence(reading(label)) }
 
 // Gives each author the shortest of "W.Z.", "W. Zhang" and "Wei Zhang" that's theirs alone.
 // Namesakes are numbered in the order of the byline, as in "Wei Zhang (2)".
@@ -241,11 +223,16 @@ spec fn is_taken(labels: [Text], label: Text) -> Bool {
 spec fn reads_alike(first: Text, second: Text) -> Bool { reading(first) == reading(second) }
 
 // A reader tells labels apart by their letters, digits and stops. Case, accents, hyphens, spaces
-// and marks that can't be seen don't count, and nor does the stop of "Jr." or "Sr.".
+// and marks that can't be seen don't count, and nor does the stop of "Jr." or "Sr.". Nor does a
+// last stop, since "M.P" ends a sentence as "M.P.", even if a number is put after it.
 fn reading(label: Str) -> Text {
-  folded = text_search.fold(label).replace("jr.", "jr").replace("sr.", "sr")
-  unicode.split_where(folded, char => not is_noticed(char)).join("")
+  folded = text_search.fold(prose.sentence(label)).replace("jr.", "jr").replace("sr.", "sr")
+  noticed = unicode.split_where(folded, char => not is_noticed(char)).join("")
+  (form, number) = unicode.split_suffix_where(noticed.trim_end_chars(stops), it => it.is_digit())
+  "{form.trim_end_chars(stops)}{number}"
 }
+
+const stops = ascii_set(".")
 
 fn is_noticed(char: Char) -> Bool {
   char == '.' or (unicode.is_word_char(char) and not unicode.is_default_ignorable(char))

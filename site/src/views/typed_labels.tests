@@ -200,3 +200,13 @@ test "a long label fits a phone, and so does the advice about it" {
   tab.click("Edit Bo Li")
   expect not tab.overflows_horizontally(css("html"))
 }
+
+test "a label of only a zero-width space leaves no blank in the statement" {
+  var saved = ready_form()
+  saved.change_author(3, it => it.given = "Eli")
+  tab = open_with(saved)
+  tab.click("Edit Ana Ruiz")
+  tab.paste(field, "\u{200b}")
+  expect statement(tab) == ["Writing – original draft: A.R., B.L., E.R."]
+  expect tab.count(css(".editor small, .findings li")) == 0
+}

@@ -157,3 +157,16 @@ test "whatever is typed, labels differ and blank fields keep theirs" (picks: Lis
     }
   }
 }
+
+const unseen = [
+  " ", "\t", "\u{a0}", "\u{3000}", "\u{200b}", "\u{200d}", "\u{2060}", "\u{feff}", "\u{ad}",
+  "\u{202a}", "\u{fe0f}", "\u{3164}", "\u{2800}", "\u{1}", "\u{7f}", "\u{e0041}",
+]
+
+test "a label counts as typed just when some of it can be seen" (picks: List<u8>) {
+  blank = picks.map(pick => "{unseen[pick % unseen.size]}").join("")
+  expect labels_after_typing([blank, "", blank, blank]) == labels_after_typing(["", "", "", ""])
+  for mark in ["X", "张", "†", "-", "7"] {
+    expect labels_after_typing(["", "", "", blank + mark])[3].ends_with(mark)
+  }
+}

@@ -43,7 +43,7 @@ Two gaps are shared by many of the rules, and there the page is only tested.
 | Institutions are numbered by first appearance, with no gaps, however the authors are reordered. | The title page lists each institution once, numbered that way from 1. The byline has every author in order, with just her own numbers, from low to high. | How a name is spelled out. |
 | Moving an author changes only the order. | Everyone keeps her details. The author lands before the one she was dropped on, or last, and the others keep their order. | |
 | Authors with the same initials get distinct labels. | No two labels have the same text, typed or not, even with the stop that ends a sentence. One that's worked out is the first of "W.Z.", "W. Zhang" and "Wei Zhang" that's its author's alone. Namesakes are numbered in the byline's order. | Making those forms from a name. Which labels read alike: case, accents, hyphens, spaces, invisible marks and a last stop don't tell them apart, but a Cyrillic "А.К." differs from "A.K.". |
-| A typed label is used, unless it would be mistaken for another's. | It's used as typed, unless it reads like a worked-out label or an earlier author's typed one. Then it gets a number, and reads like nobody else's. Authors with a blank field keep their labels. | Dropping spare spaces, which labels read alike, and that the number is the lowest free. |
+| A typed label is used, unless it would be mistaken for another's. | It's used as typed, unless it reads like a worked-out label or an earlier author's typed one. Then it gets a number, and reads like nobody else's. Authors with a blank field keep their labels. | Dropping spare spaces, which fields count as blank, which labels read alike, and that the number is the lowest free. |
 | Typing a label never changes the byline, the institutions' numbers, or anyone's roles or grants. | It changes one field of one author, and the byline and the numbers don't depend on that field. | |
 | The statements credit the right people. | The contribution statement, in either grouping, gives each label just its author's roles. The funding statement gives each named funder just its recipients' labels. With no funder named, there's a statement only if she said that there was no funding. | Splitting the grant numbers. |
 | Institutions are merged only with approval. | Only "Merge as this" and the "Rename or merge" dialog can merge. No other edit swaps one of an author's institutions for another. A name that's added is never respelled to match one that's there. | Guessing duplicates. That those two wait for a press, and merge the names that they show. Undo, Redo, another tab's changes and opening another form, which each replace the whole form. |
@@ -178,8 +178,9 @@ rests on Stet's experimental model of a page. None depends on a check at run tim
 - What's typed in an author's **Label in the statements** is her label: in the list of authors, in
   both statements, in the record and in its file. Spaces at its ends are dropped, and a run of them
   becomes one. Its capitals are kept, and it gets a stop only to end a sentence.
-- While that field is blank or has only spaces, her label is worked out from the names, and is the
-  field's placeholder. No typed label changes it, so clearing them all gives the old labels back.
+- While that field has nothing that can be seen, such as only spaces or zero-width marks, it counts
+  as blank. Her label is then worked out from the names, and is the field's placeholder. No typed
+  label changes it, so clearing them all gives the old labels back.
 - Typing a label never changes the byline, the institutions' numbers, or anyone's roles or grants.
 - **No two authors ever share a label, even a typed one.** If it reads like the label of an author
   who typed none, or like one typed for an earlier author, it takes the lowest free number from 2, as

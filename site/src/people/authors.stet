@@ -1,5 +1,6 @@
 // The people on a paper, and the order that they're listed in.
 import json { Json }
+import unicode
 import ../prose
 
 // These are the fourteen roles of CRediT, the taxonomy of contributions that most journals ask for.
@@ -48,7 +49,16 @@ pub fn Author.name(self) -> Text {
 // This is none if her label is left for the page to work out.
 pub fn Author.chosen_label(self) -> Text? {
   label = prose.tidy(@typed_label)
-  if label.is_empty() { none } else { label }
+  if label.char_list().any(char => can_be_seen(char)) { label } else { none }
+}
+
+const blank_braille = '\u{2800}'
+
+fn can_be_seen(char: Char) -> Bool {
+  not (char.is_space()
+    or char == blank_braille
+    or unicode.is_default_ignorable(char)
+    or unicode.category(char) is :control | :format)
 }
 
 pub spec fn differ_only_in_labels(before: [Author], after: [Author]) -> Bool {

@@ -1,5 +1,5 @@
 // Whether a paper is called ready, for wordings that are easy to misread.
-import test_tabs
+import test_tabs { BrowserTab, css }
 import ../helpers { is_ready, open_paper, problems }
 
 with test_tabs
@@ -13,4 +13,26 @@ test "a range with to counts in full, after a serial comma or a singular" {
   tables = "It grew (Fig. 1). Table 1 to 3 list the sites. Tables 1, 2, and 4 to 6 list the rest."
   expect is_ready(open_paper(tables, tables: 6))
   expect is_ready(open_paper("In Fig. 1, 3 to 5 mice died.", tables: 0))
+}
+
+fn words_shown(tab: BrowserTab) -> List<Text> {
+  tab.texts(css(".text-field small")).filter(it => it.ends_with("of main text"))
+}
+
+test "a mention of an appendix doesn't stop the word count, and its heading does" {
+  set_time_limit(2m)
+  (opening, words, over) = each(
+    ("It grew (Fig. 1), as shown in\nAppendix 1.", "1,009", 909),
+    ("It grew (Fig. 1), as shown in the\nAppendix.", "1,009", 909),
+    ("It grew (Fig. 1).\nAppendix A.1 gives the proof.", "1,009", 909),
+    ("It grew (Fig. 1), as shown in the\nSupplementary Information\nfor this paper.", "1,013", 913),
+    ("It grew (Fig. 1).\nAppendix 1.", "4", 0),
+    ("It grew (Fig. 1).\nAppendix A.1 Proofs", "4", 0),
+  )
+  tab = open_paper("{opening}\n{"Kelp grew. ".repeat(500)}", tables: 0)
+  tab.type("Word limit, if any", "100")
+  expect words_shown(tab) == ["{words} words of main text"]
+  expect problems(tab).join("")
+    == if over == 0 { "" } else { "The main text is {over} words over the limit." }
+  expect is_ready(tab) == (over == 0)
 }

@@ -138,6 +138,56 @@ test "a mention of an appendix isn't a heading" {
     .all(it => it.kind == :skipped)
 }
 
+// These would each be a heading on a line of their own.
+const section_names = [
+  "Appendix", "Appendix 1", "Appendix A.1", "Supplementary Information", "Supplementary Methods",
+  "Methods", "Materials and Methods", "Acknowledgments", "Funding", "References", "Figure Legends",
+]
+
+test "a sentence about a section is counted whole, wherever its lines are broken" {
+  sentence = each(
+    "It grew, as shown in #.",
+    "It's in the # for this paper.",
+    "It grew. See #. It fell.",
+    "We rely on #.",
+    "It's given by Ito, our # (Fig. 1) and #.",
+    "It's in the text, #.",
+  )
+  for name in section_names {
+    words = sentence.replace("#", name).words().list()
+    for last in 1..words.size {
+      for first in 1..=last {
+        lines = [words[..first], words[first..last], words[last..]].map(it => it.join(" "))
+        text = "{lines.filter(line => line != "").join("\n")}\nKelp grew."
+        expect (text, read_manuscript(text).word_count) == (text, words.size + 2)
+      }
+    }
+  }
+}
+
+test "a sentence that opens with a section's name is counted, however that's numbered" {
+  section = each("Appendix", "Annex", "Supplementary Note")
+  for label in ["A", "1", "IV", "S1", "A.1", "2.3.1", "A-1", "B.II", "A–C", "A.1–A.3"] {
+    for rest in [
+      " gives the proof.",
+      " gives the proof that",
+      ", which is long, has it.",
+      " (below) has it.",
+    ] {
+      sentence = "{section} {label}{rest}"
+      expect (sentence, read_manuscript("It grew.\n{sentence}\n\nKelp grew.").word_count)
+        == (sentence, sentence.words().list().size + 4)
+    }
+  }
+}
+
+test "a heading is still one below a line that doesn't lead into it" {
+  above = each("It grew.", "It grew in\n", "With the lamps on", "Toronto, ON", "Tables and figures")
+  for heading in section_names.list() + ["Appendix A.1 Proofs", "Appendix A.1: the proofs"] {
+    expect read_manuscript("{above}\n{heading}\nKelp grew.").paragraphs.last()?.section == heading
+  }
+}
+
 test "a supplementary table's caption isn't a heading" {
   caption = "Supplementary Table 1. Sites"
   expect read_manuscript("{caption}\nIt fell.").paragraphs.map(it => it.kind) == [:skipped, :main]

@@ -154,6 +154,12 @@ rests on Stet's experimental model of a page. None depends on a check at run tim
   or ten lines that just say "Figure 1" to "Figure 10".
 - The word count leaves out captions, tables' rows, references, the usual headings and back matter
   such as the acknowledgments, appendices and supplementary sections.
+- A line that looks like a heading is **part of a sentence** if the line just above it ends in a comma
+  or a small word such as "in", "the" or "see". That's the whole test, so a real heading there is
+  missed, except below a caption that ends like "lamps on". And a wrapped "Appendix 1." is still a
+  heading after any other word, such as "consult", or after a blank line. So is a sentence's first
+  line, if it has only the name. With a word in lower case after its number, as in "Appendix A.1
+  gives the proof", a line is a sentence.
 - A pasted column is known by its heading, so "First affiliation" is an institution and "Institution
   email" is an email. An author gets the first email in her row, and unknown columns are left out.
   "Name" is the whole name, or the part that the other columns lack. With no headings, a name fills

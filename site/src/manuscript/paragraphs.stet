@@ -17,6 +17,12 @@ const joining_words = [
   "through", "also", "on", "as", "cf.", "e.g.", "efig.", "efigs.", "efigure", "efigures",
 ]
 
+// These lead into a section's name, so that a line below one is no heading.
+const leading_words = [
+  "in", "see", "also", "the", "our", "and", "or", "of", "to", "by", "from", "with", "for", "at",
+  "under", "as", "cf.", "e.g.", "figure", "supplementary", "supplemental", "supporting",
+]
+
 pub fn split_lines(text: Str) -> List<Text> {
   split_keeping_cells(text).map(line => line.replace("\t", " "))
 }
@@ -55,21 +61,16 @@ pub fn add_line(edit paragraphs: List<Text>, previous: Str, line: Str) {
 // `line` is the one before `next`, which is either blank or the paragraph's last so far.
 fn runs_on(paragraph: Str, line: Str, next: Str) -> Bool {
   first = next.first_chars(1).char_list().first() else return false
-  if line.is_empty() or usual_part(line) is not none or usual_part(next) is not none {
+  if line.is_empty() or (usual_part(line) is not none and usual_part(paragraph) is not none) {
     return false
   }
 
+  if part_headed(next) is not none { return leads_into(paragraph, next) }
   if is_placeholder(paragraph) {
     return is_wrapped_citation(paragraph, next) and read_caption(next) is none
   }
 
-  last_word = (line.cut_last(' ').1 else line).trim_start_chars(ascii_set("([<")).lower_ascii()
-  if supplement_part(next) is not none {
-    // A sentence that was wrapped before "Appendix A." has its full stop on that line.
-    return next.has('.') and last_word is "in" | "the" | "see" | "also" | "and" | "of" | "to"
-  }
-
-  joining_words.has(last_word)
+  joining_words.has(last_word(line).lower_ascii())
     or paragraph.ends_with("Extended Data")
     or line.ends_with(",")
     or ends_in_dash(line)
@@ -79,7 +80,23 @@ fn runs_on(paragraph: Str, line: Str, next: Str) -> Bool {
       and not line.ends_with(".")
       and not next.starts_with("fig")
       and not (next.starts_with("table") and read_caption(next) is not none)
-      and supplement_part(line) is none)
+      and (supplement_part(line) is none or supplement_part(paragraph) is none))
+}
+
+// Whether what looks like a heading is part of the sentence above it, as in "shown in Appendix 1".
+fn leads_into(paragraph: Str, heading: Str) -> Bool {
+  word = last_word(paragraph)
+
+  // A caption can end in "lamps on", and an address in "Bloomington, IN".
+  if word == "on" {
+    return heading.ends_with(".") or read_caption(paragraph) is none
+  }
+
+  word.ends_with(",") or (leading_words.has(word.lower_ascii()) and word.upper_ascii() != word)
+}
+
+fn last_word(line: Str) -> Str {
+  (line.cut_last(' ').1 else line).trim_start_chars(ascii_set("([<"))
 }
 
 // Whether a line was broken inside a citation, such as "S1 Fig" or "Supp. Figs. 1 & 2".
@@ -95,7 +112,7 @@ fn splits_a_citation(line: Str, next: Str) -> Bool {
 // Whether a line was broken inside a name such as "Table A1". Unlike "Figure", the word doesn't run
 // on by itself, since a line can end in "water table", or be the heading "Tables".
 fn splits_a_table_name(line: Str, next: Str) -> Bool {
-  word = (line.cut_last(' ').1 else line).trim_start_chars(ascii_set("([<"))
+  word = last_word(line)
   word.lower_ascii().trim_suffix("s").ends_with("table")
     and word.lower_ascii() != word
     and not find_other_names("{word} {next.first_bytes(40)}", only_at_start: true).is_empty()
@@ -124,6 +141,9 @@ fn usual_part(line: Str) -> Part? {
     return none
   }
 
+  // "and Appendix 1." ends a sentence too.
+  if words[start] == "and" and line.contains("and ") { return none }
+
   part_named(
     words.filter(word => word.to_int() is none and word is not "and" | "statement").join(" ")
   )
@@ -140,15 +160,18 @@ fn opens_with_a_label(line: Str) -> Bool {
   }
 }
 
+const name_ends = ascii_set(".:|*")
+
 // Reads a heading such as "Appendix A", "Supplementary Methods" or "Appendix S1: The model".
 fn supplement_part(line: Str) -> Part? {
   if line.size > 120 or line.lower_ascii() == line { return none }
 
-  name = line.trim_start_chars(ascii_set("0123456789. *#")).cut_in(ascii_set(".:|*")).0
+  (name, after) = line.trim_start_chars(ascii_set("0123456789. *#")).cut_in(name_ends)
   (first, rest) = name.cut(' ')
   is_appendix = first.lower_ascii() is "appendix" | "appendices" | "annex"
   is_supplement = first.lower_ascii() is "supplementary" | "supplemental" | "supporting" | "si"
   if not (is_appendix or is_supplement) or name.ends_with(")") { return none }
+  if goes_on_from_its_number(after else "") { return none }
 
   title = (rest else "").words().list().filter(word => not is_label(word)).join(" ")
   words = prose.plain_words(title).filter(word => word != "and")
@@ -168,11 +191,21 @@ fn supplement_part(line: Str) -> Part? {
   }
 }
 
-// Whether this numbers an appendix, as "A", "2", "S1" and "IV" do.
+// The stop in "Appendix A.1 gives the proof" is inside a number. `text` is what follows that stop.
+fn goes_on_from_its_number(text: Str) -> Bool {
+  (number, some(rest)) = text.cut(' ') else return false
+  is_label(number)
+    and number.trim_end_chars(name_ends) == number
+    and rest.get(0) is some('a'..='z' | '(')
+}
+
+// Whether this numbers an appendix, as "A", "2", "S1", "IV" and "A–C" do.
 fn is_label(word: Str) -> Bool {
   word.size == 1
     or word.bytes.any(byte => byte.is_digit())
-    or word.bytes.all(byte => byte is 'I' | 'V' | 'X')
+    or word.trim_suffix(",").replace("–", "-").split('-').list().all(part => {
+      part.bytes is ['A'..='Z'] or (part != "" and part.bytes.all(byte => byte is 'I' | 'V' | 'X'))
+    })
 }
 
 table part_named(heading: Str) -> Part? {

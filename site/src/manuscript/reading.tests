@@ -182,7 +182,8 @@ test "a sentence that opens with a section's name is counted, however that's num
 }
 
 test "a heading is still one below a line that doesn't lead into it" {
-  above = each("It grew.", "It grew in\n", "With the lamps on", "Toronto, ON", "Tables and figures")
+  above =
+    each("It grew.", "It grew in\n", "Figure 1. Lamps on", "Bloomington, IN", "Tables and figures")
   for heading in section_names.list() + ["Appendix A.1 Proofs", "Appendix A.1: the proofs"] {
     expect read_manuscript("{above}\n{heading}\nKelp grew.").paragraphs.last()?.section == heading
   }

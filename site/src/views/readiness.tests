@@ -36,3 +36,9 @@ test "a mention of an appendix doesn't stop the word count, and its heading does
     == if over == 0 { "" } else { "The main text is {over} words over the limit." }
   expect is_ready(tab) == (over == 0)
 }
+
+test "a row with one filled cell neither ends its table nor heads a section" {
+  rows = "Trial\tn\nSex\t\nMale\t3\n{each("Funding", "References")}\t\nPublic\t3"
+  tab = open_paper("It grew (Fig. 1; Table 1).\nTable 1. Trials.\n{rows}\n\tIt fell.")
+  expect words_shown(tab) == ["8 words of main text"] and is_ready(tab)
+}

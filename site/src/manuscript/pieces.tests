@@ -27,21 +27,23 @@ test "a row is never a heading" {
 
 table Line                 | text: Str {
   sentence                 | "It grew."
-  indented                 | "\tIt grew.\t"
+  indented                 | "\tIt grew."
   blank                    | " \t"
   cells                    | "North \t dry"
   cells_after_an_empty_one | "\tNorth\t\tdry"
+  first_cell               | "Funding\t"
+  middle_cell              | "\tSex \t \t"
   figure_caption           | "Figure 1. Kelp."
   table_caption            | "Table 1. Sites."
 }
 
-test "the rows are the lines with cells after a table's caption, up to the first other line" (
+test "a table's rows are the lines with a tab after their text, up to the first other line" (
   lines: List<Line>,
   is_in_box: Bool,
 ) {
   var expected = List<Bool>(), is_in_table = false
   for line in lines.filter(line => line != :blank) {
-    is_row = is_in_table and line is :cells | :cells_after_an_empty_one
+    is_row = is_in_table and line is :cells | :cells_after_an_empty_one | :first_cell | :middle_cell
     expected.push(is_row)
     is_in_table = is_row or line == :table_caption
   }

@@ -220,13 +220,15 @@ guesses about citations, the notes, the captions and both kinds of advice. These
   plural. "(Table 2, IV)" is one table, and "Tables II–XL" cites only Table 2, with no advice.
 - Their captions go in the same box as the figures', in any order, and each ends the one above it.
   "Table legends", "List of tables" and "Figure and table captions" are headings of legends.
-- In the manuscript, a table's **rows** are the lines after its caption that have a tab between two
-  cells, once line numbers are left out. They end at the first other line that isn't blank. The
-  caption and its rows are "Not checked", so they cite nothing and aren't counted, and a row is never
-  a heading. Only a caption in the box saves the table from being missing.
-- So a row with one filled cell ends a table, as do ten rows of two cells whose first counts up, since
-  those lose their numbers. A heading with a tab after its number is one more row, if it comes
-  straight after them. Rows under "Table A1", which is no caption, are read as text.
+- In the manuscript, a table's **rows** are the lines after its caption that have a tab after some
+  text, even if only one cell is filled, once line numbers are left out. They end at the first other
+  line that isn't blank, such as a paragraph that's only indented by a tab. The caption and its rows
+  are "Not checked", so they cite nothing and aren't counted, and a row is never a heading. Only a
+  caption in the box saves the table from being missing.
+- So a row that has lost its tabs ends a table, as do ten rows of two cells whose first counts up,
+  since those lose their numbers. A line number at the end takes one tab with it. A heading or a
+  paragraph with a tab in it or after it is one more row, if it comes straight after them. Rows under
+  "Table A1", which is no caption, are read as text.
 - **Main tables declared** is a number from 0 to 999. It may be blank so long as no main table is
   cited or captioned. Anything else is a problem.
 - The **limit on figures and tables** counts each main figure and main table once, whether it's

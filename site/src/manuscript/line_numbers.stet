@@ -5,7 +5,7 @@ import ./paragraphs { split_keeping_cells }
 const shortest_run = 10
 const gaps = ascii_set(" \t")
 
-// Returns none if the text has no line numbers. The tabs between a table's cells are kept.
+// Returns none if the text has no line numbers. The tabs after a table's cells are kept.
 pub fn without_line_numbers(text: Str) -> Text? {
   lines = split_keeping_cells(text)
   kept = unnumbered(lines)
@@ -93,9 +93,11 @@ fn last_number(line: Str) -> Int? { cut_last_word(line).1.parse_digits(10) }
 
 fn trimmed(line: Str, loses_first_word: Bool, loses_last_word: Bool) -> Text {
   rest = if loses_first_word { line.cut_in(gaps).1 else "" } else { line }
-  if loses_last_word { cut_last_word(rest).0.trim_end() } else { rest }
+
+  // Only one tab belongs to the number, since a row may end in an empty cell.
+  if loses_last_word { cut_last_word(rest).0.trim_suffix(" ").trim_suffix("\t") } else { rest }
 }
 
 fn cut_last_word(line: Str) -> (Str, Str) {
-  unicode.split_suffix_where(line, char => char is not ' ' | '\t')
+  unicode.split_suffix_where(line.trim_end(), char => char is not ' ' | '\t')
 }

@@ -24,14 +24,18 @@ const leading_words = [
 ]
 
 pub fn split_lines(text: Str) -> List<Text> {
-  split_keeping_cells(text).map(line => line.replace("\t", " "))
+  split_keeping_cells(text).map(line => without_tabs(line))
 }
 
-// Each line is tidied, and only has a tab where there's one between two cells.
+pub fn without_tabs(line: Str) -> Text {
+  if line.has('\t') { prose.tidy(line) } else { line }
+}
+
+// Each cell is tidied. A line keeps the tabs that follow some text, and loses those that indent it.
 pub fn split_keeping_cells(text: Str) -> List<Text> {
   plain = text.replace("\r\n", "\n")
   unicode.split_where(plain, char => breaks_a_line(char)).map(line => {
-    line.split_text("\t").map(cell => prose.tidy(cell)).filter(cell => cell != "").join("\t")
+    line.split_text("\t").map(cell => prose.tidy(cell)).join("\t").trim_start()
   })
 }
 

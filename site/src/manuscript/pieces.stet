@@ -1,6 +1,6 @@
 // Splits a manuscript into paragraphs, and sets apart the captions and tables that were left in it.
 import ./captions { Caption, read_caption }
-import ./paragraphs { add_line, split_keeping_cells }
+import ./paragraphs { add_line, split_keeping_cells, without_tabs }
 
 // A `boxed_caption` was matched with the captions box. Other captions are among the `prose`.
 pub type Source = prose | boxed_caption | row
@@ -11,7 +11,7 @@ pub data Piece { text: Text, source: Source }
 // from the line before it or into the next. So is each of the rows below a table's caption.
 pub fn split_around(manuscript: Str, captions: [Caption]) -> List<Piece> {
   with_cells = split_keeping_cells(manuscript)
-  lines = with_cells.map(line => line.replace("\t", " "))
+  lines = with_cells.map(line => without_tabs(line))
 
   // `prose` has the paragraphs since the last piece that was set apart.
   var pieces = List<Piece>(), prose = List<Text>(), next = 0, is_in_table = false

@@ -42,3 +42,24 @@ test "a row with one filled cell neither ends its table nor heads a section" {
   tab = open_paper("It grew (Fig. 1; Table 1).\nTable 1. Trials.\n{rows}\n\tIt fell.")
   expect words_shown(tab) == ["8 words of main text"] and is_ready(tab)
 }
+
+const notes = [
+  " [Insert Figure 2] ",
+  " [Insert Table 1] ",
+  " [Figure 2 should be placed here] ",
+  " [Insert Figure 2 and Figure 1 about here] ",
+  " [Insert Figure 2. Kelp.] ",
+  "\n[Insert Figure 2. Kelp.]\n",
+]
+
+test "a note to the typesetter leaves its figure uncited" {
+  set_time_limit(2m)
+  tab = open_paper("It grew (Fig. 1).{notes[each(0..notes.size)]}It fell.", figures: 2)
+  expect problems(tab) == ["Figure 2 is never cited.", "Table 1 is never cited."]
+  expect tab.texts(css(".desk mark")) == ["Fig. 1"] and not is_ready(tab)
+}
+
+test "other square brackets cite what they name" {
+  brackets = each("[Fig. 2]", "[see Figure 2]", "[insert in Fig. 2]")
+  expect is_ready(open_paper("It grew (Fig. 1) and fell {brackets}.", figures: 2, tables: 0))
+}

@@ -228,6 +228,62 @@ test "no note cites a figure, however it's worded and set off" {
   }
 }
 
+const placed_names = [
+  "Figure 2", "Table IV", "table 2", "Figs. 2–4", "S2 Fig", "Extended Data Fig. (2)",
+  "Figure 2 and Figure 3", "Table 1, Fig. 2; S3 Table", "eFigure 1 and Figure 2",
+]
+
+// # stands for the names.
+const bracketed_notes = [
+  "[Insert #]",
+  "[ INSERT # ]",
+  "[insert: # about here]",
+  "[Insert #. Kelp, as in Fig. 5.]",
+  "[Insert # from [12] beside Fig. 5]",
+  "[# should be placed here]",
+  "[#, and then Fig. 5, go HERE.]",
+]
+
+test "a note in square brackets cites nothing and hides nothing, wherever it stands or wraps" {
+  frame = each(
+    "It grew (Fig. 1). @ It fell (Fig. 9).",
+    "It grew (Fig. 1)@and fell [Fig. 9].",
+    "@ It grew (Figs. 1 and 9). @",
+    "It grew (Fig. 1).\n@\nIt fell (Fig. 9).",
+    "It grew [see Fig. 1 @ and Fig. 9].",
+  )
+  for names in placed_names {
+    for wording in bracketed_notes {
+      words = wording.replace("#", names).words().list()
+      for at in 1..=words.size {
+        note = "{words[..at].join(" ")}\n{words[at..].join(" ")}".trim()
+        text = frame.replace("@", note)
+        expect (text, cited_in(text)) == (text, "Figures 1 and 9")
+      }
+    }
+  }
+}
+
+test "on lines of its own, such a note isn't counted, however long it is" {
+  note = bracketed_notes[each(0..bracketed_notes.size)]
+  names = "Figure 2{each("", " and\nFigure 3", ", Figure 3".repeat(30))}"
+  expect read_manuscript("It grew.\n{note.replace("#", names)}\nIt fell.").word_count == 4
+}
+
+test "square brackets that open or end in another way are no note" {
+  brackets = each(
+    "[Fig. 2]",
+    "[see Figure 2]",
+    "[insert in Fig. 2]",
+    "[Insert size is in Fig. 2]",
+    "[Fig. 2, here in red]",
+    "[we show Fig. 2 again here]",
+    "[Fig. 2] here [12]",
+    "[Insert Fig. 2",
+  )
+  expect cited_in("It grew {brackets}. It fell.") == "Figure 2"
+}
+
 test "a short line that's part of the text isn't a note" {
   line = each(
     "Figure 2 is relevant here.",

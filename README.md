@@ -83,6 +83,10 @@ rests on Stet's experimental model of a page. None depends on a check at run tim
   nothing, even if they're pasted with the manuscript. Nor do "Fig. 3 of ref. 12", "Fig. 3 in Ito
   (2019)" and "their Fig. 3". But "(Ito 2019, Fig. 3)" and "Fig. 3 in the Supplement" are her main
   Figure 3.
+- Square brackets are a **note**, wherever they stand, if they open with "Insert" and then a figure's
+  or table's name, or if they open with such a name and end in "here". Nothing in one is cited,
+  however many it names. It may be wrapped, but not across a blank line. In mid-paragraph its words
+  are counted, and a figure that's named only there gets no advice.
 - Brackets that hold only figures or tables, such as "[Figure 5]", are a note if they have a line to
   themselves, unless the next line goes on in lower case. A blank line doesn't, nor does a caption or
   a word with a capital in it, such as "mRNA". But "p53" does.
@@ -206,8 +210,9 @@ guesses about citations, the notes, the captions and both kinds of advice. These
   never runs from a figure into a table or back, and nor does its series. So "Supplementary Fig. 1
   and Table 2" cites the main Table 2, and "Fig. 1–Table 3" cites just those two.
 - In "Figs. S1 and S2, S3 and S4 Tables", the figures keep what their plural or their first range
-  needs, and the rising S numbers after that are the tables'. A note in mid-paragraph, such as "[Fig.
-  2 and Table 1 about here]", covers all that it lists if one of them is a table.
+  needs, and the rising S numbers after that are the tables'. A note in mid-paragraph with no
+  square brackets, such as "(Fig. 2 and Table 1 about here)", covers all that it lists if one of them
+  is a table.
 - The word has to be whole, so "Tab. 2" cites nothing.
 - In lower case, "table 2" is a citation only if it opens a phrase or follows a small word such as
   "in", "see" or "and". So "the water table 2 m down" isn't one, but nor is "we updated table 2",

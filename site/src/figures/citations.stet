@@ -8,6 +8,7 @@ import ./references {
   Item, Opening, closing_noun, is_closer, is_dash, names_several_panels, noun_named, read_any_item,
   read_item, read_opening, skip_note, with_closing,
 }
+import ./square_notes { square_note_size }
 import ./tokens { Token, Tokens, may_name_either }
 
 // `start` and `end` are offsets in the paragraph, in bytes.
@@ -72,6 +73,14 @@ pub fn find_citations(paragraph: Str, with_notes: Bool = false) -> List<Citation
   tokens = unbracketed_tokens(paragraph)
   var citations = List<Citation>(), at = 0, chain = Chain {}
   while at < tokens.all.size {
+    offset = tokens.all[at].start
+    if not with_notes
+        and tokens.text(at) == "["
+        and square_note_size(paragraph[offset..]) is some(size) {
+      at = tokens.all.partition_point(token => token.start < offset + size)
+      continue
+    }
+
     (ranges, end) = read_citation(tokens, at) else {
       at += 1
       continue
@@ -88,7 +97,7 @@ pub fn find_citations(paragraph: Str, with_notes: Bool = false) -> List<Citation
     if chain.has_table and not with_notes and is_being_placed(tokens, chain.start, end) {
       citations.truncate(chain.citations_before)
     } else if not is_elsewhere and (with_notes or not is_being_placed(tokens, at, end)) {
-      citations.push(Citation { start: tokens.all[at].start, end: tokens.all[end - 1].end, ranges })
+      citations.push(Citation { start: offset, end: tokens.all[end - 1].end, ranges })
     }
 
     at = end

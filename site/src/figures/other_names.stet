@@ -32,6 +32,11 @@ pub fn find_other_names(text: Str, only_at_start: Bool = false) -> List<Text> {
   names
 }
 
+// Whether a figure's or table's name starts here, in any series.
+pub fn starts_any_name(tokens: Tokens, at: Int) -> Bool {
+  read_citation(tokens, at) is not none or read_names(tokens, at) is not none
+}
+
 // Reads a list such as "Figs. 1 and A1–A3". Also returns the position of the token after it.
 fn read_names(tokens: Tokens, start: Int) -> (List<Text>, Int)? {
   lead = try read_lead(tokens, start)

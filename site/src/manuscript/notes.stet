@@ -2,6 +2,7 @@
 import unicode
 import ../figures/other_names { is_lettered_table }
 import ../figures/references { read_opening }
+import ../figures/square_notes { square_note_size }
 import ../figures/tokens { Tokens, may_name_a_figure, may_name_a_table }
 import ../prose { plain_words }
 
@@ -15,9 +16,14 @@ const citation_words = [
   "to",
 ]
 
-// Whether all of this text is a note.
-pub fn is_placeholder(text: Str) -> Bool {
-  if text.size > 160 or not (may_name_a_figure(text) or has_a_table(text)) { return false }
+// Whether all of this text is a note, or several.
+pub fn is_placeholder(whole: Str) -> Bool {
+  var text = whole
+  while square_note_size(text) is some(size) { text = text[size..].trim_start() }
+
+  if text.size > 160 { return false }
+  if text.size < whole.size and plain_words(text).all(word => note_words.has(word)) { return true }
+  if not (may_name_a_figure(text) or has_a_table(text)) { return false }
 
   words = plain_words(text)
   signs = [
@@ -26,6 +32,25 @@ pub fn is_placeholder(text: Str) -> Bool {
     words.all(word => note_words.has(word) or citation_words.has(word) or is_label(word, text)),
   ]
   signs.count(sign => sign) >= 2
+}
+
+// Puts each note in square brackets on one line. None goes on past a blank line.
+pub fn unwrap_notes(lines: [Text]) -> List<Text> {
+  text = lines.join("\n")
+  var unwrapped = text.bytes.list(), opens = List<Int>()
+  for at, byte in text.bytes {
+    if byte == '[' { opens.push(at) }
+    if byte == '\n' and text.get(at + 1) == '\n' { opens.clear() }
+    if byte == ']'
+        and opens.pop() is some(open)
+        and square_note_size(text[open..at + 1]) is not none {
+      for edit inside in unwrapped[open..at] {
+        if inside == '\n' { inside = ' ' }
+      }
+    }
+  }
+
+  unwrapped.utf8_lossy().split_text("\n").map(line => "{line}")
 }
 
 // Whether what looks like a note is a citation, in a sentence that goes on in the next line. A word

@@ -1,5 +1,6 @@
 // Splits a manuscript into paragraphs, and sets apart the captions and tables that were left in it.
 import ./captions { Caption, read_caption }
+import ./notes { unwrap_notes }
 import ./paragraphs { add_line, split_keeping_cells, without_tabs }
 
 // A `boxed_caption` was matched with the captions box. Other captions are among the `prose`.
@@ -10,7 +11,7 @@ pub data Piece { text: Text, source: Source }
 // One of these captions is set apart whole, even if it has several paragraphs, or seems to run on
 // from the line before it or into the next. So is each of the rows below a table's caption.
 pub fn split_around(manuscript: Str, captions: [Caption]) -> List<Piece> {
-  with_cells = split_keeping_cells(manuscript)
+  with_cells = unwrap_notes(split_keeping_cells(manuscript))
   lines = with_cells.map(line => without_tabs(line))
 
   // `prose` has the paragraphs since the last piece that was set apart.

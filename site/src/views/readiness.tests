@@ -63,3 +63,17 @@ test "other square brackets cite what they name" {
   brackets = each("[Fig. 2]", "[see Figure 2]", "[insert in Fig. 2]")
   expect is_ready(open_paper("It grew (Fig. 1) and fell {brackets}.", figures: 2, tables: 0))
 }
+
+test "a line that says a table is continued doesn't cite it" {
+  again = each("Table 1 continued", "Table 1, continued", "Table 1 cont.")
+  tab = open_paper("It grew (Fig. 1).\nTable 1. Kelp.\nSite\tMass\nA\t3\n{again}\nSite\tMass\nB\t4")
+  expect problems(tab) == ["Table 1 is never cited."] and not is_ready(tab)
+  expect words_shown(tab) == ["4 words of main text"]
+}
+
+test "nor does one about a figure, but a sentence with that word does" {
+  tab = open_paper("It grew (Fig. 1).\nFig. 2 continued", figures: 2, tables: 0)
+  expect problems(tab) == ["Figure 2 is never cited."]
+  other = open_paper("It grew (Fig. 1).\nTable 1 continued the trend.")
+  expect words_shown(other) == ["9 words of main text"] and is_ready(other)
+}

@@ -220,3 +220,19 @@ test "any jumble can be read, and each of its citations can be marked" (picks: L
     }
   }
 }
+
+test "a name and the word continued are read as they are with brackets, in either box" {
+  name = each("Table 1", "TABLE I", "table 1", "Fig. 1", "Supplementary Figure 1", "S1 Table")
+  for frame in ["#", "**#**", "• #"] {
+    paper = "{name}. Kelp.\nSite\tMass\n{frame}\nSite\tMass\nIt fell."
+    meant = paper.replace("#", "{name} (continued)")
+    for gap in [" ", ", ", ",", "\u{a0}"] {
+      for word in ["continued", "continued.", "Continued", "CONTINUED", "cont.", "cont", "cont’d"] {
+        text = paper.replace("#", "{name}{gap}{word}")
+        expect (text, tally(text, text)) == (text, tally(meant, meant))
+        expect (text, tally(text, "")) == (text, [])
+        expect (text, read_manuscript(text).word_count) == (text, read_manuscript(meant).word_count)
+      }
+    }
+  }
+}

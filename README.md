@@ -133,6 +133,9 @@ rests on Stet's experimental model of a page. None depends on a check at run tim
   sentence. The preview marks whatever it skips as "Not checked". A caption may follow a bullet, and
   one that says "continued" isn't a second caption. "Figure 1A. Kelp" is no caption, so it leaves
   Figure 1 missing.
+- A line with only a name and then "continued" or "cont.", with or without a comma, is read as "Table
+  1 (continued)" is: it cites nothing, and the rows go on below it. With more words, as in "Table 1
+  continued the trend" or "Table 1 continued on next page", it's a sentence.
 - After a line that seems to run on, such as "with lamps on", "Figure 2. Counts" may begin a caption
   or end a sentence. In the captions box it's a caption unless Figure 2 has another, so a wrapped
   mention there can hide that a caption is missing. In the manuscript it's a caption only if the box

@@ -35,7 +35,7 @@ fn read_new_caption(paragraph: Str) -> Caption? {
   caption = try read_caption(paragraph)
   tokens = Tokens(caption.text.trim_prefix("(").first_chars(20))
   is_continued = tokens.text(0) is "cont" | "contd" | "continued"
-    and tokens.text(1) is "" | "." | ":" | "(" | ")" | "'" | "’" | "on" | "from"
+    and tokens.text(1) is "" | "." | ":" | "(" | ")" | "*" | "'" | "’" | "on" | "from"
   if is_continued { none } else { caption }
 }
 
@@ -95,6 +95,7 @@ pub fn read_caption(paragraph: Str) -> Caption? {
   rest = line[tokens.all[after_name - 1].end..]
   words = unicode.split_prefix_where(rest, char => char is ' ' | ',' or is_separator("{char}")).1
   if is_separator(tokens.text(after_name))
+      or only_says_continued(words)
       or says_related_to(tokens, item.end)
       or has_title(line, tokens, item.end) {
     return Caption { figure: item.figure, text: words, whole: paragraph }
@@ -176,6 +177,12 @@ fn is_subject(tokens: Tokens, item: Item) -> Bool {
     "plots" => false  // As in "Fig. 2 Q–Q plots".
     else => is_verb(word.text.trim_suffix("s")) and (has_several_panels or word.text.ends_with("s"))
   }
+}
+
+// This tells "Table 1 continued" from "Table 1 continued the trend".
+fn only_says_continued(words: Str) -> Bool {
+  words.trim_end_chars(ascii_set(".:*")).lower_ascii() is "continued" | "cont" | "contd" | "cont'd"
+    | "cont’d"
 }
 
 // "Figure S1, related to Figure 1" begins a caption, unless its sentence goes on to a verb.

@@ -153,3 +153,16 @@ test "a pasted name loses its degrees, and keeps its Jr. after the family name" 
   expect byline(tab) == "Ana Ruiz1, John Smith Jr.1, John Smith1, Tom Lee III1 and Md Rahman1"
   expect tab.texts(css(".author-label")) == ["A.R.", "J. Smith Jr.", "J. Smith", "T.L.", "M.R."]
 }
+
+test "a pasted list's numbers are no part of its names" {
+  tab = open_with(Submission {})
+  tab.click("Paste a list")
+  tab.paste(
+    "Authors to add",
+    each("1\tAna Ruiz\tYale\n2\tBo Li\tMIT", "1\tAna\tRuiz\tYale\n2\tBo\tLi\tMIT"),
+  )
+  tab.click("Add 2 authors")
+  expect byline(tab) == "Ana Ruiz1 and Bo Li2" and affiliations(tab) == ["1 Yale", "2 MIT"]
+  tab.click("Edit Ana Ruiz")
+  expect tab.value("Given names") == "Ana" and tab.value("Family name") == "Ruiz"
+}

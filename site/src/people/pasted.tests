@@ -198,3 +198,41 @@ test "a name or initials that look like a degree or a suffix are kept" {
   )
   expect read_authors(pasted).map(author => "{author.given}/{author.family}") == [meant]
 }
+
+const unheaded_sheets = [
+  "Ana Ruiz\tYale\nBo Li\tMIT",
+  "Ana\tRuiz\tYale\nBo\tLi\tMIT",
+  "Ruiz, Ana\nSukarno",
+  "Ana María\tRuiz\tYale\nBo\tLi\tMIT\nCy\tOde\tPune",
+  "Ana Ruiz, PhD\t0000000218250097\tSoftware",
+]
+
+// In `layout`, # stands for a row's place and @ for its cells.
+fn numbered(rows: [Str], layout: Str, first: Int) -> Text {
+  List
+    .filled_by(rows.size, at => layout.replace("#", "{first + at}").replace("@", rows[at]))
+    .join("\n")
+}
+
+test "numbering a list changes none of its authors" (first: u16) {
+  for layout in ["#\t@", "#.\t@", " # \t@", "#. @", "# @", "@\t#"] {
+    for sheet in unheaded_sheets {
+      pasted = numbered(sheet.lines(), layout, first)
+      expect (pasted, read_authors(pasted)) == (pasted, read_authors(sheet))
+    }
+
+    for cells in name_layouts {
+      (headings, row) = (cells.map(it => it.0).join("\t"), cells.map(it => it.1).join("\t"))
+      above = if layout.has('\t') {
+        layout.replace("#", "Author #").replace("@", headings)
+      } else {
+        headings
+      }
+
+      pasted = "{above}\n{numbered([row], layout, first)}"
+      expect (pasted, read_authors(pasted)) == (pasted, read_authors("{headings}\n{row}"))
+    }
+  }
+}
+
+expect read_authors("1\n2.\t\n3\t\tSukarno") == [Author { id: 0, family: "Sukarno" }]

@@ -171,6 +171,8 @@ rests on Stet's experimental model of a page. None depends on a check at run tim
   email" is an email. An author gets the first email in her row, and unknown columns are left out.
   "Name" is the whole name, or the part that the other columns lack. With no headings, a name fills
   two cells if it seems to in most rows of the same length.
+- In a pasted list, a number, with or without a stop, is a place in the list. It's never part of a
+  name, and with no headings, a cell that has only a number is left out, unless it's an ORCID iD.
 - After a pasted name of two or more words, in one cell or several, these degrees are dropped, in
   these capitals and with or without a comma or stops: PhD, MD, MSc, MPH, BSc, DSc, ScD, DPhil, MPhil,
   DrPH, PharmD, MBBS, MBChB, MBA, DVM and DDS. So are MS, MA, BS, BA, RN, DO and JD, with a comma and

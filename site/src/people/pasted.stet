@@ -15,7 +15,7 @@ pub fn read_authors(text: Str) -> List<Author> {
   authors = if headings.any(column => column is :name | :given | :family) {
     rows[1..].map(row => read_row(row, headings))
   } else {
-    read_without_headings(rows)
+    read_without_headings(rows.map(row => without_places(row)).filter(row => not row.is_empty()))
   }
 
   authors.filter(author => author.has_name())
@@ -81,6 +81,17 @@ fn institution_column(words: [Text]) -> Column {
   if is_a_detail { :ignored } else { :institutions }
 }
 
+// A number is her place in the list. But an ORCID iD may be all digits too.
+fn without_places(row: [Text]) -> List<Text> {
+  row.filter(cell => not is_place(tidy(cell)) or orcid_digits(cell) is not none)
+}
+
+fn is_place(word: Str) -> Bool { word.trim_suffix(".").to_int() is not none }
+
+fn without_numbers(cell: Str) -> Text {
+  tidy(cell).words().list().filter(word => not is_place(word)).join(" ")
+}
+
 // "Ana María | Ruiz" looks like "Ana Ruiz | Yale", so a row goes by most of those of its length.
 fn read_without_headings(rows: [List<Text>]) -> List<Author> {
   guesses = rows.map(row => (row.size, seems_split(row)))
@@ -106,7 +117,7 @@ fn guess_columns(row: [Text], is_split: Bool) -> List<Column> {
 // Whether the name seems to fill two cells.
 fn seems_split(row: [Text]) -> Bool {
   [first, second, ..] = row else return false
-  not tidy(first).has(' ') and may_be_family_name(second)
+  not without_numbers(first).has(' ') and may_be_family_name(second)
 }
 
 fn may_be_family_name(cell: Str) -> Bool {
@@ -142,16 +153,15 @@ fn read_row(row: [Text], columns: [Column]) -> Author {
 
 // Returns the given and family names, without degrees, and with any "Jr." after the family name.
 fn read_name(row: [Text], columns: [Column]) -> (Text, Text) {
-  // A number is her place in the byline, under "Author #".
-  name_cell = cells_of(row, columns, :name).first_where(cell => cell.to_int() is none) else ""
-  first = split_ending(cells_of(row, columns, :given).join(" "))
+  name_cell = name_parts(row, columns, :name).first() else ""
+  first = split_ending(name_parts(row, columns, :given).join(" "))
   name = split_ending(name_cell, follows_a_word: first.0 != "")
   last = split_ending(
-    cells_of(row, columns, :family).join(" "),
+    name_parts(row, columns, :family).join(" "),
     follows_a_word: first.0 != "" or name.0 != "",
   )
 
-  (given, family) = join_name(name.0, first.0, cells_of(row, columns, :middle).join(" "), last.0)
+  (given, family) = join_name(name.0, first.0, name_parts(row, columns, :middle).join(" "), last.0)
   suffix = [last.1, name.1, first.1].first_where(it => it != "") else ""
   (given, tidy("{family} {suffix}"))
 }
@@ -173,14 +183,14 @@ fn join_name(name: Str, first: Str, middle: Str, family: Str) -> (Text, Text) {
   }
 }
 
-// Blank cells are left out.
-fn cells_of(row: [Text], columns: [Column], wanted: Column) -> List<Text> {
+// Numbers are left out, such as her place under "Author #", and so are blank cells.
+fn name_parts(row: [Text], columns: [Column], wanted: Column) -> List<Text> {
   var cells = List<Text>()
   for at, cell in row {
-    if columns.get(at) == wanted and not cell.is_blank() { cells.push(tidy(cell)) }
+    if columns.get(at) == wanted { cells.push(without_numbers(cell)) }
   }
 
-  cells
+  cells.filter(cell => cell != "")
 }
 
 // The family name is what's before a comma, or else the last word with particles such as "van".

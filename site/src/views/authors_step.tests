@@ -166,3 +166,12 @@ test "a pasted list's numbers are no part of its names" {
   tab.click("Edit Ana Ruiz")
   expect tab.value("Given names") == "Ana" and tab.value("Family name") == "Ruiz"
 }
+
+test "a pasted name loses its Dr or Prof" {
+  tab = open_with(Submission {})
+  tab.click("Paste a list")
+  tab.paste("Authors to add", "1.\tDr. Ana Ruiz\tYale\n2.\tProf Bo Li\tMIT")
+  tab.click("Add 2 authors")
+  expect byline(tab) == "Ana Ruiz1 and Bo Li2" and affiliations(tab) == ["1 Yale", "2 MIT"]
+  expect tab.texts(css(".author-label")) == ["A.R.", "B.L."]
+}

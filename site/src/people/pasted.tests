@@ -236,3 +236,39 @@ test "numbering a list changes none of its authors" (first: u16) {
 }
 
 expect read_authors("1\n2.\t\n3\t\tSukarno") == [Author { id: 0, family: "Sukarno" }]
+
+test "a title before a whole name changes nothing, in any columns" {
+  title = each("Dr ", "Dr. ", "Dr.", "Prof ", "Prof.\u{a0}", "Prof. Dr. ", "prof. dr. ")
+  sheets = name_layouts
+      .map(it => "{it.map(cell => cell.0).join("\t")}\n{it.map(cell => cell.1).join("\t")}")
+      .map(sheet => sheet.replace("Ana", "#Ana"))
+    + [
+      "#Ana Ruiz",
+      "#Ruiz, Ana | Yale",
+      "1. #Jan van Dam Jr., PhD | Yale",
+      "#Ana | Ruiz | Yale",
+      "Bo | Li\n#Ana | Ruiz\nCy | Ode",
+    ]
+  for sheet in sheets {
+    pasted = sheet.replace("#", title)
+    expect (pasted, read_authors(pasted)) == (pasted, read_authors(sheet.replace("#", "")))
+  }
+
+  for row in ["Ana Ruiz | Yale", "Ana | Ruiz | Yale"] {
+    expect read_authors("{title} | {row}") == read_authors(row)
+  }
+}
+
+test "a title stays if only one word would be left, and so does what only looks like one" {
+  (pasted, meant) = each(
+    ("Dr. Ruiz | Yale", "Dr./Ruiz"),
+    ("Dr. | Ruiz | Yale", "Dr./Ruiz"),
+    ("Prof Ruiz, PhD", "Prof/Ruiz"),
+    ("Dr. Smith Jr.", "Dr./Smith Jr."),
+    ("First | Last\nDr | Ruiz", "Dr/Ruiz"),
+    ("Drew Ana Ruiz", "Drew Ana/Ruiz"),
+    ("DR Gil Paz", "DR Gil/Paz"),
+    ("First | Last\nAna María | Prof", "Ana María/Prof"),
+  )
+  expect read_authors(pasted).map(author => "{author.given}/{author.family}") == [meant]
+}

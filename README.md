@@ -173,6 +173,9 @@ rests on Stet's experimental model of a page. None depends on a check at run tim
   two cells if it seems to in most rows of the same length.
 - In a pasted list, a number, with or without a stop, is a place in the list. It's never part of a
   name, and with no headings, a cell that has only a number is left out, unless it's an ORCID iD.
+- A pasted name loses a leading Dr or Prof, with or without a stop, if two or more words of it remain.
+  "DR" stays, since it may be initials. With no headings, "Dr. Ana | Ruiz" is one name only if an
+  institution follows or most rows are split so, since it looks like "Dr. Ruiz | Yale".
 - After a pasted name of two or more words, in one cell or several, these degrees are dropped, in
   these capitals and with or without a comma or stops: PhD, MD, MSc, MPH, BSc, DSc, ScD, DPhil, MPhil,
   DrPH, PharmD, MBBS, MBChB, MBA, DVM and DDS. So are MS, MA, BS, BA, RN, DO and JD, with a comma and

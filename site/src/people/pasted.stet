@@ -15,7 +15,9 @@ pub fn read_authors(text: Str) -> List<Author> {
   authors = if headings.any(column => column is :name | :given | :family) {
     rows[1..].map(row => read_row(row, headings))
   } else {
-    read_without_headings(rows.map(row => without_places(row)).filter(row => not row.is_empty()))
+    read_without_headings(
+      rows.map(row => with_title_joined(without_places(row))).filter(row => not row.is_empty())
+    )
   }
 
   authors.filter(author => author.has_name())
@@ -92,6 +94,29 @@ fn without_numbers(cell: Str) -> Text {
   tidy(cell).words().list().filter(word => not is_place(word)).join(" ")
 }
 
+// "Dr. | Ana Ruiz" is read as "Dr. Ana Ruiz" is.
+fn with_title_joined(row: [Text]) -> List<Text> {
+  [first, second, ..] = row else return row.list()
+  if first.is_blank() or after_titles(tidy(first)) != "" { return row.list() }
+  ["{first} {second}"] + row[2..]
+}
+
+fn after_titles(name: Str) -> Str {
+  var rest = name
+  while rest.cut_in(ascii_set(". ")) is ("Dr" | "dr" | "Prof" | "prof", after) {
+    rest = (after else "").trim_start()
+  }
+
+  rest
+}
+
+// A title may also open the given names, as in "Ruiz, Dr. Ana". A cell's only word is no title.
+fn without_titles(name: Str) -> Text {
+  rest = after_titles(name)
+  if rest.cut_text(", ") is (family, some(given)) { return "{family}, {after_titles(given)}" }
+  if rest.is_empty() { name } else { rest }
+}
+
 // "Ana María | Ruiz" looks like "Ana Ruiz | Yale", so a row goes by most of those of its length.
 fn read_without_headings(rows: [List<Text>]) -> List<Author> {
   guesses = rows.map(row => (row.size, seems_split(row)))
@@ -117,7 +142,13 @@ fn guess_columns(row: [Text], is_split: Bool) -> List<Column> {
 // Whether the name seems to fill two cells.
 fn seems_split(row: [Text]) -> Bool {
   [first, second, ..] = row else return false
-  not without_numbers(first).has(' ') and may_be_family_name(second)
+  name = without_numbers(first)
+
+  // "Dr. Ana | Ruiz" looks like "Dr. Ruiz | Yale", unless an institution follows.
+  has_institution =
+    row[2..].any(cell => not cell.is_blank() and column_holding(cell) == :institutions)
+  not (if has_institution { without_titles(name) } else { name }).has(' ')
+    and may_be_family_name(second)
 }
 
 fn may_be_family_name(cell: Str) -> Bool {
@@ -151,7 +182,7 @@ fn read_row(row: [Text], columns: [Column]) -> Author {
   author
 }
 
-// Returns the given and family names, without degrees, and with any "Jr." after the family name.
+// Returns the given and family names, without titles or degrees, and with any "Jr." at the end.
 fn read_name(row: [Text], columns: [Column]) -> (Text, Text) {
   name_cell = name_parts(row, columns, :name).first() else ""
   first = split_ending(name_parts(row, columns, :given).join(" "))
@@ -161,7 +192,10 @@ fn read_name(row: [Text], columns: [Column]) -> (Text, Text) {
     follows_a_word: first.0 != "" or name.0 != "",
   )
 
-  (given, family) = join_name(name.0, first.0, name_parts(row, columns, :middle).join(" "), last.0)
+  middle = name_parts(row, columns, :middle).join(" ")
+  bare = join_name(without_titles(name.0), without_titles(first.0), middle, without_titles(last.0))
+  is_whole = tidy("{bare.0} {bare.1}").has(' ')
+  (given, family) = if is_whole { bare } else { join_name(name.0, first.0, middle, last.0) }
   suffix = [last.1, name.1, first.1].first_where(it => it != "") else ""
   (given, tidy("{family} {suffix}"))
 }

@@ -210,3 +210,13 @@ test "a label of only a zero-width space leaves no blank in the statement" {
   expect statement(tab) == ["Writing – original draft: A.R., B.L., E.R."]
   expect tab.count(css(".editor small, .findings li")) == 0
 }
+
+test "Undo brings back a short label that was cleared after a look at another author" {
+  set_time_limit(2m)
+  tab = example_with("Min-jun Park", "M.P.")
+  tab.click("Edit Ruth Lindqvist")
+  tab.click("Edit Min-jun Park")
+  tab.type(field, "")
+  tab.click("Undo")
+  expect tab.value(field) == "M.P." and listed_labels(tab)[19] == "M.P."
+}

@@ -160,10 +160,38 @@ test "in any field, Undo and Redo pass through each text that was typed over" {
   }
 }
 
+test "Undo brings back any two or more characters that were wiped at once" {
+  set_time_limit(2m)
+  tab = open_with(Submission {})
+  go_to(tab, "Paper")
+  for text in ["12", "M.P.", "éa", "a\"", "\\\\", "海a", "Kelp"] {
+    for replacement in ["", "x"] {
+      tab.type("Title", text)
+      tab.type("Title", replacement)
+      tab.click("Undo")
+      expect (replacement, tab.value("Title")) == (replacement, text)
+    }
+  }
+}
+
+test "in any field, Undo brings back what she left there, however short" {
+  set_time_limit(2m)
+  (step, field) = text_fields[each(0..text_fields.size)]
+  tab = open_with(Submission { funders: [Funder { id: 1 }] })
+  tab.click("Add author")
+  go_to(tab, step)
+  tab.type(field, "M")
+  go_to(tab, "Finish")
+  go_to(tab, step)
+  tab.type(field, "")
+  tab.click("Undo")
+  expect tab.value(field) == "M"
+}
+
 test "mending a typo doesn't split what's undone" {
   tab = open_with(Submission {})
   go_to(tab, "Paper")
-  tab.type("Title", "Kel海")
+  tab.type("Title", "Kel{each("海", "\"", "\\", "\n", "🌊")}")
   for pressed in ["backspace", "p"] { tab.press(pressed) }
 
   expect tab.value("Title") == "Kelp"

@@ -24,7 +24,9 @@ own** for a blank form, and go through the tabs. Each tab counts what's still op
 
 The form is saved in the browser as you type, and Undo works until you reload. **Save record** gives
 a JSON file that you or a coauthor can open again. What's in a dialog or in the field that adds an
-institution isn't saved until it's added, and a browser that's killed can lose its last minute.
+institution isn't saved until it's added, and a browser that's killed can lose its last minute. What's
+typed in one visit to a field is undone as one step, but wiping two or more characters at once begins
+another.
 
 ## The rules, and how far each is proved
 

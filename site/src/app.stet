@@ -51,7 +51,7 @@ task follow_width {
 }
 
 view Page() {
-  <div class="app" id="top">
+  <div class="app" id="top" on.focusin={form.end_typing()}>
     <TopBar/>
     <ExampleNotice/>
     <main>

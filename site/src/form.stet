@@ -1,11 +1,10 @@
 // The page's state: the submission, which is saved at every change, and its history.
 import json
 import storage
+import unicode
 import extra/undo
 import ./example/example { moth_paper }
 import ./submission { Submission }
-
-const most_bytes_in_a_character = 4
 
 var history = undo.History<Submission>.new(max_steps: 200)
 
@@ -20,12 +19,14 @@ pub live can_undo = @history.can_undo()
 pub live can_redo = @history.can_redo()
 
 // Every change but a merge or a new form goes through here. Those that are typed in one field, one
-// after another, are undone together, until one wipes out some text.
+// after another, are undone together, until one wipes out some text or she leaves the field.
 pub fn change(make_change: fn(edit Submission), field: Str = "") {
   var next = copy @current
   make_change(edit next)
   save_edit(@current, next, field)
 }
+
+pub fn end_typing() { @latest_field = "" }
 
 // The claims in app.stet say which views may call this.
 pub fn merge(dropped: Str, kept: Str) {
@@ -53,22 +54,25 @@ fn wipes_text(was: Submission, next: Submission) -> Bool {
   (before, after) = (json.encode(was), json.encode(next))
   start = before.common_prefix(after).size
   end = before.size - before[start..].common_suffix(after[start..]).size
-  end - start > most_bytes_in_a_character
+
+  // A line break, a quotation mark and a backslash are each saved with a backslash before them.
+  removed = before[start..end].replace(`\\`, "/").replace(`\`, "")
+  unicode.grapheme_count(removed) > 1
 }
 
 pub fn go_back() {
   var earlier = copy @current
   if @history.undo(edit earlier) { @saved.set(earlier) }
-  @latest_field = ""
+  end_typing()
 }
 
 pub fn go_forward() {
   var later = copy @current
   if @history.redo(edit later) { @saved.set(later) }
-  @latest_field = ""
+  end_typing()
 }
 
 fn forget_history() {
   @history.clear()
-  @latest_field = ""
+  end_typing()
 }

@@ -209,6 +209,11 @@ test "any jumble can be read, and each of its citations can be marked" (picks: L
     " here",
     "Table ",
     "Tables II",
+    "[Insert ",
+    " to ",
+    " continued",
+    "Appendix A.",
+    "\t",
   ]
   text = picks.map(pick => "{pieces[pick % pieces.size]}").join("")
   for paragraph in read_manuscript(text, captions: read_captions(text)).paragraphs {

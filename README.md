@@ -24,9 +24,9 @@ own** for a blank form, and go through the tabs. Each tab counts what's still op
 
 The form is saved in the browser as you type, and Undo works until you reload. **Save record** gives
 a JSON file that you or a coauthor can open again. What's in a dialog or in the field that adds an
-institution isn't saved until it's added, and a browser that's killed can lose its last minute. What's
-typed in one visit to a field is undone as one step, but wiping two or more characters at once begins
-another.
+institution isn't saved until it's added, and a browser that's killed can lose its last minute.
+What's typed in one visit to a field is undone as one step, but wiping two or more characters at once
+begins another.
 
 ## The rules, and how far each is proved
 
@@ -112,11 +112,11 @@ rests on Stet's experimental model of a page. None depends on a check at run tim
   range there also counts before a usual word such as "for", or with "see" before the list, such as
   "too". If the list opens a sentence, it counts unless a plural noun, a capital or a usual unit
   follows, so a rare unit in lower case is mistaken for a verb. Otherwise it's an amount.
-- A range with "to" is whole after ", and", as in "Figures 1, 2, and 4 to 6", and after a singular
-  that opens a sentence, as in "Table 1 to 3 list the sites". There it's only an amount before a
-  plural noun, a capital, a usual unit, "decimal" or "significant". In mid-sentence a singular needs
-  more, such as a stop or a usual verb after it, or "see", "seen in" or "shown in" before it and a
-  word such as "as" after it. So "we put Table 1 to 3 online" cites only Table 1.
+- A range with "to" is whole in "Figures 1, 2, and 4 to 6", and where its citation opens a sentence,
+  as in "Table 1 to 3 list the sites". There it's only an amount before a plural noun, a capital, a
+  usual unit, "decimal" or "significant". In mid-sentence, "Table 1 to 3" and the end of "Tables 1–3,
+  and 5 to 7" need a stop or a usual word after them. Or that can be a word such as "as", if the
+  singular follows "see", "seen in" or "shown in". So "we put Table 1 to 3 online" cites only Table 1.
 - After a comma, a number or a range with a usual unit, such as "10–20 min", ends the list. A letter
   that may be a unit or a panel, as in "24h" or "7d", is a unit if its number is ten or more past the
   last figure, or if it follows the "and 2," of a list with no panels. But the very next number is a
@@ -186,8 +186,8 @@ rests on Stet's experimental model of a page. None depends on a check at run tim
 - A pasted Jr., Sr., II, III or IV goes after the family name, with no comma, though "Ivanov, IV" is
   IV Ivanov. Whether pasted or typed there, it gives no initial and appears in the longer labels, as
   in "J. Smith Jr.". The stop of "Jr." doesn't tell two labels apart.
-- Nor does a last stop, or one before a last number. So Arun K and Anil K. are labeled with their
-  whole names, and Arun K and Arun K. are namesakes: "Arun K (1)" and "Arun K. (2)".
+- A last stop never tells two labels apart, nor does one before a last number. So Arun K and Anil K.
+  get their whole names, and Arun K and Arun K. are namesakes: "Arun K (1)" and "Arun K. (2)".
 - Institutions that are spelled exactly alike, apart from spacing, are one without being asked about.
 - A submission is ready when it has no problems. Advice, such as a funder who isn't named in the
   manuscript, doesn't hold it back. The documents can be taken at any time, and the record says

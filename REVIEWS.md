@@ -1,5 +1,8 @@
 # Reviews
 
+Bugs 1 to 4, 7 and 8 have since been fixed. So have four of the gaps: Undo of a cleared "M.P.", "Fig. 1
+and 3–5 list it", a pasted "Dr." and a pasted column of places. The rest are open.
+
 ## 2027-01-08, at 1a43df0
 
 **Tried:** some 300 handwritten citations, captions, notes, tables and pasted sheets, and 30,000

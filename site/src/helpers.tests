@@ -1,5 +1,5 @@
-// Steps and questions that the page tests share.
-import json
+// The forms, steps and questions that tests share.
+import json { Json }
 import test_tabs { BrowserTab, css, open_blank_tab, open_tab }
 import ./people/authors { Author }
 import ./submission { Paper, Submission }
@@ -51,29 +51,62 @@ fn captions_for(noun: Str, count: Int) -> Text {
   List.filled_by(count, at => "{noun} {at + 1}. Kelp.\n").join("")
 }
 
-// A form that's ready but for this text, with so many figures and tables captioned and declared.
+// Opens the Manuscript step of a form that's ready but for this text. So many figures and tables
+// are declared, and each has a caption unless `captions` gives the whole box.
 pub fn open_paper(
   text: Str,
   figures: Int = 1,
-  tables: Int = 1,
-  more_captions: Str = "",
+  tables: Int? = none,
+  captions: Str? = none,
 ) -> BrowserTab {
-  var saved = ready_form()
-  (saved.paper.figure_count, saved.paper.table_count) = ("{figures}", "{tables}")
-  saved.manuscript = text
-  saved.captions = captions_for("Figure", figures) + captions_for("Table", tables) + more_captions
+  var saved = Submission { ..ready_form(), manuscript: text }
+  saved.paper.figure_count = "{figures}"
+  if tables is some(count) { saved.paper.table_count = "{count}" }
+  usual_captions = captions_for("Figure", figures) + captions_for("Table", tables else 0)
+  saved.captions = captions else usual_captions
   tab = open_with(saved)
   go_to(tab, "Manuscript")
   tab
 }
 
-pub fn problems(tab: BrowserTab) -> List<Text> { tab.texts(css(".memo .problem")) }
-
-pub fn is_ready(tab: BrowserTab) -> Bool {
-  go_to(tab, "Finish")
-  status = tab.texts(css(".standing h3"))
+// Unlike `open_paper`, this starts from a blank form and types in the two boxes. So nothing is
+// declared, and the page also has to read each text while it's unfinished.
+pub fn type_paper(text: Str, captions: Str) -> BrowserTab {
+  tab = open_with(Submission {})
   go_to(tab, "Manuscript")
-  status == ["Ready to submit"]
+  tab.type("Manuscript text", text)
+  tab.type("Figure and table captions", captions)
+  tab
+}
+
+// Reads the status under Finish, and comes back to the step that was showing.
+pub fn status(tab: BrowserTab) -> Text {
+  step = tab.texts(css("[aria-selected=true] .step-name"))[0]
+  go_to(tab, "Finish")
+  shown = tab.texts(css(".standing h3")).join("")
+  go_to(tab, step)
+  shown
+}
+
+pub fn is_ready(tab: BrowserTab) -> Bool { status(tab) == "Ready to submit" }
+
+// Each step lists its own problems and advice beside its preview, and Finish lists them all.
+pub fn problems(tab: BrowserTab) -> List<Text> {
+  tab.texts(css(".memo .problem, .standing .problem"))
+}
+
+pub fn advice(tab: BrowserTab) -> List<Text> { tab.texts(css(".memo .advice, .standing .advice")) }
+
+pub fn verdicts(tab: BrowserTab) -> List<Text> { tab.texts(css(".verdict")) }
+
+// Where there are tables or several series, a verdict's place doesn't say whose it is.
+pub fn named_verdicts(tab: BrowserTab) -> List<Text> {
+  (names, checks) = (tab.texts(css(".about b")), verdicts(tab))
+  List.filled_by(names.size, at => "{names[at]}: {checks[at]}")
+}
+
+pub fn words_shown(tab: BrowserTab) -> List<Text> {
+  tab.texts(css(".text-field small")).filter(it => it.ends_with("of main text"))
 }
 
 pub fn go_to(tab: BrowserTab, step: Str) { tab.click(css(".step-name", text: step)) }
@@ -86,4 +119,23 @@ pub fn affiliations(tab: BrowserTab) -> List<Text> { tab.texts(css(".desk .block
 pub fn paste_over(tab: BrowserTab, field: Str, text: Str) {
   tab.type(field, "")
   tab.paste(field, text)
+}
+
+// What another program would read from a record file. It's declared apart from the page's own type,
+// so that a field that's renamed there fails a test.
+pub data SavedRecord is Json {
+  status: Text,
+  authors: List<SavedAuthor>,
+  figures: List<SavedFigure>,
+  tables: List<SavedFigure>,
+}
+
+pub data SavedAuthor is Json { name: Text, label: Text }
+pub data SavedFigure is Json { name: Text, citations: Int, faults: List<Text> }
+
+// Presses "Save record" under Finish, and returns the file.
+pub fn saved_record(tab: BrowserTab) -> List<u8> {
+  go_to(tab, "Finish")
+  tab.click("Save record")
+  tab.downloads()[0].body
 }

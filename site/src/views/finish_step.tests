@@ -1,11 +1,12 @@
-import json { Json }
+import json
 import test_tabs { BrowserTab, css, open_tab }
-import ../helpers { go_to, open_with, paste_over, ready_form, three_authors }
+import ../helpers {
+  SavedRecord, go_to, is_ready, open_with, paste_over, problems, ready_form, saved_record, status,
+  three_authors,
+}
 import ../submission { Funder, Paper, Submission }
 
 with test_tabs
-
-fn status(tab: BrowserTab) -> Text { tab.texts(css(".standing h3")).join("") }
 
 test "the example's mistakes are all found, and mending them makes it ready" {
   set_time_limit(2m)
@@ -51,7 +52,7 @@ test "the example's mistakes are all found, and mending them makes it ready" {
 test "a blank form says what it needs" {
   tab = open_with(Submission {})
   go_to(tab, "Finish")
-  expect tab.texts(css(".findings .problem")) == [
+  expect problems(tab) == [
     "The paper has no title.",
     "The paper has no authors.",
     "Add a funder, or say that there was none.",
@@ -128,9 +129,6 @@ test "a printout has the three documents and none of the form" {
   expect tab.count(css(".printout .paper")) == 3
 }
 
-data SavedFigure is Json { faults: List<Text> }
-data SavedRecord is Json { status: Text, figures: List<SavedFigure> }
-
 test "any one fault in the figures keeps a paper a draft, on the page and in its record" {
   set_time_limit(2m)
   tab = open_small_paper()
@@ -146,39 +144,36 @@ test "any one fault in the figures keeps a paper a draft, on the page and in its
   go_to(tab, "Manuscript")
   paste_over(tab, "Manuscript text", text)
   paste_over(tab, "Figure and table captions", captions)
-  go_to(tab, "Finish")
-  tab.click("Save record")
 
   is_sound = fault.is_empty()
-  saved = json.decode<SavedRecord>(tab.downloads()[0].body)
+  saved = json.decode<SavedRecord>(saved_record(tab))
   expect status(tab) == if is_sound { "Ready to submit" } else { "Draft, with 1 problem to mend" }
   expect tab.is_visible(css(".standing.ready")) == is_sound
   expect tab.is_visible(css("[aria-selected=true] .done")) == is_sound
   expect saved.status == status(tab) and saved.figures.flat_map(it => it.faults).join(" ") == fault
 }
 
-// The status, and then each problem.
-fn standing(tab: BrowserTab) -> List<Text> {
-  go_to(tab, "Finish")
-  tab.texts(css(".standing h3, .findings .problem"))
-}
-
 const one_problem = "Draft, with 1 problem to mend"
 
 test "a ready form becomes a draft when its title is cleared" {
   tab = open_with(ready_form())
-  expect standing(tab) == ["Ready to submit"]
+  go_to(tab, "Finish")
+  expect is_ready(tab) and problems(tab).is_empty()
   go_to(tab, "Paper")
   tab.type("Title", "")
-  expect standing(tab) == [one_problem, "The paper has no title."]
+  go_to(tab, "Finish")
+  expect status(tab) == one_problem and problems(tab) == ["The paper has no title."]
 }
 
 test "a ready form becomes a draft when it no longer says that there was no funding" {
   tab = open_with(ready_form())
-  expect standing(tab) == ["Ready to submit"]
+  go_to(tab, "Finish")
+  expect is_ready(tab) and problems(tab).is_empty()
   go_to(tab, "Funding")
   tab.click("This work had no specific funding")
-  expect standing(tab) == [one_problem, "Add a funder, or say that there was none."]
+  go_to(tab, "Finish")
+  expect status(tab) == one_problem
+    and problems(tab) == ["Add a funder, or say that there was none."]
 }
 
 table Lapse   | problem: Str {
@@ -216,5 +211,7 @@ test "any one problem makes a draft of a form that's otherwise ready" {
     :limit => saved.paper.display_limit = "1"
   }
 
-  expect standing(open_with(saved)) == [one_problem, lapse.problem]
+  tab = open_with(saved)
+  go_to(tab, "Finish")
+  expect status(tab) == one_problem and problems(tab) == [lapse.problem]
 }

@@ -1,23 +1,15 @@
 import test_tabs { BrowserTab, becomes_true, css }
-import ../helpers { go_to, open_with, paste_over, ready_form }
+import ../helpers {
+  advice, go_to, open_paper, open_with, paste_over, ready_form, type_paper, verdicts,
+}
 import ../submission { Funder, Submission }
 
 with test_tabs
 
-fn open_pasted(text: Str, captions: Str) -> BrowserTab {
-  tab = open_with(Submission {})
-  go_to(tab, "Manuscript")
-  tab.type("Manuscript text", text)
-  tab.type("Figure and table captions", captions)
-  tab
-}
-
-fn verdicts(tab: BrowserTab) -> List<Text> { tab.texts(css(".verdict")) }
-
 const five_captions = "Fig. 1. A\nFig. 2. B\nFig. 3. C\nFig. 4. D\nFig. 5. E"
 
 test "each figure gets its verdict, which follows the text as it's mended" {
-  tab = open_pasted("First Fig. 4, then Figs. 1–3, Fig. 4b and Fig. 6.", five_captions)
+  tab = type_paper("First Fig. 4, then Figs. 1–3, Fig. 4b and Fig. 6.", five_captions)
   expect tab.texts(css(".about small")) == ["A", "B", "C", "D", "E", "No caption"]
   expect verdicts(tab) == ["In order", "In order", "In order", "Out of order", "Uncited", "Missing"]
   expect tab.texts(css(".desk mark")) == ["Fig. 4", "Figs. 1–3", "Fig. 4b", "Fig. 6"]
@@ -28,7 +20,7 @@ test "each figure gets its verdict, which follows the text as it's mended" {
 }
 
 test "the captions are held to the number of figures that was declared" {
-  tab = open_pasted("See Figs. 1 and 2.", "Fig. 1. A\nFig. 2. B\nFig. 1. C")
+  tab = type_paper("See Figs. 1 and 2.", "Fig. 1. A\nFig. 2. B\nFig. 1. C")
   tab.type("Main figures declared", "3")
   expect verdicts(tab) == ["Captioned twice", "In order", "Missing"]
   tab.type("Main figures declared", "1")
@@ -39,7 +31,7 @@ test "the captions are held to the number of figures that was declared" {
 
 test "a dot stands where its citation is, and leads to it" {
   // The text is 40 bytes long, and its citations start at bytes 4 and 30.
-  tab = open_pasted("See Fig. 1 for this.\nAnd again Fig. 1b ok", "Fig. 1. A")
+  tab = type_paper("See Fig. 1 for this.\nAnd again Fig. 1b ok", "Fig. 1. A")
   expect tab.is_visible("10 words of main text")
   track = tab.bounding_box(css(".track"))
   places = tab.bounding_boxes(css(".dot"))
@@ -50,25 +42,25 @@ test "a dot stands where its citation is, and leads to it" {
 }
 
 test "a mark says which figures it cites, and the large dots are the first mentions" {
-  tab = open_pasted("See Figs. 1 to 3, and Fig. 2b.", five_captions)
+  tab = type_paper("See Figs. 1 to 3, and Fig. 2b.", five_captions)
   expect tab.attribute(css("mark", text: "Figs. 1 to 3"), "data-tip") == "Cites Figures 1–3"
   expect tab.count(css(".dot")) == 4 and tab.count(css(".dot.first[aria-label^='Citation 1']")) == 3
 }
 
 test "a word limit is checked as it's typed" {
-  tab = open_pasted("One two three four five.", "")
+  tab = type_paper("One two three four five.", "")
   tab.type("Word limit, if any", "3")
   expect tab.is_visible("The main text is 2 words over the limit.")
 }
 
 test "figures past the table's first page can be reached" {
-  tab = open_pasted("See Figs. 1–26.", "")
+  tab = type_paper("See Figs. 1–26.", "")
   tab.click("Next page")
   expect tab.texts(css(".about b")) == ["Figure 26"]
 }
 
 test "every figure in a list is cited, and a count after it isn't" {
-  tab = open_pasted("Growth slowed (Figs. 1 and 2, 3–5).", five_captions)
+  tab = type_paper("Growth slowed (Figs. 1 and 2, 3–5).", five_captions)
   expect verdicts(tab) == List.filled(5, "In order")
   paste_over(tab, "Manuscript text", "Growth slowed (Figs. 1Ai–3C).")
   expect verdicts(tab) == ["In order", "In order", "In order", "Uncited", "Uncited"]
@@ -83,7 +75,7 @@ test "every figure in a list is cited, and a count after it isn't" {
 }
 
 test "a sentence that opens with a figure's panels is checked and counted" {
-  tab = open_pasted("It grew (Fig. 1).\nFig. 2 A and B show growth (Figs. 3–5).", five_captions)
+  tab = type_paper("It grew (Fig. 1).\nFig. 2 A and B show growth (Figs. 3–5).", five_captions)
   expect verdicts(tab) == List.filled(5, "In order")
   expect tab.is_visible("13 words of main text")
 }
@@ -96,7 +88,7 @@ test "the text under a heading after the references is checked" {
     ("Experimental Procedures", 8),
   )
   references = "References\n1. Ito, K. Moths, Fig. 9 (2021)."
-  tab = open_pasted(
+  tab = type_paper(
     "It grew (Fig. 1).\n{references}\n{heading}\nIt fell (Figs. 2–5).",
     five_captions,
   )
@@ -105,7 +97,7 @@ test "the text under a heading after the references is checked" {
 }
 
 test "supplementary figures are cited and captioned as journals ask" {
-  tab = open_pasted(
+  tab = type_paper(
     "It grew (Fig 1 and S1 Fig) and fell (S2–S4 Figs).",
     "Fig 1. Kelp.\nS1 Fig. Sites.\nFigure S2, related to Figure 1. Otters.\nS4 Fig. Tides.",
   )
@@ -123,25 +115,23 @@ test "captions that are left in the manuscript cite nothing" {
     Fig. 4 (Color online) Kelp.
     Fig. 5 β-catenin levels.
     """
-  tab = open_pasted("It grew (Fig. 1).\n{captions}", captions)
+  tab = type_paper("It grew (Fig. 1).\n{captions}", captions)
   expect tab.is_visible("5 captions found in all") and tab.count(css(".dot")) == 1
   expect verdicts(tab) == ["In order", "Uncited", "Uncited", "Uncited", "Uncited"]
 }
 
 test "a caption from the box is skipped whole in the manuscript, and nothing beside it is" {
   caption = "Fig. 2. Moths.\nFig. 2b has the lamps on"
-  tab = open_pasted("With the lamps on\n{caption}\nIt grew (Fig. 1).", "Fig. 1. Kelp.\n{caption}")
+  tab = type_paper("With the lamps on\n{caption}\nIt grew (Fig. 1).", "Fig. 1. Kelp.\n{caption}")
   expect verdicts(tab) == ["In order", "Uncited"] and tab.is_visible("8 words of main text")
 }
 
 test "the keyboard can find out how a citation was read" {
-  tab = open_pasted("See Figs. 1 to 3.", five_captions)
+  tab = type_paper("See Figs. 1 to 3.", five_captions)
   tab.focus(css(".desk"))
   tab.press("tab")
   expect becomes_true(2s, () => tab.is_visible("Cites Figures 1–3"))
 }
-
-fn advice_shown(tab: BrowserTab) -> List<Text> { tab.texts(css(".memo .advice")) }
 
 fn record_lines(tab: BrowserTab) -> List<Text> {
   go_to(tab, "Finish")
@@ -156,7 +146,7 @@ test "names that can't be checked are listed once each, and the paper is still r
   tab = open_with(saved)
   go_to(tab, "Manuscript")
   message = "This page can't check Figure A1, Figure EV2, eFigure 3 and Figure A2."
-  expect verdicts(tab) == ["In order", "In order"] and advice_shown(tab) == [message]
+  expect verdicts(tab) == ["In order", "In order"] and advice(tab) == [message]
   record = record_lines(tab)
   expect record.has("Status: Ready to submit") and record.has(message)
 }
@@ -171,15 +161,9 @@ test "a figure that's only named in unchecked text is pointed out, unless it's m
   record = record_lines(tab)
   expect record.has("Status: Ready to submit") and record.has(message)
   go_to(tab, "Manuscript")
-  expect verdicts(tab) == ["In order", "In order"] and advice_shown(tab) == [message]
+  expect verdicts(tab) == ["In order", "In order"] and advice(tab) == [message]
   tab.type("Main figures declared", "3")
-  expect verdicts(tab) == ["In order", "In order", "Missing"] and advice_shown(tab).is_empty()
-}
-
-fn open_ready_with(manuscript: Str, captions: Str) -> BrowserTab {
-  tab = open_with(Submission { ..ready_form(), manuscript, captions })
-  go_to(tab, "Manuscript")
-  tab
+  expect verdicts(tab) == ["In order", "In order", "Missing"] and advice(tab).is_empty()
 }
 
 // # stands for a figure's number.
@@ -192,14 +176,14 @@ const sections = ["Results", "Funding", "References", "References\nField work", 
 
 test "a figure with no caption is reported once, wherever it's named" {
   set_time_limit(2m)
-  tab = open_ready_with("", ready_form().captions)
+  tab = open_paper("", figures: 2, captions: ready_form().captions)
   for section in sections {
     for naming in namings {
       // Figure 2 has a caption, Figure 3 is missing, and Figure 4 is only named here.
       lines = [2, 3, 4].map(number => naming.replace("#", "{number}"))
       text = "It grew (Figs. 1–3).\n{section}\n{lines.join("\n")}"
       paste_over(tab, "Manuscript text", text)
-      told = tab.texts(css(".about b")) + advice_shown(tab).map(it => "{it.cut_text(" is ").0}")
+      told = tab.texts(css(".about b")) + advice(tab).map(it => "{it.cut_text(" is ").0}")
       expect (text, told) == (text, ["Figure 1", "Figure 2", "Figure 3", "Figure 4"])
     }
   }
@@ -224,13 +208,13 @@ test "a figure is either checked or said not to be, whatever its name" {
   )
   (text, captions) = (ready_form().manuscript, ready_form().captions)
   tab = if each(true, false) {
-    open_ready_with("{text} It fell ({name}).", captions)
+    open_paper("{text} It fell ({name}).", figures: 2, captions: captions)
   } else {
-    open_ready_with(text, "{captions}\n{name}. Tides.")
+    open_paper(text, figures: 2, captions: "{captions}\n{name}. Tides.")
   }
 
   is_checked = tab.texts(css(".about b")).has(name)
-  expect advice_shown(tab).join("") == if is_checked { "" } else { "This page can't check {name}." }
+  expect advice(tab).join("") == if is_checked { "" } else { "This page can't check {name}." }
 }
 
 // In `layout`, # stands for a line's number and @ for its text.
@@ -243,7 +227,11 @@ fn numbered(lines: [Str], layout: Str) -> Text {
 test "a PDF's line numbers aren't figures or words" {
   text = "Kelp grew in the spring (Fig.\n1) and then it slowed (Figs. 2–\n5) in the fall."
     + "\nIt was cold at every site.".repeat(9)
-  tab = open_ready_with(numbered(text.lines(), each("@", "# @", "@ #")), five_captions)
+  tab = open_paper(
+    numbered(text.lines(), each("@", "# @", "@ #")),
+    figures: 2,
+    captions: five_captions,
+  )
   tab.type("Main figures declared", "5")
   expect verdicts(tab) == List.filled(5, "In order") and tab.is_visible("70 words of main text")
 }
@@ -288,7 +276,8 @@ test "numbering the lines changes nothing that the page reads, shows or records"
 
 test "a box keeps its line numbers, and says under it that they were left out" {
   field = each("Manuscript text", "Figure and table captions")
-  (tab, notes) = (open_ready_with("", ""), css(".text-field:has(textarea):has(small)"))
+  (tab, notes) =
+    (open_paper("", figures: 2, captions: ""), css(".text-field:has(textarea):has(small)"))
   text = numbered(List.filled(10, "It was cold."), "# @")
   tab.paste(field, text)
   expect tab.value(field) == text and tab.is_visible("Line numbers were left out.")
@@ -299,14 +288,14 @@ test "a box keeps its line numbers, and says under it that they were left out" {
 
 test "a range of panels isn't lost for ending in a letter that may be a unit" {
   captions = List.filled_by(12, at => "Figure S{at + 1}. Kelp.").join("\n")
-  tab = open_ready_with("It grew (Supplementary Figs. 1, 2, 5a–12d).", captions)
+  tab = open_paper("It grew (Supplementary Figs. 1, 2, 5a–12d).", figures: 2, captions: captions)
   tab.type("Main figures declared", "0")
   expect tab.texts(css(".memo li")) == ["Figures S3 and S4 are never cited."]
 }
 
 test "a citation in brackets can be wrapped onto its own line, and a note there is still a note" {
   text = "It grew (Fig. 1) and then slowed\n[Figs. 2(a)–5(b)]\nin the fall."
-  tab = open_ready_with(text, five_captions)
+  tab = open_paper(text, figures: 2, captions: five_captions)
   tab.type("Main figures declared", "5")
   expect verdicts(tab) == List.filled(5, "In order")
   paste_over(tab, "Manuscript text", "It grew (Figs. 1–4).\n[Figure 5]\nIt fell.")
@@ -314,7 +303,11 @@ test "a citation in brackets can be wrapped onto its own line, and a note there 
 }
 
 test "a figure's number can be in brackets" {
-  tab = open_ready_with("It grew (Figs. (1)–(5)). Fig. (1) has more.", five_captions)
+  tab = open_paper(
+    "It grew (Figs. (1)–(5)). Fig. (1) has more.",
+    figures: 2,
+    captions: five_captions,
+  )
   tab.type("Main figures declared", "5")
   expect verdicts(tab) == List.filled(5, "In order")
   expect tab.texts(css(".desk mark")) == ["Figs. (1)–(5)", "Fig. (1)"]

@@ -1,6 +1,6 @@
 // Whether a paper is called ready, for wordings that are easy to misread.
-import test_tabs { BrowserTab, css }
-import ../helpers { is_ready, open_paper, problems }
+import test_tabs { css }
+import ../helpers { is_ready, open_paper, problems, words_shown }
 
 with test_tabs
 
@@ -13,10 +13,6 @@ test "a range with to counts in full, after a serial comma or a singular" {
   tables = "It grew (Fig. 1). Table 1 to 3 list the sites. Tables 1, 2, and 4 to 6 list the rest."
   expect is_ready(open_paper(tables, tables: 6))
   expect is_ready(open_paper("In Fig. 1, 3 to 5 mice died.", tables: 0))
-}
-
-fn words_shown(tab: BrowserTab) -> List<Text> {
-  tab.texts(css(".text-field small")).filter(it => it.ends_with("of main text"))
 }
 
 test "a mention of an appendix doesn't stop the word count, and its heading does" {
@@ -39,7 +35,7 @@ test "a mention of an appendix doesn't stop the word count, and its heading does
 
 test "a row with one filled cell neither ends its table nor heads a section" {
   rows = "Trial\tn\nSex\t\nMale\t3\n{each("Funding", "References")}\t\nPublic\t3"
-  tab = open_paper("It grew (Fig. 1; Table 1).\nTable 1. Trials.\n{rows}\n\tIt fell.")
+  tab = open_paper("It grew (Fig. 1; Table 1).\nTable 1. Trials.\n{rows}\n\tIt fell.", tables: 1)
   expect words_shown(tab) == ["8 words of main text"] and is_ready(tab)
 }
 
@@ -54,7 +50,7 @@ const notes = [
 
 test "a note to the typesetter leaves its figure uncited" {
   set_time_limit(2m)
-  tab = open_paper("It grew (Fig. 1).{notes[each(0..notes.size)]}It fell.", figures: 2)
+  tab = open_paper("It grew (Fig. 1).{notes[each(0..notes.size)]}It fell.", figures: 2, tables: 1)
   expect problems(tab) == ["Figure 2 is never cited.", "Table 1 is never cited."]
   expect tab.texts(css(".desk mark")) == ["Fig. 1"] and not is_ready(tab)
 }
@@ -66,7 +62,10 @@ test "other square brackets cite what they name" {
 
 test "a line that says a table is continued doesn't cite it" {
   again = each("Table 1 continued", "Table 1, continued", "Table 1 cont.")
-  tab = open_paper("It grew (Fig. 1).\nTable 1. Kelp.\nSite\tMass\nA\t3\n{again}\nSite\tMass\nB\t4")
+  tab = open_paper(
+    "It grew (Fig. 1).\nTable 1. Kelp.\nSite\tMass\nA\t3\n{again}\nSite\tMass\nB\t4",
+    tables: 1,
+  )
   expect problems(tab) == ["Table 1 is never cited."] and not is_ready(tab)
   expect words_shown(tab) == ["4 words of main text"]
 }
@@ -74,6 +73,6 @@ test "a line that says a table is continued doesn't cite it" {
 test "nor does one about a figure, but a sentence with that word does" {
   tab = open_paper("It grew (Fig. 1).\nFig. 2 continued", figures: 2, tables: 0)
   expect problems(tab) == ["Figure 2 is never cited."]
-  other = open_paper("It grew (Fig. 1).\nTable 1 continued the trend.")
+  other = open_paper("It grew (Fig. 1).\nTable 1 continued the trend.", tables: 1)
   expect words_shown(other) == ["9 words of main text"] and is_ready(other)
 }

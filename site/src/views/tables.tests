@@ -1,17 +1,15 @@
 // The page's checks of tables, from what's pasted to what's shown and recorded.
-import json { Json }
-import test_tabs { BrowserTab, css, open_blank_tab, open_tab }
-import ../helpers { go_to, is_ready, open_file, open_paper, paste_over, problems }
+import json
+import test_tabs { css, open_blank_tab, open_tab }
+import ../helpers {
+  SavedRecord, advice, go_to, is_ready, named_verdicts, open_file, open_paper, paste_over, problems,
+  saved_record,
+}
 
 with test_tabs
 
 const text_box = "Manuscript text"
 const captions_box = "Figure and table captions"
-
-fn verdicts(tab: BrowserTab) -> List<Text> {
-  (names, checks) = (tab.texts(css(".about b")), tab.texts(css(".verdict")))
-  List.filled_by(names.size, at => "{names[at]}: {checks[at]}")
-}
 
 const faulty_text = "It grew (Fig. 1; Table 2). It fell (Tables 1 and 4).\n[Table 3 about here]\nSee Table 3 of ref. 12."
 
@@ -23,7 +21,7 @@ const its_problems: List<Text> = [
 
 test "tables get the figures' verdicts, and each fault is a problem" {
   tab = open_paper(faulty_text, tables: 3)
-  expect verdicts(tab) == [
+  expect named_verdicts(tab) == [
     "Figure 1: In order",
     "Table 1: In order",
     "Table 2: Out of order",
@@ -51,34 +49,36 @@ test "figures and tables each have a list only if there are any" {
 test "the example has two tables, both in order" {
   tab = open_tab("/")
   go_to(tab, "Manuscript")
-  expect verdicts(tab)[9..] == ["Table 1: In order", "Table 2: In order"]
+  expect named_verdicts(tab)[9..] == ["Table 1: In order", "Table 2: In order"]
 }
 
 test "a table with a Roman numeral is listed by its number" {
   captions = "TABLE I. Sites.\nTABLE II. Kelp.\nTABLE III. Depths.\nTABLE IV. Tides."
   text = "It grew (Fig. 1 and Tables II–IV), as the table I made shows."
-  tab = open_paper(text, tables: 0, more_captions: captions)
+  tab = open_paper(text, tables: 0, captions: "Figure 1. Kelp.\n{captions}")
   tab.type("Main tables declared", "4")
-  expect verdicts(tab)[1..]
+  expect named_verdicts(tab)[1..]
     == ["Table 1: Uncited", "Table 2: In order", "Table 3: In order", "Table 4: In order"]
   paste_over(tab, captions_box, tab.value(captions_box) + "\nTable 4. Otters.")
-  expect verdicts(tab)[4] == "Table 4: Captioned twice"
+  expect named_verdicts(tab)[4] == "Table 4: Captioned twice"
 }
 
 test "each series of tables is checked apart, and advice lists the names that can't be" {
   tab = open_paper(
     "It grew (Supplementary Tables 1–3 and Fig. 1; Extended Data Table 1). See Table 1, eTable 2 and Table A1.",
-    more_captions: "Extended Data Table 1 | Sites.\nS1 Table. Counts.\nSupplementary Table 2: Tides.\nTable S3. Otters.",
+    tables: 1,
+    captions: "Figure 1. Kelp.\nTable 1. Kelp.\n"
+      + "Extended Data Table 1 | Sites.\nS1 Table. Counts.\nSupplementary Table 2: Tides.\nTable S3. Otters.",
   )
   names = ["Figure 1", "Table 1", "Extended Data Table 1", "Table S1", "Table S2", "Table S3"]
-  expect verdicts(tab) == names.map(name => "{name}: In order")
-  expect tab.texts(css(".memo .advice")) == ["This page can't check eTable 2 and Table A1."]
+  expect named_verdicts(tab) == names.map(name => "{name}: In order")
+  expect advice(tab) == ["This page can't check eTable 2 and Table A1."]
   expect is_ready(tab)
 }
 
 test "a range doesn't run from a figure into a table, and a water table is none" {
   text = "It grew (Fig. 1–Table 3). The water table 2 m down fell (table 1)."
-  expect verdicts(open_paper(text, figures: 3, tables: 3)) == [
+  expect named_verdicts(open_paper(text, figures: 3, tables: 3)) == [
     "Figure 1: In order",
     "Figure 2: Uncited",
     "Figure 3: Uncited",
@@ -91,11 +91,10 @@ test "a range doesn't run from a figure into a table, and a water table is none"
 test "a table that's left in the manuscript cites nothing and isn't counted" {
   more_rows = List.filled_by(each(0, 12), at => "{at + 1}\tSouth\tdry\n").join("")
   left_in = "Table 1. Sites, as in Fig. 2.\nSite\tSource\nNorth\tTable 5\n{more_rows}"
-  tab = open_paper("It grew (Fig. 1).\n{left_in}It fell.", figures: 2)
-  expect verdicts(tab) == ["Figure 1: In order", "Figure 2: Uncited", "Table 1: Uncited"]
+  tab = open_paper("It grew (Fig. 1).\n{left_in}It fell.", figures: 2, tables: 1)
+  expect named_verdicts(tab) == ["Figure 1: In order", "Figure 2: Uncited", "Table 1: Uncited"]
   expect tab.is_visible("6 words of main text")
-  expect tab.texts(css(".memo .advice"))
-    == ["Table 5 is named in text that wasn't checked, and has no caption."]
+  expect advice(tab) == ["Table 5 is named in text that wasn't checked, and has no caption."]
   expect tab.texts(css(".desk article p:not(.skipped)")) == ["It grew (Fig. 1).", "It fell."]
   expect tab.texts(css(".desk .skipped"))[..3] == [
     "Not checked Table 1. Sites, as in Fig. 2.",
@@ -105,8 +104,8 @@ test "a table that's left in the manuscript cites nothing and isn't counted" {
 }
 
 test "only a caption in the box saves a table from being missing" {
-  tab = open_paper("It grew (Fig. 1; Tables 1 and 2).\nTable 2. Tides.\nSite\tHeight")
-  expect verdicts(tab)[1..] == ["Table 1: In order", "Table 2: Missing"]
+  tab = open_paper("It grew (Fig. 1; Tables 1 and 2).\nTable 2. Tides.\nSite\tHeight", tables: 1)
+  expect named_verdicts(tab)[1..] == ["Table 1: In order", "Table 2: Missing"]
 }
 
 // The page saved this before it knew of tables.
@@ -121,9 +120,6 @@ const old_record = """
   "is_equal_contributor": false}], "kept_apart": [], "grouping": "by_role", "funders": [],
   "is_unfunded": true, "manuscript": "It grew (Fig. 1).", "captions": "Figure 1. Kelp."}}
   """
-
-data Listed is Json { name: Text, citations: Int, faults: List<Text> }
-data SavedRecord is Json { figures: List<Listed>, tables: List<Listed> }
 
 test "the record and its file list tables apart from figures, and the file opens again" {
   set_time_limit(2m)
@@ -146,8 +142,7 @@ test "the record and its file list tables apart from figures, and the file opens
     Still open
     """)
 
-  tab.click("Save record")
-  file = tab.downloads()[0].body
+  file = saved_record(tab)
   saved = json.decode<SavedRecord>(file)
   expect saved.figures.map(it => it.name) == ["Figure 1"]
   expect saved.tables.map(it => "{it.name}: {it.citations} {it.faults.join("")}")
@@ -166,9 +161,9 @@ test "an old record opens ready, and needs a number of tables once it has one" {
   expect problems(tab) == ["Declare how many main tables there are."] and not is_ready(tab)
   expect tab.is_visible("1 caption found in all") and tab.is_visible("1 table caption found in all")
   tab.type("Main tables declared", "0")
-  expect verdicts(tab)[1..] == ["Table 1: Not declared"]
+  expect named_verdicts(tab)[1..] == ["Table 1: Not declared"]
   tab.type("Main tables declared", "2")
-  expect verdicts(tab)[1..] == ["Table 1: In order", "Table 2: Missing"]
+  expect named_verdicts(tab)[1..] == ["Table 1: In order", "Table 2: Missing"]
   tab.type("Main tables declared", "1")
   expect is_ready(tab)
 }
@@ -184,7 +179,8 @@ test "a form that the browser saved before opens with the new fields blank" {
 
 test "main figures and tables are held to the journal's limit together" {
   text = "It grew (Figs. 1–4; Tables 1–3; Table S1)."
-  tab = open_paper(text, figures: 4, tables: 3, more_captions: "Table S1. Tides.")
+  tab = open_paper(text, figures: 4, tables: 3)
+  paste_over(tab, captions_box, tab.value(captions_box) + "Table S1. Tides.")
   expect tab.is_visible("7 main figures and tables")
   (limit, problem) = each(
     ("", ""),

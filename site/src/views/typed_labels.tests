@@ -1,7 +1,10 @@
 // A label that's typed for an author, from its field to the documents.
-import json { Json }
+import json
 import test_tabs { BrowserTab, css, open_blank_tab, open_tab, role }
-import ../helpers { affiliations, byline, go_to, open_file, open_with, ready_form, three_authors }
+import ../helpers {
+  SavedAuthor, SavedRecord, affiliations, byline, go_to, is_ready, open_file, open_with, ready_form,
+  saved_record, three_authors,
+}
 import ../submission { Funder }
 
 with test_tabs
@@ -25,12 +28,6 @@ fn statement(tab: BrowserTab, step: Str = "Contributions") -> List<Text> {
   lines
 }
 
-fn saved_record(tab: BrowserTab) -> List<u8> {
-  go_to(tab, "Finish")
-  tab.click("Save record")
-  tab.downloads()[0].body
-}
-
 test "a typed label is in the list of authors, and in both groupings of the statement" {
   set_time_limit(2m)
   tab = example_with("Min-jun Park", "M.P.")
@@ -40,9 +37,6 @@ test "a typed label is in the list of authors, and in both groupings of the stat
   tab.click("By author")
   expect statement(tab).has("M.P.: Methodology, Writing – review & editing.")
 }
-
-data ListedAuthor is Json { name: Text, label: Text }
-data SavedRecord is Json { authors: List<ListedAuthor> }
 
 test "a typed label is in the funding statement and the record, but not the byline" {
   set_time_limit(2m)
@@ -56,7 +50,7 @@ test "a typed label is in the funding statement and the record, but not the byli
       + " and Dark Skies Trust (grant DST/22/0457 to Wei Zhang and L.P.).",
   ]
   expect json.decode<SavedRecord>(saved_record(tab)).authors[20]
-    == ListedAuthor { name: "Ruth Lindqvist", label: "R.E.L." }
+    == SavedAuthor { name: "Ruth Lindqvist", label: "R.E.L." }
   tab.click("Copy Submission record")
   expect (tab.copied() else "").contains("21. Ruth Lindqvist: R.E.L. · corresponding")
 }
@@ -186,7 +180,7 @@ test "a clash that comes from editing another's name is advice, which opens its 
   tab.type("Family name", "Li")
   expect listed_labels(tab) == ["B.L. (2)", "B.L.", "A. Roy"]
   go_to(tab, "Finish")
-  expect tab.texts(css(".standing h3")) == ["Ready to submit"]
+  expect is_ready(tab)
   tab.click(numbered_advice)
   expect tab.value("Family name") == "Ruiz"
 }

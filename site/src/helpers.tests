@@ -139,3 +139,10 @@ pub fn saved_record(tab: BrowserTab) -> List<u8> {
   tab.click("Save record")
   tab.downloads()[0].body
 }
+
+// In `layout`, # stands for a line's number and @ for its text.
+pub fn numbered(lines: [Str], layout: Str, first: Int = 1) -> Text {
+  List
+    .filled_by(lines.size, at => layout.replace("#", "{first + at}").replace("@", lines[at]))
+    .join("\n")
+}

@@ -3,8 +3,7 @@ import ../manuscript/captions { read_captions }
 import ../manuscript/reading { read_manuscript }
 import ../manuscript/report { report_figures }
 import ../manuscript/wording { find_grant_numbers }
-
-fn messages(found: [Finding]) -> List<Text> { found.map(it => it.message) }
+import ./finding { messages }
 
 test "faults in figures are put in words" {
   text = read_manuscript("See Figs. 2–3, Fig. 5, Fig. 1, Fig. 4 and Figs. 7–999.")

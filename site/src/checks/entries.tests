@@ -1,4 +1,4 @@
-fn messages(found: [Finding]) -> List<Text> { found.map(it => it.message) }
+import ./finding { messages }
 
 fn named(id: Int, family: Str) -> Author { Author { id, family, institutions: ["Oslo"] } }
 

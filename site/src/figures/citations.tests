@@ -1,15 +1,5 @@
-import ./audit { cited_figures }
-import ./ranges { FigureNumber, name_figures }
-
-fn figures_in(text: Str) -> List<Figure> {
-  cited_figures(find_citations(text).flat_map(citation => citation.ranges))
-}
-
-fn cited(text: Str) -> Text { name_figures(figures_in(text)) }
-
-fn marked(text: Str) -> List<Text> {
-  find_citations(text).map(citation => "{text[citation.start..citation.end]}")
-}
+import ./helpers { cited, figures_in, marked, names_in }
+import ./ranges { FigureNumber }
 
 test "one figure is cited in many ways" {
   expect cited(
@@ -194,8 +184,6 @@ fn write_list(entries: Entries, prefix: Str, panels: Str) -> (Text, List<Int>) {
 
   (text, meant)
 }
-
-fn names_in(text: Str) -> List<Text> { figures_in(text).map(figure => figure.name()) }
 
 test "any list cites just what it names, however its panels are written" (entries: Entries) {
   for panels in panel_styles {

@@ -1,10 +1,4 @@
-import ./audit { cited_figures }
-import ./citations { find_citations }
-import ./ranges { name_figures }
-
-fn cited(text: Str) -> Text {
-  name_figures(cited_figures(find_citations(text).flat_map(citation => citation.ranges)))
-}
+import ./helpers { cited, marked }
 
 const written_out = """
   I II III IV V VI VII VIII IX X XI XII XIII XIV XV XVI XVII XVIII XIX XX
@@ -79,6 +73,5 @@ test "a word after a table's number isn't a numeral" {
 }
 
 test "a numeral's mark covers its letters" {
-  text = "É (Tables II–XVIIIb, 30 mice)"
-  expect find_citations(text).map(it => "{text[it.start..it.end]}") == ["Tables II–XVIIIb"]
+  expect marked("É (Tables II–XVIIIb, 30 mice)") == ["Tables II–XVIIIb"]
 }

@@ -1,3 +1,4 @@
+import ../helpers { numbered }
 import ./captions { read_captions }
 import ./line_numbers { without_line_numbers }
 import ./reading { read_manuscript }
@@ -52,9 +53,7 @@ test "a table's rows are the lines with a tab after their text, up to the first 
   captions = read_captions(if is_in_box { "Figure 1. Kelp.\nTable 1. Sites." } else { "" })
   padded = List.filled(10, Line.sentence) + lines
   for layout in ["@", "# @", "#\t@", "@\t#"] {
-    text = List
-      .filled_by(padded.size, at => layout.replace("#", "{at + 1}").replace("@", padded[at].text))
-      .join("\n")
+    text = numbered(padded.map(line => line.text), layout)
     pieces = split_around(without_line_numbers(text) else text, captions)
     expect (text, pieces[10..].map(it => it.source == :row)) == (text, expected)
   }

@@ -1,5 +1,4 @@
-import ../figures/audit { cited_figures }
-import ../figures/ranges { name_figures }
+import ../figures/helpers { cited_in_manuscript }
 
 const pasted = """
   A title
@@ -198,14 +197,9 @@ test "a supplementary table's caption isn't a heading" {
 
 expect read_manuscript("Appendix A: Data for Fig. 2").paragraphs[0].kind == :back_matter
 
-fn cited_in(manuscript: Str) -> Text {
-  citations = read_manuscript(manuscript).paragraphs.flat_map(it => it.citations)
-  name_figures(cited_figures(citations.flat_map(it => it.ranges)))
-}
-
 test "a note in other words cites nothing, and a sentence that ends like one does" {
-  expect cited_in(each("[Insert Figure 2]", "[Please insert Figure 2 about here]")) == ""
-  expect cited_in("Figure 2 also applies here.") == "Figure 2"
+  expect cited_in_manuscript(each("[Insert Figure 2]", "[Please insert Figure 2 about here]")) == ""
+  expect cited_in_manuscript("Figure 2 also applies here.") == "Figure 2"
 }
 
 test "no note cites a figure, however it's worded and set off" {
@@ -224,7 +218,7 @@ test "no note cites a figure, however it's worded and set off" {
     + ["[#]", "<#>", "It rose. [# about here] It rose.", "It rose (insert # here)."]
   for note in notes {
     text = "It grew (Fig. 1).\n{note.replace("#", name)}\nmRNA fell (Fig. 9)."
-    expect (text, cited_in(text)) == (text, "Figures 1 and 9")
+    expect (text, cited_in_manuscript(text)) == (text, "Figures 1 and 9")
   }
 }
 
@@ -258,7 +252,7 @@ test "a note in square brackets cites nothing and hides nothing, wherever it sta
       for at in 1..=words.size {
         note = "{words[..at].join(" ")}\n{words[at..].join(" ")}".trim()
         text = frame.replace("@", note)
-        expect (text, cited_in(text)) == (text, "Figures 1 and 9")
+        expect (text, cited_in_manuscript(text)) == (text, "Figures 1 and 9")
       }
     }
   }
@@ -281,7 +275,7 @@ test "square brackets that open or end in another way are no note" {
     "[Fig. 2] here [12]",
     "[Insert Fig. 2",
   )
-  expect cited_in("It grew {brackets}. It fell.") == "Figure 2"
+  expect cited_in_manuscript("It grew {brackets}. It fell.") == "Figure 2"
 }
 
 test "a short line that's part of the text isn't a note" {
@@ -294,13 +288,13 @@ test "a short line that's part of the text isn't a note" {
     "Place cells fired here (Fig. 2).",
     "(as in Fig. 2 here)",
   )
-  expect cited_in("It grew\n{line}") == "Figure 2"
+  expect cited_in_manuscript("It grew\n{line}") == "Figure 2"
 }
 
 test "a citation from a PDF can be hyphenated, or wrapped after a bracket" {
-  expect cited_in("It grew (Fig-\nure 2) and fell (Supple-\nmentary Fig. 3).")
+  expect cited_in_manuscript("It grew (Fig-\nure 2) and fell (Supple-\nmentary Fig. 3).")
     == "Figure 2 and Figure S3"
-  expect cited_in(each("It grew [Fig.\n2].", "It grew (\u{fb01}g. 2).")) == "Figure 2"
+  expect cited_in_manuscript(each("It grew [Fig.\n2].", "It grew (\u{fb01}g. 2).")) == "Figure 2"
 }
 
 test "a sentence cites the same wherever its lines are broken" {
@@ -323,23 +317,23 @@ test "a sentence cites the same wherever its lines are broken" {
     "(Figs. 2A; 4B)",
   )
   sentence = "It grew {citation}. It fell (Fig. 9)."
-  expected = cited_in(unbroken(sentence))
+  expected = cited_in_manuscript(unbroken(sentence))
   expect expected != "Figure 9"
   for at, byte in sentence.bytes {
     if byte is not ' ' | '=' | '^' { continue }
     text = unbroken(sentence[..at] + (if byte == '=' { "-\n" } else { "\n" }) + sentence[at + 1..])
-    expect (text, cited_in(text)) == (text, expected)
+    expect (text, cited_in_manuscript(text)) == (text, expected)
   }
 
-  expect cited_in(unbroken(sentence.replace("=", "\u{ad}"))) == expected
+  expect cited_in_manuscript(unbroken(sentence.replace("=", "\u{ad}"))) == expected
 }
 
 fn unbroken(text: Str) -> Text { text.replace("=", "").replace("^", "") }
 
 test "a heading can have a Roman numeral, and a wrapped line isn't a heading" {
-  expect cited_in("It grew.\nVI. REFERENCES\nIto, Fig. 2.") == ""
-  expect cited_in("References\nIto (2020).\nII. METHODS\nWe dug (Fig. 2).") == "Figure 2"
-  expect cited_in("It grew (see\nFigure Legends).\nIt fell (Fig. 2).") == "Figure 2"
+  expect cited_in_manuscript("It grew.\nVI. REFERENCES\nIto, Fig. 2.") == ""
+  expect cited_in_manuscript("References\nIto (2020).\nII. METHODS\nWe dug (Fig. 2).") == "Figure 2"
+  expect cited_in_manuscript("It grew (see\nFigure Legends).\nIt fell (Fig. 2).") == "Figure 2"
 }
 
 test "a heading's words make a heading under any numbering, but not at the end of a sentence" {
@@ -359,7 +353,7 @@ test "a heading's words make a heading under any numbering, but not at the end o
 }
 
 test "a bullet isn't the dash of a range" {
-  expect cited_in("- Growth is in Fig. 1\n- Fig. 4 shows deaths") == "Figures 1 and 4"
+  expect cited_in_manuscript("- Growth is in Fig. 1\n- Fig. 4 shows deaths") == "Figures 1 and 4"
 }
 
 test "a citation in brackets is the same however many of its sentence's lines are broken" {
@@ -374,20 +368,20 @@ test "a citation in brackets is the same however many of its sentence's lines ar
   )
   for ending in ["in May.", "fighting back.", "and fell [12]"] {
     words = "It grew {citation} {ending}".words().list()
-    expected = cited_in(words.join(" "))
+    expected = cited_in_manuscript(words.join(" "))
     expect expected != ""
     for last in 2..words.size {
       for first in 1..last {
         text =
           [words[..first], words[first..last], words[last..]].map(it => it.join(" ")).join("\n")
-        expect (text, cited_in(text)) == (text, expected)
+        expect (text, cited_in_manuscript(text)) == (text, expected)
       }
     }
   }
 }
 
 test "a note is a note before any line, unless it's only figures and the line goes on from it" {
-  expect cited_in(
+  expect cited_in_manuscript(
     each(
       "[Insert Figure 2]\nin May.",
       "[Figure 2 about here]\nin May.",
@@ -401,11 +395,11 @@ test "a note is a note before any line, unless it's only figures and the line go
   ) == ""
 }
 
-expect cited_in("It grew [Supplementary\nFig. 2] and fell (Extended\nData\nFig. 3).")
+expect cited_in_manuscript("It grew [Supplementary\nFig. 2] and fell (Extended\nData\nFig. 3).")
   == "Extended Data Figure 3 and Figure S2"
 
 test "a table in brackets is a note or a wrapped citation, as a figure is" {
-  expect cited_in("It grew\n[Table 1 and Fig. 2]\nin May.") == "Figure 2 and Table 1"
+  expect cited_in_manuscript("It grew\n[Table 1 and Fig. 2]\nin May.") == "Figure 2 and Table 1"
   note = each(
     "[Table 3]",
     "[Table 3 about here]",
@@ -423,7 +417,7 @@ test "a line that only sounds like a table's note is counted" {
 }
 
 test "a table's citation can be wrapped or hyphenated" {
-  expect cited_in(
+  expect cited_in_manuscript(
     each(
       "It grew (Ta-\nble 2).",
       "It grew (Ta\u{ad}ble 2).",
@@ -432,10 +426,10 @@ test "a table's citation can be wrapped or hyphenated" {
       "It grew\n[Table II]\nin May.",
     )
   ) == "Table 2"
-  expect cited_in("The water\ntable 2 m down fell.") == ""
+  expect cited_in_manuscript("The water\ntable 2 m down fell.") == ""
 }
 
 test "a line that ends in the word table doesn't run on into a caption" {
   line = each("Tables", "Depth of the water table")
-  expect cited_in("{line}\n{each("Table 1. Sites.", "Figure 1. Kelp.")}") == ""
+  expect cited_in_manuscript("{line}\n{each("Table 1. Sites.", "Figure 1. Kelp.")}") == ""
 }

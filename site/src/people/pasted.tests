@@ -1,3 +1,5 @@
+import ../helpers { numbered }
+
 test "headings say what each column is, and unknown columns are left out" {
   pasted = "Surname\tFirst name\tPhone\tAffiliation 1\tAffiliation 2\tE-mail\r\nRuiz\tAna María\t555\tLima\tOslo\tana@example.org\r\n\t\t\r\nLi\tBo"
   expect read_authors(pasted) == [
@@ -207,17 +209,10 @@ const unheaded_sheets = [
   "Ana Ruiz, PhD\t0000000218250097\tSoftware",
 ]
 
-// In `layout`, # stands for a row's place and @ for its cells.
-fn numbered(rows: [Str], layout: Str, first: Int) -> Text {
-  List
-    .filled_by(rows.size, at => layout.replace("#", "{first + at}").replace("@", rows[at]))
-    .join("\n")
-}
-
 test "numbering a list changes none of its authors" (first: u16) {
   for layout in ["#\t@", "#.\t@", " # \t@", "#. @", "# @", "@\t#"] {
     for sheet in unheaded_sheets {
-      pasted = numbered(sheet.lines(), layout, first)
+      pasted = numbered(sheet.lines(), layout, first: first)
       expect (pasted, read_authors(pasted)) == (pasted, read_authors(sheet))
     }
 
@@ -229,7 +224,7 @@ test "numbering a list changes none of its authors" (first: u16) {
         headings
       }
 
-      pasted = "{above}\n{numbered([row], layout, first)}"
+      pasted = "{above}\n{numbered([row], layout, first: first)}"
       expect (pasted, read_authors(pasted)) == (pasted, read_authors("{headings}\n{row}"))
     }
   }

@@ -1,6 +1,6 @@
 import test_tabs { BrowserTab, becomes_true, css }
 import ../helpers {
-  advice, go_to, open_paper, open_with, paste_over, ready_form, type_paper, verdicts,
+  advice, go_to, numbered, open_paper, open_with, paste_over, ready_form, type_paper, verdicts,
 }
 import ../submission { Funder, Submission }
 
@@ -217,18 +217,11 @@ test "a figure is either checked or said not to be, whatever its name" {
   expect advice(tab).join("") == if is_checked { "" } else { "This page can't check {name}." }
 }
 
-// In `layout`, # stands for a line's number and @ for its text.
-fn numbered(lines: [Str], layout: Str) -> Text {
-  List
-    .filled_by(lines.size, at => layout.replace("#", "{101 + at}").replace("@", lines[at]))
-    .join("\n")
-}
-
 test "a PDF's line numbers aren't figures or words" {
   text = "Kelp grew in the spring (Fig.\n1) and then it slowed (Figs. 2–\n5) in the fall."
     + "\nIt was cold at every site.".repeat(9)
   tab = open_paper(
-    numbered(text.lines(), each("@", "# @", "@ #")),
+    numbered(text.lines(), each("@", "# @", "@ #"), first: 101),
     figures: 2,
     captions: five_captions,
   )
@@ -263,8 +256,8 @@ test "numbering the lines changes nothing that the page reads, shows or records"
     tab = open_with(Submission {
       ..ready_form(),
       funders: [Funder { id: 1, name: "Sea Fund", grants: "K 10001" }],
-      manuscript: numbered(text.lines(), layout),
-      captions: numbered(captions.lines(), layout),
+      manuscript: numbered(text.lines(), layout, first: 101),
+      captions: numbered(captions.lines(), layout, first: 101),
     })
 
     go_to(tab, "Manuscript")
@@ -278,7 +271,7 @@ test "a box keeps its line numbers, and says under it that they were left out" {
   field = each("Manuscript text", "Figure and table captions")
   (tab, notes) =
     (open_paper("", figures: 2, captions: ""), css(".text-field:has(textarea):has(small)"))
-  text = numbered(List.filled(10, "It was cold."), "# @")
+  text = numbered(List.filled(10, "It was cold."), "# @", first: 101)
   tab.paste(field, text)
   expect tab.value(field) == text and tab.is_visible("Line numbers were left out.")
   expect tab.texts(notes) is [only] and only.starts_with(field)

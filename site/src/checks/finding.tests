@@ -1,0 +1,1 @@
+pub fn messages(found: [Finding]) -> List<Text> { found.map(it => it.message) }

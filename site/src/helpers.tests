@@ -146,3 +146,12 @@ pub fn numbered(lines: [Str], layout: Str, first: Int = 1) -> Text {
     .filled_by(lines.size, at => layout.replace("#", "{first + at}").replace("@", lines[at]))
     .join("\n")
 }
+
+pub const five_captions = "Fig. 1. A\nFig. 2. B\nFig. 3. C\nFig. 4. D\nFig. 5. E"
+
+// The lines of the record, as it's copied under Finish.
+pub fn record_lines(tab: BrowserTab) -> List<Text> {
+  go_to(tab, "Finish")
+  tab.click("Copy Submission record")
+  (tab.copied() else "").lines().map(line => "{line}")
+}

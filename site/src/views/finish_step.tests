@@ -1,8 +1,8 @@
 import json
 import test_tabs { BrowserTab, css, open_tab }
 import ../helpers {
-  SavedRecord, go_to, is_ready, open_with, paste_over, problems, ready_form, saved_record, status,
-  three_authors,
+  SavedRecord, advice, go_to, is_ready, open_with, paste_over, problems, ready_form, saved_record,
+  status, three_authors,
 }
 import ../submission { Funder, Paper, Submission }
 
@@ -121,6 +121,17 @@ test "each button gives its own document" {
   expect file.body.contains("This work was funded by Sea Fund (grant K1 to A. Roy).")
 }
 
+test "the statement and the record each have a Word file of their own" {
+  tab = open_with(ready_form())
+  go_to(tab, "Finish")
+  (button, name, words) = each(
+    ("Contribution statement for Word", "contribution-statement.docx", "A. Ruiz, B.L., A. Roy"),
+    ("Submission record for Word", "submission-record.docx", "Ready to submit"),
+  )
+  tab.click(button)
+  expect tab.downloads() is [file] and file.name == name and file.body.contains(words)
+}
+
 test "a printout has the three documents and none of the form" {
   tab = open_small_paper()
   expect tab.is_visible("Print all") and not tab.is_visible(css(".printout"))
@@ -174,6 +185,14 @@ test "a ready form becomes a draft when it no longer says that there was no fund
   go_to(tab, "Finish")
   expect status(tab) == one_problem
     and problems(tab) == ["Add a funder, or say that there was none."]
+}
+
+test "a ready form stays ready, with advice, when its competing interests are cleared" {
+  tab = open_with(ready_form())
+  go_to(tab, "Paper")
+  tab.type("Competing interests", "")
+  expect advice(tab) == ["Most journals want competing interests declared, even if there are none."]
+  expect is_ready(tab)
 }
 
 table Lapse   | problem: Str {

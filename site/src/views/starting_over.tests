@@ -1,5 +1,5 @@
 import test_tabs { css, open_tab }
-import ../helpers { byline, go_to, open_with, three_authors }
+import ../helpers { byline, go_to, is_ready, open_with, ready_form, three_authors }
 
 with test_tabs
 
@@ -22,6 +22,17 @@ test "her own work is only replaced if she agrees, and Undo brings it back" {
 
   tab.click("Undo")
   expect tab.count(css(".author-name")) == 3
+}
+
+test "a blank form is asked about and starts at the paper, and one Undo brings hers back" {
+  tab = open_with(ready_form())
+  tab.click("More")
+  tab.click("Start a blank form")
+  expect tab.is_visible("Replace what's in the form?")
+  tab.click("Replace")
+  expect tab.texts(css(".step h2")) == ["Paper"] and tab.value("Title") == ""
+  tab.click("Undo")
+  expect tab.value("Title") == "It grew" and is_ready(tab)
 }
 
 test "a saved record opens in another browser, and any other file changes nothing" {

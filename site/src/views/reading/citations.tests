@@ -39,6 +39,12 @@ test "a range with to counts in full, after a serial comma or a singular" {
   expect is_ready(open_paper("In Fig. 1, 3 to 5 mice died.", tables: 0))
 }
 
+test "in mid-sentence, a range with to needs a plural or a usual word after it" {
+  singular = open_paper("It grew (Fig. 1). We put Table 1 to 3 online.", tables: 3)
+  expect problems(singular) == ["Tables 2 and 3 are never cited."]
+  expect is_ready(open_paper("It grew (Fig. 1). We put Tables 1 to 3 online.", tables: 3))
+}
+
 test "a figure's number can be in brackets" {
   tab = open_paper(
     "It grew (Figs. (1)–(5)). Fig. (1) has more.",

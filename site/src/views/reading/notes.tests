@@ -1,6 +1,8 @@
 // What the page makes of notes to the typesetter.
 import test_tabs { css }
-import ../../helpers { five_captions, is_ready, open_paper, paste_over, problems, verdicts }
+import ../../helpers {
+  advice, five_captions, is_ready, open_paper, paste_over, problems, verdicts, words_shown,
+}
 
 with test_tabs
 
@@ -32,4 +34,20 @@ test "a citation in brackets can be wrapped onto its own line, and a note there 
   expect verdicts(tab) == List.filled(5, "In order")
   paste_over(tab, "Manuscript text", "It grew (Figs. 1–4).\n[Figure 5]\nIt fell.")
   expect verdicts(tab) == ["In order", "In order", "In order", "In order", "Uncited"]
+}
+
+test "a note in mid-paragraph is counted and gets no advice, unlike one on its own line" {
+  inline = open_paper("It grew (Fig. 1). [Insert Figure 7] It fell.")
+  expect words_shown(inline) == ["9 words of main text"] and advice(inline).is_empty()
+  expect is_ready(inline)
+  apart = open_paper("It grew (Fig. 1).\n[Insert Figure 7]\nIt fell.")
+  expect words_shown(apart) == ["6 words of main text"] and is_ready(apart)
+  expect advice(apart) == ["Figure 7 is named in text that wasn't checked, and has no caption."]
+}
+
+test "a note can be wrapped, but not across a blank line" {
+  wrapped = open_paper("It grew (Fig. 1). [Insert Figure 2\nand its key] It fell.", figures: 2)
+  expect problems(wrapped) == ["Figure 2 is never cited."]
+  broken = open_paper("It grew (Fig. 1). [Insert Figure 2\n\nand its key] It fell.", figures: 2)
+  expect is_ready(broken)
 }

@@ -40,6 +40,12 @@ test "a mention of an appendix doesn't stop the word count, and its heading does
   expect is_ready(tab) == (over == 0)
 }
 
+test "a wrapped mention of an appendix is a heading, unless a small word leads into it" {
+  (verb, words) = each(("look in", 12), ("consult", 7))
+  tab = open_paper("It grew (Fig. 1). Readers may {verb}\nAppendix 1.\nKelp grew.")
+  expect words_shown(tab) == ["{words} words of main text"]
+}
+
 test "a row with one filled cell neither ends its table nor heads a section" {
   rows = "Trial\tn\nSex\t\nMale\t3\n{each("Funding", "References")}\t\nPublic\t3"
   tab = open_paper("It grew (Fig. 1; Table 1).\nTable 1. Trials.\n{rows}\n\tIt fell.", tables: 1)

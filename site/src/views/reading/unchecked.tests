@@ -1,7 +1,8 @@
 // The advice about figures that got no verdict.
 import test_tabs { css }
 import ../../helpers {
-  advice, go_to, open_paper, open_with, paste_over, ready_form, record_lines, verdicts,
+  advice, go_to, is_ready, open_paper, open_with, paste_over, problems, ready_form, record_lines,
+  verdicts,
 }
 
 with test_tabs
@@ -16,6 +17,13 @@ test "names that can't be checked are listed once each, and the paper is still r
   expect verdicts(tab) == ["In order", "In order"] and advice(tab) == [message]
   record = record_lines(tab)
   expect record.has("Status: Ready to submit") and record.has(message)
+}
+
+test "a list is checked up to a name that can't be, and no further" {
+  (list, problem) = each(("S1 and A1", ""), ("A1 and S1", "Figure S1 is never cited."))
+  tab = open_paper("It grew (Fig. 1; Figs. {list}).", captions: "Figure 1. Kelp.\nFigure S1. Map.")
+  expect advice(tab) == ["This page can't check Figure A1."]
+  expect problems(tab).join("") == problem and is_ready(tab) == problem.is_empty()
 }
 
 test "a figure that's only named in unchecked text is pointed out, unless it's missing" {

@@ -1,6 +1,7 @@
 // Tells an amount from a figure's number, by the word that follows it.
 import ./references { Item }
 import ./tokens { Tokens }
+import ./verbs { is_sure_verb, is_verb }
 
 const units = [
   "%", "°", "℃", "×", "fold", "percent", "ms", "sec", "min", "mins", "hr", "hrs", "wk", "yr",
@@ -16,7 +17,27 @@ const linking_words = [
   "panels", "insets", "legends", "captions", "whereas",
 ]
 
+// A number that counts something is followed by a noun or a unit, and not by one of these.
+const small_words = ["are", "were", "for", "in", "at", "with", "above", "below", "which", "where"]
+
 const micro_sign = "\u{b5}"
+
+pub fn is_small_word(word: Str) -> Bool { small_words.has(word) }
+
+// Whether a number before this word has to be a figure's, and not an amount.
+pub fn cannot_be_counted(word: Str) -> Bool {
+  is_small_word(word) or is_verb(word) or word is "shows" | "clearly" | "together" | "the" | "we"
+}
+
+// Whether nothing is left here for the number before it to count.
+pub fn ends_a_phrase(tokens: Tokens, at: Int) -> Bool {
+  match tokens.text(at) {
+    "" | ")" | "]" | ";" => true
+    // These can also be in the middle of a number, such as 2.5 or 1,200.
+    "." | "," | ":" => not (tokens.is_attached(at + 1) and tokens.is_number(at + 1))
+    else => is_sure_verb(tokens.text(at))
+  }
+}
 
 // Whether the number has a unit that can't be a panel, as in "20 min" and "3-fold".
 pub fn has_unit(tokens: Tokens, item: Item) -> Bool {

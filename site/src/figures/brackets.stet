@@ -1,8 +1,9 @@
 // Lets "Fig. (1)" and "Figs. (1)–(5)" be read as if they had no brackets.
-import ./citations { read_citation, read_link }
+import ./designations { starts_a_number }
+import ./links { read_link }
 import ./numerals { arabic_tokens }
-import ./other_names { starts_a_number }
 import ./references { skip_note }
+import ./spans { read_citation }
 import ./tokens { Tokens }
 
 pub fn unbracketed_tokens(paragraph: Str) -> Tokens {

@@ -160,7 +160,7 @@ type Distance = Int where 0 <= it <= 3
 data Entry { gap: Distance, length: Distance, link: u8, dash: u8 }
 type Entries = List<Entry> where 1 <= it.size <= 5
 
-const links = [", ", " and ", ", and ", " & "]
+const list_links = [", ", " and ", ", and ", " & "]
 const dashes = ["–", "-", " – ", " to ", " through "]
 
 const panel_styles = [
@@ -173,7 +173,7 @@ fn write_list(entries: Entries, prefix: Str, panels: Str) -> (Text, List<Int>) {
   var text = "", meant = List<Int>()
   for at, entry in entries {
     first = (meant.last() else 0) + 1 + entry.gap
-    if at > 0 { text.add(links[entry.link % links.size]) }
+    if at > 0 { text.add(list_links[entry.link % list_links.size]) }
     text.add("{prefix}{first}{panels}")
     if entry.length > 0 {
       text.add("{dashes[entry.dash % dashes.size]}{prefix}{first + entry.length}{panels}")

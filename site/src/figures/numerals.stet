@@ -1,5 +1,5 @@
 // Lets "Table IV" and "Tables II–IV" be read as if they had digits.
-import ./citations { read_link }
+import ./links { read_link }
 import ./references { is_dash, read_any_item, read_opening, skip_note }
 import ./tokens { Tokens, may_name_a_table }
 

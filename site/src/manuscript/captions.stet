@@ -1,13 +1,15 @@
 // Reads captions, each of which begins a paragraph with its figure's or table's name.
 import unicode
-import ../figures/amounts { has_unit, may_have_unit }
-import ../figures/citations { cannot_be_counted, find_citations, is_verb, read_citation }
+import ../figures/amounts { cannot_be_counted, has_unit, may_have_unit }
+import ../figures/citations { find_citations }
 import ../figures/numerals { arabic_tokens }
 import ../figures/ranges { Figure, Series }
 import ../figures/references {
   Item, closing_noun, is_dash, read_any_item, read_item, read_opening, with_closing,
 }
+import ../figures/spans { read_citation }
 import ../figures/tokens { Tokens, may_name_either }
+import ../figures/verbs { is_verb }
 import ./paragraphs { paragraphs_of, part_headed, split_lines }
 
 // `whole` is the text with the figure's name before it, as it was pasted.

@@ -7,6 +7,11 @@ pub type Link = comma | serial_comma | conjunction | firm_range | loose_range
 
 pub fn Link.is_range(self) -> Bool { self is :firm_range | :loose_range }
 
+pub fn Link.has_comma(self) -> Bool { self is :comma | :serial_comma }
+
+// "Or" and "&" count as "and".
+pub fn Link.has_and(self) -> Bool { self is :conjunction | :serial_comma }
+
 // Also returns the position of the token after it.
 pub fn read_link(tokens: Tokens, at: Int) -> (Link, Int)? {
   if is_dash(tokens.text(at)) {

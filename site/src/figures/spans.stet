@@ -1,22 +1,9 @@
 // Reads the one citation that starts at a token.
-import ./amounts {
-  cannot_be_counted, ends_a_phrase, has_unit, is_count, is_small_word, may_have_unit, stands_alone,
-  starts_at_a_panel,
-}
-import ./links { Link }
-import ./list_steps { Step, keeps_to, names_another, read_step, read_steps }
+import ./list_ends { Listing, count_cited_steps }
+import ./list_steps { Step, keeps_to, names_another, read_steps }
 import ./ranges { Figure, FigureRange, Noun, Series }
-import ./references {
-  Item, Opening, is_closer, names_several_panels, read_item, read_opening, skip_note, with_closing,
-}
+import ./references { Item, Opening, is_closer, read_item, read_opening, with_closing }
 import ./tokens { Tokens }
-import ./verbs { is_singular_verb, is_verb, is_verb_only_after_a_range }
-
-// These can follow "In Figs. 1, 3" with no comma between.
-const words_after_a_list = [
-  "the", "a", "an", "we", "it", "one", "this", "these", "there", "all", "each", "and", "for",
-  "above", "below", "(", "[",
-]
 
 // Returns what's cited, and the position of the token after the citation.
 pub fn read_citation(tokens: Tokens, start: Int) -> (List<FigureRange>, Int)? {
@@ -48,208 +35,12 @@ fn read_opened_list(tokens: Tokens, start: Int) -> (Item, List<Step>)? {
 
   opening = try read_opening(tokens, start)
   first = try read_item(tokens, opening.end, opening.series)
-  var steps = read_steps(tokens, opening, first), sure_count = 0
-  if follows_opening_words(tokens, start) {
-    steps.truncate(find_clause(tokens, opening, first, steps) else steps.size)
+  var steps = read_steps(tokens, opening, first)
+  if not steps.is_empty() {
+    steps.truncate(count_cited_steps(tokens, Listing { start, opening, first, steps }))
   }
 
-  var is_past_and = false, has_range_past_and = false, phrase_start = 0
-  for at, step in steps {
-    link_before = steps.get(at - 1)?.link
-    if link_before is some(:conjunction | :serial_comma) and step.link is :comma | :serial_comma {
-      is_past_and = true
-    }
-
-    if is_past_and and step.link.is_range() { has_range_past_and = true }
-
-    // A unit at the end of "10–20 min" belongs to the whole phrase.
-    if step.link is :comma | :serial_comma or (step.link == :conjunction and not is_past_and) {
-      phrase_start = at
-    }
-
-    if ends_a_range_of_panels(tokens, steps, at) {
-      (sure_count, phrase_start) = (at + 1, at + 1)
-      continue
-    }
-
-    if is_measurement(tokens, opening, first, steps[..at + 1], phrase_start) {
-      sure_count = min(sure_count, phrase_start)
-      break
-    }
-
-    (end, is_last) = (skip_note(tokens, step.item.end), at == steps.size - 1)
-    is_sure = if is_past_and {
-      // The comma in "Figs. 1 and 2, …" usually ends the list, so the plural promises no more.
-      (ends_a_phrase(tokens, end) and (is_last or has_range_past_and))
-        or (has_range_past_and and is_range_of_figures(tokens, start, step))
-    } else {
-      step.item.has_prefix
-        or (first.has_panels and step.item.has_panels)
-        or ((sure_count == at or opening.is_plural) and step.link == :firm_range)
-        or (opening.is_plural and is_promised(step.link, link_before))
-        or ends_a_phrase(tokens, end)
-        or (step.link != :comma and cannot_be_counted(tokens.text(end)))
-    }
-
-    // As in "Figs. 1–3, 5 and Table 2".
-    hands_over = is_last
-      and tokens.text(end) == "and"
-      and not tokens.is_number(end + 1)
-      and (opening.is_plural or names_another(tokens.text(end + 1), opening.series.noun))
-    if is_sure
-        or hands_over
-        or step.has_own_opening
-        or step.item.is_closed
-        or is_range_in_context(tokens, start, opening, steps, at, sure_count == at) {
-      sure_count = at + 1
-    }
-  }
-
-  steps.truncate(sure_count)
   (first, steps)
-}
-
-// Judges a range that's followed by no usual verb or stop. "Table 4 to 6" is one in "Table 4 to 6
-// list the sites", but not in "We cut Table 4 to 6 rows".
-fn is_range_in_context(
-  tokens: Tokens,
-  start: Int,
-  opening: Opening,
-  steps: [Step],
-  at: Int,
-  is_start_cited: Bool,
-) -> Bool {
-  (step, link_before) = (steps[at], steps.get(at - 1)?.link)
-  after = tokens.text(step.item.end)
-  if step.link.is_range() and is_verb_only_after_a_range(after) { return true }
-
-  // A spaced dash may set off an aside, unless it's in the last entry of a list.
-  ends_a_list = opening.is_plural and link_before == :serial_comma
-  has_to =
-    tokens.text(step.item.number_end - 2) == "to" and tokens.text(step.item.number_end - 3) != "up"
-  if step.link != :loose_range or link_before == :comma or not (has_to or ends_a_list) {
-    return false
-  }
-
-  if has_unit(tokens, step.item) or after is "decimal" | "significant" { return false }
-
-  // After an opening "In", there's no verb yet that an amount could belong to.
-  if follows_opening_words(tokens, start) { return true }
-  if is_count(tokens, step.item) and not is_singular_verb(tokens, step.item.end) { return false }
-  if tokens.text(start - 1) is "" | "." or (ends_a_list and is_start_cited) { return true }
-
-  is_pointed_to = tokens.text(start - 1) == "see"
-    or (tokens.text(start - 2) is "seen" | "shown" and tokens.text(start - 1) == "in")
-  (ends_a_list or is_pointed_to)
-    and at == steps.size - 1
-    and after != "of"
-    and stands_alone(tokens, step.item)
-}
-
-// Whether the sentence has only got as far as "In" or "As shown in".
-fn follows_opening_words(tokens: Tokens, start: Int) -> Bool {
-  tokens.text(start - 1) is "in" | "from"
-    and (tokens.is_capitalized(start - 1)
-      or tokens.all[max(0, start - 5)..start].any(it => it.text == "as" and it.is_capitalized))
-}
-
-// In "In Figs. 1, 2, 30 mice died", one of the commas begins the main clause. Returns its step.
-fn find_clause(tokens: Tokens, opening: Opening, first: Item, steps: [Step]) -> Int? {
-  last = try steps.last()
-  end = skip_note(tokens, last.item.end)
-  if ends_a_phrase(tokens, end) or words_after_a_list.has(tokens.text(end)) { return none }
-
-  // The singular promised one figure, so "10, 20 and 30 mice" is all of a piece.
-  if not opening.is_plural
-      and last.link is :conjunction | :serial_comma
-      and steps.all(step => not step.item.has_panels and not step.item.has_prefix) {
-    return steps.find_where(step => step.link == :comma)
-  }
-
-  // The comma in "8,200" has no space after it.
-  at = try steps.find_last_where(step => {
-    not step.link.is_range()
-      and (step.item.has_prefix or not tokens.is_attached(step.item.number_end - 1))
-  })
-
-  if ends_a_range_of_panels(tokens, steps, at + 1) { return none }
-
-  (previous, item) = (steps.get(at - 1)?.item else first, steps[at].item)
-  belongs_to_list = (at == 0 and not names_several_panels(tokens, first))
-    or item.figure.number == previous.figure.number + 1
-    or (previous.has_panels and item.has_panels)
-    or item.has_prefix
-  if steps[at].link != :comma or (opening.is_plural and belongs_to_list) { none } else { at }
-}
-
-// Whether this step is the end of a list's range such as "5a–12d", which is never an amount.
-fn ends_a_range_of_panels(tokens: Tokens, steps: [Step], at: Int) -> Bool {
-  (some(from), some(to)) = (steps.get(at - 1), steps.get(at)) else return false
-
-  // In "Fig. 1 and 2a to 3 decimal places", there's no range.
-  is_range = to.link == :firm_range or (to.link == :loose_range and to.item.has_letters())
-  is_range and not from.link.is_range() and starts_at_a_panel(tokens, from.item, to.item)
-}
-
-// Whether the steps from `phrase_start` on are an amount with a unit, such as ", 10–20 min".
-fn is_measurement(
-  tokens: Tokens,
-  opening: Opening,
-  first: Item,
-  steps: [Step],
-  phrase_start: Int,
-) -> Bool {
-  (earlier, phrase, last) = (steps[..phrase_start], steps[phrase_start], steps[steps.size - 1].item)
-  if phrase.link is not :comma | :serial_comma { return false }
-  if has_unit(tokens, last) { return true }
-
-  // The plural of "Figs. 1, 24h" needs a second figure, but that of "Figs. 1a–c, 24h" doesn't.
-  if opening.is_plural and earlier.is_empty() and not names_several_panels(tokens, first) {
-    return false
-  }
-
-  if phrase.link != :comma or not may_have_unit(tokens, last) { return false }
-
-  // In "14d and 15a", the second letter shows that the first is a panel too.
-  if read_step(tokens, opening, last)?.item is some(next)
-      and next.has_panels
-      and not may_have_unit(tokens, next) {
-    return false
-  }
-
-  // The letter is a panel, unless its number or its style is out of keeping with the list.
-  previous = (earlier.last()?.item else first).figure.number
-  has_ended = earlier.any(step => step.link is :conjunction | :serial_comma)
-  has_panels = first.has_letters() or earlier.any(step => step.item.has_letters())
-  phrase.item.figure.number != previous + 1
-    and (last.figure.number >= previous + 10 or (has_ended and not has_panels))
-}
-
-// Judges what comes after "Figs. 1 and 2," in mid-sentence, by the words around the whole citation.
-fn is_range_of_figures(tokens: Tokens, start: Int, step: Step) -> Bool {
-  (before, after) = (tokens.text(start - 1), tokens.text(step.item.end))
-  is_announced = match before {
-    "" | "." => not is_count(tokens, step.item)
-    "see" => stands_alone(tokens, step.item)
-    else => false
-  }
-
-  if step.link.is_range() and (step.item.has_prefix or is_announced) { return true }
-
-  // In "In Figs. 1 and 2, 10–20 were dead", the range is the verb's subject.
-  if is_verb(after) or after == "(" {
-    before is not "in" | "from" | "for"
-  } else {
-    is_small_word(after)
-  }
-}
-
-// A plural promises a second figure, and once a list is under way it's taken to go on.
-table is_promised(link: Link, link_before: Link?) -> Bool {
-  _            | none or some(:comma) => true
-  :conjunction | _                    => true
-  :loose_range | some(:conjunction)   => true
-  _            | _                    => false
 }
 
 // Reads a list such as "S1 and S2 Figs", as far as its last "Fig".

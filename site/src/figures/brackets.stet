@@ -2,7 +2,7 @@
 import ./designations { starts_a_number }
 import ./links { read_link }
 import ./numerals { arabic_tokens }
-import ./references { skip_note }
+import ./references { skip_aside }
 import ./spans { read_citation }
 import ./tokens { Tokens }
 
@@ -12,8 +12,8 @@ pub fn unbracketed_tokens(paragraph: Str) -> Tokens {
     if bracket_after_name(tokens, at) is some(open) { unbracket_list(edit tokens, open) }
 
     // The "Fig" of "S1 Fig (12)" has its number already.
-    at = if tokens.text(at) == "s" and read_citation(tokens, at) is some((_, end)) {
-      end
+    at = if tokens.text(at) == "s" and read_citation(tokens, at) is some(span) {
+      span.end
     } else {
       at + 1
     }
@@ -56,7 +56,7 @@ fn unbracket_list(edit tokens: Tokens, start: Int) {
   var at = start
   while may_be_in_list(tokens, at) {
     if closer_of_numbers(tokens, at) is some(close) { tokens.drop_brackets(at, close) }
-    at = max(at + 1, skip_note(tokens, at))
+    at = max(at + 1, skip_aside(tokens, at))
   }
 }
 
@@ -75,7 +75,7 @@ fn closer_of_numbers(tokens: Tokens, open: Int) -> Int? {
   none
 }
 
-// Whether this may be a number, a panel, a link or a note of one word.
+// Whether this may be a number, a panel, a link or an aside of one word.
 fn may_be_in_list(tokens: Tokens, at: Int) -> Bool {
   word = tokens.text(at)
   tokens.is_number(at)

@@ -13,7 +13,7 @@ import ./amounts {
 }
 import ./links { Link }
 import ./list_steps { Step, names_another, read_step }
-import ./references { Item, Opening, names_several_panels, skip_note }
+import ./references { Item, Opening, names_several_panels, skip_aside }
 import ./tokens { Tokens }
 import ./verbs { is_singular_verb, is_verb, is_verb_only_after_a_range }
 
@@ -65,7 +65,7 @@ fn find_clause(tokens: Tokens, list: Listing) -> Int? {
 
   Listing { opening, first, steps, .. } = list
   last = try steps.last()
-  end = skip_note(tokens, last.item.end)
+  end = skip_aside(tokens, last.item.end)
   if ends_a_phrase(tokens, end) or words_after_a_list.has(tokens.text(end)) { return none }
 
   // The singular promised one figure, so "10, 20 and 30 mice" is all of a piece.
@@ -227,7 +227,7 @@ fn fits_the_head(tokens: Tokens, list: Listing, at: Int) -> Bool {
   if list.opening.is_plural and is_promised(link, list.steps.get(at - 1)?.link) { return true }
 
   // After a bare comma, the number may be the subject of a new clause, as in "Fig. 2, 3 were lost".
-  end = skip_note(tokens, item.end)
+  end = skip_aside(tokens, item.end)
   ends_a_phrase(tokens, end) or (link != :comma and cannot_be_counted(tokens.text(end)))
 }
 
@@ -244,10 +244,10 @@ table is_promised(link: Link, link_before: Link?) -> Bool {
 fn fits_the_tail(tokens: Tokens, list: Listing, tail: Tail, at: Int) -> Bool {
   item = list.steps[at].item
   if at < tail.first_range {
-    return at == list.steps.size - 1 and ends_a_phrase(tokens, skip_note(tokens, item.end))
+    return at == list.steps.size - 1 and ends_a_phrase(tokens, skip_aside(tokens, item.end))
   }
 
-  if ends_a_phrase(tokens, skip_note(tokens, item.end)) { return true }
+  if ends_a_phrase(tokens, skip_aside(tokens, item.end)) { return true }
 
   // In "In Figs. 1 and 2, 10–20 were dead", the range is the verb's subject.
   after = tokens.text(item.end)
@@ -262,7 +262,7 @@ fn fits_the_tail(tokens: Tokens, list: Listing, tail: Tail, at: Int) -> Bool {
 fn hands_over(tokens: Tokens, list: Listing, at: Int) -> Bool {
   if at != list.steps.size - 1 { return false }
 
-  end = skip_note(tokens, list.steps[at].item.end)
+  end = skip_aside(tokens, list.steps[at].item.end)
   tokens.text(end) == "and"
     and not tokens.is_number(end + 1)
     and (list.opening.is_plural or names_another(tokens.text(end + 1), list.opening.series.noun))

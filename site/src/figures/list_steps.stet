@@ -5,7 +5,7 @@ import ./links { Link, read_link }
 import ./ranges { Noun }
 import ./references {
   Item, Opening, closing_noun, names_several_panels, noun_named, read_any_item, read_item,
-  read_opening, skip_note, with_closing,
+  read_opening, skip_aside, with_closing,
 }
 import ./tokens { Token, Tokens }
 
@@ -46,7 +46,7 @@ pub fn read_steps(tokens: Tokens, opening: Opening, first: Item) -> List<Step> {
 }
 
 pub fn read_step(tokens: Tokens, opening: Opening, previous: Item) -> Step? {
-  start = skip_note(tokens, previous.loose_end)
+  start = skip_aside(tokens, previous.loose_end)
   (link, at) = try read_link(tokens, start)
   if link is :comma | :serial_comma | :conjunction {
     item = try read_item(tokens, at, opening.series)
@@ -77,7 +77,7 @@ pub fn read_step(tokens: Tokens, opening: Opening, previous: Item) -> Step? {
 
 // After a semicolon, a bare number is more likely a reference, as in "(Figs. 1 and 2; 12, 13)".
 fn is_sure_figure(tokens: Tokens, item: Item) -> Bool {
-  end = skip_note(tokens, item.loose_end)
+  end = skip_aside(tokens, item.loose_end)
   (item.has_prefix or item.has_panels)
     and (ends_a_phrase(tokens, end) or read_link(tokens, end) is not none)
 }

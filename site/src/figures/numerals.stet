@@ -1,6 +1,6 @@
 // Lets "Table IV" and "Tables II–IV" be read as if they had digits.
 import ./links { read_link }
-import ./references { is_dash, read_any_item, read_opening, skip_note }
+import ./references { is_dash, read_any_item, read_opening, skip_aside }
 import ./tokens { Tokens, may_name_a_table }
 
 const ones = ["", "i", "ii", "iii", "iv", "v", "vi", "vii", "viii", "ix"]
@@ -48,7 +48,7 @@ fn convert_list(edit tokens: Tokens, start: Int, is_plural: Bool) {
       return
     }
 
-    at = max(at + 1, skip_note(tokens, at))
+    at = max(at + 1, skip_aside(tokens, at))
   }
 }
 

@@ -4,7 +4,7 @@ import ./brackets { unbracketed_tokens }
 import ./designations { Designation, read_designation, starts_a_number }
 import ./links { Link, read_link }
 import ./other_papers { is_in_another_paper }
-import ./references { read_opening, skip_note }
+import ./references { read_opening, skip_aside }
 import ./spans { read_citation }
 import ./tokens { Tokens, may_name_either }
 
@@ -21,7 +21,7 @@ pub fn find_other_names(text: Str, only_at_start: Bool = false) -> List<Text> {
   while at < tokens.all.size and (at == 0 or not only_at_start) {
     (found, end) = read_names(tokens, at) else {
       // The "Fig" of "S1 Fig. A map" begins no name.
-      at = read_citation(tokens, at).map(it => it.1) else (at + 1)
+      at = read_citation(tokens, at)?.end else (at + 1)
       continue
     }
 
@@ -122,7 +122,7 @@ fn Lead.checks(self, designation: Designation) -> Bool {
 fn read_next(tokens: Tokens, lead: Lead, previous: Designation) -> (Link, Designation)? {
   // The nearer end comes first, since the second letter of "A.1 and A.2" looks like a panel.
   for end in [previous.end, previous.item?.loose_end else previous.end] {
-    (link, at) = read_link(tokens, skip_note(tokens, end)) else continue
+    (link, at) = read_link(tokens, skip_aside(tokens, end)) else continue
     var next = read_designation(tokens, at) else continue
     if link.is_range() and next.prefix.is_empty() { next.prefix = previous.prefix }
     if not may_follow(tokens, previous, next) { continue }

@@ -33,7 +33,8 @@ pub fn is_closer(text: Str) -> Bool { text is ")" | "]" | ";" }
 
 pub fn read_opening(tokens: Tokens, start: Int) -> Opening? {
   (tier, at) = read_qualifier(tokens, start)
-  if is_plain_table(tokens, start) { none } else { read_noun(tokens, at, tier) }
+  opening = try read_noun(tokens, at, tier)
+  if is_plain_table(tokens, start) { none } else { opening }
 }
 
 pub table noun_named(word: Str) -> Noun? {
@@ -128,7 +129,7 @@ pub fn with_closing(tokens: Tokens, item: Item) -> Item {
 }
 
 // Skips a few words that say where in a figure to look, as in "(white arrows)" or ", top,".
-pub fn skip_note(tokens: Tokens, start: Int) -> Int {
+pub fn skip_aside(tokens: Tokens, start: Int) -> Int {
   if tokens.text(start) == "," and tokens.text(start + 2) is "," | ";" {
     return if places.has(tokens.text(start + 1)) { start + 2 } else { start }
   }

@@ -5,11 +5,13 @@ import ./ranges { Figure, FigureRange, Noun, Series }
 import ./references { Item, Opening, is_closer, read_item, read_opening, with_closing }
 import ./tokens { Tokens }
 
-// Returns what's cited, and the position of the token after the citation.
-pub fn read_citation(tokens: Tokens, start: Int) -> (List<FigureRange>, Int)? {
+// A citation among the tokens. `start` is the position of its first, and `end` of the one after it.
+pub data Span { start: Int, end: Int, ranges: List<FigureRange> }
+
+pub fn read_citation(tokens: Tokens, start: Int) -> Span? {
   // No list or range runs from a figure into a table, or back.
-  claim if result is some((ranges, _)) {
-    every range in ranges { range.series.noun == ranges[0].series.noun }
+  claim if result is some(span) {
+    every range in span.ranges { range.series.noun == span.ranges[0].series.noun }
   }
 
   (first, steps) = try (read_opened_list(tokens, start)
@@ -26,7 +28,7 @@ pub fn read_citation(tokens: Tokens, start: Int) -> (List<FigureRange>, Int)? {
   }
 
   end = if is_closer(tokens.text(previous.loose_end)) { previous.loose_end } else { previous.end }
-  (ranges, end)
+  Span { start, end, ranges }
 }
 
 // Reads a list such as "Figs. 1 and 2", and drops the doubtful numbers from its end.

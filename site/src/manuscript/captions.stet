@@ -164,8 +164,8 @@ fn is_subject(tokens: Tokens, item: Item) -> Bool {
   }
 
   // "Fig. 1–Table 3 show it" is no range, but it's no title either.
-  if is_dash(tokens.text(at)) and read_citation(tokens, at + 1) is some((ranges, end)) {
-    return ranges[0].series.noun != item.figure.series.noun and is_verb(tokens.text(end))
+  if is_dash(tokens.text(at)) and read_citation(tokens, at + 1) is some(span) {
+    return span.ranges[0].series.noun != item.figure.series.noun and is_verb(tokens.text(span.end))
   }
 
   word = tokens.all.get(at) else return false
@@ -201,7 +201,7 @@ fn says_related_to(tokens: Tokens, start: Int) -> Bool {
   true
 }
 
-// Whether a title comes next, after any notes in brackets and panels' letters in lower case.
+// Whether a title comes next, after any asides in brackets and panels' letters in lower case.
 fn has_title(line: Str, tokens: Tokens, start: Int) -> Bool {
   var at = start
   loop {
@@ -230,7 +230,7 @@ fn is_small_letter(tokens: Tokens, at: Int) -> Bool {
   tokens.text(at).bytes is ['a'..='z'] and not tokens.is_capitalized(at)
 }
 
-// Skips a note such as "(left)", if there's one here.
+// Skips an aside such as "(left)", if there's one here.
 fn skip_brackets(tokens: Tokens, at: Int) -> Int {
   if tokens.text(at) != "(" { return at }
   length = tokens.all[at..].find_where(token => token.text == ")") else return at

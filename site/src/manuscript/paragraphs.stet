@@ -2,10 +2,10 @@
 // also breaks in the middle of sentences, and of citations.
 import unicode
 import ../figures/citations { find_citations }
+import ../figures/notes { is_note_paragraph, is_wrapped_citation }
 import ../figures/other_names { find_other_names }
 import ../prose
 import ./captions { read_caption }
-import ./notes { is_placeholder, is_wrapped_citation }
 
 // What a heading says about the text below it.
 pub type Part = main | back_matter | references | legends
@@ -70,7 +70,7 @@ fn runs_on(paragraph: Str, line: Str, next: Str) -> Bool {
   }
 
   if part_headed(next) is not none { return leads_into(paragraph, next) }
-  if is_placeholder(paragraph) {
+  if is_note_paragraph(paragraph) {
     return is_wrapped_citation(paragraph, next) and read_caption(next) is none
   }
 

@@ -1,6 +1,6 @@
 // Splits a manuscript into paragraphs, and sets apart the captions and tables that were left in it.
+import ../figures/notes { unwrap_notes }
 import ./captions { Caption, read_caption }
-import ./notes { unwrap_notes }
 import ./paragraphs { add_line, split_keeping_cells, without_tabs }
 
 // A `boxed_caption` was matched with the captions box. Other captions are among the `prose`.

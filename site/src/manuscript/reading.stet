@@ -1,8 +1,8 @@
 // Reads a pasted manuscript into paragraphs, with the citations in each.
 import unicode
 import ../figures/citations { Citation, find_citations }
+import ../figures/notes { is_note_paragraph }
 import ./captions { Caption, read_caption }
-import ./notes { is_placeholder }
 import ./paragraphs { Part, part_headed }
 import ./pieces { Piece, split_around }
 
@@ -47,7 +47,7 @@ pub fn read_manuscript(manuscript: Str, captions: [Caption] = []) -> Reading {
 
     // An appendix's title can cite a figure, and only a paragraph's citations are marked.
     kind = if heading is none or not find_citations(text).is_empty() {
-      kind_of(part, source != :prose or read_caption(text) is not none or is_placeholder(text))
+      kind_of(part, source != :prose or read_caption(text) is not none or is_note_paragraph(text))
     } else {
       Kind.heading
     }
@@ -68,7 +68,7 @@ spec fn is_read_from(paragraph: Paragraph, piece: Piece) -> Bool {
   is_caption = piece.source == :boxed_caption or read_caption(text) is not none
   is_unchecked = is_caption
     or piece.source == :row
-    or is_placeholder(text)
+    or is_note_paragraph(text)
     or part_headed(paragraph.section) is some(:references | :legends)
   paragraph.text == text
     and (if piece.source == :row { paragraph.kind == :skipped })

@@ -10,6 +10,7 @@ import ../figures/references {
 import ../figures/spans { read_citation }
 import ../figures/tokens { Tokens, may_name_either }
 import ../figures/verbs { is_verb }
+import ./continued { only_says_continued, opens_with_continued }
 import ./paragraphs { paragraphs_of, part_headed, split_lines }
 
 // `whole` is the text with the figure's name before it, as it was pasted.
@@ -35,10 +36,7 @@ pub fn read_captions(text: Str) -> List<Caption> {
 // "Figure 2 (continued)" goes on with a caption that has begun already.
 fn read_new_caption(paragraph: Str) -> Caption? {
   caption = try read_caption(paragraph)
-  tokens = Tokens(caption.text.trim_prefix("(").first_chars(20))
-  is_continued = tokens.text(0) is "cont" | "contd" | "continued"
-    and tokens.text(1) is "" | "." | ":" | "(" | ")" | "*" | "'" | "’" | "on" | "from"
-  if is_continued { none } else { caption }
+  if opens_with_continued(caption.text) { none } else { caption }
 }
 
 // After "lamps on" or "as in", a line such as "Figure 2. Counts" may begin a caption or end a
@@ -179,12 +177,6 @@ fn is_subject(tokens: Tokens, item: Item) -> Bool {
     "plots" => false  // As in "Fig. 2 Q–Q plots".
     else => is_verb(word.text.trim_suffix("s")) and (has_several_panels or word.text.ends_with("s"))
   }
-}
-
-// This tells "Table 1 continued" from "Table 1 continued the trend".
-fn only_says_continued(words: Str) -> Bool {
-  words.trim_end_chars(ascii_set(".:*")).lower_ascii() is "continued" | "cont" | "contd" | "cont'd"
-    | "cont’d"
 }
 
 // "Figure S1, related to Figure 1" begins a caption, unless its sentence goes on to a verb.

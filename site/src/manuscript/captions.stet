@@ -11,7 +11,9 @@ import ../figures/spans { read_citation }
 import ../figures/tokens { Tokens, may_name_either }
 import ../figures/verbs { is_verb }
 import ./continued { only_says_continued, opens_with_continued }
-import ./paragraphs { paragraphs_of, part_headed, split_lines }
+import ./headings { part_headed }
+import ./lines { split_lines }
+import ./paragraphs { paragraphs_of }
 
 // `whole` is the text with the figure's name before it, as it was pasted.
 pub data Caption { figure: Figure, text: Text, whole: Text }

@@ -1,6 +1,6 @@
 // Takes out the line numbers that come with text from a PDF.
 import unicode
-import ./paragraphs { split_keeping_cells }
+import ./lines { split_keeping_cells }
 
 const shortest_run = 10
 const gaps = ascii_set(" \t")

@@ -1,7 +1,8 @@
 // Splits a manuscript into paragraphs, and sets apart the captions and tables that were left in it.
 import ../figures/notes { unwrap_notes }
 import ./captions { Caption, read_caption }
-import ./paragraphs { add_line, split_keeping_cells, without_tabs }
+import ./lines { split_keeping_cells, without_tabs }
+import ./paragraphs { add_line }
 
 // A `boxed_caption` was matched with the captions box. Other captions are among the `prose`.
 pub type Source = prose | boxed_caption | row

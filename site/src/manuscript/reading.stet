@@ -3,7 +3,7 @@ import unicode
 import ../figures/citations { Citation, find_citations }
 import ../figures/notes { is_note_paragraph }
 import ./captions { Caption, read_caption }
-import ./paragraphs { Part, part_headed }
+import ./headings { Part, part_headed }
 import ./pieces { Piece, split_around }
 
 // Captions, tables' rows and references are `skipped`. Otherwise every caption that was left in the

@@ -76,7 +76,7 @@ test "a sentence is read the same whether or not it opens its paragraph" {
 // What an author means by a heading, for the text below it.
 type Meaning = counted | only_checked | unchecked
 
-const headings: List<(Text, Meaning)> = [
+const known_headings: List<(Text, Meaning)> = [
   ("Results", :counted),
   ("2. Material and Methods", :counted),
   ("METHODS AND MATERIALS", :counted),
@@ -115,7 +115,7 @@ const headings: List<(Text, Meaning)> = [
 ]
 
 test "a section is read as its own heading says, whatever came before it" (picks: List<u8>) {
-  sections = picks.map(pick => headings[pick % headings.size])
+  sections = picks.map(pick => known_headings[pick % known_headings.size])
   reading = read_manuscript(sections.map(it => "{it.0}\nIt fell (Fig. 2).").join("\n"))
   expect reading.paragraphs.filter(it => not it.citations.is_empty()).map(it => it.section)
     == sections.filter(it => it.1 != :unchecked).map(it => it.0)

@@ -5,7 +5,7 @@ import ../figures/other_names { find_other_names }
 import ../figures/ranges { Declared, Figure, FigureRange }
 import ../lists { has_no_repeats }
 import ./captions { Caption, read_caption, without_bullet }
-import ./paragraphs { split_lines }
+import ./lines { split_lines }
 import ./reading { Reading }
 import ./report { FigureReport, deserves, report_figures }
 

@@ -1,4 +1,5 @@
 // Reads what stands after "Figure" or "Table" in any series, such as "2b", "A1" or "IV".
+import ./numerals { looks_roman }
 import ./references { Item, is_dash, read_any_item }
 import ./tokens { Tokens }
 
@@ -30,7 +31,7 @@ pub fn read_designation(tokens: Tokens, start: Int) -> Designation? {
     return Designation { prefix: letters + gap, item, end: item.end }
   }
 
-  is_whole = letters.size == 1 or letters.bytes.all(byte => byte is 'I' | 'V' | 'X')
+  is_whole = letters.size == 1 or looks_roman(letters)
   if not is_capitalized or not is_whole { return none }
 
   // A number that no series has, as in "S0", is still part of the name.

@@ -13,6 +13,7 @@ import unicode
 import ../prose { plain_words }
 import ./brackets { unbracketed_tokens }
 import ./links { read_link }
+import ./numerals { looks_roman }
 import ./other_names { is_lettered_table, starts_any_name }
 import ./references { read_opening }
 import ./spans { Span }
@@ -109,7 +110,7 @@ const citation_words = [
   "to",
 ]
 
-// Whether all of this paragraph is a note, or several. Outside square notes, it takes two signs.
+// Whether all of this paragraph is a note, or several.
 pub fn is_note_paragraph(whole: Str) -> Bool {
   var text = whole
   while square_note_size(text) is some(size) { text = text[size..].trim_start() }
@@ -119,12 +120,14 @@ pub fn is_note_paragraph(whole: Str) -> Bool {
   if not (may_name_a_figure(text) or has_a_table(text)) { return false }
 
   words = plain_words(text)
-  signs = [
-    is_bracketed(text) or words is ["insert" | "place" | "please", ..],
-    words.last() == "here",
-    words.all(word => note_words.has(word) or citation_words.has(word) or is_label(word, text)),
-  ]
-  signs.count(sign => sign) >= 2
+  opens_like_one = is_bracketed(text) or words is ["insert" | "place" | "please", ..]
+  ends_like_one = words.last() == "here"
+  if opens_like_one == ends_like_one { return opens_like_one }
+
+  // With just one of those signs, it can have no other words.
+  words.all(
+    word => note_words.has(word) or citation_words.has(word) or numbers_a_figure(word, text)
+  )
 }
 
 // Whether what looks like a note is a citation, in a sentence that goes on in the next line. A word
@@ -132,7 +135,7 @@ pub fn is_note_paragraph(whole: Str) -> Bool {
 pub fn is_wrapped_citation(text: Str, next: Str) -> Bool {
   opening = next.cut(' ').0.char_list()
   is_bracketed(text)
-    and plain_words(text).all(word => citation_words.has(word) or is_label(word, text))
+    and plain_words(text).all(word => citation_words.has(word) or numbers_a_figure(word, text))
     and opening.first() is some(first)
     and unicode.is_lower(first)
     and not opening.any(char => unicode.is_upper(char))
@@ -154,9 +157,9 @@ fn has_a_table(text: Str) -> Bool {
 
 fn is_bracketed(text: Str) -> Bool { text.bytes is ['[', .., ']'] | ['<', .., '>'] }
 
-// Whether this numbers a figure or a panel, as "2", "s1" and "b" do, or a table, as "iv" does.
-fn is_label(word: Str, text: Str) -> Bool {
+// As "2", "s1" and "b" do. Only a table has a numeral such as "iv", so that takes one in the text.
+fn numbers_a_figure(word: Str, text: Str) -> Bool {
   word.size == 1
     or word.bytes.any(byte => byte.is_digit())
-    or (word.bytes.all(byte => byte is 'i' | 'v' | 'x') and has_a_table(text))
+    or (looks_roman(word.upper_ascii()) and has_a_table(text))
 }

@@ -8,6 +8,12 @@ const ones = ["", "i", "ii", "iii", "iv", "v", "vi", "vii", "viii", "ix"]
 // The numerals from I to XXXIX, each at its own number.
 const numerals: List<Text> = List.filled_by(40, it => "x".repeat(it / 10) + ones[it % 10])
 
+// Whether a word has only the capitals of a Roman numeral, in any order. An L is left out unless
+// it's asked for, since sections and main tables don't run to XL.
+pub fn looks_roman(word: Str, with_l: Bool = false) -> Bool {
+  word != "" and word.bytes.all(byte => byte is 'I' | 'V' | 'X' or (with_l and byte == 'L'))
+}
+
 pub fn arabic_tokens(paragraph: Str) -> Tokens {
   var tokens = Tokens(paragraph), at = 0
   if not may_name_a_table(paragraph) { return tokens }

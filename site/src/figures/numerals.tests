@@ -75,3 +75,8 @@ test "a word after a table's number isn't a numeral" {
 test "a numeral's mark covers its letters" {
   expect marked("É (Tables II–XVIIIb, 30 mice)") == ["Tables II–XVIIIb"]
 }
+
+test "a word looks Roman by its capitals alone, and has an L only if that's asked for" {
+  expect looks_roman(each("I", "XXXIX", "IIII", "VX"))
+  expect not looks_roman(each("", "iv", "IVb", "XL")) and looks_roman("XL", with_l: true)
+}

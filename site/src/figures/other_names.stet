@@ -3,6 +3,7 @@ import ./amounts { cannot_be_counted, ends_a_phrase }
 import ./brackets { unbracketed_tokens }
 import ./designations { Designation, read_designation, starts_a_number }
 import ./links { Link, read_link }
+import ./numerals { looks_roman }
 import ./other_papers { is_in_another_paper }
 import ./references { read_opening, skip_aside }
 import ./spans { read_citation }
@@ -109,10 +110,11 @@ pub fn is_lettered_table(tokens: Tokens, at: Int) -> Bool {
 // Reads a numeral that no main table has, as in "Table XL" and "Table SII".
 fn read_table_numeral(tokens: Tokens, lead: Lead) -> Designation? {
   token = try tokens.all.get(lead.end)
-  is_numeral = token.capital_count == token.text.size
-    and token.text.trim_prefix("s").bytes.all(byte => byte is 'i' | 'v' | 'x' | 'l')
-  if not is_numeral or not lead.name.ends_with("Table") { return none }
-  Designation { prefix: token.text.upper_ascii(), item: none, end: lead.end + 1 }
+  if token.capital_count != token.text.size or not lead.name.ends_with("Table") { return none }
+
+  letters = token.text.upper_ascii()
+  if not looks_roman(letters.trim_prefix("S"), with_l: true) { return none }
+  Designation { prefix: letters, item: none, end: lead.end + 1 }
 }
 
 fn Lead.checks(self, designation: Designation) -> Bool {

@@ -1,5 +1,6 @@
 // Knows a heading by its own line. Whether the line above runs on into it is for paragraphs.stet.
 import unicode
+import ../figures/numerals { looks_roman }
 import ../prose
 
 // What a heading says about the text below it.
@@ -17,7 +18,7 @@ pub fn usual_part(line: Str) -> Part? {
   if after.starts_with(")") or after.has(',') { return none }
 
   var words = prose.plain_words(line)
-  if opens_with_a_label(line) { _ = words.remove(0) }
+  if opens_with_a_letter_or_numeral(line) { _ = words.remove(0) }
   start = try words.find_where(word => word.to_int() is none)
   if words[start..].count(word => word.to_int() is not none) > 1 or words.last() == "and" {
     return none
@@ -32,14 +33,10 @@ pub fn usual_part(line: Str) -> Part? {
 }
 
 // Whether a line opens like "IV Results" or "B. Results".
-fn opens_with_a_label(line: Str) -> Bool {
+fn opens_with_a_letter_or_numeral(line: Str) -> Bool {
   first = line.trim_start_chars(ascii_set("*#( ")).cut(' ').0
-  label = first.trim_end_chars(ascii_set(".)"))
-  match label.bytes {
-    [] => false
-    ['A'..='Z' | 'a'..='z'] if label != first => true
-    else => label.bytes.all(byte => byte is 'I' | 'V' | 'X')
-  }
+  bare = first.trim_end_chars(ascii_set(".)"))
+  (bare.bytes is ['A'..='Z' | 'a'..='z'] and bare != first) or looks_roman(bare)
 }
 
 const name_ends = ascii_set(".:|*")
@@ -55,7 +52,7 @@ pub fn supplement_part(line: Str) -> Part? {
   if not (is_appendix or is_supplement) or name.ends_with(")") { return none }
   if goes_on_from_its_number(after else "") { return none }
 
-  title = (rest else "").words().list().filter(word => not is_label(word)).join(" ")
+  title = (rest else "").words().list().filter(word => not numbers_an_appendix(word)).join(" ")
   words = prose.plain_words(title).filter(word => word != "and")
   if part_named(words.join(" ")) is some(part) {
     return if part == :main { :back_matter } else { part }
@@ -76,18 +73,18 @@ pub fn supplement_part(line: Str) -> Part? {
 // The stop in "Appendix A.1 gives the proof" is inside a number. `text` is what follows that stop.
 fn goes_on_from_its_number(text: Str) -> Bool {
   (number, some(rest)) = text.cut(' ') else return false
-  is_label(number)
+  numbers_an_appendix(number)
     and number.trim_end_chars(name_ends) == number
     and rest.get(0) is some('a'..='z' | '(')
 }
 
-// Whether this numbers an appendix, as "A", "2", "S1", "IV" and "A–C" do.
-fn is_label(word: Str) -> Bool {
-  word.size == 1
-    or word.bytes.any(byte => byte.is_digit())
-    or word.trim_suffix(",").replace("–", "-").split('-').list().all(part => {
-      part.bytes is ['A'..='Z'] or (part != "" and part.bytes.all(byte => byte is 'I' | 'V' | 'X'))
-    })
+// As "A", "2", "S1", "IV" and "A–C" do. A heading's words keep their case and dashes, so this can
+// take a range and insist on capitals, which `numbers_a_figure` can't do in a note.
+fn numbers_an_appendix(word: Str) -> Bool {
+  if word.size == 1 or word.bytes.any(byte => byte.is_digit()) { return true }
+
+  range = word.trim_suffix(",").replace("–", "-")
+  range.split('-').list().all(part => part.bytes is ['A'..='Z'] or looks_roman(part))
 }
 
 table part_named(heading: Str) -> Part? {

@@ -13,9 +13,11 @@ const doubtful_degrees = ["MS", "MA", "BS", "BA", "RN", "DO", "JD"]
 
 const gaps = ascii_set(", ")
 
-// Returns a pasted name without its degrees or suffix, and then that suffix. `follows_a_word` says
-// that the name began in another cell.
-pub fn split_ending(cell: Str, follows_a_word: Bool = false) -> (Text, Text) {
+// A name without its degrees or suffix, and that suffix, which may be empty.
+pub data Suffixed { name: Text, suffix: Text }
+
+// `follows_a_word` says that the name began in another cell.
+pub fn split_ending(cell: Str, follows_a_word: Bool = false) -> Suffixed {
   closed_up = cell.replace("Ph. D.", "Ph.D.").replace("M. Sc.", "M.Sc.")
   var name: Str = closed_up, suffix = ""
   while cut_last_word(name) is some((rest, last)) {
@@ -35,10 +37,10 @@ pub fn split_ending(cell: Str, follows_a_word: Bool = false) -> (Text, Text) {
   if suffix == ""
       and name.cut_last(',') is (start, some(given))
       and cut_suffix(start) is some((family, own)) {
-    return ("{family},{given}", own)
+    return Suffixed { name: "{family},{given}", suffix: own }
   }
 
-  (name, suffix)
+  Suffixed { name, suffix }
 }
 
 // Returns none unless the name ends in a suffix, and has a word before that.

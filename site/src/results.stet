@@ -46,12 +46,12 @@ pub live are_captions_numbered = @unnumbered_captions is not none
 live manuscript_to_read = @unnumbered_manuscript else @manuscript_text
 live captions_to_read = @unnumbered_captions else @captions_text
 
-pub live legends = read_captions(@captions_to_read)
+pub live found_captions = read_captions(@captions_to_read)
 
 // While this stays the same, typing a caption doesn't read the manuscript again.
-live legends_in_text = @legends.filter(caption => @words.has(caption.whole))
-pub live read_text = read_manuscript(@manuscript_to_read, captions: @legends_in_text)
-pub live figure_reports = report_figures(@read_text, @legends, @declared_counts)
+live captions_in_text = @found_captions.filter(caption => @words.has(caption.whole))
+pub live read_text = read_manuscript(@manuscript_to_read, captions: @captions_in_text)
+pub live figure_reports = report_figures(@read_text, @found_captions, @declared_counts)
 live names_in_text = other_names_in_text(@read_text)
 live names_in_captions = other_names_in_captions(@captions_to_read)
 live skipped_ranges = find_skipped_ranges(@read_text)

@@ -7,9 +7,9 @@ import ./finding { messages }
 
 test "faults in figures are put in words" {
   text = read_manuscript("See Figs. 2–3, Fig. 5, Fig. 1, Fig. 4 and Figs. 7–999.")
-  legends =
+  captions =
     read_captions("Fig. 1. A\nFig. 2. B\nFig. 2. B\nFig. 3. C\nFig. 4. D\nFig. 5. E\nFig. 6. F")
-  expect messages(check_figures(report_figures(text, legends, Declared { figures: 5 }))) == [
+  expect messages(check_figures(report_figures(text, captions, Declared { figures: 5 }))) == [
     "Figures 7–999 are missing from the captions.",
     "Figure 6 is never cited.",
     "Figures 2 and 3 are first mentioned before Figure 1.",
@@ -21,8 +21,8 @@ test "faults in figures are put in words" {
 
 test "faults in tables get sentences of their own" {
   text = read_manuscript("See Table 2, Table 1 and Tables S1–S3.")
-  legends = read_captions("Table 1. A\nFig. 1. B\nTable 2. C\nTable 2. D\nTable 3. E")
-  expect messages(check_figures(report_figures(text, legends, Declared { tables: 2 }))) == [
+  captions = read_captions("Table 1. A\nFig. 1. B\nTable 2. C\nTable 2. D\nTable 3. E")
+  expect messages(check_figures(report_figures(text, captions, Declared { tables: 2 }))) == [
     "Tables S1–S3 are missing from the captions.",
     "Figure 1 is never cited.",
     "Table 3 is never cited.",

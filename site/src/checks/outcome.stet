@@ -52,13 +52,13 @@ pub fn Outcome.status(self) -> Text {
 pub proof fn ready_paper_has_sound_figures(
   outcome: Outcome,
   text: Reading,
-  legends: [Caption],
+  captions: [Caption],
   declared: Declared,
   figure: Figure,
   other: Figure,
 ) {
-  spec captioned = legends.map(caption => caption.figure)
-  claim if report_figures(text, legends, declared) returns reports {
+  spec captioned = captions.map(caption => caption.figure)
+  claim if report_figures(text, captions, declared) returns reports {
     if outcome.figures == reports and outcome.status() == "Ready to submit" {
       captioned.has(figure) == is_cited(ranges_in(text), figure)
         and not jumps_ahead(ranges_in(text), figure, other)
@@ -73,13 +73,13 @@ pub proof fn ready_paper_has_sound_figures(
     }
   }
 
-  if report_figures(text, legends, declared) returns reports {
+  if report_figures(text, captions, declared) returns reports {
     if outcome.figures == reports and outcome.status() == "Ready to submit" {
       prove are_faultless(reports)
-      prove not deserves(text, legends, declared, figure, :missing)
-      prove not deserves(text, legends, declared, figure, :uncited)
-      prove not deserves(text, legends, declared, figure, :out_of_order)
-      prove not deserves(text, legends, declared, figure, :undeclared)
+      prove not deserves(text, captions, declared, figure, :missing)
+      prove not deserves(text, captions, declared, figure, :uncited)
+      prove not deserves(text, captions, declared, figure, :out_of_order)
+      prove not deserves(text, captions, declared, figure, :undeclared)
     }
   }
 }
@@ -90,17 +90,17 @@ pub proof fn ready_paper_has_sound_figures(
 pub proof fn ready_paper_keeps_to_counts(
   paper: Paper,
   text: Reading,
-  legends: [Caption],
+  captions: [Caption],
   others: [Finding],
   found: [Figure],
 ) {
   require has_no_repeats(found)
   require every figure in found {
     figure.series.tier == :main
-      and (is_cited(ranges_in(text), figure) or legends.any(caption => caption.figure == figure))
+      and (is_cited(ranges_in(text), figure) or captions.any(caption => caption.figure == figure))
   }
 
-  claim if report_figures(text, legends, paper.declared()) returns reports {
+  claim if report_figures(text, captions, paper.declared()) returns reports {
     if Outcome(paper, text.word_count, reports, others) returns outcome {
       if outcome.status() == "Ready to submit" {
         (paper.display_limit.is_blank()
@@ -112,7 +112,7 @@ pub proof fn ready_paper_keeps_to_counts(
     }
   }
 
-  if report_figures(text, legends, paper.declared()) returns reports {
+  if report_figures(text, captions, paper.declared()) returns reports {
     spec mains = reports.filter(it => it.figure.series.tier == :main).map(it => it.figure)
     prove every figure in found { reports.map(it => it.figure).has(figure) }
     prove every figure in found { mains.has(figure) }

@@ -54,7 +54,7 @@ fn unbracket_list(edit tokens: Tokens, start: Int) {
   if closer_of_numbers(tokens, start) is none { return }
 
   var at = start
-  while may_be_in_list(tokens, at) {
+  while may_be_in_bracketed_list(tokens, at) {
     if closer_of_numbers(tokens, at) is some(close) { tokens.drop_brackets(at, close) }
     at = max(at + 1, skip_aside(tokens, at))
   }
@@ -65,7 +65,7 @@ fn closer_of_numbers(tokens: Tokens, open: Int) -> Int? {
   if tokens.text(open) != "(" or not starts_a_number(tokens, open + 1) { return none }
 
   var at = open + 2, depth = 1
-  while may_be_in_list(tokens, at) {
+  while may_be_in_bracketed_list(tokens, at) {
     if tokens.text(at) == "(" { depth += 1 }
     if tokens.text(at) == ")" { depth -= 1 }
     if depth == 0 { return at }
@@ -75,8 +75,9 @@ fn closer_of_numbers(tokens: Tokens, open: Int) -> Int? {
   none
 }
 
-// Whether this may be a number, a panel, a link or an aside of one word.
-fn may_be_in_list(tokens: Tokens, at: Int) -> Bool {
+// Whether this may be a number, a panel, a link or an aside of one word. That takes in more than
+// `may_be_between_numerals`, since brackets may hold "A.1", "1Ai" or "1 (top)".
+fn may_be_in_bracketed_list(tokens: Tokens, at: Int) -> Bool {
   word = tokens.text(at)
   tokens.is_number(at)
     or word is "(" | ")" | "."

@@ -41,7 +41,7 @@ pub fn read_steps(tokens: Tokens, opening: Opening, first: Item) -> List<Step> {
     steps.push(Step { ..step, item })
   }
 
-  steps.truncate(count_figure_steps(tokens, opening, first, steps))
+  steps.truncate(count_own_steps(tokens, opening, first, steps))
   steps
 }
 
@@ -85,18 +85,18 @@ fn is_sure_figure(tokens: Tokens, item: Item) -> Bool {
 // This tells "3 B" from "24 h" and "300 K". Panels are the capitals A to H, or else they're written
 // like those of the list's first figure.
 fn has_loose_panels(tokens: Tokens, item: Item, first: Item) -> Bool {
-  label = loose_label(tokens, item) else return false
-  (label.is_capitalized and label.text.bytes is ['a'..='h'])
-    or loose_label(tokens, first)?.is_capitalized == label.is_capitalized
+  panel = loose_panel(tokens, item) else return false
+  (panel.is_capitalized and panel.text.bytes is ['a'..='h'])
+    or loose_panel(tokens, first)?.is_capitalized == panel.is_capitalized
 }
 
-fn loose_label(tokens: Tokens, item: Item) -> Token? {
+fn loose_panel(tokens: Tokens, item: Item) -> Token? {
   if item.loose_end == item.end { return none }
   tokens.all[item.end - 1..item.loose_end].first_where(token => token.text[0] is 'a'..='z')
 }
 
 // A list's last numbers can belong to another noun, as in "Figs. S1–S3, S1 and S2 Tables".
-fn count_figure_steps(tokens: Tokens, opening: Opening, first: Item, steps: [Step]) -> Int {
+fn count_own_steps(tokens: Tokens, opening: Opening, first: Item, steps: [Step]) -> Int {
   last = steps.last()?.item else return 0
   var count = steps.size - 1, fewest = 0
   if has_other_noun(tokens, last) {

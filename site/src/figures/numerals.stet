@@ -50,7 +50,7 @@ fn convert_list(edit tokens: Tokens, start: Int, is_plural: Bool) {
     if read_numeral(tokens, at) is some((number, letter_count)) {
       if at > first and is_ordinary_word(tokens, at, is_plural) { return }
       tokens.write_as_digits(at, letter_count, number)
-    } else if not may_be_in_list(tokens, at) {
+    } else if not may_be_between_numerals(tokens, at) {
       return
     }
 
@@ -81,7 +81,7 @@ fn read_numeral(tokens: Tokens, at: Int) -> (Int, Int)? {
 fn is_ordinary_word(tokens: Tokens, at: Int, is_plural: Bool) -> Bool {
   if tokens.text(at + 1) == "-" and tokens.is_attached(at + 2) {
     return read_numeral(tokens, at + 2) is none
-      and not may_be_in_list(tokens, at + 2)
+      and not may_be_between_numerals(tokens, at + 2)
       and read_opening(tokens, at + 2) is none
   }
 
@@ -94,8 +94,9 @@ fn is_ordinary_word(tokens: Tokens, at: Int, is_plural: Bool) -> Bool {
     and not is_dash(tokens.text(at - 1))
 }
 
-// Whether this may be a number, a panel or a link.
-fn may_be_in_list(tokens: Tokens, at: Int) -> Bool {
+// Whether this may be a number, a panel or a link. Unlike in brackets, a stop or a longer word ends
+// the list, or the "V" of "Table II. V is the volume" would be a numeral.
+fn may_be_between_numerals(tokens: Tokens, at: Int) -> Bool {
   tokens.is_number(at)
     or tokens.text(at) is "(" | ")" | "…"
     or tokens.text(at).bytes is ['a'..='z']

@@ -176,27 +176,31 @@ fn skip_loose_panels(tokens: Tokens, start: Int) -> Int {
     while tokens.is_attached(end) and is_suffix(tokens.text(end)) { end += 1 }
     if is_open and tokens.text(end) == ")" { (end, is_open) = (end + 1, false) }
 
-    at = next_label(tokens, end) else return end
-    if (tokens.text(at) == "a" and end > start) or starts_a_name(tokens, at) { return end }
+    at = next_panel(tokens, end) else return end
+    if (tokens.text(at) == "a" and end > start) or starts_a_hyphenated_name(tokens, at) {
+      return end
+    }
+
     is_open = is_open or tokens.text(at - 1) == "("
     end = at + 1
   }
 }
 
-// The position of the panel's label that comes next, if there's one after any joining words.
-fn next_label(tokens: Tokens, start: Int) -> Int? {
+// The position of the panel's letter that comes next, if there's one after any joining words.
+fn next_panel(tokens: Tokens, start: Int) -> Int? {
   var at = start
   while tokens.text(at) is "," | "and" | "&" | "to" | "(" or is_dash(tokens.text(at)) { at += 1 }
-  label = tokens.text(at)
-  if is_panel(tokens, at) or is_subpanel(label) or numerals.has(label) { at } else { none }
+  word = tokens.text(at)
+  if is_panel(tokens, at) or is_subpanel(word) or numerals.has(word) { at } else { none }
 }
 
-// This tells "Fig. 2, U-87 cells" from "Figs. 1 A-3 C".
-fn starts_a_name(tokens: Tokens, at: Int) -> Bool {
+// Whether this letter begins the name of some other thing, and is no panel. This tells "Fig. 2,
+// U-87 cells" from "Figs. 1 A-3 C".
+fn starts_a_hyphenated_name(tokens: Tokens, at: Int) -> Bool {
   if not is_dash(tokens.text(at + 1)) or not tokens.is_number(at + 2) { return false }
 
   is_alone_after_comma = tokens.text(at - 1) == "," and tokens.is_number(at - 2)
-  is_alone_after_comma or (tokens.text(at + 1) == "-" and next_label(tokens, at + 3) is none)
+  is_alone_after_comma or (tokens.text(at + 1) == "-" and next_panel(tokens, at + 3) is none)
 }
 
 fn is_panel(tokens: Tokens, at: Int) -> Bool {

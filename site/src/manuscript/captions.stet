@@ -211,11 +211,12 @@ fn has_title(line: Str, tokens: Tokens, start: Int) -> Bool {
   }
 
   if at > start and is_small_letter(tokens, at - 1) and tokens.text(at) == "," { at += 1 }
-  starts_a_title(line[tokens.all[at - 1].end..]) and (at == start or not starts_a_name(tokens, at))
+  starts_a_title(line[tokens.all[at - 1].end..])
+    and (at == start or not names_a_figure_or_table(tokens, at))
 }
 
 // With no number, "Table" can begin a panel's title, as in "Fig. 2 (a) Table of counts".
-fn starts_a_name(tokens: Tokens, at: Int) -> Bool {
+fn names_a_figure_or_table(tokens: Tokens, at: Int) -> Bool {
   opening = read_opening(tokens, at) else return false
   opening.series.noun == :figure or read_any_item(tokens, opening.end) is not none
 }

@@ -62,28 +62,32 @@ pub spec fn ranges_in(text: Reading) -> [FigureRange] {
 
 pub spec fn deserves(
   text: Reading,
-  legends: [Caption],
+  captions: [Caption],
   declared: Declared,
   figure: Figure,
   fault: Fault,
 ) -> Bool {
-  (citations, captioned) = (ranges_in(text), legends.map(caption => caption.figure))
+  (citations, captioned) = (ranges_in(text), captions.map(caption => caption.figure))
   match fault {
     :missing => is_missing(citations, captioned, declared, figure)
     :uncited => captioned.has(figure) and not is_cited(citations, figure)
     :out_of_order => any other: Figure { jumps_ahead(citations, figure, other) }
-    :repeated => legends.count(caption => caption.figure == figure) > 1
+    :repeated => captions.count(caption => caption.figure == figure) > 1
     :undeclared => captioned.has(figure)
       and declared.count_in(figure.series) is some(count)
       and figure.number > count
   }
 }
 
-pub fn report_figures(text: Reading, legends: [Caption], declared: Declared) -> List<FigureReport> {
+pub fn report_figures(
+  text: Reading,
+  captions: [Caption],
+  declared: Declared,
+) -> List<FigureReport> {
   // Each figure that's listed has all the faults that it deserves, and no others.
   claim every report in result {
     every fault: Fault {
-      report.has(fault) == deserves(text, legends, declared, report.figure, fault)
+      report.has(fault) == deserves(text, captions, declared, report.figure, fault)
     }
   }
 
@@ -92,19 +96,19 @@ pub fn report_figures(text: Reading, legends: [Caption], declared: Declared) -> 
   claim has_no_repeats(listed)
   claim every figure: Figure {
     listed.has(figure)
-      == (legends.any(caption => caption.figure == figure)
-        or deserves(text, legends, declared, figure, :missing))
+      == (captions.any(caption => caption.figure == figure)
+        or deserves(text, captions, declared, figure, :missing))
   }
 
   claim every figure: Figure {
     every fault: Fault {
-      if deserves(text, legends, declared, figure, fault) { listed.has(figure) }
+      if deserves(text, captions, declared, figure, fault) { listed.has(figure) }
     }
   }
 
   mentions = mentions_in(text)
   citations = mentions.flat_map(mention => mention.ranges)
-  captioned = legends.map(caption => caption.figure)
+  captioned = captions.map(caption => caption.figure)
   missing = missing_figures(citations, captioned, declared)
   uncited = uncited_figures(citations, captioned)
   prove identical(citations, ranges_in(text))
@@ -115,13 +119,13 @@ pub fn report_figures(text: Reading, legends: [Caption], declared: Declared) -> 
     invariant reports.map(report => report.figure) == figures[..at]
     invariant every report in reports {
       every fault: Fault {
-        report.has(fault) == deserves(text, legends, declared, report.figure, fault)
+        report.has(fault) == deserves(text, captions, declared, report.figure, fault)
       }
     }
 
     report = FigureReport {
       figure,
-      captions: legends.filter(caption => caption.figure == figure).map(caption => caption.text),
+      captions: captions.filter(caption => caption.figure == figure).map(caption => caption.text),
       mentions: mentions.filter(mention => mention.ranges.any(range => range.covers(figure))),
       is_missing: missing.has(figure),
       is_uncited: uncited.has(figure),
@@ -132,7 +136,7 @@ pub fn report_figures(text: Reading, legends: [Caption], declared: Declared) -> 
 
     prove if report.overtakes.first() is some(other) { jumps_ahead(citations, figure, other) }
     prove every fault: Fault {
-      report.has(fault) == deserves(text, legends, declared, figure, fault)
+      report.has(fault) == deserves(text, captions, declared, figure, fault)
     } by {
       cases fault
     }

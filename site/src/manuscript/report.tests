@@ -3,9 +3,9 @@ import ./captions { read_captions }
 import ./reading { read_manuscript }
 
 // Says of each figure how many captions and citations it has.
-fn tally(manuscript: Str, captions: Str) -> List<Text> {
-  legends = read_captions(captions)
-  report_figures(read_manuscript(manuscript, captions: legends), legends, Declared {})
+fn tally(manuscript: Str, box: Str) -> List<Text> {
+  captions = read_captions(box)
+  report_figures(read_manuscript(manuscript, captions: captions), captions, Declared {})
     .map(it => "{it.figure.name()}: {it.captions.size} captioned, {it.mentions.size} cited")
 }
 
@@ -146,13 +146,14 @@ test "the verdicts on pasted text agree with a plain model" (
     box = captions.map(it => "\n{noun} {number_of(it.0, it.1)}. Kelp.").join("") + box
   }
 
-  legends = read_captions(box)
+  all_captions = read_captions(box)
   counts = Declared {
     figures: figure_count.map(it => FigureCount(it)),
     tables: table_count.map(it => FigureCount(it)),
   }
 
-  reports = report_figures(read_manuscript(text + box, captions: legends), legends, counts)
+  reports =
+    report_figures(read_manuscript(text + box, captions: all_captions), all_captions, counts)
   expect reports.map(it => (it.figure.name(), it.faults())) == expected
 }
 

@@ -44,14 +44,14 @@ pub fn overlooked_figures(named: [FigureRange], reports: [FigureReport]) -> List
 pub proof fn overlooked_figures_have_no_verdict(
   named: [FigureRange],
   text: Reading,
-  legends: [Caption],
+  captions: [Caption],
   declared: Declared,
   figure: Figure,
 ) {
-  claim if report_figures(text, legends, declared) returns reports {
+  claim if report_figures(text, captions, declared) returns reports {
     overlooked_figures(named, reports).has(figure)
       == (is_cited(named, figure)
-        and not legends.any(caption => caption.figure == figure)
-        and not deserves(text, legends, declared, figure, :missing))
+        and not captions.any(caption => caption.figure == figure)
+        and not deserves(text, captions, declared, figure, :missing))
   }
 }

@@ -38,7 +38,9 @@ pub fn label_authors(authors: [Author]) -> List<Text> {
 
   prove every later in 0..labels.size {
     every earlier in 0..later {
-      if is_typed[earlier] or is_typed[later] { reading(labels[earlier]) != reading(labels[later]) }
+      if is_typed[earlier] or is_typed[later] {
+        label_key(labels[earlier]) != label_key(labels[later])
+      }
     }
   }
 
@@ -59,8 +61,8 @@ pub proof fn only_names_are_worked_from(before: [Author], after: [Author]) {
         and before[at].name() == after[at].name()
     }
 
-    prove before.map(it => reading(initials(it))) == after.map(it => reading(initials(it)))
-    prove before.map(it => reading(short_name(it))) == after.map(it => reading(short_name(it)))
+    prove before.map(it => label_key(initials(it))) == after.map(it => label_key(initials(it)))
+    prove before.map(it => label_key(short_name(it))) == after.map(it => label_key(short_name(it)))
     prove shortest_forms(before) == shortest_forms(after)
   }
 }
@@ -95,14 +97,14 @@ fn number_clashes(wanted: [Text], is_typed: [Bool]) -> List<Text> {
     if is_typed[at] { stands_apart(result, at) }
   }
 
-  readings = wanted.map(label => reading(label))
-  var labels = List<Text>(), taken = copy readings
+  keys = wanted.map(label => label_key(label))
+  var labels = List<Text>(), taken = copy keys
   for at, base in wanted {
     invariant labels.size == at
     invariant every done in 0..at { is_granted(wanted, is_typed, done, labels[done]) }
-    invariant every label in wanted { taken.has(reading(label)) }
-    invariant every label in labels { reading(label) returns _ }
-    invariant every label in labels { taken.has(reading(label)) }
+    invariant every label in wanted { taken.has(label_key(label)) }
+    invariant every label in labels { label_key(label) returns _ }
+    invariant every label in labels { taken.has(label_key(label)) }
     invariant every done in 0..at {
       (labels[done] == wanted[done] and not is_contested(wanted, is_typed, done))
         or every label in wanted { not reads_alike(label, labels[done]) }
@@ -114,11 +116,11 @@ fn number_clashes(wanted: [Text], is_typed: [Bool]) -> List<Text> {
       }
     }
 
-    gives_way = is_typed[at] and must_give_way(readings, is_typed, at)
+    gives_way = is_typed[at] and must_give_way(keys, is_typed, at)
     prove gives_way == is_contested(wanted, is_typed, at)
     if gives_way {
       label = with_free_number(base, taken)
-      taken.push(reading(label))
+      taken.push(label_key(label))
       prove every other in wanted { not reads_alike(other, label) }
       prove every other in labels { not reads_alike(other, label) }
       labels.push(label)
@@ -132,25 +134,25 @@ fn number_clashes(wanted: [Text], is_typed: [Bool]) -> List<Text> {
   labels
 }
 
-fn must_give_way(readings: [Text], is_typed: [Bool], at: Int) -> Bool {
-  require 0 <= at < readings.size <= is_typed.size
-  claim result == any other in 0..readings.size {
-    (other < at or not is_typed[other]) and readings[other] == readings[at]
+fn must_give_way(keys: [Text], is_typed: [Bool], at: Int) -> Bool {
+  require 0 <= at < keys.size <= is_typed.size
+  claim result == any other in 0..keys.size {
+    (other < at or not is_typed[other]) and keys[other] == keys[at]
   }
 
-  for other, its_reading in readings {
-    if (other < at or not is_typed[other]) and its_reading == readings[at] { return true }
+  for other, its_key in keys {
+    if (other < at or not is_typed[other]) and its_key == keys[at] { return true }
   }
 
   false
 }
 
 fn with_free_number(label: Str, taken: [Text]) -> Text {
-  claim not taken.has(reading(result))
+  claim not taken.has(label_key(result))
   claim any number: Int { number >= 2 and result == numbered(label, number) }
 
   var number = 2
-  while taken.has(reading(numbered(label, number))) { number += 1 }
+  while taken.has(label_key(numbered(label, number))) { number += 1 }
 
   numbered(label, number)
 }
@@ -171,7 +173,7 @@ pub fn work_out_labels(authors: [Author]) -> List<Text> {
 spec fn are_distinct(labels: [Text]) -> Bool {
   every later in 0..labels.size {
     every earlier in 0..later {
-      labels[earlier] != labels[later] and reading(labels[earlier]) != reading(labels[later])
+      labels[earlier] != labels[later] and label_key(labels[earlier]) != label_key(labels[later])
     }
   }
 }
@@ -220,12 +222,13 @@ spec fn is_taken(labels: [Text], label: Text) -> Bool {
   any other in labels { reads_alike(other, label) }
 }
 
-spec fn reads_alike(first: Text, second: Text) -> Bool { reading(first) == reading(second) }
+spec fn reads_alike(first: Text, second: Text) -> Bool { label_key(first) == label_key(second) }
 
-// A reader tells labels apart by their letters, digits and stops. Case, accents, hyphens, spaces
-// and marks that can't be seen don't count, and nor does the stop of "Jr." or "Sr.". Nor does a
-// last stop, since "M.P" ends a sentence as "M.P.", even if a number is put after it.
-fn reading(label: Str) -> Text {
+// Labels that read alike have the same key. A reader goes by their letters, digits and stops. Case,
+// accents, hyphens, spaces and marks that can't be seen don't count, and nor does the stop of "Jr."
+// or "Sr.". Nor does a last stop, since "M.P" ends a sentence as "M.P.", even if a number is put
+// after it.
+fn label_key(label: Str) -> Text {
   folded = text_search.fold(prose.sentence(label)).replace("jr.", "jr").replace("sr.", "sr")
   noticed = unicode.split_where(folded, char => not is_noticed(char)).join("")
   (form, number) = unicode.split_suffix_where(noticed.trim_end_chars(stops), it => it.is_digit())
@@ -238,24 +241,24 @@ fn is_noticed(char: Char) -> Bool {
   char == '.' or (unicode.is_word_char(char) and not unicode.is_default_ignorable(char))
 }
 
-fn is_unique(label: Str, readings: [Text]) -> Bool {
-  own = reading(label)
-  readings.count(other => other == own) <= 1
+fn is_unique(label: Str, keys: [Text]) -> Bool {
+  own = label_key(label)
+  keys.count(other => other == own) <= 1
 }
 
 fn shortest_forms(authors: [Author]) -> List<Text> {
   claim result.size == authors.size
   claim every at, author in authors { result[at] == shortest_form(authors, author) }
 
-  initials_taken = authors.map(author => reading(initials(author)))
-  short_names_taken = authors.map(author => reading(short_name(author)))
+  initials_taken = authors.map(author => label_key(initials(author)))
+  short_names_taken = authors.map(author => label_key(short_name(author)))
   prove every author in authors {
-    initials_taken.count(other => other == reading(initials(author)))
+    initials_taken.count(other => other == label_key(initials(author)))
       == authors.count(other => reads_alike(initials(other), initials(author)))
   }
 
   prove every author in authors {
-    short_names_taken.count(other => other == reading(short_name(author)))
+    short_names_taken.count(other => other == label_key(short_name(author)))
       == authors.count(other => reads_alike(short_name(other), short_name(author)))
   }
 
@@ -272,17 +275,17 @@ fn number_repeats(wanted: [Text]) -> List<Text> {
   claim every at, form in wanted { is_made_from(result[at], form) }
   claim every at in 0..wanted.size { is_numbered_in_turn(wanted, result, at) }
 
-  readings = wanted.map(label => reading(label))
+  keys = wanted.map(label => label_key(label))
   var labels = List<Text>(), taken = List<Text>()
   for at, base in wanted {
-    invariant are_distinct(labels) and taken == labels.map(given => reading(given))
+    invariant are_distinct(labels) and taken == labels.map(given => label_key(given))
     invariant labels.size == at
     invariant every done in 0..at { is_made_from(labels[done], wanted[done]) }
     invariant every done in 0..at { is_numbered_in_turn(wanted, labels, done) }
 
     var number = 1
-    var label: Text = if is_unique(base, readings) { base } else { numbered(base, 1) }
-    while taken.has(reading(label)) {
+    var label: Text = if is_unique(base, keys) { base } else { numbered(base, 1) }
+    while taken.has(label_key(label)) {
       invariant number >= 1 and label == attempt(wanted, at, number)
       invariant every earlier in 1..number { is_taken(labels, attempt(wanted, at, earlier)) }
 
@@ -290,7 +293,7 @@ fn number_repeats(wanted: [Text]) -> List<Text> {
       label = numbered(base, number)
     }
 
-    taken.push(reading(label))
+    taken.push(label_key(label))
     labels.push(label)
   }
 

@@ -89,7 +89,9 @@ view Declarations() {
   />
 }
 
-fn count_captions(noun: Noun) -> Int { results.legends.count(it => it.figure.series.noun == noun) }
+fn count_captions(noun: Noun) -> Int {
+  results.found_captions.count(it => it.figure.series.noun == noun)
+}
 
 fn count_problem(typed: Str, count: FigureCount?) -> Str {
   if typed.is_blank() or count is not none { "" } else { "Enter a number from 0 to 999." }

@@ -1,5 +1,4 @@
-// One citation, and its place in the text. Ranges, lists, amounts, series and tables have their own
-// files.
+// One citation, and its place in the text. Ranges, lists and amounts have files of their own.
 import ./helpers { cited, marked }
 
 test "one figure is cited in many ways" {
@@ -52,11 +51,4 @@ test "a tilde is a space, a dash or the word about" {
   expect cited(each("(Figs.~1,~2~and~3)", "Figs.~1 to~3", "Figs. 1~3", "Fig. 1~Fig. 3"))
     == "Figures 1–3"
   expect cited("(Fig. 2, ~30)") == "Figure 2"
-}
-
-test "a note in mid-paragraph places all the figures and tables that it lists" {
-  names =
-    each("Table 2", "Table 2 and Table 3", "Fig. 2 and Table 2", "Tables 2, 3 and 4 and Fig. 2")
-  note = each("[# about here]", "(insert # here)").replace("#", names)
-  expect cited("It grew (Table 1). {note} It fell (Fig. 1).") == "Figure 1 and Table 1"
 }

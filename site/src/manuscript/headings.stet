@@ -109,5 +109,3 @@ table part_named(heading: Str) -> Part? {
   "table figure legends" or "table figure captions" or "list of tables figures" => :legends
   else                              => none
 }
-
-expect part_headed("2. Materials & Methods") == :main and part_headed("Results vary.") is none

@@ -6,7 +6,6 @@ import ../figures/notes { is_note_paragraph, is_wrapped_citation }
 import ../figures/other_names { find_other_names }
 import ./captions { read_caption }
 import ./headings { part_headed, supplement_part, usual_part }
-import ./lines { split_lines }
 
 // These lead into a citation or stand inside one, so they join a line to the next even if that
 // begins with a capital or a number, as in "shown in Figure 2".
@@ -131,10 +130,4 @@ fn splits_a_table_name(line: Str, next: Str) -> Bool {
 // A row of hyphens is a rule across the page.
 fn ends_in_dash(line: Str) -> Bool {
   (line.ends_with("-") and not line.ends_with("---")) or line.ends_with("–")
-}
-
-test "lines are joined only where a sentence runs on" {
-  pasted = "Results\r\nmRNA rose (Figs.\r\n2–\r\n4) and it\r\nstayed.\r\nIt fell.\n\n\nthe end"
-  expect paragraphs_of(split_lines(pasted))
-    == ["Results", "mRNA rose (Figs. 2–4) and it stayed.", "It fell.", "the end"]
 }

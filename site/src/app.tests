@@ -1,9 +1,59 @@
 import test_tabs { BrowserTab, css, open_tab }
-import ./helpers { go_to, open_with, paste_over, three_authors }
+import ./helpers {
+  affiliations, byline, go_to, named_verdicts, open_with, paste_over, problems, three_authors,
+}
 import ./steps { Step }
 import ./submission { Funder, Submission }
 
 with test_tabs
+
+test "the example in README.md runs as shown" {
+  tab = open_tab("/")
+  tab.click("Start my own")
+  go_to(tab, "Authors")
+  tab.click("Paste a list")
+  tab.paste(
+    "Authors to add",
+    """
+      Ana Ruiz | Lima Institute; Oslo University
+      Bo Li | Oslo University
+      Abe Roy | Accra College; Lima Institute
+      """,
+  )
+  tab.click("Add 3 authors")
+  expect byline(tab) == "Ana Ruiz1,2, Bo Li2 and Abe Roy1,3"
+  expect affiliations(tab) == ["1 Lima Institute", "2 Oslo University", "3 Accra College"]
+
+  go_to(tab, "Manuscript")
+  tab.paste(
+    "Manuscript text",
+    "Kelp grew (Fig. 2). The otters came back (Figs. 1–3), and then left (Fig. 5).",
+  )
+  tab.paste(
+    "Figure and table captions",
+    """
+      Figure 1. Sites.
+      Figure 2. Kelp.
+      Figure 3. Otters.
+      Figure 4. Tides.
+      """,
+  )
+  tab.type("Main figures declared", "4")
+  expect named_verdicts(tab) == [
+    "Figure 1: In order",
+    "Figure 2: Out of order",
+    "Figure 3: In order",
+    "Figure 4: Uncited",
+    "Figure 5: Missing",
+  ]
+
+  go_to(tab, "Finish")
+  expect problems(tab).filter(it => it.starts_with("Figure")) == [
+    "Figure 5 is missing from the captions.",
+    "Figure 4 is never cited.",
+    "Figure 2 is first mentioned before Figure 1.",
+  ]
+}
 
 test "the paper's details reach the title page, and outlast a reload" {
   tab = open_with(Submission {})

@@ -76,7 +76,7 @@ run time. Two large jobs are only tested, and many of the rules rest on them.
 - **Reading pasted text is only tested.** Citations, captions, notes, headings, tables' rows and
   lists of authors are found by rules of thumb, and the proofs begin with what was found. So a
   misreading can make a faulty paper "Ready to submit", and it's worth looking over the marked
-  manuscript. REVIEWS.md has cases.
+  manuscript. [Known limits](#known-limits) has cases.
 - **The page around the rules is only tested.** That's whether each field, drag and button makes the
   right change, whether each check is handed the right text, and what's then drawn, copied, printed
   or saved.
@@ -140,6 +140,75 @@ The record file is proved to be given the same status, labels and institutions' 
 documents, and as many figures and tables. Everything else is only tested, including the printed
 record, the word count and its limit, and the checks of grants, title, emails and ORCID iDs. The
 Word files have been checked as ZIP and XML, but haven't been opened in Word.
+
+## Known limits
+
+These are known and not mended. [The rules in detail](#the-rules-in-detail) give others, beside the
+guesses that cause them.
+
+### A faulty paper can be "Ready to submit"
+
+- A list of what's enclosed counts as first mentions. So "This PDF file includes: Figures 1 to 3"
+  hides any of them that's uncited or out of order. "A.R. prepared Figures 1–3" and "Additional file
+  1: Figure S1. Map." hide uncited ones too.
+- An amount after "to" or "and" can cite a figure or table, as the 3 does in "from 2 in Fig. 1 to 3
+  in Fig. 2" and "We rounded Tables 1 and 2 to 3 decimal places".
+- "Compare the growth curves in Fig. 1 to Fig. 3" cites Figure 2, though "Compare Fig. 1 to Fig. 3"
+  doesn't.
+- "Fig. 2S", "e-Figure 2", "(Supplementary Material, Fig. 2)", the note "---- Figure 2 ----" and a
+  web address that ends in "/figure2.R" all cite the main Figure 2.
+- Only the nearer name is taken for another paper's, so "(their Fig. 3 and Table 1)" cites her Table
+  1, and "Fig. 1 and Table 3 of Ito (2019)" cites her Figure 1.
+- A caption in the manuscript cites itself if it has a line number from a run of fewer than ten. So
+  does one just below "Supplementary Figures", unless the box has it word for word.
+- "Figure. 2", "Table-1", "Fig. Suppl. 1" and "Fig. 2 in March (2020)" aren't noticed, so nothing
+  says that they're missing. Nor is Figure S2 in "Figs. S1 and 2".
+- In the captions box, a bare "Figure 2." counts as Figure 2's caption, and so does "Figure 2—figure
+  supplement 1". A caption's "as in Fig. 7" gets no advice when there's no Figure 7, unless that
+  caption is in the manuscript too.
+- A paragraph that opens with "Figure 1 Panel A shows", "Table 2.1 lists" or "Table 2 [12] lists" is
+  taken for a caption. So its words aren't counted, and a missing figure that it cites only gets
+  advice.
+- Below "Funding", a heading of her own such as "Case report" doesn't start the word count again.
+- She isn't asked whether an institution that ends in "USA" is the one that ends in "United States",
+  or whether a name is the same with and without "(MIT)". Each gets a number of its own.
+- A name that has only invisible marks counts as entered.
+
+### A sound paper can be held back, and she can't overrule it
+
+- "12 mice in Table 1 and 30 in Table 2" cites Table 30, and "We scaled the values in Figs. 1 and 2
+  to 100%" cites Figures 1–100. "Tables 2 and 3 and I think" cites Table 1, and "We picked figs 3
+  weeks later" cites Figure 3.
+- A sentence that's wrapped between "The model reproduces" and "Figure 2. It fell." leaves Figure 2
+  uncited, since its second line is taken for a caption.
+- Figure 2 is captioned twice if its figure supplement has a caption too. One caption for a plate,
+  such as "Figures 1–3. Kelp.", leaves all three missing.
+- A table's rows count toward the word limit if its title is on the line below "Table 1", unless the
+  box has that caption word for word. So does an appendix or a supplement, from a subheading such as
+  "Methods" on.
+
+### Authors can come out wrong
+
+The dialog shows how each pasted author was read, but nothing points these mistakes out.
+
+- The headings "Forenames" and "Surnames" aren't known, so half of each name is lost. With no
+  headings, a first row such as "Lisa | Given | RMIT" is taken for them, and "De Silva, MD" has the
+  given name De.
+- The columns "Affiliation 1 city", "Primary affiliation country" and "Institution postal code"
+  become institutions. So does "N/A" under "Affiliation 2", and with no headings, "ORCID:
+  0000-0002-1825-0097".
+- A "Department" column is left out, and so is a second institution on a row of its own. Two
+  institutions on two lines of one cell become one, unless a semicolon is between them.
+- Quotation marks in one cell, as in `Università di Napoli "Federico II"`, break another author's
+  row if that has a cell with a line break.
+- "Writing – original draft, review & editing" gives only the first role. With no headings,
+  "Software, Writing – original draft preparation" gives no role, and becomes an institution.
+
+There are also two faults in the page itself.
+
+- A double click on the × beside one of an author's institutions removes the next one too.
+- With two names in Arabic side by side, the byline draws the second leftmost, and its star for the
+  corresponding author against the first.
 
 ## The rules in detail
 
